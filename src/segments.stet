@@ -1,0 +1,66 @@
+// Keeps account of the room in the segment files. It decides where each record goes, and knows
+// which segments no longer hold anything that's needed.
+import bytes { Bytes }
+
+pub type Place = main | parked
+
+// Segments of both places are numbered from one sequence, and a number is never used again.
+pub data SegmentId { place: Place, number: Int }
+
+// Where a record is. `size` counts the whole record, and not just the message's body.
+pub data Location { segment: SegmentId, offset: Size, size: Size }
+
+// `live_bytes` is the part of `size` that belongs to unfinished messages.
+pub data Segment { size: Size = 0, live_bytes: Size = 0 }
+
+pub type SegmentSize = Size where it > 0, "must be above 0"
+
+pub type Segments {
+  target_size: SegmentSize,
+  pub readonly in_use: Map<SegmentId, Segment> = Map(),
+  last_number: Size = 0,
+  growing_main: Int? = none,
+  growing_parked: Int? = none,
+}
+
+pub Segments is Bytes
+
+pub fn Segments.new(target_size: SegmentSize) -> Segments { Segments { target_size } }
+
+// Finds room for a record. One that's larger than the target size gets a segment to itself.
+pub fn Segments.allocate(edit self, place: Place, size: Size) -> Location {
+  claim result.segment.place == place and result.size == size
+
+  // The record goes after all that its segment holds, so it overwrites nothing.
+  claim result.offset == ((old @in_use).get(result.segment)?.size else 0)
+  claim @in_use.get(result.segment)?.size == result.offset + size
+
+  edit growing = match place {
+    :main => @growing_main
+    :parked => @growing_parked
+  }
+
+  var id = SegmentId { place, number: growing else 0 }
+  if not (@in_use.get(id) is some(current) and current.size + size <= @target_size) {
+    @last_number += 1
+    growing = @last_number
+    id = SegmentId { place, number: @last_number }
+  }
+
+  edit segment = @in_use.get_or_insert(id, Segment {})
+  offset = segment.size
+  segment.size += size
+  segment.live_bytes += size
+  Location { segment: id, offset, size }
+}
+
+// Gives up a record. Its segment goes out of use with its last live record.
+pub fn Segments.release(edit self, location: Location) {
+  claim every id, segment in old @in_use {
+    if id != location.segment or segment.live_bytes > location.size { @in_use.has(id) }
+  }
+
+  edit segment = @in_use.get(location.segment) else panic("a live record's segment is in use")
+  segment.live_bytes -= location.size
+  if segment.live_bytes == 0 { _ = @in_use.swap_remove(location.segment) }
+}
