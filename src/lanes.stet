@@ -20,9 +20,8 @@ pub fn Lane.first(self) -> Message { @messages[0] }
 pub spec fn Lane.ids(self) -> [Int] { @messages.items().map(message => message.id) }
 
 // A lane is never empty, and its messages are in the order that they were put.
-pub spec fn Lane.is_in_order(self, last_id: Int) -> Bool {
-  messages = @messages.items()
-  messages.size > 0
-    and (every message in messages { message.id <= last_id })
-    and every i in 1..messages.size { messages[i - 1].id < messages[i].id }
+pub fn Lane.is_in_order(self, last_id: Int) -> Bool {
+  @messages.size > 0
+    and (@messages.all(message => message.id <= last_id))
+    and every i in 1..@messages.size { @messages[i - 1].id < @messages[i].id }
 }

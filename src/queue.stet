@@ -1,5 +1,6 @@
 // The queue's rules. It knows each unfinished message's key, id and location, but not its body, and
 // it uses no files and no clock. Applying the same changes again gives the same queue.
+import bytes { Bytes }
 import ./lanes { Lane, Message, Stage }
 import ./schedule { Schedule }
 import ./segments { SegmentSize, Segments }
@@ -26,6 +27,9 @@ pub data State {
   last_id: Size = 0,
 }
 
+pub State is Bytes { is_saved = true }
+pub Change is Bytes { is_saved = true }
+
 pub type Queue { pub readonly state: State, schedule: Schedule }
   claim every _, lane in @state.lanes { lane.is_in_order(@state.last_id) }
   claim every key: Text, stage: Stage {
@@ -35,6 +39,21 @@ pub type Queue { pub readonly state: State, schedule: Schedule }
 pub fn Queue.new(settings: Settings) -> Queue {
   state = State { settings, segments: Segments(settings.segment_size) }
   Queue { state, schedule: Schedule() }
+}
+
+// Rebuilds a queue from its saved state. Returns none if no queue could have had that state.
+pub fn Queue.restore(take state: State) -> Queue? {
+  var schedule = Schedule()
+  for key, lane in state.lanes {
+    invariant every k: Text, stage: Stage {
+      schedule.has(k, stage) == (not _rest.has(k) and state.lanes.get(k)?.stage == stage)
+    }
+
+    if not lane.is_in_order(state.last_id) { return none }
+    schedule.add(key, lane.stage)
+  }
+
+  Queue { state, schedule }
 }
 
 // The ids of a key's unfinished messages.
