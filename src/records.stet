@@ -1,0 +1,91 @@
+// Writes and reads the messages themselves, as records in segment files.
+import bytes { Bytes }
+import io
+import ./checksums
+import ./layout
+import ./segments { Location, SegmentId }
+
+// A record has its id and its key, so that one message can never be delivered as another.
+data Record { id: Int, key: Str, body: Str }
+
+Record is Bytes { is_saved = true }
+
+pub fn encode(id: Int, key: Str, body: Str) -> List<u8> {
+  checksums.with_checksum(bytes.encode(Record { id, key, body }))
+}
+
+// Returns none unless `saved` is the intact record of this message.
+pub fn body_in(saved: [u8], id: Int, key: Str) -> Text? {
+  record = try bytes.try_decode<Record>(try checksums.verified(saved))
+  if record.id == id and record.key == key { copy record.body } else { none }
+}
+
+const buffer_size = 1 << 20
+
+// A segment that's being added to. `buffer` goes after the `written` bytes that its file has.
+type Tail { segment: SegmentId, file: io.File, written: Size, buffer: List<u8> = [] }
+
+fn Tail.flush(edit self) {
+  if @buffer.is_empty() { return }
+  @file.write_at(@written, @buffer)
+  @written += @buffer.size
+  @buffer.clear()
+}
+
+fn Tail.close(take self) {
+  claim if succeeds { io.File.sync returned _ }
+
+  @flush()
+  @file.sync()
+}
+
+// The segment files that one transaction has open.
+pub type Files {
+  main_tail: Tail? = none,
+  parked_tail: Tail? = none,
+  last_read: (SegmentId, io.File)? = none,
+}
+
+pub fn Files.new() -> Files { Files {} }
+
+// Records have to be written in the order that their locations were allocated.
+pub fn Files.write(edit self, folder: io.Folder, location: Location, record: [u8]) {
+  require record.size == location.size
+
+  edit slot = match location.segment.place {
+    :main => @main_tail
+    :parked => @parked_tail
+  }
+
+  if slot?.segment != location.segment {
+    if slot.take() is some(full) { full.close() }
+    file = layout.open_at_end(folder, layout.segment_name(location.segment), location.offset)
+    slot = Tail { segment: location.segment, file, written: location.offset }
+  }
+
+  edit tail = slot else panic("it was just opened")
+  if tail.written + tail.buffer.size != location.offset { panic("a record is out of order") }
+  tail.buffer.extend(record)
+  if tail.buffer.size >= buffer_size { tail.flush() }
+}
+
+// Returns none if the segment's file is missing or too short.
+pub fn Files.read(edit self, folder: io.Folder, location: Location) -> List<u8>? {
+  if edit @main_tail is some(tail) and tail.segment == location.segment { tail.flush() }
+  if edit @parked_tail is some(tail) and tail.segment == location.segment { tail.flush() }
+
+  if @last_read?.0 != location.segment {
+    name = layout.segment_name(location.segment)
+    file = folder.open(name) catch io.Error { reason: :missing, .. } { return none }
+    @last_read = (location.segment, file)
+  }
+
+  (_, file) = @last_read else panic("it was just opened")
+  file.read_exact(location.offset, location.size)
+}
+
+// Makes all that has been written durable.
+pub fn Files.sync(edit self) {
+  if @main_tail.take() is some(tail) { tail.close() }
+  if @parked_tail.take() is some(tail) { tail.close() }
+}
