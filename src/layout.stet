@@ -1,12 +1,21 @@
 // The names of the files in a queue's folder, and the one way in which they grow.
 import io
-import ./segments { SegmentId }
+import ./segments { Place, SegmentId }
 
 pub const head_name = "head"
 
 pub fn journal_name(generation: Int) -> Text { "journal-{generation.zero_pad(8)}" }
 
 pub fn segment_name(id: SegmentId) -> Text { "{id.place.name}-{id.number.zero_pad(8)}" }
+
+pub fn is_journal_name(name: Str) -> Bool { is_numbered(name, "journal") }
+
+pub fn is_segment_name(name: Str) -> Bool { Place.all.any(place => is_numbered(name, place.name)) }
+
+fn is_numbered(name: Str, kind: Str) -> Bool {
+  digits = name.strip_prefix("{kind}-") else return false
+  digits.size >= 8 and digits.bytes.all(byte => byte.is_digit())
+}
 
 // Opens a file to add to it at `end`, which is its committed size. Anything past that was left by a
 // command that didn't finish, and is cut off. After a failed sync those bytes read back but may not

@@ -1,0 +1,100 @@
+// A queue in a folder. Any number of processes may use it, and they take turns by locking the
+// folder for each transaction.
+import io
+import ./journal { Head, Version }
+import ./lanes { Message }
+import ./layout
+import ./queue { Change, Queue, Settings }
+import ./records
+
+pub data AlreadyExists {}
+
+pub fn create(path: Path, settings: Settings) {
+  folder = io.Folder.open_or_create(path)
+  _lock = folder.lock()
+
+  // Segments with no head are a damaged queue's, and a new queue would delete them.
+  if folder.list_names().any(name => name == layout.head_name or layout.is_segment_name(name)) {
+    fail AlreadyExists {}
+  }
+
+  _ = journal.start(folder, 1, Queue(settings).state)
+}
+
+// `known` saves reading the whole journal again for each transaction.
+pub type Store { folder: io.Folder, known: Version? = none }
+
+pub fn Store.open(path: Path) -> Store { Store { folder: io.Folder.open_to_edit(path) } }
+
+// Runs `work` on the latest state, and commits what it changed. If anything fails, the state in
+// memory is dropped, since it may be ahead of the files.
+pub fn Store.transact<E>(edit self, work: fn(edit Transaction) fails E) {
+  _lock = @folder.lock()
+  Version { head, queue } = journal.read_latest(@folder, @known.take())
+  var transaction = Transaction { folder: @folder, head, queue }
+  work(edit transaction)
+
+  if not transaction.changes.is_empty() {
+    transaction.commit()
+
+    // The work is saved, so a failure here mustn't be reported as its failure.
+    transaction.remove_unused_files() catch e {
+      io.print_error("keyq: warning: tidying up is put off until the next change: {e}")
+      return
+    }
+  }
+
+  @known = Version { head: transaction.head, queue: take transaction.queue }
+}
+
+pub type Transaction {
+  folder: read io.Folder,
+  head: Head,
+  pub readonly queue: Queue,
+  changes: List<Change> = [],  // those that aren't committed yet
+  files: records.Files = records.Files(),
+}
+
+// Makes a change. One that needs a record written has a method of its own, which calls this.
+pub fn Transaction.apply(edit self, take change: Change) {
+  @queue.apply(change)
+  @changes.push(change)
+}
+
+// Returns the new message's id.
+pub fn Transaction.put(edit self, key: Text, body: Str, now: Moment) -> Int {
+  id = @queue.state.last_id + 1
+  record = records.encode(id, key, body)
+  @apply(:put(key, record.size, now))
+
+  message = @queue.state.lanes[key].messages.last() else panic("it was just put")
+  @files.write(@folder, message.location, record)
+  id
+}
+
+// Returns none if the message's record is damaged.
+pub fn Transaction.body(edit self, key: Text, message: Message) -> Text? {
+  records.body_in(try @files.read(@folder, message.location), message.id, key)
+}
+
+fn Transaction.commit(edit self) {
+  // The journal never names a record that a power cut could lose.
+  claim before journal.append(_, _, _) { records.Files.sync returned _ }
+  claim if succeeds { journal.append returned _ }
+
+  @files.sync()
+  @head = journal.append(@folder, @head, @changes)
+  @changes.clear()
+}
+
+// Call this only after a commit of this process's own. A head that it has merely read may not be
+// durable yet, and the one before it may need these files.
+fn Transaction.remove_unused_files(self) {
+  var needed = Set.of(@queue.state.segments.in_use.map((id, _) => layout.segment_name(id)))
+  _ = needed.add(layout.journal_name(@head.generation))
+  for name in @folder.list_names() {
+    if (layout.is_segment_name(name) or layout.is_journal_name(name)) and not needed.has(name) {
+      @folder.remove(name, durable: false)
+    }
+  }
+}

@@ -1,0 +1,66 @@
+import system { FakeDisk }
+
+with Fs, Disk, FileInfo, FileControl = FakeDisk.new()
+
+// Each segment has room for one record.
+fn new_store() -> Store {
+  create("q", Settings { segment_size: 1 })
+  Store.open("q")
+}
+
+fn Store.put(edit self, key: Text, body: Str) {
+  @transact((edit transaction) => { _ = transaction.put(key, body, Clock.now()) })
+}
+
+fn Store.bodies(edit self, key: Text) -> List<Text> {
+  var bodies = List<Text>()
+  @transact((edit transaction) => {
+    lane = transaction.queue.state.lanes.get(key) else return
+    for message in copy lane.messages { bodies.push(transaction.body(key, message) else "damaged") }
+  })
+
+  bodies
+}
+
+fn Store.finish(edit self, key: Text) {
+  @transact((edit transaction) => {
+    transaction.apply(:offer(key, Clock.now()))
+    transaction.apply(:acknowledge(transaction.queue.receipt(key) else panic("it's out")))
+  })
+}
+
+test "two stores on one folder see each other's changes" {
+  var first = new_store(), second = Store.open("q")
+  first.put("a", "one")
+  second.put("a", "two")
+  first.put("a", "three")
+  second.finish("a")
+  expect first.bodies("a") == ["two", "three"]
+}
+
+test "finished segments and leftovers are deleted, and other people's files are kept" {
+  var store = new_store()
+  for name in ["main-00000099", "journal-00000002", "main-notes"] { io.save("q/{name}", "x") }
+  store.put("a", "one")
+  store.put("a", "two")
+  store.finish("a")
+  expect io.list_names("q") == ["head", "journal-00000001", "main-00000002", "main-notes"]
+}
+
+test "a put that fails leaves no trace in the store that tried it" {
+  var store = new_store()
+  store.put("a", "one")
+  Fs.free_bytes = 0
+  expect store.put("a", "lost") fails io.Error { reason: :full, .. }
+  Fs.free_bytes = 1_000_000
+  store.put("a", "two")
+  expect store.bodies("a") == ["one", "two"]
+}
+
+test "a queue isn't created over another, even one that has lost its head" {
+  var store = new_store()
+  expect new_store() fails AlreadyExists {}
+  store.put("a", "one")
+  io.remove("q/head")
+  expect new_store() fails AlreadyExists {}
+}
