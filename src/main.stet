@@ -4,8 +4,8 @@ import io
 import json
 import system
 import ./journal { Problem }
-import ./queue { Refusal, Settings }
-import ./requests { Period, Reply, Request }
+import ./queue { Period, Refusal, Settings }
+import ./requests { Reply, Request }
 import ./segments { SegmentSize }
 import ./store { AlreadyExists, Store }
 
@@ -13,24 +13,36 @@ import ./store { AlreadyExists, Store }
 data Options { folder: cli.File, command: Command }
 
 type Command =
-  | init(InitOptions)           // create a queue in the folder
-  | put(key: Utf8, body: Utf8)  // add a message
-  | lend(TakeOptions)           // get the next message, and a receipt for it
-  | ack(receipt: Text)          // report that a message has been handled
+  | init(InitOptions)                   // create a queue in the folder
+  | put(key: Utf8, body: Utf8)          // add a message
+  | lend(TakeOptions)                   // get the next message, and a receipt for it
+  | ack(receipt: Text)                  // report that a message has been handled
+  | reject(receipt: Text, FailOptions)  // report a failure, which blocks the message's key
 
 data InitOptions {
   segment_size: SegmentSize = 16_777_216,  // how large a segment grows
-}
+  first_delay: Period = 1s,                // the wait before the first retry, which then doubles
+  max_delay: Period = 10m,                 // the longest wait between retries
+} where first_delay <= max_delay, "--first-delay is above --max-delay"
 
 data TakeOptions {
   lease: Period = requests.default_lease,  // how long the worker has to answer
+}
+
+data FailOptions {
+  reason: Text = "",  // what went wrong, for the operator
 }
 
 // Other bytes would be saved as escapes, and so come back changed.
 type Utf8 = Text where system.raw_name_bytes(it).utf8() is not none, "must be UTF-8"
 
 Options is cli.Cli { folder as "DIR", command as "COMMAND" }
-Command is cli.Cli { lend as "take" }
+
+Command is cli.Cli {
+  lend as "take"
+  reject as "fail"
+}
+
 InitOptions is cli.Cli { segment_size as "--segment-size BYTES" }
 
 const refused: u8 = 1
@@ -55,10 +67,13 @@ fn report(exit_code: u8, message: Str) -> u8 {
 
 fn run(folder: Path, command: Command) -> u8 {
   match command {
-    :init(options) => store.create(folder, Settings { segment_size: options.segment_size })
+    :init(InitOptions { segment_size, first_delay, max_delay }) => {
+      store.create(folder, Settings { segment_size, first_delay, max_delay })
+    }
     :put(key, body) => run_one(folder, :put(key, body))
     :lend(options) => run_one(folder, :lend(options.lease))
     :ack(receipt) => run_one(folder, :acknowledge(receipt))
+    :reject(receipt, options) => run_one(folder, :reject(receipt, options.reason))
   }
 
   0

@@ -1,5 +1,6 @@
 // These tests run the real main on a simulated machine.
-import server/scenarios { CommandResult, run_command, write_file }
+import json
+import server/scenarios { CommandResult, read_file_bytes, run_command, wait, write_file }
 
 // Runs a scene in which the folder q has an empty queue.
 fn with_queue(options: Str = "", scene: fn()) {
@@ -18,6 +19,16 @@ fn keyq(arguments: Str) -> Text {
 
 fn expect_error(arguments: Str, exit_code: Int, message: Str) {
   expect run_command("q {arguments}") == CommandResult { exit_code, stderr: "keyq: {message}\n" }
+}
+
+// Takes a message, and returns its receipt and its body.
+fn take_next(options: Str = "") -> Text {
+  delivery = json.try_decode<requests.Delivery>(keyq("take {options}")) else panic("not JSON")
+  "{delivery.receipt} {delivery.body}"
+}
+
+fn put_all(messages: [Str]) {
+  for message in messages { _ = keyq("put {message}") }
 }
 
 fn expect_nothing_ready() { expect_error("take", 1, "no message is ready") }
@@ -43,7 +54,13 @@ test "messages are put, taken and acknowledged in order by key" with scenarios {
 
 test "a wrong command line exits with 2" with scenarios {
   with_queue(() => {
-    for arguments in ["q", "q put a", "q take --lease 0s", "r init --segment-size 0"] {
+    for arguments in [
+      "q",
+      "q put a",
+      "q take --lease 0s",
+      "r init --segment-size 0",
+      "r init --max-delay 1ms",
+    ] {
       expect run_command(arguments).exit_code == 2
     }
   })
@@ -56,5 +73,50 @@ test "a queue that's missing, damaged or already there is reported" with scenari
     expect_error("take", 3, "the queue's file journal-00000001 is damaged")
     scenarios.remove_file("q/head")
     expect_error("take", 3, "that folder has no queue, or its head file is missing")
+  })
+}
+
+test "a failed message comes back after its delay, and other keys go on meanwhile" with scenarios {
+  with_queue("--first-delay 1m", () => {
+    put_all(["ann one", "ann two", "bo three"])
+    expect take_next() == "1.1.ann one"
+    expect keyq("fail 1.1.ann --reason 'no such city'") == ""
+    expect take_next("--lease 1h") == "3.1.bo three"
+
+    wait(50s)
+    expect_nothing_ready()
+    wait(10s)
+    expect take_next() == "1.2.ann one"
+    expect keyq("ack 1.2.ann") == ""
+    expect take_next() == "2.1.ann two"
+  })
+}
+
+test "a late answer counts, unless a take has ended the lease" with scenarios {
+  with_queue(() => {
+    put_all(["ann one", "ann two"])
+    expect take_next("--lease 5s") == "1.1.ann one"
+    wait(10s)
+    expect take_next("--lease 5s") == "1.2.ann one"
+    expect_error("ack 1.1.ann", 1, stale)
+    wait(10s)
+    expect keyq("ack 1.2.ann") == ""
+  })
+}
+
+// Changes the first byte of a file.
+fn damage(path: Str) {
+  var contents = read_file_bytes(path) else panic("no such file")
+  contents[0] ^= 1
+  write_file(path, contents)
+}
+
+test "a damaged message is never offered, and holds up only its own key" with scenarios {
+  with_queue(() => {
+    put_all(["ann one", "ann two", "bo three"])
+    damage("q/main-00000001")
+    expect take_next() == "3.1.bo three"
+    wait(10s)
+    expect_nothing_ready()
   })
 }

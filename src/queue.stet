@@ -1,11 +1,18 @@
 // The queue's rules. It knows each unfinished message's key, id and location, but not its body, and
 // it uses no files and no clock. Applying the same changes again gives the same queue.
+import backoff
 import bytes { Bytes }
-import ./lanes { Lane, Message, Stage }
+import ./lanes { Blockage, Lane, Line, Message, Stage }
 import ./schedule { Schedule }
 import ./segments { SegmentSize, Segments }
 
-pub data Settings { segment_size: SegmentSize }
+pub type Period = Duration where it > 0s, "must be above 0"
+
+pub data Settings {
+  segment_size: SegmentSize,
+  first_delay: Period = 1s,  // after a message's first failure. It doubles with each further one.
+  max_delay: Period = 10m,
+} where first_delay <= max_delay
 
 // Names one delivery of a message, so that an answer to an earlier one isn't taken for its answer.
 pub data Receipt { key: Text, id: Int, attempt: Int }
@@ -14,6 +21,8 @@ pub type Change =
   | put(key: Text, size: Size, at: Moment)
   | offer(key: Text, until: Moment)
   | acknowledge(Receipt)
+  | reject(Receipt, at: Moment, reason: Text)
+  | wake(key: Text, at: Moment)
 
 pub table Refusal | why: Str {
   nothing_ready   | "no message is ready"
@@ -25,6 +34,8 @@ pub data State {
   lanes: Map<Text, Lane> = Map(),
   segments: Segments,
   last_id: Size = 0,
+  last_turn: Size = 0,
+  served_fresh_last: Bool = false,
 }
 
 pub State is Bytes { is_saved = true }
@@ -61,18 +72,60 @@ pub spec fn Queue.unfinished(self, key: Text) -> [Int] {
   if @state.lanes.get(key) is some(lane) { lane.ids() } else { [] }
 }
 
-pub fn Queue.is_ready(self, key: Text) -> Bool { @state.lanes.get(key)?.stage is some(:fresh(_)) }
+pub fn Queue.stage(self, key: Text) -> Stage? { @state.lanes.get(key)?.stage }
+
+pub fn Queue.is_in(self, key: Text, line: Line) -> Bool {
+  @stage(key) is some(stage) and stage.line() == line
+}
 
 // The key to serve next.
 pub fn Queue.next_key(self) -> Text? {
-  claim if result is some(key) { @is_ready(key) }
+  claim if result is some(key) { @is_in(key, :fresh) or @is_in(key, :returning) }
 
   // Whatever state the other keys are in, a ready key is enough.
   claim every key: Text {
-    if @is_ready(key) { result is not none }
+    if @is_in(key, :fresh) or @is_in(key, :returning) { result is not none }
   }
 
-  @schedule.first_fresh()?.key
+  // A line that has a key waiting is never passed over twice in a row.
+  claim every key: Text {
+    passed_over = if @state.served_fresh_last { Line.returning } else { Line.fresh }
+    if @is_in(key, passed_over) { result is some(next) and @is_in(next, passed_over) }
+  }
+
+  // Nobody jumps their line.
+  claim every key: Text {
+    if result is some(next) and @stage(next) is some(chosen) and @stage(key) is some(other) {
+      if chosen.line() == other.line() { chosen.rank() <= other.rank() }
+    }
+  }
+
+  (first, second) = if @state.served_fresh_last {
+    (Line.returning, Line.fresh)
+  } else {
+    (Line.fresh, Line.returning)
+  }
+
+  (@schedule.first(first) else @schedule.first(second))?.key
+}
+
+// The next change that the passing of time calls for. A lease that has run out is a failure.
+pub fn Queue.due_change(self, now: Moment) -> Change? {
+  // None is overlooked.
+  claim every key: Text {
+    if @stage(key) is some(:out(until) | :resting(until)) and until <= now { result is not none }
+  }
+
+  if @schedule.first(:out) is some(entry) and entry.stage is :out(until) and until <= now {
+    receipt = @receipt(entry.key) else panic("a key in that line has a message out")
+    return :reject(receipt, until, "the lease ran out")
+  }
+
+  if @schedule.first(:resting) is some(entry) and entry.stage is :resting(until) and until <= now {
+    return :wake(entry.key, now)
+  }
+
+  none
 }
 
 // The receipt of the key's message that a worker has now.
@@ -104,6 +157,14 @@ pub fn Queue.apply(edit self, change: Change) {
       if @receipt(receipt.key) != receipt { fail Refusal.stale_receipt }
       @finish_first(receipt.key)
     }
+    :reject(receipt, at, reason) => {
+      if @receipt(receipt.key) != receipt { fail Refusal.stale_receipt }
+      @block(receipt.key, at, reason)
+    }
+    :wake(key, at) => {
+      if not (@stage(key) is some(:resting(until)) and until <= at) { fail Refusal.nothing_ready }
+      @join_rotation(key)
+    }
   }
 }
 
@@ -120,7 +181,8 @@ fn Queue.put(edit self, key: Text, size: Size, at: Moment) {
 }
 
 fn Queue.offer(edit self, key: Text, until: Moment) {
-  if not @is_ready(key) { fail Refusal.nothing_ready }
+  if not @is_in(key, :fresh) and not @is_in(key, :returning) { fail Refusal.nothing_ready }
+  @state.served_fresh_last = @is_in(key, :fresh)
   @state.lanes[key].attempts += 1
   @set_stage(key, :out(until))
 }
@@ -136,7 +198,22 @@ fn Queue.finish_first(edit self, key: Text) {
   }
 
   lane.attempts = 0
+  lane.blockage = none
   @set_stage(key, :fresh(lane.first().id))
+}
+
+fn Queue.block(edit self, key: Text, at: Moment, reason: Text) {
+  edit blockage = @state.lanes[key].blockage
+  failures = (blockage?.failures else 0) + 1
+  blockage = Blockage { since: blockage?.since else at, failures, reason }
+
+  delay = backoff.delay_after(failures, @state.settings.first_delay, @state.settings.max_delay)
+  @set_stage(key, :resting(at + delay))
+}
+
+fn Queue.join_rotation(edit self, key: Text) {
+  @state.last_turn += 1
+  @set_stage(key, :returning(@state.last_turn))
 }
 
 fn Queue.set_stage(edit self, key: Text, stage: Stage) {

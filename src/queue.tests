@@ -10,9 +10,10 @@ fn queue_of(keys: [Str]) -> Queue {
   queue
 }
 
-fn Queue.take_next(edit self) -> Receipt {
+fn Queue.take_next(edit self, now: Moment = start) -> Receipt {
+  while @due_change(now) is some(change) { @apply(change) }
   key = @next_key() else fail Refusal.nothing_ready
-  @apply(:offer(key, start + 30s))
+  @apply(:offer(key, now + 30s))
   @receipt(key) else panic("it was just offered")
 }
 
@@ -47,4 +48,47 @@ test "the main log's segments go as their messages are acknowledged" {
   }
 
   expect queue.state.lanes.is_empty()
+}
+
+fn Queue.fail_next(edit self, now: Moment = start) { @apply(:reject(@take_next(now), now, "bad")) }
+
+test "a failure blocks its key alone, until the message is acknowledged" {
+  var queue = queue_of(["a", "a", "b"])
+  queue.fail_next()
+  expect queue.take_next().key == "b"
+  expect queue.take_next(start + 999ms) fails :nothing_ready
+  expect queue.apply(:wake("a", start + 999ms)) fails :nothing_ready
+
+  retry = queue.take_next(start + 1s)
+  expect retry == Receipt { key: "a", id: 1, attempt: 2 }
+  expect queue.state.lanes["a"].blockage == Blockage { since: start, failures: 1, reason: "bad" }
+
+  queue.apply(:acknowledge(retry))
+  expect queue.state.lanes["a"].blockage is none
+  expect queue.take_next(start + 1s) == Receipt { key: "a", id: 2, attempt: 1 }
+}
+
+test "the delay doubles up to its limit, and stays there" {
+  var queue = queue_of(["a"]), now = start
+  for seconds in [1, 2, 4, 8, 16, 32, 64, 128, 256, 512] + List.filled(100, 600) {
+    queue.fail_next(now)
+    now += 1s * seconds
+    expect queue.stage("a") == :resting(now)
+  }
+}
+
+test "a lease that runs out is a failure, and its receipt is no longer good" {
+  var queue = queue_of(["a"])
+  late = queue.take_next()
+  expect queue.due_change(start + 29s) is none
+  expect queue.take_next(start + 30s) fails :nothing_ready
+  expect queue.take_next(start + 31s).attempt == 2
+  expect queue.apply(:acknowledge(late)) fails :stale_receipt
+  expect queue.apply(:reject(late, start, "")) fails :stale_receipt
+}
+
+test "retries and new messages take alternate turns" {
+  var queue = queue_of(["a", "b", "c", "x", "y"])
+  for _ in 0..3 { queue.fail_next() }
+  for key in ["a", "x", "b", "y", "c"] { expect queue.take_next(start + 1s).key == key }
 }

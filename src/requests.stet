@@ -1,16 +1,17 @@
 // What can be asked of a queue, and its replies.
 import json { Json }
-import ./journal { Problem }
 import ./layout
-import ./queue { Receipt, Refusal }
+import ./queue { Period, Receipt, Refusal }
 import ./receipts
 import ./store { Transaction }
 
-pub type Period = Duration where it > 0s, "must be above 0"
-
 pub const default_lease: Period = 30s
 
-pub type Request = put(key: Text, body: Text) | lend(lease: Period) | acknowledge(receipt: Text)
+pub type Request =
+  | put(key: Text, body: Text)
+  | lend(lease: Period)
+  | acknowledge(receipt: Text)
+  | reject(receipt: Text, reason: Text)
 
 pub data Stored { id: Int }
 pub data Delivery { receipt: Text, key: Text, id: Int, attempt: Int, body: Text }
@@ -29,6 +30,7 @@ fn carry_out(edit transaction: Transaction, request: Request, now: Moment) -> Re
     :put(key, body) => return :stored(Stored { id: transaction.put(key, body, now) })
     :lend(lease) => return :delivery(lend(edit transaction, now, lease))
     :acknowledge(receipt) => transaction.apply(:acknowledge(read_receipt(receipt)))
+    :reject(receipt, reason) => transaction.apply(:reject(read_receipt(receipt), now, reason))
   }
 
   :done
@@ -36,20 +38,23 @@ fn carry_out(edit transaction: Transaction, request: Request, now: Moment) -> Re
 
 fn read_receipt(text: Str) -> Receipt { receipts.parse(text) else fail Refusal.stale_receipt }
 
-// Hands the next message to a worker.
+// Hands the next message to a worker. One that's damaged fails here, and so blocks only its own
+// key.
 fn lend(edit transaction: Transaction, now: Moment, lease: Duration) -> Delivery {
-  key = transaction.queue.next_key() else fail Refusal.nothing_ready
-  transaction.apply(:offer(key, now + lease))
-  receipt = transaction.queue.receipt(key) else panic("it was just offered")
+  while transaction.queue.due_change(now) is some(change) { transaction.apply(change) }
 
-  message = transaction.queue.state.lanes[key].first()
-  body = transaction.body(key, message)
-    else fail Problem.damaged(layout.segment_name(message.location.segment))
-  Delivery {
-    receipt: receipts.format(receipt),
-    key,
-    id: receipt.id,
-    attempt: receipt.attempt,
-    body,
+  loop {
+    key = transaction.queue.next_key() else fail Refusal.nothing_ready
+    transaction.apply(:offer(key, now + lease))
+    receipt = transaction.queue.receipt(key) else panic("it was just offered")
+
+    message = transaction.queue.state.lanes[key].first()
+    if transaction.body(key, message) is some(body) {
+      text = receipts.format(receipt)
+      return Delivery { receipt: text, key, id: receipt.id, attempt: receipt.attempt, body }
+    }
+
+    reason = "its record in {layout.segment_name(message.location.segment)} is damaged"
+    transaction.apply(:reject(receipt, now, reason))
   }
 }
