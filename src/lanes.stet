@@ -1,5 +1,6 @@
 // A lane holds the unfinished messages of one key. Only the first of them can be offered.
-import ./segments { Location }
+import bytes { Bytes }
+import ./segments { Location, Place, Segments }
 
 // Ids count up from 1 across all keys, so a smaller id means an earlier message.
 pub data Message { id: Int, put_at: Moment, location: Location }
@@ -7,7 +8,7 @@ pub data Message { id: Int, put_at: Moment, location: Location }
 // What the first message of a lane is waiting for.
 pub type Stage =
   | fresh(id: Int)          // a worker, in the order that messages were put
-  | returning(turn: Int)    // a worker, in rotation with the other keys that have failed
+  | returning(turn: Int)    // a worker, in rotation with the other keys that are blocked or parked
   | resting(until: Moment)  // the end of its delay after a failure
   | out(until: Moment)      // its worker's answer
 
@@ -35,20 +36,66 @@ pub spec fn Stage.rank(self) -> Int {
 // latest failure's.
 pub data Blockage { since: Moment, failures: Size, reason: Text }
 
-pub data Lane {
-  messages: Deque<Message>,
-  stage: Stage,
-  attempts: Size = 0,  // how often the first message has been offered
-  blockage: Blockage? = none,
+// A key's messages are parked together, and its new ones join them until none is left.
+pub type Lane {
+  pub readonly messages: Deque<Message>,
+  pub readonly place: Place = :main,
+  pub stage: Stage,
+  pub attempts: Size = 0,  // how often the first message has been offered
+  pub blockage: Blockage? = none,
+} where messages.size > 0
+  claim every i in 1..@messages.size { @messages[i - 1].id < @messages[i].id }
+  claim every message in @messages { message.location.segment.place == @place }
+
+pub Lane is Bytes
+
+pub fn Lane.new(edit segments: Segments, id: Int, size: Size, at: Moment) -> Lane {
+  claim result.ids() == [id] and result.last().id == id
+
+  message = Message { id, put_at: at, location: segments.allocate(:main, size) }
+  Lane { messages: Deque.of([message]), stage: :fresh(id) }
 }
 
 pub fn Lane.first(self) -> Message { @messages[0] }
 
+pub fn Lane.last(self) -> Message { @messages[@messages.size - 1] }
+
 pub spec fn Lane.ids(self) -> [Int] { @messages.items().map(message => message.id) }
 
-// A lane is never empty, and its messages are in the order that they were put.
-pub fn Lane.is_in_order(self, last_id: Int) -> Bool {
-  @messages.size > 0
-    and (@messages.all(message => message.id <= last_id))
-    and every i in 1..@messages.size { @messages[i - 1].id < @messages[i].id }
+pub fn Lane.needs_parking(self) -> Bool { @blockage is not none and @place == :main }
+
+pub fn Lane.push(edit self, edit segments: Segments, id: Int, size: Size, at: Moment) {
+  require id > @last().id
+  claim @ids() == (old self).ids() + [id] and @last().id == id
+
+  @messages.push_back(Message { id, put_at: at, location: segments.allocate(@place, size) })
+}
+
+// Drops the first message, and gives the next one a clean record.
+pub fn Lane.advance(edit self, edit segments: Segments) {
+  require @messages.size > 1
+  claim (old self).ids() == [(old self).first().id] + @ids() and @last() == (old self).last()
+
+  segments.release(@first().location)
+  @messages.pop_front()
+  @attempts = 0
+  @blockage = none
+}
+
+// Gives each message a new location, at the end of the parked segments.
+pub fn Lane.park(edit self, edit segments: Segments) {
+  claim @ids() == (old self).ids() and @last().id == (old self).last().id and @place == :parked
+
+  for at in 0..@messages.size {
+    invariant @messages.size == (old @messages).size
+    invariant every i in 0..@messages.size { @messages[i].id == (old @messages)[i].id }
+    invariant every i in 0..at { @messages[i].location.segment.place == :parked }
+
+    message = @messages[at]
+    location = segments.allocate(:parked, message.location.size)
+    @messages.set(at, Message { ..message, location })
+    segments.release(message.location)
+  }
+
+  @place = :parked
 }

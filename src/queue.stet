@@ -2,7 +2,7 @@
 // it uses no files and no clock. Applying the same changes again gives the same queue.
 import backoff
 import bytes { Bytes }
-import ./lanes { Blockage, Lane, Line, Message, Stage }
+import ./lanes { Blockage, Lane, Line, Stage }
 import ./schedule { Schedule }
 import ./segments { SegmentSize, Segments }
 
@@ -23,10 +23,12 @@ pub type Change =
   | acknowledge(Receipt)
   | reject(Receipt, at: Moment, reason: Text)
   | wake(key: Text, at: Moment)
+  | park(key: Text)
 
 pub table Refusal | why: Str {
   nothing_ready   | "no message is ready"
   stale_receipt   | "that delivery is over, or never happened"
+  not_blocked     | "that key isn't blocked"
 }
 
 pub data State {
@@ -41,10 +43,14 @@ pub data State {
 pub State is Bytes { is_saved = true }
 pub Change is Bytes { is_saved = true }
 
-pub type Queue { pub readonly state: State, schedule: Schedule }
-  claim every _, lane in @state.lanes { lane.is_in_order(@state.last_id) }
+// `schedule` and `to_park` are indexes of the lanes.
+pub type Queue { pub readonly state: State, schedule: Schedule, to_park: Set<Text> = Set() }
+  claim every _, lane in @state.lanes { lane.last().id <= @state.last_id }
   claim every key: Text, stage: Stage {
     @schedule.has(key, stage) == (@state.lanes.get(key)?.stage == stage)
+  }
+  claim every key: Text {
+    @to_park.has(key) == (@state.lanes.get(key) is some(lane) and lane.needs_parking())
   }
 
 pub fn Queue.new(settings: Settings) -> Queue {
@@ -54,17 +60,22 @@ pub fn Queue.new(settings: Settings) -> Queue {
 
 // Rebuilds a queue from its saved state. Returns none if no queue could have had that state.
 pub fn Queue.restore(take state: State) -> Queue? {
-  var schedule = Schedule()
+  var schedule = Schedule(), to_park = Set<Text>()
   for key, lane in state.lanes {
     invariant every k: Text, stage: Stage {
       schedule.has(k, stage) == (not _rest.has(k) and state.lanes.get(k)?.stage == stage)
     }
 
-    if not lane.is_in_order(state.last_id) { return none }
+    invariant every k: Text {
+      to_park.has(k) == (not _rest.has(k) and state.lanes.get(k) is some(it) and it.needs_parking())
+    }
+
+    if lane.last().id > state.last_id { return none }
+    if lane.needs_parking() { _ = to_park.add(key) }
     schedule.add(key, lane.stage)
   }
 
-  Queue { state, schedule }
+  Queue { state, schedule, to_park }
 }
 
 // The ids of a key's unfinished messages.
@@ -128,6 +139,20 @@ pub fn Queue.due_change(self, now: Moment) -> Change? {
   none
 }
 
+// A blocked key whose messages are still in the main log.
+pub fn Queue.next_to_park(self) -> Text? {
+  // Once there's none, no blocked key has a message in the main log.
+  claim if result is none {
+    every _, lane in @state.lanes {
+      lane.blockage is none
+        or every message in lane.messages { message.location.segment.place == :parked }
+    }
+  }
+
+  for key in @to_park { return key }
+  none
+}
+
 // The receipt of the key's message that a worker has now.
 pub fn Queue.receipt(self, key: Text) -> Receipt? {
   lane = try @state.lanes.get(key)
@@ -165,18 +190,22 @@ pub fn Queue.apply(edit self, change: Change) {
       if not (@stage(key) is some(:resting(until)) and until <= at) { fail Refusal.nothing_ready }
       @join_rotation(key)
     }
+    :park(key) => {
+      if not @to_park.has(key) { fail Refusal.not_blocked }
+      @state.lanes[key].park(edit @state.segments)
+      _ = @to_park.swap_remove(key)
+    }
   }
 }
 
 fn Queue.put(edit self, key: Text, size: Size, at: Moment) {
   @state.last_id += 1
-  location = @state.segments.allocate(:main, size)
-  message = Message { id: @state.last_id, put_at: at, location }
   if edit @state.lanes.get(key) is some(lane) {
-    lane.messages.push_back(message)
+    lane.push(edit @state.segments, @state.last_id, size, at)
   } else {
-    @state.lanes[key] = Lane { messages: Deque.of([message]), stage: :fresh(message.id) }
-    @schedule.add(key, :fresh(message.id))
+    lane = Lane(edit @state.segments, @state.last_id, size, at)
+    @schedule.add(key, lane.stage)
+    @state.lanes[key] = lane
   }
 }
 
@@ -188,24 +217,27 @@ fn Queue.offer(edit self, key: Text, until: Moment) {
 }
 
 fn Queue.finish_first(edit self, key: Text) {
+  _ = @to_park.swap_remove(key)
   edit lane = @state.lanes[key]
-  @state.segments.release(lane.first().location)
-  lane.messages.pop_front()
-  if lane.messages.is_empty() {
+  if lane.messages.size == 1 {
+    @state.segments.release(lane.first().location)
     @schedule.remove(key, lane.stage)
     _ = @state.lanes.swap_remove(key)
     return
   }
 
-  lane.attempts = 0
-  lane.blockage = none
-  @set_stage(key, :fresh(lane.first().id))
+  lane.advance(edit @state.segments)
+  match lane.place {
+    :main => @set_stage(key, :fresh(lane.first().id))
+    :parked => @join_rotation(key)
+  }
 }
 
 fn Queue.block(edit self, key: Text, at: Moment, reason: Text) {
   edit blockage = @state.lanes[key].blockage
   failures = (blockage?.failures else 0) + 1
   blockage = Blockage { since: blockage?.since else at, failures, reason }
+  if @state.lanes[key].place == :main { _ = @to_park.add(key) }
 
   delay = backoff.delay_after(failures, @state.settings.first_delay, @state.settings.max_delay)
   @set_stage(key, :resting(at + delay))

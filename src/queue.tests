@@ -92,3 +92,40 @@ test "retries and new messages take alternate turns" {
   for _ in 0..3 { queue.fail_next() }
   for key in ["a", "x", "b", "y", "c"] { expect queue.take_next(start + 1s).key == key }
 }
+
+fn Queue.park_all(edit self) {
+  while @next_to_park() is some(key) { @apply(:park(key)) }
+}
+
+fn Queue.bytes_in(self, place: segments.Place) -> Int {
+  @state.segments.in_use.map((id, it) => if id.place == place { it.live_bytes } else { 0 }).sum()
+}
+
+test "a blocked key's messages leave the main log, until the key has caught up" {
+  var queue = queue_of(["a", "b", "a"])
+  expect queue.apply(:park("a")) fails :not_blocked
+  queue.fail_next()
+  queue.park_all()
+  queue.apply(:put("a", 10, start))
+  expect queue.bytes_in(:main) == 10 and queue.bytes_in(:parked) == 30
+
+  for id in 1..=4 {
+    receipt = queue.take_next(start + 1s)
+    expect receipt.id == id
+    queue.apply(:acknowledge(receipt))
+  }
+
+  queue.apply(:put("a", 10, start))
+  expect queue.bytes_in(:main) == 10 and queue.bytes_in(:parked) == 0
+}
+
+test "parked keys drain in rotation, between new messages" {
+  var queue = queue_of(["a", "b", "a", "a", "b", "x", "x", "y", "x"])
+  for _ in 0..2 { queue.fail_next() }
+  queue.park_all()
+  for key in ["a", "x", "b", "x", "a", "y", "b", "x", "a"] {
+    receipt = queue.take_next(start + 1s)
+    expect receipt.key == key
+    queue.apply(:acknowledge(receipt))
+  }
+}

@@ -38,7 +38,7 @@ pub fn Store.transact<E>(edit self, work: fn(edit Transaction) fails E) {
     transaction.commit()
 
     // The work is saved, so a failure here mustn't be reported as its failure.
-    transaction.remove_unused_files() catch e {
+    transaction.tidy() catch e {
       io.print_error("keyq: warning: tidying up is put off until the next change: {e}")
       return
     }
@@ -66,9 +66,7 @@ pub fn Transaction.put(edit self, key: Text, body: Str, now: Moment) -> Int {
   id = @queue.state.last_id + 1
   record = records.encode(id, key, body)
   @apply(:put(key, record.size, now))
-
-  message = @queue.state.lanes[key].messages.last() else panic("it was just put")
-  @files.write(@folder, message.location, record)
+  @files.write(@folder, @queue.state.lanes[key].last().location, record)
   id
 }
 
@@ -85,6 +83,29 @@ fn Transaction.commit(edit self) {
   @files.sync()
   @head = journal.append(@folder, @head, @changes)
   @changes.clear()
+}
+
+// Parks the keys that have been blocked, and deletes what's no longer needed. Parking is a commit
+// of its own, so that a backlog with no room to be copied can't stop other keys' messages.
+fn Transaction.tidy(edit self) {
+  @remove_unused_files()
+  while @queue.next_to_park() is some(key) { @park(key) }
+  if @changes.is_empty() { return }
+
+  @commit()
+  @remove_unused_files()
+}
+
+fn Transaction.park(edit self, key: Text) {
+  sources = @queue.state.lanes[key].messages.map(message => message.location)
+  @apply(:park(key)) catch _ { panic("the queue asked for this key to be parked") }
+
+  for at, source in sources {
+    // A damaged record is moved as it is, and zeros stand for a lost one. So the message keeps its
+    // place in line, and blocks its key when its turn comes.
+    record = @files.read(@folder, source) else List.filled(source.size, u8(0))
+    @files.write(@folder, @queue.state.lanes[key].messages[at].location, record)
+  }
 }
 
 // Call this only after a commit of this process's own. A head that it has merely read may not be

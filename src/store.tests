@@ -64,3 +64,35 @@ test "a queue isn't created over another, even one that has lost its head" {
   io.remove("q/head")
   expect new_store() fails AlreadyExists {}
 }
+
+fn Store.block(edit self, key: Text) {
+  @transact((edit transaction) => {
+    transaction.apply(:offer(key, Clock.now()))
+    receipt = transaction.queue.receipt(key) else panic("it's out")
+    transaction.apply(:reject(receipt, Clock.now(), "bad"))
+  })
+}
+
+fn segment_names() -> List<Text> {
+  io.list_names("q").filter(name => layout.is_segment_name(name))
+}
+
+test "a blocked key's messages move to parked segments, and the main log is deleted" {
+  var store = new_store()
+  for (key, body) in [("a", "one"), ("b", "two"), ("a", "three")] { store.put(key, body) }
+  store.block("a")
+  store.put("a", "four")
+  store.finish("b")
+
+  expect segment_names() == ["parked-00000004", "parked-00000005", "parked-00000006"]
+  var reopened = Store.open("q")
+  expect reopened.bodies("a") == ["one", "three", "four"]
+}
+
+test "a message whose segment is lost keeps its place when it's parked" {
+  var store = new_store()
+  for body in ["one", "two", "three"] { store.put("a", body) }
+  io.remove("q/main-00000002")
+  store.block("a")
+  expect store.bodies("a") == ["one", "damaged", "three"]
+}
