@@ -82,6 +82,15 @@ pub fn Lane.advance(edit self, edit segments: Segments) {
   @blockage = none
 }
 
+// Gives the first message a new record, for a new body.
+pub fn Lane.replace_first(edit self, edit segments: Segments, size: Size) {
+  claim @ids() == (old self).ids() and @last().id == (old self).last().id
+
+  message = @first()
+  @messages.set(0, Message { ..message, location: segments.allocate(@place, size) })
+  segments.release(message.location)
+}
+
 // Gives each message a new location, at the end of the parked segments.
 pub fn Lane.park(edit self, edit segments: Segments) {
   claim @ids() == (old self).ids() and @last().id == (old self).last().id and @place == :parked

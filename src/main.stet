@@ -13,11 +13,13 @@ import ./store { AlreadyExists, Store }
 data Options { folder: cli.File, command: Command }
 
 type Command =
-  | init(InitOptions)                   // create a queue in the folder
-  | put(key: Utf8, body: Utf8)          // add a message
-  | lend(TakeOptions)                   // get the next message, and a receipt for it
-  | ack(receipt: Text)                  // report that a message has been handled
-  | reject(receipt: Text, FailOptions)  // report a failure, which blocks the message's key
+  | init(InitOptions)                        // create a queue in the folder
+  | put(key: Utf8, body: Utf8)               // add a message
+  | lend(TakeOptions)                        // get the next message, and a receipt for it
+  | ack(receipt: Text)                       // report that a message has been handled
+  | reject(receipt: Text, FailOptions)       // report a failure, which blocks the message's key
+  | skip(key: Utf8, id: Int)                 // drop the message that blocks a key
+  | replace(key: Utf8, id: Int, body: Utf8)  // give that message a new body, and retry it now
 
 data InitOptions {
   segment_size: SegmentSize = 16_777_216,  // how large a segment grows
@@ -74,6 +76,8 @@ fn run(folder: Path, command: Command) -> u8 {
     :lend(options) => run_one(folder, :lend(options.lease))
     :ack(receipt) => run_one(folder, :acknowledge(receipt))
     :reject(receipt, options) => run_one(folder, :reject(receipt, options.reason))
+    :skip(key, id) => run_one(folder, :skip(key, id))
+    :replace(key, id, body) => run_one(folder, :replace(key, id, body))
   }
 
   0

@@ -120,3 +120,46 @@ test "a damaged message is never offered, and holds up only its own key" with sc
     expect_nothing_ready()
   })
 }
+
+// Blocks ann at the first of her two messages.
+fn block_ann() {
+  put_all(["ann bad", "ann good"])
+  expect take_next() == "1.1.ann bad"
+  expect keyq("fail 1.1.ann --reason 'no such city'") == ""
+}
+
+test "skipping the offending message lets its key go on at once" with scenarios {
+  with_queue("--first-delay 1m", () => {
+    block_ann()
+    expect keyq("skip ann 1") == ""
+    expect_error("skip ann 2", 1, "that key isn't blocked")
+    expect take_next() == "2.1.ann good"
+  })
+}
+
+test "a replacement is retried at once, ahead of its key's later messages" with scenarios {
+  with_queue("--first-delay 1m", () => {
+    block_ann()
+    damage("q/parked-00000002")
+    expect keyq("replace ann 1 mended") == ""
+    expect take_next() == "1.2.ann mended"
+    expect keyq("ack 1.2.ann") == ""
+    expect take_next() == "2.1.ann good"
+  })
+}
+
+test "an operator can change only the offending message, while no worker has it" with scenarios {
+  with_queue(() => {
+    (verb, body) = each(("skip", ""), ("replace", "mended"))
+    block_ann()
+    expect_error("{verb} bo 1 {body}", 1, "that key isn't blocked")
+    expect_error("{verb} ann 2 {body}", 1, "that isn't the message that blocks the key")
+
+    wait(1s)
+    expect take_next() == "1.2.ann bad"
+    expect_error("{verb} ann 1 {body}", 1, "a worker has that message now")
+    wait(30s)
+    expect keyq("{verb} ann 1 {body}") == ""
+    expect_error("ack 1.2.ann", 1, stale)
+  })
+}

@@ -24,11 +24,15 @@ pub type Change =
   | reject(Receipt, at: Moment, reason: Text)
   | wake(key: Text, at: Moment)
   | park(key: Text)
+  | skip(key: Text, id: Int)
+  | replace(key: Text, id: Int, size: Size)
 
 pub table Refusal | why: Str {
   nothing_ready   | "no message is ready"
   stale_receipt   | "that delivery is over, or never happened"
   not_blocked     | "that key isn't blocked"
+  not_first       | "that isn't the message that blocks the key"
+  being_retried   | "a worker has that message now"
 }
 
 pub data State {
@@ -163,13 +167,15 @@ pub fn Queue.receipt(self, key: Text) -> Receipt? {
 pub fn Queue.apply(edit self, change: Change) {
   claim if fails { identical(self, old self) }
 
-  // A message joins its key at the end, and only leaves from the front, when it's acknowledged.
+  // A message joins its key at the end, and only leaves from the front, when it's acknowledged or
+  // skipped.
   claim if succeeds {
     every key: Text {
       before = (old self).unfinished(key)
       match change {
         :put(k, _, _) if k == key => @unfinished(key) == before + [@state.last_id]
         :acknowledge(receipt) if receipt.key == key => before == [receipt.id] + @unfinished(key)
+        :skip(k, id) if k == key => before == [id] + @unfinished(key)
         else => @unfinished(key) == before
       }
     }
@@ -195,7 +201,25 @@ pub fn Queue.apply(edit self, change: Change) {
       @state.lanes[key].park(edit @state.segments)
       _ = @to_park.swap_remove(key)
     }
+    :skip(key, id) => {
+      @check_offender(key, id)
+      @finish_first(key)
+    }
+    :replace(key, id, size) => {
+      @check_offender(key, id)
+      @state.lanes[key].replace_first(edit @state.segments, size)
+      @join_rotation(key)
+    }
   }
+}
+
+// An operator may change only the message that blocks a key. While a worker has it, that would let
+// two of the key's messages be handled at once.
+fn Queue.check_offender(self, key: Text, id: Int) {
+  lane = @state.lanes.get(key) else fail Refusal.not_blocked
+  if lane.blockage is none { fail Refusal.not_blocked }
+  if lane.first().id != id { fail Refusal.not_first }
+  if lane.stage is :out(_) { fail Refusal.being_retried }
 }
 
 fn Queue.put(edit self, key: Text, size: Size, at: Moment) {

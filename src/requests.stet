@@ -12,6 +12,8 @@ pub type Request =
   | lend(lease: Period)
   | acknowledge(receipt: Text)
   | reject(receipt: Text, reason: Text)
+  | skip(key: Text, id: Int)
+  | replace(key: Text, id: Int, body: Text)
 
 pub data Stored { id: Int }
 pub data Delivery { receipt: Text, key: Text, id: Int, attempt: Int, body: Text }
@@ -31,9 +33,23 @@ fn carry_out(edit transaction: Transaction, request: Request, now: Moment) -> Re
     :lend(lease) => return :delivery(lend(edit transaction, now, lease))
     :acknowledge(receipt) => transaction.apply(:acknowledge(read_receipt(receipt)))
     :reject(receipt, reason) => transaction.apply(:reject(read_receipt(receipt), now, reason))
+    :skip(key, id) => {
+      pass_time(edit transaction, now)
+      transaction.apply(:skip(key, id))
+    }
+    :replace(key, id, body) => {
+      pass_time(edit transaction, now)
+      transaction.replace(key, id, body)
+    }
   }
 
   :done
+}
+
+// Ends the leases and the delays that are over. A worker's own answer doesn't come through here, so
+// a late one still counts if nobody has needed the message meanwhile.
+fn pass_time(edit transaction: Transaction, now: Moment) {
+  while transaction.queue.due_change(now) is some(change) { transaction.apply(change) }
 }
 
 fn read_receipt(text: Str) -> Receipt { receipts.parse(text) else fail Refusal.stale_receipt }
@@ -41,7 +57,7 @@ fn read_receipt(text: Str) -> Receipt { receipts.parse(text) else fail Refusal.s
 // Hands the next message to a worker. One that's damaged fails here, and so blocks only its own
 // key.
 fn lend(edit transaction: Transaction, now: Moment, lease: Duration) -> Delivery {
-  while transaction.queue.due_change(now) is some(change) { transaction.apply(change) }
+  pass_time(edit transaction, now)
 
   loop {
     key = transaction.queue.next_key() else fail Refusal.nothing_ready

@@ -70,6 +70,12 @@ pub fn Transaction.put(edit self, key: Text, body: Str, now: Moment) -> Int {
   id
 }
 
+pub fn Transaction.replace(edit self, key: Text, id: Int, body: Str) {
+  record = records.encode(id, key, body)
+  @apply(:replace(key, id, record.size))
+  @files.write(@folder, @queue.state.lanes[key].first().location, record)
+}
+
 // Returns none if the message's record is damaged.
 pub fn Transaction.body(edit self, key: Text, message: Message) -> Text? {
   records.body_in(try @files.read(@folder, message.location), message.id, key)
