@@ -20,6 +20,9 @@ type Command =
   | reject(receipt: Text, FailOptions)       // report a failure, which blocks the message's key
   | skip(key: Utf8, id: Int)                 // drop the message that blocks a key
   | replace(key: Utf8, id: Int, body: Utf8)  // give that message a new body, and retry it now
+  | blocked                                  // list the blocked keys, and what each holds up
+  | show(key: Utf8, ShowOptions)             // list a key's unfinished messages
+  | status                                   // count the messages and the segments
 
 data InitOptions {
   segment_size: SegmentSize = 16_777_216,  // how large a segment grows
@@ -33,6 +36,10 @@ data TakeOptions {
 
 data FailOptions {
   reason: Text = "",  // what went wrong, for the operator
+}
+
+data ShowOptions {
+  limit: Size = requests.default_limit,  // how many to list
 }
 
 // Other bytes would be saved as escapes, and so come back changed.
@@ -78,6 +85,9 @@ fn run(folder: Path, command: Command) -> u8 {
     :reject(receipt, options) => run_one(folder, :reject(receipt, options.reason))
     :skip(key, id) => run_one(folder, :skip(key, id))
     :replace(key, id, body) => run_one(folder, :replace(key, id, body))
+    :blocked => run_one(folder, :blocked)
+    :show(key, options) => run_one(folder, :show(key, options.limit))
+    :status => run_one(folder, :status)
   }
 
   0
@@ -94,6 +104,9 @@ fn run_one(folder: Path, request: Request) {
     :refused(refusal) => fail refusal
     :stored(stored) => print_rows([stored])
     :delivery(delivery) => print_rows([delivery])
+    :blocked(rows) => print_rows(rows)
+    :listed(rows) => print_rows(rows)
+    :status(status) => print_rows([status])
   }
 }
 

@@ -1,6 +1,8 @@
 // These tests run the real main on a simulated machine.
 import json
 import server/scenarios { CommandResult, read_file_bytes, run_command, wait, write_file }
+import ./records
+import ./reports { Blocked, Listed, Status, Usage }
 
 // Runs a scene in which the folder q has an empty queue.
 fn with_queue(options: Str = "", scene: fn()) {
@@ -161,5 +163,58 @@ test "an operator can change only the offending message, while no worker has it"
     wait(30s)
     expect keyq("{verb} ann 1 {body}") == ""
     expect_error("ack 1.2.ann", 1, stale)
+  })
+}
+
+fn rows_of<T: json.Json + Owned>(arguments: Str) -> List<T> {
+  keyq(arguments).lines().map(line => json.try_decode<T>(line) else panic("not JSON"))
+}
+
+test "the report says what each blockage holds up, oldest first" with scenarios {
+  with_queue("--first-delay 1m", () => {
+    expect keyq("blocked") == ""
+    block_ann()
+    put_all(["al alone", "cy fine", "ann third"])
+    expect take_next() == "3.1.al alone"
+    expect keyq("fail 3.1.al") == ""
+
+    [ann, al] = rows_of<Blocked>("blocked") else panic("two keys are blocked")
+    expect (ann.key, ann.id, ann.failures, ann.reason) == ("ann", 1, 1, "no such city")
+    expect ann.retry == :delayed and ann.until == ann.since + 1m
+    expect ann.held_messages == 2
+    expect ann.held_bytes
+      == records.encode(2, "ann", "good").size + records.encode(5, "ann", "third").size
+    expect ann.oldest_held_at == rows_of<Listed>("show ann")[1].put_at
+    expect (al.key, al.held_messages, al.held_bytes, al.oldest_held_at) == ("al", 0, 0, none)
+
+    wait(1m)
+    expect take_next() == "1.2.ann bad"
+    expect rows_of<Blocked>("blocked").map(row => row.retry) == [:out, :ready]
+  })
+}
+
+test "show and status say where the messages are" with scenarios {
+  with_queue(() => {
+    block_ann()
+    put_all(["bo good"])
+    expect take_next() == "3.1.bo good"
+    damage("q/parked-00000002")
+
+    expect rows_of<Listed>("show ann").map(row => (row.id, row.segment, row.body))
+      == [(1, "parked-00000002", none), (2, "parked-00000002", "good")]
+    expect rows_of<Listed>("show ann --limit 1").size == 1
+    expect keyq("show nobody") == ""
+
+    size_of_main = read_file_bytes("q/main-00000003")?.size else 0
+    size_of_parked = read_file_bytes("q/parked-00000002")?.size else 0
+    expect rows_of<Status>("status") == [
+      Status {
+        keys: 2,
+        blocked_keys: 1,
+        out: 1,
+        main: Usage { messages: 1, segments: 1, bytes: size_of_main },
+        parked: Usage { messages: 2, segments: 1, bytes: size_of_parked },
+      },
+    ]
   })
 }

@@ -3,9 +3,11 @@ import json { Json }
 import ./layout
 import ./queue { Period, Receipt, Refusal }
 import ./receipts
+import ./reports { Blocked, Listed, Status }
 import ./store { Transaction }
 
 pub const default_lease: Period = 30s
+pub const default_limit: Size = 20
 
 pub type Request =
   | put(key: Text, body: Text)
@@ -14,6 +16,9 @@ pub type Request =
   | reject(receipt: Text, reason: Text)
   | skip(key: Text, id: Int)
   | replace(key: Text, id: Int, body: Text)
+  | blocked
+  | show(key: Text, limit: Size)
+  | status
 
 pub data Stored { id: Int }
 pub data Delivery { receipt: Text, key: Text, id: Int, attempt: Int, body: Text }
@@ -21,7 +26,14 @@ pub data Delivery { receipt: Text, key: Text, id: Int, attempt: Int, body: Text 
 pub Stored is Json
 pub Delivery is Json
 
-pub type Reply = done | refused(Refusal) | stored(Stored) | delivery(Delivery)
+pub type Reply =
+  | done
+  | refused(Refusal)
+  | stored(Stored)
+  | delivery(Delivery)
+  | blocked(List<Blocked>)
+  | listed(List<Listed>)
+  | status(Status)
 
 pub fn answer(edit transaction: Transaction, request: Request, now: Moment) -> Reply {
   carry_out(edit transaction, request, now) catch Refusal(refusal) { :refused(refusal) }
@@ -41,6 +53,9 @@ fn carry_out(edit transaction: Transaction, request: Request, now: Moment) -> Re
       pass_time(edit transaction, now)
       transaction.replace(key, id, body)
     }
+    :blocked => return :blocked(reports.blocked(transaction.queue.state))
+    :show(key, limit) => return :listed(reports.list(edit transaction, key, limit))
+    :status => return :status(reports.status(transaction.queue.state))
   }
 
   :done

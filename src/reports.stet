@@ -1,0 +1,107 @@
+// What an operator can see of a queue. A report changes nothing.
+import json { Json }
+import ./lanes { Blockage, Lane, Stage }
+import ./layout
+import ./queue { State }
+import ./segments { Place }
+import ./store { Transaction }
+
+// A blocked key, and the messages that are held up behind the offending one.
+pub data Blocked {
+  key: Text,
+  id: Int,
+  since: Moment,
+  failures: Int,
+  reason: Text,
+  retry: Retry,
+  until: Moment?,  // when the delay or the lease ends
+  held_messages: Int,
+  held_bytes: Int,
+  oldest_held_at: Moment?,
+}
+
+pub type Retry = delayed | ready | out
+
+// A damaged one has no body.
+pub data Listed { id: Int, put_at: Moment, segment: Text, body: Text? }
+
+pub data Status { keys: Int, blocked_keys: Int, out: Int, main: Usage, parked: Usage }
+
+// `bytes` is the size of the segments, including what's finished but not yet deleted.
+pub data Usage { messages: Int, segments: Int, bytes: Int }
+
+pub Blocked is Json
+pub Listed is Json { writes_null = true }
+pub Status is Json
+
+// The key that has been blocked longest comes first.
+pub fn blocked(state: State) -> List<Blocked> {
+  rows = state.lanes.filter_map((key, lane) => describe(key, lane, try lane.blockage))
+  rows.sorted_by(row => (row.since, row.id))
+}
+
+fn describe(key: Text, lane: Lane, blockage: Blockage) -> Blocked {
+  var held_bytes = 0
+  for at in 1..lane.messages.size { held_bytes += lane.messages[at].location.size }
+
+  (retry, until) = retry_at(lane.stage)
+  Blocked {
+    key,
+    id: lane.first().id,
+    since: blockage.since,
+    failures: blockage.failures,
+    reason: blockage.reason,
+    retry,
+    until,
+    held_messages: lane.messages.size - 1,
+    held_bytes,
+    oldest_held_at: lane.messages.get(1)?.put_at,
+  }
+}
+
+fn retry_at(stage: Stage) -> (Retry, Moment?) {
+  match stage {
+    :resting(until) => (:delayed, until)
+    :fresh(_) | :returning(_) => (:ready, none)
+    :out(until) => (:out, until)
+  }
+}
+
+// A key's first unfinished messages.
+pub fn list(edit transaction: Transaction, key: Text, limit: Size) -> List<Listed> {
+  count = min(transaction.queue.state.lanes.get(key)?.messages.size else 0, limit)
+  List.filled_by(count, at => {
+    message = transaction.queue.state.lanes[key].messages[at]
+    Listed {
+      id: message.id,
+      put_at: message.put_at,
+      segment: layout.segment_name(message.location.segment),
+      body: transaction.body(key, message),
+    }
+  })
+}
+
+pub fn status(state: State) -> Status {
+  Status {
+    keys: state.lanes.size,
+    blocked_keys: state.lanes.count((_, lane) => lane.blockage is not none),
+    out: state.lanes.count((_, lane) => lane.stage is :out(_)),
+    main: usage(state, :main),
+    parked: usage(state, :parked),
+  }
+}
+
+fn usage(state: State, place: Place) -> Usage {
+  var total = Usage { messages: 0, segments: 0, bytes: 0 }
+  for _, lane in state.lanes {
+    if lane.place == place { total.messages += lane.messages.size }
+  }
+
+  for id, segment in state.segments.in_use {
+    if id.place != place { continue }
+    total.segments += 1
+    total.bytes += segment.size
+  }
+
+  total
+}
