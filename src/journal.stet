@@ -19,6 +19,14 @@ pub data Head {
 
 Head is Bytes { is_saved = true }
 
+const min_checkpoint_gap = 1 << 16
+
+// Waiting until the changes are half the checkpoint's size keeps the cost of checkpoints in
+// proportion to the work. A queue with tiny segments gets a tiny journal too.
+pub fn Head.needs_checkpoint(self, segment_size: Size) -> Bool {
+  @size - @checkpoint_size > @checkpoint_size / 2 + min(segment_size, min_checkpoint_gap)
+}
+
 // The queue as it was when `head` was saved.
 pub data Version { head: Head, queue: Queue }
 

@@ -91,15 +91,30 @@ fn Transaction.commit(edit self) {
   @changes.clear()
 }
 
-// Parks the keys that have been blocked, and deletes what's no longer needed. Parking is a commit
-// of its own, so that a backlog with no room to be copied can't stop other keys' messages.
+// Commits in another way, by starting a new journal from the whole state.
+fn Transaction.checkpoint(edit self) {
+  claim before journal.start(_, _, _) { records.Files.sync returned _ }
+
+  @files.sync()
+  @head = journal.start(@folder, @head.generation + 1, @queue.state)
+  @changes.clear()
+}
+
+// The work that follows a commit. Each part is a commit of its own, so that a backlog with no room
+// to be copied can't stop other keys' messages.
 fn Transaction.tidy(edit self) {
   @remove_unused_files()
-  while @queue.next_to_park() is some(key) { @park(key) }
-  if @changes.is_empty() { return }
 
-  @commit()
-  @remove_unused_files()
+  if @head.needs_checkpoint(@queue.state.settings.segment_size) {
+    @checkpoint()
+    @remove_unused_files()
+  }
+
+  if @queue.next_to_park() is not none {
+    while @queue.next_to_park() is some(key) { @park(key) }
+    @commit()
+    @remove_unused_files()
+  }
 }
 
 fn Transaction.park(edit self, key: Text) {

@@ -40,11 +40,12 @@ test "two stores on one folder see each other's changes" {
 
 test "finished segments and leftovers are deleted, and other people's files are kept" {
   var store = new_store()
-  for name in ["main-00000099", "journal-00000002", "main-notes"] { io.save("q/{name}", "x") }
+  for name in ["main-00000099", "journal-00000099", "main-notes"] { io.save("q/{name}", "x") }
   store.put("a", "one")
   store.put("a", "two")
   store.finish("a")
-  expect io.list_names("q") == ["head", "journal-00000001", "main-00000002", "main-notes"]
+  journal_name = layout.journal_name(store.known?.head.generation else 0)
+  expect io.list_names("q") == ["head", journal_name, "main-00000002", "main-notes"]
 }
 
 test "a put that fails leaves no trace in the store that tried it" {
@@ -95,4 +96,18 @@ test "a message whose segment is lost keeps its place when it's parked" {
   io.remove("q/main-00000002")
   store.block("a")
   expect store.bodies("a") == ["one", "damaged", "three"]
+}
+
+test "the journal stays small, however many messages pass through" {
+  var store = new_store(), other = Store.open("q")
+  store.put("stuck", "one")
+  store.block("stuck")
+  for _ in 0..100 {
+    store.put("a", "x")
+    other.finish("a")
+    journals = io.list("q").filter(entry => layout.is_journal_name(entry.name))
+    expect journals.size == 1 and journals[0].stat.size < 600
+  }
+
+  expect other.bodies("stuck") == ["one"]
 }
