@@ -23,7 +23,8 @@ pub type Change =
   | acknowledge(Receipt)
   | reject(Receipt, at: Moment, reason: Text)
   | wake(key: Text, at: Moment)
-  | park(key: Text)
+  | park(key: Text)  // for a key that's parked already, this moves its messages together
+  | seal_parked
   | skip(key: Text, id: Int)
   | replace(key: Text, id: Int, size: Size)
 
@@ -197,10 +198,12 @@ pub fn Queue.apply(edit self, change: Change) {
       @join_rotation(key)
     }
     :park(key) => {
-      if not @to_park.has(key) { fail Refusal.not_blocked }
+      lane = @state.lanes.get(key) else fail Refusal.not_blocked
+      if lane.blockage is none and lane.place == :main { fail Refusal.not_blocked }
       @state.lanes[key].park(edit @state.segments)
       _ = @to_park.swap_remove(key)
     }
+    :seal_parked => @state.segments.seal_parked()
     :skip(key, id) => {
       @check_offender(key, id)
       @finish_first(key)

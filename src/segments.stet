@@ -64,3 +64,19 @@ pub fn Segments.release(edit self, location: Location) {
   segment.live_bytes -= location.size
   if segment.live_bytes == 0 { _ = @in_use.swap_remove(location.segment) }
 }
+
+// Keys share the parked segments, so one that stays blocked can keep a segment that's otherwise
+// finished. This is true once such waste is more than what's live, plus a segment at each end.
+pub fn Segments.needs_repacking(self) -> Bool {
+  var live = 0, wasted = 0
+  for id, segment in @in_use {
+    if id.place != :parked { continue }
+    live += segment.live_bytes
+    wasted += segment.size - segment.live_bytes
+  }
+
+  (wasted - live) / 2 > @target_size
+}
+
+// The next parked record will start a new segment.
+pub fn Segments.seal_parked(edit self) { @growing_parked = none }

@@ -115,11 +115,29 @@ fn Transaction.tidy(edit self) {
     @commit()
     @remove_unused_files()
   }
+
+  if @queue.state.segments.needs_repacking() {
+    @repack()
+    @checkpoint()  // Replaying the moves would slow down every later start.
+    @remove_unused_files()
+  }
+}
+
+// Copies every parked message to new segments, which frees all the old ones.
+fn Transaction.repack(edit self) {
+  @apply(:seal_parked) catch _ { panic("sealing is never refused") }
+  keys = @queue.state.lanes.filter_map((key, lane) => if lane.place == :parked {
+    copy key
+  } else {
+    none
+  })
+
+  for key in keys { @park(key) }
 }
 
 fn Transaction.park(edit self, key: Text) {
   sources = @queue.state.lanes[key].messages.map(message => message.location)
-  @apply(:park(key)) catch _ { panic("the queue asked for this key to be parked") }
+  @apply(:park(key)) catch _ { panic("a blocked or parked key can be parked") }
 
   for at, source in sources {
     // A damaged record is moved as it is, and zeros stand for a lost one. So the message keeps its

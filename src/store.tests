@@ -111,3 +111,24 @@ test "the journal stays small, however many messages pass through" {
 
   expect other.bodies("stuck") == ["one"]
 }
+
+test "keys that stay blocked don't keep the room of those that have drained" {
+  create("q", Settings { segment_size: 200 })
+  var store = Store.open("q")
+  for round in 0..20 {
+    // Each round leaves one small message in a parked segment that's otherwise finished.
+    store.put("stuck {round}", "{round}")
+    store.block("stuck {round}")
+    store.put("passing", "x".repeat(130))
+    store.block("passing")
+    store.transact((edit transaction) => {
+      transaction.apply(:skip("passing", transaction.queue.state.last_id))
+    })
+
+    live = (round + 1) * records.encode(99, "stuck 99", "99").size
+    expect segment_names().sum(name => Fs.files["q/{name}"].size) <= 2 * live + 2 * 200
+  }
+
+  var reopened = Store.open("q")
+  for round in 0..20 { expect reopened.bodies("stuck {round}") == ["{round}"] }
+}
