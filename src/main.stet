@@ -3,6 +3,7 @@ import cli
 import io
 import json
 import system
+import ./batch { BadLine }
 import ./journal { Problem }
 import ./queue { Period, Refusal, Settings }
 import ./requests { Reply, Request }
@@ -13,16 +14,17 @@ import ./store { AlreadyExists, Store }
 data Options { folder: cli.File, command: Command }
 
 type Command =
-  | init(InitOptions)                        // create a queue in the folder
-  | put(key: Utf8, body: Utf8)               // add a message
-  | lend(TakeOptions)                        // get the next message, and a receipt for it
-  | ack(receipt: Text)                       // report that a message has been handled
-  | reject(receipt: Text, FailOptions)       // report a failure, which blocks the message's key
-  | skip(key: Utf8, id: Int)                 // drop the message that blocks a key
+  | init(InitOptions)  // create a queue in the folder
+  | put(key: Utf8, body: Utf8)  // add a message
+  | lend(TakeOptions)  // get the next message, and a receipt for it
+  | ack(receipt: Text)  // report that a message has been handled
+  | reject(receipt: Text, FailOptions)  // report a failure, which blocks the message's key
+  | skip(key: Utf8, id: Int)  // drop the message that blocks a key
   | replace(key: Utf8, id: Int, body: Utf8)  // give that message a new body, and retry it now
-  | blocked                                  // list the blocked keys, and what each holds up
-  | show(key: Utf8, ShowOptions)             // list a key's unfinished messages
-  | status                                   // count the messages and the segments
+  | blocked  // list the blocked keys, and what each holds up
+  | show(key: Utf8, ShowOptions)  // list a key's unfinished messages
+  | status  // count the messages and the segments
+  | batch  // answer requests from standard input, as lines of JSON
 
 data InitOptions {
   segment_size: SegmentSize = 16_777_216,  // how large a segment grows
@@ -55,6 +57,7 @@ Command is cli.Cli {
 InitOptions is cli.Cli { segment_size as "--segment-size BYTES" }
 
 const refused: u8 = 1
+const bad_input: u8 = 2
 const failed: u8 = 3
 
 fn main() -> u8 {
@@ -63,6 +66,7 @@ fn main() -> u8 {
     match e {
       Refusal(refusal) => report(refused, refusal.why)
       AlreadyExists(_) => report(refused, "that folder already has a queue")
+      BadLine(bad) => report(bad_input, "line {bad.number}: {bad.error}")
       Problem(:no_queue) => report(failed, "that folder has no queue, or its head file is missing")
       Problem(:damaged(file)) => report(failed, "the queue's file {file} is damaged")
       io.Error(error) => report(failed, "{error}")
@@ -88,6 +92,10 @@ fn run(folder: Path, command: Command) -> u8 {
     :blocked => run_one(folder, :blocked)
     :show(key, options) => run_one(folder, :show(key, options.limit))
     :status => run_one(folder, :status)
+    :batch => {
+      var queue = Store.open(folder)
+      batch.serve(edit queue)
+    }
   }
 
   0

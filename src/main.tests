@@ -1,6 +1,8 @@
 // These tests run the real main on a simulated machine.
 import json
-import server/scenarios { CommandResult, read_file_bytes, run_command, wait, write_file }
+import server/scenarios {
+  CommandResult, becomes_true, read_file_bytes, run_command, start_command, wait, write_file,
+}
 import ./records
 import ./reports { Blocked, Listed, Status, Usage }
 
@@ -216,5 +218,56 @@ test "show and status say where the messages are" with scenarios {
         parked: Usage { messages: 2, segments: 1, bytes: size_of_parked },
       },
     ]
+  })
+}
+
+test "a batch gets a line in reply to each request" with scenarios {
+  with_queue(() => {
+    exchanges = [
+      (`{"op":"put","key":"a","body":"one\n"}`, `{"ok":{"id":1}}`),
+      (`{"op":"put","key":"a","body":"two"}`, `{"ok":{"id":2}}`),
+      (
+        `{"op":"take","lease":1.5}`,
+        `{"ok":{"receipt":"1.1.a","key":"a","id":1,"attempt":1,"body":"one\n"}}`,
+      ),
+      (`{"op":"take"}`, `{"refused":"nothing_ready","why":"no message is ready"}`),
+      (`{"op":"fail","receipt":"1.1.a","reason":"bad"}`, `{"ok":true}`),
+      (`{"op":"replace","key":"a","id":1,"body":"new"}`, `{"ok":true}`),
+      (`{"op":"skip","key":"a","id":1}`, `{"ok":true}`),
+      (`{"op":"take"}`, `{"ok":{"receipt":"2.1.a","key":"a","id":2,"attempt":1,"body":"two"}}`),
+      (`{"op":"ack","receipt":"2.1.a"}`, `{"ok":true}`),
+      (`{"op":"blocked"}`, `{"ok":[]}`),
+      (`{"op":"show","key":"a"}`, `{"ok":[]}`),
+    ]
+
+    expect run_command("q batch", input: exchanges.map(pair => pair.0).join("\n\n"))
+      == CommandResult { stdout: exchanges.map(pair => "{pair.1}\n").join("") }
+  })
+}
+
+test "a batch stops at a line that isn't a request, and keeps those before it" with scenarios {
+  with_queue(() => {
+    put = `{"op":"put","key":"a","body":"x"}`
+    bad = each("put", `{"op":"put","key":"a"}`, `{"op":"take","lease":0}`, `{"op":"take","leas":1}`)
+    result = run_command("q batch", input: "{put}\n{bad}\n{put}\n")
+    expect result.exit_code == 2 and result.stderr.starts_with("keyq: line 2: ")
+    expect result.stdout == `{"ok":{"id":1}}` + "\n"
+    expect rows_of<Listed>("show a").size == 1
+  })
+}
+
+test "an open batch answers as it goes, and sees what other commands do" with scenarios {
+  with_queue(() => {
+    worker = start_command("q batch")
+    worker.type_text(`{"op":"take"}` + "\n")
+    expect becomes_true(1s, () => worker.stdout().contains("nothing_ready"))
+
+    put_all(["ann one"])
+    worker.type_text(`{"op":"take"}` + "\n")
+    expect becomes_true(1s, () => worker.stdout().contains("1.1.ann"))
+    expect keyq("ack 1.1.ann") == ""
+
+    worker.close_input()
+    expect worker.wait_for_exit(1s) == 0
   })
 }

@@ -1,0 +1,110 @@
+// Answers requests from standard input, a line of JSON for each, and keeps the queue open between
+// them. Requests that arrive together share one commit.
+import io
+import json { Json }
+import time
+import ./requests { Reply, Request }
+import ./store { Store }
+
+type Operation =
+  | put(Put)
+  | lend(Take)
+  | ack(Ack)
+  | reject(Fail)
+  | skip(Skip)
+  | replace(Replace)
+  | blocked
+  | show(Show)
+  | status
+
+data Put { key: Text, body: Text }
+
+data Take { lease: time.Seconds = requests.default_lease }
+  where lease > 0s, "the lease must be above 0"
+
+data Ack { receipt: Text }
+data Fail { receipt: Text, reason: Text = "" }
+data Skip { key: Text, id: Int }
+data Replace { key: Text, id: Int, body: Text }
+data Show { key: Text, limit: Size = requests.default_limit }
+
+Operation is Json {
+  tag = :member("op")
+  lend as "take"
+  reject as "fail"
+}
+
+fn parse_request(line: [u8]) -> Request {
+  match take json.decode_strict<Operation>(line) {
+    :put(Put { key, body }) => :put(key, body)
+    :lend(Take { lease }) => :lend(lease)
+    :ack(Ack { receipt }) => :acknowledge(receipt)
+    :reject(Fail { receipt, reason }) => :reject(receipt, reason)
+    :skip(Skip { key, id }) => :skip(key, id)
+    :replace(Replace { key, id, body }) => :replace(key, id, body)
+    :blocked => :blocked
+    :show(Show { key, limit }) => :show(key, limit)
+    :status => :status
+  }
+}
+
+fn format_reply(reply: Reply) -> Text {
+  result = match reply {
+    :refused(refusal) =>
+      return json.object().put("refused", refusal.name).put("why", refusal.why).finish()
+    :done => "true"
+    :stored(stored) => json.encode(stored)
+    :delivery(delivery) => json.encode(delivery)
+    :blocked(rows) => json.encode(rows)
+    :listed(rows) => json.encode(rows)
+    :status(status) => json.encode(status)
+  }
+
+  "\{\"ok\":{result}}"
+}
+
+pub data BadLine { number: Int, error: json.Error }
+
+// Stops at a line that isn't a request, since going on could leave a gap in a key's messages. The
+// lines before it are answered.
+pub fn serve(edit store: Store) {
+  var input = io.stdin(), waiting = List<Request>(), number = 0
+  while input.read_line() is some(line) {
+    number += 1
+    if not line.trim().is_empty() {
+      request = parse_request(line) catch error {
+        answer_all(edit store, waiting)
+        fail BadLine { number, error }
+      }
+
+      waiting.push(request)
+    }
+
+    // The caller may be waiting for these replies before it sends more.
+    if not input.buffered().has('\n') {
+      answer_all(edit store, waiting)
+      waiting.clear()
+    }
+  }
+}
+
+// Replies wait in memory for their commit, so a transaction ends once it has this many bytes of
+// them.
+const max_held_output = 1 << 22
+
+fn answer_all(edit store: Store, waiting: [Request]) {
+  var answered = 0
+  while answered < waiting.size {
+    var output = ""
+    store.transact((edit transaction) => {
+      while answered < waiting.size and output.size < max_held_output {
+        reply = requests.answer(edit transaction, waiting[answered], Clock.now())
+        output.add("{format_reply(reply)}\n")
+        answered += 1
+      }
+    })
+
+    // The lock is free by now, so a slow reader holds nobody else up.
+    io.write_stdout(output)
+  }
+}
