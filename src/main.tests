@@ -271,3 +271,89 @@ test "an open batch answers as it goes, and sees what other commands do" with sc
     expect worker.wait_for_exit(1s) == 0
   })
 }
+
+// Each key's bodies in order, after a ! if it's blocked.
+fn contents() -> Text {
+  blocked = rows_of<Blocked>("blocked")
+  ["ann", "bo"]
+    .map(key => {
+      mark = if blocked.any(row => row.key == key) { "!" } else { "" }
+      mark + rows_of<Listed>("show {key}").map(row => row.body else "damaged").join(" ")
+    })
+    .join(", ")
+}
+
+// Takes and acknowledges every message, and returns their bodies as `contents` would list them.
+fn drain() -> Text {
+  wait(1h)
+  var bodies = Map.of_pairs([("ann", List<Text>()), ("bo", List<Text>())])
+  while json.try_decode<requests.Delivery>(run_command("q take").stdout) is some(delivery) {
+    bodies[delivery.key].push(delivery.body)
+    expect keyq("ack {delivery.receipt}") == ""
+  }
+
+  bodies.values().map(list => list.join(" ")).join(", ")
+}
+
+// Each starts from "!bad good, one two", where a worker has bo's first message.
+table Interrupted | arguments: Str      | after: Str {
+  put_new         | "put bo three"      | "!bad good, one two three"
+  put_parked      | "put ann more"      | "!bad good more, one two"
+  acknowledge     | "ack 3.1.bo"        | "!bad good, two"
+  reject          | "fail 3.1.bo"       | "!bad good, !one two"
+  lend            | "take"              | "!bad good, !one two"
+  skip            | "skip ann 1"        | "good, one two"
+  replace         | "replace ann 1 new" | "!new good, one two"
+}
+
+test "whatever fails, a command is done or not done, and no message is lost" with scenarios {
+  set_time_limit(120s)
+  command = each(Interrupted.all)
+  with_queue("--segment-size 60", () => {
+    block_ann()
+    put_all(["bo one", "bo two"])
+    expect take_next() == "3.1.bo one"
+    if command is :lend { wait(1m) }  // The take then ends bo's lease, and parks its messages.
+    before = contents()
+
+    // A date that jumps back would rightly leave that lease running.
+    result = simulate(except: [:clock_jump], () => run_command("q {command.arguments}"))
+    if each(true, false) { scenarios.power_loss() }
+    survived = contents()
+    expect survived == command.after or (result.exit_code != 0 and survived == before)
+
+    // What's added next doesn't rest on anything that the failure left unsaved.
+    put_all(["bo last"])
+    scenarios.power_loss()
+    expect drain() == "{survived.replace("!", "")} last"
+  })
+}
+
+test "whatever fails, init leaves a queue or can be run again" with scenarios {
+  scenarios.run(main, autostart: false, () => {
+    _ = simulate(() => run_command("q init"))
+    if run_command("q status").exit_code != 0 { expect keyq("init") == "" }
+    put_all(["ann one"])
+    scenarios.power_loss()
+    expect contents() == "one, "
+  })
+}
+
+table Concurrent | arguments: Str {
+  put            | "q put bo three"
+  lend           | "q take"
+  acknowledge    | "q ack 1.1.ann"
+  reject         | "q fail 1.1.ann"
+  status         | "q status"
+}
+
+test "two commands at once act as if one ran after the other" (
+  first: Concurrent,
+  second: Concurrent,
+) with scenarios {
+  with_queue("--first-delay 5m", () => {
+    put_all(["ann one", "bo two", "ann three"])
+    expect take_next("--lease 1h") == "1.1.ann one"
+    scenarios.check_concurrent(first.arguments, second.arguments, reads: ["q status"])
+  })
+}

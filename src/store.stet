@@ -15,6 +15,7 @@ pub fn create(path: Path, settings: Settings) {
 
   // Segments with no head are a damaged queue's, and a new queue would delete them.
   if folder.list_names().any(name => name == layout.head_name or layout.is_segment_name(name)) {
+    folder.sync()  // The run that created it may not have got this far.
     fail AlreadyExists {}
   }
 
@@ -30,7 +31,13 @@ pub fn Store.open(path: Path) -> Store { Store { folder: io.Folder.open_to_edit(
 // memory is dropped, since it may be ahead of the files.
 pub fn Store.transact<E>(edit self, work: fn(edit Transaction) fails E) {
   _lock = @folder.lock()
+  last_seen = @known?.head
   Version { head, queue } = journal.read_latest(@folder, @known.take())
+
+  // Whoever saved that head may have been stopped before it was durable. Nothing may be reported or
+  // deleted on the strength of a commit that a power cut could still undo.
+  if head != last_seen { @folder.sync() }
+
   var transaction = Transaction { folder: @folder, head, queue }
   work(edit transaction)
 
@@ -147,8 +154,6 @@ fn Transaction.park(edit self, key: Text) {
   }
 }
 
-// Call this only after a commit of this process's own. A head that it has merely read may not be
-// durable yet, and the one before it may need these files.
 fn Transaction.remove_unused_files(self) {
   var needed = Set.of(@queue.state.segments.in_use.map((id, _) => layout.segment_name(id)))
   _ = needed.add(layout.journal_name(@head.generation))
