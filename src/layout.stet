@@ -25,3 +25,8 @@ pub fn open_at_end(folder: io.Folder, name: Str, end: Size) -> io.File {
   if file.size() != end { file.resize(end) }
   file
 }
+
+// Cuts off whatever a file has past its committed size.
+pub fn cut_to(folder: io.Folder, name: Str, end: Size) {
+  if folder.stat(name) is some(stat) and stat.size > end { _ = open_at_end(folder, name, end) }
+}

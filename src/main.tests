@@ -357,3 +357,36 @@ test "two commands at once act as if one ran after the other" (
     scenarios.check_concurrent(first.arguments, second.arguments, reads: ["q status"])
   })
 }
+
+fn leave_room(bytes: Int) {
+  scenarios.main_host().edit_disk(disk => disk.free_bytes = bytes)
+}
+
+test "a message that doesn't fit leaves room for the others" with scenarios {
+  with_queue(() => {
+    put_all(["ann one"])
+    leave_room(1000)
+    result = run_command("q put bo {"x".repeat(2000)}")
+    expect result.exit_code == 3 and result.stderr.contains("full")
+    expect drain() == "one, "
+  })
+}
+
+test "a backlog with no room to be parked holds up no other key, and is parked later"
+    with scenarios {
+  with_queue("--first-delay 1m", () => {
+    put_all(["ann bad", "ann {"x".repeat(5000)}", "bo one"])
+    expect take_next() == "1.1.ann bad"
+
+    leave_room(1000)
+    for arguments in ["fail 1.1.ann", "take", "ack 3.1.bo"] {
+      result = run_command("q {arguments}")
+      expect result.exit_code == 0 and result.stderr.starts_with("keyq: warning: tidying up")
+    }
+
+    leave_room(1_000_000)
+    put_all(["ann last"])
+    [status] = rows_of<Status>("status") else panic("there's one line")
+    expect (status.keys, status.main.segments, status.parked.messages) == (1, 0, 3)
+  })
+}

@@ -31,27 +31,45 @@ pub fn Store.open(path: Path) -> Store { Store { folder: io.Folder.open_to_edit(
 // memory is dropped, since it may be ahead of the files.
 pub fn Store.transact<E>(edit self, work: fn(edit Transaction) fails E) {
   _lock = @folder.lock()
-  last_seen = @known?.head
-  Version { head, queue } = journal.read_latest(@folder, @known.take())
+  var transaction = begin(@folder, @known.take()), has_changed = false
+  {
+    work(edit transaction)
+    has_changed = not transaction.changes.is_empty()
+    if has_changed { transaction.commit() }
+  } catch io.Error(error) {
+    give_back_room(@folder, error)
+    fail error
+  }
 
-  // Whoever saved that head may have been stopped before it was durable. Nothing may be reported or
-  // deleted on the strength of a commit that a power cut could still undo.
-  if head != last_seen { @folder.sync() }
-
-  var transaction = Transaction { folder: @folder, head, queue }
-  work(edit transaction)
-
-  if not transaction.changes.is_empty() {
-    transaction.commit()
-
+  if has_changed {
     // The work is saved, so a failure here mustn't be reported as its failure.
-    transaction.tidy() catch e {
-      io.print_error("keyq: warning: tidying up is put off until the next change: {e}")
+    transaction.tidy() catch error {
+      io.print_error("keyq: warning: tidying up is put off until the next change: {error}")
+      give_back_room(@folder, error)
       return
     }
   }
 
   @known = Version { head: transaction.head, queue: take transaction.queue }
+}
+
+fn begin(folder: io.Folder, take known: Version?) -> Transaction {
+  last_seen = known?.head
+  Version { head, queue } = journal.read_latest(folder, known)
+
+  // Whoever saved that head may have been stopped before it was durable. Nothing may be reported or
+  // deleted on the strength of a commit that a power cut could still undo.
+  if head != last_seen { folder.sync() }
+
+  Transaction { folder, head, queue }
+}
+
+// A write that filled the disk would leave no room for the acknowledgements that can free some.
+fn give_back_room(folder: io.Folder, cause: io.Error) {
+  if cause.reason is not :full { return }
+  begin(folder, none).discard_leftovers() catch _ {
+    io.print_error("keyq: warning: what was partly written couldn't be removed")
+  }
 }
 
 pub type Transaction {
@@ -161,5 +179,13 @@ fn Transaction.remove_unused_files(self) {
     if (layout.is_segment_name(name) or layout.is_journal_name(name)) and not needed.has(name) {
       @folder.remove(name, durable: false)
     }
+  }
+}
+
+fn Transaction.discard_leftovers(self) {
+  @remove_unused_files()
+  layout.cut_to(@folder, layout.journal_name(@head.generation), @head.size)
+  for id, segment in @queue.state.segments.in_use {
+    layout.cut_to(@folder, layout.segment_name(id), segment.size)
   }
 }
