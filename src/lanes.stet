@@ -1,6 +1,6 @@
 // A lane holds the unfinished messages of one key. Only the first of them can be offered.
 import bytes { Bytes }
-import ./segments { Location, Place, Segments }
+import ./segments { Location, Place, RecordSize, SegmentId, Segments }
 
 // Ids count up from 1 across all keys, so a smaller id means an earlier message.
 pub data Message { id: Int, put_at: Moment, location: Location }
@@ -49,8 +49,11 @@ pub type Lane {
 
 pub Lane is Bytes
 
-pub fn Lane.new(edit segments: Segments, id: Int, size: Size, at: Moment) -> Lane {
+pub fn Lane.new(edit segments: Segments, id: Int, size: RecordSize, at: Moment) -> Lane {
   claim result.ids() == [id] and result.last().id == id
+  claim every segment: SegmentId {
+    segments.live_bytes(segment) == (old segments).live_bytes(segment) + result.bytes_in(segment)
+  }
 
   message = Message { id, put_at: at, location: segments.allocate(:main, size) }
   Lane { messages: Deque.of([message]), stage: :fresh(id) }
@@ -62,11 +65,41 @@ pub fn Lane.last(self) -> Message { @messages[@messages.size - 1] }
 
 pub spec fn Lane.ids(self) -> [Int] { @messages.items().map(message => message.id) }
 
+pub spec fn Lane.bytes_in(self, segment: SegmentId) -> Int {
+  @messages.items().sum(message => message.location.bytes_in(segment))
+}
+
+// The live bytes of a segment that belong to other lanes. No change to a lane alters them.
+spec fn others_bytes(lane: Lane, segments: Segments, segment: SegmentId) -> Int {
+  segments.live_bytes(segment) - lane.bytes_in(segment)
+}
+
+// Adds this lane's bytes to a total for each segment.
+pub fn Lane.add_to(self, edit tally: Map<SegmentId, Int>) {
+  claim every id: SegmentId {
+    (tally.get(id) else 0) == ((old tally).get(id) else 0) + @bytes_in(id)
+  }
+
+  for at in 0..@messages.size {
+    invariant every id: SegmentId {
+      (tally.get(id) else 0)
+        == ((old tally).get(id) else 0)
+          + @messages.items()[..at].sum(message => message.location.bytes_in(id))
+    }
+
+    location = @messages[at].location
+    tally.get_or_insert(location.segment, 0) += location.size
+  }
+}
+
 pub fn Lane.needs_parking(self) -> Bool { @blockage is not none and @place == :main }
 
-pub fn Lane.push(edit self, edit segments: Segments, id: Int, size: Size, at: Moment) {
+pub fn Lane.push(edit self, edit segments: Segments, id: Int, size: RecordSize, at: Moment) {
   require id > @last().id
   claim @ids() == (old self).ids() + [id] and @last().id == id
+  claim every segment: SegmentId {
+    others_bytes(self, segments, segment) == others_bytes(old self, old segments, segment)
+  }
 
   @messages.push_back(Message { id, put_at: at, location: segments.allocate(@place, size) })
 }
@@ -75,6 +108,9 @@ pub fn Lane.push(edit self, edit segments: Segments, id: Int, size: Size, at: Mo
 pub fn Lane.advance(edit self, edit segments: Segments) {
   require @messages.size > 1
   claim (old self).ids() == [(old self).first().id] + @ids() and @last() == (old self).last()
+  claim every segment: SegmentId {
+    others_bytes(self, segments, segment) == others_bytes(old self, old segments, segment)
+  }
 
   segments.release(@first().location)
   @messages.pop_front()
@@ -83,8 +119,11 @@ pub fn Lane.advance(edit self, edit segments: Segments) {
 }
 
 // Gives the first message a new record, for a new body.
-pub fn Lane.replace_first(edit self, edit segments: Segments, size: Size) {
+pub fn Lane.replace_first(edit self, edit segments: Segments, size: RecordSize) {
   claim @ids() == (old self).ids() and @last().id == (old self).last().id
+  claim every segment: SegmentId {
+    others_bytes(self, segments, segment) == others_bytes(old self, old segments, segment)
+  }
 
   message = @first()
   @messages.set(0, Message { ..message, location: segments.allocate(@place, size) })
@@ -94,11 +133,17 @@ pub fn Lane.replace_first(edit self, edit segments: Segments, size: Size) {
 // Gives each message a new location, at the end of the parked segments.
 pub fn Lane.park(edit self, edit segments: Segments) {
   claim @ids() == (old self).ids() and @last().id == (old self).last().id and @place == :parked
+  claim every segment: SegmentId {
+    others_bytes(self, segments, segment) == others_bytes(old self, old segments, segment)
+  }
 
   for at in 0..@messages.size {
     invariant @messages.size == (old @messages).size
     invariant every i in 0..@messages.size { @messages[i].id == (old @messages)[i].id }
     invariant every i in 0..at { @messages[i].location.segment.place == :parked }
+    invariant every segment: SegmentId {
+      others_bytes(self, segments, segment) == others_bytes(old self, old segments, segment)
+    }
 
     message = @messages[at]
     location = segments.allocate(:parked, message.location.size)

@@ -4,7 +4,7 @@ import backoff
 import bytes { Bytes }
 import ./lanes { Blockage, Lane, Line, Stage }
 import ./schedule { Schedule }
-import ./segments { SegmentSize, Segments }
+import ./segments { RecordSize, SegmentId, SegmentSize, Segments }
 
 pub type Period = Duration where it > 0s, "must be above 0"
 
@@ -18,7 +18,7 @@ pub data Settings {
 pub data Receipt { key: Text, id: Int, attempt: Int }
 
 pub type Change =
-  | put(key: Text, size: Size, at: Moment)
+  | put(key: Text, size: RecordSize, at: Moment)
   | offer(key: Text, until: Moment)
   | acknowledge(Receipt)
   | reject(Receipt, at: Moment, reason: Text)
@@ -26,7 +26,7 @@ pub type Change =
   | park(key: Text)  // for a key that's parked already, this moves its messages together
   | seal_parked
   | skip(key: Text, id: Int)
-  | replace(key: Text, id: Int, size: Size)
+  | replace(key: Text, id: Int, size: RecordSize)
 
 pub table Refusal | why: Str {
   nothing_ready   | "no message is ready"
@@ -51,6 +51,9 @@ pub Change is Bytes { is_saved = true }
 // `schedule` and `to_park` are indexes of the lanes.
 pub type Queue { pub readonly state: State, schedule: Schedule, to_park: Set<Text> = Set() }
   claim every _, lane in @state.lanes { lane.last().id <= @state.last_id }
+  claim every id: SegmentId {
+    @state.segments.live_bytes(id) == @state.lanes.values().sum(lane => lane.bytes_in(id))
+  }
   claim every key: Text, stage: Stage {
     @schedule.has(key, stage) == (@state.lanes.get(key)?.stage == stage)
   }
@@ -80,7 +83,21 @@ pub fn Queue.restore(take state: State) -> Queue? {
     schedule.add(key, lane.stage)
   }
 
-  Queue { state, schedule, to_park }
+  if state.segments.agrees_with(tally_bytes(state.lanes)) {
+    Queue { state, schedule, to_park }
+  } else {
+    none
+  }
+}
+
+fn tally_bytes(lanes: Map<Text, Lane>) -> Map<SegmentId, Int> {
+  claim every id: SegmentId {
+    (result.get(id) else 0) == lanes.values().sum(lane => lane.bytes_in(id))
+  }
+
+  var tally = Map<SegmentId, Int>()
+  for _, lane in lanes { lane.add_to(edit tally) }
+  tally
 }
 
 // The ids of a key's unfinished messages.
@@ -225,7 +242,7 @@ fn Queue.check_offender(self, key: Text, id: Int) {
   if lane.stage is :out(_) { fail Refusal.being_retried }
 }
 
-fn Queue.put(edit self, key: Text, size: Size, at: Moment) {
+fn Queue.put(edit self, key: Text, size: RecordSize, at: Moment) {
   @state.last_id += 1
   if edit @state.lanes.get(key) is some(lane) {
     lane.push(edit @state.segments, @state.last_id, size, at)
@@ -279,4 +296,18 @@ fn Queue.set_stage(edit self, key: Text, stage: Stage) {
   earlier = replace(edit @state.lanes[key].stage, stage)
   @schedule.remove(key, earlier)
   @schedule.add(key, stage)
+}
+
+// The store deletes only segments that aren't in use, so this says that it deletes no message.
+pub proof fn messages_keep_their_segments(queue: Queue) {
+  claim every _, lane in queue.state.lanes {
+    every message in lane.messages { queue.state.segments.in_use.has(message.location.segment) }
+  }
+}
+
+pub proof fn only_messages_keep_a_segment(queue: Queue, id: SegmentId) {
+  require queue.state.segments.in_use.has(id)
+  claim any _, lane in queue.state.lanes {
+    any message in lane.messages { message.location.segment == id }
+  }
 }

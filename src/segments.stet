@@ -8,7 +8,13 @@ pub type Place = main | parked
 pub data SegmentId { place: Place, number: Int }
 
 // Where a record is. `size` counts the whole record, and not just the message's body.
-pub data Location { segment: SegmentId, offset: Size, size: Size }
+pub data Location { segment: SegmentId, offset: Size, size: RecordSize }
+
+pub type RecordSize = Size where it > 0
+
+pub spec fn Location.bytes_in(self, id: SegmentId) -> Int {
+  if @segment == id { @size } else { 0 }
+}
 
 // `live_bytes` is the part of `size` that belongs to unfinished messages.
 pub data Segment { size: Size = 0, live_bytes: Size = 0 }
@@ -22,14 +28,30 @@ pub type Segments {
   growing_main: Int? = none,
   growing_parked: Int? = none,
 }
+  claim every _, segment in @in_use { segment.live_bytes > 0 }
 
 pub Segments is Bytes
 
 pub fn Segments.new(target_size: SegmentSize) -> Segments { Segments { target_size } }
 
+pub spec fn Segments.live_bytes(self, id: SegmentId) -> Int { @in_use.get(id)?.live_bytes else 0 }
+
+// Whether these are the live bytes of every segment.
+pub fn Segments.agrees_with(self, tally: Map<SegmentId, Int>) -> Bool {
+  claim if result {
+    every id: SegmentId { @live_bytes(id) == (tally.get(id) else 0) }
+  }
+
+  @in_use.all((id, segment) => tally.get(id) == segment.live_bytes)
+    and tally.all((id, _) => @in_use.has(id))
+}
+
 // Finds room for a record. One that's larger than the target size gets a segment to itself.
-pub fn Segments.allocate(edit self, place: Place, size: Size) -> Location {
+pub fn Segments.allocate(edit self, place: Place, size: RecordSize) -> Location {
   claim result.segment.place == place and result.size == size
+  claim every id: SegmentId {
+    @live_bytes(id) == (old self).live_bytes(id) + result.bytes_in(id)
+  }
 
   // The record goes after all that its segment holds, so it overwrites nothing.
   claim result.offset == ((old @in_use).get(result.segment)?.size else 0)
@@ -56,8 +78,8 @@ pub fn Segments.allocate(edit self, place: Place, size: Size) -> Location {
 
 // Gives up a record. Its segment goes out of use with its last live record.
 pub fn Segments.release(edit self, location: Location) {
-  claim every id, segment in old @in_use {
-    if id != location.segment or segment.live_bytes > location.size { @in_use.has(id) }
+  claim every id: SegmentId {
+    @live_bytes(id) == (old self).live_bytes(id) - location.bytes_in(id)
   }
 
   edit segment = @in_use.get(location.segment) else panic("a live record's segment is in use")
