@@ -93,6 +93,8 @@ pub fn serve(edit store: Store) {
 const max_held_output = 1 << 22
 
 fn answer_all(edit store: Store, waiting: [Request]) {
+  claim before io.write_stdout(_) { last Store.transact returned _ }
+
   var answered = 0
   while answered < waiting.size {
     var output = ""

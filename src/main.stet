@@ -56,6 +56,9 @@ Command is cli.Cli {
 
 InitOptions is cli.Cli { segment_size as "--segment-size BYTES" }
 
+// Nothing else deletes a file, so its claim about what it keeps covers the whole program.
+claim never uses io.Folder.remove except [store.Transaction.remove_unused_files]
+
 const refused: u8 = 1
 const bad_input: u8 = 2
 const failed: u8 = 3
@@ -102,6 +105,8 @@ fn run(folder: Path, command: Command) -> u8 {
 }
 
 fn run_one(folder: Path, request: Request) {
+  claim before io.with_stdout(_) { Store.transact returned _ }
+
   var queue = Store.open(folder), reply = Reply.done
   queue.transact((edit transaction) => {
     reply = requests.answer(edit transaction, request, Clock.now())

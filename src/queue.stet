@@ -1,6 +1,5 @@
 // The queue's rules. It knows each unfinished message's key, id and location, but not its body, and
 // it uses no files and no clock. Applying the same changes again gives the same queue.
-import backoff
 import bytes { Bytes }
 import ./lanes { Blockage, Lane, Line, Stage }
 import ./schedule { Schedule }
@@ -13,6 +12,20 @@ pub data Settings {
   first_delay: Period = 1s,  // after a message's first failure. It doubles with each further one.
   max_delay: Period = 10m,
 } where first_delay <= max_delay
+
+fn Settings.delay_after(self, failures: Int) -> Duration {
+  claim @first_delay <= result <= @max_delay
+
+  var delay: Duration = @first_delay
+  for _ in 1..failures {
+    invariant @first_delay <= delay <= @max_delay
+
+    if delay == @max_delay { break }
+    delay = min(delay + delay, @max_delay)
+  }
+
+  delay
+}
 
 // Names one delivery of a message, so that an answer to an earlier one isn't taken for its answer.
 pub data Receipt { key: Text, id: Int, attempt: Int }
@@ -27,6 +40,15 @@ pub type Change =
   | seal_parked
   | skip(key: Text, id: Int)
   | replace(key: Text, id: Int, size: RecordSize)
+
+spec fn Change.is_about(self, key: Text) -> Bool {
+  match self {
+    :put(k, _, _) | :offer(k, _) | :wake(k, _) | :park(k) | :skip(k, _) | :replace(k, _, _) =>
+      k == key
+    :acknowledge(receipt) | :reject(receipt, _, _) => receipt.key == key
+    :seal_parked => false
+  }
+}
 
 pub table Refusal | why: Str {
   nothing_ready   | "no message is ready"
@@ -199,6 +221,63 @@ pub fn Queue.apply(edit self, change: Change) {
     }
   }
 
+  // What happens to one key leaves every other just as it was.
+  claim every key: Text {
+    change.is_about(key) or identical(@state.lanes.get(key), (old @state).lanes.get(key))
+  }
+
+  // A put is never refused, and a message that's ready can be offered. It's its key's earliest.
+  claim if change is :put(_, _, _) { succeeds }
+  claim if change is :offer(key, _) {
+    succeeds == ((old self).is_in(key, :fresh) or (old self).is_in(key, :returning))
+  }
+
+  claim if succeeds and change is :offer(key, until) {
+    @stage(key) == :out(until) and @receipt(key)?.id == @unfinished(key).first()
+  }
+
+  // Only an offer passes the turn to the other line.
+  claim @state.served_fresh_last
+    == if succeeds and change is :offer(key, _) {
+      (old self).is_in(key, :fresh)
+    } else {
+      old @state.served_fresh_last
+    }
+
+  // An answer counts if, and only if, it's for the delivery that's out. Nothing else ends that.
+  claim if change is :acknowledge(receipt) | :reject(receipt, _, _) {
+    succeeds == ((old self).receipt(receipt.key) == receipt)
+  }
+
+  claim every key: Text {
+    if (old self).is_in(key, :out) and change is not :acknowledge(_) | :reject(_, _, _) {
+      @receipt(key) == (old self).receipt(key) and @stage(key) == (old self).stage(key)
+    }
+  }
+
+  // A failure blocks the key for a delay, which only its end or an operator can cut short.
+  claim if succeeds and change is :reject(receipt, at, _) {
+    @state.lanes.get(receipt.key) is some(lane)
+      and lane.blockage is not none
+      and lane.stage is :resting(until)
+      and at + @state.settings.first_delay <= until <= at + @state.settings.max_delay
+  }
+
+  claim every key: Text {
+    if (old self).stage(key) is some(:resting(until)) and @stage(key) != :resting(until) {
+      change is :skip(_, _) | :replace(_, _, _) or (change is :wake(_, at) and until <= at)
+    }
+  }
+
+  // A key is held back only by a failure of its own, or while a worker has its message.
+  claim every key: Text {
+    if @is_in(key, :resting) and not (old self).is_in(key, :resting) { change is :reject(_, _, _) }
+  }
+
+  claim every key: Text {
+    if @is_in(key, :out) and not (old self).is_in(key, :out) { change is :offer(_, _) }
+  }
+
   match change {
     :put(key, size, at) => @put(key, size, at)
     :offer(key, until) => @offer(key, until)
@@ -283,8 +362,7 @@ fn Queue.block(edit self, key: Text, at: Moment, reason: Text) {
   blockage = Blockage { since: blockage?.since else at, failures, reason }
   if @state.lanes[key].place == :main { _ = @to_park.add(key) }
 
-  delay = backoff.delay_after(failures, @state.settings.first_delay, @state.settings.max_delay)
-  @set_stage(key, :resting(at + delay))
+  @set_stage(key, :resting(at + @state.settings.delay_after(failures)))
 }
 
 fn Queue.join_rotation(edit self, key: Text) {

@@ -173,6 +173,12 @@ fn Transaction.park(edit self, key: Text) {
 }
 
 fn Transaction.remove_unused_files(self) {
+  require @changes.is_empty()  // Until they're committed, the saved state may need more files.
+  claim before io.Folder.remove(_, removed, _) {
+    removed != layout.journal_name(@head.generation)
+      and every id, _ in @queue.state.segments.in_use { removed != layout.segment_name(id) }
+  }
+
   var needed = Set.of(@queue.state.segments.in_use.map((id, _) => layout.segment_name(id)))
   _ = needed.add(layout.journal_name(@head.generation))
   for name in @folder.list_names() {
