@@ -125,6 +125,21 @@ test "a damaged message is never offered, and holds up only its own key" with sc
   })
 }
 
+test "a parked segment that can't be read holds up only the keys that are in it" with scenarios {
+  with_queue(() => {
+    block_ann()
+    put_all(["bo fine"])
+    scenarios.main_host().edit_disk(disk => disk.denied = ["q/parked-00000002"])
+    wait(1s)
+    expect take_next() == "3.1.bo fine"
+    expect rows_of<Blocked>("blocked")[0].reason.starts_with("its record can't be read")
+
+    scenarios.main_host().edit_disk(disk => disk.denied = [])
+    wait(2s)
+    expect take_next() == "1.3.ann bad"
+  })
+}
+
 // Blocks ann at the first of her two messages.
 fn block_ann() {
   put_all(["ann bad", "ann good"])

@@ -69,8 +69,8 @@ fn pass_time(edit transaction: Transaction, now: Moment) {
 
 fn read_receipt(text: Str) -> Receipt { receipts.parse(text) else fail Refusal.stale_receipt }
 
-// Hands the next message to a worker. One that's damaged fails here, and so blocks only its own
-// key.
+// Hands the next message to a worker. One that can't be read fails here as a worker would fail it,
+// so that it blocks only its own key.
 fn lend(edit transaction: Transaction, now: Moment, lease: Duration) -> Delivery {
   pass_time(edit transaction, now)
 
@@ -79,13 +79,24 @@ fn lend(edit transaction: Transaction, now: Moment, lease: Duration) -> Delivery
     transaction.apply(:offer(key, now + lease))
     receipt = transaction.queue.receipt(key) else panic("it was just offered")
 
-    message = transaction.queue.state.lanes[key].first()
-    if transaction.body(key, message) is some(body) {
-      text = receipts.format(receipt)
-      return Delivery { receipt: text, key, id: receipt.id, attempt: receipt.attempt, body }
+    body = first_body(edit transaction, key) catch unreadable {
+      transaction.apply(:reject(receipt, now, unreadable.reason))
+      continue
     }
 
-    reason = "its record in {layout.segment_name(message.location.segment)} is damaged"
-    transaction.apply(:reject(receipt, now, reason))
+    text = receipts.format(receipt)
+    return Delivery { receipt: text, key, id: receipt.id, attempt: receipt.attempt, body }
   }
+}
+
+data Unreadable { reason: Text }
+
+fn first_body(edit transaction: Transaction, key: Text) -> Text {
+  message = transaction.queue.state.lanes[key].first()
+  body = transaction.body(key, message) catch error {
+    fail Unreadable { reason: "its record can't be read: {error.unquoted()}" }
+  }
+
+  name = layout.segment_name(message.location.segment)
+  body else fail Unreadable { reason: "its record in {name} is damaged" }
 }
