@@ -1,5 +1,6 @@
 // These tests run the real main on a simulated machine.
 import json
+import sim
 import server/scenarios {
   CommandResult, becomes_true, read_file_bytes, run_command, start_command, wait, write_file,
 }
@@ -341,6 +342,34 @@ test "whatever fails, a command is done or not done, and no message is lost" wit
     put_all(["bo last"])
     scenarios.power_loss()
     expect drain() == "{survived.replace("!", "")} last"
+  })
+}
+
+test "whatever fails while parked segments are repacked, no message is lost" with scenarios {
+  with_queue("--segment-size 100 --first-delay 5m", () => {
+    block_ann()
+    put_all(["bo bad"])
+    expect take_next() == "3.1.bo bad"
+    expect keyq("fail 3.1.bo") == ""
+
+    // Each of ann's messages shares a segment with a long one of bo's, and bo's then drain.
+    long = "x".repeat(60)
+    for number in 1..=4 { put_all(["bo {long}", "ann {number}"]) }
+    expect keyq("skip bo 3") == ""
+    for id in [4, 6, 8] {
+      expect take_next() == "{id}.1.bo {long}"
+      expect keyq("ack {id}.1.bo") == ""
+    }
+
+    expect take_next() == "10.1.bo {long}"
+    expect rows_of<Status>("status")[0].parked.segments == 5
+    result = simulate(() => run_command("q ack 10.1.bo"))
+    if not sim.had_generated_fault() { expect rows_of<Status>("status")[0].parked.segments == 2 }
+
+    scenarios.power_loss()
+    left = contents()
+    all_of_ann = "!bad good 1 2 3 4, "
+    expect left == all_of_ann or (result.exit_code != 0 and left == all_of_ann + long)
   })
 }
 
