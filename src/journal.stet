@@ -9,6 +9,7 @@ import io
 import ./checksums
 import ./layout
 import ./queue { Change, Queue, State }
+import ./segments { SegmentSize }
 
 pub data Head {
   generation: Size,  // which journal file is in use
@@ -23,7 +24,7 @@ const min_checkpoint_gap = 1 << 16
 
 // Waiting until the changes are half the checkpoint's size keeps the cost of checkpoints in
 // proportion to the work. A queue with tiny segments gets a tiny journal too.
-pub fn Head.needs_checkpoint(self, segment_size: Size) -> Bool {
+pub fn Head.needs_checkpoint(self, segment_size: SegmentSize) -> Bool {
   @size - @checkpoint_size > @checkpoint_size / 2 + min(segment_size, min_checkpoint_gap)
 }
 

@@ -5,7 +5,7 @@ import json
 import system
 import ./batch { BadLine }
 import ./journal { Problem }
-import ./queue { Period, Refusal, Settings }
+import ./queue { Period, Refusal, Settings, default_first_delay, default_max_delay }
 import ./requests { Reply, Request }
 import ./segments { SegmentSize }
 import ./store { AlreadyExists, Store }
@@ -27,9 +27,9 @@ type Command =
   | batch  // answer requests from standard input, as lines of JSON
 
 data InitOptions {
-  segment_size: SegmentSize = 16_777_216,  // how large a segment grows
-  first_delay: Period = 1s,                // the wait before the first retry, which then doubles
-  max_delay: Period = 10m,                 // the longest wait between retries
+  segment_size: SegmentSize = 16_777_216,     // how large a segment grows
+  first_delay: Period = default_first_delay,  // the first wait for a retry, which then doubles
+  max_delay: Period = default_max_delay,      // the longest wait between retries
 } where first_delay <= max_delay, "--first-delay is above --max-delay"
 
 data TakeOptions {
@@ -58,6 +58,9 @@ InitOptions is cli.Cli { segment_size as "--segment-size BYTES" }
 
 // Nothing else deletes a file, so its claim about what it keeps covers the whole program.
 claim never uses io.Folder.remove except [store.Transaction.remove_unused_files]
+claim never uses io.remove
+claim never uses io.remove_tree
+claim never uses io.Folder.remove_tree
 
 const refused: u8 = 1
 const bad_input: u8 = 2

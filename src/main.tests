@@ -1,6 +1,5 @@
 // These tests run the real main on a simulated machine.
 import json
-import sim
 import server/scenarios {
   CommandResult, becomes_true, read_file_bytes, run_command, start_command, wait, write_file,
 }
@@ -69,6 +68,18 @@ test "a wrong command line exits with 2" with scenarios {
       expect run_command(arguments).exit_code == 2
     }
   })
+}
+
+test "the largest settings and an empty key work" with scenarios {
+  with_queue(
+    "--segment-size 9223372036854775807 --first-delay 1000000h --max-delay 1000000h",
+    () => {
+      put_all(["'' ''"])
+      expect take_next("--lease 1000000h") == "1.1. "
+      expect keyq("fail 1.1.") == ""
+      expect rows_of<Blocked>("blocked").map(row => row.key) == [""]
+    },
+  )
 }
 
 test "a queue that's missing, damaged or already there is reported" with scenarios {
@@ -364,7 +375,7 @@ test "whatever fails while parked segments are repacked, no message is lost" wit
     expect take_next() == "10.1.bo {long}"
     expect rows_of<Status>("status")[0].parked.segments == 5
     result = simulate(() => run_command("q ack 10.1.bo"))
-    if not sim.had_generated_fault() { expect rows_of<Status>("status")[0].parked.segments == 2 }
+    if result == CommandResult {} { expect rows_of<Status>("status")[0].parked.segments == 2 }
 
     scenarios.power_loss()
     left = contents()

@@ -7,10 +7,13 @@ import ./segments { RecordSize, SegmentId, SegmentSize, Segments }
 
 pub type Period = Duration where it > 0s, "must be above 0"
 
+pub const default_first_delay: Period = 1s
+pub const default_max_delay: Period = 10m
+
 pub data Settings {
   segment_size: SegmentSize,
-  first_delay: Period = 1s,  // after a message's first failure. It doubles with each further one.
-  max_delay: Period = 10m,
+  first_delay: Period = default_first_delay,  // It doubles with each further failure.
+  max_delay: Period = default_max_delay,
 } where first_delay <= max_delay
 
 fn Settings.delay_after(self, failures: Int) -> Duration {

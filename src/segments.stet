@@ -19,7 +19,7 @@ pub spec fn Location.bytes_in(self, id: SegmentId) -> Int {
 // `live_bytes` is the part of `size` that belongs to unfinished messages.
 pub data Segment { size: Size = 0, live_bytes: Size = 0 }
 
-pub type SegmentSize = Size where it > 0, "must be above 0"
+pub type SegmentSize = Int where it >= 1
 
 pub type Segments {
   target_size: SegmentSize,
