@@ -21,3 +21,24 @@ SPEC.md is a brief, so these were decided here. The owner may want other answers
    operator replaces it.
 6. **An answer is kept.** What a command has reported as done survives a crash or a power cut. A
    command that's cut short happens completely or not at all.
+
+## Other rules
+- Keys and bodies are UTF-8 text of any length, and may be empty.
+- A queue's settings are fixed by `init`, which refuses a folder that has a head or any segment.
+- Only `take`, `skip` and `replace` end the leases and delays that are over. Until one does, a late
+  `ack` or `fail` still counts, and the reports show the state as it was.
+- Leases and delays follow the wall clock, so setting it back lengthens them.
+- A receipt is good for one answer. Repeating an `ack` or a `fail` is refused.
+- `skip` and `replace` are refused while a worker has the message, until its lease is over.
+- A replaced message keeps its id and its count of failures, and its key stays blocked until it's
+  acknowledged or skipped.
+- Once a key is parked, its new messages are parked too, until it has none left.
+- `held_messages` and `held_bytes` leave out the offending message. Bytes count whole records.
+- A message that's damaged or can't be read fails when its turn comes, and so blocks only its key. `show`
+  gives a damaged one a null body. A damaged journal or head stops every command, and has no repair.
+- If parking or other tidying fails, as on a full disk, the command still succeeds, with a warning, and
+  the next change tries again. Every change needs a little free room, even an `ack`.
+- After exit code 3 or a kill, a change may or may not have been made, so a repeated `put` can add its
+  message twice.
+- A batch stops at a line that isn't a request, after answering those before it. It ignores blank
+  lines, and a refusal doesn't stop it or change its exit code.
