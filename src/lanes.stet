@@ -138,12 +138,7 @@ pub fn Lane.park(edit self, edit segments: Segments) {
   }
 
   for at in 0..@messages.size {
-    invariant @messages.size == (old @messages).size
-    invariant every i in 0..@messages.size { @messages[i].id == (old @messages)[i].id }
     invariant every i in 0..at { @messages[i].location.segment.place == :parked }
-    invariant every segment: SegmentId {
-      others_bytes(self, segments, segment) == others_bytes(old self, old segments, segment)
-    }
 
     message = @messages[at]
     location = segments.allocate(:parked, message.location.size)

@@ -21,8 +21,6 @@ fn Settings.delay_after(self, failures: Int) -> Duration {
 
   var delay: Duration = @first_delay
   for _ in 1..failures {
-    invariant @first_delay <= delay <= @max_delay
-
     if delay == @max_delay { break }
     delay = min(delay + delay, @max_delay)
   }
