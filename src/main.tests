@@ -375,12 +375,15 @@ test "whatever fails while parked segments are repacked, no message is lost" wit
     expect take_next() == "10.1.bo {long}"
     expect rows_of<Status>("status")[0].parked.segments == 5
     result = simulate(() => run_command("q ack 10.1.bo"))
-    if result == CommandResult {} { expect rows_of<Status>("status")[0].parked.segments == 2 }
-
     scenarios.power_loss()
     left = contents()
     all_of_ann = "!bad good 1 2 3 4, "
     expect left == all_of_ann or (result.exit_code != 0 and left == all_of_ann + long)
+
+    // A repack that was interrupted is finished by the next change.
+    _ = keyq(if left == all_of_ann { "put cy next" } else { "ack 10.1.bo" })
+    expect rows_of<Status>("status")[0].parked.segments == 2
+    expect contents() == all_of_ann
   })
 }
 
