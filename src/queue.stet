@@ -172,6 +172,15 @@ pub fn Queue.due_change(self, now: Moment) -> Change? {
     if @stage(key) is some(:out(until) | :resting(until)) and until <= now { result is not none }
   }
 
+  // None is early. A lease's failure dates from its end, however late that's noticed.
+  claim match result {
+    some(:reject(receipt, at, _)) =>
+      @receipt(receipt.key) == receipt and @stage(receipt.key) == :out(at) and at <= now
+    some(:wake(key, at)) => @stage(key) is some(:resting(until)) and until <= at and at == now
+    some(_) => false
+    none => true
+  }
+
   if @schedule.first(:out) is some(entry) and entry.stage is :out(until) and until <= now {
     receipt = @receipt(entry.key) else panic("a key in that line has a message out")
     return :reject(receipt, until, "the lease ran out")

@@ -87,6 +87,18 @@ test "a lease that runs out is a failure, and its receipt is no longer good" {
   expect queue.apply(:reject(late, start, "")) fails :stale_receipt
 }
 
+test "a lease and a delay last to their final microsecond" {
+  var queue = queue_of(["a"])
+  receipt = queue.take_next()
+  expect queue.due_change(start + 30s - 1us) is none
+  expect queue.due_change(start + each(30s, 1h))
+    == :reject(receipt, start + 30s, "the lease ran out")
+
+  queue.apply(:reject(receipt, start, "bad"))
+  expect queue.due_change(start + 1s - 1us) is none
+  expect queue.due_change(start + 1s) == :wake("a", start + 1s)
+}
+
 test "retries and new messages take alternate turns" {
   var queue = queue_of(["a", "b", "c", "x", "y"])
   for _ in 0..3 { queue.fail_next() }
