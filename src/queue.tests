@@ -141,3 +141,17 @@ test "parked keys drain in rotation, between new messages" {
     queue.apply(:acknowledge(receipt))
   }
 }
+
+test "keys that keep failing don't starve one that has recovered" {
+  var queue = queue_of(["a", "b", "healed", "healed", "healed"]), now = start
+  for _ in 0..3 { queue.fail_next() }
+  queue.park_all()
+
+  // The worker is so slow that a failed key's delay is always over by the next take.
+  for key in ["a", "b", "healed", "a", "b", "healed", "a", "b", "healed"] {
+    now += 1h
+    receipt = queue.take_next(now)
+    expect receipt.key == key
+    queue.apply(if key == "healed" { :acknowledge(receipt) } else { :reject(receipt, now, "bad") })
+  }
+}

@@ -31,38 +31,105 @@ data Item {
 }
 
 data Model {
-  items: List<Item> = [],  // the unfinished messages, in the order that they were put
+  items: List<Item> = [],     // the unfinished messages, in the order that they were put
+  rotation: List<Text> = [],  // the blocked or parked keys that are ready, longest waiting first
   puts: Int = 0,
   now: Moment = Moment.epoch(),
-  was_last_parked: Bool? = none,
+  was_last_new: Bool = false,
 }
 
 const lease = 20s
 
 fn Model.first_of(self, key: Str) -> Int? { @items.find_where(item => item.key == key) }
 
+fn Model.join_rotation(edit self, key: Text) {
+  @rotation.retain(other => other != key)
+  @rotation.push(key)
+}
+
 fn Model.fail_item(edit self, at: Int, when: Moment) {
   @items[at].failures += 1
   @items[at].lease_ends = none
   @items[at].retry_at = when + [2s, 4s, 8s, 10s][min(@items[at].failures, 4) - 1]
-
-  key = copy @items[at].key
-  for edit item in @items {
-    if item.key == key { item.is_parked = true }
-  }
 }
 
-fn Model.end_leases(edit self) {
+fn Model.finish_item(edit self, at: Int) {
+  item = @items.remove(at)
+  @rotation.retain(key => key != item.key)
+  if item.is_parked and @first_of(item.key) is not none { @join_rotation(item.key) }
+}
+
+fn Model.pass_time(edit self) {
   for at in 0..@items.size {
     if @items[at].lease_ends is some(end) and end <= @now { @fail_item(at, end) }
   }
+
+  delays = @items.filter_map(item => (try item.retry_at, copy item.key))
+  for (end, key) in delays.sorted() {
+    if end > @now { break }
+    @items[@first_of(key) else panic("it has a delay")].retry_at = none
+    @join_rotation(key)
+  }
 }
 
-fn Model.ready(self) -> List<Item> {
-  @items.filter(item => {
+// Parking follows a commit, so a key that's blocked and freed within one is never parked.
+fn Model.park_blocked_keys(edit self) {
+  blocked = @items.filter(item => item.failures > 0).map(item => copy item.key)
+  for edit item in @items {
+    if blocked.has(item.key) { item.is_parked = true }
+  }
+}
+
+fn Model.put(edit self, key: Text, body: Text) -> Reply {
+  @puts += 1
+  is_parked = @items.any(item => item.key == key and item.is_parked)
+  @items.push(Item { id: @puts, key, body, is_parked })
+  :stored(Stored { id: @puts })
+}
+
+// The rotation and the oldest new message take alternate turns.
+fn Model.lend(edit self) -> Reply {
+  @pass_time()
+  oldest_new = @items.find_where(item => {
     is_first = not @items.any(other => other.key == item.key and other.id < item.id)
-    is_first and item.lease_ends is none and (item.retry_at else @now) <= @now
+    is_first and item.attempts == 0 and not item.is_parked
   })
+
+  is_new = oldest_new is not none and (@rotation.is_empty() or not @was_last_new)
+  if not is_new and @rotation.is_empty() { return :refused(:nothing_ready) }
+  @was_last_new = is_new
+
+  chosen = if is_new { oldest_new } else { @first_of(@rotation.remove(0)) }
+  edit item = @items[chosen else panic("a ready key has a message")]
+  item.attempts += 1
+  item.lease_ends = @now + lease
+  Item { id, key, body, attempts, .. } = item
+  :delivery(Delivery { receipt: item.receipt(), key, id, attempt: attempts, body })
+}
+
+fn Item.receipt(self) -> Text { "{@id}.{@attempts}.{@key}" }
+
+fn Model.answer_for(edit self, at: Int, is_handled: Bool) -> Reply {
+  if @items[at].lease_ends is none { return :refused(:stale_receipt) }
+  if is_handled { @finish_item(at) } else { @fail_item(at, @now) }
+  :done
+}
+
+// With no new body, the message is skipped.
+fn Model.operate_on(edit self, at: Int, new_body: Text?) -> Reply {
+  @pass_time()
+  item = @items[at]
+  if item.failures == 0 { return :refused(:not_blocked) }
+  if item.lease_ends is not none { return :refused(:being_retried) }
+
+  if new_body is some(body) {
+    @items[at] = Item { ..item, body, retry_at: none }
+    @join_rotation(item.key)
+  } else {
+    @finish_item(at)
+  }
+
+  :done
 }
 
 // Two stores take the steps in turn, so each has to catch up with the other.
@@ -78,74 +145,38 @@ fn World.ask(edit self, request: Request) -> Reply {
   reply
 }
 
+fn World.send(edit self, request: Request, expected: Reply) {
+  expect @ask(request) == expected
+  @model.park_blocked_keys()
+}
+
 // No body is part of another, so the files can be searched for one.
 fn World.new_body(self) -> Text { "<body {@requests}>" }
 
 fn World.put(edit self, key: Text) {
   body = @new_body()
-  @model.puts += 1
-  is_parked = @model.items.any(item => item.key == key and item.is_parked)
-  @model.items.push(Item { id: @model.puts, key, body, is_parked })
-  expect @ask(:put(key, body)) == :stored(Stored { id: @model.puts })
+  expected = @model.put(key, body)
+  @send(:put(key, body), expected)
 }
 
 fn World.lend(edit self) {
-  @model.end_leases()
-  ready = @model.ready()
-  reply = @ask(:lend(lease))
-  if ready.is_empty() {
-    expect reply == :refused(:nothing_ready)
-    return
-  }
-
-  :delivery(delivery) = reply else panic("a ready message wasn't offered")
-  item = ready.first_where(it => it.id == delivery.id) else panic("that message wasn't ready")
-  expect (delivery.key, delivery.body, delivery.attempt) == (item.key, item.body, item.attempts + 1)
-
-  // The two kinds alternate while both are ready, and the main log goes oldest first.
-  if ready.any(it => it.is_parked != item.is_parked) {
-    expect @model.was_last_parked != item.is_parked
-  }
-
-  if not item.is_parked { expect ready.all(it => it.is_parked or it.id >= item.id) }
-  @model.was_last_parked = item.is_parked
-
-  at = @model.first_of(item.key) else panic("it was ready")
-  @model.items[at].attempts += 1
-  @model.items[at].lease_ends = @model.now + lease
+  expected = @model.lend()
+  @send(:lend(lease), expected)
 }
 
 fn World.answer_for(edit self, key: Text, is_handled: Bool) {
   at = @model.first_of(key) else return
-  item = @model.items[at]
-  receipt = "{item.id}.{item.attempts}.{key}"
-  reply = @ask(if is_handled { :acknowledge(receipt) } else { :reject(receipt, "bad") })
-
-  expect reply == if item.lease_ends is none { :refused(:stale_receipt) } else { :done }
-  if item.lease_ends is none { return }
-  if is_handled { _ = @model.items.remove(at) } else { @model.fail_item(at, @model.now) }
+  receipt = @model.items[at].receipt()
+  expected = @model.answer_for(at, is_handled)
+  @send(if is_handled { :acknowledge(receipt) } else { :reject(receipt, "bad") }, expected)
 }
 
 fn World.operate_on(edit self, key: Text, skips: Bool) {
   at = @model.first_of(key) else return
-  was_parked = @model.items[at].is_parked
-  @model.end_leases()
-  item = @model.items[at]
+  id = @model.items[at].id
   body = @new_body()
-  reply = @ask(if skips { :skip(key, item.id) } else { :replace(key, item.id, body) })
-
-  expect (reply == :done) == (item.failures > 0 and item.lease_ends is none)
-  if reply != :done { return }
-  if skips {
-    _ = @model.items.remove(at)
-
-    // A key that's blocked and freed by the same command has no need to be parked.
-    for edit other in @model.items {
-      if other.key == key { other.is_parked = was_parked }
-    }
-  } else {
-    @model.items[at] = Item { ..item, body, retry_at: none }
-  }
+  expected = @model.operate_on(at, if skips { none } else { body })
+  @send(if skips { :skip(key, id) } else { :replace(key, id, body) }, expected)
 }
 
 fn World.step(edit self, step: Step) {
