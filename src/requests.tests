@@ -132,8 +132,15 @@ fn Model.operate_on(edit self, at: Int, new_body: Text?) -> Reply {
   :done
 }
 
-// Two stores take the steps in turn, so each has to catch up with the other.
-type World { model: Model = Model {}, stores: List<Store>, requests: Int = 0 }
+data Sent { request: Request, at: Moment, expected: Reply }
+
+// Two stores take the commits in turn, so each has to catch up with the other.
+type World {
+  model: Model = Model {},
+  stores: List<Store>,
+  waiting: List<Sent> = [],  // the requests that will share the next commit
+  requests: Int = 0,
+}
 
 fn open_stores() -> List<Store> { [Store.open("q"), Store.open("q")] }
 
@@ -146,7 +153,18 @@ fn World.ask(edit self, request: Request) -> Reply {
 }
 
 fn World.send(edit self, request: Request, expected: Reply) {
-  expect @ask(request) == expected
+  @requests += 1
+  @waiting.push(Sent { request, at: @model.now, expected })
+}
+
+fn World.commit(edit self) {
+  waiting = replace(edit @waiting, [])
+  @stores[@requests / 3 % 2].transact(
+    (edit it) => for sent in waiting {
+      expect answer(edit it, sent.request, sent.at) == sent.expected
+    }
+  )
+
   @model.park_blocked_keys()
 }
 
@@ -189,6 +207,7 @@ fn World.step(edit self, step: Step) {
     :replace(customer) => @operate_on(customer.name, skips: false)
     :wait(seconds) => @model.now += 1s * (seconds % 25)
     :power_cut => {
+      @commit()
       @stores.clear()
       Disk.restart(@requests % 10)
       @stores = open_stores()
@@ -221,11 +240,13 @@ fn World.check(edit self) {
   expect status.main.segments <= status.main.messages
 }
 
-fn check_steps(steps: [Step]) {
+// The steps in each list share a commit, as a batch's requests do.
+fn check_commits(commits: [List<Step>]) {
   store.create("q", Settings { segment_size: 80, first_delay: 2s, max_delay: 10s })
   var world = World { stores: open_stores() }
-  for step in steps {
-    world.step(step)
+  for steps in commits {
+    for step in steps { world.step(step) }
+    world.commit()
     world.check()
   }
 
@@ -233,24 +254,27 @@ fn check_steps(steps: [Step]) {
   for _ in 0..world.model.items.size {
     world.model.now += 1h
     world.lend()
+    world.commit()
     for customer in Customer.all { world.answer_for(customer.name, is_handled: true) }
+    world.commit()
   }
 
   expect world.model.items.is_empty()
   world.put("last")
+  world.commit()
   expect io.list_names("q").count(name => layout.is_segment_name(name)) == 1
 }
+
+fn check_steps(steps: [Step]) { check_commits(steps.map(step => List.filled(1, step))) }
 
 type Steps = List<Step> where it.size <= 40
 
 test "the engine agrees with a plain list" (steps: Steps) { check_steps(steps) }
 
 // Generated lists are short, and seldom build up a backlog behind a failure.
-test "the engine agrees with a plain list through a long, busy run" (seed: u32) {
-  set_time_limit(120s)
-  var rng = random.new(seed)
-  check_steps(List.filled_by(150, _ => {
-    customer = Customer.all[rng.below(3)]
+fn busy_steps(edit rng: random.Rng, count: Size, customers: Size) -> List<Step> {
+  List.filled_by(count, _ => {
+    customer = Customer.all[rng.below(customers)]
     match rng.below(20) {
       0..=4 => Step.put(customer)
       5..=9 => :lend
@@ -261,5 +285,38 @@ test "the engine agrees with a plain list through a long, busy run" (seed: u32) 
       17..=18 => :wait(u8(rng.below(25)))
       else => :power_cut
     }
+  })
+}
+
+test "the engine agrees with a plain list through a long, busy run" (seed: u32) {
+  set_time_limit(120s)
+  var rng = random.new(seed)
+  check_steps(busy_steps(edit rng, 150, customers: 3))
+}
+
+test "the engine agrees with a plain list when requests share commits" (seed: u32) {
+  set_time_limit(120s)
+  var rng = random.new(seed)
+  customers = 1 + rng.below(3)
+  check_commits(List.filled_by(15, _ => {
+    count = 1 + rng.below(16)
+    busy_steps(edit rng, count, customers)
   }))
+}
+
+const anns_steps: List<Step> = [
+  :put(:ann),
+  :lend,
+  :acknowledge(:ann),
+  :reject(:ann),
+  :skip(:ann),
+  :replace(:ann),
+  :wait(20),
+]
+
+test "any four steps can follow a failure in its commit, before its key is parked" {
+  set_time_limit(120s)
+  var steps: List<Step> = [:reject(:ann)]
+  for _ in 0..4 { steps.push(each(anns_steps)) }
+  check_commits([[:put(:ann), :put(:bo), :lend], steps])
 }
