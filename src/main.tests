@@ -322,6 +322,13 @@ fn drain() -> Text {
   bodies.values().map(list => list.join(" ")).join(", ")
 }
 
+// What's added next doesn't rest on anything that a failure left unsaved.
+fn expect_to_carry_on(survived: Str) {
+  put_all(["bo last"])
+  scenarios.power_loss()
+  expect drain() == "{survived.replace("!", "")} last"
+}
+
 // Each starts from "!bad good, one two", where a worker has bo's first message.
 table Interrupted | arguments: Str      | after: Str {
   put_new         | "put bo three"      | "!bad good, one two three"
@@ -348,11 +355,62 @@ test "whatever fails, a command is done or not done, and no message is lost" wit
     if each(true, false) { scenarios.power_loss() }
     survived = contents()
     expect survived == command.after or (result.exit_code != 0 and survived == before)
+    expect_to_carry_on(survived)
+  })
+}
 
-    // What's added next doesn't rest on anything that the failure left unsaved.
-    put_all(["bo last"])
-    scenarios.power_loss()
-    expect drain() == "{survived.replace("!", "")} last"
+// Starts from "bad good, one two", where workers have each key's first message.
+fn lend_ann_and_bo() {
+  put_all(["ann bad", "ann good", "bo one", "bo two"])
+  expect take_next("--lease 20m") == "1.1.ann bad"
+  expect take_next("--lease 20m") == "3.1.bo one"
+}
+
+// A line of a batch, its reply, and the `contents` that it leaves.
+data Exchange { request: Text, reply: Text = `{"ok":true}`, after: Text }
+
+const busy_batch: List<Exchange> = [
+  Exchange { request: `{"op":"fail","receipt":"3.1.bo"}`, after: "bad good, !one two" },
+  Exchange {
+    request: `{"op":"put","key":"bo","body":"three"}`,
+    reply: `{"ok":{"id":5}}`,
+    after: "bad good, !one two three",
+  },
+  Exchange {
+    request: `{"op":"replace","key":"bo","id":3,"body":"new"}`,
+    after: "bad good, !new two three",
+  },
+  Exchange {
+    request: `{"op":"take"}`,
+    reply: `{"ok":{"receipt":"3.2.bo","key":"bo","id":3,"attempt":2,"body":"new"}}`,
+    after: "bad good, !new two three",
+  },
+  Exchange { request: `{"op":"ack","receipt":"3.2.bo"}`, after: "bad good, two three" },
+  Exchange { request: `{"op":"fail","receipt":"1.1.ann"}`, after: "!bad good, two three" },
+]
+
+fn requests_in(exchanges: [Exchange]) -> Text { exchanges.map(it => "{it.request}\n").join("") }
+
+fn replies_in(exchanges: [Exchange]) -> Text { exchanges.map(it => "{it.reply}\n").join("") }
+
+test "whatever fails, a batch's commit is made whole or not at all, and kept once it's answered"
+    with scenarios {
+  set_time_limit(120s)
+  with_queue("--segment-size 60 --first-delay 5m", () => {
+    lend_ann_and_bo()
+    before = contents()
+
+    // A date that jumps forward would rightly end the leases.
+    result =
+      simulate(except: [:clock_jump], () => run_command("q batch", input: requests_in(busy_batch)))
+    if each(true, false) { scenarios.power_loss() }
+
+    replies = replies_in(busy_batch)
+    expect result.stdout == replies
+      or (result.exit_code != 0 and replies.starts_with(result.stdout))
+    survived = contents()
+    expect survived == busy_batch.last()?.after or (result.stdout == "" and survived == before)
+    expect_to_carry_on(survived)
   })
 }
 

@@ -25,6 +25,13 @@ const buffer_size = 1 << 20
 // A segment that's being added to. `buffer` goes after the `written` bytes that its file has.
 type Tail { segment: SegmentId, file: io.File, written: Size, buffer: List<u8> = [] }
 
+// A record is either all in the buffer or all in the file.
+fn Tail.buffered(self, location: Location) -> [u8]? {
+  if location.segment != @segment or location.offset < @written { return none }
+  start = location.offset - @written
+  @buffer[start..start + location.size]
+}
+
 fn Tail.flush(edit self) {
   if @buffer.is_empty() { return }
   @file.write_at(@written, @buffer)
@@ -71,8 +78,11 @@ pub fn Files.write(edit self, folder: io.Folder, location: Location, record: [u8
 
 // Returns none if the segment's file is missing or too short.
 pub fn Files.read(edit self, folder: io.Folder, location: Location) -> List<u8>? {
-  if edit @main_tail is some(tail) and tail.segment == location.segment { tail.flush() }
-  if edit @parked_tail is some(tail) and tail.segment == location.segment { tail.flush() }
+  // A failure here blocks the message's key, so it mustn't be a write's failure.
+  claim never uses io.File.write_at
+
+  if @main_tail is some(tail) and tail.buffered(location) is some(record) { return copy record }
+  if @parked_tail is some(tail) and tail.buffered(location) is some(record) { return copy record }
 
   if @last_read?.0 != location.segment {
     name = layout.segment_name(location.segment)

@@ -58,6 +58,31 @@ test "a put that fails leaves no trace in the store that tried it" {
   expect store.bodies("a") == ["one", "two"]
 }
 
+test "a disk that's briefly full doesn't make a new message look unreadable" {
+  var store = new_store()
+  store.transact((edit transaction) => {
+    _ = transaction.put("a", "one", Clock.now())
+    Fs.free_bytes = 0
+    expect transaction.body("a", transaction.queue.state.lanes["a"].first()) == "one"
+    Fs.free_bytes = 1_000_000
+  })
+
+  expect store.bodies("a") == ["one"]
+}
+
+test "a long commit reads back both what it has written out and what it still holds" {
+  create("q", Settings { segment_size: 10_000_000 })
+  var store = Store.open("q")
+  bodies = ["x".repeat(1 << 20), "one", "two"]
+  store.put("b", "earlier")
+  store.transact((edit transaction) => {
+    for body in bodies { _ = transaction.put("a", body, Clock.now()) }
+    for at, message in copy transaction.queue.state.lanes["a"].messages {
+      expect transaction.body("a", message) == bodies[at]
+    }
+  })
+}
+
 test "a queue isn't created over another, even one that has lost its head" {
   var store = new_store()
   expect new_store() fails AlreadyExists {}
