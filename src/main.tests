@@ -250,6 +250,8 @@ test "show and status say where the messages are" with scenarios {
 
 test "a batch gets a line in reply to each request" with scenarios {
   with_queue(() => {
+    unused = `{"messages":0,"segments":0,"bytes":0}`
+    usage = "\"main\":{unused},\"parked\":{unused}"
     exchanges = [
       (`{"op":"put","key":"a","body":"one\n"}`, `{"ok":{"id":1}}`),
       (`{"op":"put","key":"a","body":"two"}`, `{"ok":{"id":2}}`),
@@ -265,6 +267,7 @@ test "a batch gets a line in reply to each request" with scenarios {
       (`{"op":"ack","receipt":"2.1.a"}`, `{"ok":true}`),
       (`{"op":"blocked"}`, `{"ok":[]}`),
       (`{"op":"show","key":"a"}`, `{"ok":[]}`),
+      (`{"op":"status"}`, `{"ok":{"keys":0,"blocked_keys":0,"out":0,` + usage + "}}"),
     ]
 
     expect run_command("q batch", input: exchanges.map(pair => pair.0).join("\n\n"))
@@ -414,6 +417,39 @@ test "whatever fails, a batch's commit is made whole or not at all, and kept onc
   })
 }
 
+// The batch keeps the queue in memory between commits, and goes on if only its tidying failed.
+test "whatever fails, an open batch keeps each commit that it has answered" with scenarios {
+  set_time_limit(120s)
+  with_queue("--segment-size 60 --first-delay 5m", () => {
+    lend_ann_and_bo()
+    var answered = contents(), unanswered: Text? = none
+
+    simulate(except: [:clock_jump], () => {
+      worker = start_command("q batch")
+      for (from, to) in [(0, 2), (2, 5), (5, 6)] {
+        worker.type_text(requests_in(busy_batch[from..to]))
+        replies = replies_in(busy_batch[..to])
+        expect becomes_true(2m, () => worker.stdout() == replies or worker.exit_code() is not none)
+        if worker.stdout() != replies {
+          expect worker.exit_code() != 0 and replies.starts_with(worker.stdout())
+          unanswered = copy busy_batch[to - 1].after
+          return
+        }
+
+        answered = copy busy_batch[to - 1].after
+      }
+
+      worker.close_input()
+      expect worker.wait_for_exit(2m) is not none
+    })
+
+    if each(true, false) { scenarios.power_loss() }
+    survived = contents()
+    expect survived == answered or survived == unanswered
+    expect_to_carry_on(survived)
+  })
+}
+
 test "whatever fails while parked segments are repacked, no message is lost" with scenarios {
   with_queue("--segment-size 100 --first-delay 5m", () => {
     block_ann()
@@ -471,6 +507,19 @@ test "two commands at once act as if one ran after the other" (
     put_all(["ann one", "bo two", "ann three"])
     expect take_next("--lease 1h") == "1.1.ann one"
     scenarios.check_concurrent(first.arguments, second.arguments, reads: ["q status"])
+  })
+}
+
+test "a batch and a command at once act as if one ran after the other" with scenarios {
+  other = each(Concurrent.all)
+  with_queue("--first-delay 5m", () => {
+    lend_ann_and_bo()
+    scenarios.check_concurrent(
+      "q batch",
+      other.arguments,
+      reads: ["q status"],
+      first_input: requests_in(busy_batch),
+    )
   })
 }
 

@@ -66,3 +66,9 @@ keyq("batch", requests=[{"op": "put", "key": "large", "body": large}])
 keyq("fail", keyq("take")[0]["receipt"])
 [listed] = keyq("show", "large")
 assert listed["body"] == large and listed["segment"].startswith("parked")
+
+# These replies are too large to wait for one commit, and each request is still carried out once.
+put, show = {"op": "put", "key": "small", "body": "x"}, {"op": "show", "key": "large"}
+replies = [reply["ok"] for reply in keyq("batch", requests=[put, show, put, show, put])]
+assert [reply["id"] for reply in replies[::2]] == [MESSAGES + 2, MESSAGES + 3, MESSAGES + 4]
+assert replies[1::2] == [[listed], [listed]] and len(keyq("show", "small")) == 3
