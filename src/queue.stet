@@ -68,15 +68,18 @@ pub data State {
   served_fresh_last: Bool = false,
 }
 
+spec fn State.is_consistent(self) -> Bool {
+  (every _, lane in @lanes { lane.last().id <= @last_id }) and every id: SegmentId {
+    @segments.live_bytes(id) == @lanes.values().sum(lane => lane.bytes_in(id))
+  }
+}
+
 pub State is Bytes { is_saved = true }
 pub Change is Bytes { is_saved = true }
 
 // `schedule` and `to_park` are indexes of the lanes.
 pub type Queue { pub readonly state: State, schedule: Schedule, to_park: Set<Text> = Set() }
-  claim every _, lane in @state.lanes { lane.last().id <= @state.last_id }
-  claim every id: SegmentId {
-    @state.segments.live_bytes(id) == @state.lanes.values().sum(lane => lane.bytes_in(id))
-  }
+  claim @state.is_consistent()
   claim every key: Text, stage: Stage {
     @schedule.has(key, stage) == (@state.lanes.get(key)?.stage == stage)
   }
@@ -91,6 +94,9 @@ pub fn Queue.new(settings: Settings) -> Queue {
 
 // Rebuilds a queue from its saved state. Returns none if no queue could have had that state.
 pub fn Queue.restore(take state: State) -> Queue? {
+  claim if result is some(queue) { identical(queue.state, old state) }
+  claim if (old state).is_consistent() { result is not none }
+
   var schedule = Schedule(), to_park = Set<Text>()
   for key, lane in state.lanes {
     invariant every k: Text, stage: Stage {
@@ -111,6 +117,17 @@ pub fn Queue.restore(take state: State) -> Queue? {
   } else {
     none
   }
+}
+
+// Every queue's state is accepted, and comes back as it was.
+pub proof fn any_queue_can_be_restored(queue: Queue) {
+  claim Queue.restore(queue.state) is some(restored) and identical(restored.state, queue.state)
+}
+
+// A checkpoint and a change read back from their bytes.
+pub proof fn saved_values_read_back(state: State, change: Change) {
+  claim bytes.try_decode<State>(bytes.encode(state)) == state
+  claim bytes.try_decode<Change>(bytes.encode(change)) == change
 }
 
 fn tally_bytes(lanes: Map<Text, Lane>) -> Map<SegmentId, Int> {
@@ -229,11 +246,15 @@ pub fn Queue.apply(edit self, change: Change) {
         else => @unfinished(key) == before
       }
     }
+  } by {
+    cases change
   }
 
   // What happens to one key leaves every other just as it was.
   claim every key: Text {
     change.is_about(key) or identical(@state.lanes.get(key), (old @state).lanes.get(key))
+  } by {
+    cases change
   }
 
   // A put is never refused, and a message that's ready can be offered. It's its key's earliest.

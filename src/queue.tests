@@ -155,3 +155,16 @@ test "keys that keep failing don't starve one that has recovered" {
     queue.apply(if key == "healed" { :acknowledge(receipt) } else { :reject(receipt, now, "bad") })
   }
 }
+
+test "a saved state is restored, unless it contradicts itself" {
+  var queue = queue_of(["a", "a", "b"])
+  queue.fail_next()
+  state = queue.state
+  restored = Queue.restore(state) else panic("it's a queue's state")
+  expect restored.state == state
+  expect restored.next_key() == "b" and restored.next_to_park() == "a"
+
+  expect Queue.restore(State { ..state, last_id: 2 }) is none
+  expect Queue.restore(State { ..state, lanes: Map() }) is none
+  expect Queue.restore(State { ..state, segments: Segments(20) }) is none
+}

@@ -38,12 +38,10 @@ pub spec fn Segments.live_bytes(self, id: SegmentId) -> Int { @in_use.get(id)?.l
 
 // Whether these are the live bytes of every segment.
 pub fn Segments.agrees_with(self, tally: Map<SegmentId, Int>) -> Bool {
-  claim if result {
-    every id: SegmentId { @live_bytes(id) == (tally.get(id) else 0) }
-  }
+  claim result == every id: SegmentId { @live_bytes(id) == (tally.get(id) else 0) }
 
   @in_use.all((id, segment) => tally.get(id) == segment.live_bytes)
-    and tally.all((id, _) => @in_use.has(id))
+    and tally.all((id, bytes) => bytes == 0 or @in_use.has(id))
 }
 
 // Finds room for a record. One that's larger than the target size gets a segment to itself.
