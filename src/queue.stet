@@ -1,9 +1,11 @@
 // The queue's rules. It knows each unfinished message's key, id and location, but not its body, and
 // it uses no files and no clock. Applying the same changes again gives the same queue.
+part turns
+
 import bytes { Bytes }
 import ./lanes { Blockage, Lane, Line, Stage }
 import ./schedule { Schedule }
-import ./segments { RecordSize, SegmentId, SegmentSize, Segments }
+import ./segments { Place, RecordSize, SegmentId, SegmentSize, Segments }
 
 pub type Period = Duration where it > 0s, "must be above 0"
 
@@ -69,8 +71,20 @@ pub data State {
 }
 
 spec fn State.is_consistent(self) -> Bool {
-  (every _, lane in @lanes { lane.last().id <= @last_id }) and every id: SegmentId {
-    @segments.live_bytes(id) == @lanes.values().sum(lane => lane.bytes_in(id))
+  (every _, lane in @lanes {
+    lane.last().id <= @last_id and @allows_stage(lane, lane.stage)
+  })
+    and every id: SegmentId {
+      @segments.live_bytes(id) == @lanes.values().sum(lane => lane.bytes_in(id))
+    }
+}
+
+// The order of the two lines of ready keys rests on these numbers.
+fn State.allows_stage(self, lane: Lane, stage: Stage) -> Bool {
+  match stage {
+    :fresh(id) => id == lane.first().id and lane.blockage is none and lane.place == :main
+    :returning(turn) => turn <= @last_turn
+    :resting(_) | :out(_) => true
   }
 }
 
@@ -107,7 +121,7 @@ pub fn Queue.restore(take state: State) -> Queue? {
       to_park.has(k) == (not _rest.has(k) and state.lanes.get(k) is some(it) and it.needs_parking())
     }
 
-    if lane.last().id > state.last_id { return none }
+    if lane.last().id > state.last_id or not state.allows_stage(lane, lane.stage) { return none }
     if lane.needs_parking() { _ = to_park.add(key) }
     schedule.add(key, lane.stage)
   }
@@ -146,6 +160,8 @@ pub spec fn Queue.unfinished(self, key: Text) -> [Int] {
 }
 
 pub fn Queue.stage(self, key: Text) -> Stage? { @state.lanes.get(key)?.stage }
+
+spec fn Queue.place(self, key: Text) -> Place? { @state.lanes.get(key)?.place }
 
 pub fn Queue.is_in(self, key: Text, line: Line) -> Bool {
   @stage(key) is some(stage) and stage.line() == line
@@ -275,6 +291,44 @@ pub fn Queue.apply(edit self, change: Change) {
       old @state.served_fresh_last
     }
 
+  // A key joins the rotation behind all that are in it, and so does a new message its line.
+  claim every key: Text {
+    if @stage(key) is some(:returning(turn)) and @stage(key) != (old self).stage(key) {
+      turn > old @state.last_turn
+    }
+  } by {
+    cases change
+  }
+
+  claim if change is :put(_, _, _) { @state.last_id == old @state.last_id + 1 }
+
+  // A message is new only once, and a parked key doesn't go back to the main log.
+  claim every key: Text {
+    if @is_in(key, :fresh)
+        and (old self).stage(key) is not none
+        and not (old self).is_in(key, :fresh) {
+      change is :acknowledge(Receipt { key: k, .. }) | :skip(k, _) and k == key
+    }
+  } by {
+    cases change
+  }
+
+  claim every key: Text {
+    if (old self).place(key) == :parked { @place(key) != :main }
+  } by {
+    cases change
+  }
+
+  // A key that's ready keeps its place until it's offered, unless an operator changes it.
+  claim every key: Text {
+    if (old self).stage(key) is some(:fresh(_) | :returning(_))
+        and @stage(key) != (old self).stage(key) {
+      change is :offer(k, _) | :skip(k, _) | :replace(k, _, _) and k == key
+    }
+  } by {
+    cases change
+  }
+
   // An answer counts if, and only if, it's for the delivery that's out. Nothing else ends that.
   claim if change is :acknowledge(receipt) | :reject(receipt, _, _) {
     succeeds == ((old self).receipt(receipt.key) == receipt)
@@ -371,6 +425,8 @@ fn Queue.offer(edit self, key: Text, until: Moment) {
 }
 
 fn Queue.finish_first(edit self, key: Text) {
+  proved require not @is_in(key, :fresh)
+
   _ = @to_park.swap_remove(key)
   edit lane = @state.lanes[key]
   if lane.messages.size == 1 {
@@ -388,6 +444,8 @@ fn Queue.finish_first(edit self, key: Text) {
 }
 
 fn Queue.block(edit self, key: Text, at: Moment, reason: Text) {
+  proved require @is_in(key, :out)
+
   edit blockage = @state.lanes[key].blockage
   failures = (blockage?.failures else 0) + 1
   blockage = Blockage { since: blockage?.since else at, failures, reason }
@@ -402,6 +460,8 @@ fn Queue.join_rotation(edit self, key: Text) {
 }
 
 fn Queue.set_stage(edit self, key: Text, stage: Stage) {
+  proved require if @state.lanes.get(key) is some(lane) { @state.allows_stage(lane, stage) }
+
   earlier = replace(edit @state.lanes[key].stage, stage)
   @schedule.remove(key, earlier)
   @schedule.add(key, stage)

@@ -156,6 +156,15 @@ test "keys that keep failing don't starve one that has recovered" {
   }
 }
 
+test "a key that's third in its line is passed over five times, which is the most allowed" {
+  var queue = queue_of(["a", "b", "c", "x", "y", "z", "last"])
+  for _ in 0..3 { queue.fail_next() }
+  while queue.due_change(start + 1s) is some(change) { queue.apply(change) }
+
+  offers = ["a", "x", "b", "y", "c", "z", "last"].map(key => Change.offer(key, start))
+  expect times_passed_over(queue, "z", offers) == 5
+}
+
 test "a saved state is restored, unless it contradicts itself" {
   var queue = queue_of(["a", "a", "b"])
   queue.fail_next()
@@ -167,4 +176,9 @@ test "a saved state is restored, unless it contradicts itself" {
   expect Queue.restore(State { ..state, last_id: 2 }) is none
   expect Queue.restore(State { ..state, lanes: Map() }) is none
   expect Queue.restore(State { ..state, segments: Segments(20) }) is none
+
+  // Nobody has been given either of these places in a line.
+  var lanes = copy state.lanes
+  lanes["b"].stage = each(Stage.fresh(1), :returning(1))
+  expect Queue.restore(State { ..state, lanes }) is none
 }
