@@ -1,6 +1,6 @@
 // A lane holds the unfinished messages of one key. Only the first of them can be offered.
 import bytes { Bytes }
-import ./segments { Location, Place, RecordSize, SegmentId, Segments }
+import ./segments { Address, Location, Place, RecordSize, SegmentId, Segments }
 
 // Ids count up from 1 across all keys, so a smaller id means an earlier message.
 pub data Message { id: Int, put_at: Moment, location: Location }
@@ -55,6 +55,10 @@ pub fn Lane.new(edit segments: Segments, id: Int, size: RecordSize, at: Moment) 
     segments.live_bytes(segment) == (old segments).live_bytes(segment) + result.bytes_in(segment)
   }
 
+  claim every address: Address {
+    spare(result, segments, address) >= (old segments).spent(address)
+  }
+
   message = Message { id, put_at: at, location: segments.allocate(:main, size) }
   Lane { messages: Deque.of([message]), stage: :fresh(id) }
 }
@@ -80,6 +84,17 @@ pub spec fn Lane.bytes_in(self, segment: SegmentId) -> Int {
 // The live bytes of a segment that belong to other lanes. No change to a lane alters them.
 spec fn others_bytes(lane: Lane, segments: Segments, segment: SegmentId) -> Int {
   segments.live_bytes(segment) - lane.bytes_in(segment)
+}
+
+// How many of the lane's messages have that byte in their record.
+pub spec fn Lane.uses(self, address: Address) -> Int {
+  @messages.items().sum(message => message.location.uses(address))
+}
+
+// It's 1 if the byte is spent, but not on this lane. No change lowers it, so a lane only ever gains
+// bytes that were free.
+spec fn spare(lane: Lane, segments: Segments, address: Address) -> Int {
+  segments.spent(address) - lane.uses(address)
 }
 
 // Adds this lane's bytes to a total for each segment.
@@ -109,6 +124,10 @@ pub fn Lane.push(edit self, edit segments: Segments, id: Int, size: RecordSize, 
     others_bytes(self, segments, segment) == others_bytes(old self, old segments, segment)
   }
 
+  claim every address: Address {
+    spare(self, segments, address) >= spare(old self, old segments, address)
+  }
+
   @messages.push_back(Message { id, put_at: at, location: segments.allocate(@place, size) })
 }
 
@@ -118,6 +137,10 @@ pub fn Lane.advance(edit self, edit segments: Segments) {
   claim (old self).ids() == [(old self).first().id] + @ids() and @last() == (old self).last()
   claim every segment: SegmentId {
     others_bytes(self, segments, segment) == others_bytes(old self, old segments, segment)
+  }
+
+  claim every address: Address {
+    spare(self, segments, address) >= spare(old self, old segments, address)
   }
 
   segments.release(@first().location)
@@ -133,6 +156,10 @@ pub fn Lane.replace_first(edit self, edit segments: Segments, size: RecordSize) 
     others_bytes(self, segments, segment) == others_bytes(old self, old segments, segment)
   }
 
+  claim every address: Address {
+    spare(self, segments, address) >= spare(old self, old segments, address)
+  }
+
   message = @first()
   @messages.set(0, Message { ..message, location: segments.allocate(@place, size) })
   segments.release(message.location)
@@ -144,6 +171,12 @@ pub fn Lane.park(edit self, edit segments: Segments) {
   claim every segment: SegmentId {
     others_bytes(self, segments, segment) == others_bytes(old self, old segments, segment)
   }
+
+  claim every address: Address {
+    spare(self, segments, address) >= spare(old self, old segments, address)
+  }
+
+  claim every address: Address { segments.spent(address) >= (old segments).spent(address) }
 
   for at in 0..@messages.size {
     invariant every i in 0..at { @messages[i].location.segment.place == :parked }

@@ -30,3 +30,10 @@ pub fn open_at_end(folder: io.Folder, name: Str, end: Size) -> io.File {
 pub fn cut_to(folder: io.Folder, name: Str, end: Size) {
   if folder.stat(name) is some(stat) and stat.size > end { _ = open_at_end(folder, name, end) }
 }
+
+// Each segment has a file of its own.
+pub proof fn names_differ(a: SegmentId, b: SegmentId, generation: Size) {
+  require a.number >= 0 and b.number >= 0
+  claim if segment_name(a) == segment_name(b) { a == b }
+  claim segment_name(a) != journal_name(generation) and segment_name(a) != head_name
+}

@@ -1,11 +1,11 @@
 // The queue's rules. It knows each unfinished message's key, id and location, but not its body, and
 // it uses no files and no clock. Applying the same changes again gives the same queue.
-part turns
+part overlap, turns
 
 import bytes { Bytes }
 import ./lanes { Blockage, Lane, Line, Stage }
 import ./schedule { Schedule }
-import ./segments { Place, RecordSize, SegmentId, SegmentSize, Segments }
+import ./segments { Address, Place, RecordSize, SegmentId, SegmentSize, Segments }
 
 pub type Period = Duration where it > 0s, "must be above 0"
 
@@ -88,6 +88,11 @@ fn State.allows_stage(self, lane: Lane, stage: Stage) -> Bool {
   }
 }
 
+// It's below 0 if two unfinished messages have that byte, or if one has it although it's free.
+pub spec fn State.spare(self, address: Address) -> Int {
+  @segments.spent(address) - @lanes.values().sum(lane => lane.uses(address))
+}
+
 pub State is Bytes { is_saved = true }
 pub Change is Bytes { is_saved = true }
 
@@ -102,6 +107,8 @@ pub type Queue { pub readonly state: State, schedule: Schedule, to_park: Set<Tex
   }
 
 pub fn Queue.new(settings: Settings) -> Queue {
+  claim every address: Address { result.state.spare(address) >= 0 }
+
   state = State { settings, segments: Segments(settings.segment_size) }
   Queue { state, schedule: Schedule() }
 }
@@ -262,15 +269,20 @@ pub fn Queue.apply(edit self, change: Change) {
         else => @unfinished(key) == before
       }
     }
-  } by {
-    cases change
   }
 
   // What happens to one key leaves every other just as it was.
   claim every key: Text {
     change.is_about(key) or identical(@state.lanes.get(key), (old @state).lanes.get(key))
-  } by {
-    cases change
+  }
+
+  // No message gains a byte that's spent, and no such byte becomes free again. So messages never
+  // overlap. That isn't a claim on the type, since `restore` would have to sort them all to check
+  // it.
+  claim every address: Address { @state.spare(address) >= (old @state).spare(address) }
+
+  claim every address: Address {
+    @state.segments.spent(address) >= (old @state).segments.spent(address)
   }
 
   // A put is never refused, and a message that's ready can be offered. It's its key's earliest.
@@ -296,8 +308,6 @@ pub fn Queue.apply(edit self, change: Change) {
     if @stage(key) is some(:returning(turn)) and @stage(key) != (old self).stage(key) {
       turn > old @state.last_turn
     }
-  } by {
-    cases change
   }
 
   claim if change is :put(_, _, _) { @state.last_id == old @state.last_id + 1 }
@@ -309,14 +319,10 @@ pub fn Queue.apply(edit self, change: Change) {
         and not (old self).is_in(key, :fresh) {
       change is :acknowledge(Receipt { key: k, .. }) | :skip(k, _) and k == key
     }
-  } by {
-    cases change
   }
 
   claim every key: Text {
     if (old self).place(key) == :parked { @place(key) != :main }
-  } by {
-    cases change
   }
 
   // A key that's ready keeps its place until it's offered, unless an operator changes it.
@@ -325,8 +331,6 @@ pub fn Queue.apply(edit self, change: Change) {
         and @stage(key) != (old self).stage(key) {
       change is :offer(k, _) | :skip(k, _) | :replace(k, _, _) and k == key
     }
-  } by {
-    cases change
   }
 
   // An answer counts if, and only if, it's for the delivery that's out. Nothing else ends that.
@@ -378,12 +382,7 @@ pub fn Queue.apply(edit self, change: Change) {
       if not (@stage(key) is some(:resting(until)) and until <= at) { fail Refusal.nothing_ready }
       @join_rotation(key)
     }
-    :park(key) => {
-      lane = @state.lanes.get(key) else fail Refusal.not_blocked
-      if lane.blockage is none and lane.place == :main { fail Refusal.not_blocked }
-      @state.lanes[key].park(edit @state.segments)
-      _ = @to_park.swap_remove(key)
-    }
+    :park(key) => @park(key)
     :seal_parked => @state.segments.seal_parked()
     :skip(key, id) => {
       @check_offender(key, id)
@@ -391,7 +390,7 @@ pub fn Queue.apply(edit self, change: Change) {
     }
     :replace(key, id, size) => {
       @check_offender(key, id)
-      @state.lanes[key].replace_first(edit @state.segments, size)
+      @replace_first(key, size)
       @join_rotation(key)
     }
   }
@@ -406,7 +405,29 @@ fn Queue.check_offender(self, key: Text, id: Int) {
   if lane.stage is :out(_) { fail Refusal.being_retried }
 }
 
+// The helpers below claim all that `apply` needs of them, which keeps its proof small.
+spec fn Queue.changed_only(self, key: Text, before: Queue) -> Bool {
+  (every k: Text {
+    k == key or identical(@state.lanes.get(k), before.state.lanes.get(k))
+  })
+    and every address: Address {
+      @state.spare(address) >= before.state.spare(address)
+        and @state.segments.spent(address) >= before.state.segments.spent(address)
+    }
+}
+
+spec fn Queue.kept_messages(self, key: Text, before: Queue) -> Bool {
+  @unfinished(key) == before.unfinished(key)
+    and (@place(key) == before.place(key) or @place(key) == :parked)
+}
+
 fn Queue.put(edit self, key: Text, size: RecordSize, at: Moment) {
+  claim @changed_only(key, old self) and @state.last_id == old @state.last_id + 1
+  claim @unfinished(key) == (old self).unfinished(key) + [@state.last_id]
+  claim @stage(key) == ((old self).stage(key) else :fresh(@state.last_id))
+  claim @place(key) == ((old self).place(key) else :main)
+  claim @receipt(key) == (old self).receipt(key)
+
   @state.last_id += 1
   if edit @state.lanes.get(key) is some(lane) {
     lane.push(edit @state.segments, @state.last_id, size, at)
@@ -418,6 +439,13 @@ fn Queue.put(edit self, key: Text, size: RecordSize, at: Moment) {
 }
 
 fn Queue.offer(edit self, key: Text, until: Moment) {
+  claim succeeds == ((old self).is_in(key, :fresh) or (old self).is_in(key, :returning))
+  claim if fails { identical(self, old self) }
+  claim @changed_only(key, old self) and @kept_messages(key, old self)
+  claim if succeeds {
+    @stage(key) == :out(until) and @state.served_fresh_last == (old self).is_in(key, :fresh)
+  }
+
   if not @is_in(key, :fresh) and not @is_in(key, :returning) { fail Refusal.nothing_ready }
   @state.served_fresh_last = @is_in(key, :fresh)
   @state.lanes[key].attempts += 1
@@ -426,6 +454,14 @@ fn Queue.offer(edit self, key: Text, until: Moment) {
 
 fn Queue.finish_first(edit self, key: Text) {
   proved require not @is_in(key, :fresh)
+  claim @changed_only(key, old self)
+  claim (old self).unfinished(key) == [(old @state).lanes[key].first().id] + @unfinished(key)
+  claim match @stage(key) {
+    none => true
+    some(:fresh(_)) => (old self).place(key) == :main
+    some(:returning(turn)) => turn > old @state.last_turn and @place(key) == :parked
+    some(_) => false
+  }
 
   _ = @to_park.swap_remove(key)
   edit lane = @state.lanes[key]
@@ -445,6 +481,11 @@ fn Queue.finish_first(edit self, key: Text) {
 
 fn Queue.block(edit self, key: Text, at: Moment, reason: Text) {
   proved require @is_in(key, :out)
+  claim @changed_only(key, old self) and @kept_messages(key, old self)
+  claim @state.lanes.get(key) is some(lane)
+    and lane.blockage is not none
+    and lane.stage is :resting(until)
+    and at + @state.settings.first_delay <= until <= at + @state.settings.max_delay
 
   edit blockage = @state.lanes[key].blockage
   failures = (blockage?.failures else 0) + 1
@@ -454,7 +495,28 @@ fn Queue.block(edit self, key: Text, at: Moment, reason: Text) {
   @set_stage(key, :resting(at + @state.settings.delay_after(failures)))
 }
 
+fn Queue.park(edit self, key: Text) {
+  claim if fails { identical(self, old self) }
+  claim @changed_only(key, old self) and @kept_messages(key, old self)
+  claim @stage(key) == (old self).stage(key) and @receipt(key) == (old self).receipt(key)
+  claim if succeeds { @place(key) == :parked }
+
+  lane = @state.lanes.get(key) else fail Refusal.not_blocked
+  if lane.blockage is none and lane.place == :main { fail Refusal.not_blocked }
+  @state.lanes[key].park(edit @state.segments)
+  _ = @to_park.swap_remove(key)
+}
+
+fn Queue.replace_first(edit self, key: Text, size: RecordSize) {
+  claim @changed_only(key, old self) and @kept_messages(key, old self)
+
+  @state.lanes[key].replace_first(edit @state.segments, size)
+}
+
 fn Queue.join_rotation(edit self, key: Text) {
+  claim @changed_only(key, old self) and @kept_messages(key, old self)
+  claim @stage(key) == :returning(@state.last_turn) and @state.last_turn > old @state.last_turn
+
   @state.last_turn += 1
   @set_stage(key, :returning(@state.last_turn))
 }

@@ -16,6 +16,14 @@ pub spec fn Location.bytes_in(self, id: SegmentId) -> Int {
   if @segment == id { @size } else { 0 }
 }
 
+// One byte of a segment's file.
+pub data Address { segment: SegmentId, offset: Size }
+
+// It's 1 if the record has that byte.
+pub spec fn Location.uses(self, address: Address) -> Int {
+  if @segment == address.segment and @offset <= address.offset < @offset + @size { 1 } else { 0 }
+}
+
 // `live_bytes` is the part of `size` that belongs to unfinished messages.
 pub data Segment { size: Size = 0, live_bytes: Size = 0 }
 
@@ -29,12 +37,27 @@ pub type Segments {
   growing_parked: Int? = none,
 }
   claim every _, segment in @in_use { segment.live_bytes > 0 }
+  claim every id, _ in @in_use { id.number <= @last_number }
+  // No byte ever becomes free again, so neither does the number of a segment that's out of use.
+  claim every method {
+    every address: Address { @spent(address) >= (old self).spent(address) }
+  }
 
 pub Segments is Bytes
 
 pub fn Segments.new(target_size: SegmentSize) -> Segments { Segments { target_size } }
 
 pub spec fn Segments.live_bytes(self, id: SegmentId) -> Int { @in_use.get(id)?.live_bytes else 0 }
+
+// It's 0 if the byte is still free, and 1 if it has been given out or its segment is finished.
+pub spec fn Segments.spent(self, address: Address) -> Int {
+  is_free = match @in_use.get(address.segment) {
+    some(segment) => address.offset >= segment.size
+    none => address.segment.number > @last_number
+  }
+
+  if is_free { 0 } else { 1 }
+}
 
 // Whether these are the live bytes of every segment.
 pub fn Segments.agrees_with(self, tally: Map<SegmentId, Int>) -> Bool {
@@ -54,6 +77,10 @@ pub fn Segments.allocate(edit self, place: Place, size: RecordSize) -> Location 
   // The record goes after all that its segment holds, so it overwrites nothing.
   claim result.offset == ((old @in_use).get(result.segment)?.size else 0)
   claim @in_use.get(result.segment)?.size == result.offset + size
+
+  claim every address: Address {
+    @spent(address) >= (old self).spent(address) + result.uses(address)
+  }
 
   edit growing = match place {
     :main => @growing_main

@@ -58,6 +58,20 @@ test "a put that fails leaves no trace in the store that tried it" {
   expect store.bodies("a") == ["one", "two"]
 }
 
+test "a commit that's abandoned has overwritten nothing, even in a segment that it finished" {
+  create("q", Settings { segment_size: each(1, 1000) })
+  var store = Store.open("q")
+  store.put("a", "one")
+  expect store.transact((edit transaction) => {
+    transaction.apply(:offer("a", Clock.now()))
+    transaction.apply(:acknowledge(transaction.queue.receipt("a") else panic("it's out")))
+    _ = transaction.put("a", "x".repeat(1 << 20), Clock.now())  // This is too long to be buffered.
+    transaction.apply(:skip("nobody", 1))
+  }) fails :not_blocked
+
+  expect store.bodies("a") == ["one"]
+}
+
 test "a disk that's briefly full doesn't make a new message look unreadable" {
   var store = new_store()
   store.transact((edit transaction) => {
