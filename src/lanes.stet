@@ -51,6 +51,7 @@ pub Lane is Bytes
 
 pub fn Lane.new(edit segments: Segments, id: Int, size: RecordSize, at: Moment) -> Lane {
   claim result.ids() == [id] and result.last().id == id
+  claim (old segments).is_free_from(result.last().location)
   claim every segment: SegmentId {
     segments.live_bytes(segment) == (old segments).live_bytes(segment) + result.bytes_in(segment)
   }
@@ -120,6 +121,7 @@ pub fn Lane.needs_parking(self) -> Bool { @blockage is not none and @place == :m
 pub fn Lane.push(edit self, edit segments: Segments, id: Int, size: RecordSize, at: Moment) {
   require id > @last().id
   claim @ids() == (old self).ids() + [id] and @last().id == id
+  claim (old segments).is_free_from(@last().location)
   claim every segment: SegmentId {
     others_bytes(self, segments, segment) == others_bytes(old self, old segments, segment)
   }
@@ -152,6 +154,7 @@ pub fn Lane.advance(edit self, edit segments: Segments) {
 // Gives the first message a new record, for a new body.
 pub fn Lane.replace_first(edit self, edit segments: Segments, size: RecordSize) {
   claim @ids() == (old self).ids() and @last().id == (old self).last().id
+  claim (old segments).is_free_from(@first().location)
   claim every segment: SegmentId {
     others_bytes(self, segments, segment) == others_bytes(old self, old segments, segment)
   }
@@ -168,6 +171,7 @@ pub fn Lane.replace_first(edit self, edit segments: Segments, size: RecordSize) 
 // Gives each message a new location, at the end of the parked segments.
 pub fn Lane.park(edit self, edit segments: Segments) {
   claim @ids() == (old self).ids() and @last().id == (old self).last().id and @place == :parked
+  claim every message in @messages { (old segments).is_free_from(message.location) }
   claim every segment: SegmentId {
     others_bytes(self, segments, segment) == others_bytes(old self, old segments, segment)
   }
@@ -180,6 +184,7 @@ pub fn Lane.park(edit self, edit segments: Segments) {
 
   for at in 0..@messages.size {
     invariant every i in 0..at { @messages[i].location.segment.place == :parked }
+    invariant every i in 0..at { (old segments).is_free_from(@messages[i].location) }
 
     message = @messages[at]
     location = segments.allocate(:parked, message.location.size)

@@ -6,6 +6,7 @@ import system
 import ./batch { BadLine }
 import ./journal { Problem }
 import ./queue { Period, Refusal, Settings, default_first_delay, default_max_delay }
+import ./records
 import ./requests { Reply, Request }
 import ./segments { SegmentSize }
 import ./store { AlreadyExists, Store }
@@ -61,6 +62,13 @@ claim never uses io.Folder.remove except [store.Transaction.remove_unused_files]
 claim never uses io.remove
 claim never uses io.remove_tree
 claim never uses io.Folder.remove_tree
+
+// Nothing else writes a record, and each of these claims to write only where nothing has been.
+claim never uses records.Files.write except [
+  store.Transaction.put,
+  store.Transaction.replace,
+  store.Transaction.park,
+]
 
 const refused: u8 = 1
 const bad_input: u8 = 2

@@ -285,6 +285,17 @@ pub fn Queue.apply(edit self, change: Change) {
     @state.segments.spent(address) >= (old @state).segments.spent(address)
   }
 
+  // These are the locations that the store goes on to write.
+  claim if succeeds {
+    room = (old @state).segments
+    match change {
+      :put(key, _, _) => room.is_free_from(@state.lanes[key].last().location)
+      :replace(key, _, _) => room.is_free_from(@state.lanes[key].first().location)
+      :park(key) => every it in @state.lanes[key].messages { room.is_free_from(it.location) }
+      else => true
+    }
+  }
+
   // A put is never refused, and a message that's ready can be offered. It's its key's earliest.
   claim if change is :put(_, _, _) { succeeds }
   claim if change is :offer(key, _) {
@@ -426,6 +437,7 @@ fn Queue.put(edit self, key: Text, size: RecordSize, at: Moment) {
   claim @unfinished(key) == (old self).unfinished(key) + [@state.last_id]
   claim @stage(key) == ((old self).stage(key) else :fresh(@state.last_id))
   claim @place(key) == ((old self).place(key) else :main)
+  claim (old @state).segments.is_free_from(@state.lanes[key].last().location)
   claim @receipt(key) == (old self).receipt(key)
 
   @state.last_id += 1
@@ -500,6 +512,9 @@ fn Queue.park(edit self, key: Text) {
   claim @changed_only(key, old self) and @kept_messages(key, old self)
   claim @stage(key) == (old self).stage(key) and @receipt(key) == (old self).receipt(key)
   claim if succeeds { @place(key) == :parked }
+  claim if succeeds {
+    every it in @state.lanes[key].messages { (old @state).segments.is_free_from(it.location) }
+  }
 
   lane = @state.lanes.get(key) else fail Refusal.not_blocked
   if lane.blockage is none and lane.place == :main { fail Refusal.not_blocked }
@@ -509,6 +524,7 @@ fn Queue.park(edit self, key: Text) {
 
 fn Queue.replace_first(edit self, key: Text, size: RecordSize) {
   claim @changed_only(key, old self) and @kept_messages(key, old self)
+  claim (old @state).segments.is_free_from(@state.lanes[key].first().location)
 
   @state.lanes[key].replace_first(edit @state.segments, size)
 }
@@ -516,6 +532,7 @@ fn Queue.replace_first(edit self, key: Text, size: RecordSize) {
 fn Queue.join_rotation(edit self, key: Text) {
   claim @changed_only(key, old self) and @kept_messages(key, old self)
   claim @stage(key) == :returning(@state.last_turn) and @state.last_turn > old @state.last_turn
+  claim @state.lanes[key].first() == (old @state).lanes[key].first()
 
   @state.last_turn += 1
   @set_stage(key, :returning(@state.last_turn))

@@ -59,6 +59,11 @@ pub spec fn Segments.spent(self, address: Address) -> Int {
   if is_free { 0 } else { 1 }
 }
 
+// Whether a file can be cut at the start of this location, and written from there, with no loss.
+pub spec fn Segments.is_free_from(self, location: Location) -> Bool {
+  @spent(Address { segment: location.segment, offset: location.offset }) == 0
+}
+
 // Whether these are the live bytes of every segment.
 pub fn Segments.agrees_with(self, tally: Map<SegmentId, Int>) -> Bool {
   claim result == every id: SegmentId { @live_bytes(id) == (tally.get(id) else 0) }
@@ -77,6 +82,7 @@ pub fn Segments.allocate(edit self, place: Place, size: RecordSize) -> Location 
   // The record goes after all that its segment holds, so it overwrites nothing.
   claim result.offset == ((old @in_use).get(result.segment)?.size else 0)
   claim @in_use.get(result.segment)?.size == result.offset + size
+  claim (old self).is_free_from(result)
 
   claim every address: Address {
     @spent(address) >= (old self).spent(address) + result.uses(address)

@@ -88,6 +88,10 @@ pub fn Transaction.apply(edit self, take change: Change) {
 
 // Returns the new message's id.
 pub fn Transaction.put(edit self, key: Text, body: Str, now: Moment) -> Int {
+  claim before records.Files.write(_, _, location, _) {
+    (old @queue).state.segments.is_free_from(location)
+  }
+
   id = @queue.state.last_id + 1
   record = records.encode(id, key, body)
   @apply(:put(key, record.size, now))
@@ -96,6 +100,10 @@ pub fn Transaction.put(edit self, key: Text, body: Str, now: Moment) -> Int {
 }
 
 pub fn Transaction.replace(edit self, key: Text, id: Int, body: Str) {
+  claim before records.Files.write(_, _, location, _) {
+    (old @queue).state.segments.is_free_from(location)
+  }
+
   record = records.encode(id, key, body)
   @apply(:replace(key, id, record.size))
   @files.write(@folder, @queue.state.lanes[key].first().location, record)
@@ -161,6 +169,10 @@ fn Transaction.repack(edit self) {
 }
 
 fn Transaction.park(edit self, key: Text) {
+  claim before records.Files.write(_, _, location, _) {
+    (old @queue).state.segments.is_free_from(location)
+  }
+
   sources = @queue.state.lanes[key].messages.map(message => message.location)
   @apply(:park(key)) catch _ { panic("a blocked or parked key can be parked") }
 
