@@ -170,6 +170,10 @@ pub fn Queue.stage(self, key: Text) -> Stage? { @state.lanes.get(key)?.stage }
 
 spec fn Queue.place(self, key: Text) -> Place? { @state.lanes.get(key)?.place }
 
+pub spec fn Queue.is_blocked(self, key: Text) -> Bool {
+  @state.lanes.get(key) is some(lane) and lane.blockage is not none
+}
+
 pub fn Queue.is_in(self, key: Text, line: Line) -> Bool {
   @stage(key) is some(stage) and stage.line() == line
 }
@@ -355,6 +359,25 @@ pub fn Queue.apply(edit self, change: Change) {
     }
   }
 
+  // An operator can change a message if, and only if, it blocks its key and no worker has it.
+  claim if change is :skip(key, id) | :replace(key, id, _) {
+    succeeds
+      == ((old self).is_blocked(key)
+        and (old self).unfinished(key).first() == id
+        and not (old self).is_in(key, :out))
+  }
+
+  // A key is blocked from a message's failure until that same message is finished.
+  claim if succeeds {
+    every key: Text {
+      match change {
+        :reject(receipt, _, _) if receipt.key == key => @is_blocked(key)
+        :acknowledge(Receipt { key: k, .. }) | :skip(k, _) if k == key => not @is_blocked(key)
+        else => @is_blocked(key) == (old self).is_blocked(key)
+      }
+    }
+  }
+
   // A failure blocks the key for a delay, which only its end or an operator can cut short.
   claim if succeeds and change is :reject(receipt, at, _) {
     @state.lanes.get(receipt.key) is some(lane)
@@ -434,6 +457,7 @@ spec fn Queue.kept_messages(self, key: Text, before: Queue) -> Bool {
 
 fn Queue.put(edit self, key: Text, size: RecordSize, at: Moment) {
   claim @changed_only(key, old self) and @state.last_id == old @state.last_id + 1
+  claim @is_blocked(key) == (old self).is_blocked(key)
   claim @unfinished(key) == (old self).unfinished(key) + [@state.last_id]
   claim @stage(key) == ((old self).stage(key) else :fresh(@state.last_id))
   claim @place(key) == ((old self).place(key) else :main)
@@ -454,6 +478,7 @@ fn Queue.offer(edit self, key: Text, until: Moment) {
   claim succeeds == ((old self).is_in(key, :fresh) or (old self).is_in(key, :returning))
   claim if fails { identical(self, old self) }
   claim @changed_only(key, old self) and @kept_messages(key, old self)
+  claim @is_blocked(key) == (old self).is_blocked(key)
   claim if succeeds {
     @stage(key) == :out(until) and @state.served_fresh_last == (old self).is_in(key, :fresh)
   }
@@ -466,7 +491,7 @@ fn Queue.offer(edit self, key: Text, until: Moment) {
 
 fn Queue.finish_first(edit self, key: Text) {
   proved require not @is_in(key, :fresh)
-  claim @changed_only(key, old self)
+  claim @changed_only(key, old self) and not @is_blocked(key)
   claim (old self).unfinished(key) == [(old @state).lanes[key].first().id] + @unfinished(key)
   claim match @stage(key) {
     none => true
@@ -510,6 +535,7 @@ fn Queue.block(edit self, key: Text, at: Moment, reason: Text) {
 fn Queue.park(edit self, key: Text) {
   claim if fails { identical(self, old self) }
   claim @changed_only(key, old self) and @kept_messages(key, old self)
+  claim @is_blocked(key) == (old self).is_blocked(key)
   claim @stage(key) == (old self).stage(key) and @receipt(key) == (old self).receipt(key)
   claim if succeeds { @place(key) == :parked }
   claim if succeeds {
@@ -524,6 +550,7 @@ fn Queue.park(edit self, key: Text) {
 
 fn Queue.replace_first(edit self, key: Text, size: RecordSize) {
   claim @changed_only(key, old self) and @kept_messages(key, old self)
+  claim @is_blocked(key) == (old self).is_blocked(key)
   claim (old @state).segments.is_free_from(@state.lanes[key].first().location)
 
   @state.lanes[key].replace_first(edit @state.segments, size)
@@ -531,6 +558,7 @@ fn Queue.replace_first(edit self, key: Text, size: RecordSize) {
 
 fn Queue.join_rotation(edit self, key: Text) {
   claim @changed_only(key, old self) and @kept_messages(key, old self)
+  claim @is_blocked(key) == (old self).is_blocked(key)
   claim @stage(key) == :returning(@state.last_turn) and @state.last_turn > old @state.last_turn
   claim @state.lanes[key].first() == (old @state).lanes[key].first()
 

@@ -1,7 +1,7 @@
 // What can be asked of a queue, and its replies.
 import json { Json }
 import ./layout
-import ./queue { Period, Receipt, Refusal }
+import ./queue { Period, Queue, Receipt, Refusal }
 import ./receipts
 import ./reports { Blocked, Listed, Status }
 import ./store { Transaction }
@@ -36,7 +36,75 @@ pub type Reply =
   | status(Status)
 
 pub fn answer(edit transaction: Transaction, request: Request, now: Moment) -> Reply {
+  spec before = (old transaction).queue
+
+  // A message is added or finished exactly when the reply says so.
+  claim if succeeds {
+    every key: Text {
+      after = transaction.queue.unfinished(key)
+      match (request, result) {
+        (:put(k, _), :stored(stored)) if k == key => after == before.unfinished(key) + [stored.id]
+        (:acknowledge(text), :done)
+          if receipts.parse(text) is some(receipt) and receipt.key == key =>
+            before.unfinished(key) == [receipt.id] + after
+        (:skip(k, id), :done) if k == key => before.unfinished(key) == [id] + after
+        else => after == before.unfinished(key)
+      }
+    }
+  }
+
+  // Only a message that has failed, or whose lease is over, can be skipped or replaced.
+  claim if succeeds and result is :done and request is :skip(key, id) | :replace(key, id, _) {
+    before.unfinished(key).first() == id and has_failed(before, key, now)
+  }
+
+  // A delivery is its key's earliest message. No worker still has it, and its delay is over.
+  claim if succeeds and result is :delivery(delivery) {
+    request is :lend(lease) and is_lent(before, transaction.queue, delivery, now, lease)
+  }
+
+  // Only its own receipt can end a lease early.
+  claim every key: Text {
+    if before.stage(key) is some(:out(until)) and now < until {
+      is_still_out(before, transaction.queue, key)
+        or (request is :acknowledge(text) | :reject(text, _)
+          and receipts.parse(text) == before.receipt(key))
+    }
+  }
+
   carry_out(edit transaction, request, now) catch Refusal(refusal) { :refused(refusal) }
+}
+
+spec fn has_failed(queue: Queue, key: Text, now: Moment) -> Bool {
+  if queue.stage(key) is some(:out(until)) { until <= now } else { queue.is_blocked(key) }
+}
+
+spec fn is_still_out(before: Queue, after: Queue, key: Text) -> Bool {
+  after.stage(key) == before.stage(key) and after.receipt(key) == before.receipt(key)
+}
+
+spec fn is_lent(
+  before: Queue,
+  after: Queue,
+  delivery: Delivery,
+  now: Moment,
+  lease: Duration,
+) -> Bool {
+  Delivery { key, id, attempt, .. } = delivery
+  before.unfinished(key).first() == id
+    and not (before.stage(key) is some(:out(until) | :resting(until)) and now < until)
+    and after.stage(key) == :out(now + lease)
+    and after.receipt(key) == Receipt { key, id, attempt }
+}
+
+// No message has come or gone, and no lease or delay has been cut short.
+spec fn only_time_passed(before: Queue, after: Queue, now: Moment) -> Bool {
+  every key: Text {
+    after.unfinished(key) == before.unfinished(key)
+      and if before.stage(key) is some(:out(until) | :resting(until)) and now < until {
+        is_still_out(before, after, key)
+      }
+  }
 }
 
 fn carry_out(edit transaction: Transaction, request: Request, now: Moment) -> Reply {
@@ -64,6 +132,12 @@ fn carry_out(edit transaction: Transaction, request: Request, now: Moment) -> Re
 // Ends the leases and the delays that are over. A worker's own answer doesn't come through here, so
 // a late one still counts if nobody has needed the message meanwhile.
 fn pass_time(edit transaction: Transaction, now: Moment) {
+  claim succeeds and transaction.queue.due_change(now) is none
+  claim only_time_passed((old transaction).queue, transaction.queue, now)
+  claim every key: Text {
+    if has_failed(transaction.queue, key, now) { has_failed((old transaction).queue, key, now) }
+  }
+
   while transaction.queue.due_change(now) is some(change) { transaction.apply(change) }
 }
 
@@ -72,6 +146,23 @@ fn read_receipt(text: Str) -> Receipt { receipts.parse(text) else fail Refusal.s
 // Hands the next message to a worker. One that can't be read fails here as a worker would fail it,
 // so that it blocks only its own key.
 fn lend(edit transaction: Transaction, now: Moment, lease: Duration) -> Delivery {
+  claim only_time_passed((old transaction).queue, transaction.queue, now)
+  claim if succeeds {
+    is_lent((old transaction).queue, transaction.queue, result, now, lease)
+  }
+
+  // What's handed over is the message that the queue chose, with its own receipt and body.
+  claim if succeeds {
+    (last Queue.next_key returned chosen and chosen == result.key)
+      and (last first_body(_, key) returned body and key == result.key and body == result.body)
+      and result.receipt
+        == receipts.format(Receipt { key: result.key, id: result.id, attempt: result.attempt })
+  }
+
+  // It's refused only if no key is ready, after those that are due have been woken.
+  claim before Queue.next_key(_) { pass_time returned _ }
+  claim if fails { transaction.queue.next_key() is none }
+
   pass_time(edit transaction, now)
 
   loop {

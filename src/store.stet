@@ -82,6 +82,9 @@ pub type Transaction {
 
 // Makes a change. One that needs a record written has a method of its own, which calls this.
 pub fn Transaction.apply(edit self, take change: Change) {
+  // The bound on how long a ready key waits rests on this.
+  proved require if change is :offer(key, _) { @queue.next_key() == key }
+
   @queue.apply(change)
   @changes.push(change)
 }
