@@ -118,6 +118,14 @@ fn run(folder: Path, command: Command) -> u8 {
 fn run_one(folder: Path, request: Request) {
   claim before io.with_stdout(_) { Store.transact returned _ }
 
+  // `take` prints the delivery that it was given for this request, and nothing else.
+  claim if succeeds {
+    any requests.answer(_, asked, _) returned reply {
+      asked == request
+        and if reply is :delivery(delivery) { io.printed() == "{json.encode(delivery)}\n" }
+    }
+  }
+
   var queue = Store.open(folder), reply = Reply.done
   queue.transact((edit transaction) => {
     reply = requests.answer(edit transaction, request, Clock.now())

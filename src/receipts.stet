@@ -6,10 +6,35 @@ pub fn format(receipt: Receipt) -> Text {
 }
 
 pub fn parse(text: Str) -> Receipt? {
+  claim if text.bytes.cut('.') is (a, some(rest))
+      and rest.cut('.') is (b, some(c))
+      and a.parse_digits(10) is some(id)
+      and b.parse_digits(10) is some(attempt)
+      and c.percent_decoded(false) is some(key)
+      and is_utf8(key) {
+    result is some(it) and it.id == id and it.attempt == attempt and it.key == key
+  }
+
   (id, rest) = text.cut('.')
   (attempt, escaped) = (try rest).cut('.')
   key = try (try (try escaped).bytes.percent_decode()).into_text()
   Receipt { key, id: try id.parse_digits(10), attempt: try attempt.parse_digits(10) }
+}
+
+pub proof fn receipt_reads_back(receipt: Receipt) {
+  require receipt.id >= 0 and receipt.attempt >= 0
+  claim parse(format(receipt)) == receipt
+
+  escaped = receipt.key.bytes.url_coded()
+  rest = decimal(receipt.attempt) + "." + escaped
+  prove format(receipt) == decimal(receipt.id) + "." + rest
+  prove format(receipt).bytes.cut('.') == (decimal(receipt.id), some(rest))
+  prove rest.cut('.') == (decimal(receipt.attempt), some(escaped))
+  prove escaped.percent_decoded(false) == some(receipt.key.bytes)
+  decimal_back(receipt.id)
+  decimal_back(receipt.attempt)
+  prove decimal(receipt.id).parse_digits(10) == receipt.id
+  prove decimal(receipt.attempt).parse_digits(10) == receipt.attempt
 }
 
 test "a receipt reads back" (key: Text, id: Size, attempt: Size) {

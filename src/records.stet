@@ -20,6 +20,14 @@ pub fn body_in(saved: [u8], id: Int, key: Str) -> Text? {
   if record.id == id and record.key == key { copy record.body } else { none }
 }
 
+// A record gives back its body, and is never taken for another message's.
+pub proof fn record_reads_back(id: Int, key: Text, body: Text, other_id: Int, other_key: Text) {
+  claim body_in(encode(id, key, body), id, key) == body
+  claim if other_id != id or other_key != key {
+    body_in(encode(id, key, body), other_id, other_key) is none
+  }
+}
+
 const buffer_size = 1 << 20
 
 // A segment that's being added to. `buffer` goes after the `written` bytes that its file has.

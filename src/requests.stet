@@ -3,6 +3,7 @@ import json { Json }
 import ./layout
 import ./queue { Period, Queue, Receipt, Refusal }
 import ./receipts
+import ./records
 import ./reports { Blocked, Listed, Status }
 import ./store { Transaction }
 
@@ -61,6 +62,10 @@ pub fn answer(edit transaction: Transaction, request: Request, now: Moment) -> R
   // A delivery is its key's earliest message. No worker still has it, and its delay is over.
   claim if succeeds and result is :delivery(delivery) {
     request is :lend(lease) and is_lent(before, transaction.queue, delivery, now, lease)
+  }
+
+  claim if succeeds and result is :delivery(delivery) {
+    last lend returned lent and lent == delivery
   }
 
   // Only its own receipt can end a lease early.
@@ -183,6 +188,12 @@ fn lend(edit transaction: Transaction, now: Moment, lease: Duration) -> Delivery
 data Unreadable { reason: Text }
 
 fn first_body(edit transaction: Transaction, key: Text) -> Text {
+  claim if succeeds {
+    any records.body_in(_, id, k) returned body {
+      k == key and id == transaction.queue.unfinished(key).first() and body == result
+    }
+  }
+
   message = transaction.queue.state.lanes[key].first()
   body = transaction.body(key, message) catch error {
     fail Unreadable { reason: "its record can't be read: {error.unquoted()}" }
