@@ -72,10 +72,6 @@ pub spec fn Lane.ids(self) -> [Int] { @messages.items().map(message => message.i
 
 pub proof fn last_has_largest_id(lane: Lane) {
   claim every i in 0..lane.messages.size { lane.messages[i].id <= lane.last().id }
-
-  prove every j in 0..lane.messages.size {
-    every i in 0..=j { lane.messages[i].id <= lane.messages[j].id }
-  }
 }
 
 pub spec fn Lane.bytes_in(self, segment: SegmentId) -> Int {

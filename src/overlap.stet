@@ -29,7 +29,6 @@ pub proof fn messages_share_no_byte(
     message => message.location.uses(address),
   )
   prove state.lanes[a].uses(address) >= 1 and state.lanes[b].uses(address) >= 1
-  prove every lane in state.lanes.values() { lane.uses(address) >= 0 }
 
   at_a = state.lanes.keys().find(a) else 0
   at_b = state.lanes.keys().find(b) else 0
@@ -49,9 +48,4 @@ proof fn items_are_within_sum<T: Exact>(items: [T], i: Int, j: Int, f: fn(T) -> 
   require 0 <= i < items.size, every item in items { f(item) >= 0 }
   claim f(items[i]) <= items.sum(f)
   claim if 0 <= j < items.size and i != j { f(items[i]) + f(items[j]) <= items.sum(f) }
-
-  sum_without(items, i, f)
-  if 0 <= j < items.size and i != j {
-    sum_without(items.without(i), if j < i { j } else { j - 1 }, f)
-  }
 }

@@ -6,6 +6,7 @@ pub fn format(receipt: Receipt) -> Text {
 }
 
 pub fn parse(text: Str) -> Receipt? {
+  // This is the half of `receipt_reads_back` that the prover needs spelled out.
   claim if text.bytes.cut('.') is (a, some(rest))
       and rest.cut('.') is (b, some(c))
       and a.parse_digits(10) is some(id)
@@ -24,17 +25,6 @@ pub fn parse(text: Str) -> Receipt? {
 pub proof fn receipt_reads_back(receipt: Receipt) {
   require receipt.id >= 0 and receipt.attempt >= 0
   claim parse(format(receipt)) == receipt
-
-  escaped = receipt.key.bytes.url_coded()
-  rest = decimal(receipt.attempt) + "." + escaped
-  prove format(receipt) == decimal(receipt.id) + "." + rest
-  prove format(receipt).bytes.cut('.') == (decimal(receipt.id), some(rest))
-  prove rest.cut('.') == (decimal(receipt.attempt), some(escaped))
-  prove escaped.percent_decoded(false) == some(receipt.key.bytes)
-  decimal_back(receipt.id)
-  decimal_back(receipt.attempt)
-  prove decimal(receipt.id).parse_digits(10) == receipt.id
-  prove decimal(receipt.attempt).parse_digits(10) == receipt.attempt
 }
 
 test "a receipt reads back" (key: Text, id: Size, attempt: Size) {

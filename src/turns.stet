@@ -1,4 +1,4 @@
-// The proof that a key that's ready is served within a bounded number of takes. None of this runs.
+// The proof that a key that's ready is served within a bounded number of takes. keyq never runs it.
 part of queue
 
 // The key's messages that have yet to be served from the line of new ones.
@@ -40,6 +40,7 @@ pub fn times_passed_over(start: Queue, key: Text, changes: [Change]) -> Int {
   spec keys = start.state.lanes.keys()
   var queue = copy start, passed_over = 0
   for change in changes {
+    // Serving the key's own line moves it up, and serving the other gives its line the next turn.
     invariant queue.stage(key) == stage
     invariant every other: Text { keys.has(other) or queue.places_up_to(stage, other) == 0 }
     invariant passed_over + 2 * queue.places_of(keys, stage) - queue.head_start(stage)
@@ -72,6 +73,7 @@ spec fn Queue.head_start(self, stage: Stage) -> Int {
   if @state.served_fresh_last == (stage is :returning(_)) { 1 } else { 0 }
 }
 
+// One change, while `key` is ready.
 fn apply_while_waiting(edit queue: Queue, change: Change, key: Text) {
   proved require queue.is_in(key, :fresh) or queue.is_in(key, :returning)
   spec stage = (old queue).state.lanes[key].stage
