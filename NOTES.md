@@ -13,14 +13,17 @@ SPEC.md is a brief, so these were decided here. The owner may want other answers
 1. **Order.** A message is never offered until all earlier messages with its key are acknowledged or
    explicitly skipped, and a key has only one message out at a time.
 2. **One place.** Every unfinished message is in exactly one place, the main log or a parked segment.
-   None is lost, and none comes back once it's finished.
+   None is lost, and none comes back once it's finished. No two share a byte, and room that a commit has
+   given out, or a segment's number, is never used again.
 3. **No key holds up another.** A blocked key never prevents another key's delivery, and doesn't keep
    the main log from being deleted.
-4. **Fair turns.** Neither parked messages nor new ones can starve the others.
+4. **Fair turns.** Neither parked messages nor new ones can starve the others. A ready key that's nth in
+   its line is served by the 2nth take, unless an operator changes its message.
 5. **Retries back off.** A failed message isn't offered again until its delay is over, unless an
    operator replaces it.
 6. **An answer is kept.** What a command has reported as done survives a crash or a power cut. A
-   command that's cut short happens completely or not at all.
+   command that's cut short happens completely or not at all, and so does each of a batch's commits.
+7. **A lease is kept.** Until it's over, only its worker's answer ends it.
 
 ## Other rules
 - Keys and bodies are UTF-8 text of any length, and may be empty.
@@ -32,10 +35,14 @@ SPEC.md is a brief, so these were decided here. The owner may want other answers
 - `skip` and `replace` are refused while a worker has the message, until its lease is over.
 - A replaced message keeps its id and its count of failures, and its key stays blocked until it's
   acknowledged or skipped.
+- A key joins the back of the rotation when its delay ends, when its message is replaced, and after each
+  parked message that it finishes. Delays that one command ends go in order of their ends, then by key.
+- Parking follows a commit, so a key that's blocked and freed within one commit is never parked.
 - Once a key is parked, its new messages are parked too, until it has none left.
 - `held_messages` and `held_bytes` leave out the offending message. Bytes count whole records.
 - A message that's damaged or can't be read fails when its turn comes, and so blocks only its key. `show`
   gives a damaged one a null body. A damaged journal or head stops every command, and has no repair.
+  A failed write never counts against a message.
 - If parking or other tidying fails, as on a full disk, the command still succeeds, with a warning, and
   the next change tries again. Every change needs a little free room, even an `ack`.
 - After exit code 3 or a kill, a change may or may not have been made, so a repeated `put` can add its

@@ -68,26 +68,56 @@ These are proved of the queue's state in memory, for every sequence of changes:
 - **Order.** The message that's offered is its key's earliest unfinished one, and the key has no other
   out. A message leaves only from the front, when its current delivery is acknowledged or it's skipped.
 - **One place.** A key's messages are all listed once, in order, and all in the main log or all parked.
-  A segment is counted as in use exactly while an unfinished message is in it.
+  A segment is counted as in use exactly while an unfinished message is in it. No two unfinished
+  messages share a byte, and neither a byte nor a finished segment is ever given out again.
 - **No key holds up another.** A change to one key leaves the others as they were, a key is only held
   back by its own failure or delivery, and if any key is ready then one is chosen.
-- **Fair turns.** While both have a key ready, the line of new messages and the line of retried and
-  parked ones are chosen alternately, each from its front. Where a key joins a line is only tested.
+- **Fair turns.** A ready key that's nth in its line is served by the 2nth take, whatever is put or
+  fails meanwhile, unless an operator skips or replaces its message. The line of retried and parked
+  keys has one place for each key, and the line of new messages has one for each message. A key whose
+  delay is over joins the back of its line before the next take chooses.
 - **Retries back off.** A failure holds its key for between the first and the longest delay, unless an
   operator steps in. That the delay doubles is only tested.
 
-Of the files, it's proved that the current journal and the segments in use are never deleted, that the
-journal is synced before `head` is replaced, and that a reply is printed only after its transaction has
-succeeded. That nothing is deleted before its commit is checked on every call.
+These are proved of every request, whether it's a command or in a batch:
+
+- **Leases.** A delivery is lent for the time that was asked. Until that's over, only an `ack` or a
+  `fail` with its receipt can end it, and no other message of its key is delivered.
+- **Deliveries.** A delivery is the earliest message of the key that was chosen, with its own receipt.
+  Its body comes from a record that has that message's id and key. The `take` command prints just that.
+- **Operators.** Only a key's first message can be skipped or replaced, and only if it has failed or
+  its lease has run out, and no worker's lease on it is still running.
+- **Replies.** A message is added or finished exactly when the reply says so, and a reply is printed
+  only after its transaction has succeeded.
+
+These are proved of what's saved:
+
+- A checkpoint, a change and a record each read back from their bytes, and a receipt from its text.
+  Every state that a queue can have is accepted when it's loaded, and comes back as it was.
+- A record is written only at a place that the state counts as free, and each segment has its own file.
+- The current journal and the segments in use are never deleted, and the journal is synced before
+  `head` is replaced.
+
+The proofs stop at the files. They say nothing of what a read returns, of a crash, of the lock or of
+the clock, and they cover only the calls that don't panic. Loading a state doesn't check again that no
+messages overlap, so across runs that rests on the journal giving back what was saved.
 
 ## What's only tested
 
 That the files hold what the state says, and so that bodies come back intact and answers survive a
-crash, is tested. So are the commands, the reports and the locking.
+crash, is tested. So are the locking, the reports, the reading of arguments and batch lines, all output
+but the `take` command's, and that a valid request isn't refused on its way to the queue.
 
-- Generated runs, with power cuts, are compared with a plain list (src/requests.tests).
-- Each command that writes, apart from `batch`, gets a simulated kill, power cut or disk error at each
-  file operation, and pairs of commands are raced (src/main.tests).
+- Generated runs, with power cuts, are compared with a plain list that predicts every reply. They have
+  one request or many in a commit, and try every four steps that can follow a failure before its key is
+  parked (src/requests.tests).
+- Each command that writes gets a simulated kill, power cut or disk error at each file operation. So
+  does a batch, with one commit and with several. Commands are raced with each other and with a batch
+  (src/main.tests).
 - The built program is run with workers that keep being killed, and with a large backlog (test/).
 
-Checksums are checked at run time, whenever the journal or a message is read.
+## What's checked at run time
+
+- Checksums, whenever the journal or a message is read.
+- That a loaded state agrees with itself about its ids, its turns and each segment's live bytes.
+- That nothing is deleted before its commit, and that records are written in the order of their places.
