@@ -152,6 +152,47 @@ test "a parked segment that can't be read holds up only the keys that are in it"
   })
 }
 
+// As an operator might, to make room on a full disk.
+fn while_moved_away(path: Str, scene: fn()) {
+  saved = read_file_bytes(path) else panic("no such file")
+  scenarios.remove_file(path)
+  scene()
+  write_file(path, saved)
+}
+
+test "a segment that's moved away and back has lost no message" with scenarios {
+  with_queue(() => {
+    put_all(["ann one", "bo two"])
+    while_moved_away("q/main-00000001", () => { expect run_command("q take").exit_code == 1 })
+
+    expect drain() == "one, two"
+  })
+}
+
+test "a message that's put while the newest segment is away is kept when it's back" with scenarios {
+  with_queue(() => {
+    put_all(["ann one"])
+    while_moved_away("q/main-00000001", () => put_all(["bo two"]))
+    expect drain() == "one, two"
+  })
+}
+
+test "an open batch commits nothing while the journal is away" with scenarios {
+  with_queue(() => {
+    worker = start_command("q batch")
+    worker.type_text(`{"op":"put","key":"ann","body":"one"}` + "\n")
+    expect becomes_true(1s, () => worker.stdout() != "")
+
+    while_moved_away("q/journal-00000001", () => {
+      worker.type_text(`{"op":"put","key":"bo","body":"two"}` + "\n")
+      worker.close_input()
+      expect worker.wait_for_exit(1s) == 3
+    })
+
+    expect drain() == "one, "
+  })
+}
+
 // Blocks ann at the first of her two messages.
 fn block_ann() {
   put_all(["ann bad", "ann good"])
