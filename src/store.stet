@@ -176,6 +176,11 @@ fn Transaction.park(edit self, key: Text) {
     (old @queue).state.segments.is_free_from(location)
   }
 
+  // The old records are given up once this is committed, so nothing may stand in for one.
+  claim before records.Files.write(_, _, _, record) {
+    last records.Files.read returned found and found is some(saved) and saved[..] == record
+  }
+
   sources = @queue.state.lanes[key].messages.map(message => message.location)
   @apply(:park(key)) catch _ { panic("a blocked or parked key can be parked") }
 

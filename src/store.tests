@@ -1,3 +1,4 @@
+import random
 import system { FakeDisk }
 
 with Fs, Disk, FileInfo, FileControl = FakeDisk.new()
@@ -170,4 +171,58 @@ test "keys that stay blocked don't keep the room of those that have drained" {
 
   var reopened = Store.open("q")
   for round in 0..20 { expect reopened.bodies("stuck {round}") == ["{round}"] }
+}
+
+fn Store.skip(edit self, key: Text) {
+  @transact((edit transaction) => {
+    transaction.apply(:skip(key, transaction.queue.state.lanes[key].first().id))
+  })
+}
+
+test "whichever files are away or cut short for a while, all that was stored is there afterward" (
+  seed: u32,
+) {
+  set_time_limit(120s)
+  create("q", Settings { segment_size: 60 })
+  var store = Store.open("q"), rng = random.new(seed), originals = Map<Text, List<u8>>()
+  var stored = Map.of(["a", "b", "c"], key => (Text(key), List<Text>())), blocked = Set<Text>()
+
+  for step in 0..60 {
+    key = stored.keys()[rng.below(3)]
+    {
+      match rng.below(10) {
+        0..=4 => {
+          store.put(key, "body {step}")
+          stored[key].push("body {step}")
+        }
+        5..=7 if blocked.has(key) => {
+          store.skip(key)
+          _ = stored[key].remove(0)
+          _ = blocked.swap_remove(key)
+        }
+        5..=7 => if not stored[key].is_empty() {
+          store.block(key)
+          _ = blocked.add(key)
+        }
+        8 => {
+          path = "q/{rng.choice(io.list_names("q")) else "head"}"
+          if not Fs.files.has(path) or originals.has(path) { continue }
+          originals[path] = Fs.files[path]
+          if rng.below(2) == 0 {
+            _ = Fs.files.swap_remove(path)
+          } else {
+            Fs.files[path] = copy originals[path][..rng.below(originals[path].size)]
+          }
+        }
+        else => for path, contents in replace(edit originals, Map()) { Fs.files[path] = contents }
+      }
+    } catch _ {
+      // A lost segment never stops a change.
+      expect originals.any((path, _) => not layout.is_segment_name(path.trim_prefix("q/")))
+    }
+  }
+
+  for path, contents in originals { Fs.files[path] = contents }
+  var reopened = Store.open("q")
+  for key, bodies in stored { expect reopened.bodies(key) == bodies }
 }
