@@ -43,6 +43,8 @@ SPEC.md is a brief, so these were decided here. The owner may want other answers
 - A message that's damaged or can't be read fails when its turn comes, and so blocks only its key. `show`
   gives a damaged one a null body. A damaged journal or head stops every command, and has no repair.
   A failed write never counts against a message.
+- A segment that's missing or cut short can be put back, with no loss. Meanwhile its messages aren't
+  moved, and new records go in a new segment.
 - If parking or other tidying fails, as on a full disk, the command still succeeds, with a warning, and
   the next change tries again. Every change needs a little free room, even an `ack`.
 - After exit code 3 or a kill, a change may or may not have been made, so a repeated `put` can add its

@@ -20,10 +20,24 @@ fn is_numbered(name: Str, kind: Str) -> Bool {
 // Opens a file to add to it at `end`, which is its committed size. Anything past that was left by a
 // command that didn't finish, and is cut off. After a failed sync those bytes read back but may not
 // be on the disk, so they can't just be written over.
+//
+// It fails if the file is missing or too short, since the real one may yet be put back.
 pub fn open_at_end(folder: io.Folder, name: Str, end: Size) -> io.File {
-  file = folder.open_to_write(name, durable: end == 0)
-  if file.size() != end { file.resize(end) }
+  file = folder.open_to_write(name, create: end == 0)
+  size = file.size()
+  if size < end { fail file.error(:changed) }
+  if size > end { file.resize(end) }
   file
+}
+
+// Whether a file is still there to be added to, with all of its committed size.
+pub fn can_grow(folder: io.Folder, name: Str, end: Size) -> Bool {
+  file = folder.open_to_write(name, create: false) catch error {
+    if error.reason is :missing | :denied | :link { return false }
+    fail error
+  }
+
+  file.size() >= end
 }
 
 // Cuts off whatever a file has past its committed size.

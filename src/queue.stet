@@ -43,13 +43,14 @@ pub type Change =
   | seal_parked
   | skip(key: Text, id: Int)
   | replace(key: Text, id: Int, size: RecordSize)
+  | seal_main
 
 spec fn Change.is_about(self, key: Text) -> Bool {
   match self {
     :put(k, _, _) | :offer(k, _) | :wake(k, _) | :park(k) | :skip(k, _) | :replace(k, _, _) =>
       k == key
     :acknowledge(receipt) | :reject(receipt, _, _) => receipt.key == key
-    :seal_parked => false
+    :seal_main | :seal_parked => false
   }
 }
 
@@ -417,7 +418,8 @@ pub fn Queue.apply(edit self, change: Change) {
       @join_rotation(key)
     }
     :park(key) => @park(key)
-    :seal_parked => @state.segments.seal_parked()
+    :seal_main => @state.segments.seal(:main)
+    :seal_parked => @state.segments.seal(:parked)
     :skip(key, id) => {
       @check_offender(key, id)
       @finish_first(key)

@@ -63,6 +63,10 @@ pub type Files {
 
 pub fn Files.new() -> Files { Files {} }
 
+pub fn Files.is_adding_to(self, id: SegmentId) -> Bool {
+  @main_tail?.segment == id or @parked_tail?.segment == id
+}
+
 // Records have to be written in the order that their locations were allocated.
 pub fn Files.write(edit self, folder: io.Folder, location: Location, record: [u8]) {
   require record.size == location.size

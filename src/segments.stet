@@ -131,5 +131,21 @@ pub fn Segments.needs_repacking(self) -> Bool {
   (wasted - live) / 2 > @target_size
 }
 
-// The next parked record will start a new segment.
-pub fn Segments.seal_parked(edit self) { @growing_parked = none }
+// The segment that the place's next record is added to, if it fits.
+pub fn Segments.growing(self, place: Place) -> SegmentId? {
+  number = match place {
+    :main => @growing_main
+    :parked => @growing_parked
+  }
+
+  id = SegmentId { place, number: try number }
+  if @in_use.has(id) { id } else { none }
+}
+
+// The place's next record will start a new segment.
+pub fn Segments.seal(edit self, place: Place) {
+  match place {
+    :main => @growing_main = none
+    :parked => @growing_parked = none
+  }
+}

@@ -6,6 +6,7 @@ import ./lanes { Message }
 import ./layout
 import ./queue { Change, Queue, Settings }
 import ./records
+import ./segments { Place }
 
 pub data AlreadyExists {}
 
@@ -89,12 +90,30 @@ pub fn Transaction.apply(edit self, take change: Change) {
   @changes.push(change)
 }
 
+fn Transaction.seal(edit self, place: Place) {
+  change: Change = match place {
+    :main => :seal_main
+    :parked => :seal_parked
+  }
+
+  @apply(change) catch _ { panic("sealing is never refused") }
+}
+
+// Has the place's next record start a new segment, if the file that it would go in is lost.
+fn Transaction.avoid_lost_segment(edit self, place: Place) {
+  id = @queue.state.segments.growing(place) else return
+  if @files.is_adding_to(id) { return }
+  size = @queue.state.segments.in_use[id].size
+  if not layout.can_grow(@folder, layout.segment_name(id), size) { @seal(place) }
+}
+
 // Returns the new message's id.
 pub fn Transaction.put(edit self, key: Text, body: Str, now: Moment) -> Int {
   claim before records.Files.write(_, _, location, _) {
     (old @queue).state.segments.is_free_from(location)
   }
 
+  @avoid_lost_segment(@queue.state.lanes.get(key)?.place else :main)
   id = @queue.state.last_id + 1
   record = records.encode(id, key, body)
   @apply(:put(key, record.size, now))
@@ -107,6 +126,7 @@ pub fn Transaction.replace(edit self, key: Text, id: Int, body: Str) {
     (old @queue).state.segments.is_free_from(location)
   }
 
+  if @queue.state.lanes.get(key)?.place is some(place) { @avoid_lost_segment(place) }
   record = records.encode(id, key, body)
   @apply(:replace(key, id, record.size))
   @files.write(@folder, @queue.state.lanes[key].first().location, record)
@@ -161,7 +181,7 @@ fn Transaction.tidy(edit self) {
 
 // Copies every parked message to new segments, which frees all the old ones.
 fn Transaction.repack(edit self) {
-  @apply(:seal_parked) catch _ { panic("sealing is never refused") }
+  @seal(:parked)
   keys = @queue.state.lanes.filter_map((key, lane) => if lane.place == :parked {
     copy key
   } else {
@@ -181,13 +201,14 @@ fn Transaction.park(edit self, key: Text) {
     last records.Files.read returned found and found is some(saved) and saved[..] == record
   }
 
+  @avoid_lost_segment(:parked)
   sources = @queue.state.lanes[key].messages.map(message => message.location)
   @apply(:park(key)) catch _ { panic("a blocked or parked key can be parked") }
 
   for at, source in sources {
-    // A damaged record is moved as it is, and zeros stand for a lost one. So the message keeps its
-    // place in line, and blocks its key when its turn comes.
-    record = @files.read(@folder, source) else List.filled(source.size, u8(0))
+    // A damaged record is moved as it is, and blocks its key when its turn comes.
+    record = @files.read(@folder, source)
+      else fail @folder.error(layout.segment_name(source.segment), :changed)
     @files.write(@folder, @queue.state.lanes[key].messages[at].location, record)
   }
 }

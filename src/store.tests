@@ -130,7 +130,7 @@ test "a blocked key's messages move to parked segments, and the main log is dele
   expect reopened.bodies("a") == ["one", "three", "four"]
 }
 
-test "a message whose segment is lost keeps its place when it's parked" {
+test "a message whose segment is lost keeps its place when its key is blocked" {
   var store = new_store()
   for body in ["one", "two", "three"] { store.put("a", body) }
   io.remove("q/main-00000002")
