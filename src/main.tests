@@ -596,3 +596,25 @@ test "a backlog with no room to be parked holds up no other key, and is parked l
     expect (status.keys, status.main.segments, status.parked.messages) == (1, 0, 3)
   })
 }
+
+test "a key that can't be parked doesn't keep another in the main log" with scenarios {
+  with_queue("--segment-size 1 --first-delay 1m", () => {
+    put_all(["ann bad", "ann {"x".repeat(500_000)}", "bo one"])
+    expect take_next() == "1.1.ann bad"
+    expect take_next() == "3.1.bo one"
+
+    if each(true, false) {
+      leave_room(400_000)
+    } else {
+      scenarios.main_host().edit_disk(disk => disk.denied = ["q/main-00000002"])
+    }
+
+    for receipt in ["1.1.ann", "3.1.bo"] {
+      result = run_command("q fail {receipt}")
+      expect result.exit_code == 0 and result.stderr.starts_with("keyq: warning: tidying up")
+    }
+
+    expect rows_of<Listed>("show bo")[0].segment.starts_with("parked-")
+    expect read_file_bytes("q/main-00000003") is none
+  })
+}

@@ -226,3 +226,14 @@ test "whichever files are away or cut short for a while, all that was stored is 
   var reopened = Store.open("q")
   for key, bodies in stored { expect reopened.bodies(key) == bodies }
 }
+
+test "a backlog with no room to be parked isn't copied again for each change" {
+  var store = new_store()
+  store.put("a", "x".repeat(500_000))
+  Fs.free_bytes = 400_000
+  store.block("a")
+
+  writes_before = Disk.write_at.calls.size
+  store.put("b", "one")
+  expect Disk.write_at.calls[writes_before..].sum(call => call.args.data.size) < 1000
+}
