@@ -237,3 +237,50 @@ test "a backlog with no room to be parked isn't copied again for each change" {
   store.put("b", "one")
   expect Disk.write_at.calls[writes_before..].sum(call => call.args.data.size) < 1000
 }
+
+type Trouble = healthy | too_large | denied | away | cut_short
+type Troubles = List<Trouble> where it.size <= 8
+
+fn Store.place_of(edit self, key: Text) -> Place? {
+  var place: Place? = none
+  @transact((edit transaction) => { place = transaction.queue.state.lanes.get(key)?.place })
+  place
+}
+
+// Each key has two messages, and the trouble is with its second.
+test "a blocked key is parked as soon as it can be, whatever is wrong with the others" (
+  troubles: Troubles,
+) {
+  var store = new_store(), originals = Map<Text, List<u8>>()
+  bodies = troubles.map(trouble => "x".repeat(if trouble is :too_large { 200_000 } else { 10 }))
+  for at, trouble in troubles {
+    store.put("{at}", "first")
+    store.put("{at}", bodies[at])
+    path = "q/{segment_names().last() else panic("it was just put")}"
+    originals[path] = Fs.files[path]
+    match trouble {
+      :healthy | :too_large => {}
+      :denied => Fs.denied = Fs.denied + [path]
+      :away => _ = Fs.files.swap_remove(path)
+      :cut_short => Fs.files[path] = copy originals[path][1..]
+    }
+  }
+
+  Fs.free_bytes = 150_000
+  for at, trouble in troubles {
+    store.block("{at}")
+    expect store.place_of("{at}") == if trouble is :healthy { :parked } else { :main }
+  }
+
+  // No copy was begun that couldn't be finished.
+  expect segment_names().count(name => name.starts_with("parked-"))
+    == 2 * troubles.count(trouble => trouble is :healthy)
+
+  Fs.denied = []
+  Fs.free_bytes = 1_000_000_000
+  for path, contents in originals { Fs.files[path] = contents }
+  store.put("next", "change")
+  for at, body in bodies {
+    expect store.place_of("{at}") == :parked and store.bodies("{at}") == ["first", body]
+  }
+}
