@@ -45,6 +45,9 @@ SPEC.md is a brief, so these were decided here. The owner may want other answers
   A failed write never counts against a message.
 - A segment that's missing or cut short can be put back, with no loss. Meanwhile its messages aren't
   moved, and new records go in a new segment.
+- A blocked key stays in the main log while one of its records can't be found or read, or while its copy
+  wouldn't leave 64 KiB and the journal's size free. Other keys are still parked. A repack waits until
+  every parked key can be copied.
 - If parking or other tidying fails, as on a full disk, the command still succeeds, with a warning, and
   the next change tries again. Every change needs a little free room, even an `ack`.
 - After exit code 3 or a kill, a change may or may not have been made, so a repeated `put` can add its

@@ -238,18 +238,16 @@ pub fn Queue.due_change(self, now: Moment) -> Change? {
   none
 }
 
-// A blocked key whose messages are still in the main log.
-pub fn Queue.next_to_park(self) -> Text? {
-  // Once there's none, no blocked key has a message in the main log.
-  claim if result is none {
-    every _, lane in @state.lanes {
-      lane.blockage is none
-        or every message in lane.messages { message.location.segment.place == :parked }
-    }
+// The blocked keys whose messages are still in the main log.
+pub fn Queue.keys_to_park(self) -> List<Text> {
+  // No other blocked key has a message there.
+  claim every key, lane in @state.lanes {
+    result.has(key)
+      or lane.blockage is none
+      or every message in lane.messages { message.location.segment.place == :parked }
   }
 
-  for key in @to_park { return key }
-  none
+  @to_park.keys()
 }
 
 // The receipt of the key's message that a worker has now.

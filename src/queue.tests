@@ -106,7 +106,7 @@ test "retries and new messages take alternate turns" {
 }
 
 fn Queue.park_all(edit self) {
-  while @next_to_park() is some(key) { @apply(:park(key)) }
+  for key in @keys_to_park() { @apply(:park(key)) }
 }
 
 fn Queue.bytes_in(self, place: segments.Place) -> Int {
@@ -171,7 +171,7 @@ test "a saved state is restored, unless it contradicts itself" {
   state = queue.state
   restored = Queue.restore(state) else panic("it's a queue's state")
   expect restored.state == state
-  expect restored.next_key() == "b" and restored.next_to_park() == "a"
+  expect restored.next_key() == "b" and restored.keys_to_park() == ["a"]
 
   expect Queue.restore(State { ..state, last_id: 2 }) is none
   expect Queue.restore(State { ..state, lanes: Map() }) is none

@@ -7,6 +7,7 @@ import ./layout
 import ./queue { Change, Queue, Settings }
 import ./records
 import ./segments { Place }
+import ./survey { Survey }
 
 pub data AlreadyExists {}
 
@@ -45,13 +46,17 @@ pub fn Store.transact<E>(edit self, work: fn(edit Transaction) fails E) {
   if has_changed {
     // The work is saved, so a failure here mustn't be reported as its failure.
     transaction.tidy() catch error {
-      io.print_error("keyq: warning: tidying up is put off until the next change: {error}")
+      warn_put_off("{error}")
       give_back_room(@folder, error)
       return
     }
   }
 
   @known = Version { head: transaction.head, queue: take transaction.queue }
+}
+
+fn warn_put_off(why: Str) {
+  io.print_error("keyq: warning: tidying up is put off until the next change: {why}")
 }
 
 fn begin(folder: io.Folder, take known: Version?) -> Transaction {
@@ -166,29 +171,58 @@ fn Transaction.tidy(edit self) {
     @remove_unused_files()
   }
 
-  if @queue.next_to_park() is not none {
-    while @queue.next_to_park() is some(key) { @park(key) }
-    @commit()
-    @remove_unused_files()
-  }
-
-  if @queue.state.segments.needs_repacking() {
-    @repack()
-    @checkpoint()  // Replaying the moves would slow down every later start.
-    @remove_unused_files()
-  }
+  @park_blocked_keys()
+  if @queue.state.segments.needs_repacking() { @repack() }
 }
 
-// Copies every parked message to new segments, which frees all the old ones.
-fn Transaction.repack(edit self) {
-  @seal(:parked)
-  keys = @queue.state.lanes.filter_map((key, lane) => if lane.place == :parked {
-    copy key
-  } else {
-    none
-  })
+// Copies leave this much room, and enough for another journal, so that changes can still be made.
+const spare_room = 1 << 16
 
+fn Transaction.new_survey(self) -> Survey { Survey(@folder, spare_room + @head.size) }
+
+// A key that can't be parked stays in the main log for now, and the others go without it.
+fn Transaction.park_blocked_keys(edit self) {
+  keys = @queue.keys_to_park()
+  if keys.is_empty() { return }
+
+  var survey = @new_survey(), has_warned = false
+  for key in keys {
+    lane = @queue.state.lanes[key]
+    survey.admit(@folder, lane) catch obstacle {
+      if not has_warned {
+        warn_put_off("the key of message {lane.first().id} can't be parked: {obstacle.describe()}")
+      }
+
+      has_warned = true
+      continue
+    }
+
+    @park(key)
+  }
+
+  if @changes.is_empty() { return }
+  @commit()
+  @remove_unused_files()
+}
+
+// Copies every parked message to new segments, which frees all the old ones. If a key were left
+// out, its segments could call for another repack after every change.
+fn Transaction.repack(edit self) {
+  var survey = @new_survey(), keys = List<Text>()
+  for key, lane in @queue.state.lanes {
+    if lane.place != :parked { continue }
+    survey.admit(@folder, lane) catch obstacle {
+      warn_put_off("the parked segments can't be repacked: {obstacle.describe()}")
+      return
+    }
+
+    keys.push(key)
+  }
+
+  @seal(:parked)
   for key in keys { @park(key) }
+  @checkpoint()  // Replaying the moves would slow down every later start.
+  @remove_unused_files()
 }
 
 fn Transaction.park(edit self, key: Text) {

@@ -284,3 +284,27 @@ test "a blocked key is parked as soon as it can be, whatever is wrong with the o
     expect store.place_of("{at}") == :parked and store.bodies("{at}") == ["first", body]
   }
 }
+
+test "a repack waits for a parked segment that's away, and then loses nothing" {
+  create("q", Settings { segment_size: 200 })
+  var store = Store.open("q")
+  for round in 0..5 {
+    for (key, body) in [("stuck {round}", "{round}"), ("passing {round}", "x".repeat(130))] {
+      store.put(key, body)
+      store.block(key)
+    }
+  }
+
+  path = "q/{segment_names()[0]}"
+  saved = Fs.files.swap_remove(path) else panic("it was listed")
+  var others = segment_names()
+  for round in 0..5 { store.skip("passing {round}") }
+  others.pop()  // The last of those had a segment to itself.
+  expect segment_names() == others
+
+  Fs.files[path] = saved
+  store.put("stuck 0", "more")
+  expect segment_names().size == 1
+  expect store.bodies("stuck 0") == ["0", "more"]
+  for round in 1..5 { expect store.bodies("stuck {round}") == ["{round}"] }
+}

@@ -1,0 +1,63 @@
+// Finds out which keys' messages can be copied, before any are. A copy that fails partway takes its
+// whole commit with it, and would be made again after every change.
+import io
+import system
+import ./lanes { Lane }
+import ./layout
+import ./records
+import ./segments { Location, SegmentId }
+
+pub type Obstacle = no_room | unreadable(SegmentId)
+
+pub fn Obstacle.describe(self) -> Text {
+  match self {
+    :no_room => "the disk is too full"
+    :unreadable(id) => "a record in {layout.segment_name(id)} is missing or can't be read"
+  }
+}
+
+// It's good until the next commit.
+pub type Survey {
+  room: Int,  // what's left for more copies
+  file_sizes: Map<SegmentId, Size> = Map(),
+  files: records.Files = records.Files(),
+}
+
+// The copies have to leave `spare` bytes free.
+pub fn Survey.new(folder: io.Folder, spare: Int) -> Survey {
+  room = match Disk.free_space(folder.handle) {
+    :ok(free) => free - spare
+    :failed(_) => Int.max_value()  // Some file systems don't say, and then only a copy can tell.
+  }
+
+  Survey { room }
+}
+
+// Sets room aside for a copy of the lane's records, or fails with what's in its way.
+pub fn Survey.admit(edit self, folder: io.Folder, lane: Lane) {
+  var size = 0
+  for message in lane.messages { size += message.location.size }
+  if size > @room { fail Obstacle.no_room }
+
+  // A lost file is found first, so that a long backlog isn't read up to it after every change.
+  for message in lane.messages {
+    if not @has_file_for(folder, message.location) {
+      fail Obstacle.unreadable(message.location.segment)
+    }
+  }
+
+  for message in lane.messages {
+    record = @files.read(folder, message.location) catch _ { none }
+    if record is none { fail Obstacle.unreadable(message.location.segment) }
+  }
+
+  @room -= size
+}
+
+fn Survey.has_file_for(edit self, folder: io.Folder, location: Location) -> Bool {
+  readable = @file_sizes.get_or_insert_by(location.segment, () => {
+    folder.open(layout.segment_name(location.segment)).size() catch _ { 0 }
+  })
+
+  location.offset + location.size <= readable
+}
