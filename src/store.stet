@@ -32,6 +32,11 @@ pub fn Store.open(path: Path) -> Store { Store { folder: io.Folder.open_to_edit(
 // Runs `work` on the latest state, and commits what it changed. If anything fails, the state in
 // memory is dropped, since it may be ahead of the files.
 pub fn Store.transact<E>(edit self, work: fn(edit Transaction) fails E) {
+  // Whoever is at the other end of a stream could keep the lock held for good.
+  claim never uses Stdin
+  claim never uses Stdout
+  claim never uses Stderr
+
   _lock = @folder.lock()
   var transaction = begin(@folder, @known.take()), has_changed = false
   {
