@@ -32,6 +32,24 @@ pub fn Store.open(path: Path) -> Store { Store { folder: io.Folder.open_to_edit(
 // Runs `work` on the latest state, and commits what it changed. If anything fails, the state in
 // memory is dropped, since it may be ahead of the files.
 pub fn Store.transact<E>(edit self, work: fn(edit Transaction) fails E) {
+  var warnings = List<Text>()
+  @transact_locked(edit warnings, work) catch io.Error(error) {
+    print_warnings(warnings)
+    fail error
+  }
+
+  print_warnings(warnings)
+}
+
+fn print_warnings(warnings: [Text]) {
+  for warning in warnings { io.print_error("keyq: warning: {warning}") }
+}
+
+fn Store.transact_locked<E>(
+  edit self,
+  edit warnings: List<Text>,
+  work: fn(edit Transaction) fails E,
+) {
   // Whoever is at the other end of a stream could keep the lock held for good.
   claim never uses Stdin
   claim never uses Stdout
@@ -44,15 +62,15 @@ pub fn Store.transact<E>(edit self, work: fn(edit Transaction) fails E) {
     has_changed = not transaction.changes.is_empty()
     if has_changed { transaction.commit() }
   } catch io.Error(error) {
-    give_back_room(@folder, error)
+    give_back_room(@folder, error, edit warnings)
     fail error
   }
 
   if has_changed {
     // The work is saved, so a failure here mustn't be reported as its failure.
-    transaction.tidy() catch error {
-      warn_put_off("{error}")
-      give_back_room(@folder, error)
+    transaction.tidy(edit warnings) catch error {
+      warnings.push(put_off("{error}"))
+      give_back_room(@folder, error, edit warnings)
       return
     }
   }
@@ -60,9 +78,7 @@ pub fn Store.transact<E>(edit self, work: fn(edit Transaction) fails E) {
   @known = Version { head: transaction.head, queue: take transaction.queue }
 }
 
-fn warn_put_off(why: Str) {
-  io.print_error("keyq: warning: tidying up is put off until the next change: {why}")
-}
+fn put_off(why: Str) -> Text { "tidying up is put off until the next change: {why}" }
 
 fn begin(folder: io.Folder, take known: Version?) -> Transaction {
   last_seen = known?.head
@@ -76,10 +92,10 @@ fn begin(folder: io.Folder, take known: Version?) -> Transaction {
 }
 
 // A write that filled the disk would leave no room for the acknowledgements that can free some.
-fn give_back_room(folder: io.Folder, cause: io.Error) {
+fn give_back_room(folder: io.Folder, cause: io.Error, edit warnings: List<Text>) {
   if cause.reason is not :full { return }
   begin(folder, none).discard_leftovers() catch _ {
-    io.print_error("keyq: warning: what was partly written couldn't be removed")
+    warnings.push("what was partly written couldn't be removed")
   }
 }
 
@@ -168,7 +184,7 @@ fn Transaction.checkpoint(edit self) {
 
 // The work that follows a commit. Each part is a commit of its own, so that a backlog with no room
 // to be copied can't stop other keys' messages.
-fn Transaction.tidy(edit self) {
+fn Transaction.tidy(edit self, edit warnings: List<Text>) {
   @remove_unused_files()
 
   if @head.needs_checkpoint(@queue.state.settings.segment_size) {
@@ -176,8 +192,8 @@ fn Transaction.tidy(edit self) {
     @remove_unused_files()
   }
 
-  @park_blocked_keys()
-  if @queue.state.segments.needs_repacking() { @repack() }
+  @park_blocked_keys(edit warnings)
+  if @queue.state.segments.needs_repacking() { @repack(edit warnings) }
 }
 
 // Copies leave this much room, and enough for another journal, so that changes can still be made.
@@ -186,7 +202,7 @@ const spare_room = 1 << 16
 fn Transaction.new_survey(self) -> Survey { Survey(@folder, spare_room + @head.size) }
 
 // A key that can't be parked stays in the main log for now, and the others go without it.
-fn Transaction.park_blocked_keys(edit self) {
+fn Transaction.park_blocked_keys(edit self, edit warnings: List<Text>) {
   keys = @queue.keys_to_park()
   if keys.is_empty() { return }
 
@@ -195,7 +211,8 @@ fn Transaction.park_blocked_keys(edit self) {
     lane = @queue.state.lanes[key]
     survey.admit(@folder, lane) catch obstacle {
       if not has_warned {
-        warn_put_off("the key of message {lane.first().id} can't be parked: {obstacle.describe()}")
+        why = "the key of message {lane.first().id} can't be parked: {obstacle.describe()}"
+        warnings.push(put_off(why))
       }
 
       has_warned = true
@@ -212,12 +229,12 @@ fn Transaction.park_blocked_keys(edit self) {
 
 // Copies every parked message to new segments, which frees all the old ones. If a key were left
 // out, its segments could call for another repack after every change.
-fn Transaction.repack(edit self) {
+fn Transaction.repack(edit self, edit warnings: List<Text>) {
   var survey = @new_survey(), keys = List<Text>()
   for key, lane in @queue.state.lanes {
     if lane.place != :parked { continue }
     survey.admit(@folder, lane) catch obstacle {
-      warn_put_off("the parked segments can't be repacked: {obstacle.describe()}")
+      warnings.push(put_off("the parked segments can't be repacked: {obstacle.describe()}"))
       return
     }
 
