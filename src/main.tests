@@ -92,6 +92,15 @@ test "a queue that's missing, damaged or already there is reported" with scenari
   })
 }
 
+test "init refuses a folder with a file that a queue would delete or overwrite" with scenarios {
+  name = each("journal-20270107", "journal-00000001")
+  scenarios.run(main, autostart: false, () => {
+    write_file("q/{name}", "Dear diary")
+    expect_error("init", 1, "that folder has {name}, which a queue would take for its own")
+    expect scenarios.read_file("q/{name}") == "Dear diary"
+  })
+}
+
 test "a failed message comes back after its delay, and other keys go on meanwhile" with scenarios {
   with_queue("--first-delay 1m", () => {
     put_all(["ann one", "ann two", "bo three"])
