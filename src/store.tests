@@ -106,6 +106,24 @@ test "a queue isn't created over another, even one that has lost its head" {
   expect new_store() fails AlreadyExists {}
 }
 
+test "a file that was in the folder before the queue is never changed or deleted" (
+  contents: List<u8>,
+) {
+  kind = each("head", "journal", "main", "parked", "notes")
+  path = "q/{kind}{each("", "-1", "-00000001", "-00000002", "-20270107", "-20270107.txt")}"
+  Fs.files[path] = contents
+
+  {
+    var store = new_store()
+    for body in ["one", "two"] { store.put("a", body) }
+    store.block("a")
+  } catch AlreadyExists(_) {
+    expect kind != "notes"
+  }
+
+  expect Fs.files.get(path) == contents
+}
+
 fn Store.block(edit self, key: Text) {
   @transact((edit transaction) => {
     transaction.apply(:offer(key, Clock.now()))
