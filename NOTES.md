@@ -27,7 +27,8 @@ SPEC.md is a brief, so these were decided here. The owner may want other answers
 
 ## Other rules
 - Keys and bodies are UTF-8 text of any length, and may be empty.
-- A queue's settings are fixed by `init`, which refuses a folder that has a head or any segment.
+- A queue's settings are fixed by `init`. It refuses a folder that has a `head`, or a `journal-N`, `main-N`
+  or `parked-N` where N is eight digits or more. Such a file that's added later is deleted as a leftover.
 - Only `take`, `skip` and `replace` end the leases and delays that are over. Until one does, a late
   `ack` or `fail` still counts, and the reports show the state as it was.
 - Leases and delays follow the wall clock, so setting it back lengthens them.

@@ -8,7 +8,7 @@ import crc
 import io
 import ./checksums
 import ./layout
-import ./queue { Change, Queue, State }
+import ./queue { Change, Queue, Settings, State }
 import ./segments { SegmentSize }
 
 pub data Head {
@@ -99,15 +99,29 @@ pub fn append(folder: io.Folder, head: Head, changes: [Change]) -> Head {
 // Commits a new journal that has just a checkpoint, and returns the new head.
 pub fn start(folder: io.Folder, generation: Size, state: State) -> Head {
   saved = bytes.encode(state)
-  head = Head {
-    generation,
-    checkpoint_size: saved.size,
-    size: saved.size,
-    checksum: crc.crc32c(0, saved),
-  }
-
+  head = head_of_checkpoint(generation, saved)
   commit_bytes(folder, saved, head)
   head
+}
+
+fn head_of_checkpoint(generation: Size, saved: [u8]) -> Head {
+  Head { generation, checkpoint_size: saved.size, size: saved.size, checksum: crc.crc32c(0, saved) }
+}
+
+const first_generation = 1
+
+// Commits an empty queue. Its journal appears whole, so that `is_left_by_create` can recognize it.
+pub fn create(folder: io.Folder, settings: Settings) {
+  saved = bytes.encode(Queue(settings).state)
+  folder.save(layout.journal_name(first_generation), saved)
+  save_head(folder, head_of_checkpoint(first_generation, saved))
+}
+
+// Whether a file is what `create` leaves if it's stopped before it has saved the head.
+pub fn is_left_by_create(folder: io.Folder, name: Str) -> Bool {
+  name == layout.journal_name(first_generation)
+    and bytes.try_decode<State>(folder.read(name)) is some(state)
+    and state == Queue(state.settings).state
 }
 
 // Writes `added` as the end of the journal that `head` describes, and then saves `head`.
@@ -119,5 +133,9 @@ fn commit_bytes(folder: io.Folder, added: [u8], head: Head) {
   file = layout.open_at_end(folder, layout.journal_name(head.generation), at)
   file.write_at(at, added)
   file.sync()
+  save_head(folder, head)
+}
+
+fn save_head(folder: io.Folder, head: Head) {
   folder.save(layout.head_name, checksums.with_checksum(bytes.encode(head)))
 }

@@ -12,6 +12,8 @@ pub fn is_journal_name(name: Str) -> Bool { is_numbered(name, "journal") }
 
 pub fn is_segment_name(name: Str) -> Bool { Place.all.any(place => is_numbered(name, place.name)) }
 
+pub fn is_deleted_if_unused(name: Str) -> Bool { is_segment_name(name) or is_journal_name(name) }
+
 fn is_numbered(name: Str, kind: Str) -> Bool {
   digits = name.strip_prefix("{kind}-") else return false
   digits.size >= 8 and digits.bytes.all(byte => byte.is_digit())

@@ -5,6 +5,7 @@ import json
 import system
 import ./batch { BadLine }
 import ./journal { Problem }
+import ./layout
 import ./queue { Period, Refusal, Settings, default_first_delay, default_max_delay }
 import ./records
 import ./requests { Reply, Request }
@@ -79,7 +80,10 @@ fn main() -> u8 {
   run(options.folder.path(), options.command) catch e {
     match e {
       Refusal(refusal) => report(refused, refusal.why)
-      AlreadyExists(_) => report(refused, "that folder already has a queue")
+      AlreadyExists(file) if file.name == layout.head_name =>
+        report(refused, "that folder already has a queue")
+      AlreadyExists(file) =>
+        report(refused, "that folder has {file.name}, which a queue would take for its own")
       BadLine(bad) => report(bad_input, "line {bad.number}: {bad.error}")
       Problem(:no_queue) => report(failed, "that folder has no queue, or its head file is missing")
       Problem(:damaged(file)) => report(failed, "the queue's file {file} is damaged")

@@ -9,19 +9,26 @@ import ./records
 import ./segments { Place }
 import ./survey { Survey }
 
-pub data AlreadyExists {}
+// The folder has this file, which is a queue's or is named like one.
+pub data AlreadyExists { name: Text }
 
 pub fn create(path: Path, settings: Settings) {
   folder = io.Folder.open_or_create(path)
   _lock = folder.lock()
 
-  // Segments with no head are a damaged queue's, and a new queue would delete them.
-  if folder.list_names().any(name => name == layout.head_name or layout.is_segment_name(name)) {
+  if folder.exists(layout.head_name) {
     folder.sync()  // The run that created it may not have got this far.
-    fail AlreadyExists {}
+    fail AlreadyExists { name: layout.head_name }
   }
 
-  _ = journal.start(folder, 1, Queue(settings).state)
+  // A new queue would delete these, which are a damaged queue's or someone else's.
+  for name in folder.list_names() {
+    if layout.is_deleted_if_unused(name) and not journal.is_left_by_create(folder, name) {
+      fail AlreadyExists { name }
+    }
+  }
+
+  journal.create(folder, settings)
 }
 
 // `known` saves reading the whole journal again for each transaction.
@@ -279,7 +286,7 @@ fn Transaction.remove_unused_files(self) {
   var needed = Set.of(@queue.state.segments.in_use.map((id, _) => layout.segment_name(id)))
   _ = needed.add(layout.journal_name(@head.generation))
   for name in @folder.list_names() {
-    if (layout.is_segment_name(name) or layout.is_journal_name(name)) and not needed.has(name) {
+    if layout.is_deleted_if_unused(name) and not needed.has(name) {
       @folder.remove(name, durable: false)
     }
   }

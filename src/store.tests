@@ -100,10 +100,10 @@ test "a long commit reads back both what it has written out and what it still ho
 
 test "a queue isn't created over another, even one that has lost its head" {
   var store = new_store()
-  expect new_store() fails AlreadyExists {}
+  expect new_store() fails AlreadyExists { name: "head" }
   store.put("a", "one")
   io.remove("q/head")
-  expect new_store() fails AlreadyExists {}
+  expect new_store() fails AlreadyExists { .. }
 }
 
 test "a file that was in the folder before the queue is never changed or deleted" (
