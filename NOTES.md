@@ -26,7 +26,8 @@ SPEC.md is a brief, so these were decided here. The owner may want other answers
 7. **A lease is kept.** Until it's over, only its worker's answer ends it.
 
 ## Other rules
-- Keys and bodies are UTF-8 text of any length, and may be empty.
+- Keys and bodies are UTF-8 text of any length, and may be empty. In a `--reason`, other bytes become
+  U+FFFD.
 - A queue's settings are fixed by `init`. It refuses a folder that has a `head`, or a `journal-N`, `main-N`
   or `parked-N` where N is eight digits or more. Such a file that's added later is deleted as a leftover.
 - Only `take`, `skip` and `replace` end the leases and delays that are over. Until one does, a late

@@ -46,8 +46,12 @@ data ShowOptions {
   limit: Size = requests.default_limit,  // how many to list
 }
 
-// Other bytes would be saved as escapes, and so come back changed.
+// Other bytes couldn't come back as they were.
 type Utf8 = Text where system.raw_name_bytes(it).utf8() is not none, "must be UTF-8"
+
+// Undoes the escapes that an argument arrives with. Only a reason can have bytes that aren't UTF-8,
+// since a worker's failure shouldn't be refused for quoting them.
+fn as_typed(argument: Str) -> Text { system.raw_name_bytes(argument).utf8_lossy() }
 
 Options is cli.Cli { folder as "DIR", command as "COMMAND" }
 
@@ -101,14 +105,14 @@ fn run(folder: Path, command: Command) -> u8 {
     :init(InitOptions { segment_size, first_delay, max_delay }) => {
       store.create(folder, Settings { segment_size, first_delay, max_delay })
     }
-    :put(key, body) => run_one(folder, :put(key, body))
+    :put(key, body) => run_one(folder, :put(as_typed(key), as_typed(body)))
     :lend(options) => run_one(folder, :lend(options.lease))
     :ack(receipt) => run_one(folder, :acknowledge(receipt))
-    :reject(receipt, options) => run_one(folder, :reject(receipt, options.reason))
-    :skip(key, id) => run_one(folder, :skip(key, id))
-    :replace(key, id, body) => run_one(folder, :replace(key, id, body))
+    :reject(receipt, options) => run_one(folder, :reject(receipt, as_typed(options.reason)))
+    :skip(key, id) => run_one(folder, :skip(as_typed(key), id))
+    :replace(key, id, body) => run_one(folder, :replace(as_typed(key), id, as_typed(body)))
     :blocked => run_one(folder, :blocked)
-    :show(key, options) => run_one(folder, :show(key, options.limit))
+    :show(key, options) => run_one(folder, :show(as_typed(key), options.limit))
     :status => run_one(folder, :status)
     :batch => {
       var queue = Store.open(folder)
