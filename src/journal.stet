@@ -126,7 +126,10 @@ pub fn is_left_by_create(folder: io.Folder, name: Str) -> Bool {
 
 // Writes `added` as the end of the journal that `head` describes, and then saves `head`.
 fn commit_bytes(folder: io.Folder, added: [u8], head: Head) {
-  claim before io.Folder.save(_, _, _, _, _) { io.File.sync returned _ }
+  claim before io.Folder.save(_, _, _, _, _) {
+    io.File.write_at returned _ and after io.File.write_at returned _ { io.File.sync returned _ }
+  }
+
   claim if succeeds { io.Folder.save returned _ }
 
   at = head.size - added.size

@@ -54,6 +54,14 @@ pub fn answer(edit transaction: Transaction, request: Request, now: Moment) -> R
     }
   }
 
+  // A failure that's accepted blocks its key, for at least the first delay from now.
+  claim if succeeds and result is :done and request is :reject(text, _) {
+    receipts.parse(text) is some(receipt)
+      and transaction.queue.is_blocked(receipt.key)
+      and transaction.queue.stage(receipt.key) is some(:resting(until))
+      and now + transaction.queue.state.settings.first_delay <= until
+  }
+
   // Only a message that has failed, or whose lease is over, can be skipped or replaced.
   claim if succeeds and result is :done and request is :skip(key, id) | :replace(key, id, _) {
     before.unfinished(key).first() == id and has_failed(before, key, now)

@@ -146,6 +146,12 @@ pub fn Transaction.put(edit self, key: Text, body: Str, now: Moment) -> Int {
     (old @queue).state.segments.is_free_from(location)
   }
 
+  claim before records.Files.write(_, _, _, record) {
+    record == records.encode((old @queue).state.last_id + 1, key, body)[..]
+  }
+
+  claim if succeeds { records.Files.write returned _ }
+
   @avoid_lost_segment(@queue.state.lanes.get(key)?.place else :main)
   id = @queue.state.last_id + 1
   record = records.encode(id, key, body)
@@ -158,6 +164,9 @@ pub fn Transaction.replace(edit self, key: Text, id: Int, body: Str) {
   claim before records.Files.write(_, _, location, _) {
     (old @queue).state.segments.is_free_from(location)
   }
+
+  claim before records.Files.write(_, _, _, record) { record == records.encode(id, key, body)[..] }
+  claim if succeeds { records.Files.write returned _ }
 
   if @queue.state.lanes.get(key)?.place is some(place) { @avoid_lost_segment(place) }
   record = records.encode(id, key, body)
@@ -279,7 +288,9 @@ fn Transaction.park(edit self, key: Text) {
 fn Transaction.remove_unused_files(self) {
   require @changes.is_empty()  // Until they're committed, the saved state may need more files.
   claim before io.Folder.remove(_, removed, _) {
-    removed != layout.journal_name(@head.generation)
+    layout.is_deleted_if_unused(removed)
+      and removed != layout.head_name
+      and removed != layout.journal_name(@head.generation)
       and every id, _ in @queue.state.segments.in_use { removed != layout.segment_name(id) }
   }
 
