@@ -8,6 +8,17 @@ SPEC.md is a brief, so these were decided here. The owner may want other answers
 - **What does "fairly" mean?** Parked and new messages take alternate turns while both are ready.
   Parked keys share their turns in rotation, and new messages go oldest first.
 - **Do retries ever stop?** No. Only an acknowledgement or an operator's skip finishes a message.
+- **May parking make everyone wait?** It does: a backlog is copied in one go, with the queue locked, and
+  leases run on meanwhile. Parking 2 GB took 4.6 s, which used up a healthy key's 1 s lease and so blocked
+  that key. Copying in pieces would avoid it, but a key would then be in both places for a while.
+- **Should a `put` be refused before the disk is full?** It isn't. Once puts have filled the disk, `take`
+  and `ack` fail too, until someone frees some room. The alternative is a reserve, of a size to be chosen.
+- **Should `blocked` list a lease that has run out?** It doesn't until a `take`, `skip` or `replace` ends
+  the lease. So if a message kills the last worker, nothing names its key.
+- **May an operator end a lease?** No. A dead worker's very long lease holds its key to the end, unless
+  someone answers with its receipt.
+- **What about a segment that's lost for good?** It looks the same as one that's coming back. So its keys
+  stay unparked, or the repack waits, until each of its messages has failed and been skipped or replaced.
 
 ## Rules that must always hold
 1. **Order.** A message is never offered until all earlier messages with its key are acknowledged or
@@ -16,7 +27,7 @@ SPEC.md is a brief, so these were decided here. The owner may want other answers
    None is lost, and none comes back once it's finished. No two share a byte, and room that a commit has
    given out, or a segment's number, is never used again.
 3. **No key holds up another.** A blocked key never prevents another key's delivery, and doesn't keep
-   the main log from being deleted.
+   the main log from being deleted, apart from its own segments while it can't be copied.
 4. **Fair turns.** Neither parked messages nor new ones can starve the others. A ready key that's nth in
    its line is served by the 2nth take, unless an operator changes its message.
 5. **Retries back off.** A failed message isn't offered again until its delay is over, unless an
@@ -24,6 +35,7 @@ SPEC.md is a brief, so these were decided here. The owner may want other answers
 6. **An answer is kept.** What a command has reported as done survives a crash or a power cut. A
    command that's cut short happens completely or not at all, and so does each of a batch's commits.
 7. **A lease is kept.** Until it's over, only its worker's answer ends it.
+8. **No reader holds up the queue.** Nothing is printed, or read from standard input, while it's locked.
 
 ## Other rules
 - Keys and bodies are UTF-8 text of any length, and may be empty. In a `--reason`, other bytes become
@@ -43,7 +55,8 @@ SPEC.md is a brief, so these were decided here. The owner may want other answers
 - Once a key is parked, its new messages are parked too, until it has none left.
 - `held_messages` and `held_bytes` leave out the offending message. Bytes count whole records.
 - A message that's damaged or can't be read fails when its turn comes, and so blocks only its key. `show`
-  gives a damaged one a null body. A damaged journal or head stops every command, and has no repair.
+  gives a damaged or missing one a null body, and exits with 3 for one that can't be read, even in a
+  batch. A damaged journal or head stops every command, and has no repair.
   A failed write never counts against a message.
 - A segment that's missing or cut short can be put back, with no loss. Meanwhile its messages aren't
   moved, and new records go in a new segment.

@@ -38,7 +38,8 @@ Build it with `stet build`, which writes tmp/main, and put that on your PATH as 
 
 Output is lines of JSON. The exit code is 1 if the queue refuses, as when nothing is ready, 2 for a
 wrong command line or batch line, and 3 if a file or the output fails. Any number of commands may use
-one queue at once.
+one queue at once. If a key or a body could begin with `-`, write `put -- KEY BODY`, or `-h` would
+print the help and add nothing.
 
 A busy producer or worker should keep a `batch` open. It takes the other commands, apart from `init`,
 as lines of JSON, with their operands and options as fields and `lease` in seconds. Each gets one line
@@ -55,7 +56,8 @@ Bodies are checksummed records in the files `main-N` and `parked-N`. `journal-N`
 unfinished message is, and what state its key is in. A change is committed by replacing the small file
 `head`, which says how much of the journal counts. So parking copies the records, and one commit then
 makes the copies the real ones. A segment is deleted with its last unfinished message, and the parked
-segments are repacked when over half of their room is finished.
+segments are repacked when over half of their room is finished. A key that can't be copied, for lack
+of room or of one of its files, stays where it is, with a warning.
 
 The index of unfinished messages is held in memory, and each run loads it. With a million 100-byte
 messages, that took 0.1 s with a thousand keys, and 0.5 s and 240 MB with half a million blocked keys.
@@ -85,6 +87,7 @@ These are proved of every request, whether it's a command or in a batch:
   `fail` with its receipt can end it, and no other message of its key is delivered.
 - **Deliveries.** A delivery is the earliest message of the key that was chosen, with its own receipt.
   Its body comes from a record that has that message's id and key. The `take` command prints just that.
+- **Failures.** A `fail` that's accepted blocks its key, and holds it for at least the first delay.
 - **Operators.** Only a key's first message can be skipped or replaced, and only if it has failed or
   its lease has run out, and no worker's lease on it is still running.
 - **Replies.** A message is added or finished exactly when the reply says so, and a reply is printed
@@ -95,8 +98,10 @@ These are proved of what's saved:
 - A checkpoint, a change and a record each read back from their bytes, and a receipt from its text.
   Every state that a queue can have is accepted when it's loaded, and comes back as it was.
 - A record is written only at a place that the state counts as free, and each segment has its own file.
-- The current journal and the segments in use are never deleted, and the journal is synced before
-  `head` is replaced.
+- A `put` or a `replace` writes the record of the body that it was given, and parking writes only what
+  it has just read. That it read the right record is only tested.
+- Only files that are named like a journal or a segment are deleted, and never the current journal or a
+  segment in use. What a change adds to the journal is synced before `head` is replaced.
 
 The proofs stop at the files. They say nothing of what a read returns, of a crash, of the lock or of
 the clock, and they cover only the calls that don't panic. Loading a state doesn't check again that no
@@ -106,7 +111,8 @@ messages overlap, so across runs that rests on the journal giving back what was 
 
 That the files hold what the state says, and so that bodies come back intact and answers survive a
 crash, is tested. So are the locking, the reports, the reading of arguments and batch lines, all output
-but the `take` command's, and that a valid request isn't refused on its way to the queue.
+but the `take` command's, that a valid request isn't refused on its way to the queue, that blocked keys
+do get parked, and that a file is only ever cut back to its committed size.
 
 - Generated runs, with power cuts, are compared with a plain list that predicts every reply. They have
   one request or many in a commit, and try every four steps that can follow a failure before its key is
@@ -114,7 +120,10 @@ but the `take` command's, and that a valid request isn't refused on its way to t
 - Each command that writes gets a simulated kill, power cut or disk error at each file operation. So
   does a batch, with one commit and with several. Commands are raced with each other and with a batch
   (src/main.tests).
-- The built program is run with workers that keep being killed, and with a large backlog (test/).
+- Files are moved away, cut short and put back at random, and keys are parked beside others that can't
+  be (src/store.tests).
+- The built program is run with workers that keep being killed, with a large backlog, and with warnings
+  that nobody reads (test/).
 
 ## What's checked at run time
 
