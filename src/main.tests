@@ -449,20 +449,38 @@ fn replies_in(exchanges: [Exchange]) -> Text { exchanges.map(it => "{it.reply}\n
 test "whatever fails, a batch's commit is made whole or not at all, and kept once it's answered"
     with scenarios {
   set_time_limit(120s)
+
+  // A date that jumps forward would rightly end the leases.
+  check_busy_batch(input => simulate(except: [:clock_jump], () => run_command("q batch", input)))
+}
+
+test "a batch whose input trickles in keeps the lines that it answered before a kill"
+    with scenarios {
+  faults = "short_reads(stdin, 1), crash(Stdin.read_into, 34)"
+  check_busy_batch(input => simulate(replay: faults, () => run_command("q batch", input)))
+}
+
+fn check_busy_batch(run_batch: fn([u8]) -> CommandResult) {
   with_queue("--segment-size 60 --first-delay 5m", () => {
     lend_ann_and_bo()
     before = contents()
-
-    // A date that jumps forward would rightly end the leases.
-    result =
-      simulate(except: [:clock_jump], () => run_command("q batch", input: requests_in(busy_batch)))
+    input = requests_in(busy_batch)
+    result = run_batch(input)
     if each(true, false) { scenarios.power_loss() }
 
     replies = replies_in(busy_batch)
     expect result.stdout == replies
       or (result.exit_code != 0 and replies.starts_with(result.stdout))
+
     survived = contents()
-    expect survived == busy_batch.last()?.after or (result.stdout == "" and survived == before)
+    if Stdin.read_into.calls.any(call => call.result is some(:ok(size)) and 0 < size < input.size) {
+      // Lines that arrive apart needn't share a commit, but none that was answered is undone.
+      states = [before] + busy_batch.map(exchange => copy exchange.after)
+      expect states[result.stdout.lines().size..].has(survived)
+    } else {
+      expect survived == busy_batch.last()?.after or (result.stdout == "" and survived == before)
+    }
+
     expect_to_carry_on(survived)
   })
 }
