@@ -56,10 +56,10 @@ SPEC.md is a brief, so these were decided here. The owner may want other answers
 - `held_messages` and `held_bytes` leave out the offending message. Bytes count whole records.
 - A message that's damaged or can't be read fails when its turn comes, and so blocks only its key. `show`
   gives a damaged or missing one a null body, and exits with 3 for one that can't be read, even in a
-  batch. A damaged journal or head stops every command, and has no repair.
-  A failed write never counts against a message.
-- A segment that's missing or cut short can be put back, with no loss. Meanwhile its messages aren't
-  moved, and new records go in a new segment.
+  batch. A damaged journal or head stops every command, and has no repair. A failed write never counts
+  against a message.
+- A segment that's missing or cut short can be put back, with no loss, unless that overwrites a newer
+  file. Meanwhile its messages aren't moved, and new records go in a new segment.
 - A blocked key stays in the main log while one of its records can't be found or read, or while its copy
   wouldn't leave 64 KiB and the journal's size free. Other keys are still parked. A repack waits until
   every parked key can be copied.

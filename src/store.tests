@@ -197,12 +197,23 @@ fn Store.skip(edit self, key: Text) {
   })
 }
 
+// A file as it was, and what was left in its place.
+data Taken { contents: List<u8>, left: List<u8>? }
+
+// What a failed change left isn't the queue's, so the queue may since have written a real file
+// there.
+fn put_back(taken: Map<Text, Taken>) {
+  for path, file in taken {
+    if Fs.files.get(path) == file.left { Fs.files[path] = file.contents }
+  }
+}
+
 test "whichever files are away or cut short for a while, all that was stored is there afterward" (
   seed: u32,
 ) {
   set_time_limit(120s)
   create("q", Settings { segment_size: 60 })
-  var store = Store.open("q"), rng = random.new(seed), originals = Map<Text, List<u8>>()
+  var store = Store.open("q"), rng = random.new(seed), taken = Map<Text, Taken>()
   var stored = Map.of(["a", "b", "c"], key => (Text(key), List<Text>())), blocked = Set<Text>()
 
   for step in 0..60 {
@@ -224,23 +235,25 @@ test "whichever files are away or cut short for a while, all that was stored is 
         }
         8 => {
           path = "q/{rng.choice(io.list_names("q")) else "head"}"
-          if not Fs.files.has(path) or originals.has(path) { continue }
-          originals[path] = Fs.files[path]
+          if taken.has(path) { continue }
+          contents = copy Fs.files[path]
           if rng.below(2) == 0 {
             _ = Fs.files.swap_remove(path)
           } else {
-            Fs.files[path] = copy originals[path][..rng.below(originals[path].size)]
+            Fs.files[path] = copy contents[..rng.below(contents.size)]
           }
+
+          taken[path] = Taken { contents, left: Fs.files.get(path) }
         }
-        else => for path, contents in replace(edit originals, Map()) { Fs.files[path] = contents }
+        else => put_back(replace(edit taken, Map()))
       }
     } catch _ {
       // A lost segment never stops a change.
-      expect originals.any((path, _) => not layout.is_segment_name(path.trim_prefix("q/")))
+      expect taken.any((path, _) => not layout.is_segment_name(path.trim_prefix("q/")))
     }
   }
 
-  for path, contents in originals { Fs.files[path] = contents }
+  put_back(taken)
   var reopened = Store.open("q")
   for key, bodies in stored { expect reopened.bodies(key) == bodies }
 }
