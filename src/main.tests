@@ -460,6 +460,19 @@ test "a batch whose input trickles in keeps the lines that it answered before a 
   check_busy_batch(input => simulate(replay: faults, () => run_command("q batch", input)))
 }
 
+// Whether the batch read anything but these pieces, each in one go.
+fn was_input_split(pieces: [Text]) -> Bool {
+  Stdin.read_into.calls.any(call => {
+    call.result is some(:ok(size)) and not pieces.any(piece => piece.size == size)
+  })
+}
+
+// Lines that arrive apart needn't share a commit, but none that was answered is undone.
+fn expect_whole_lines_kept(before: Text, printed: Str, survived: Text) {
+  states = [before] + busy_batch.map(exchange => copy exchange.after)
+  expect states[printed.lines().size..].has(survived)
+}
+
 fn check_busy_batch(run_batch: fn([u8]) -> CommandResult) {
   with_queue("--segment-size 60 --first-delay 5m", () => {
     lend_ann_and_bo()
@@ -473,10 +486,8 @@ fn check_busy_batch(run_batch: fn([u8]) -> CommandResult) {
       or (result.exit_code != 0 and replies.starts_with(result.stdout))
 
     survived = contents()
-    if Stdin.read_into.calls.any(call => call.result is some(:ok(size)) and 0 < size < input.size) {
-      // Lines that arrive apart needn't share a commit, but none that was answered is undone.
-      states = [before] + busy_batch.map(exchange => copy exchange.after)
-      expect states[result.stdout.lines().size..].has(survived)
+    if was_input_split([input]) {
+      expect_whole_lines_kept(before, result.stdout, survived)
     } else {
       expect survived == busy_batch.last()?.after or (result.stdout == "" and survived == before)
     }
@@ -490,14 +501,17 @@ test "whatever fails, an open batch keeps each commit that it has answered" with
   set_time_limit(120s)
   with_queue("--segment-size 60 --first-delay 5m", () => {
     lend_ann_and_bo()
-    var answered = contents(), unanswered: Text? = none
+    before = contents()
+    groups = [(0, 2), (2, 5), (5, 6)]
+    var answered = copy before, unanswered: Text? = none, printed = ""
 
     simulate(except: [:clock_jump], () => {
       worker = start_command("q batch")
-      for (from, to) in [(0, 2), (2, 5), (5, 6)] {
+      for (from, to) in groups {
         worker.type_text(requests_in(busy_batch[from..to]))
         replies = replies_in(busy_batch[..to])
         expect becomes_true(2m, () => worker.stdout() == replies or worker.exit_code() is not none)
+        printed = worker.stdout()
         if worker.stdout() != replies {
           expect worker.exit_code() != 0 and replies.starts_with(worker.stdout())
           unanswered = copy busy_batch[to - 1].after
@@ -513,7 +527,12 @@ test "whatever fails, an open batch keeps each commit that it has answered" with
 
     if each(true, false) { scenarios.power_loss() }
     survived = contents()
-    expect survived == answered or survived == unanswered
+    if was_input_split(groups.map(((from, to)) => requests_in(busy_batch[from..to]))) {
+      expect_whole_lines_kept(before, printed, survived)
+    } else {
+      expect survived == answered or survived == unanswered
+    }
+
     expect_to_carry_on(survived)
   })
 }
