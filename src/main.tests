@@ -70,6 +70,24 @@ test "a wrong command line exits with 2" with scenarios {
   })
 }
 
+fn all_files() -> Map<Text, List<u8>> { scenarios.main_host().edit_disk(disk => copy disk.files) }
+
+test "help that isn't asked for alone is a wrong command line" with scenarios {
+  with_queue(() => {
+    block_ann()
+    before = all_files()
+    for arguments in ["put ann -h", "put -h x", "put ann --help", "replace ann 1 -h", "skip -h 1"] {
+      result = run_command("q {arguments}")
+      expect result.exit_code == 2 and result.stdout == "" and result.stderr.contains(" -- ")
+    }
+
+    expect keyq("put -h").starts_with("usage: keyq DIR put KEY BODY")
+    expect all_files() == before
+    expect keyq("put -- ann -h") == `{"id":3}`
+    expect contents() == "!bad good -h, "
+  })
+}
+
 test "the largest settings and an empty key work" with scenarios {
   with_queue(
     "--segment-size 9223372036854775807 --first-delay 1000000h --max-delay 1000000h",
