@@ -88,6 +88,38 @@ test "help that isn't asked for alone is a wrong command line" with scenarios {
   })
 }
 
+const odd_words: List<Text> = ["x", "-h", "--help", "-hh", "help", "--version", "-x", "-3", "-"]
+
+test "a put with a key and a body has stored its message if it exits with 0" with scenarios {
+  (key, body) = (each(odd_words), each(odd_words))
+  start = each("q put", "q put --", "q -h put", "--help q put")
+  with_queue(() => {
+    before = all_files()
+    result = run_command("{start} {key} {body}")
+    if result.exit_code == 0 {
+      expect rows_of<Listed>("show -- {key}").map(row => row.body) == [some(body)]
+    } else {
+      expect start != "q put --"
+      expect result.exit_code == 2 and result.stdout == "" and all_files() == before
+    }
+  })
+}
+
+test "every command gives its help only when that's asked for alone" with scenarios {
+  name = each("init put take ack fail skip replace blocked show status batch".words().list())
+  help = each("-h", "--help")
+  with_queue(() => {
+    expect keyq("{name} {help}").starts_with("usage: keyq DIR {name}")
+    expect keyq("help {name}") == keyq("{name} {help}")
+    expect keyq("{help} {name}") == keyq(help)
+
+    for rest in ["{help} 1", "1 {help}", "{help} {help}", "{help} --"] {
+      result = run_command("q {name} {rest}")
+      expect result.exit_code == 2 and result.stdout == "" and result.stderr.contains(" -- ")
+    }
+  })
+}
+
 test "the largest settings and an empty key work" with scenarios {
   with_queue(
     "--segment-size 9223372036854775807 --first-delay 1000000h --max-delay 1000000h",
