@@ -38,8 +38,8 @@ Build it with `stet build`, which writes tmp/main, and put that on your PATH as 
 
 Output is lines of JSON. The exit code is 1 if the queue refuses, as when nothing is ready, 2 for a
 wrong command line or batch line, and 3 if a file or the output fails. Any number of commands may use
-one queue at once. If a key or a body could begin with `-`, write `put -- KEY BODY`, or `-h` would
-print the help and add nothing.
+one queue at once. If a key or a body could begin with `-`, write `put -- KEY BODY`. Without that,
+`-h` or `--help` is a wrong command line, unless nothing else follows the command's name.
 
 A busy producer or worker should keep a `batch` open. It takes the other commands, apart from `init`,
 as lines of JSON, with their operands and options as fields and `lease` in seconds. Each gets one line

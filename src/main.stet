@@ -80,7 +80,11 @@ const bad_input: u8 = 2
 const failed: u8 = 3
 
 fn main() -> u8 {
-  options = cli.read<Options>("keyq") catch e { return cli.report(e) }
+  options = cli.read<Options>("keyq", prints_help: false) catch e {
+    if e.reason is not :help or asks_only_for_help() { return cli.report(e) }
+    return report(bad_input, "ask for help alone, or put -- before operands that begin with -")
+  }
+
   run(options.folder.path(), options.command) catch e {
     match e {
       Refusal(refusal) => report(refused, refusal.why)
@@ -94,6 +98,13 @@ fn main() -> u8 {
       io.Error(error) => report(failed, "{error}")
     }
   }
+}
+
+// Anything beyond `DIR COMMAND -h` may mean that -h was a key or a body, and a script would take
+// the help's exit code for success.
+fn asks_only_for_help() -> Bool {
+  words = Env.args()
+  words.size <= 3 or words[1] == "help"
 }
 
 fn report(exit_code: u8, message: Str) -> u8 {

@@ -17,6 +17,7 @@ check() {
 check 3 '' take
 check 0 '' init
 check 2 '' put ann "$(printf 'caf\351')"
+check 2 '' put ann -h
 check 0 '{"id":1}' put ann hello
 check 0 '{"receipt":"1.1.ann","key":"ann","id":1,"attempt":1,"body":"hello"}' take
 check 1 '' take
