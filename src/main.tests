@@ -322,6 +322,62 @@ test "the report says what each blockage holds up, oldest first" with scenarios 
   })
 }
 
+// Takes ann's message and never answers. Returns the end of its lease.
+fn take_and_die(expected: Str) -> Moment {
+  expect take_next("--lease 100ms") == expected
+  saved = journal.read_latest(io.Folder.open_to_read("q"), none) catch e { panic("{e}") }
+  some(:out(end)) = saved.queue.stage("ann") else panic("it was just taken")
+  end
+}
+
+test "the reports name a dead worker's key, and its late answer still counts" with scenarios {
+  with_queue("--first-delay 1h --max-delay 4h", () => {
+    put_all(["ann x", "ann y"])
+    end = take_and_die("1.1.ann x")
+    wait(1s)
+    before = all_files()
+
+    expect rows_of<Blocked>("blocked") == [
+      Blocked {
+        key: "ann",
+        id: 1,
+        since: end,
+        failures: 1,
+        reason: "the lease ran out",
+        retry: :delayed,
+        until: end + 1h,
+        held_messages: 1,
+        held_bytes: 18,
+        oldest_held_at: rows_of<Listed>("show ann")[1].put_at,
+      },
+    ]
+
+    [status] = rows_of<Status>("status") else panic("there's one line")
+    expect (status.keys, status.blocked_keys, status.out) == (1, 1, 0)
+    expect (status.main.messages, status.parked.messages) == (2, 0)
+    expect all_files() == before
+
+    expect keyq("ack 1.1.ann") == ""
+    expect keyq("blocked") == ""
+    expect take_next() == "2.1.ann y"
+  })
+}
+
+test "the report follows a message that keeps killing its workers" with scenarios {
+  with_queue("--first-delay 1h --max-delay 4h", () => {
+    put_all(["ann x", "ann y"])
+    first_end = take_and_die("1.1.ann x")
+    wait(2h)
+    expect rows_of<Blocked>("blocked").map(row => (row.failures, row.since, row.retry, row.until))
+      == [(1, first_end, :ready, none)]
+
+    second_end = take_and_die("1.2.ann x")
+    wait(1s)
+    expect rows_of<Blocked>("blocked").map(row => (row.failures, row.since, row.retry, row.until))
+      == [(2, first_end, :delayed, second_end + 2h)]
+  })
+}
+
 test "show and status say where the messages are" with scenarios {
   with_queue(() => {
     block_ann()
