@@ -76,6 +76,9 @@ pub fn answer(edit transaction: Transaction, request: Request, now: Moment) -> R
     last lend returned lent and lent == delivery
   }
 
+  // Looking leaves the queue as it was, with nothing more to commit.
+  claim if request is :blocked | :show(_, _) | :status { transaction.is_as_it_was(old transaction) }
+
   // Only its own receipt can end a lease early.
   claim every key: Text {
     if before.stage(key) is some(:out(until)) and now < until {

@@ -26,6 +26,8 @@ data Item {
   is_parked: Bool,
   attempts: Int = 0,
   failures: Int = 0,
+  first_failed_at: Moment? = none,
+  reason: Text = "",
   lease_ends: Moment? = none,
   retry_at: Moment? = none,
 }
@@ -47,8 +49,10 @@ fn Model.join_rotation(edit self, key: Text) {
   @rotation.push(key)
 }
 
-fn Model.fail_item(edit self, at: Int, when: Moment) {
+fn Model.fail_item(edit self, at: Int, when: Moment, reason: Str) {
   @items[at].failures += 1
+  @items[at].first_failed_at = @items[at].first_failed_at else when
+  @items[at].reason = reason
   @items[at].lease_ends = none
   @items[at].retry_at = when + [2s, 4s, 8s, 10s][min(@items[at].failures, 4) - 1]
 }
@@ -61,7 +65,9 @@ fn Model.finish_item(edit self, at: Int) {
 
 fn Model.pass_time(edit self) {
   for at in 0..@items.size {
-    if @items[at].lease_ends is some(end) and end <= @now { @fail_item(at, end) }
+    if @items[at].lease_ends is some(end) and end <= @now {
+      @fail_item(at, end, "the lease ran out")
+    }
   }
 
   delays = @items.filter_map(item => (try item.retry_at, copy item.key))
@@ -111,7 +117,7 @@ fn Item.receipt(self) -> Text { "{@id}.{@attempts}.{@key}" }
 
 fn Model.answer_for(edit self, at: Int, is_handled: Bool) -> Reply {
   if @items[at].lease_ends is none { return :refused(:stale_receipt) }
-  if is_handled { @finish_item(at) } else { @fail_item(at, @now) }
+  if is_handled { @finish_item(at) } else { @fail_item(at, @now, "bad") }
   :done
 }
 
@@ -227,14 +233,31 @@ fn World.check(edit self) {
       expect Fs.files["q/{row.segment}"].contains(row.body else "none")
     }
   }
+}
 
-  :blocked(report) = @ask(:blocked) else panic("blocked always reports")
-  expect report.map(row => (row.id, row.failures, row.held_messages)).sorted()
-    == @model.items.filter(item => item.failures > 0).map(item => {
-      (item.id, item.failures, @model.items.count(other => other.key == item.key) - 1)
-    })
+// The reports show what a take would find now. The model itself stays as it is, so the steps that
+// follow would notice if a report had changed anything.
+fn World.check_reports(edit self) {
+  var ended = copy @model
+  ended.pass_time()
+  failed = ended.items
+    .filter(item => item.failures > 0)
+    .sorted_by(item => (item.first_failed_at else panic("it has failed"), item.id))
+
+  :blocked(rows) = @ask(:blocked) else panic("blocked always reports")
+  expect rows.map(row => row.id) == failed.map(item => item.id)
+  for at, item in failed {
+    row = rows[at]
+    expect (row.key, row.failures, row.reason) == (item.key, item.failures, item.reason)
+    expect row.since == item.first_failed_at and row.until == (item.lease_ends else item.retry_at)
+    expect (row.retry is :out) == (item.lease_ends is not none)
+    expect (row.retry is :delayed) == (item.retry_at is not none)
+    expect row.held_messages == @model.items.count(other => other.key == item.key) - 1
+  }
 
   :status(status) = @ask(:status) else panic("status always reports")
+  expect status.blocked_keys == failed.size
+  expect status.out == ended.items.count(item => item.lease_ends is not none)
   expect status.parked.messages == @model.items.count(item => item.is_parked)
   expect status.main.messages == @model.items.count(item => not item.is_parked)
   expect status.main.segments <= status.main.messages
@@ -248,6 +271,7 @@ fn check_commits(commits: [List<Step>]) {
     for step in steps { world.step(step) }
     world.commit()
     world.check()
+    world.check_reports()
   }
 
   // Whatever has happened, workers that succeed can finish every message, and no segment is left.
@@ -270,6 +294,13 @@ fn check_steps(steps: [Step]) { check_commits(steps.map(step => List.filled(1, s
 type Steps = List<Step> where it.size <= 40
 
 test "the engine agrees with a plain list" (steps: Steps) { check_steps(steps) }
+
+test "the reports are right at each second of two leases and their delays" {
+  each_second = List.filled(26, Step.wait(1))
+  var steps: List<Step> = [:put(:bo), :put(:ann), :put(:cy), :lend, :lend, :lend]
+  steps += each_second + [:reject(:bo), :acknowledge(:cy), :lend] + each_second
+  check_steps(steps)
+}
 
 // Generated lists are short, and seldom build up a backlog behind a failure.
 fn busy_steps(edit rng: random.Rng, count: Size, customers: Size) -> List<Step> {

@@ -114,6 +114,10 @@ pub type Transaction {
   files: records.Files = records.Files(),
 }
 
+pub spec fn Transaction.is_as_it_was(self, before: Transaction) -> Bool {
+  identical(@queue, before.queue) and @changes == before.changes
+}
+
 // Makes a change. One that needs a record written has a method of its own, which calls this.
 pub fn Transaction.apply(edit self, take change: Change) {
   // The bound on how long a ready key waits rests on this.
