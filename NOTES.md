@@ -13,8 +13,6 @@ SPEC.md is a brief, so these were decided here. The owner may want other answers
   that key. Copying in pieces would avoid it, but a key would then be in both places for a while.
 - **Should a `put` be refused before the disk is full?** It isn't. Once puts have filled the disk, `take`
   and `ack` fail too, until someone frees some room. The alternative is a reserve, of a size to be chosen.
-- **Should `blocked` list a lease that has run out?** It doesn't until a `take`, `skip` or `replace` ends
-  the lease. So if a message kills the last worker, nothing names its key.
 - **May an operator end a lease?** No. A dead worker's very long lease holds its key to the end, unless
   someone answers with its receipt.
 - **What about a segment that's lost for good?** It looks the same as one that's coming back. So its keys
@@ -36,6 +34,7 @@ SPEC.md is a brief, so these were decided here. The owner may want other answers
    command that's cut short happens completely or not at all, and so does each of a batch's commits.
 7. **A lease is kept.** Until it's over, only its worker's answer ends it.
 8. **No reader holds up the queue.** Nothing is printed, or read from standard input, while it's locked.
+9. **Looking changes nothing.** `blocked`, `show` and `status` never change what happens next.
 
 ## Other rules
 - Keys and bodies are UTF-8 text of any length, and may be empty. In a `--reason`, other bytes become
@@ -43,7 +42,7 @@ SPEC.md is a brief, so these were decided here. The owner may want other answers
 - A queue's settings are fixed by `init`. It refuses a folder that has a `head`, or a `journal-N`, `main-N`
   or `parked-N` where N is eight digits or more. Such a file that's added later is deleted as a leftover.
 - Only `take`, `skip` and `replace` end the leases and delays that are over. Until one does, a late
-  `ack` or `fail` still counts, and the reports show the state as it was.
+  `ack` or `fail` still counts, even after a report has shown its lease as ended.
 - Leases and delays follow the wall clock, so setting it back lengthens them.
 - A receipt is good for one answer. Repeating an `ack` or a `fail` is refused.
 - `skip` and `replace` are refused while a worker has the message, until its lease is over.

@@ -41,6 +41,10 @@ wrong command line or batch line, and 3 if a file or the output fails. Any numbe
 one queue at once. If a key or a body could begin with `-`, write `put -- KEY BODY`. Without that,
 `-h` or `--help` is a wrong command line, unless nothing else follows the command's name.
 
+`blocked` and `status` count each lease and delay that's over as ended, just as the next `take` would,
+so they name a dead worker's key. They change nothing, and `main` and `parked` say where the messages
+really are.
+
 A busy producer or worker should keep a `batch` open. It takes the other commands, apart from `init`,
 as lines of JSON, with their operands and options as fields and `lease` in seconds. Each gets one line
 back, once its work is on disk.

@@ -112,6 +112,13 @@ pub fn Lane.add_to(self, edit tally: Map<SegmentId, Int>) {
   }
 }
 
+pub fn Lane.is_out_at(self, now: Moment) -> Bool { @stage is :out(until) and now < until }
+
+// A lease that has run out counts, even if nothing has ended it yet.
+pub fn Lane.is_blocked_at(self, now: Moment) -> Bool {
+  @blockage is not none or (@stage is :out(until) and until <= now)
+}
+
 pub fn Lane.needs_parking(self) -> Bool { @blockage is not none and @place == :main }
 
 pub fn Lane.push(edit self, edit segments: Segments, id: Int, size: RecordSize, at: Moment) {

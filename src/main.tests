@@ -505,8 +505,8 @@ test "whatever fails, a command is done or not done, and no message is lost" wit
   with_queue("--segment-size 60", () => {
     block_ann()
     put_all(["bo one", "bo two"])
-    expect take_next() == "3.1.bo one"
-    if command is :lend { wait(1m) }  // The take then ends bo's lease, and parks its messages.
+    expect take_next("--lease 20m") == "3.1.bo one"
+    if command is :lend { wait(21m) }  // The take then ends bo's lease, and parks its messages.
     before = contents()
 
     // A date that jumps back would rightly leave that lease running.
@@ -514,6 +514,9 @@ test "whatever fails, a command is done or not done, and no message is lost" wit
     if each(true, false) { scenarios.power_loss() }
     survived = contents()
     expect survived == command.after or (result.exit_code != 0 and survived == before)
+
+    // The reports look the same whether or not that lease was really ended.
+    if command is :lend and result.exit_code == 0 { expect_error("ack 3.1.bo", 1, stale) }
     expect_to_carry_on(survived)
   })
 }
@@ -659,7 +662,7 @@ test "whatever fails while parked segments are repacked, no message is lost" wit
       expect keyq("ack {id}.1.bo") == ""
     }
 
-    expect take_next() == "10.1.bo {long}"
+    expect take_next("--lease 20m") == "10.1.bo {long}"
     expect rows_of<Status>("status")[0].parked.segments == 5
     result = simulate(() => run_command("q ack 10.1.bo"))
     scenarios.power_loss()

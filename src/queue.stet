@@ -30,6 +30,14 @@ fn Settings.delay_after(self, failures: Int) -> Duration {
   delay
 }
 
+// A key's blockage after one more failure, and the end of the delay that follows.
+fn Settings.after_failure(self, earlier: Blockage?, at: Moment, reason: Str) -> (Blockage, Moment) {
+  failures = (earlier?.failures else 0) + 1
+  (Blockage { since: earlier?.since else at, failures, reason }, at + @delay_after(failures))
+}
+
+const lease_ran_out = "the lease ran out"
+
 // Names one delivery of a message, so that an answer to an earlier one isn't taken for its answer.
 pub data Receipt { key: Text, id: Int, attempt: Int }
 
@@ -228,7 +236,7 @@ pub fn Queue.due_change(self, now: Moment) -> Change? {
 
   if @schedule.first(:out) is some(entry) and entry.stage is :out(until) and until <= now {
     receipt = @receipt(entry.key) else panic("a key in that line has a message out")
-    return :reject(receipt, until, "the lease ran out")
+    return :reject(receipt, until, lease_ran_out)
   }
 
   if @schedule.first(:resting) is some(entry) and entry.stage is :resting(until) and until <= now {
@@ -236,6 +244,19 @@ pub fn Queue.due_change(self, now: Moment) -> Change? {
   }
 
   none
+}
+
+// A lane's blockage and stage, counting a lease that has run out as the failure that `due_change`
+// would make of it. Returns none if its key isn't blocked.
+pub fn State.blockage_at(self, lane: Lane, now: Moment) -> (Blockage, Stage)? {
+  claim (result is not none) == lane.is_blocked_at(now)
+
+  if lane.stage is :out(end) and end <= now {
+    (blockage, until) = @settings.after_failure(lane.blockage, end, lease_ran_out)
+    return (blockage, :resting(until))
+  }
+
+  (try lane.blockage, lane.stage)
 }
 
 // The blocked keys whose messages are still in the main log.
@@ -524,12 +545,11 @@ fn Queue.block(edit self, key: Text, at: Moment, reason: Text) {
     and lane.stage is :resting(until)
     and at + @state.settings.first_delay <= until <= at + @state.settings.max_delay
 
-  edit blockage = @state.lanes[key].blockage
-  failures = (blockage?.failures else 0) + 1
-  blockage = Blockage { since: blockage?.since else at, failures, reason }
+  (blockage, until) = @state.settings.after_failure(@state.lanes[key].blockage, at, reason)
+  @state.lanes[key].blockage = blockage
   if @state.lanes[key].place == :main { _ = @to_park.add(key) }
 
-  @set_stage(key, :resting(at + @state.settings.delay_after(failures)))
+  @set_stage(key, :resting(until))
 }
 
 fn Queue.park(edit self, key: Text) {

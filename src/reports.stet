@@ -1,4 +1,5 @@
-// What an operator can see of a queue. A report changes nothing.
+// What an operator can see of a queue. A report changes nothing, but it counts the leases and
+// delays that are over as ended.
 import json { Json }
 import ./lanes { Blockage, Lane, Stage }
 import ./layout
@@ -35,16 +36,21 @@ pub Listed is Json { writes_null = true }
 pub Status is Json
 
 // The key that has been blocked longest comes first.
-pub fn blocked(state: State) -> List<Blocked> {
-  rows = state.lanes.filter_map((key, lane) => describe(key, lane, try lane.blockage))
+pub fn blocked(state: State, now: Moment) -> List<Blocked> {
+  rows = state.lanes.filter_map((key, lane) => describe(state, key, lane, now))
   rows.sorted_by(row => (row.since, row.id))
 }
 
-fn describe(key: Text, lane: Lane, blockage: Blockage) -> Blocked {
+fn describe(state: State, key: Text, lane: Lane, now: Moment) -> Blocked? {
+  // A dead worker's key gets a row, and no row waits for a time that has passed.
+  claim if lane.stage is :out(end) and end <= now { result?.key == key }
+  claim if result is some(row) and row.until is some(end) { now < end }
+
+  (blockage, stage) = try state.blockage_at(lane, now)
   var held_bytes = 0
   for at in 1..lane.messages.size { held_bytes += lane.messages[at].location.size }
 
-  (retry, until) = retry_at(lane.stage)
+  (retry, until) = retry_at(stage, now)
   Blocked {
     key,
     id: lane.first().id,
@@ -59,10 +65,10 @@ fn describe(key: Text, lane: Lane, blockage: Blockage) -> Blocked {
   }
 }
 
-fn retry_at(stage: Stage) -> (Retry, Moment?) {
+fn retry_at(stage: Stage, now: Moment) -> (Retry, Moment?) {
   match stage {
-    :resting(until) => (:delayed, until)
-    :fresh(_) | :returning(_) => (:ready, none)
+    :resting(until) if now < until => (:delayed, until)
+    :resting(_) | :fresh(_) | :returning(_) => (:ready, none)
     :out(until) => (:out, until)
   }
 }
@@ -81,11 +87,11 @@ pub fn list(edit transaction: Transaction, key: Text, limit: Size) -> List<Liste
   })
 }
 
-pub fn status(state: State) -> Status {
+pub fn status(state: State, now: Moment) -> Status {
   Status {
     keys: state.lanes.size,
-    blocked_keys: state.lanes.count((_, lane) => lane.blockage is not none),
-    out: state.lanes.count((_, lane) => lane.stage is :out(_)),
+    blocked_keys: state.lanes.count((_, lane) => lane.is_blocked_at(now)),
+    out: state.lanes.count((_, lane) => lane.is_out_at(now)),
     main: usage(state, :main),
     parked: usage(state, :parked),
   }

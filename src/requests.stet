@@ -137,9 +137,9 @@ fn carry_out(edit transaction: Transaction, request: Request, now: Moment) -> Re
       pass_time(edit transaction, now)
       transaction.replace(key, id, body)
     }
-    :blocked => return :blocked(reports.blocked(transaction.queue.state))
+    :blocked => return :blocked(reports.blocked(transaction.queue.state, now))
     :show(key, limit) => return :listed(reports.list(edit transaction, key, limit))
-    :status => return :status(reports.status(transaction.queue.state))
+    :status => return :status(reports.status(transaction.queue.state, now))
   }
 
   :done
