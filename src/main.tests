@@ -733,6 +733,23 @@ test "a message that doesn't fit leaves room for the others" with scenarios {
   })
 }
 
+fn put_line(key: Str, body: Str) -> Text {
+  json.object().put("op", "put").put("key", key).put("body", body).finish() + "\n"
+}
+
+const disk_full_line = `{"refused":"disk_full","why":"the disk is too full"}`
+
+test "a batch stops at a put that doesn't fit, and so leaves no gap" with scenarios {
+  with_queue(() => {
+    leave_room(4 << 20)
+    input = ["a", "x".repeat(5 << 20), "c"].map(body => put_line("ann", body)).join("")
+    result = run_command("q batch", input + each("", "not a request\n"))
+    expect result.exit_code == 1
+    expect result.stdout == `{"ok":{"id":1}}` + "\n{disk_full_line}\n"
+    expect contents() == "a, "
+  })
+}
+
 test "a backlog with no room to be parked holds up no other key, and is parked later"
     with scenarios {
   with_queue("--first-delay 1m", () => {
