@@ -1,4 +1,5 @@
 // Fills small disks, and checks that workers can finish whatever was accepted.
+import random
 import system { FakeDisk }
 import ./queue { Settings }
 import ./requests { Delivery, Reply, Request, Stored }
@@ -87,4 +88,108 @@ test "on a full disk, other keys drain around those that fail, which drain after
   expect machine.drain() == ids.filter(id => (id - 1) % 50 >= 10)
   for id in 1..=10 { expect machine.ask(:skip("key-{id - 1}", id)) == :done }
   expect machine.drain().sorted() == ids.filter(id => id > 10 and (id - 1) % 50 < 10)
+}
+
+// What a run's messages are like.
+data Load { keys: Int, key_size: Size, body_size: Size }
+
+fn Load.requests_per_commit(self) -> Size { 1 + 10_000 / (@key_size + 200) }
+
+fn Machine.ask_many(edit self, load: Load, asked: [Request]) -> List<Reply> {
+  var replies = List<Reply>()
+  for some_asked in asked.chunks(load.requests_per_commit()) { replies += @ask_all(some_asked) }
+  replies
+}
+
+// Makes numbered requests until one is refused.
+fn Machine.repeat(edit self, load: Load, request: fn(Int) -> Request) -> List<Reply> {
+  var replies = List<Reply>()
+  while replies.last() is not some(:refused(_)) {
+    asked = List.filled_by(load.requests_per_commit(), at => request(replies.size + at))
+    replies += @ask_all(asked)
+  }
+
+  replies
+}
+
+// Waits out every lease and delay, and then takes each key's first message.
+fn Machine.take_all(edit self, load: Load) -> List<Delivery> {
+  @now += 2h
+  @repeat(load, _ => Request.lend(30s))
+    .filter_map(reply => if reply is :delivery(delivery) { some(copy delivery) } else { none })
+}
+
+// Each but the first is done to every key at once, which is what needs the most room.
+type Round = fill | acknowledge | reject | die | skip | replace
+
+const longest_reason = 256  // README.md gives this limit.
+
+fn Machine.play(edit self, load: Load, round: Round) {
+  body = "x".repeat(load.body_size)
+  match round {
+    :fill => _ = @repeat(load, n => Request.put((n % load.keys).zero_pad(load.key_size), body))
+    :die => _ = @take_all(load)
+    :acknowledge | :reject => {
+      reason = "r".repeat(longest_reason)
+      answers = @take_all(load).map(it => {
+        if round is :reject { Request.reject(it.receipt, reason) } else { :acknowledge(it.receipt) }
+      })
+
+      expect @ask_many(load, answers).all(reply => reply is :done)
+    }
+    :skip | :replace => {
+      @now += 2h
+      :blocked(rows) = @ask(:blocked) else panic("blocked always reports")
+      changes = rows.map(row => {
+        if round is :skip { Request.skip(row.key, row.id) } else { :replace(row.key, row.id, body) }
+      })
+
+      for reply in @ask_many(load, changes) {
+        if reply is :refused(refusal) { expect round is :replace and refusal.name == "disk_full" }
+      }
+    }
+  }
+}
+
+fn Machine.expect_to_finish(edit self, load: Load) {
+  while @ask(:status) is :status(status) and status.keys > 0 { @play(load, :acknowledge) }
+  expect @ask(:put("ann", "next")) is :stored(_)
+
+  // Not even tidying up, which only warns, ran out of room.
+  expect Disk.write_at.calls.all(call => call.result == :done)
+}
+
+fn one_of(edit rng: random.Rng, sizes: [Size]) -> Size { sizes[rng.below(sizes.size)] }
+
+test "whatever is accepted can be finished, whatever workers and operators do first" (seed: u32) {
+  set_time_limit(120s)
+  var rng = random.new(seed)
+  var machine = Machine(400_000 + rng.below(800_000), one_of(edit rng, [1, 300, 5000, 16 << 20]))
+  var load = Load { keys: 1, key_size: one_of(edit rng, [1, 100, 5000]), body_size: 0 }
+  for _ in 0..3 {
+    load.keys = one_of(edit rng, [10, 100, 1_000_000])
+    load.body_size = one_of(edit rng, [0, 100, 3000, 50_000])
+    machine.play(load, :fill)
+    for _ in 0..6 { machine.play(load, Round.all[rng.below(Round.all.size)]) }
+  }
+
+  machine.expect_to_finish(load)
+}
+
+// On a larger disk, room that's spare for one purpose can't make up for a lack in another.
+test "the backlogs that need the most room for their size can be finished" {
+  set_time_limit(120s)
+  load = each(
+    Load { keys: 50, key_size: 1, body_size: 0 },
+    Load { keys: 1_000_000, key_size: 1, body_size: 0 },
+    Load { keys: 1_000_000, key_size: 20_000, body_size: 0 },
+    Load { keys: 50, key_size: 1, body_size: 50_000 },
+  )
+
+  var machine = Machine(6 << 20)
+  for round in [Round.fill, :reject, :die, :die, :reject, :replace, :die, :reject, :reject] {
+    machine.play(load, round)
+  }
+
+  machine.expect_to_finish(load)
 }
