@@ -11,8 +11,6 @@ SPEC.md is a brief, so these were decided here. The owner may want other answers
 - **May parking make everyone wait?** It does: a backlog is copied in one go, with the queue locked, and
   leases run on meanwhile. Parking 2 GB took 4.6 s, which used up a healthy key's 1 s lease and so blocked
   that key. Copying in pieces would avoid it, but a key would then be in both places for a while.
-- **Should a `put` be refused before the disk is full?** It isn't. Once puts have filled the disk, `take`
-  and `ack` fail too, until someone frees some room. The alternative is a reserve, of a size to be chosen.
 - **May an operator end a lease?** No. A dead worker's very long lease holds its key to the end, unless
   someone answers with its receipt.
 - **What about a segment that's lost for good?** It looks the same as one that's coming back. So its keys
@@ -35,6 +33,9 @@ SPEC.md is a brief, so these were decided here. The owner may want other answers
 7. **A lease is kept.** Until it's over, only its worker's answer ends it.
 8. **No reader holds up the queue.** Nothing is printed, or read from standard input, while it's locked.
 9. **Looking changes nothing.** `blocked`, `show` and `status` never change what happens next.
+10. **A put isn't lost.** A `put` with a key and a body that exits with 0 has stored its message.
+11. **A full disk drains.** Within README.md's limits, whatever the queue accepted can be finished without
+    anyone freeing room.
 
 ## Other rules
 - Keys and bodies are UTF-8 text of any length, and may be empty. In a `--reason`, other bytes become
@@ -60,7 +61,7 @@ SPEC.md is a brief, so these were decided here. The owner may want other answers
 - A segment that's missing or cut short can be put back, with no loss, unless that overwrites a newer
   file. Meanwhile its messages aren't moved, and new records go in a new segment.
 - A blocked key stays in the main log while one of its records can't be found or read, or while its copy
-  wouldn't leave 64 KiB and the journal's size free. Other keys are still parked. A repack waits until
+  would use the reserve. Other keys are still parked. A repack waits until
   every parked key can be copied.
 - If parking or other tidying fails, as on a full disk, the command still succeeds, with a warning, and
   the next change tries again. Every change needs a little free room, even an `ack`.

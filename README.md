@@ -54,6 +54,26 @@ back, once its work is on disk.
     {"ok":{"receipt":"2.1.ann","key":"ann","id":2,"attempt":1,"body":"phone=555"}}
     {"refused":"nothing_ready","why":"no message is ready"}
 
+## When the disk fills
+
+The queue keeps a reserve of free room, so that workers can finish all that it has accepted:
+
+> 256 KiB, plus the journal's size, plus 200 bytes for each unfinished message, plus 1 KiB and eight
+> times its length in bytes for each key that has one.
+
+A `put` or a `replace` that would use the reserve changes nothing, and is refused as `disk_full`, with
+exit code 1. A batch prints that refusal and stops, also with 1, so that a later put can't leave a gap in
+its key. Parking and repacking wait until they can leave the reserve too. No other request is refused
+for it. Room comes back a segment at a time, so choose a small `--segment-size` for a small disk.
+
+The reserve covers any number of failures and dead workers, on every key at once. It doesn't cover:
+
+- what other programs or queues write to the disk, or a backlog that a build with no reserve accepted
+- reasons of over 256 bytes
+- a file system that has blocks of over 4 KiB, runs out of inodes, or keeps deleted files in snapshots
+- one that doesn't say how much room is free. Nothing is refused there, and a write that doesn't fit
+  exits with 3.
+
 ## How it's stored
 
 Bodies are checksummed records in the files `main-N` and `parked-N`. `journal-N` says where each

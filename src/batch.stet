@@ -3,6 +3,7 @@
 import io
 import json { Json }
 import time
+import ./queue { Refusal }
 import ./requests { Reply, Request }
 import ./store { Store }
 
@@ -65,8 +66,8 @@ fn format_reply(reply: Reply) -> Text {
 
 pub data BadLine { number: Int, error: json.Error }
 
-// Stops at a line that isn't a request, since going on could leave a gap in a key's messages. The
-// lines before it are answered.
+// Stops at a line that isn't a request, or that's refused for lack of room, since going on could
+// leave a gap in a key's messages. The lines before it are answered.
 pub fn serve(edit store: Store) {
   var input = io.stdin(), waiting = List<Request>(), number = 0
   while input.read_line() is some(line) {
@@ -97,10 +98,11 @@ fn answer_all(edit store: Store, waiting: [Request]) {
 
   var answered = 0
   while answered < waiting.size {
-    var output = ""
+    var output = "", is_disk_full = false
     store.transact((edit transaction) => {
-      while answered < waiting.size and output.size < max_held_output {
+      while answered < waiting.size and output.size < max_held_output and not is_disk_full {
         reply = requests.answer(edit transaction, waiting[answered], Clock.now())
+        is_disk_full = reply is :refused(:disk_full)
         output.add("{format_reply(reply)}\n")
         answered += 1
       }
@@ -108,5 +110,6 @@ fn answer_all(edit store: Store, waiting: [Request]) {
 
     // The lock is free by now, so a slow reader holds nobody else up.
     io.write_stdout(output)
+    if is_disk_full { fail Refusal.disk_full }
   }
 }

@@ -727,9 +727,31 @@ test "a message that doesn't fit leaves room for the others" with scenarios {
   with_queue(() => {
     put_all(["ann one"])
     leave_room(1000)
+    is_room_known = each(true, false)
+    if not is_room_known { Disk.free_space.answer_next(:failed(:unsupported)) }
     result = run_command("q put bo {"x".repeat(2000)}")
-    expect result.exit_code == 3 and result.stderr.contains("full")
+    expect result.exit_code == (if is_room_known { 1 } else { 3 })
+      and result.stderr.contains("full")
     expect drain() == "one, "
+  })
+}
+
+test "a put or a replace that would use the reserve changes nothing, until there's room"
+    with scenarios {
+  with_queue(() => {
+    put_all(["ann one"])
+    expect take_next() == "1.1.ann one"
+    wait(1m)  // A replace would end that lease.
+    leave_room(100_000)
+
+    before = all_files()
+    expect_error("put ann two", 1, "the disk is too full")
+    expect_error("replace ann 1 new", 1, "the disk is too full")
+    expect all_files() == before
+
+    leave_room(1_000_000)
+    expect keyq("put ann two") == `{"id":2}` and keyq("replace ann 1 new") == ""
+    expect drain() == "new two, "
   })
 }
 
@@ -747,6 +769,38 @@ test "a batch stops at a put that doesn't fit, and so leaves no gap" with scenar
     expect result.exit_code == 1
     expect result.stdout == `{"ok":{"id":1}}` + "\n{disk_full_line}\n"
     expect contents() == "a, "
+  })
+}
+
+test "a replace stops a batch only if lack of room is all that's wrong with it" with scenarios {
+  with_queue(() => {
+    block_ann()
+    put_all(["bo one"])
+    wait(1s)
+    expect take_next() == "1.2.ann bad"
+    leave_room(100_000)
+
+    lines = [
+      `{"op":"replace","key":"cy","id":1,"body":"new"}`,
+      `{"op":"replace","key":"bo","id":3,"body":"new"}`,
+      `{"op":"replace","key":"ann","id":2,"body":"new"}`,
+      `{"op":"replace","key":"ann","id":1,"body":"new"}`,
+      `{"op":"fail","receipt":"1.2.ann"}`,
+      `{"op":"replace","key":"ann","id":1,"body":"new"}`,
+      `{"op":"skip","key":"ann","id":1}`,
+    ]
+
+    result = run_command("q batch", lines.join("\n") + "\n")
+    expect result.exit_code == 1
+    expect result.stdout.lines() == [
+      `{"refused":"not_blocked","why":"that key isn't blocked"}`,
+      `{"refused":"not_blocked","why":"that key isn't blocked"}`,
+      `{"refused":"not_first","why":"that isn't the message that blocks the key"}`,
+      `{"refused":"being_retried","why":"a worker has that message now"}`,
+      `{"ok":true}`,
+      disk_full_line,
+    ]
+    expect contents() == "!bad good, one"
   })
 }
 

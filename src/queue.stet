@@ -68,6 +68,7 @@ pub table Refusal | why: Str {
   not_blocked     | "that key isn't blocked"
   not_first       | "that isn't the message that blocks the key"
   being_retried   | "a worker has that message now"
+  disk_full       | "the disk is too full"
 }
 
 pub data State {
@@ -105,9 +106,17 @@ pub spec fn State.spare(self, address: Address) -> Int {
 pub State is Bytes { is_saved = true }
 pub Change is Bytes { is_saved = true }
 
-// `schedule` and `to_park` are indexes of the lanes.
-pub type Queue { pub readonly state: State, schedule: Schedule, to_park: Set<Text> = Set() }
+// The fields after `state` are indexes and totals of its lanes.
+pub type Queue {
+  pub readonly state: State,
+  schedule: Schedule,
+  to_park: Set<Text> = Set(),
+  message_count: Int = 0,
+  key_bytes: Int = 0,
+}
   claim @state.is_consistent()
+  claim @message_count == @state.lanes.values().sum(lane => lane.messages.size)
+  claim @key_bytes == @state.lanes.keys().sum(key => key.size)
   claim every key: Text, stage: Stage {
     @schedule.has(key, stage) == (@state.lanes.get(key)?.stage == stage)
   }
@@ -127,7 +136,7 @@ pub fn Queue.restore(take state: State) -> Queue? {
   claim if result is some(queue) { identical(queue.state, old state) }
   claim if (old state).is_consistent() { result is not none }
 
-  var schedule = Schedule(), to_park = Set<Text>()
+  var schedule = Schedule(), to_park = Set<Text>(), message_count = 0, key_bytes = 0
   for key, lane in state.lanes {
     invariant every k: Text, stage: Stage {
       schedule.has(k, stage) == (not _rest.has(k) and state.lanes.get(k)?.stage == stage)
@@ -140,10 +149,12 @@ pub fn Queue.restore(take state: State) -> Queue? {
     if lane.last().id > state.last_id or not state.allows_stage(lane, lane.stage) { return none }
     if lane.needs_parking() { _ = to_park.add(key) }
     schedule.add(key, lane.stage)
+    message_count += lane.messages.size
+    key_bytes += key.size
   }
 
   if state.segments.agrees_with(tally_bytes(state.lanes)) {
-    Queue { state, schedule, to_park }
+    Queue { state, schedule, to_park, message_count, key_bytes }
   } else {
     none
   }
@@ -168,6 +179,24 @@ fn tally_bytes(lanes: Map<Text, Lane>) -> Map<SegmentId, Int> {
   var tally = Map<SegmentId, Int>()
   for _, lane in lanes { lane.add_to(edit tally) }
   tally
+}
+
+// How much is unfinished. `key_bytes` counts each key once.
+pub data Backlog { messages: Int, keys: Int, key_bytes: Int }
+
+pub fn Queue.backlog(self) -> Backlog {
+  Backlog { messages: @message_count, keys: @state.lanes.size, key_bytes: @key_bytes }
+}
+
+pub fn Queue.backlog_after_put(self, key: Text) -> Backlog {
+  var backlog = @backlog()
+  backlog.messages += 1
+  if not @state.lanes.has(key) {
+    backlog.keys += 1
+    backlog.key_bytes += key.size
+  }
+
+  backlog
 }
 
 // The ids of a key's unfinished messages.
@@ -486,12 +515,14 @@ fn Queue.put(edit self, key: Text, size: RecordSize, at: Moment) {
   claim @receipt(key) == (old self).receipt(key)
 
   @state.last_id += 1
+  @message_count += 1
   if edit @state.lanes.get(key) is some(lane) {
     lane.push(edit @state.segments, @state.last_id, size, at)
   } else {
     lane = Lane(edit @state.segments, @state.last_id, size, at)
     @schedule.add(key, lane.stage)
     @state.lanes[key] = lane
+    @key_bytes += key.size
   }
 }
 
@@ -522,11 +553,13 @@ fn Queue.finish_first(edit self, key: Text) {
   }
 
   _ = @to_park.swap_remove(key)
+  @message_count -= 1
   edit lane = @state.lanes[key]
   if lane.messages.size == 1 {
     @state.segments.release(lane.first().location)
     @schedule.remove(key, lane.stage)
     _ = @state.lanes.swap_remove(key)
+    @key_bytes -= key.size
     return
   }
 

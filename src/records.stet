@@ -3,6 +3,7 @@ import bytes { Bytes }
 import io
 import ./checksums
 import ./layout
+import ./reserve
 import ./segments { Location, SegmentId }
 
 // A record has its id and its key, so that one message can never be delivered as another.
@@ -59,12 +60,20 @@ pub type Files {
   main_tail: Tail? = none,
   parked_tail: Tail? = none,
   last_read: (SegmentId, io.File)? = none,
+  free_on_disk: Int? = none,  // It's kept until a file is next written.
 }
 
 pub fn Files.new() -> Files { Files {} }
 
 pub fn Files.is_adding_to(self, id: SegmentId) -> Bool {
   @main_tail?.segment == id or @parked_tail?.segment == id
+}
+
+// The room that the disk will have once the buffered records are written.
+pub fn Files.free_room(edit self, folder: io.Folder) -> Int {
+  free = @free_on_disk else reserve.free_room(folder)
+  @free_on_disk = free
+  free - (@main_tail?.buffer.size else 0) - (@parked_tail?.buffer.size else 0)
 }
 
 // Records have to be written in the order that their locations were allocated.
@@ -80,12 +89,16 @@ pub fn Files.write(edit self, folder: io.Folder, location: Location, record: [u8
     if slot.take() is some(full) { full.close() }
     file = layout.open_at_end(folder, layout.segment_name(location.segment), location.offset)
     slot = Tail { segment: location.segment, file, written: location.offset }
+    @free_on_disk = none
   }
 
   edit tail = slot else panic("it was just opened")
   if tail.written + tail.buffer.size != location.offset { panic("a record is out of order") }
   tail.buffer.extend(record)
-  if tail.buffer.size >= buffer_size { tail.flush() }
+  if tail.buffer.size >= buffer_size {
+    tail.flush()
+    @free_on_disk = none
+  }
 }
 
 // Returns none if the segment's file is missing or too short.
@@ -110,4 +123,5 @@ pub fn Files.read(edit self, folder: io.Folder, location: Location) -> List<u8>?
 pub fn Files.sync(edit self) {
   if @main_tail.take() is some(tail) { tail.close() }
   if @parked_tail.take() is some(tail) { tail.close() }
+  @free_on_disk = none
 }

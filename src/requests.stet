@@ -134,6 +134,7 @@ fn carry_out(edit transaction: Transaction, request: Request, now: Moment) -> Re
       transaction.apply(:skip(key, id))
     }
     :replace(key, id, body) => {
+      check_room_to_replace(edit transaction, key, id, body, now)
       pass_time(edit transaction, now)
       transaction.replace(key, id, body)
     }
@@ -143,6 +144,21 @@ fn carry_out(edit transaction: Transaction, request: Request, now: Moment) -> Re
   }
 
   :done
+}
+
+// This comes before any lease is ended, so that its refusal changes nothing. A replacement that's
+// going to be refused for another reason needs no room.
+fn check_room_to_replace(
+  edit transaction: Transaction,
+  key: Text,
+  id: Int,
+  body: Str,
+  now: Moment,
+) {
+  lane = transaction.queue.state.lanes.get(key) else return
+  if lane.first().id == id and lane.is_blocked_at(now) and not lane.is_out_at(now) {
+    transaction.check_room(records.encode(id, key, body), transaction.queue.backlog())
+  }
 }
 
 // Ends the leases and the delays that are over. A worker's own answer doesn't come through here, so

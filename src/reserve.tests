@@ -41,7 +41,7 @@ fn Machine.fill(edit self, keys: Int, body_size: Size) -> Int {
   loop {
     reply = @ask(:put("key-{accepted % keys}", "x".repeat(body_size)))
     if reply is :refused(refusal) {
-      expect refusal.name == "disk_full"
+      expect refusal == :disk_full
       return accepted
     }
 
@@ -145,7 +145,7 @@ fn Machine.play(edit self, load: Load, round: Round) {
       })
 
       for reply in @ask_many(load, changes) {
-        if reply is :refused(refusal) { expect round is :replace and refusal.name == "disk_full" }
+        if reply is :refused(refusal) { expect round is :replace and refusal == :disk_full }
       }
     }
   }

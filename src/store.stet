@@ -4,8 +4,9 @@ import io
 import ./journal { Head, Version }
 import ./lanes { Message }
 import ./layout
-import ./queue { Change, Queue, Settings }
+import ./queue { Backlog, Change, Queue, Refusal, Settings }
 import ./records
+import ./reserve
 import ./segments { Place }
 import ./survey { Survey }
 
@@ -144,6 +145,12 @@ fn Transaction.avoid_lost_segment(edit self, place: Place) {
   if not layout.can_grow(@folder, layout.segment_name(id), size) { @seal(place) }
 }
 
+// Refuses a record that would use the reserve of this backlog.
+pub fn Transaction.check_room(edit self, record: [u8], backlog: Backlog) {
+  needed = record.size + reserve.size(backlog, @head.size)
+  if @files.free_room(@folder) < needed { fail Refusal.disk_full }
+}
+
 // Returns the new message's id.
 pub fn Transaction.put(edit self, key: Text, body: Str, now: Moment) -> Int {
   claim before records.Files.write(_, _, location, _) {
@@ -156,9 +163,10 @@ pub fn Transaction.put(edit self, key: Text, body: Str, now: Moment) -> Int {
 
   claim if succeeds { records.Files.write returned _ }
 
-  @avoid_lost_segment(@queue.state.lanes.get(key)?.place else :main)
   id = @queue.state.last_id + 1
   record = records.encode(id, key, body)
+  @check_room(record, @queue.backlog_after_put(key))
+  @avoid_lost_segment(@queue.state.lanes.get(key)?.place else :main)
   @apply(:put(key, record.size, now))
   @files.write(@folder, @queue.state.lanes[key].last().location, record)
   id
@@ -216,10 +224,9 @@ fn Transaction.tidy(edit self, edit warnings: List<Text>) {
   if @queue.state.segments.needs_repacking() { @repack(edit warnings) }
 }
 
-// Copies leave this much room, and enough for another journal, so that changes can still be made.
-const spare_room = 1 << 16
-
-fn Transaction.new_survey(self) -> Survey { Survey(@folder, spare_room + @head.size) }
+fn Transaction.new_survey(self) -> Survey {
+  Survey(@folder, reserve.size(@queue.backlog(), @head.size))
+}
 
 // A key that can't be parked stays in the main log for now, and the others go without it.
 fn Transaction.park_blocked_keys(edit self, edit warnings: List<Text>) {

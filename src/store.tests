@@ -53,10 +53,20 @@ test "a put that fails leaves no trace in the store that tried it" {
   var store = new_store()
   store.put("a", "one")
   Fs.free_bytes = 0
+  expect store.put("a", "refused") fails :disk_full
+  Disk.free_space.answer_next(:failed(:unsupported))
   expect store.put("a", "lost") fails io.Error { reason: :full, .. }
   Fs.free_bytes = 1_000_000
   store.put("a", "two")
   expect store.bodies("a") == ["one", "two"]
+}
+
+test "where free room can't be learned, a put needs only its own" {
+  var store = new_store()
+  Fs.free_bytes = 1000
+  Disk.free_space.answer_next(:failed(:unsupported))
+  store.put("a", "one")
+  expect store.bodies("a") == ["one"]
 }
 
 test "a commit that's abandoned has overwritten nothing, even in a segment that it finished" {
@@ -283,7 +293,7 @@ test "a blocked key is parked as soon as it can be, whatever is wrong with the o
   troubles: Troubles,
 ) {
   var store = new_store(), originals = Map<Text, List<u8>>()
-  bodies = troubles.map(trouble => "x".repeat(if trouble is :too_large { 200_000 } else { 10 }))
+  bodies = troubles.map(trouble => "x".repeat(if trouble is :too_large { 400_000 } else { 10 }))
   for at, trouble in troubles {
     store.put("{at}", "first")
     store.put("{at}", bodies[at])
@@ -297,7 +307,7 @@ test "a blocked key is parked as soon as it can be, whatever is wrong with the o
     }
   }
 
-  Fs.free_bytes = 150_000
+  Fs.free_bytes = 350_000
   for at, trouble in troubles {
     store.block("{at}")
     expect store.place_of("{at}") == if trouble is :healthy { :parked } else { :main }

@@ -1,10 +1,10 @@
 // Finds out which keys' messages can be copied, before any are. A copy that fails partway takes its
 // whole commit with it, and would be made again after every change.
 import io
-import system
 import ./lanes { Lane }
 import ./layout
 import ./records
+import ./reserve
 import ./segments { Location, SegmentId }
 
 pub type Obstacle = no_room | unreadable(SegmentId)
@@ -25,12 +25,7 @@ pub type Survey {
 
 // The copies have to leave `spare` bytes free.
 pub fn Survey.new(folder: io.Folder, spare: Int) -> Survey {
-  room = match Disk.free_space(folder.handle) {
-    :ok(free) => free - spare
-    :failed(_) => Int.max_value()  // Some file systems don't say, and then only a copy can tell.
-  }
-
-  Survey { room }
+  Survey { room: reserve.free_room(folder) - spare }
 }
 
 // Sets room aside for a copy of the lane's records, or fails with what's in its way.

@@ -1,0 +1,35 @@
+// The room that puts, replacements and copies leave free, so that the backlog can be finished.
+//
+// Finishing a message writes only to the journal. At its largest, that's a checkpoint, changes of
+// half its size, one more commit, and the next checkpoint beside them. So the reserve has room for
+// two and a half checkpoints in which every key is blocked, and for that commit.
+import io
+import ./queue { Backlog }
+
+// For the changes that even a small journal gathers, `head`, and the files' last blocks.
+const fixed_room = 256 << 10
+
+// A checkpoint has up to 80 bytes for a message, if that has a segment to itself.
+const room_per_message = 200
+
+// It has some 75 bytes for a key, besides its name and a reason of up to 256 bytes. One take can
+// end every key's lease and delay, and offer and fail its message, each of which names it again.
+const room_per_key = 1024
+const room_per_key_byte = 8
+
+// The journal's size counts because its checkpoint, which decides how far it grows, may be from a
+// much larger backlog.
+pub fn size(backlog: Backlog, journal_size: Int) -> Int {
+  fixed_room
+    + journal_size
+    + backlog.messages * room_per_message
+    + backlog.keys * room_per_key
+    + backlog.key_bytes * room_per_key_byte
+}
+
+pub fn free_room(folder: io.Folder) -> Int {
+  match Disk.free_space(folder.handle) {
+    :ok(free) => free
+    :failed(_) => Int.max_value()  // Some file systems don't say, and then only a write can tell.
+  }
+}
