@@ -4,6 +4,7 @@ import system { FakeDisk }
 import ./queue { Settings }
 import ./requests { Delivery, Reply, Request, Stored }
 import ./store { Store }
+import ./records
 
 with Fs, Disk, FileInfo, FileControl = FakeDisk.new()
 
@@ -192,4 +193,87 @@ test "the backlogs that need the most room for their size can be finished" {
   }
 
   machine.expect_to_finish(load)
+}
+
+const fixed_part = 256 * 1024
+
+fn journal_size() -> Int {
+  Fs.files.map((path, it) => if path.starts_with("q/journal-") { it.size } else { 0 }).sum()
+}
+
+// The rule in README.md, given each unfinished message's key.
+fn stated_reserve(keys: [Text]) -> Int {
+  for_keys = Set.of(keys).keys().sum(key => 1024 + 8 * key.size)
+  fixed_part + journal_size() + 200 * keys.size + for_keys
+}
+
+fn Machine.leave_room(edit self, room: Int) { @disk_size += room - @free_room() }
+
+test "a put or a replace is accepted just when it leaves the reserve that README.md gives" {
+  var machine = Machine(4 << 20)
+  _ = machine.ask_all(["done", "ann", "bo", "ann"].map(key => Request.put(key, "x")))
+  _ = machine.ask_all([:lend(1h), :acknowledge("1.1.done"), :lend(1h), :reject("2.1.ann", "bad")])
+
+  body = "x".repeat(1000)
+  keys: List<Text> = ["ann", "bo", "ann"]
+  (request, record, keys_after) = each(
+    (Request.put("bo", body), records.encode(5, "bo", body), keys + ["bo"]),
+    (Request.put("new", body), records.encode(5, "new", body), keys + ["new"]),
+    (Request.replace("ann", 2, body), records.encode(2, "ann", body), keys),
+  )
+
+  needed = record.size + stated_reserve(keys_after)
+  machine.leave_room(needed - 1)
+  expect machine.ask(request) == :refused(:disk_full)
+  machine.leave_room(needed)
+  expect machine.ask(request) is :stored(_) | :done
+}
+
+test "puts that share a commit count each other's records, whether or not those are written yet" {
+  var machine = Machine(4 << 20, segment_size: each(1, 500_000, 16 << 20))
+  machine.leave_room(fixed_part + 3_050_000)
+  replies = machine.ask_all(List.filled(40, Request.put("ann", "x".repeat(100_000))))
+  expect replies.count(reply => reply is :stored(_)) == 30
+}
+
+fn Machine.parked_messages(edit self) -> Int {
+  :status(status) = @ask(:status) else panic("status always reports")
+  status.parked.messages
+}
+
+fn expect_one_warning(id: Int) {
+  warning = "tidying up is put off until the next change: the key of message {id} can't be parked"
+  expect Stderr.write.calls.map(call => call.args.bytes.utf8_lossy())
+    == ["keyq: warning: {warning}: the disk is too full\n"]
+}
+
+test "keys that are parked together have to fit together" {
+  var machine = Machine(100 << 20)
+  keys = List.filled_by(20, at => Text(["ann", "bo"][at % 2]))
+  _ = machine.ask_all(keys.map(key => Request.put(key, "x".repeat(1_000_000))))
+  _ = machine.ask_all([:lend(1h), :lend(1h)])
+
+  machine.leave_room(stated_reserve(keys) + 15_000_000)
+  expect machine.ask_all([:reject("1.1.ann", ""), :reject("2.1.bo", "")]) == [:done, :done]
+  expect machine.parked_messages() == 10
+  expect_one_warning(id: 2)
+}
+
+test "the room that parking leaves grows with the journal" {
+  set_time_limit(120s)
+  var machine = Machine(100 << 20)
+  keys = List.filled_by(100_000, at => Text(if at < 10 { "ann" } else { "bo" }))
+  _ = machine.ask_all(keys.map(key => Request.put(key, "x")))
+  _ = machine.take_next()
+
+  // It's short by half of all that grows, or by just half of the journal's own size.
+  needed = 10 * records.encode(1, "ann", "x").size + stated_reserve(keys)
+  machine.leave_room(needed - each(stated_reserve(keys) - fixed_part, journal_size()) / 2)
+  expect machine.ask(:reject("1.1.ann", "")) == :done
+  expect machine.parked_messages() == 0
+  expect_one_warning(id: 1)
+
+  machine.leave_room(needed + 10_000)
+  _ = machine.take_next()
+  expect machine.parked_messages() == 10
 }
