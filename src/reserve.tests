@@ -18,6 +18,7 @@ fn Machine.new(disk_size: Int, segment_size: Int = 16 << 20) -> Machine {
 
 // The fake disk counts bytes, where a real one gives each file whole blocks.
 fn Machine.free_room(self) -> Int {
+  _ = io.open("q/head")  // It keeps a file that was deleted while open, until its next call.
   @disk_size - Fs.files.map((_, contents) => contents.size.round_up(4096)).sum()
 }
 
@@ -276,4 +277,34 @@ test "the room that parking leaves grows with the journal" {
   machine.leave_room(needed + 10_000)
   _ = machine.take_next()
   expect machine.parked_messages() == 10
+}
+
+test "parking into small segments leaves the reserve, though each file takes a whole block" {
+  var machine = Machine(100 << 20, segment_size: 100)
+  key_count = each(2, 200)
+  keys = List.filled_by(200, at => "{at % key_count}")
+  _ = machine.ask_all(keys.map(key => Request.put(key, "x")))
+  _ = machine.ask_all(List.filled(key_count, Request.lend(1h)))
+
+  // Every other message is copied, which is under 2,000 bytes, and some 20 files.
+  spare = each(40_000, 100_000)
+  machine.leave_room(stated_reserve(keys) + spare)
+  failures = List.filled_by(key_count / 2, n => Request.reject("{2 * n + 1}.1.{2 * n}", ""))
+  expect machine.ask_all(failures).all(reply => reply is :done)
+  expect machine.free_room() >= stated_reserve(keys)
+  expect (machine.parked_messages() == 100) == (spare == 100_000)
+}
+
+test "a repack waits until it can leave the reserve" {
+  var machine = Machine(100 << 20, segment_size: 100_000)
+  for id in 1..=10 {
+    body = "x".repeat(if id % 2 == 0 { 85_000 } else { 10_000 })
+    _ = machine.ask_all([:put("{id}", body), :lend(1h), :reject("{id}.1.{id}", "")])
+  }
+
+  spare = each(40_000, 60_000)
+  machine.leave_room(stated_reserve(["1", "3", "5", "7", "9"]) + spare)
+  _ = machine.ask_all([2, 4, 6, 8, 10].map(id => Request.skip("{id}", id)))
+  expect Fs.files.count((path, _) => path.starts_with("q/parked-"))
+    == if spare == 60_000 { 1 } else { 5 }
 }

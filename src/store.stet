@@ -225,7 +225,7 @@ fn Transaction.tidy(edit self, edit warnings: List<Text>) {
 }
 
 fn Transaction.new_survey(self) -> Survey {
-  Survey(@folder, reserve.size(@queue.backlog(), @head.size))
+  Survey(@folder, reserve.size(@queue.backlog(), @head.size), @queue.state.settings.segment_size)
 }
 
 // A key that can't be parked stays in the main log for now, and the others go without it.

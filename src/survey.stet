@@ -5,7 +5,7 @@ import ./lanes { Lane }
 import ./layout
 import ./records
 import ./reserve
-import ./segments { Location, SegmentId }
+import ./segments { Location, SegmentId, SegmentSize }
 
 pub type Obstacle = no_room | unreadable(SegmentId)
 
@@ -16,22 +16,36 @@ pub fn Obstacle.describe(self) -> Text {
   }
 }
 
+// A disk gives a file whole blocks, so small segments take far more room than their records.
+const block_size = 4096
+
 // It's good until the next commit.
 pub type Survey {
   room: Int,  // what's left for more copies
+  segment_size: SegmentSize,
+  left_in_segment: Int = 0,  // what the last of the copies' segments can still take
   file_sizes: Map<SegmentId, Size> = Map(),
   files: records.Files = records.Files(),
 }
 
 // The copies have to leave `spare` bytes free.
-pub fn Survey.new(folder: io.Folder, spare: Int) -> Survey {
-  Survey { room: reserve.free_room(folder) - spare }
+pub fn Survey.new(folder: io.Folder, spare: Int, segment_size: SegmentSize) -> Survey {
+  Survey { room: reserve.free_room(folder) - spare, segment_size }
 }
 
 // Sets room aside for a copy of the lane's records, or fails with what's in its way.
 pub fn Survey.admit(edit self, folder: io.Folder, lane: Lane) {
-  var size = 0
-  for message in lane.messages { size += message.location.size }
+  var size = 0, left_in_segment = @left_in_segment
+  for message in lane.messages {
+    if message.location.size > left_in_segment {
+      size += block_size
+      left_in_segment = @segment_size
+    }
+
+    size += message.location.size
+    left_in_segment -= message.location.size
+  }
+
   if size > @room { fail Obstacle.no_room }
 
   // A lost file is found first, so that a long backlog isn't read up to it after every change.
@@ -47,6 +61,7 @@ pub fn Survey.admit(edit self, folder: io.Folder, lane: Lane) {
   }
 
   @room -= size
+  @left_in_segment = left_in_segment
 }
 
 fn Survey.has_file_for(edit self, folder: io.Folder, location: Location) -> Bool {
