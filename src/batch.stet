@@ -100,11 +100,12 @@ fn answer_all(edit store: Store, waiting: [Request]) {
   while answered < waiting.size {
     var output = "", is_disk_full = false
     store.transact((edit transaction) => {
-      while answered < waiting.size and output.size < max_held_output and not is_disk_full {
+      while answered < waiting.size and output.size < max_held_output {
         reply = requests.answer(edit transaction, waiting[answered], Clock.now())
         is_disk_full = reply is :refused(:disk_full)
         output.add("{format_reply(reply)}\n")
         answered += 1
+        if is_disk_full or transaction.is_large() { break }
       }
     })
 

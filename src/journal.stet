@@ -87,10 +87,8 @@ fn replay(take queue: Queue, changes: [u8], head: Head) -> Version {
   Version { head, queue }
 }
 
-// Commits changes, and returns the new head.
-pub fn append(folder: io.Folder, head: Head, changes: [Change]) -> Head {
-  var added = List<u8>()
-  for change in changes { bytes.encode_to(change, edit added) }
+// Commits changes, which are encoded one after another, and returns the new head.
+pub fn append(folder: io.Folder, head: Head, added: [u8]) -> Head {
   next = Head { ..head, size: head.size + added.size, checksum: crc.crc32c(head.checksum, added) }
   commit_bytes(folder, added, next)
   next

@@ -11,7 +11,7 @@ fn put(key: Str) -> Change { :put(key, 10, Moment.epoch()) }
 fn sample(folder: io.Folder) -> Head {
   var queue = Queue(Settings { segment_size: 100 })
   queue.apply(put("a"))
-  append(folder, start(folder, 1, queue.state), [put("b")])
+  append(folder, start(folder, 1, queue.state), bytes.encode(put("b")))
 }
 
 fn Version.keys(self) -> List<Text> { @queue.state.lanes.keys() }
@@ -31,12 +31,12 @@ test "an earlier version catches up, even with a journal that has been replaced"
   head = sample(folder)
   var version = read_latest(folder, none)
 
-  _ = append(folder, head, [put("c")])
+  _ = append(folder, head, bytes.encode(put("c")))
   version = read_latest(folder, version)
   expect version.keys() == ["a", "b", "c"]
 
   // It's as if a backup had been restored, and then used.
-  _ = append(folder, append(folder, head, [put("d")]), [put("e")])
+  _ = append(folder, append(folder, head, bytes.encode(put("d"))), bytes.encode(put("e")))
   expect read_latest(folder, version).keys() == ["a", "b", "d", "e"]
 }
 
@@ -46,7 +46,7 @@ test "what an unfinished command left is ignored, and then cut off" {
   Fs.files[journal_path] = io.read(journal_path) + List.filled(500, u8(7))
   expect read_latest(folder, none).keys() == ["a", "b"]
 
-  next = append(folder, head, [put("c")])
+  next = append(folder, head, bytes.encode(put("c")))
   expect io.read(journal_path).size == next.size
   expect read_latest(folder, none).keys() == ["a", "b", "c"]
 }

@@ -6,8 +6,12 @@
 import io
 import ./queue { Backlog }
 
-// For the changes that even a small journal gathers, `head`, and the files' last blocks.
+// For the changes that even a small journal gathers, a large commit, `head`, and the files' last
+// blocks.
 const fixed_room = 256 << 10
+
+// A commit takes no more requests once its changes are this large.
+pub const large_commit = 128 << 10
 
 // A checkpoint has up to 80 bytes for a message, if that has a segment to itself.
 const room_per_message = 200

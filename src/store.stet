@@ -1,5 +1,6 @@
 // A queue in a folder. Any number of processes may use it, and they take turns by locking the
 // folder for each transaction.
+import bytes
 import io
 import ./journal { Head, Version }
 import ./lanes { Message }
@@ -111,7 +112,7 @@ pub type Transaction {
   folder: read io.Folder,
   head: Head,
   pub readonly queue: Queue,
-  changes: List<Change> = [],  // those that aren't committed yet
+  changes: List<u8> = [],  // those that aren't committed yet, as the journal will have them
   files: records.Files = records.Files(),
 }
 
@@ -120,13 +121,16 @@ pub spec fn Transaction.is_as_it_was(self, before: Transaction) -> Bool {
 }
 
 // Makes a change. One that needs a record written has a method of its own, which calls this.
-pub fn Transaction.apply(edit self, take change: Change) {
+pub fn Transaction.apply(edit self, change: Change) {
   // The bound on how long a ready key waits rests on this.
   proved require if change is :offer(key, _) { @queue.next_key() == key }
 
   @queue.apply(change)
-  @changes.push(change)
+  bytes.encode_to(change, edit @changes)
 }
+
+// Whether it's time to commit, since the reserve has no room for many more changes at once.
+pub fn Transaction.is_large(self) -> Bool { @changes.size >= reserve.large_commit }
 
 fn Transaction.seal(edit self, place: Place) {
   change: Change = match place {
