@@ -102,7 +102,12 @@ fn answer_all(edit store: Store, waiting: [Request]) {
     store.transact((edit transaction) => {
       while answered < waiting.size and output.size < max_held_output {
         reply = requests.answer(edit transaction, waiting[answered], Clock.now())
-        is_disk_full = reply is :refused(:disk_full)
+        if reply is :refused(:disk_full) {
+          // Committing the earlier requests may free some room, so it's tried again after that.
+          if transaction.has_changes() { break }
+          is_disk_full = true
+        }
+
         output.add("{format_reply(reply)}\n")
         answered += 1
         if is_disk_full or transaction.is_large() { break }

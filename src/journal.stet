@@ -9,7 +9,6 @@ import io
 import ./checksums
 import ./layout
 import ./queue { Change, Queue, Settings, State }
-import ./segments { SegmentSize }
 
 pub data Head {
   generation: Size,  // which journal file is in use
@@ -24,7 +23,11 @@ const min_checkpoint_gap = 1 << 16
 
 // Waiting until the changes are half the checkpoint's size keeps the cost of checkpoints in
 // proportion to the work. A queue with tiny segments gets a tiny journal too.
-pub fn Head.needs_checkpoint(self, segment_size: SegmentSize) -> Bool {
+pub fn Head.needs_checkpoint(self, state: State) -> Bool {
+  // A large journal could keep puts refused, and an empty queue has no other change to come.
+  if state.lanes.is_empty() and @size > min_checkpoint_gap { return true }
+
+  segment_size = state.settings.segment_size
   @size - @checkpoint_size > @checkpoint_size / 2 + min(segment_size, min_checkpoint_gap)
 }
 

@@ -804,6 +804,17 @@ test "a replace stops a batch only if lack of room is all that's wrong with it" 
   })
 }
 
+test "a batch's put can use the room that its earlier lines free" with scenarios {
+  with_queue(() => {
+    put = put_line("ann", "x".repeat(1000))
+    expect run_command("q batch", put_line("ann", "x".repeat(300_000))).exit_code == 0
+    expect keyq("take").contains("1.1.ann")
+    leave_room(100_000)
+    expect run_command("q batch", put).exit_code == 1
+    expect run_command("q batch", `{"op":"ack","receipt":"1.1.ann"}` + "\n{put}").exit_code == 0
+  })
+}
+
 test "a backlog with no room to be parked holds up no other key, and is parked later"
     with scenarios {
   with_queue("--first-delay 1m", () => {

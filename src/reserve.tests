@@ -308,3 +308,20 @@ test "a repack waits until it can leave the reserve" {
   expect Fs.files.count((path, _) => path.starts_with("q/parked-"))
     == if spare == 60_000 { 1 } else { 5 }
 }
+
+test "what a killed command left doesn't keep puts refused" {
+  var machine = Machine(1 << 20)
+  _ = machine.ask(:put("ann", "one"))
+  name = each("main-00000001", "main-00000002", "journal-00000002")
+  io.open_to_write("q/{name}").add("x".repeat(900_000))
+
+  expect machine.ask(:put("ann", "two")) is :stored(_)
+  expect machine.drain() == [1, 2]
+}
+
+test "a drained queue accepts puts, however large its journal had grown" {
+  var machine = Machine(4 << 20)
+  _ = machine.ask_all([:put("ann", "x"), :lend(1h), :reject("1.1.ann", "r".repeat(2_000_000))])
+  expect machine.ask(:skip("ann", 1)) == :done
+  expect machine.ask(:put("ann", "x".repeat(3_000_000))) is :stored(_)
+}

@@ -68,7 +68,7 @@ fn Store.transact_locked<E>(
   var transaction = begin(@folder, @known.take()), has_changed = false
   {
     work(edit transaction)
-    has_changed = not transaction.changes.is_empty()
+    has_changed = transaction.has_changes()
     if has_changed { transaction.commit() }
   } catch io.Error(error) {
     give_back_room(@folder, error, edit warnings)
@@ -129,6 +129,8 @@ pub fn Transaction.apply(edit self, change: Change) {
   bytes.encode_to(change, edit @changes)
 }
 
+pub fn Transaction.has_changes(self) -> Bool { not @changes.is_empty() }
+
 // Whether it's time to commit, since the reserve has no room for many more changes at once.
 pub fn Transaction.is_large(self) -> Bool { @changes.size >= reserve.large_commit }
 
@@ -152,6 +154,13 @@ fn Transaction.avoid_lost_segment(edit self, place: Place) {
 // Refuses a record that would use the reserve of this backlog.
 pub fn Transaction.check_room(edit self, record: [u8], backlog: Backlog) {
   needed = record.size + reserve.size(backlog, @head.size)
+  if @files.free_room(@folder) < needed and @changes.is_empty() {
+    // No tidying follows a refusal, so what a killed command left could keep the disk full for
+    // good.
+    @discard_leftovers() catch _ {}  // What can't be removed just counts as room that's in use.
+    @files = records.Files()
+  }
+
   if @files.free_room(@folder) < needed { fail Refusal.disk_full }
 }
 
@@ -219,7 +228,7 @@ fn Transaction.checkpoint(edit self) {
 fn Transaction.tidy(edit self, edit warnings: List<Text>) {
   @remove_unused_files()
 
-  if @head.needs_checkpoint(@queue.state.settings.segment_size) {
+  if @head.needs_checkpoint(@queue.state) {
     @checkpoint()
     @remove_unused_files()
   }
