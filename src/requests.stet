@@ -79,6 +79,16 @@ pub fn answer(edit transaction: Transaction, request: Request, now: Moment) -> R
   // Looking leaves the queue as it was, with nothing more to commit.
   claim if request is :blocked | :show(_, _) | :status { transaction.is_as_it_was(old transaction) }
 
+  // Only a put or a replace is refused for lack of room, and then it has changed nothing.
+  claim if succeeds and result is :refused(:disk_full) {
+    request is :put(_, _) | :replace(_, _, _) and transaction.is_as_it_was(old transaction)
+  }
+
+  // Neither writes a record that it hasn't found room for.
+  claim before records.Files.write(_, _, _, written) {
+    Transaction.check_room(record: written) returned _
+  }
+
   // Only its own receipt can end a lease early.
   claim every key: Text {
     if before.stage(key) is some(:out(until)) and now < until {
