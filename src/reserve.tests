@@ -237,6 +237,17 @@ test "puts that share a commit count each other's records, whether or not those 
   expect replies.count(reply => reply is :stored(_)) == 30
 }
 
+test "a put counts what its commit has already added to the journal" {
+  var machine = Machine(4 << 20)
+  _ = machine.ask_all([:put("ann", "x"), :lend(1h)])
+
+  // The reason takes room, and adds as much to the reserve.
+  spare = each(90_000, 110_000)
+  machine.leave_room(stated_reserve(["ann", "bo"]) + spare)
+  replies = machine.ask_all([:reject("1.1.ann", "r".repeat(50_000)), :put("bo", "x")])
+  expect (replies[1] is :stored(_)) == (spare == 110_000)
+}
+
 fn Machine.parked_messages(edit self) -> Int {
   :status(status) = @ask(:status) else panic("status always reports")
   status.parked.messages

@@ -153,7 +153,7 @@ fn Transaction.avoid_lost_segment(edit self, place: Place) {
 
 // Refuses a record that would use the reserve of this backlog.
 pub fn Transaction.check_room(edit self, record: [u8], backlog: Backlog) {
-  needed = record.size + reserve.size(backlog, @head.size)
+  needed = record.size + @changes.size + reserve.size(backlog, @head.size + @changes.size)
   if @files.free_room(@folder) < needed and @changes.is_empty() {
     // No tidying follows a refusal, so what a killed command left could keep the disk full for
     // good.
