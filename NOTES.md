@@ -1,20 +1,7 @@
 # Notes
 
 ## Open questions
-SPEC.md is a brief, so these were decided here. The owner may want other answers.
-
-- **What if a worker never answers?** A message is lent for a time, its lease. A lease that runs out
-  counts as a failure, since a malformed message may well kill its worker. So delivery is at least once.
-- **What does "fairly" mean?** Parked and new messages take alternate turns while both are ready.
-  Parked keys share their turns in rotation, and new messages go oldest first.
-- **Do retries ever stop?** No. Only an acknowledgement or an operator's skip finishes a message.
-- **May parking make everyone wait?** It does: a backlog is copied in one go, with the queue locked, and
-  leases run on meanwhile. Parking 2 GB took 4.6 s, which used up a healthy key's 1 s lease and so blocked
-  that key. Copying in pieces would avoid it, but a key would then be in both places for a while.
-- **May an operator end a lease?** No. A dead worker's very long lease holds its key to the end, unless
-  someone answers with its receipt.
-- **What about a segment that's lost for good?** It looks the same as one that's coming back. So its keys
-  stay unparked, or the repack waits, until each of its messages has failed and been skipped or replaced.
+None.
 
 ## Rules that must always hold
 1. **Order.** A message is never offered until all earlier messages with its key are acknowledged or
@@ -38,6 +25,16 @@ SPEC.md is a brief, so these were decided here. The owner may want other answers
     anyone freeing room.
 
 ## Other rules
+- Delivery is at least once. A lease that runs out counts as a failure, since a malformed message may
+  well kill its worker.
+- Parked and new messages take alternate turns while both are ready. Parked keys share their turns in
+  rotation, and new messages go oldest first.
+- Retries never stop. Only an acknowledgement or an operator's skip finishes a message.
+- An operator can't end a lease. A dead worker's very long lease holds its key to the end, unless someone
+  answers with its receipt.
+- A segment that's lost for good is treated as one that's coming back. Its keys stay unparked, or the
+  repack waits, until each of its messages has failed and been skipped or replaced.
+- A key's backlog is parked in one go, with the queue locked, and leases run on meanwhile.
 - Keys and bodies are UTF-8 text of any length, and may be empty. In a `--reason`, other bytes become
   U+FFFD.
 - A queue's settings are fixed by `init`. It refuses a folder that has a `head`, or a `journal-N`, `main-N`
@@ -68,4 +65,8 @@ SPEC.md is a brief, so these were decided here. The owner may want other answers
 - After exit code 3 or a kill, a change may or may not have been made, so a repeated `put` can add its
   message twice.
 - A batch stops at a line that isn't a request, after answering those before it. It ignores blank
-  lines, and a refusal doesn't stop it or change its exit code.
+  lines, and no refusal but `disk_full` stops it or changes its exit code.
+- A `replace` gets `disk_full` only if it would otherwise be accepted, and then it ends no lease or delay.
+- Before `disk_full` is given, a batch's earlier lines are committed, and what a killed command left is
+  deleted, in case that makes room.
+- `-h` before the command's name is a wrong command line too, if anything follows that name.

@@ -83,6 +83,10 @@ makes the copies the real ones. A segment is deleted with its last unfinished me
 segments are repacked when over half of their room is finished. A key that can't be copied, for lack
 of room or of one of its files, stays where it is, with a warning.
 
+Parking and repacking pause the whole queue, and leases run on meanwhile. Parking 1 GB took 2.5 s. So
+choose a lease that's longer than the work plus the copying of your largest backlog, or a healthy key's
+lease may run out, which blocks that key.
+
 The index of unfinished messages is held in memory, and each run loads it. With a million 100-byte
 messages, that took 0.1 s with a thousand keys, and 0.5 s and 240 MB with half a million blocked keys.
 A batch put those messages in 3 s, and drained them in 5 s.
@@ -114,6 +118,10 @@ These are proved of every request, whether it's a command or in a batch:
 - **Failures.** A `fail` that's accepted blocks its key, and holds it for at least the first delay.
 - **Operators.** Only a key's first message can be skipped or replaced, and only if it has failed or
   its lease has run out, and no worker's lease on it is still running.
+- **Looking.** `blocked`, `show` and `status` leave the state as it was, and add nothing to a commit.
+- **Room.** Only a `put` or a `replace` is refused as `disk_full`, and it then leaves the state as it was.
+  Neither writes a record until the check for room has passed it. That the check follows the reserve's
+  rule, and that the reserve is enough, are only tested.
 - **Replies.** A message is added or finished exactly when the reply says so, and a reply is printed
   only after its transaction has succeeded.
 
@@ -134,9 +142,9 @@ messages overlap, so across runs that rests on the journal giving back what was 
 ## What's only tested
 
 That the files hold what the state says, and so that bodies come back intact and answers survive a
-crash, is tested. So are the locking, the reports, the reading of arguments and batch lines, all output
-but the `take` command's, that a valid request isn't refused on its way to the queue, that blocked keys
-do get parked, and that a file is only ever cut back to its committed size.
+crash, is tested. So are the locking, what the reports say, the reading of arguments and batch lines, all
+output but the `take` command's, that a valid request isn't refused on its way to the queue, that blocked
+keys do get parked, and that a file is only ever cut back to its committed size.
 
 - Generated runs, with power cuts, are compared with a plain list that predicts every reply. They have
   one request or many in a commit, and try every four steps that can follow a failure before its key is
@@ -146,6 +154,9 @@ do get parked, and that a file is only ever cut back to its committed size.
   (src/main.tests).
 - Files are moved away, cut short and put back at random, and keys are parked beside others that can't
   be (src/store.tests).
+- Simulated disks with 4 KiB blocks are filled, with keys, bodies and segments of many sizes. Every key
+  then fails, loses its worker, or is skipped or replaced, and no write may run out of room on the way to
+  an empty queue (src/reserve.tests).
 - The built program is run with workers that keep being killed, with a large backlog, and with warnings
   that nobody reads (test/).
 

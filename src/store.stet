@@ -155,8 +155,7 @@ fn Transaction.avoid_lost_segment(edit self, place: Place) {
 pub fn Transaction.check_room(edit self, record: [u8], backlog: Backlog) {
   needed = record.size + @changes.size + reserve.size(backlog, @head.size + @changes.size)
   if @files.free_room(@folder) < needed and @changes.is_empty() {
-    // No tidying follows a refusal, so what a killed command left could keep the disk full for
-    // good.
+    // No tidying follows a refusal, so a killed command's leftovers could otherwise stay for good.
     @discard_leftovers() catch _ {}  // What can't be removed just counts as room that's in use.
     @files = records.Files()
   }
