@@ -582,6 +582,13 @@ fn expect_whole_lines_kept(before: Text, printed: Str, survived: Text) {
   expect states[printed.lines().size..].has(survived)
 }
 
+// What a batch printed before it was stopped for lack of room, or none if it wasn't.
+fn replies_before_disk_full(stdout: Str, exit_code: Int?) -> Text? {
+  earlier = try stdout.strip_suffix("{disk_full_line}\n")
+  expect exit_code == 1 and Disk.free_space.calls.any(call => call.result == :ok(0))
+  copy earlier
+}
+
 fn check_busy_batch(run_batch: fn([u8]) -> CommandResult) {
   with_queue("--segment-size 60 --first-delay 5m", () => {
     lend_ann_and_bo()
@@ -591,12 +598,12 @@ fn check_busy_batch(run_batch: fn([u8]) -> CommandResult) {
     if each(true, false) { scenarios.power_loss() }
 
     replies = replies_in(busy_batch)
-    expect result.stdout == replies
-      or (result.exit_code != 0 and replies.starts_with(result.stdout))
+    printed = replies_before_disk_full(result.stdout, result.exit_code) else result.stdout
+    expect result.stdout == replies or (result.exit_code != 0 and replies.starts_with(printed))
 
     survived = contents()
     if was_input_split([input]) {
-      expect_whole_lines_kept(before, result.stdout, survived)
+      expect_whole_lines_kept(before, printed, survived)
     } else {
       expect survived == busy_batch.last()?.after or (result.stdout == "" and survived == before)
     }
@@ -620,6 +627,12 @@ test "whatever fails, an open batch keeps each commit that it has answered" with
         worker.type_text(requests_in(busy_batch[from..to]))
         replies = replies_in(busy_batch[..to])
         expect becomes_true(2m, () => worker.stdout() == replies or worker.exit_code() is not none)
+        if replies_before_disk_full(worker.stdout(), worker.exit_code()) is some(earlier) {
+          expect replies.starts_with(earlier)
+          printed = earlier
+          return
+        }
+
         printed = worker.stdout()
         if worker.stdout() != replies {
           expect worker.exit_code() != 0 and replies.starts_with(worker.stdout())
