@@ -7,8 +7,9 @@ None.
 1. **Order.** A message is never offered until all earlier messages with its key are acknowledged or
    explicitly skipped, and a key has only one message out at a time.
 2. **One place.** Every unfinished message is in exactly one place, the main log or a parked segment.
-   None is lost, and none comes back once it's finished. No two share a byte, and room that a commit has
-   given out, or a segment's number, is never used again.
+   None is lost, and none comes back once it's finished, unless it's requeued as a new one. No two
+   messages, unfinished or kept, share a byte, and room that a commit has given out, or a segment's
+   number, is never used again.
 3. **No key holds up another.** A blocked key never prevents another key's delivery, and doesn't keep
    the main log from being deleted, apart from its own segments while it can't be copied.
 4. **Fair turns.** Neither parked messages nor new ones can starve the others. A ready key that's nth in
@@ -19,10 +20,15 @@ None.
    command that's cut short happens completely or not at all, and so does each of a batch's commits.
 7. **A lease is kept.** Until it's over, only its worker's answer ends it.
 8. **No reader holds up the queue.** Nothing is printed, or read from standard input, while it's locked.
-9. **Looking changes nothing.** `blocked`, `show` and `status` never change what happens next.
+9. **Looking changes nothing.** `blocked`, `show`, `skipped` and `status` never change what happens next.
 10. **A put isn't lost.** A `put` with a key and a body that exits with 0 has stored its message.
 11. **A full disk drains.** Within README.md's limits, whatever the queue accepted can be finished without
-    anyone freeing room.
+    anyone freeing room, though that may take `skip --discard`. Whatever it kept can be discarded or purged.
+12. **A skipped message is kept.** One that a plain `skip` finished is kept until it's requeued, discarded
+    or purged, and is requeued at most once. No crash leaves it both kept and unfinished, or neither. It's
+    never offered, and holds up no key.
+13. **Requeues keep their order.** A key's kept messages are requeued only in their original order, and
+    never ahead of its unfinished messages.
 
 ## Other rules
 - Delivery is at least once. A lease that runs out counts as a failure, since a malformed message may
@@ -37,8 +43,9 @@ None.
 - A key's backlog is parked in one go, with the queue locked, and leases run on meanwhile.
 - Keys and bodies are UTF-8 text of any length, and may be empty. In a `--reason`, other bytes become
   U+FFFD.
-- A queue's settings are fixed by `init`. It refuses a folder that has a `head`, or a `journal-N`, `main-N`
-  or `parked-N` where N is eight digits or more. Such a file that's added later is deleted as a leftover.
+- A queue's settings are fixed by `init`. It refuses a folder that has a `head`, or a `journal-N`, `main-N`,
+  `parked-N` or `skipped-N` where N is eight digits or more. Such a file that's added later is deleted as a
+  leftover, and so is a `skipped-N` that was in an older build's queue.
 - Only `take`, `skip` and `replace` end the leases and delays that are over. Until one does, a late
   `ack` or `fail` still counts, even after a report has shown its lease as ended.
 - Leases and delays follow the wall clock, so setting it back lengthens them.
@@ -52,11 +59,12 @@ None.
 - Once a key is parked, its new messages are parked too, until it has none left.
 - `held_messages` and `held_bytes` leave out the offending message. Bytes count whole records.
 - A message that's damaged or can't be read fails when its turn comes, and so blocks only its key. `show`
-  gives a damaged or missing one a null body, and exits with 3 for one that can't be read, even in a
-  batch. A damaged journal or head stops every command, and has no repair. A failed write never counts
-  against a message.
+  and `skipped` give a damaged or missing one a null body. They exit with 3 for one that can't be read, even
+  in a batch, as do a plain `skip` and a `requeue` without `--body`. A damaged journal or head stops every
+  command, and has no repair. A failed write never counts against a message.
 - A segment that's missing or cut short can be put back, with no loss, unless that overwrites a newer
-  file. Meanwhile its messages aren't moved, and new records go in a new segment.
+  file. Meanwhile its messages aren't moved, and new records go in a new segment. But a message that's
+  skipped meanwhile is kept with a null body for good.
 - A blocked key stays in the main log while one of its records can't be found or read, or while its copy
   would use the reserve. Other keys are still parked. A repack waits until
   every parked key can be copied.
@@ -66,7 +74,13 @@ None.
   message twice.
 - A batch stops at a line that isn't a request, after answering those before it. It ignores blank
   lines, and no refusal but `disk_full` stops it or changes its exit code.
-- A `replace` gets `disk_full` only if it would otherwise be accepted, and then it ends no lease or delay.
+- A `replace` or a plain `skip` gets `disk_full` only if it would otherwise be accepted, and then it ends
+  no lease or delay. A `skip` or a `requeue` has to leave the reserve of the queue as it will be afterward.
 - Before `disk_full` is given, a batch's earlier lines are committed, and what a killed command left is
   deleted, in case that makes room.
 - `-h` before the command's name is a wrong command line too, if anything follows that name.
+- `requeue` and `discard` name a kept message by its `id`, and not its `original_id`.
+- A requeued message's `put_at` is the time of its requeue.
+- `purge` follows the wall clock. If that's set back, only `0s` deletes what was skipped in its future.
+- A repack of the kept messages passes over a segment that's missing, cut short or can't be read, with no
+  warning. It warns only if it has no room.
