@@ -46,6 +46,7 @@ pub type Lane {
 } where messages.size > 0
   claim every i in 1..@messages.size { @messages[i - 1].id < @messages[i].id }
   claim every message in @messages { message.location.segment.place == @place }
+  claim @place is :main | :parked
 
 pub Lane is Bytes
 

@@ -52,13 +52,14 @@ pub type Change =
   | skip(key: Text, id: Int)
   | replace(key: Text, id: Int, size: RecordSize)
   | seal_main
+  | seal_skipped
 
 spec fn Change.is_about(self, key: Text) -> Bool {
   match self {
     :put(k, _, _) | :offer(k, _) | :wake(k, _) | :park(k) | :skip(k, _) | :replace(k, _, _) =>
       k == key
     :acknowledge(receipt) | :reject(receipt, _, _) => receipt.key == key
-    :seal_main | :seal_parked => false
+    :seal_main | :seal_parked | :seal_skipped => false
   }
 }
 
@@ -468,6 +469,7 @@ pub fn Queue.apply(edit self, change: Change) {
     :park(key) => @park(key)
     :seal_main => @state.segments.seal(:main)
     :seal_parked => @state.segments.seal(:parked)
+    :seal_skipped => @state.segments.seal(:skipped)
     :skip(key, id) => {
       @check_offender(key, id)
       @finish_first(key)
@@ -567,6 +569,7 @@ fn Queue.finish_first(edit self, key: Text) {
   match lane.place {
     :main => @set_stage(key, :fresh(lane.first().id))
     :parked => @join_rotation(key)
+    :skipped => panic("only kept messages are there")
   }
 }
 

@@ -59,6 +59,7 @@ fn Tail.close(take self) {
 pub type Files {
   main_tail: Tail? = none,
   parked_tail: Tail? = none,
+  skipped_tail: Tail? = none,
   last_read: (SegmentId, io.File)? = none,
   free_on_disk: Int? = none,  // It's kept until a file is next written.
 }
@@ -66,14 +67,17 @@ pub type Files {
 pub fn Files.new() -> Files { Files {} }
 
 pub fn Files.is_adding_to(self, id: SegmentId) -> Bool {
-  @main_tail?.segment == id or @parked_tail?.segment == id
+  @main_tail?.segment == id or @parked_tail?.segment == id or @skipped_tail?.segment == id
 }
 
 // The room that the disk will have once the buffered records are written.
 pub fn Files.free_room(edit self, folder: io.Folder) -> Int {
   free = @free_on_disk else reserve.free_room(folder)
   @free_on_disk = free
-  free - (@main_tail?.buffer.size else 0) - (@parked_tail?.buffer.size else 0)
+  free
+    - (@main_tail?.buffer.size else 0)
+    - (@parked_tail?.buffer.size else 0)
+    - (@skipped_tail?.buffer.size else 0)
 }
 
 // Records have to be written in the order that their locations were allocated.
@@ -83,6 +87,7 @@ pub fn Files.write(edit self, folder: io.Folder, location: Location, record: [u8
   edit slot = match location.segment.place {
     :main => @main_tail
     :parked => @parked_tail
+    :skipped => @skipped_tail
   }
 
   if slot?.segment != location.segment {
@@ -108,6 +113,7 @@ pub fn Files.read(edit self, folder: io.Folder, location: Location) -> List<u8>?
 
   if @main_tail is some(tail) and tail.buffered(location) is some(record) { return copy record }
   if @parked_tail is some(tail) and tail.buffered(location) is some(record) { return copy record }
+  if @skipped_tail is some(tail) and tail.buffered(location) is some(record) { return copy record }
 
   if @last_read?.0 != location.segment {
     name = layout.segment_name(location.segment)
@@ -123,5 +129,6 @@ pub fn Files.read(edit self, folder: io.Folder, location: Location) -> List<u8>?
 pub fn Files.sync(edit self) {
   if @main_tail.take() is some(tail) { tail.close() }
   if @parked_tail.take() is some(tail) { tail.close() }
+  if @skipped_tail.take() is some(tail) { tail.close() }
   @free_on_disk = none
 }

@@ -2,9 +2,9 @@
 // which segments no longer hold anything that's needed.
 import bytes { Bytes }
 
-pub type Place = main | parked
+pub type Place = main | parked | skipped
 
-// Segments of both places are numbered from one sequence, and a number is never used again.
+// Segments of all places are numbered from one sequence, and a number is never used again.
 pub data SegmentId { place: Place, number: Int }
 
 // Where a record is. `size` counts the whole record, and not just the message's body.
@@ -24,7 +24,7 @@ pub spec fn Location.uses(self, address: Address) -> Int {
   if @segment == address.segment and @offset <= address.offset < @offset + @size { 1 } else { 0 }
 }
 
-// `live_bytes` is the part of `size` that belongs to unfinished messages.
+// `live_bytes` is the part of `size` that belongs to unfinished or kept messages.
 pub data Segment { size: Size = 0, live_bytes: Size = 0 }
 
 pub type SegmentSize = Int where it >= 1
@@ -35,6 +35,7 @@ pub type Segments {
   last_number: Size = 0,
   growing_main: Int? = none,
   growing_parked: Int? = none,
+  growing_skipped: Int? = none,
 }
   claim every _, segment in @in_use { segment.live_bytes > 0 }
   claim every id, _ in @in_use { id.number <= @last_number }
@@ -91,6 +92,7 @@ pub fn Segments.allocate(edit self, place: Place, size: RecordSize) -> Location 
   edit growing = match place {
     :main => @growing_main
     :parked => @growing_parked
+    :skipped => @growing_skipped
   }
 
   var id = SegmentId { place, number: growing else 0 }
@@ -136,6 +138,7 @@ pub fn Segments.growing(self, place: Place) -> SegmentId? {
   number = match place {
     :main => @growing_main
     :parked => @growing_parked
+    :skipped => @growing_skipped
   }
 
   id = SegmentId { place, number: try number }
@@ -147,5 +150,6 @@ pub fn Segments.seal(edit self, place: Place) {
   match place {
     :main => @growing_main = none
     :parked => @growing_parked = none
+    :skipped => @growing_skipped = none
   }
 }

@@ -10,6 +10,8 @@ test "each place fills a segment of its own, and then starts another" {
   expect segments.allocate(:main, 1) == at(:main, 3, 0, 1)
   expect segments.allocate(:parked, 500) == at(:parked, 4, 0, 500)
   expect segments.allocate(:parked, 1) == at(:parked, 5, 0, 1)
+  expect segments.allocate(:skipped, 1) == at(:skipped, 6, 0, 1)
+  expect segments.allocate(:skipped, 1) == at(:skipped, 6, 1, 1)
 }
 
 test "a segment goes with its last record, and its number isn't used again" {

@@ -138,6 +138,7 @@ fn Transaction.seal(edit self, place: Place) {
   change: Change = match place {
     :main => :seal_main
     :parked => :seal_parked
+    :skipped => :seal_skipped
   }
 
   @apply(change) catch _ { panic("sealing is never refused") }

@@ -119,7 +119,7 @@ test "a queue isn't created over another, even one that has lost its head" {
 test "a file that was in the folder before the queue is never changed or deleted" (
   contents: List<u8>,
 ) {
-  kind = each("head", "journal", "main", "parked", "notes")
+  kind = each("head", "journal", "main", "parked", "skipped", "notes")
   path = "q/{kind}{each("", "-1", "-00000001", "-00000002", "-20270107", "-20270107.txt")}"
   Fs.files[path] = contents
 
