@@ -1,9 +1,10 @@
-// The queue's rules. It knows each unfinished message's key, id and location, but not its body, and
+// The queue's rules. It knows each message's key, id and location, but not its body, and
 // it uses no files and no clock. Applying the same changes again gives the same queue.
-part overlap, turns
+part keeping, overlap, turns
 
 import bytes { Bytes }
-import ./lanes { Blockage, Lane, Line, Stage }
+import ./kept { Kept, Order }
+import ./lanes { Blockage, Lane, Line, Message, Stage }
 import ./schedule { Schedule }
 import ./segments { Address, Place, RecordSize, SegmentId, SegmentSize, Segments }
 
@@ -49,17 +50,19 @@ pub type Change =
   | wake(key: Text, at: Moment)
   | park(key: Text)  // for a key that's parked already, this moves its messages together
   | seal_parked
-  | skip(key: Text, id: Int)
+  | skip(key: Text, id: Int)  // and keep nothing
   | replace(key: Text, id: Int, size: RecordSize)
   | seal_main
   | seal_skipped
+  | keep(key: Text, id: Int, size: RecordSize?, at: Moment)  // a skip that keeps its message
+  | discard(key: Text, id: Int)
 
 spec fn Change.is_about(self, key: Text) -> Bool {
   match self {
-    :put(k, _, _) | :offer(k, _) | :wake(k, _) | :park(k) | :skip(k, _) | :replace(k, _, _) =>
-      k == key
+    :put(k, _, _) | :offer(k, _) | :wake(k, _) | :park(k) => k == key
+    :skip(k, _) | :keep(k, _, _, _) | :replace(k, _, _) => k == key
     :acknowledge(receipt) | :reject(receipt, _, _) => receipt.key == key
-    :seal_main | :seal_parked | :seal_skipped => false
+    :seal_main | :seal_parked | :seal_skipped | :discard(_, _) => false
   }
 }
 
@@ -69,6 +72,7 @@ pub table Refusal | why: Str {
   not_blocked     | "that key isn't blocked"
   not_first       | "that isn't the message that blocks the key"
   being_retried   | "a worker has that message now"
+  not_skipped     | "no such message is kept"
   disk_full       | "the disk is too full"
 }
 
@@ -79,15 +83,17 @@ pub data State {
   last_id: Size = 0,
   last_turn: Size = 0,
   served_fresh_last: Bool = false,
+  kept: Map<Int, Kept> = Map(),  // by id
 }
 
 spec fn State.is_consistent(self) -> Bool {
   (every _, lane in @lanes {
     lane.last().id <= @last_id and @allows_stage(lane, lane.stage)
-  })
-    and every id: SegmentId {
-      @segments.live_bytes(id) == @lanes.values().sum(lane => lane.bytes_in(id))
-    }
+  }) and every id: SegmentId { @segments.live_bytes(id) == @bytes_in(id) }
+}
+
+spec fn State.bytes_in(self, id: SegmentId) -> Int {
+  @lanes.values().sum(lane => lane.bytes_in(id)) + @kept.values().sum(kept => kept.bytes_in(id))
 }
 
 // The order of the two lines of ready keys rests on these numbers.
@@ -99,21 +105,24 @@ fn State.allows_stage(self, lane: Lane, stage: Stage) -> Bool {
   }
 }
 
-// It's below 0 if two unfinished messages have that byte, or if one has it although it's free.
+// It's below 0 if two messages have that byte, or if one has it although it's free.
 pub spec fn State.spare(self, address: Address) -> Int {
-  @segments.spent(address) - @lanes.values().sum(lane => lane.uses(address))
+  @segments.spent(address)
+    - @lanes.values().sum(lane => lane.uses(address))
+    - @kept.values().sum(kept => kept.uses(address))
 }
 
 pub State is Bytes { is_saved = true }
 pub Change is Bytes { is_saved = true }
 
-// The fields after `state` are indexes and totals of its lanes.
+// The fields after `state` are indexes and totals of its lanes and its kept messages.
 pub type Queue {
   pub readonly state: State,
   schedule: Schedule,
   to_park: Set<Text> = Set(),
   message_count: Int = 0,
   key_bytes: Int = 0,
+  pub readonly kept_order: Order = Order(),
 }
   claim @state.is_consistent()
   claim @message_count == @state.lanes.values().sum(lane => lane.messages.size)
@@ -154,8 +163,11 @@ pub fn Queue.restore(take state: State) -> Queue? {
     key_bytes += key.size
   }
 
-  if state.segments.agrees_with(tally_bytes(state.lanes)) {
-    Queue { state, schedule, to_park, message_count, key_bytes }
+  var kept_order = Order()
+  for id, kept in state.kept { kept_order.add(kept.key, kept.original_id, id) }
+
+  if state.segments.agrees_with(tally_bytes(state)) {
+    Queue { state, schedule, to_park, message_count, key_bytes, kept_order }
   } else {
     none
   }
@@ -172,13 +184,15 @@ pub proof fn saved_values_read_back(state: State, change: Change) {
   claim bytes.try_decode<Change>(bytes.encode(change)) == change
 }
 
-fn tally_bytes(lanes: Map<Text, Lane>) -> Map<SegmentId, Int> {
-  claim every id: SegmentId {
-    (result.get(id) else 0) == lanes.values().sum(lane => lane.bytes_in(id))
-  }
+fn tally_bytes(state: State) -> Map<SegmentId, Int> {
+  claim every id: SegmentId { (result.get(id) else 0) == state.bytes_in(id) }
 
   var tally = Map<SegmentId, Int>()
-  for _, lane in lanes { lane.add_to(edit tally) }
+  for _, lane in state.lanes { lane.add_to(edit tally) }
+  for _, kept in state.kept {
+    if kept.location is some(location) { tally.get_or_insert(location.segment, 0) += location.size }
+  }
+
   tally
 }
 
@@ -319,7 +333,7 @@ pub fn Queue.apply(edit self, change: Change) {
       match change {
         :put(k, _, _) if k == key => @unfinished(key) == before + [@state.last_id]
         :acknowledge(receipt) if receipt.key == key => before == [receipt.id] + @unfinished(key)
-        :skip(k, id) if k == key => before == [id] + @unfinished(key)
+        :skip(k, id) | :keep(k, id, _, _) if k == key => before == [id] + @unfinished(key)
         else => @unfinished(key) == before
       }
     }
@@ -382,7 +396,7 @@ pub fn Queue.apply(edit self, change: Change) {
     if @is_in(key, :fresh)
         and (old self).stage(key) is not none
         and not (old self).is_in(key, :fresh) {
-      change is :acknowledge(Receipt { key: k, .. }) | :skip(k, _) and k == key
+      change is :acknowledge(Receipt { key: k, .. }) | :skip(k, _) | :keep(k, _, _, _) and k == key
     }
   }
 
@@ -394,7 +408,7 @@ pub fn Queue.apply(edit self, change: Change) {
   claim every key: Text {
     if (old self).stage(key) is some(:fresh(_) | :returning(_))
         and @stage(key) != (old self).stage(key) {
-      change is :offer(k, _) | :skip(k, _) | :replace(k, _, _) and k == key
+      change is :offer(k, _) | :skip(k, _) | :keep(k, _, _, _) | :replace(k, _, _) and k == key
     }
   }
 
@@ -410,7 +424,7 @@ pub fn Queue.apply(edit self, change: Change) {
   }
 
   // An operator can change a message if, and only if, it blocks its key and no worker has it.
-  claim if change is :skip(key, id) | :replace(key, id, _) {
+  claim if change is :skip(key, id) | :keep(key, id, _, _) | :replace(key, id, _) {
     succeeds
       == ((old self).is_blocked(key)
         and (old self).unfinished(key).first() == id
@@ -422,7 +436,8 @@ pub fn Queue.apply(edit self, change: Change) {
     every key: Text {
       match change {
         :reject(receipt, _, _) if receipt.key == key => @is_blocked(key)
-        :acknowledge(Receipt { key: k, .. }) | :skip(k, _) if k == key => not @is_blocked(key)
+        :acknowledge(Receipt { key: k, .. }) | :skip(k, _) | :keep(k, _, _, _) if k == key =>
+          not @is_blocked(key)
         else => @is_blocked(key) == (old self).is_blocked(key)
       }
     }
@@ -438,7 +453,8 @@ pub fn Queue.apply(edit self, change: Change) {
 
   claim every key: Text {
     if (old self).stage(key) is some(:resting(until)) and @stage(key) != :resting(until) {
-      change is :skip(_, _) | :replace(_, _, _) or (change is :wake(_, at) and until <= at)
+      change is :skip(_, _) | :keep(_, _, _, _) | :replace(_, _, _)
+        or (change is :wake(_, at) and until <= at)
     }
   }
 
@@ -478,6 +494,14 @@ pub fn Queue.apply(edit self, change: Change) {
       @check_offender(key, id)
       @replace_first(key, size)
       @join_rotation(key)
+    }
+    :keep(key, id, size, at) => {
+      @check_offender(key, id)
+      @keep_first(key, size, at)
+    }
+    :discard(key, id) => {
+      @check_kept(key, id)
+      _ = @remove_kept(id)
     }
   }
 }

@@ -182,3 +182,34 @@ test "a saved state is restored, unless it contradicts itself" {
   lanes["b"].stage = each(Stage.fresh(1), :returning(1))
   expect Queue.restore(State { ..state, lanes }) is none
 }
+
+test "a kept message is finished, and holds a segment of its own until it's discarded" {
+  var queue = queue_of(["a"])
+  expect queue.apply(:keep("a", 1, 10, start)) fails :not_blocked
+  queue.fail_next()
+  queue.apply(:keep("a", 1, 10, start + 1h))
+  expect queue.state.lanes.is_empty() and queue.next_key() is none
+  expect queue.bytes_in(:main) == 0 and queue.bytes_in(:skipped) == 10
+  Kept { put_at, skipped_at, failures, reason, .. } = queue.state.kept[1]
+  expect (put_at, skipped_at, failures, reason) == (start, start + 1h, 1, "bad")
+
+  expect queue.apply(:discard("b", 1)) fails :not_skipped
+  queue.apply(:discard("a", 1))
+  expect queue.apply(:discard("a", 1)) fails :not_skipped
+  expect queue.state.segments.in_use.is_empty()
+}
+
+test "kept messages are restored in their order, with or without their bodies" {
+  var queue = queue_of(["a", "b", "c"])
+  for _ in 0..3 { queue.fail_next() }
+  queue.apply(:keep("c", 3, 10, start))
+  queue.apply(:keep("a", 1, none, start))
+
+  restored = Queue.restore(queue.state) else panic("it's a queue's state")
+  expect restored.kept_order.ids(none, after: 0, limit: 9) == [1, 3]
+  expect restored.kept_order.ids(none, after: 0, limit: 1) == [1]
+  expect restored.kept_order.ids(none, after: 1, limit: 9) == [3]
+  expect restored.kept_order.ids("c", after: 0, limit: 9) == [3]
+  expect restored.kept_order.ids("b", after: 0, limit: 9) == []
+  expect Queue.restore(State { ..queue.state, kept: Map() }) is none
+}
