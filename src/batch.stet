@@ -17,6 +17,7 @@ type Operation =
   | blocked
   | show(Show)
   | status
+  | skipped(Skipped)
 
 data Put { key: Text, body: Text }
 
@@ -25,9 +26,10 @@ data Take { lease: time.Seconds = requests.default_lease }
 
 data Ack { receipt: Text }
 data Fail { receipt: Text, reason: Text = "" }
-data Skip { key: Text, id: Int }
+data Skip { key: Text, id: Int, discard: Bool = false }
 data Replace { key: Text, id: Int, body: Text }
 data Show { key: Text, limit: Size = requests.default_limit }
+data Skipped { key: Text? = none, after: Int = 0, limit: Size = requests.default_limit }
 
 Operation is Json {
   tag = :member("op")
@@ -41,11 +43,12 @@ fn parse_request(line: [u8]) -> Request {
     :lend(Take { lease }) => :lend(lease)
     :ack(Ack { receipt }) => :acknowledge(receipt)
     :reject(Fail { receipt, reason }) => :reject(receipt, reason)
-    :skip(Skip { key, id }) => :skip(key, id)
+    :skip(Skip { key, id, discard }) => :skip(key, id, discard)
     :replace(Replace { key, id, body }) => :replace(key, id, body)
     :blocked => :blocked
     :show(Show { key, limit }) => :show(key, limit)
     :status => :status
+    :skipped(Skipped { key, after, limit }) => :skipped(key, after, limit)
   }
 }
 
@@ -59,6 +62,7 @@ fn format_reply(reply: Reply) -> Text {
     :blocked(rows) => json.encode(rows)
     :listed(rows) => json.encode(rows)
     :status(status) => json.encode(status)
+    :skipped(rows) => json.encode(rows)
   }
 
   "\{\"ok\":{result}}"

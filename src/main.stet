@@ -21,8 +21,9 @@ type Command =
   | lend(TakeOptions)  // get the next message, and a receipt for it
   | ack(receipt: Text)  // report that a message has been handled
   | reject(receipt: Text, FailOptions)  // report a failure, which blocks the message's key
-  | skip(key: Utf8, id: Int)  // drop the message that blocks a key
+  | skip(key: Utf8, id: Int, SkipOptions)  // set aside the message that blocks a key
   | replace(key: Utf8, id: Int, body: Utf8)  // give that message a new body, and retry it now
+  | skipped(SkippedOptions)  // list the skipped messages that are kept
   | blocked  // list the blocked keys, and what each holds up
   | show(key: Utf8, ShowOptions)  // list a key's unfinished messages
   | status  // count the messages and the segments
@@ -40,6 +41,16 @@ data TakeOptions {
 
 data FailOptions {
   reason: Text = "",  // what went wrong, for the operator
+}
+
+data SkipOptions {
+  discard: Bool,  // don't keep it
+}
+
+data SkippedOptions {
+  key: Utf8?,                            // list only this key's
+  after: Int = 0,                        // list only those whose original id is above this
+  limit: Size = requests.default_limit,  // how many to list
 }
 
 data ShowOptions {
@@ -73,6 +84,7 @@ claim never uses records.Files.write except [
   store.Transaction.put,
   store.Transaction.replace,
   store.Transaction.park,
+  store.Transaction.keep,
 ]
 
 const refused: u8 = 1
@@ -120,8 +132,10 @@ fn run(folder: Path, command: Command) -> u8 {
     :lend(options) => run_one(folder, :lend(options.lease))
     :ack(receipt) => run_one(folder, :acknowledge(receipt))
     :reject(receipt, options) => run_one(folder, :reject(receipt, as_typed(options.reason)))
-    :skip(key, id) => run_one(folder, :skip(as_typed(key), id))
+    :skip(key, id, options) => run_one(folder, :skip(as_typed(key), id, options.discard))
     :replace(key, id, body) => run_one(folder, :replace(as_typed(key), id, as_typed(body)))
+    :skipped(SkippedOptions { key, after, limit }) =>
+      run_one(folder, :skipped(key.map(it => as_typed(it)), after, limit))
     :blocked => run_one(folder, :blocked)
     :show(key, options) => run_one(folder, :show(as_typed(key), options.limit))
     :status => run_one(folder, :status)
@@ -158,6 +172,7 @@ fn run_one(folder: Path, request: Request) {
     :blocked(rows) => print_rows(rows)
     :listed(rows) => print_rows(rows)
     :status(status) => print_rows([status])
+    :skipped(rows) => print_rows(rows)
   }
 }
 

@@ -1,10 +1,11 @@
 // These tests run the real main on a simulated machine.
+import codec
 import json
 import server/scenarios {
   CommandResult, becomes_true, read_file_bytes, run_command, start_command, wait, write_file,
 }
 import ./records
-import ./reports { Blocked, Listed, Status, Usage }
+import ./reports { Blocked, Listed, Skipped, Status, Usage }
 
 // Runs a scene in which the folder q has an empty queue.
 fn with_queue(options: Str = "", scene: fn()) {
@@ -105,8 +106,10 @@ test "a put with a key and a body has stored its message if it exits with 0" wit
   })
 }
 
+const command_names = "init put take ack fail skip replace skipped blocked show status batch"
+
 test "every command gives its help only when that's asked for alone" with scenarios {
-  name = each("init put take ack fail skip replace blocked show status batch".words().list())
+  name = each(command_names.words().list())
   help = each("-h", "--help")
   with_queue(() => {
     expect keyq("{name} {help}").starts_with("usage: keyq DIR {name}")
@@ -378,6 +381,8 @@ test "the report follows a message that keeps killing its workers" with scenario
   })
 }
 
+const no_usage = Usage { messages: 0, segments: 0, bytes: 0 }
+
 test "show and status say where the messages are" with scenarios {
   with_queue(() => {
     block_ann()
@@ -399,6 +404,7 @@ test "show and status say where the messages are" with scenarios {
         out: 1,
         main: Usage { messages: 1, segments: 1, bytes: size_of_main },
         parked: Usage { messages: 2, segments: 1, bytes: size_of_parked },
+        skipped: no_usage,
       },
     ]
   })
@@ -407,7 +413,7 @@ test "show and status say where the messages are" with scenarios {
 test "a batch gets a line in reply to each request" with scenarios {
   with_queue(() => {
     unused = `{"messages":0,"segments":0,"bytes":0}`
-    usage = "\"main\":{unused},\"parked\":{unused}"
+    usage = "\"main\":{unused},\"parked\":{unused},\"skipped\":{unused}"
     exchanges = [
       (`{"op":"put","key":"a","body":"one\n"}`, `{"ok":{"id":1}}`),
       (`{"op":"put","key":"a","body":"two"}`, `{"ok":{"id":2}}`),
@@ -418,7 +424,8 @@ test "a batch gets a line in reply to each request" with scenarios {
       (`{"op":"take"}`, `{"refused":"nothing_ready","why":"no message is ready"}`),
       (`{"op":"fail","receipt":"1.1.a","reason":"bad"}`, `{"ok":true}`),
       (`{"op":"replace","key":"a","id":1,"body":"new"}`, `{"ok":true}`),
-      (`{"op":"skip","key":"a","id":1}`, `{"ok":true}`),
+      (`{"op":"skip","key":"a","id":1,"discard":true}`, `{"ok":true}`),
+      (`{"op":"skipped"}`, `{"ok":[]}`),
       (`{"op":"take"}`, `{"ok":{"receipt":"2.1.a","key":"a","id":2,"attempt":1,"body":"two"}}`),
       (`{"op":"ack","receipt":"2.1.a"}`, `{"ok":true}`),
       (`{"op":"blocked"}`, `{"ok":[]}`),
@@ -866,5 +873,110 @@ test "a key that can't be parked doesn't keep another in the main log" with scen
 
     expect rows_of<Listed>("show bo")[0].segment.starts_with("parked-")
     expect read_file_bytes("q/main-00000003") is none
+  })
+}
+
+const hour_delays = "--first-delay 1h --max-delay 1h"
+
+fn take_fail_skip(key: Str, id: Int) {
+  expect take_next().starts_with("{id}.1.{key} ")
+  expect keyq("fail {id}.1.{key} --reason bad") == ""
+  expect keyq("skip {key} {id}") == ""
+}
+
+// Runs a scene in which ann's message 1 is kept, and her 2 and bo's 3 are unfinished.
+fn with_one_kept(scene: fn()) {
+  with_queue(hour_delays, () => {
+    put_all(["ann a", "ann b", "bo c"])
+    take_fail_skip("ann", 1)
+    scene()
+  })
+}
+
+const kept_segment = "q/skipped-00000003"
+
+fn kept_bodies() -> Text {
+  rows_of<Skipped>("skipped").map(row => "{row.id}={row.body else "null"}").join(" ")
+}
+
+test "a skip keeps the latest body, unless it's told to discard it" with scenarios {
+  with_queue(() => {
+    (option, expected) = each(("", "1=mended"), ("--discard", ""))
+    block_ann()
+    expect keyq("replace ann 1 mended") == "" and keyq("skip ann 1 {option}") == ""
+    expect kept_bodies() == expected and contents() == "good, "
+  })
+}
+
+type Loss = deleted | damaged | cut_short
+
+fn lose(path: Str, loss: Loss) {
+  match loss {
+    :deleted => scenarios.remove_file(path)
+    :damaged => damage(path)
+    :cut_short => write_file(path, "x")
+  }
+}
+
+test "a kept message whose segment is lost loses only its body" with scenarios {
+  with_one_kept(() => {
+    lose(kept_segment, each(Loss.all))
+    take_fail_skip("ann", 2)
+    expect kept_bodies() == "1=null 2=b"
+  })
+}
+
+test "a message whose body is already lost is kept with a null one" with scenarios {
+  with_queue(() => {
+    block_ann()
+    lose("q/parked-00000002", each(Loss.all))
+    expect keyq("skip ann 1") == ""
+    [row] = rows_of<Skipped>("skipped") else panic("one is kept")
+    times = "\"put_at\":{json.encode(row.put_at)},\"skipped_at\":{json.encode(row.skipped_at)}"
+    expect keyq("skipped")
+      == `{"key":"ann","id":1,"original_id":1,`
+        + times
+        + `,"failures":1,"reason":"no such city","body":null}`
+    expect rows_of<Status>("status")[0].skipped == Usage { ..no_usage, messages: 1 }
+  })
+}
+
+test "a message that can't be read is skipped only with --discard" with scenarios {
+  with_queue(() => {
+    block_ann()
+    expect contents() == "!bad good, "
+    scenarios.main_host().edit_disk(disk => disk.denied = ["q/parked-00000002"])
+    before = all_files()
+    expect run_command("q skip ann 1").exit_code == 3
+    expect run_command("q batch", `{"op":"skip","key":"ann","id":1}`).exit_code == 3
+    expect all_files() == before
+    expect_error("skip ann 2", 1, "that isn't the message that blocks the key")
+    expect keyq("skip ann 1 --discard") == ""
+  })
+}
+
+// The last build that kept nothing wrote these. It skipped ann's message 1, and lent her 2.
+const older_queue: List<(Text, Text)> = [
+  ("head", "hDYE50iHq/z6ARg7G8pzF5cYszeUJxE="),
+  (
+    "journal-00000001",
+    "hg4TTRdiTu6BaMaT14OHSqhT1qUbAKST1hsApJPWGwAAAAEAYIV/EKcpcjE409bbAODgYBsAAAABAADD"
+      + "nPBDYW5uEh4IqWVgh2QGw5zwQ2FubhIeKK9lYIdkBsOc8EJibxEeirNlYIdkBsIECENhbm4eQnsvYodk"
+      + "BsPyT4PYXY1keaABAUNhbm4e8LtlYIdkBkNiYWTBwW1DYW5uwqk6Q2FubgHCBAhDYW5uHqtq+TaIZAY=",
+  ),
+  ("main-00000001", "g9hdeaDfogFDYW5uQWG3UCVzg9hdeaDfogJDYW5uQWIb1nDYg9hdeaDfogNCYm9BY06N650="),
+  ("parked-00000002", "g9hdeaDfogFDYW5uQWG3UCVzg9hdeaDfogJDYW5uQWIb1nDY"),
+]
+
+test "a queue from before messages were kept opens with none" with scenarios {
+  scenarios.run(main, autostart: false, () => {
+    for (name, text) in older_queue {
+      write_file("q/{name}", codec.from_base64(text) else panic("not base64"))
+    }
+
+    expect keyq("skipped") == ""
+    expect keyq("fail 2.1.ann") == "" and keyq("skip ann 2") == ""
+    expect kept_bodies() == "2=b"
+    expect take_next() == "3.1.bo c"
   })
 }

@@ -1,6 +1,7 @@
 // What an operator can see of a queue. A report changes nothing, but it counts the leases and
 // delays that are over as ended.
 import json { Json }
+import ./kept { Kept }
 import ./lanes { Blockage, Lane, Stage }
 import ./layout
 import ./queue { State }
@@ -26,13 +27,33 @@ pub type Retry = delayed | ready | out
 // A damaged one has no body.
 pub data Listed { id: Int, put_at: Moment, segment: Text, body: Text? }
 
-pub data Status { keys: Int, blocked_keys: Int, out: Int, main: Usage, parked: Usage }
+// A kept message. It has no body if that's lost.
+pub data Skipped {
+  key: Text,
+  id: Int,
+  original_id: Int,
+  put_at: Moment,
+  skipped_at: Moment,
+  failures: Int,
+  reason: Text,
+  body: Text?,
+}
+
+pub data Status {
+  keys: Int,
+  blocked_keys: Int,
+  out: Int,
+  main: Usage,
+  parked: Usage,
+  skipped: Usage,
+}
 
 // `bytes` is the size of the segments, including what's finished but not yet deleted.
 pub data Usage { messages: Int, segments: Int, bytes: Int }
 
 pub Blocked is Json
 pub Listed is Json { writes_null = true }
+pub Skipped is Json { writes_null = true }
 pub Status is Json
 
 // The key that has been blocked longest comes first.
@@ -87,6 +108,22 @@ pub fn list(edit transaction: Transaction, key: Text, limit: Size) -> List<Liste
   })
 }
 
+// The first kept messages whose original ids are above `after`, for one key or for all.
+pub fn skipped(
+  edit transaction: Transaction,
+  of_key: Text?,
+  after: Int,
+  limit: Size,
+) -> List<Skipped> {
+  ids = transaction.queue.kept_order.ids(of_key, after, limit)
+  ids.map(id => {
+    body = transaction.kept_body(id)
+    Kept { key, original_id, put_at, skipped_at, failures, reason, .. } =
+      transaction.queue.state.kept[id]
+    Skipped { key, id, original_id, put_at, skipped_at, failures, reason, body }
+  })
+}
+
 pub fn status(state: State, now: Moment) -> Status {
   Status {
     keys: state.lanes.size,
@@ -94,6 +131,7 @@ pub fn status(state: State, now: Moment) -> Status {
     out: state.lanes.count((_, lane) => lane.is_out_at(now)),
     main: usage(state, :main),
     parked: usage(state, :parked),
+    skipped: Usage { ..usage(state, :skipped), messages: state.kept.size },
   }
 }
 

@@ -4,7 +4,7 @@ import ./layout
 import ./queue { Period, Queue, Receipt, Refusal }
 import ./receipts
 import ./records
-import ./reports { Blocked, Listed, Status }
+import ./reports { Blocked, Listed, Skipped, Status }
 import ./store { Transaction }
 
 pub const default_lease: Period = 30s
@@ -15,11 +15,12 @@ pub type Request =
   | lend(lease: Period)
   | acknowledge(receipt: Text)
   | reject(receipt: Text, reason: Text)
-  | skip(key: Text, id: Int)
+  | skip(key: Text, id: Int, discard: Bool)
   | replace(key: Text, id: Int, body: Text)
   | blocked
   | show(key: Text, limit: Size)
   | status
+  | skipped(key: Text?, after: Int, limit: Size)
 
 pub data Stored { id: Int }
 pub data Delivery { receipt: Text, key: Text, id: Int, attempt: Int, body: Text }
@@ -35,6 +36,7 @@ pub type Reply =
   | blocked(List<Blocked>)
   | listed(List<Listed>)
   | status(Status)
+  | skipped(List<Skipped>)
 
 pub fn answer(edit transaction: Transaction, request: Request, now: Moment) -> Reply {
   spec before = (old transaction).queue
@@ -48,7 +50,7 @@ pub fn answer(edit transaction: Transaction, request: Request, now: Moment) -> R
         (:acknowledge(text), :done)
           if receipts.parse(text) is some(receipt) and receipt.key == key =>
             before.unfinished(key) == [receipt.id] + after
-        (:skip(k, id), :done) if k == key => before.unfinished(key) == [id] + after
+        (:skip(k, id, _), :done) if k == key => before.unfinished(key) == [id] + after
         else => after == before.unfinished(key)
       }
     }
@@ -63,7 +65,7 @@ pub fn answer(edit transaction: Transaction, request: Request, now: Moment) -> R
   }
 
   // Only a message that has failed, or whose lease is over, can be skipped or replaced.
-  claim if succeeds and result is :done and request is :skip(key, id) | :replace(key, id, _) {
+  claim if succeeds and result is :done and request is :skip(key, id, _) | :replace(key, id, _) {
     before.unfinished(key).first() == id and has_failed(before, key, now)
   }
 
@@ -77,14 +79,17 @@ pub fn answer(edit transaction: Transaction, request: Request, now: Moment) -> R
   }
 
   // Looking leaves the queue as it was, with nothing more to commit.
-  claim if request is :blocked | :show(_, _) | :status { transaction.is_as_it_was(old transaction) }
-
-  // Only a put or a replace is refused for lack of room, and then it has changed nothing.
-  claim if succeeds and result is :refused(:disk_full) {
-    request is :put(_, _) | :replace(_, _, _) and transaction.is_as_it_was(old transaction)
+  claim if request is :blocked | :show(_, _) | :status | :skipped(_, _, _) {
+    transaction.is_as_it_was(old transaction)
   }
 
-  // Neither writes a record that it hasn't found room for.
+  // Only a request that saves a body is refused for lack of room, and then it has changed nothing.
+  claim if succeeds and result is :refused(:disk_full) {
+    request is :put(_, _) | :replace(_, _, _) | :skip(_, _, false)
+      and transaction.is_as_it_was(old transaction)
+  }
+
+  // None writes a record that it hasn't found room for.
   claim before records.Files.write(_, _, _, written) {
     Transaction.check_room(record: written) returned _
   }
@@ -139,7 +144,8 @@ fn carry_out(edit transaction: Transaction, request: Request, now: Moment) -> Re
     :lend(lease) => return :delivery(lend(edit transaction, now, lease))
     :acknowledge(receipt) => transaction.apply(:acknowledge(read_receipt(receipt)))
     :reject(receipt, reason) => transaction.apply(:reject(read_receipt(receipt), now, reason))
-    :skip(key, id) => {
+    :skip(key, id, false) => keep(edit transaction, key, id, now)
+    :skip(key, id, true) => {
       pass_time(edit transaction, now)
       transaction.apply(:skip(key, id))
     }
@@ -151,6 +157,8 @@ fn carry_out(edit transaction: Transaction, request: Request, now: Moment) -> Re
     :blocked => return :blocked(reports.blocked(transaction.queue.state, now))
     :show(key, limit) => return :listed(reports.list(edit transaction, key, limit))
     :status => return :status(reports.status(transaction.queue.state, now))
+    :skipped(key, after, limit) =>
+      return :skipped(reports.skipped(edit transaction, key, after, limit))
   }
 
   :done
@@ -165,10 +173,28 @@ fn check_room_to_replace(
   body: Str,
   now: Moment,
 ) {
-  lane = transaction.queue.state.lanes.get(key) else return
-  if lane.first().id == id and lane.is_blocked_at(now) and not lane.is_out_at(now) {
+  if is_offender(transaction.queue, key, id, now) {
     transaction.check_room(records.encode(id, key, body), transaction.queue.backlog())
   }
+}
+
+// Whether an operator can change this message, once the leases that are over have been ended.
+fn is_offender(queue: Queue, key: Text, id: Int, now: Moment) -> Bool {
+  lane = queue.state.lanes.get(key) else return false
+  lane.first().id == id and lane.is_blocked_at(now) and not lane.is_out_at(now)
+}
+
+// A plain skip. Like a replace, it finds its room before any lease is ended.
+fn keep(edit transaction: Transaction, key: Text, id: Int, now: Moment) {
+  var record: List<u8>? = none
+  if is_offender(transaction.queue, key, id, now) {
+    body = transaction.body(key, transaction.queue.state.lanes[key].first())
+    record = body.map(text => records.encode(id, key, text))
+    transaction.check_room(record else [], transaction.queue.backlog())
+  }
+
+  pass_time(edit transaction, now)
+  transaction.keep(key, id, record, now)
 }
 
 // Ends the leases and the delays that are over. A worker's own answer doesn't come through here, so

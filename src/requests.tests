@@ -1,8 +1,9 @@
-// Compares the whole engine, on a fake disk, with a plain list that's written from SPEC.md.
+// Compares the whole engine, on a fake disk, with a plain list that's written from the spec.
 import io
 import random
 import system { FakeDisk }
 import ./queue { Settings }
+import ./reports { Skipped }
 import ./store { Store }
 
 with Fs, Disk, FileInfo, FileControl = FakeDisk.new()
@@ -14,7 +15,7 @@ type Step =
   | lend
   | acknowledge(Customer)
   | reject(Customer)
-  | skip(Customer)
+  | skip(Customer, discard: Bool)
   | replace(Customer)
   | wait(seconds: u8)
   | power_cut
@@ -23,6 +24,7 @@ data Item {
   id: Int,
   key: Text,
   body: Text,
+  put_at: Moment,
   is_parked: Bool,
   attempts: Int = 0,
   failures: Int = 0,
@@ -35,6 +37,7 @@ data Item {
 data Model {
   items: List<Item> = [],     // the unfinished messages, in the order that they were put
   rotation: List<Text> = [],  // the blocked or parked keys that are ready, longest waiting first
+  kept: List<Skipped> = [],   // by original id
   puts: Int = 0,
   now: Moment = Moment.epoch(),
   was_last_new: Bool = false,
@@ -89,7 +92,7 @@ fn Model.park_blocked_keys(edit self) {
 fn Model.put(edit self, key: Text, body: Text) -> Reply {
   @puts += 1
   is_parked = @items.any(item => item.key == key and item.is_parked)
-  @items.push(Item { id: @puts, key, body, is_parked })
+  @items.push(Item { id: @puts, key, body, put_at: @now, is_parked })
   :stored(Stored { id: @puts })
 }
 
@@ -122,7 +125,7 @@ fn Model.answer_for(edit self, at: Int, is_handled: Bool) -> Reply {
 }
 
 // With no new body, the message is skipped.
-fn Model.operate_on(edit self, at: Int, new_body: Text?) -> Reply {
+fn Model.operate_on(edit self, at: Int, new_body: Text?, discard: Bool) -> Reply {
   @pass_time()
   item = @items[at]
   if item.failures == 0 { return :refused(:not_blocked) }
@@ -132,10 +135,17 @@ fn Model.operate_on(edit self, at: Int, new_body: Text?) -> Reply {
     @items[at] = Item { ..item, body, retry_at: none }
     @join_rotation(item.key)
   } else {
+    if not discard { @keep(item) }
     @finish_item(at)
   }
 
   :done
+}
+
+fn Model.keep(edit self, item: Item) {
+  Item { key, id, put_at, failures, reason, body, .. } = item
+  @kept.push(Skipped { key, id, original_id: id, put_at, skipped_at: @now, failures, reason, body })
+  @kept.sort_by(row => row.original_id)
 }
 
 data Sent { request: Request, at: Moment, expected: Reply }
@@ -195,12 +205,12 @@ fn World.answer_for(edit self, key: Text, is_handled: Bool) {
   @send(if is_handled { :acknowledge(receipt) } else { :reject(receipt, "bad") }, expected)
 }
 
-fn World.operate_on(edit self, key: Text, skips: Bool) {
+fn World.operate_on(edit self, key: Text, skips: Bool, discard: Bool = false) {
   at = @model.first_of(key) else return
   id = @model.items[at].id
   body = @new_body()
-  expected = @model.operate_on(at, if skips { none } else { body })
-  @send(if skips { :skip(key, id) } else { :replace(key, id, body) }, expected)
+  expected = @model.operate_on(at, if skips { none } else { body }, discard)
+  @send(if skips { :skip(key, id, discard) } else { :replace(key, id, body) }, expected)
 }
 
 fn World.step(edit self, step: Step) {
@@ -209,7 +219,7 @@ fn World.step(edit self, step: Step) {
     :lend => @lend()
     :acknowledge(customer) => @answer_for(customer.name, is_handled: true)
     :reject(customer) => @answer_for(customer.name, is_handled: false)
-    :skip(customer) => @operate_on(customer.name, skips: true)
+    :skip(customer, discard) => @operate_on(customer.name, skips: true, discard: discard)
     :replace(customer) => @operate_on(customer.name, skips: false)
     :wait(seconds) => @model.now += 1s * (seconds % 25)
     :power_cut => {
@@ -233,6 +243,14 @@ fn World.check(edit self) {
       expect Fs.files["q/{row.segment}"].contains(row.body else "none")
     }
   }
+}
+
+fn World.check_kept(edit self) {
+  expect @ask(:skipped(none, 0, 1000)) == :skipped(@model.kept)
+
+  after = @model.puts / 4
+  anns = @model.kept.filter(row => row.key == "ann" and row.original_id > after)
+  expect @ask(:skipped("ann", after, 2)) == :skipped(anns.first_items(2))
 }
 
 // The reports show what a take would find now. The model itself stays as it is, so the steps that
@@ -261,6 +279,8 @@ fn World.check_reports(edit self) {
   expect status.parked.messages == @model.items.count(item => item.is_parked)
   expect status.main.messages == @model.items.count(item => not item.is_parked)
   expect status.main.segments <= status.main.messages
+  expect status.skipped.segments <= status.skipped.messages
+  expect status.skipped.messages == @model.kept.size
 }
 
 // The steps in each list share a commit, as a batch's requests do.
@@ -271,6 +291,7 @@ fn check_commits(commits: [List<Step>]) {
     for step in steps { world.step(step) }
     world.commit()
     world.check()
+    world.check_kept()
     world.check_reports()
   }
 
@@ -286,7 +307,8 @@ fn check_commits(commits: [List<Step>]) {
   expect world.model.items.is_empty()
   world.put("last")
   world.commit()
-  expect io.list_names("q").count(name => layout.is_segment_name(name)) == 1
+  expect io.list_names("q").count(name => name.starts_with("main-") or name.starts_with("parked-"))
+    == 1
 }
 
 fn check_steps(steps: [Step]) { check_commits(steps.map(step => List.filled(1, step))) }
@@ -311,7 +333,7 @@ fn busy_steps(edit rng: random.Rng, count: Size, customers: Size) -> List<Step> 
       5..=9 => :lend
       10..=12 => :acknowledge(customer)
       13..=14 => :reject(customer)
-      15 => :skip(customer)
+      15 => :skip(customer, discard: rng.below(4) == 0)
       16 => :replace(customer)
       17..=18 => :wait(u8(rng.below(25)))
       else => :power_cut
@@ -340,7 +362,8 @@ const anns_steps: List<Step> = [
   :lend,
   :acknowledge(:ann),
   :reject(:ann),
-  :skip(:ann),
+  :skip(:ann, discard: false),
+  :skip(:ann, discard: true),
   :replace(:ann),
   :wait(20),
 ]

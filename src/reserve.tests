@@ -88,7 +88,10 @@ test "on a full disk, other keys drain around those that fail, which drain after
   }
 
   expect machine.drain() == ids.filter(id => (id - 1) % 50 >= 10)
-  for id in 1..=10 { expect machine.ask(:skip("key-{id - 1}", id)) == :done }
+  for id in 1..=10 {
+    expect machine.ask(:skip("key-{id - 1}", id, discard: true)) == :done
+  }
+
   expect machine.drain().sorted() == ids.filter(id => id > 10 and (id - 1) % 50 < 10)
 }
 
@@ -143,7 +146,11 @@ fn Machine.play(edit self, load: Load, round: Round) {
       @now += 2h
       :blocked(rows) = @ask(:blocked) else panic("blocked always reports")
       changes = rows.map(row => {
-        if round is :skip { Request.skip(row.key, row.id) } else { :replace(row.key, row.id, body) }
+        if round is :skip {
+          Request.skip(row.key, row.id, discard: true)
+        } else {
+          :replace(row.key, row.id, body)
+        }
       })
 
       for reply in @ask_many(load, changes) {
@@ -315,7 +322,7 @@ test "a repack waits until it can leave the reserve" {
 
   spare = each(40_000, 60_000)
   machine.leave_room(stated_reserve(["1", "3", "5", "7", "9"]) + spare)
-  _ = machine.ask_all([2, 4, 6, 8, 10].map(id => Request.skip("{id}", id)))
+  _ = machine.ask_all([2, 4, 6, 8, 10].map(id => Request.skip("{id}", id, discard: true)))
   expect Fs.files.count((path, _) => path.starts_with("q/parked-"))
     == if spare == 60_000 { 1 } else { 5 }
 }
@@ -333,6 +340,6 @@ test "what a killed command left doesn't keep puts refused" {
 test "a drained queue accepts puts, however large its journal had grown" {
   var machine = Machine(4 << 20)
   _ = machine.ask_all([:put("ann", "x"), :lend(1h), :reject("1.1.ann", "r".repeat(2_000_000))])
-  expect machine.ask(:skip("ann", 1)) == :done
+  expect machine.ask(:skip("ann", 1, discard: true)) == :done
   expect machine.ask(:put("ann", "x".repeat(3_000_000))) is :stored(_)
 }

@@ -199,6 +199,26 @@ pub fn Transaction.replace(edit self, key: Text, id: Int, body: Str) {
   @files.write(@folder, @queue.state.lanes[key].first().location, record)
 }
 
+// Skips a message and keeps it. There's no record if its body is lost.
+pub fn Transaction.keep(edit self, key: Text, id: Int, record: List<u8>?, now: Moment) {
+  claim before records.Files.write(_, _, location, _) {
+    (old @queue).state.segments.is_free_from(location)
+  }
+
+  claim before records.Files.write(_, _, _, written) { record is some(it) and written == it[..] }
+  claim if succeeds and record is not none { records.Files.write returned _ }
+
+  saved = record else return @apply(:keep(key, id, none, now))
+  @avoid_lost_segment(:skipped)
+  @apply(:keep(key, id, saved.size, now))
+  @files.write(@folder, @queue.state.kept[id].location else panic("it has a body"), saved)
+}
+
+pub fn Transaction.kept_body(edit self, id: Int) -> Text? {
+  kept = @queue.state.kept[id]
+  @body(kept.key, try kept.message(id))
+}
+
 // Returns none if the message's record is damaged.
 pub fn Transaction.body(edit self, key: Text, message: Message) -> Text? {
   records.body_in(try @files.read(@folder, message.location), message.id, key)
