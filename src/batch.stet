@@ -18,6 +18,8 @@ type Operation =
   | show(Show)
   | status
   | skipped(Skipped)
+  | discard(Discard)
+  | purge(Purge)
 
 data Put { key: Text, body: Text }
 
@@ -30,6 +32,8 @@ data Skip { key: Text, id: Int, discard: Bool = false }
 data Replace { key: Text, id: Int, body: Text }
 data Show { key: Text, limit: Size = requests.default_limit }
 data Skipped { key: Text? = none, after: Int = 0, limit: Size = requests.default_limit }
+data Discard { key: Text, id: Int }
+data Purge { older_than: time.Seconds } where older_than >= 0s, "older_than can't be below 0"
 
 Operation is Json {
   tag = :member("op")
@@ -49,6 +53,8 @@ fn parse_request(line: [u8]) -> Request {
     :show(Show { key, limit }) => :show(key, limit)
     :status => :status
     :skipped(Skipped { key, after, limit }) => :skipped(key, after, limit)
+    :discard(Discard { key, id }) => :discard(key, id)
+    :purge(Purge { older_than }) => :purge(older_than)
   }
 }
 
@@ -63,6 +69,7 @@ fn format_reply(reply: Reply) -> Text {
     :listed(rows) => json.encode(rows)
     :status(status) => json.encode(status)
     :skipped(rows) => json.encode(rows)
+    :purged(purged) => json.encode(purged)
   }
 
   "\{\"ok\":{result}}"

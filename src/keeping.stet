@@ -1,6 +1,16 @@
 // The queue's rules for the messages that it keeps after a skip.
 part of queue
 
+// The ids of the messages that were skipped at least `age` ago. An age of 0 means all of them, even
+// if the clock has been set back.
+pub fn Queue.kept_for(self, age: Duration, now: Moment) -> List<Int> {
+  @state.kept.filter_map((id, kept) => if age == 0s or now - kept.skipped_at >= age {
+    id
+  } else {
+    none
+  })
+}
+
 // Fails unless that key has a kept message with that id.
 fn Queue.check_kept(self, key: Text, id: Int) {
   if not (@state.kept.get(id) is some(kept) and kept.key == key) { fail Refusal.not_skipped }

@@ -8,7 +8,7 @@ import ./journal { Problem }
 import ./layout
 import ./queue { Period, Refusal, Settings, default_first_delay, default_max_delay }
 import ./records
-import ./requests { Reply, Request }
+import ./requests { Age, Reply, Request }
 import ./segments { SegmentSize }
 import ./store { AlreadyExists, Store }
 
@@ -24,6 +24,8 @@ type Command =
   | skip(key: Utf8, id: Int, SkipOptions)  // set aside the message that blocks a key
   | replace(key: Utf8, id: Int, body: Utf8)  // give that message a new body, and retry it now
   | skipped(SkippedOptions)  // list the skipped messages that are kept
+  | discard(key: Utf8, id: Int)  // delete a kept message
+  | purge(PurgeOptions)  // delete the kept messages that are old enough
   | blocked  // list the blocked keys, and what each holds up
   | show(key: Utf8, ShowOptions)  // list a key's unfinished messages
   | status  // count the messages and the segments
@@ -51,6 +53,10 @@ data SkippedOptions {
   key: Utf8?,                            // list only this key's
   after: Int = 0,                        // list only those whose original id is above this
   limit: Size = requests.default_limit,  // how many to list
+}
+
+data PurgeOptions {
+  older_than: Age,  // the least time since their skip, or 0s for all
 }
 
 data ShowOptions {
@@ -136,6 +142,8 @@ fn run(folder: Path, command: Command) -> u8 {
     :replace(key, id, body) => run_one(folder, :replace(as_typed(key), id, as_typed(body)))
     :skipped(SkippedOptions { key, after, limit }) =>
       run_one(folder, :skipped(key.map(it => as_typed(it)), after, limit))
+    :discard(key, id) => run_one(folder, :discard(as_typed(key), id))
+    :purge(options) => run_one(folder, :purge(options.older_than))
     :blocked => run_one(folder, :blocked)
     :show(key, options) => run_one(folder, :show(as_typed(key), options.limit))
     :status => run_one(folder, :status)
@@ -173,6 +181,7 @@ fn run_one(folder: Path, request: Request) {
     :listed(rows) => print_rows(rows)
     :status(status) => print_rows([status])
     :skipped(rows) => print_rows(rows)
+    :purged(purged) => print_rows([purged])
   }
 }
 

@@ -106,7 +106,8 @@ test "a put with a key and a body has stored its message if it exits with 0" wit
   })
 }
 
-const command_names = "init put take ack fail skip replace skipped blocked show status batch"
+const command_names =
+  "init put take ack fail skip replace skipped discard purge blocked show status batch"
 
 test "every command gives its help only when that's asked for alone" with scenarios {
   name = each(command_names.words().list())
@@ -978,5 +979,33 @@ test "a queue from before messages were kept opens with none" with scenarios {
     expect keyq("fail 2.1.ann") == "" and keyq("skip ann 2") == ""
     expect kept_bodies() == "2=b"
     expect take_next() == "3.1.bo c"
+  })
+}
+
+const not_skipped = "no such message is kept"
+
+test "dead workers' messages are kept, and are purged by the time of their skip" with scenarios {
+  with_queue(hour_delays, () => {
+    put_all(["ann a", "bo b", "cy c"])
+    for _ in 0..3 { _ = take_next("--lease 100ms") }
+    wait(1s)
+    expect keyq("skip ann 1") == ""
+    wait(2h)
+    expect keyq("skip bo 2") == "" and keyq("skip cy 3 --discard") == ""
+    expect rows_of<Skipped>("skipped").map(row => "{row.id} {row.failures} {row.reason}")
+      == ["1 1 the lease ran out", "2 1 the lease ran out"]
+
+    for option in ["", "--older-than=-1s"] { expect run_command("q purge {option}").exit_code == 2 }
+    for line in [`{"op":"purge"}`, `{"op":"purge","older_than":-1}`] {
+      expect run_command("q batch", line).exit_code == 2
+    }
+
+    expect keyq("purge --older-than 1h") == `{"discarded":1}`
+    expect_error("discard ann 2", 1, not_skipped)
+    expect kept_bodies() == "2=b"
+
+    lines = [`{"op":"discard","key":"bo","id":2}`, `{"op":"purge","older_than":0}`]
+    expect run_command("q batch", lines.join("\n")).stdout.lines()
+      == [`{"ok":true}`, `{"ok":{"discarded":0}}`]
   })
 }

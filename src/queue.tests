@@ -213,3 +213,14 @@ test "kept messages are restored in their order, with or without their bodies" {
   expect restored.kept_order.ids("b", after: 0, limit: 9) == []
   expect Queue.restore(State { ..queue.state, kept: Map() }) is none
 }
+
+test "a purge takes what's at least that old, and 0s takes all even if the clock went back" {
+  var queue = queue_of(["a"])
+  queue.fail_next()
+  queue.apply(:keep("a", 1, 10, start + 1h))
+  expect queue.kept_for(1h, now: start + 2h - 1us) == []
+  expect queue.kept_for(1h, now: start + 2h) == [1]
+  expect queue.kept_for(1us, now: start) == []
+  expect queue.kept_for(0s, now: start) == [1]
+  expect queue.kept_for(Duration.from_ms(Int.max_value()), now: start + 2h) == []
+}

@@ -10,6 +10,8 @@ import ./store { Transaction }
 pub const default_lease: Period = 30s
 pub const default_limit: Size = 20
 
+pub type Age = Duration where it >= 0s, "can't be below 0"
+
 pub type Request =
   | put(key: Text, body: Text)
   | lend(lease: Period)
@@ -21,12 +23,16 @@ pub type Request =
   | show(key: Text, limit: Size)
   | status
   | skipped(key: Text?, after: Int, limit: Size)
+  | discard(key: Text, id: Int)
+  | purge(older_than: Age)
 
 pub data Stored { id: Int }
 pub data Delivery { receipt: Text, key: Text, id: Int, attempt: Int, body: Text }
+pub data Purged { discarded: Int }
 
 pub Stored is Json
 pub Delivery is Json
+pub Purged is Json
 
 pub type Reply =
   | done
@@ -37,6 +43,7 @@ pub type Reply =
   | listed(List<Listed>)
   | status(Status)
   | skipped(List<Skipped>)
+  | purged(Purged)
 
 pub fn answer(edit transaction: Transaction, request: Request, now: Moment) -> Reply {
   spec before = (old transaction).queue
@@ -159,6 +166,8 @@ fn carry_out(edit transaction: Transaction, request: Request, now: Moment) -> Re
     :status => return :status(reports.status(transaction.queue.state, now))
     :skipped(key, after, limit) =>
       return :skipped(reports.skipped(edit transaction, key, after, limit))
+    :discard(key, id) => transaction.apply(:discard(key, id))
+    :purge(older_than) => return :purged(purge(edit transaction, older_than, now))
   }
 
   :done
@@ -195,6 +204,15 @@ fn keep(edit transaction: Transaction, key: Text, id: Int, now: Moment) {
 
   pass_time(edit transaction, now)
   transaction.keep(key, id, record, now)
+}
+
+fn purge(edit transaction: Transaction, older_than: Age, now: Moment) -> Purged {
+  ids = transaction.queue.kept_for(older_than, now)
+  for id in ids {
+    transaction.apply(:discard(transaction.queue.state.kept[id].key, id))
+  }
+
+  Purged { discarded: ids.size }
 }
 
 // Ends the leases and the delays that are over. A worker's own answer doesn't come through here, so

@@ -17,6 +17,8 @@ type Step =
   | reject(Customer)
   | skip(Customer, discard: Bool)
   | replace(Customer)
+  | discard(Customer, nth: u8)
+  | purge(seconds: u8)
   | wait(seconds: u8)
   | power_cut
 
@@ -148,6 +150,22 @@ fn Model.keep(edit self, item: Item) {
   @kept.sort_by(row => row.original_id)
 }
 
+fn Model.find_kept(self, key: Str, id: Int) -> Int? {
+  @kept.find_where(row => row.key == key and row.id == id)
+}
+
+fn Model.discard(edit self, key: Str, id: Int) -> Reply {
+  _ = @kept.remove(@find_kept(key, id) else return :refused(:not_skipped))
+  :done
+}
+
+fn Model.purge(edit self, older_than: Duration) -> Reply {
+  count = @kept.size
+  now = @now
+  @kept.retain(row => row.skipped_at + older_than > now)
+  :purged(Purged { discarded: count - @kept.size })
+}
+
 data Sent { request: Request, at: Moment, expected: Reply }
 
 // Two stores take the commits in turn, so each has to catch up with the other.
@@ -213,6 +231,22 @@ fn World.operate_on(edit self, key: Text, skips: Bool, discard: Bool = false) {
   @send(if skips { :skip(key, id, discard) } else { :replace(key, id, body) }, expected)
 }
 
+// The id of the key's nth kept message. If it has too few, this may be any message's.
+fn World.kept_id(self, key: Str, nth: u8) -> Int {
+  @model.kept.filter(row => row.key == key).get(nth)?.id else nth
+}
+
+fn World.discard(edit self, key: Text, nth: u8) {
+  id = @kept_id(key, nth)
+  expected = @model.discard(key, id)
+  @send(:discard(key, id), expected)
+}
+
+fn World.purge(edit self, older_than: Age) {
+  expected = @model.purge(older_than)
+  @send(:purge(older_than), expected)
+}
+
 fn World.step(edit self, step: Step) {
   match step {
     :put(customer) => @put(customer.name)
@@ -221,6 +255,8 @@ fn World.step(edit self, step: Step) {
     :reject(customer) => @answer_for(customer.name, is_handled: false)
     :skip(customer, discard) => @operate_on(customer.name, skips: true, discard: discard)
     :replace(customer) => @operate_on(customer.name, skips: false)
+    :discard(customer, nth) => @discard(customer.name, nth)
+    :purge(seconds) => @purge(1s * seconds)
     :wait(seconds) => @model.now += 1s * (seconds % 25)
     :power_cut => {
       @commit()
@@ -305,10 +341,11 @@ fn check_commits(commits: [List<Step>]) {
   }
 
   expect world.model.items.is_empty()
+  world.check_kept()
+  world.purge(0s)
   world.put("last")
   world.commit()
-  expect io.list_names("q").count(name => name.starts_with("main-") or name.starts_with("parked-"))
-    == 1
+  expect io.list_names("q").count(name => layout.is_segment_name(name)) == 1
 }
 
 fn check_steps(steps: [Step]) { check_commits(steps.map(step => List.filled(1, step))) }
@@ -328,14 +365,17 @@ test "the reports are right at each second of two leases and their delays" {
 fn busy_steps(edit rng: random.Rng, count: Size, customers: Size) -> List<Step> {
   List.filled_by(count, _ => {
     customer = Customer.all[rng.below(customers)]
-    match rng.below(20) {
+    match rng.below(24) {
       0..=4 => Step.put(customer)
       5..=9 => :lend
       10..=12 => :acknowledge(customer)
       13..=14 => :reject(customer)
-      15 => :skip(customer, discard: rng.below(4) == 0)
+      15 => :skip(customer, discard: true)
       16 => :replace(customer)
       17..=18 => :wait(u8(rng.below(25)))
+      19..=20 => :skip(customer, discard: false)
+      21 => :discard(customer, u8(rng.below(3)))
+      22 => :purge(u8(rng.below(100)))
       else => :power_cut
     }
   })
