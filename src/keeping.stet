@@ -1,6 +1,14 @@
 // The queue's rules for the messages that it keeps after a skip.
 part of queue
 
+pub fn State.kept_size(self) -> Int {
+  claim result == @kept.values().sum(kept => kept.saved_size())
+
+  var total = 0
+  for _, kept in @kept { total += kept.saved_size() }
+  total
+}
+
 // The ids of the messages that were skipped at least `age` ago. An age of 0 means all of them, even
 // if the clock has been set back.
 pub fn Queue.kept_for(self, age: Duration, now: Moment) -> List<Int> {
@@ -16,13 +24,31 @@ fn Queue.check_kept(self, key: Text, id: Int) {
   if not (@state.kept.get(id) is some(kept) and kept.key == key) { fail Refusal.not_skipped }
 }
 
+// What a skip would keep of a blocked key's first message, apart from its record.
+fn State.first_as_kept(self, key: Text, now: Moment) -> Kept {
+  Message { id, put_at, .. } = @lanes[key].first()
+  (Blockage { failures, reason, .. }, _) = @blockage_at(@lanes[key], now) else panic("it's blocked")
+  Kept { key, original_id: id, put_at, skipped_at: now, failures, reason, location: none }
+}
+
+pub fn Queue.backlog_after_keep(self, key: Text, now: Moment) -> Backlog {
+  var backlog = @backlog()
+  backlog.messages -= 1
+  backlog.kept_size += @state.first_as_kept(key, now).saved_size()
+  if @state.lanes[key].messages.size == 1 {
+    backlog.keys -= 1
+    backlog.key_bytes -= key.size
+  }
+
+  backlog
+}
+
 // Finishes a blocked key's first message, and keeps it. It has no record if `size` is none.
 fn Queue.keep_first(edit self, key: Text, size: RecordSize?, at: Moment) {
   proved require not @is_in(key, :fresh)
 
-  Message { id, put_at, .. } = @state.lanes[key].first()
-  Blockage { failures, reason, .. } = @state.lanes[key].blockage else panic("it's blocked")
-  kept = Kept { key, original_id: id, put_at, skipped_at: at, failures, reason, location: none }
+  id = @state.lanes[key].first().id
+  kept = @state.first_as_kept(key, at)
   @finish_first(key)
   @add_kept(id, kept, size)
 }
@@ -32,6 +58,7 @@ fn Queue.add_kept(edit self, id: Int, take kept: Kept, size: RecordSize?) {
 
   kept.location = if size is some(bytes) { @state.segments.allocate(:skipped, bytes) } else { none }
   @kept_order.add(kept.key, kept.original_id, id)
+  @kept_size += kept.saved_size()
   @state.kept[id] = kept
 }
 
@@ -39,5 +66,6 @@ fn Queue.remove_kept(edit self, id: Int) -> Kept {
   kept = @state.kept.swap_remove(id) else panic("it's kept")
   if kept.location is some(location) { @state.segments.release(location) }
   @kept_order.remove(kept.key, kept.original_id, id)
+  @kept_size -= kept.saved_size()
   kept
 }

@@ -123,9 +123,11 @@ pub type Queue {
   message_count: Int = 0,
   key_bytes: Int = 0,
   pub readonly kept_order: Order = Order(),
+  kept_size: Int = 0,
 }
   claim @state.is_consistent()
   claim @message_count == @state.lanes.values().sum(lane => lane.messages.size)
+  claim @kept_size == @state.kept.values().sum(kept => kept.saved_size())
   claim @key_bytes == @state.lanes.keys().sum(key => key.size)
   claim every key: Text, stage: Stage {
     @schedule.has(key, stage) == (@state.lanes.get(key)?.stage == stage)
@@ -163,11 +165,12 @@ pub fn Queue.restore(take state: State) -> Queue? {
     key_bytes += key.size
   }
 
+  kept_size = state.kept_size()
   var kept_order = Order()
   for id, kept in state.kept { kept_order.add(kept.key, kept.original_id, id) }
 
   if state.segments.agrees_with(tally_bytes(state)) {
-    Queue { state, schedule, to_park, message_count, key_bytes, kept_order }
+    Queue { state, schedule, to_park, message_count, key_bytes, kept_order, kept_size }
   } else {
     none
   }
@@ -196,11 +199,17 @@ fn tally_bytes(state: State) -> Map<SegmentId, Int> {
   tally
 }
 
-// How much is unfinished. `key_bytes` counts each key once.
-pub data Backlog { messages: Int, keys: Int, key_bytes: Int }
+// How much is unfinished. `key_bytes` counts each key once, and `kept_size` is the most that the
+// kept messages take in a checkpoint.
+pub data Backlog { messages: Int, keys: Int, key_bytes: Int, kept_size: Int }
 
 pub fn Queue.backlog(self) -> Backlog {
-  Backlog { messages: @message_count, keys: @state.lanes.size, key_bytes: @key_bytes }
+  Backlog {
+    messages: @message_count,
+    keys: @state.lanes.size,
+    key_bytes: @key_bytes,
+    kept_size: @kept_size,
+  }
 }
 
 pub fn Queue.backlog_after_put(self, key: Text) -> Backlog {

@@ -199,7 +199,7 @@ fn keep(edit transaction: Transaction, key: Text, id: Int, now: Moment) {
   if is_offender(transaction.queue, key, id, now) {
     body = transaction.body(key, transaction.queue.state.lanes[key].first())
     record = body.map(text => records.encode(id, key, text))
-    transaction.check_room(record else [], transaction.queue.backlog())
+    transaction.check_room(record else [], transaction.queue.backlog_after_keep(key, now))
   }
 
   pass_time(edit transaction, now)

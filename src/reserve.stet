@@ -1,4 +1,5 @@
-// The room that puts, replacements and copies leave free, so that the backlog can be finished.
+// The room that new records and copies leave free, so that the backlog can be finished, and the
+// kept messages discarded.
 //
 // Finishing a message writes only to the journal. At its largest, that's a checkpoint, changes of
 // half its size, one more commit, and the next checkpoint beside them. So the reserve has room for
@@ -21,6 +22,9 @@ const room_per_message = 200
 const room_per_key = 1024
 const room_per_key_byte = 8
 
+// A kept message is in each checkpoint too, and one purge can name them all again.
+const room_per_kept_byte = 4
+
 // The journal's size counts because its checkpoint, which decides how far it grows, may be from a
 // much larger backlog.
 pub fn size(backlog: Backlog, journal_size: Int) -> Int {
@@ -29,6 +33,7 @@ pub fn size(backlog: Backlog, journal_size: Int) -> Int {
     + backlog.messages * room_per_message
     + backlog.keys * room_per_key
     + backlog.key_bytes * room_per_key_byte
+    + backlog.kept_size * room_per_kept_byte
 }
 
 pub fn free_room(folder: io.Folder) -> Int {

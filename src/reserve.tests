@@ -2,7 +2,8 @@
 import random
 import system { FakeDisk }
 import ./queue { Settings }
-import ./requests { Delivery, Reply, Request, Stored }
+import ./reports { Skipped }
+import ./requests { Delivery, Purged, Reply, Request, Stored }
 import ./store { Store }
 import ./records
 
@@ -125,7 +126,7 @@ fn Machine.take_all(edit self, load: Load) -> List<Delivery> {
 }
 
 // Each but the first is done to every key at once, which is what needs the most room.
-type Round = fill | acknowledge | reject | die | skip | replace
+type Round = fill | acknowledge | reject | die | skip | replace | keep
 
 const longest_reason = 256  // README.md gives this limit.
 
@@ -157,11 +158,18 @@ fn Machine.play(edit self, load: Load, round: Round) {
         if reply is :refused(refusal) { expect round is :replace and refusal == :disk_full }
       }
     }
+    :keep => {
+      @play(load, :reject)
+      :blocked(rows) = @ask(:blocked) else panic("blocked always reports")
+      skips = rows.map(row => Request.skip(row.key, row.id, discard: false))
+      expect @ask_many(load, skips).all(reply => reply is :done | :refused(:disk_full))
+    }
   }
 }
 
 fn Machine.expect_to_finish(edit self, load: Load) {
   while @ask(:status) is :status(status) and status.keys > 0 { @play(load, :acknowledge) }
+  expect @ask(:purge(0s)) is :purged(_)
   expect @ask(:put("ann", "next")) is :stored(_)
 
   // Not even tidying up, which only warns, ran out of room.
@@ -203,6 +211,55 @@ test "the backlogs that need the most room for their size can be finished" {
   machine.expect_to_finish(load)
 }
 
+fn Machine.kept(edit self) -> List<Skipped> {
+  :skipped(rows) = @ask(:skipped(none, 0, 1_000_000)) else panic("skipped always lists")
+  rows
+}
+
+test "a full disk drains by skips, and keeps just those that it had room for" {
+  set_time_limit(120s)
+  var machine = Machine(4 << 20), kept_ids = List<Int>()
+  accepted = machine.fill(50, 1000)
+  for _ in 0..accepted {
+    Delivery { receipt, key, id, .. } = machine.take_next() else panic("a key is ready")
+    expect machine.ask(:reject(receipt, "r".repeat(longest_reason))) == :done
+    reply = machine.ask(:skip(key, id, discard: false))
+    if reply is :done {
+      kept_ids.push(id)
+    } else {
+      expect reply == :refused(:disk_full) and machine.ask(:skip(key, id, discard: true)) == :done
+    }
+  }
+
+  expect 0 < kept_ids.size < accepted
+  expect machine.kept().map(row => row.id) == kept_ids.sorted()
+  expect machine.kept().all(row => row.body == "x".repeat(1000))
+  expect machine.ask(:purge(0s)) == :purged(Purged { discarded: kept_ids.size })
+  expect machine.ask(:put("ann", "x".repeat(1000))) is :stored(_)
+}
+
+// The requests that put a message, which gets this id, and have it kept.
+fn steps_to_keep(key: Text, id: Int, body: Text, reason: Text = "") -> List<Request> {
+  [:put(key, body), :lend(1h), :reject("{id}.1.{key}", reason), :skip(key, id, discard: false)]
+}
+
+test "a disk that's full of kept messages can be drained and purged" {
+  set_time_limit(120s)
+  load = Load { keys: 1_000_000, key_size: each(1, 20_000), body_size: 0 }
+  reason = "r".repeat(each(0, 20_000))
+  var machine = Machine(4 << 20)
+  replies = machine.repeat(load, n => {
+    id = n / 4 + 1
+    steps_to_keep(id.zero_pad(load.key_size), id, "", reason)[n % 4]
+  })
+
+  expect replies.first_where(reply => reply is :refused(_)) == :refused(:disk_full)
+
+  // Dead workers make the journal as large as it gets.
+  for _ in 0..20 { machine.play(load, :die) }
+  machine.expect_to_finish(load)
+}
+
 const fixed_part = 256 * 1024
 
 fn journal_size() -> Int {
@@ -235,6 +292,36 @@ test "a put or a replace is accepted just when it leaves the reserve that README
   expect machine.ask(request) == :refused(:disk_full)
   machine.leave_room(needed)
   expect machine.ask(request) is :stored(_) | :done
+}
+
+fn stated_room_to_keep(key: Str, reason: Str) -> Int { 512 + 4 * (key.size + reason.size) }
+
+test "a plain skip is accepted just when it leaves the reserve that README.md gives" {
+  var machine = Machine(4 << 20)
+  _ = machine.ask_all(["kept", "ann", "bo", "ann"].map(key => Request.put(key, "x")))
+  _ = machine.ask_all([:lend(1h), :reject("1.1.kept", "old"), :skip("kept", 1, discard: false)])
+  _ = machine.ask_all([:lend(1h), :reject("2.1.ann", "bad"), :lend(1s)])
+  machine.now += 1m
+
+  (request, record, reserve_after) = each(
+    (
+      Request.skip("ann", 2, discard: false),
+      records.encode(2, "ann", "x"),
+      stated_reserve(["bo", "ann"]) + stated_room_to_keep("ann", "bad"),
+    ),
+    (
+      Request.skip("bo", 3, discard: false),
+      records.encode(3, "bo", "x"),
+      stated_reserve(["ann", "ann"]) + stated_room_to_keep("bo", "the lease ran out"),
+    ),
+  )
+
+  needed = record.size + reserve_after + stated_room_to_keep("kept", "old")
+  machine.leave_room(needed - 1)
+  before = copy Fs.files
+  expect machine.ask(request) == :refused(:disk_full) and Fs.files == before
+  machine.leave_room(needed)
+  expect machine.ask(request) == :done
 }
 
 test "puts that share a commit count each other's records, whether or not those are written yet" {
