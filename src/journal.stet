@@ -8,13 +8,14 @@ import crc
 import io
 import ./checksums
 import ./layout
-import ./queue { Change, Queue, Settings, State }
+import ./queue { Backlog, Change, Queue, Settings, State }
 
 pub data Head {
   generation: Size,  // which journal file is in use
   checkpoint_size: Size,
   size: Size,
-  checksum: u32,  // of the journal's first `size` bytes
+  checksum: u32,        // of the journal's first `size` bytes
+  kept_size: Size = 0,  // the checkpoint's `State.kept_size`
 }
 
 Head is Bytes { is_saved = true }
@@ -23,12 +24,16 @@ const min_checkpoint_gap = 1 << 16
 
 // Waiting until the changes are half the checkpoint's size keeps the cost of checkpoints in
 // proportion to the work. A queue with tiny segments gets a tiny journal too.
-pub fn Head.needs_checkpoint(self, state: State) -> Bool {
-  // A large journal could keep puts refused, and an empty queue has no other change to come.
-  if state.lanes.is_empty() and @size > min_checkpoint_gap { return true }
+pub fn Head.needs_checkpoint(self, queue: Queue) -> Bool {
+  Backlog { keys, kept_size, .. } = queue.backlog()
 
-  segment_size = state.settings.segment_size
-  @size - @checkpoint_size > @checkpoint_size / 2 + min(segment_size, min_checkpoint_gap)
+  // A large journal could keep puts refused, and an empty queue has no other change to come.
+  if keys == 0 and @size > min_checkpoint_gap + 2 * kept_size { return true }
+
+  // A discard is far smaller than the entry that it undoes, which each run would go on loading.
+  undone = max(@kept_size - kept_size, 0)
+  segment_size = queue.state.settings.segment_size
+  @size - @checkpoint_size + undone > @checkpoint_size / 2 + min(segment_size, min_checkpoint_gap)
 }
 
 // The queue as it was when `head` was saved.
@@ -100,13 +105,19 @@ pub fn append(folder: io.Folder, head: Head, added: [u8]) -> Head {
 // Commits a new journal that has just a checkpoint, and returns the new head.
 pub fn start(folder: io.Folder, generation: Size, state: State) -> Head {
   saved = bytes.encode(state)
-  head = head_of_checkpoint(generation, saved)
+  head = head_of_checkpoint(generation, saved, state.kept_size())
   commit_bytes(folder, saved, head)
   head
 }
 
-fn head_of_checkpoint(generation: Size, saved: [u8]) -> Head {
-  Head { generation, checkpoint_size: saved.size, size: saved.size, checksum: crc.crc32c(0, saved) }
+fn head_of_checkpoint(generation: Size, saved: [u8], kept_size: Size) -> Head {
+  Head {
+    generation,
+    checkpoint_size: saved.size,
+    size: saved.size,
+    checksum: crc.crc32c(0, saved),
+    kept_size,
+  }
 }
 
 const first_generation = 1
@@ -115,7 +126,7 @@ const first_generation = 1
 pub fn create(folder: io.Folder, settings: Settings) {
   saved = bytes.encode(Queue(settings).state)
   folder.save(layout.journal_name(first_generation), saved)
-  save_head(folder, head_of_checkpoint(first_generation, saved))
+  save_head(folder, head_of_checkpoint(first_generation, saved, kept_size: 0))
 }
 
 // Whether a file is what `create` leaves if it's stopped before it has saved the head.

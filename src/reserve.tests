@@ -430,3 +430,24 @@ test "a drained queue accepts puts, however large its journal had grown" {
   expect machine.ask(:skip("ann", 1, discard: true)) == :done
   expect machine.ask(:put("ann", "x".repeat(3_000_000))) is :stored(_)
 }
+
+fn Machine.keep_many(edit self, count: Size, body: Text, reason: Text = "") {
+  _ = @ask_all(ids_up_to(count).flat_map(id => steps_to_keep("ann", id, body, reason)))
+  expect @kept().size == count
+}
+
+test "a queue that keeps many messages doesn't save them again each time it drains" {
+  var machine = Machine(100 << 20)
+  machine.keep_many(1000, "x", "r".repeat(longest_reason))
+  writes_before = Disk.write_at.calls.size
+  _ = machine.ask(:put("bo", "x"))
+  expect machine.drain() == [1001]
+  expect Disk.write_at.calls[writes_before..].sum(call => call.args.data.size) < 1000
+}
+
+test "a purge shrinks the journal, even if the queue isn't drained" {
+  var machine = Machine(100 << 20)
+  machine.keep_many(1000, "x", "r".repeat(longest_reason))
+  _ = machine.ask_all([:put("bo", "x"), :purge(0s)])
+  expect journal_size() < 1000
+}

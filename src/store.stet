@@ -248,7 +248,7 @@ fn Transaction.checkpoint(edit self) {
 fn Transaction.tidy(edit self, edit warnings: List<Text>) {
   @remove_unused_files()
 
-  if @head.needs_checkpoint(@queue.state) {
+  if @head.needs_checkpoint(@queue) {
     @checkpoint()
     @remove_unused_files()
   }
