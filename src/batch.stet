@@ -18,6 +18,7 @@ type Operation =
   | show(Show)
   | status
   | skipped(Skipped)
+  | requeue(Requeue)
   | discard(Discard)
   | purge(Purge)
 
@@ -32,6 +33,7 @@ data Skip { key: Text, id: Int, discard: Bool = false }
 data Replace { key: Text, id: Int, body: Text }
 data Show { key: Text, limit: Size = requests.default_limit }
 data Skipped { key: Text? = none, after: Int = 0, limit: Size = requests.default_limit }
+data Requeue { key: Text, id: Int, body: Text? = none }
 data Discard { key: Text, id: Int }
 data Purge { older_than: time.Seconds } where older_than >= 0s, "older_than can't be below 0"
 
@@ -53,6 +55,7 @@ fn parse_request(line: [u8]) -> Request {
     :show(Show { key, limit }) => :show(key, limit)
     :status => :status
     :skipped(Skipped { key, after, limit }) => :skipped(key, after, limit)
+    :requeue(Requeue { key, id, body }) => :requeue(key, id, body)
     :discard(Discard { key, id }) => :discard(key, id)
     :purge(Purge { older_than }) => :purge(older_than)
   }

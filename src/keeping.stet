@@ -24,11 +24,27 @@ fn Queue.check_kept(self, key: Text, id: Int) {
   if not (@state.kept.get(id) is some(kept) and kept.key == key) { fail Refusal.not_skipped }
 }
 
+pub fn Queue.check_requeue(self, key: Text, id: Int) {
+  @check_kept(key, id)
+  if @kept_order.has_earlier(key, @state.kept[id].original_id) { fail Refusal.not_earliest }
+}
+
+// The id that an unfinished message first had.
+pub fn State.original_id(self, id: Int) -> Int { @original_ids.get(id) else id }
+
 // What a skip would keep of a blocked key's first message, apart from its record.
 fn State.first_as_kept(self, key: Text, now: Moment) -> Kept {
   Message { id, put_at, .. } = @lanes[key].first()
   (Blockage { failures, reason, .. }, _) = @blockage_at(@lanes[key], now) else panic("it's blocked")
-  Kept { key, original_id: id, put_at, skipped_at: now, failures, reason, location: none }
+  Kept {
+    key,
+    original_id: @original_id(id),
+    put_at,
+    skipped_at: now,
+    failures,
+    reason,
+    location: none,
+  }
 }
 
 pub fn Queue.backlog_after_keep(self, key: Text, now: Moment) -> Backlog {
@@ -43,6 +59,12 @@ pub fn Queue.backlog_after_keep(self, key: Text, now: Moment) -> Backlog {
   backlog
 }
 
+pub fn Queue.backlog_after_requeue(self, key: Text, id: Int) -> Backlog {
+  var backlog = @backlog_after_put(key)
+  backlog.kept_size -= @state.kept[id].saved_size()
+  backlog
+}
+
 // Finishes a blocked key's first message, and keeps it. It has no record if `size` is none.
 fn Queue.keep_first(edit self, key: Text, size: RecordSize?, at: Moment) {
   proved require not @is_in(key, :fresh)
@@ -51,6 +73,12 @@ fn Queue.keep_first(edit self, key: Text, size: RecordSize?, at: Moment) {
   kept = @state.first_as_kept(key, at)
   @finish_first(key)
   @add_kept(id, kept, size)
+}
+
+fn Queue.requeue(edit self, key: Text, id: Int, size: RecordSize, at: Moment) {
+  kept = @remove_kept(id)
+  @put(key, size, at)
+  @state.original_ids[@state.last_id] = kept.original_id
 }
 
 fn Queue.add_kept(edit self, id: Int, take kept: Kept, size: RecordSize?) {

@@ -65,6 +65,14 @@ pub fn Order.remove(edit self, key: Text, original_id: Int, id: Int) {
   if @by_key[key].first() is none { _ = @by_key.swap_remove(key) }
 }
 
+pub fn Order.has_earlier(self, key: Text, original_id: Int) -> Bool {
+  claim every o: Int, id: Int {
+    if @has(key, o, id) and o < original_id { result }
+  }
+
+  @by_key.get(key) is some(entries) and entries.first() is some(first) and first.key.0 < original_id
+}
+
 // The ids of the first messages whose original ids are above `after`, for one key or for all.
 pub fn Order.ids(self, key: Text?, after: Int, limit: Size) -> List<Int> {
   entries = if key is some(name) { @by_key.get(name) else return [] } else { @all }

@@ -24,6 +24,7 @@ type Command =
   | skip(key: Utf8, id: Int, SkipOptions)  // set aside the message that blocks a key
   | replace(key: Utf8, id: Int, body: Utf8)  // give that message a new body, and retry it now
   | skipped(SkippedOptions)  // list the skipped messages that are kept
+  | requeue(key: Utf8, id: Int, RequeueOptions)  // put a kept message again, as a new one
   | discard(key: Utf8, id: Int)  // delete a kept message
   | purge(PurgeOptions)  // delete the kept messages that are old enough
   | blocked  // list the blocked keys, and what each holds up
@@ -53,6 +54,10 @@ data SkippedOptions {
   key: Utf8?,                            // list only this key's
   after: Int = 0,                        // list only those whose original id is above this
   limit: Size = requests.default_limit,  // how many to list
+}
+
+data RequeueOptions {
+  body: Utf8?,  // a body to use in place of the kept one
 }
 
 data PurgeOptions {
@@ -91,6 +96,7 @@ claim never uses records.Files.write except [
   store.Transaction.replace,
   store.Transaction.park,
   store.Transaction.keep,
+  store.Transaction.requeue,
 ]
 
 const refused: u8 = 1
@@ -142,6 +148,8 @@ fn run(folder: Path, command: Command) -> u8 {
     :replace(key, id, body) => run_one(folder, :replace(as_typed(key), id, as_typed(body)))
     :skipped(SkippedOptions { key, after, limit }) =>
       run_one(folder, :skipped(key.map(it => as_typed(it)), after, limit))
+    :requeue(key, id, options) =>
+      run_one(folder, :requeue(as_typed(key), id, options.body.map(it => as_typed(it))))
     :discard(key, id) => run_one(folder, :discard(as_typed(key), id))
     :purge(options) => run_one(folder, :purge(options.older_than))
     :blocked => run_one(folder, :blocked)

@@ -107,7 +107,7 @@ test "a put with a key and a body has stored its message if it exits with 0" wit
 }
 
 const command_names =
-  "init put take ack fail skip replace skipped discard purge blocked show status batch"
+  "init put take ack fail skip replace skipped requeue discard purge blocked show status batch"
 
 test "every command gives its help only when that's asked for alone" with scenarios {
   name = each(command_names.words().list())
@@ -924,6 +924,9 @@ test "a kept message whose segment is lost loses only its body" with scenarios {
     lose(kept_segment, each(Loss.all))
     take_fail_skip("ann", 2)
     expect kept_bodies() == "1=null 2=b"
+    expect_error("requeue ann 1", 1, "that message's body is lost")
+    expect keyq("requeue ann 1 --body z") == `{"id":4}`
+    expect contents() == "z, c"
   })
 }
 
@@ -1007,5 +1010,79 @@ test "dead workers' messages are kept, and are purged by the time of their skip"
     lines = [`{"op":"discard","key":"bo","id":2}`, `{"op":"purge","older_than":0}`]
     expect run_command("q batch", lines.join("\n")).stdout.lines()
       == [`{"ok":true}`, `{"ok":{"discarded":0}}`]
+  })
+}
+
+test "a kept message outlives the others' segments, and is requeued once" with scenarios {
+  with_one_kept(() => {
+    [row] = rows_of<Skipped>("skipped") else panic("one is kept")
+    expect row
+      == Skipped { ..row, key: "ann", id: 1, original_id: 1, failures: 1, reason: "bad", body: "a" }
+    expect drain() == "b, c"
+
+    [status] = rows_of<Status>("status") else panic("there's one line")
+    expect (status.keys, status.main, status.parked) == (0, no_usage, no_usage)
+    expect status.skipped == Usage { messages: 1, segments: 1, bytes: 18 }
+    expect io.list_names("q") == ["head", "journal-00000001", "skipped-00000003"]
+
+    expect keyq("requeue ann 1") == `{"id":4}`
+    expect_error("requeue ann 1", 1, not_skipped)
+    expect keyq("take")
+      == `{"receipt":"4.1.ann","key":"ann","id":4,"original_id":1,"attempt":1,"body":"a"}`
+    expect rows_of<Status>("status")[0].skipped == no_usage
+  })
+}
+
+test "a requeued message waits behind its key's unfinished ones" with scenarios {
+  with_one_kept(() => {
+    expect keyq("take") == `{"receipt":"2.1.ann","key":"ann","id":2,"attempt":1,"body":"b"}`
+    expect keyq("requeue ann 1 --body fixed") == `{"id":4}`
+    shown = keyq("show ann")
+    expect shown.lines()[0].starts_with(`{"id":2,"put_at":`)
+    expect shown.lines()[1].starts_with(`{"id":4,"original_id":1,"put_at":`)
+    expect shown.count(`"segment":"parked-`) == 2
+
+    expect take_next() == "3.1.bo c"
+    expect_nothing_ready()
+    expect keyq("ack 2.1.ann") == ""
+    expect take_next() == "4.1.ann fixed"
+  })
+}
+
+test "a key's kept messages are listed and requeued in their original order" with scenarios {
+  with_one_kept(() => {
+    not_earliest = "that key has an earlier skipped message"
+    take_fail_skip("ann", 2)
+    expect_error("requeue ann 2", 1, not_earliest)
+    expect keyq("requeue ann 1") == `{"id":4}`
+    expect take_next() == "3.1.bo c" and keyq("ack 3.1.bo") == ""
+    take_fail_skip("ann", 4)
+
+    expect rows_of<Skipped>("skipped").map(row => (row.id, row.original_id)) == [(4, 1), (2, 2)]
+    expect rows_of<Skipped>("skipped --after 1").map(row => row.id) == [2]
+    expect rows_of<Skipped>("skipped --limit 1").map(row => row.id) == [4]
+    expect keyq("skipped --key bo") == ""
+
+    expect_error("requeue ann 2", 1, not_earliest)
+    expect_error("requeue ann 1", 1, not_skipped)
+    expect_error("discard bo 2", 1, not_skipped)
+    lines = [`{"op":"requeue","key":"ann","id":4}`, `{"op":"requeue","key":"ann","id":2,"body":""}`]
+    expect run_command("q batch", lines.join("\n")).stdout.lines()
+      == [`{"ok":{"id":5}}`, `{"ok":{"id":6}}`]
+    expect keyq("take").ends_with(`"id":5,"original_id":1,"attempt":1,"body":"a"}`)
+    expect keyq("ack 5.1.ann") == ""
+    expect keyq("take").ends_with(`"id":6,"original_id":2,"attempt":1,"body":""}`)
+
+    expect keyq("fail 6.1.ann") == "" and keyq("replace ann 6 new") == ""
+    expect keyq("take").ends_with(`"id":6,"original_id":2,"attempt":2,"body":"new"}`)
+  })
+}
+
+test "the commands for kept messages end no lease" with scenarios {
+  with_one_kept(() => {
+    expect take_next() == "2.1.ann b"
+    wait(1m)
+    _ = keyq(each("skipped", "requeue ann 1", "discard ann 1", "purge --older-than 0s"))
+    expect keyq("ack 2.1.ann") == ""
   })
 }

@@ -56,11 +56,12 @@ pub type Change =
   | seal_skipped
   | keep(key: Text, id: Int, size: RecordSize?, at: Moment)  // a skip that keeps its message
   | discard(key: Text, id: Int)
+  | requeue(key: Text, id: Int, size: RecordSize, at: Moment)
 
 spec fn Change.is_about(self, key: Text) -> Bool {
   match self {
     :put(k, _, _) | :offer(k, _) | :wake(k, _) | :park(k) => k == key
-    :skip(k, _) | :keep(k, _, _, _) | :replace(k, _, _) => k == key
+    :skip(k, _) | :keep(k, _, _, _) | :replace(k, _, _) | :requeue(k, _, _, _) => k == key
     :acknowledge(receipt) | :reject(receipt, _, _) => receipt.key == key
     :seal_main | :seal_parked | :seal_skipped | :discard(_, _) => false
   }
@@ -73,6 +74,8 @@ pub table Refusal | why: Str {
   not_first       | "that isn't the message that blocks the key"
   being_retried   | "a worker has that message now"
   not_skipped     | "no such message is kept"
+  not_earliest    | "that key has an earlier skipped message"
+  no_body         | "that message's body is lost"
   disk_full       | "the disk is too full"
 }
 
@@ -83,7 +86,8 @@ pub data State {
   last_id: Size = 0,
   last_turn: Size = 0,
   served_fresh_last: Bool = false,
-  kept: Map<Int, Kept> = Map(),  // by id
+  kept: Map<Int, Kept> = Map(),         // by id
+  original_ids: Map<Int, Int> = Map(),  // of the requeued messages alone, so others take no room
 }
 
 spec fn State.is_consistent(self) -> Bool {
@@ -340,7 +344,8 @@ pub fn Queue.apply(edit self, change: Change) {
     every key: Text {
       before = (old self).unfinished(key)
       match change {
-        :put(k, _, _) if k == key => @unfinished(key) == before + [@state.last_id]
+        :put(k, _, _) | :requeue(k, _, _, _) if k == key =>
+          @unfinished(key) == before + [@state.last_id]
         :acknowledge(receipt) if receipt.key == key => before == [receipt.id] + @unfinished(key)
         :skip(k, id) | :keep(k, id, _, _) if k == key => before == [id] + @unfinished(key)
         else => @unfinished(key) == before
@@ -366,7 +371,8 @@ pub fn Queue.apply(edit self, change: Change) {
   claim if succeeds {
     room = (old @state).segments
     match change {
-      :put(key, _, _) => room.is_free_from(@state.lanes[key].last().location)
+      :put(key, _, _) | :requeue(key, _, _, _) =>
+        room.is_free_from(@state.lanes[key].last().location)
       :replace(key, _, _) => room.is_free_from(@state.lanes[key].first().location)
       :park(key) => every it in @state.lanes[key].messages { room.is_free_from(it.location) }
       else => true
@@ -398,7 +404,9 @@ pub fn Queue.apply(edit self, change: Change) {
     }
   }
 
-  claim if change is :put(_, _, _) { @state.last_id == old @state.last_id + 1 }
+  claim if succeeds and change is :put(_, _, _) | :requeue(_, _, _, _) {
+    @state.last_id == old @state.last_id + 1
+  }
 
   // A message is new only once, and a parked key doesn't go back to the main log.
   claim every key: Text {
@@ -512,6 +520,10 @@ pub fn Queue.apply(edit self, change: Change) {
       @check_kept(key, id)
       _ = @remove_kept(id)
     }
+    :requeue(key, id, size, at) => {
+      @check_requeue(key, id)
+      @requeue(key, id, size, at)
+    }
   }
 }
 
@@ -590,6 +602,7 @@ fn Queue.finish_first(edit self, key: Text) {
   _ = @to_park.swap_remove(key)
   @message_count -= 1
   edit lane = @state.lanes[key]
+  _ = @state.original_ids.swap_remove(lane.first().id)
   if lane.messages.size == 1 {
     @state.segments.release(lane.first().location)
     @schedule.remove(key, lane.stage)

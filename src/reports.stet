@@ -24,8 +24,9 @@ pub data Blocked {
 
 pub type Retry = delayed | ready | out
 
-// A damaged one has no body.
-pub data Listed { id: Int, put_at: Moment, segment: Text, body: Text? }
+// A damaged one has a null body. `original_id` is optional twice so that it's left out, and not
+// null, unless the message was requeued.
+pub data Listed { id: Int, original_id: Int??, put_at: Moment, segment: Text, body: Text? }
 
 // A kept message. It has no body if that's lost.
 pub data Skipped {
@@ -101,6 +102,7 @@ pub fn list(edit transaction: Transaction, key: Text, limit: Size) -> List<Liste
     message = transaction.queue.state.lanes[key].messages[at]
     Listed {
       id: message.id,
+      original_id: transaction.queue.state.original_ids.get(message.id).map(id => some(id)),
       put_at: message.put_at,
       segment: layout.segment_name(message.location.segment),
       body: transaction.body(key, message),

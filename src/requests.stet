@@ -23,11 +23,12 @@ pub type Request =
   | show(key: Text, limit: Size)
   | status
   | skipped(key: Text?, after: Int, limit: Size)
+  | requeue(key: Text, id: Int, new_body: Text?)
   | discard(key: Text, id: Int)
   | purge(older_than: Age)
 
 pub data Stored { id: Int }
-pub data Delivery { receipt: Text, key: Text, id: Int, attempt: Int, body: Text }
+pub data Delivery { receipt: Text, key: Text, id: Int, original_id: Int?, attempt: Int, body: Text }
 pub data Purged { discarded: Int }
 
 pub Stored is Json
@@ -53,7 +54,8 @@ pub fn answer(edit transaction: Transaction, request: Request, now: Moment) -> R
     every key: Text {
       after = transaction.queue.unfinished(key)
       match (request, result) {
-        (:put(k, _), :stored(stored)) if k == key => after == before.unfinished(key) + [stored.id]
+        (:put(k, _) | :requeue(k, _, _), :stored(stored)) if k == key =>
+          after == before.unfinished(key) + [stored.id]
         (:acknowledge(text), :done)
           if receipts.parse(text) is some(receipt) and receipt.key == key =>
             before.unfinished(key) == [receipt.id] + after
@@ -92,7 +94,7 @@ pub fn answer(edit transaction: Transaction, request: Request, now: Moment) -> R
 
   // Only a request that saves a body is refused for lack of room, and then it has changed nothing.
   claim if succeeds and result is :refused(:disk_full) {
-    request is :put(_, _) | :replace(_, _, _) | :skip(_, _, false)
+    request is :put(_, _) | :replace(_, _, _) | :skip(_, _, false) | :requeue(_, _, _)
       and transaction.is_as_it_was(old transaction)
   }
 
@@ -166,6 +168,7 @@ fn carry_out(edit transaction: Transaction, request: Request, now: Moment) -> Re
     :status => return :status(reports.status(transaction.queue.state, now))
     :skipped(key, after, limit) =>
       return :skipped(reports.skipped(edit transaction, key, after, limit))
+    :requeue(key, id, body) => return :stored(requeue(edit transaction, key, id, body, now))
     :discard(key, id) => transaction.apply(:discard(key, id))
     :purge(older_than) => return :purged(purge(edit transaction, older_than, now))
   }
@@ -204,6 +207,18 @@ fn keep(edit transaction: Transaction, key: Text, id: Int, now: Moment) {
 
   pass_time(edit transaction, now)
   transaction.keep(key, id, record, now)
+}
+
+fn requeue(
+  edit transaction: Transaction,
+  key: Text,
+  id: Int,
+  take new_body: Text?,
+  now: Moment,
+) -> Stored {
+  transaction.queue.check_requeue(key, id)
+  body = new_body else transaction.kept_body(id) else fail Refusal.no_body
+  Stored { id: transaction.requeue(key, id, body, now) }
 }
 
 fn purge(edit transaction: Transaction, older_than: Age, now: Moment) -> Purged {
@@ -262,7 +277,15 @@ fn lend(edit transaction: Transaction, now: Moment, lease: Duration) -> Delivery
     }
 
     text = receipts.format(receipt)
-    return Delivery { receipt: text, key, id: receipt.id, attempt: receipt.attempt, body }
+    original_id = transaction.queue.state.original_ids.get(receipt.id)
+    return Delivery {
+      receipt: text,
+      key,
+      id: receipt.id,
+      original_id,
+      attempt: receipt.attempt,
+      body,
+    }
   }
 }
 

@@ -17,6 +17,7 @@ type Step =
   | reject(Customer)
   | skip(Customer, discard: Bool)
   | replace(Customer)
+  | requeue(Customer, nth: u8)
   | discard(Customer, nth: u8)
   | purge(seconds: u8)
   | wait(seconds: u8)
@@ -28,6 +29,7 @@ data Item {
   body: Text,
   put_at: Moment,
   is_parked: Bool,
+  original_id: Int?,
   attempts: Int = 0,
   failures: Int = 0,
   first_failed_at: Moment? = none,
@@ -91,10 +93,10 @@ fn Model.park_blocked_keys(edit self) {
   }
 }
 
-fn Model.put(edit self, key: Text, body: Text) -> Reply {
+fn Model.put(edit self, key: Text, body: Text, original_id: Int? = none) -> Reply {
   @puts += 1
   is_parked = @items.any(item => item.key == key and item.is_parked)
-  @items.push(Item { id: @puts, key, body, put_at: @now, is_parked })
+  @items.push(Item { id: @puts, key, body, put_at: @now, is_parked, original_id })
   :stored(Stored { id: @puts })
 }
 
@@ -114,8 +116,8 @@ fn Model.lend(edit self) -> Reply {
   edit item = @items[chosen else panic("a ready key has a message")]
   item.attempts += 1
   item.lease_ends = @now + lease
-  Item { id, key, body, attempts, .. } = item
-  :delivery(Delivery { receipt: item.receipt(), key, id, attempt: attempts, body })
+  Item { id, original_id, key, body, attempts, .. } = item
+  :delivery(Delivery { receipt: item.receipt(), key, id, original_id, attempt: attempts, body })
 }
 
 fn Item.receipt(self) -> Text { "{@id}.{@attempts}.{@key}" }
@@ -146,12 +148,20 @@ fn Model.operate_on(edit self, at: Int, new_body: Text?, discard: Bool) -> Reply
 
 fn Model.keep(edit self, item: Item) {
   Item { key, id, put_at, failures, reason, body, .. } = item
-  @kept.push(Skipped { key, id, original_id: id, put_at, skipped_at: @now, failures, reason, body })
+  original_id = item.original_id else id
+  @kept.push(Skipped { key, id, original_id, put_at, skipped_at: @now, failures, reason, body })
   @kept.sort_by(row => row.original_id)
 }
 
 fn Model.find_kept(self, key: Str, id: Int) -> Int? {
   @kept.find_where(row => row.key == key and row.id == id)
+}
+
+fn Model.requeue(edit self, key: Text, id: Int, new_body: Text?) -> Reply {
+  at = @find_kept(key, id) else return :refused(:not_skipped)
+  if @kept[..at].any(row => row.key == key) { return :refused(:not_earliest) }
+  row = @kept.remove(at)
+  @put(key, new_body else row.body else panic("nothing is lost here"), row.original_id)
 }
 
 fn Model.discard(edit self, key: Str, id: Int) -> Reply {
@@ -236,6 +246,13 @@ fn World.kept_id(self, key: Str, nth: u8) -> Int {
   @model.kept.filter(row => row.key == key).get(nth)?.id else nth
 }
 
+fn World.requeue(edit self, key: Text, nth: u8) {
+  id = @kept_id(key, nth)
+  body = if @requests % 3 == 0 { @new_body() } else { none }
+  expected = @model.requeue(key, id, body)
+  @send(:requeue(key, id, body), expected)
+}
+
 fn World.discard(edit self, key: Text, nth: u8) {
   id = @kept_id(key, nth)
   expected = @model.discard(key, id)
@@ -255,6 +272,7 @@ fn World.step(edit self, step: Step) {
     :reject(customer) => @answer_for(customer.name, is_handled: false)
     :skip(customer, discard) => @operate_on(customer.name, skips: true, discard: discard)
     :replace(customer) => @operate_on(customer.name, skips: false)
+    :requeue(customer, nth) => @requeue(customer.name, nth)
     :discard(customer, nth) => @discard(customer.name, nth)
     :purge(seconds) => @purge(1s * seconds)
     :wait(seconds) => @model.now += 1s * (seconds % 25)
@@ -271,10 +289,12 @@ fn World.step(edit self, step: Step) {
 fn World.check(edit self) {
   for customer in Customer.all {
     :listed(rows) = @ask(:show(customer.name, 1000)) else panic("show always lists")
-    expect rows.map(row => (row.id, row.body, row.segment.starts_with("parked-")))
+    expect rows.map(
+      row => (row.id, row.original_id else none, row.body, row.segment.starts_with("parked-"))
+    )
       == @model.items
         .filter(item => item.key == customer.name)
-        .map(item => (item.id, some(item.body), item.is_parked))
+        .map(item => (item.id, item.original_id, some(item.body), item.is_parked))
     for row in rows {
       expect Fs.files["q/{row.segment}"].contains(row.body else "none")
     }
@@ -365,7 +385,7 @@ test "the reports are right at each second of two leases and their delays" {
 fn busy_steps(edit rng: random.Rng, count: Size, customers: Size) -> List<Step> {
   List.filled_by(count, _ => {
     customer = Customer.all[rng.below(customers)]
-    match rng.below(24) {
+    match rng.below(26) {
       0..=4 => Step.put(customer)
       5..=9 => :lend
       10..=12 => :acknowledge(customer)
@@ -376,6 +396,7 @@ fn busy_steps(edit rng: random.Rng, count: Size, customers: Size) -> List<Step> 
       19..=20 => :skip(customer, discard: false)
       21 => :discard(customer, u8(rng.below(3)))
       22 => :purge(u8(rng.below(100)))
+      23..=24 => :requeue(customer, u8(rng.below(2)))
       else => :power_cut
     }
   })
@@ -413,4 +434,22 @@ test "any four steps can follow a failure in its commit, before its key is parke
   var steps: List<Step> = [:reject(:ann)]
   for _ in 0..4 { steps.push(each(anns_steps)) }
   check_commits([[:put(:ann), :put(:bo), :lend], steps])
+}
+
+const steps_to_keep: List<Step> = [:lend, :reject(:ann), :skip(:ann, discard: false)]
+
+const operators_moves: List<List<Step>> = [
+  steps_to_keep,
+  [:requeue(:ann, 0)],
+  [:requeue(:ann, 1)],
+  [:discard(:ann, 0)],
+  [:purge(0)],
+  [:power_cut],
+]
+
+test "any four of an operator's moves can follow two skips in their commit" {
+  set_time_limit(120s)
+  var steps = List.filled(2, Step.put(:ann)) + steps_to_keep + steps_to_keep
+  for _ in 0..4 { steps += each(operators_moves) }
+  check_commits([steps])
 }

@@ -126,7 +126,7 @@ fn Machine.take_all(edit self, load: Load) -> List<Delivery> {
 }
 
 // Each but the first is done to every key at once, which is what needs the most room.
-type Round = fill | acknowledge | reject | die | skip | replace | keep
+type Round = fill | acknowledge | reject | die | skip | replace | keep | requeue
 
 const longest_reason = 256  // README.md gives this limit.
 
@@ -163,6 +163,11 @@ fn Machine.play(edit self, load: Load, round: Round) {
       :blocked(rows) = @ask(:blocked) else panic("blocked always reports")
       skips = rows.map(row => Request.skip(row.key, row.id, discard: false))
       expect @ask_many(load, skips).all(reply => reply is :done | :refused(:disk_full))
+    }
+    :requeue => {
+      requeues = @kept().map(row => Request.requeue(row.key, row.id, none))
+      expect @ask_many(load, requeues)
+        .all(reply => reply is :stored(_) | :refused(:disk_full | :not_earliest))
     }
   }
 }
@@ -322,6 +327,24 @@ test "a plain skip is accepted just when it leaves the reserve that README.md gi
   expect machine.ask(request) == :refused(:disk_full) and Fs.files == before
   machine.leave_room(needed)
   expect machine.ask(request) == :done
+}
+
+test "a requeue is accepted just when it leaves the reserve, and room is its last refusal" {
+  var machine = Machine(4 << 20)
+  machine.keep_many(2, "x")
+  needed =
+    records.encode(3, "ann", "x").size + stated_reserve(["ann"]) + stated_room_to_keep("ann", "")
+  machine.leave_room(needed - 1)
+  before = copy Fs.files
+  expect machine.ask_all([3, 2, 1].map(id => Request.requeue("ann", id, none)))
+    == [:refused(:not_skipped), :refused(:not_earliest), :refused(:disk_full)]
+  expect machine.free_room() == needed - 1 and Fs.files == before
+  machine.leave_room(needed)
+  expect machine.ask(:requeue("ann", 1, none)) == :stored(Stored { id: 3 })
+
+  Fs.files.retain((path, _) => not path.starts_with("q/skipped-"))
+  machine.leave_room(0)
+  expect machine.ask(:requeue("ann", 2, none)) == :refused(:no_body)
 }
 
 test "puts that share a commit count each other's records, whether or not those are written yet" {

@@ -214,6 +214,27 @@ pub fn Transaction.keep(edit self, key: Text, id: Int, record: List<u8>?, now: M
   @files.write(@folder, @queue.state.kept[id].location else panic("it has a body"), saved)
 }
 
+// Puts a kept message again with this body, and returns its new id.
+pub fn Transaction.requeue(edit self, key: Text, id: Int, body: Str, now: Moment) -> Int {
+  claim before records.Files.write(_, _, location, _) {
+    (old @queue).state.segments.is_free_from(location)
+  }
+
+  claim before records.Files.write(_, _, _, record) {
+    record == records.encode((old @queue).state.last_id + 1, key, body)[..]
+  }
+
+  claim if succeeds { records.Files.write returned _ }
+
+  new_id = @queue.state.last_id + 1
+  record = records.encode(new_id, key, body)
+  @check_room(record, @queue.backlog_after_requeue(key, id))
+  @avoid_lost_segment(@queue.state.lanes.get(key)?.place else :main)
+  @apply(:requeue(key, id, record.size, now))
+  @files.write(@folder, @queue.state.lanes[key].last().location, record)
+  new_id
+}
+
 pub fn Transaction.kept_body(edit self, id: Int) -> Text? {
   kept = @queue.state.kept[id]
   @body(kept.key, try kept.message(id))

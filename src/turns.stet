@@ -95,7 +95,7 @@ fn apply_while_waiting(edit queue: Queue, change: Change, key: Text) {
 
   spec before = queue
   queue.apply(change) catch _ { return }
-  prove if change is :put(k, _, _) {
+  prove if change is :put(k, _, _) | :requeue(k, _, _, _) {
     queue.new_ids(k) == before.new_ids(k) + [queue.state.last_id]
       or queue.new_ids(k) == before.new_ids(k)
       or queue.new_ids(k) == []
@@ -103,7 +103,7 @@ fn apply_while_waiting(edit queue: Queue, change: Change, key: Text) {
 
   proof lanes.last_has_largest_id(before.state.lanes[key])
   prove if stage is :fresh(id) { id <= before.state.last_id }
-  prove if change is :put(k, _, _) {
+  prove if change is :put(k, _, _) | :requeue(k, _, _, _) {
     queue.places_up_to(stage, k) <= before.places_up_to(stage, k)
   }
 
