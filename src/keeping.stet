@@ -19,6 +19,18 @@ pub fn Queue.kept_for(self, age: Duration, now: Moment) -> List<Int> {
   })
 }
 
+// The kept messages that have records in each of these segments.
+pub fn Queue.kept_in(self, ids: Set<SegmentId>) -> Map<SegmentId, Deque<Message>> {
+  var found = Map<SegmentId, Deque<Message>>()
+  for id, kept in @state.kept {
+    if kept.message(id) is some(message) and ids.has(message.location.segment) {
+      found.get_or_insert(message.location.segment, Deque()).push_back(message)
+    }
+  }
+
+  found
+}
+
 // Fails unless that key has a kept message with that id.
 fn Queue.check_kept(self, key: Text, id: Int) {
   if not (@state.kept.get(id) is some(kept) and kept.key == key) { fail Refusal.not_skipped }
@@ -79,6 +91,12 @@ fn Queue.requeue(edit self, key: Text, id: Int, size: RecordSize, at: Moment) {
   kept = @remove_kept(id)
   @put(key, size, at)
   @state.original_ids[@state.last_id] = kept.original_id
+}
+
+fn Queue.move_kept(edit self, id: Int) {
+  if not @state.kept.has(id) { fail Refusal.not_skipped }
+  kept = @remove_kept(id)
+  @add_kept(id, kept, kept.location?.size)
 }
 
 fn Queue.add_kept(edit self, id: Int, take kept: Kept, size: RecordSize?) {

@@ -97,6 +97,7 @@ claim never uses records.Files.write except [
   store.Transaction.park,
   store.Transaction.keep,
   store.Transaction.requeue,
+  store.Transaction.move_kept,
 ]
 
 const refused: u8 = 1

@@ -57,13 +57,14 @@ pub type Change =
   | keep(key: Text, id: Int, size: RecordSize?, at: Moment)  // a skip that keeps its message
   | discard(key: Text, id: Int)
   | requeue(key: Text, id: Int, size: RecordSize, at: Moment)
+  | move_kept(id: Int)
 
 spec fn Change.is_about(self, key: Text) -> Bool {
   match self {
     :put(k, _, _) | :offer(k, _) | :wake(k, _) | :park(k) => k == key
     :skip(k, _) | :keep(k, _, _, _) | :replace(k, _, _) | :requeue(k, _, _, _) => k == key
     :acknowledge(receipt) | :reject(receipt, _, _) => receipt.key == key
-    :seal_main | :seal_parked | :seal_skipped | :discard(_, _) => false
+    :seal_main | :seal_parked | :seal_skipped | :discard(_, _) | :move_kept(_) => false
   }
 }
 
@@ -524,6 +525,7 @@ pub fn Queue.apply(edit self, change: Change) {
       @check_requeue(key, id)
       @requeue(key, id, size, at)
     }
+    :move_kept(id) => @move_kept(id)
   }
 }
 

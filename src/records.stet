@@ -130,5 +130,6 @@ pub fn Files.sync(edit self) {
   if @main_tail.take() is some(tail) { tail.close() }
   if @parked_tail.take() is some(tail) { tail.close() }
   if @skipped_tail.take() is some(tail) { tail.close() }
+  @last_read = none  // Its file may be deleted next, which frees no room while it's open.
   @free_on_disk = none
 }

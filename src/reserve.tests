@@ -474,3 +474,42 @@ test "a purge shrinks the journal, even if the queue isn't drained" {
   _ = machine.ask_all([:put("bo", "x"), :purge(0s)])
   expect journal_size() < 1000
 }
+
+fn Machine.skipped_bytes(edit self) -> Int {
+  :status(status) = @ask(:status) else panic("status always reports")
+  status.skipped.bytes
+}
+
+// Discards all of the first `count` messages but every nth.
+fn Machine.thin_out(edit self, count: Size, nth: Int, per_commit: Size) {
+  discards = ids_up_to(count).filter(id => id % nth != 0).map(id => Request.discard("ann", id))
+  for asked in discards.chunks(per_commit) { expect @ask_all(asked).all(reply => reply is :done) }
+}
+
+test "discarding gives room back, even while a segment is away" {
+  set_time_limit(120s)
+  var machine = Machine(100 << 20, segment_size: 100_000)
+  body = "x".repeat(10_000)
+  machine.keep_many(1000, body)
+
+  // The third segment has messages 19 to 27.
+  path = "q/{io.list_names("q").filter(name => name.starts_with("skipped-"))[2]}"
+  taken = if each(false, true) { Fs.files.swap_remove(path) } else { none }
+  machine.thin_out(1000, nth: 20, per_commit: each(10, 1000))
+  expect machine.skipped_bytes() < 1_500_000 and Stderr.write.calls.is_empty()
+
+  if taken is some(contents) { Fs.files[path] = contents }
+  machine.store = Store.open("q")
+  expect machine.kept().map(row => row.id) == ids_up_to(50).map(n => 20 * n)
+  expect machine.kept().all(row => row.body == body)
+}
+
+test "kept messages are repacked as soon as one segment's can leave the reserve" {
+  var machine = Machine(100 << 20, segment_size: 100_000)
+  machine.keep_many(30, "x".repeat(30_000))
+  spare = each(30_000, 40_000)
+  machine.leave_room(stated_reserve([]) + 10 * stated_room_to_keep("ann", "") + spare)
+  machine.thin_out(30, nth: 3, per_commit: 30)
+  expect (machine.skipped_bytes() < 810_000) == (spare == 40_000)
+  expect Stderr.write.calls.size == if spare == 40_000 { 0 } else { 1 }
+}

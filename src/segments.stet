@@ -27,6 +27,8 @@ pub spec fn Location.uses(self, address: Address) -> Int {
 // `live_bytes` is the part of `size` that belongs to unfinished or kept messages.
 pub data Segment { size: Size = 0, live_bytes: Size = 0 }
 
+pub fn Segment.is_sparse(self) -> Bool { 2 * @live_bytes < @size }
+
 pub type SegmentSize = Int where it >= 1
 
 pub type Segments {
@@ -120,12 +122,12 @@ pub fn Segments.release(edit self, location: Location) {
   if segment.live_bytes == 0 { _ = @in_use.swap_remove(location.segment) }
 }
 
-// Keys share the parked segments, so one that stays blocked can keep a segment that's otherwise
+// A key that stays blocked, or a message that stays kept, can hold a segment that's otherwise
 // finished. This is true once such waste is more than what's live, plus a segment at each end.
-pub fn Segments.needs_repacking(self) -> Bool {
+pub fn Segments.needs_repacking(self, place: Place) -> Bool {
   var live = 0, wasted = 0
   for id, segment in @in_use {
-    if id.place != :parked { continue }
+    if id.place != place { continue }
     live += segment.live_bytes
     wasted += segment.size - segment.live_bytes
   }

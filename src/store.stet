@@ -8,8 +8,8 @@ import ./layout
 import ./queue { Backlog, Change, Queue, Refusal, Settings }
 import ./records
 import ./reserve
-import ./segments { Place }
-import ./survey { Survey }
+import ./segments { Place, SegmentId }
+import ./survey { Obstacle, Survey }
 
 // The folder has this file, which is a queue's or is named like one.
 pub data AlreadyExists { name: Text }
@@ -275,7 +275,15 @@ fn Transaction.tidy(edit self, edit warnings: List<Text>) {
   }
 
   @park_blocked_keys(edit warnings)
-  if @queue.state.segments.needs_repacking() { @repack(edit warnings) }
+  if @queue.state.segments.needs_repacking(:parked) { @repack(edit warnings) }
+
+  // On a disk that's nearly full, each round frees room for the next.
+  while @queue.state.segments.needs_repacking(:skipped) {
+    @repack_kept(edit warnings)
+    if @changes.is_empty() { return }
+    @commit()
+    @remove_unused_files()
+  }
 }
 
 fn Transaction.new_survey(self) -> Survey {
@@ -290,7 +298,7 @@ fn Transaction.park_blocked_keys(edit self, edit warnings: List<Text>) {
   var survey = @new_survey(), has_warned = false
   for key in keys {
     lane = @queue.state.lanes[key]
-    survey.admit(@folder, lane) catch obstacle {
+    survey.admit(@folder, lane.messages) catch obstacle {
       if not has_warned {
         why = "the key of message {lane.first().id} can't be parked: {obstacle.describe()}"
         warnings.push(put_off(why))
@@ -314,7 +322,7 @@ fn Transaction.repack(edit self, edit warnings: List<Text>) {
   var survey = @new_survey(), keys = List<Text>()
   for key, lane in @queue.state.lanes {
     if lane.place != :parked { continue }
-    survey.admit(@folder, lane) catch obstacle {
+    survey.admit(@folder, lane.messages) catch obstacle {
       warnings.push(put_off("the parked segments can't be repacked: {obstacle.describe()}"))
       return
     }
@@ -348,6 +356,47 @@ fn Transaction.park(edit self, key: Text) {
       else fail @folder.error(layout.segment_name(source.segment), :changed)
     @files.write(@folder, @queue.state.lanes[key].messages[at].location, record)
   }
+}
+
+// Empties the sparse segments of kept messages, as far as it can. Nothing ever has to finish a kept
+// message, so waiting for a segment that's lost could hold the others' room for good.
+fn Transaction.repack_kept(edit self, edit warnings: List<Text>) {
+  var survey = @new_survey(), chosen = Set<SegmentId>(), lacks_room = false
+  for id, segment in @queue.state.segments.in_use {
+    if id.place != :skipped or not segment.is_sparse() { continue }
+    match survey.obstacle_to(@folder, id, segment) {
+      none => _ = chosen.add(id)
+      some(:no_room) => lacks_room = true
+      some(:unreadable(_)) => {}
+    }
+  }
+
+  if chosen.is_empty() {
+    why = "the skipped segments can't be repacked: {Obstacle.no_room.describe()}"
+    if lacks_room { warnings.push(put_off(why)) }
+    return
+  }
+
+  for _, messages in @queue.kept_in(chosen) {
+    survey.admit(@folder, messages) catch _ { continue }
+    if @changes.is_empty() { @seal(:skipped) }
+    for message in messages { @move_kept(message) }
+  }
+}
+
+fn Transaction.move_kept(edit self, message: Message) {
+  claim before records.Files.write(_, _, location, _) {
+    (old @queue).state.segments.is_free_from(location)
+  }
+
+  claim before records.Files.write(_, _, _, record) {
+    last records.Files.read returned found and found is some(saved) and saved[..] == record
+  }
+
+  record = @files.read(@folder, message.location)
+    else fail @folder.error(layout.segment_name(message.location.segment), :changed)
+  @apply(:move_kept(message.id)) catch _ { panic("a kept message can be moved") }
+  @files.write(@folder, @queue.state.kept[message.id].location else panic("it has a body"), record)
 }
 
 fn Transaction.remove_unused_files(self) {

@@ -1,11 +1,11 @@
-// Finds out which keys' messages can be copied, before any are. A copy that fails partway takes its
+// Finds out which messages can be copied, before any are. A copy that fails partway takes its
 // whole commit with it, and would be made again after every change.
 import io
-import ./lanes { Lane }
+import ./lanes { Message }
 import ./layout
 import ./records
 import ./reserve
-import ./segments { Location, SegmentId, SegmentSize }
+import ./segments { Location, Segment, SegmentId, SegmentSize }
 
 pub type Obstacle = no_room | unreadable(SegmentId)
 
@@ -33,10 +33,10 @@ pub fn Survey.new(folder: io.Folder, spare: Int, segment_size: SegmentSize) -> S
   Survey { room: reserve.free_room(folder) - spare, segment_size }
 }
 
-// Sets room aside for a copy of the lane's records, or fails with what's in its way.
-pub fn Survey.admit(edit self, folder: io.Folder, lane: Lane) {
+// Sets room aside for a copy of the messages' records, or fails with what's in its way.
+pub fn Survey.admit(edit self, folder: io.Folder, messages: Deque<Message>) {
   var size = 0, left_in_segment = @left_in_segment
-  for message in lane.messages {
+  for message in messages {
     if message.location.size > left_in_segment {
       size += block_size
       left_in_segment = @segment_size
@@ -49,19 +49,31 @@ pub fn Survey.admit(edit self, folder: io.Folder, lane: Lane) {
   if size > @room { fail Obstacle.no_room }
 
   // A lost file is found first, so that a long backlog isn't read up to it after every change.
-  for message in lane.messages {
+  for message in messages {
     if not @has_file_for(folder, message.location) {
       fail Obstacle.unreadable(message.location.segment)
     }
   }
 
-  for message in lane.messages {
+  for message in messages {
     record = @files.read(folder, message.location) catch _ { none }
     if record is none { fail Obstacle.unreadable(message.location.segment) }
   }
 
   @room -= size
   @left_in_segment = left_in_segment
+}
+
+// What's in the way of emptying a segment, as far as can be told without finding its messages.
+pub fn Survey.obstacle_to(
+  edit self,
+  folder: io.Folder,
+  id: SegmentId,
+  segment: Segment,
+) -> Obstacle? {
+  whole = Location { segment: id, offset: 0, size: segment.size }
+  if not @has_file_for(folder, whole) { return :unreadable(id) }
+  if block_size + segment.live_bytes > @room { :no_room } else { none }
 }
 
 fn Survey.has_file_for(edit self, folder: io.Folder, location: Location) -> Bool {
