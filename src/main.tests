@@ -1086,3 +1086,108 @@ test "the commands for kept messages end no lease" with scenarios {
     expect keyq("ack 2.1.ann") == ""
   })
 }
+
+fn everything() -> Text { "{contents()}; {kept_bodies()}" }
+
+// Each starts from "!b, ; 1=a 3=c".
+table Keeping    | arguments: Str            | after: Str {
+  keep           | "skip ann 2"              | ", ; 1=a 2=b 3=c"
+  drop           | "skip ann 2 --discard"    | ", ; 1=a 3=c"
+  requeue_parked | "requeue ann 1"           | "!b a, ; 3=c"
+  requeue_main   | "requeue bo 3 --body new" | "!b, new; 1=a"
+  discard        | "discard ann 1"           | "!b, ; 3=c"
+  purge          | "purge --older-than 0s"   | "!b, ; "
+}
+
+fn with_two_kept(scene: fn()) {
+  with_one_kept(() => {
+    expect take_next() == "2.1.ann b" and keyq("fail 2.1.ann") == ""
+    take_fail_skip("bo", 3)
+    scene()
+  })
+}
+
+test "whatever fails, a message is never both kept and unfinished, or neither" with scenarios {
+  set_time_limit(120s)
+  command = each(Keeping.all)
+  with_two_kept(() => {
+    result = simulate(() => run_command("q {command.arguments}"))
+    if each(true, false) { scenarios.power_loss() }
+    survived = everything()
+    expect survived == command.after or (result.exit_code != 0 and survived == "!b, ; 1=a 3=c")
+
+    // An operator who doesn't know whether it was done can just run it again.
+    _ = run_command("q {command.arguments}")
+    scenarios.power_loss()
+    expect everything() == command.after
+  })
+}
+
+test "whatever fails while kept messages are repacked, none loses its body" with scenarios {
+  with_queue("--segment-size 200", () => {
+    // Each of ann's messages shares a segment with a long one of bo's.
+    for id in 1..=10 {
+      (key, body) = if id % 2 == 1 { ("ann", "{id}") } else { ("bo", "x".repeat(150)) }
+      put_all(["{key} {body}"])
+      take_fail_skip(key, id)
+    }
+
+    for id in [2, 4, 6] { expect keyq("discard bo {id}") == "" }
+    expect rows_of<Status>("status")[0].skipped.segments == 5
+    result = simulate(() => run_command("q discard bo 8"))
+    scenarios.power_loss()
+    is_done = not kept_bodies().contains("8=")
+    expect is_done or result.exit_code != 0
+
+    // A repack that was interrupted is finished by the next change.
+    _ = keyq(if is_done { "put cy next" } else { "discard bo 8" })
+    expect rows_of<Status>("status")[0].skipped.segments == 2
+    expect kept_bodies() == "1=1 3=3 5=5 7=7 9=9 10={"x".repeat(150)}"
+  })
+}
+
+test "two operators at once act as if one ran after the other" with scenarios {
+  other = each(Keeping.all)
+  with_two_kept(() => {
+    scenarios.check_concurrent("q requeue ann 1", "q {other.arguments}", reads: ["q status"])
+  })
+}
+
+test "a plain skip or a requeue with no room stops a batch, and the rest need none" with scenarios {
+  with_two_kept(() => {
+    leave_room(100_000)
+    lines = [
+      `{"op":"skip","key":"bo","id":3}`,
+      each(
+        `{"op":"skip","key":"ann","id":2,"discard":false}`,
+        `{"op":"requeue","key":"bo","id":3}`,
+      ),
+      `{"op":"purge","older_than":0}`,
+    ]
+
+    result = run_command("q batch", lines.join("\n") + "\n")
+    expect result.exit_code == 1
+    expect result.stdout.lines()
+      == [`{"refused":"not_blocked","why":"that key isn't blocked"}`, disk_full_line]
+    expect everything() == "!b, ; 1=a 3=c"
+
+    for command in [Keeping.drop, :discard, :purge] { _ = keyq(command.arguments) }
+    expect everything() == ", ; "
+  })
+}
+
+test "only the commands that need a kept body read it" with scenarios {
+  with_two_kept(() => {
+    scenarios.main_host().edit_disk(disk => disk.denied = [kept_segment])
+    for arguments in ["skipped", "requeue ann 1"] {
+      expect run_command("q {arguments}").exit_code == 3
+    }
+
+    for arguments in ["status", "blocked", "show ann", "skipped --after 3", "put bo d"] {
+      _ = keyq(arguments)
+    }
+
+    expect keyq("skip ann 2") == "" and drain() == ", d"
+    _ = keyq(each("requeue ann 1 --body z", "discard ann 1"))
+  })
+}

@@ -34,3 +34,8 @@ check 0 '' fail "$receipt" --reason "$odd $(printf 'caf\351')"
 check 0 '' replace "$odd" 2 "b$odd"
 "$PROGRAM" q show "$odd" | grep -F "\"body\":\"b$odd\""
 check 0 '' skip "$odd" 2
+"$PROGRAM" q skipped --key "$odd" | grep -F "\"body\":\"b$odd\""
+check 2 '' requeue "$odd" 2 --body "$(printf 'caf\351')"
+check 2 '' requeue "$odd" 2 --body -h
+check 0 '{"id":3}' requeue "$odd" 2 --body="-$odd"
+"$PROGRAM" q show "$odd" | grep -F "\"body\":\"-$odd\""
