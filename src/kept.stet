@@ -65,12 +65,14 @@ pub fn Order.remove(edit self, key: Text, original_id: Int, id: Int) {
   if @by_key[key].first() is none { _ = @by_key.swap_remove(key) }
 }
 
-pub fn Order.has_earlier(self, key: Text, original_id: Int) -> Bool {
+// The original id and the id of a key's earliest message.
+pub fn Order.first(self, key: Text) -> (Int, Int)? {
+  claim if result is some((original_id, id)) { @has(key, original_id, id) }
   claim every o: Int, id: Int {
-    if @has(key, o, id) and o < original_id { result }
+    if @has(key, o, id) { result is some((earliest, _)) and earliest <= o }
   }
 
-  @by_key.get(key) is some(entries) and entries.first() is some(first) and first.key.0 < original_id
+  (try @by_key.get(key)).first()?.key
 }
 
 // The ids of the first messages whose original ids are above `after`, for one key or for all.

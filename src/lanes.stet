@@ -75,6 +75,10 @@ pub proof fn last_has_largest_id(lane: Lane) {
   claim every i in 0..lane.messages.size { lane.messages[i].id <= lane.last().id }
 }
 
+pub proof fn first_has_smallest_id(lane: Lane) {
+  claim every i in 0..lane.messages.size { lane.first().id <= lane.messages[i].id }
+}
+
 pub spec fn Lane.bytes_in(self, segment: SegmentId) -> Int {
   @messages.items().sum(message => message.location.bytes_in(segment))
 }
@@ -141,6 +145,7 @@ pub fn Lane.push(edit self, edit segments: Segments, id: Int, size: RecordSize, 
 pub fn Lane.advance(edit self, edit segments: Segments) {
   require @messages.size > 1
   claim (old self).ids() == [(old self).first().id] + @ids() and @last() == (old self).last()
+  claim @first().id > (old self).first().id
   claim every segment: SegmentId {
     others_bytes(self, segments, segment) == others_bytes(old self, old segments, segment)
   }

@@ -1,4 +1,4 @@
-// The proof that two unfinished messages never share a byte of a file.
+// The proof that two messages never share a byte of a file.
 part of queue
 
 // `spare` is at least 0 in a new queue, no change lowers it, and `restore` keeps the state as it
@@ -36,6 +36,22 @@ pub proof fn messages_share_no_byte(
   prove identical(state.lanes.values()[at_a], state.lanes[a])
   prove identical(state.lanes.values()[at_b], state.lanes[b])
   items_are_within_sum(state.lanes.values(), at_a, at_b, lane => lane.uses(address))
+}
+
+// Kept messages have segments of their own, so they could overlap only each other.
+pub proof fn kept_messages_share_no_byte(state: State, address: Address, a: Int, b: Int) {
+  require state.spare(address) >= 0, state.kept.has(a) and state.kept.has(b)
+  require state.kept[a].uses(address) == 1 and state.kept[b].uses(address) == 1
+  claim a == b
+
+  prove state.lanes.values().sum(lane => lane.uses(address)) >= 0
+
+  at_a = state.kept.keys().find(a) else 0
+  at_b = state.kept.keys().find(b) else 0
+  prove state.kept.keys()[at_a] == a and state.kept.keys()[at_b] == b
+  prove state.kept.values()[at_a] == state.kept[a]
+  prove state.kept.values()[at_b] == state.kept[b]
+  items_are_within_sum(state.kept.values(), at_a, at_b, kept => kept.uses(address))
 }
 
 pub spec fn State.has_byte(self, key: Text, at: Int, address: Address) -> Bool {

@@ -94,7 +94,9 @@ pub data State {
 spec fn State.is_consistent(self) -> Bool {
   (every _, lane in @lanes {
     lane.last().id <= @last_id and @allows_stage(lane, lane.stage)
-  }) and every id: SegmentId { @segments.live_bytes(id) == @bytes_in(id) }
+  })
+    and (every id, kept in @kept { @allows_kept(id, kept) })
+    and every id: SegmentId { @segments.live_bytes(id) == @bytes_in(id) }
 }
 
 spec fn State.bytes_in(self, id: SegmentId) -> Int {
@@ -140,6 +142,9 @@ pub type Queue {
   claim every key: Text {
     @to_park.has(key) == (@state.lanes.get(key) is some(lane) and lane.needs_parking())
   }
+  claim every key: Text, original_id: Int, id: Int {
+    @kept_order.has(key, original_id, id) == @state.keeps(key, original_id, id)
+  }
 
 pub fn Queue.new(settings: Settings) -> Queue {
   claim every address: Address { result.state.spare(address) >= 0 }
@@ -170,9 +175,9 @@ pub fn Queue.restore(take state: State) -> Queue? {
     key_bytes += key.size
   }
 
+  if not state.kept.all((id, kept) => state.allows_kept(id, kept)) { return none }
   kept_size = state.kept_size()
-  var kept_order = Order()
-  for id, kept in state.kept { kept_order.add(kept.key, kept.original_id, id) }
+  kept_order = state.kept_order()
 
   if state.segments.agrees_with(tally_bytes(state)) {
     Queue { state, schedule, to_park, message_count, key_bytes, kept_order, kept_size }
@@ -338,6 +343,7 @@ pub fn Queue.receipt(self, key: Text) -> Receipt? {
 
 pub fn Queue.apply(edit self, change: Change) {
   claim if fails { identical(self, old self) }
+  claim never fails Refusal.disk_full
 
   // A message joins its key at the end, and only leaves from the front, when it's acknowledged or
   // skipped.
@@ -376,8 +382,31 @@ pub fn Queue.apply(edit self, change: Change) {
         room.is_free_from(@state.lanes[key].last().location)
       :replace(key, _, _) => room.is_free_from(@state.lanes[key].first().location)
       :park(key) => every it in @state.lanes[key].messages { room.is_free_from(it.location) }
+      :keep(_, id, _, _) | :move_kept(id) => @has_new_record(id, old self)
       else => true
     }
+  }
+
+  // A message is kept from its skip until it's requeued or discarded, and only its location
+  // changes.
+  claim if succeeds {
+    every id: Int {
+      match change {
+        :keep(key, i, size, at) if i == id => @has_just_kept(key, id, size, at, old self)
+        :requeue(_, i, _, _) | :discard(_, i) if i == id => not @state.kept.has(id)
+        :move_kept(i) if i == id => @has_only_moved(id, old self)
+        else => @state.kept.get(id) == (old @state).kept.get(id)
+      }
+    }
+  }
+
+  claim if change is :discard(key, id) { succeeds == ((old @state).kept.get(id)?.key == key) }
+
+  // A key's earliest kept message can be requeued, and no other. It keeps its original id.
+  claim if change is :requeue(key, id, _, _) { succeeds == (old @state).is_earliest_kept(key, id) }
+
+  claim if succeeds and change is :requeue(_, id, _, _) {
+    @state.original_ids.get(@state.last_id) == (old @state).kept[id].original_id
   }
 
   // A put is never refused, and a message that's ready can be offered. It's its key's earliest.
@@ -542,11 +571,14 @@ fn Queue.check_offender(self, key: Text, id: Int) {
 spec fn Queue.changed_only(self, key: Text, before: Queue) -> Bool {
   (every k: Text {
     k == key or identical(@state.lanes.get(k), before.state.lanes.get(k))
-  })
-    and every address: Address {
-      @state.spare(address) >= before.state.spare(address)
-        and @state.segments.spent(address) >= before.state.segments.spent(address)
-    }
+  }) and @reused_no_byte(before)
+}
+
+spec fn Queue.reused_no_byte(self, before: Queue) -> Bool {
+  every address: Address {
+    @state.spare(address) >= before.state.spare(address)
+      and @state.segments.spent(address) >= before.state.segments.spent(address)
+  }
 }
 
 spec fn Queue.kept_messages(self, key: Text, before: Queue) -> Bool {
@@ -554,14 +586,19 @@ spec fn Queue.kept_messages(self, key: Text, before: Queue) -> Bool {
     and (@place(key) == before.place(key) or @place(key) == :parked)
 }
 
+spec fn Queue.has_put(self, key: Text, before: Queue) -> Bool {
+  @state.last_id == before.state.last_id + 1
+    and @is_blocked(key) == before.is_blocked(key)
+    and @unfinished(key) == before.unfinished(key) + [@state.last_id]
+    and @stage(key) == (before.stage(key) else :fresh(@state.last_id))
+    and @place(key) == (before.place(key) else :main)
+    and @state.lanes.get(key) is some(lane)
+    and before.state.segments.is_free_from(lane.last().location)
+    and @receipt(key) == before.receipt(key)
+}
+
 fn Queue.put(edit self, key: Text, size: RecordSize, at: Moment) {
-  claim @changed_only(key, old self) and @state.last_id == old @state.last_id + 1
-  claim @is_blocked(key) == (old self).is_blocked(key)
-  claim @unfinished(key) == (old self).unfinished(key) + [@state.last_id]
-  claim @stage(key) == ((old self).stage(key) else :fresh(@state.last_id))
-  claim @place(key) == ((old self).place(key) else :main)
-  claim (old @state).segments.is_free_from(@state.lanes[key].last().location)
-  claim @receipt(key) == (old self).receipt(key)
+  claim @changed_only(key, old self) and @has_put(key, old self)
 
   @state.last_id += 1
   @message_count += 1
@@ -590,15 +627,23 @@ fn Queue.offer(edit self, key: Text, until: Moment) {
   @set_stage(key, :out(until))
 }
 
+spec fn Queue.has_finished_first(self, key: Text, before: Queue) -> Bool {
+  not @is_blocked(key)
+    and before.state.lanes.get(key) is some(lane)
+    and before.unfinished(key) == [lane.first().id] + @unfinished(key)
+    and match @stage(key) {
+      none => true
+      some(:fresh(_)) => before.place(key) == :main
+      some(:returning(turn)) => turn > before.state.last_turn and @place(key) == :parked
+      some(_) => false
+    }
+}
+
 fn Queue.finish_first(edit self, key: Text) {
   proved require not @is_in(key, :fresh)
-  claim @changed_only(key, old self) and not @is_blocked(key)
-  claim (old self).unfinished(key) == [(old @state).lanes[key].first().id] + @unfinished(key)
-  claim match @stage(key) {
-    none => true
-    some(:fresh(_)) => (old self).place(key) == :main
-    some(:returning(turn)) => turn > old @state.last_turn and @place(key) == :parked
-    some(_) => false
+  claim @changed_only(key, old self) and @has_finished_first(key, old self)
+  claim if @state.lanes.get(key) is some(rest) {
+    rest.first().id > (old @state).lanes[key].first().id
   }
 
   _ = @to_park.swap_remove(key)
@@ -614,6 +659,8 @@ fn Queue.finish_first(edit self, key: Text) {
   }
 
   lane.advance(edit @state.segments)
+  prove @changed_only(key, old self)
+  prove (old self).unfinished(key) == [(old @state).lanes[key].first().id] + @unfinished(key)
   match lane.place {
     :main => @set_stage(key, :fresh(lane.first().id))
     :parked => @join_rotation(key)
@@ -672,6 +719,7 @@ fn Queue.join_rotation(edit self, key: Text) {
 
 fn Queue.set_stage(edit self, key: Text, stage: Stage) {
   proved require if @state.lanes.get(key) is some(lane) { @state.allows_stage(lane, stage) }
+  claim @changed_only(key, old self) and @kept_messages(key, old self)
 
   earlier = replace(edit @state.lanes[key].stage, stage)
   @schedule.remove(key, earlier)
@@ -683,11 +731,19 @@ pub proof fn messages_keep_their_segments(queue: Queue) {
   claim every _, lane in queue.state.lanes {
     every message in lane.messages { queue.state.segments.in_use.has(message.location.segment) }
   }
+
+  claim every _, kept in queue.state.kept {
+    if kept.location is some(location) { queue.state.segments.in_use.has(location.segment) }
+  }
 }
 
 pub proof fn only_messages_keep_a_segment(queue: Queue, id: SegmentId) {
   require queue.state.segments.in_use.has(id)
-  claim any _, lane in queue.state.lanes {
-    any message in lane.messages { message.location.segment == id }
+  claim if id.place == :skipped {
+    any _, kept in queue.state.kept { kept.location?.segment == id }
+  } else {
+    any _, lane in queue.state.lanes {
+      any message in lane.messages { message.location.segment == id }
+    }
   }
 }

@@ -97,6 +97,8 @@ fn retry_at(stage: Stage, now: Moment) -> (Retry, Moment?) {
 
 // A key's first unfinished messages.
 pub fn list(edit transaction: Transaction, key: Text, limit: Size) -> List<Listed> {
+  claim transaction.is_as_it_was(old transaction)
+
   count = min(transaction.queue.state.lanes.get(key)?.messages.size else 0, limit)
   List.filled_by(count, at => {
     message = transaction.queue.state.lanes[key].messages[at]
@@ -117,6 +119,8 @@ pub fn skipped(
   after: Int,
   limit: Size,
 ) -> List<Skipped> {
+  claim transaction.is_as_it_was(old transaction)
+
   ids = transaction.queue.kept_order.ids(of_key, after, limit)
   ids.map(id => {
     body = transaction.kept_body(id)

@@ -1,7 +1,7 @@
 // What can be asked of a queue, and its replies.
 import json { Json }
 import ./layout
-import ./queue { Period, Queue, Receipt, Refusal }
+import ./queue { Change, Period, Queue, Receipt, Refusal }
 import ./receipts
 import ./records
 import ./reports { Blocked, Listed, Skipped, Status }
@@ -65,6 +65,24 @@ pub fn answer(edit transaction: Transaction, request: Request, now: Moment) -> R
     }
   }
 
+  // A plain skip's message is kept until a reply says that it's requeued, discarded or purged.
+  claim if succeeds {
+    every id: Int {
+      after = transaction.queue.state.kept.get(id)
+      match (request, result) {
+        (:skip(key, i, false), :done) if i == id => after?.key == key and after?.skipped_at == now
+        (:requeue(_, i, _), :stored(_)) | (:discard(_, i), :done) if i == id => after is none
+        (:purge(age), _) if is_old_enough(before, id, age, now) => after is none
+        else => after == before.state.kept.get(id)
+      }
+    }
+  }
+
+  // A key's kept messages are requeued only in their original order.
+  claim if succeeds and result is :stored(_) and request is :requeue(key, id, _) {
+    before.state.is_earliest_kept(key, id)
+  }
+
   // A failure that's accepted blocks its key, for at least the first delay from now.
   claim if succeeds and result is :done and request is :reject(text, _) {
     receipts.parse(text) is some(receipt)
@@ -119,6 +137,10 @@ spec fn has_failed(queue: Queue, key: Text, now: Moment) -> Bool {
   if queue.stage(key) is some(:out(until)) { until <= now } else { queue.is_blocked(key) }
 }
 
+spec fn is_old_enough(queue: Queue, id: Int, age: Duration, now: Moment) -> Bool {
+  queue.state.kept.get(id) is some(kept) and (age == 0s or now - kept.skipped_at >= age)
+}
+
 spec fn is_still_out(before: Queue, after: Queue, key: Text) -> Bool {
   after.stage(key) == before.stage(key) and after.receipt(key) == before.receipt(key)
 }
@@ -147,9 +169,28 @@ spec fn only_time_passed(before: Queue, after: Queue, now: Moment) -> Bool {
   }
 }
 
+spec fn has_same_kept(before: Queue, after: Queue) -> Bool {
+  every id: Int { after.state.kept.get(id) == before.state.kept.get(id) }
+}
+
+spec fn has_same_messages(before: Queue, after: Queue) -> Bool {
+  has_same_kept(before, after)
+    and every key: Text { after.unfinished(key) == before.unfinished(key) }
+}
+
+spec fn leaves_other_keys(before: Queue, after: Queue, key: Text) -> Bool {
+  every k: Text { k == key or after.unfinished(k) == before.unfinished(k) }
+}
+
+spec fn honors_leases(before: Queue, after: Queue, now: Moment) -> Bool {
+  every key: Text {
+    if before.stage(key) is some(:out(until)) and now < until { is_still_out(before, after, key) }
+  }
+}
+
 fn carry_out(edit transaction: Transaction, request: Request, now: Moment) -> Reply {
   match request {
-    :put(key, body) => return :stored(Stored { id: transaction.put(key, body, now) })
+    :put(key, body) => return :stored(put(edit transaction, key, body, now))
     :lend(lease) => return :delivery(lend(edit transaction, now, lease))
     :acknowledge(receipt) => transaction.apply(:acknowledge(read_receipt(receipt)))
     :reject(receipt, reason) => transaction.apply(:reject(read_receipt(receipt), now, reason))
@@ -158,11 +199,7 @@ fn carry_out(edit transaction: Transaction, request: Request, now: Moment) -> Re
       pass_time(edit transaction, now)
       transaction.apply(:skip(key, id))
     }
-    :replace(key, id, body) => {
-      check_room_to_replace(edit transaction, key, id, body, now)
-      pass_time(edit transaction, now)
-      transaction.replace(key, id, body)
-    }
+    :replace(key, id, body) => replace_body(edit transaction, key, id, body, now)
     :blocked => return :blocked(reports.blocked(transaction.queue.state, now))
     :show(key, limit) => return :listed(reports.list(edit transaction, key, limit))
     :status => return :status(reports.status(transaction.queue.state, now))
@@ -176,28 +213,71 @@ fn carry_out(edit transaction: Transaction, request: Request, now: Moment) -> Re
   :done
 }
 
-// This comes before any lease is ended, so that its refusal changes nothing. A replacement that's
-// going to be refused for another reason needs no room.
-fn check_room_to_replace(
-  edit transaction: Transaction,
-  key: Text,
-  id: Int,
-  body: Str,
-  now: Moment,
-) {
+fn put(edit transaction: Transaction, key: Text, body: Str, now: Moment) -> Stored {
+  spec start = (old transaction).queue
+  claim honors_leases(start, transaction.queue, now) and has_same_kept(start, transaction.queue)
+  claim if fails Refusal(_) { transaction.is_as_it_was(old transaction) }
+  claim if succeeds {
+    transaction.queue.unfinished(key) == start.unfinished(key) + [result.id]
+      and leaves_other_keys(start, transaction.queue, key)
+  }
+
+  Stored { id: transaction.put(key, body, now) }
+}
+
+// It finds its room before any lease is ended, so that that refusal changes nothing. A replacement
+// that's going to be refused for another reason needs no room.
+fn replace_body(edit transaction: Transaction, key: Text, id: Int, body: Str, now: Moment) {
+  spec start = (old transaction).queue
+  claim has_same_messages(start, transaction.queue) and honors_leases(start, transaction.queue, now)
+  claim if succeeds {
+    start.unfinished(key).first() == id and has_failed(start, key, now)
+  }
+
+  claim if fails Refusal.disk_full { transaction.is_as_it_was(old transaction) }
+  claim before records.Files.write(_, _, _, written) {
+    Transaction.check_room(record: written) returned _
+  }
+
   if is_offender(transaction.queue, key, id, now) {
     transaction.check_room(records.encode(id, key, body), transaction.queue.backlog())
   }
+
+  pass_time(edit transaction, now)
+  transaction.replace(key, id, body)
 }
 
 // Whether an operator can change this message, once the leases that are over have been ended.
 fn is_offender(queue: Queue, key: Text, id: Int, now: Moment) -> Bool {
+  claim result == (queue.unfinished(key).first() == id and has_failed(queue, key, now))
+
   lane = queue.state.lanes.get(key) else return false
   lane.first().id == id and lane.is_blocked_at(now) and not lane.is_out_at(now)
 }
 
 // A plain skip. Like a replace, it finds its room before any lease is ended.
 fn keep(edit transaction: Transaction, key: Text, id: Int, now: Moment) {
+  spec start = (old transaction).queue
+  claim honors_leases(start, transaction.queue, now)
+  claim if fails Refusal(_) { has_same_messages(start, transaction.queue) }
+  claim if succeeds {
+    has_failed(start, key, now)
+      and start.unfinished(key) == [id] + transaction.queue.unfinished(key)
+      and leaves_other_keys(start, transaction.queue, key)
+      and transaction.queue.keeps_others(id, start)
+      and transaction.queue.state.kept.get(id) is some(kept)
+      and kept.key == key
+      and kept.skipped_at == now
+  }
+
+  claim if fails Refusal.disk_full { transaction.is_as_it_was(old transaction) }
+  claim before records.Files.write(_, _, _, written) {
+    Transaction.check_room(record: written) returned _
+  }
+
+  // A body is never given up for lost unless it has been looked for.
+  claim if succeeds { Transaction.body returned _ }
+
   var record: List<u8>? = none
   if is_offender(transaction.queue, key, id, now) {
     body = transaction.body(key, transaction.queue.state.lanes[key].first())
@@ -216,15 +296,43 @@ fn requeue(
   take new_body: Text?,
   now: Moment,
 ) -> Stored {
+  spec start = (old transaction).queue
+  claim honors_leases(start, transaction.queue, now)
+  claim if fails Refusal(_) { transaction.is_as_it_was(old transaction) }
+  claim if succeeds {
+    start.state.is_earliest_kept(key, id)
+      and transaction.queue.unfinished(key) == start.unfinished(key) + [result.id]
+      and leaves_other_keys(start, transaction.queue, key)
+      and transaction.queue.keeps_others(id, start)
+      and not transaction.queue.state.kept.has(id)
+  }
+
   transaction.queue.check_requeue(key, id)
   body = new_body else transaction.kept_body(id) else fail Refusal.no_body
   Stored { id: transaction.requeue(key, id, body, now) }
 }
 
 fn purge(edit transaction: Transaction, older_than: Age, now: Moment) -> Purged {
+  spec before = (old transaction).queue
+  claim only_time_passed(before, transaction.queue, now)
+  claim every id: Int {
+    after = transaction.queue.state.kept.get(id)
+    if is_old_enough(before, id, older_than, now) {
+      after is none
+    } else {
+      after == before.state.kept.get(id)
+    }
+  }
+
   ids = transaction.queue.kept_for(older_than, now)
-  for id in ids {
-    transaction.apply(:discard(transaction.queue.state.kept[id].key, id))
+  for at, id in ids {
+    invariant every other: Int {
+      after = transaction.queue.state.kept.get(other)
+      if ids[..at].has(other) { after is none } else { after == before.state.kept.get(other) }
+    }
+
+    change = Change.discard(transaction.queue.state.kept[id].key, id)
+    transaction.apply(change) catch _ { panic("a kept message can be discarded") }
   }
 
   Purged { discarded: ids.size }
@@ -234,6 +342,7 @@ fn purge(edit transaction: Transaction, older_than: Age, now: Moment) -> Purged 
 // a late one still counts if nobody has needed the message meanwhile.
 fn pass_time(edit transaction: Transaction, now: Moment) {
   claim succeeds and transaction.queue.due_change(now) is none
+  claim has_same_kept((old transaction).queue, transaction.queue)
   claim only_time_passed((old transaction).queue, transaction.queue, now)
   claim every key: Text {
     if has_failed(transaction.queue, key, now) { has_failed((old transaction).queue, key, now) }
@@ -247,6 +356,7 @@ fn read_receipt(text: Str) -> Receipt { receipts.parse(text) else fail Refusal.s
 // Hands the next message to a worker. One that can't be read fails here as a worker would fail it,
 // so that it blocks only its own key.
 fn lend(edit transaction: Transaction, now: Moment, lease: Duration) -> Delivery {
+  claim has_same_kept((old transaction).queue, transaction.queue)
   claim only_time_passed((old transaction).queue, transaction.queue, now)
   claim if succeeds {
     is_lent((old transaction).queue, transaction.queue, result, now, lease)
@@ -262,7 +372,9 @@ fn lend(edit transaction: Transaction, now: Moment, lease: Duration) -> Delivery
 
   // It's refused only if no key is ready, after those that are due have been woken.
   claim before Queue.next_key(_) { pass_time returned _ }
-  claim if fails { transaction.queue.next_key() is none }
+  claim if fails {
+    fails Refusal.nothing_ready and transaction.queue.next_key() is none
+  }
 
   pass_time(edit transaction, now)
 

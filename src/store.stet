@@ -174,6 +174,10 @@ pub fn Transaction.put(edit self, key: Text, body: Str, now: Moment) -> Int {
     record == records.encode((old @queue).state.last_id + 1, key, body)[..]
   }
 
+  claim before records.Files.write(_, _, _, written) {
+    Transaction.check_room(record: written) returned _
+  }
+
   claim if succeeds { records.Files.write returned _ }
 
   id = @queue.state.last_id + 1
@@ -222,6 +226,10 @@ pub fn Transaction.requeue(edit self, key: Text, id: Int, body: Str, now: Moment
 
   claim before records.Files.write(_, _, _, record) {
     record == records.encode((old @queue).state.last_id + 1, key, body)[..]
+  }
+
+  claim before records.Files.write(_, _, _, written) {
+    Transaction.check_room(record: written) returned _
   }
 
   claim if succeeds { records.Files.write returned _ }
