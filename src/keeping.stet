@@ -173,7 +173,6 @@ fn Queue.keep_first(edit self, key: Text, size: RecordSize?, at: Moment) {
   id = @state.lanes[key].first().id
   kept = @state.first_as_kept(key, at)
   proof lanes.last_has_largest_id(@state.lanes[key])
-  prove id <= @state.last_id
   @finish_first(key)
   @add_kept(id, kept, size)
 }

@@ -48,9 +48,6 @@ pub proof fn kept_messages_share_no_byte(state: State, address: Address, a: Int,
 
   at_a = state.kept.keys().find(a) else 0
   at_b = state.kept.keys().find(b) else 0
-  prove state.kept.keys()[at_a] == a and state.kept.keys()[at_b] == b
-  prove state.kept.values()[at_a] == state.kept[a]
-  prove state.kept.values()[at_b] == state.kept[b]
   items_are_within_sum(state.kept.values(), at_a, at_b, kept => kept.uses(address))
 }
 
