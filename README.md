@@ -29,8 +29,12 @@ Build it with `stet build`, which writes tmp/main, and put that on your PATH as 
 | `take` | Lends the next message for `--lease` (30s). With no answer by then, it has failed |
 | `ack RECEIPT` | Finishes that message |
 | `fail RECEIPT` | Blocks its key until the message is finished. `--reason` is shown to the operator |
-| `skip KEY ID` | Drops the message that blocks a key |
+| `skip KEY ID` | Finishes the message that blocks a key, and keeps it, unless given `--discard` |
 | `replace KEY ID BODY` | Gives that message a new body, and makes it ready at once |
+| `skipped` | Lists the first `--limit` (20) kept messages by `original_id`. `--key` picks one key, and `--after N` the original ids above N |
+| `requeue KEY ID` | Puts a kept message again, with another `--body` if you like, and prints its new id |
+| `discard KEY ID` | Deletes a kept message |
+| `purge --older-than DURATION` | Deletes those skipped at least that long ago, or all for `0s`, and prints how many |
 | `blocked` | Lists each blocked key: why, since when, its next retry, and how much it holds up |
 | `show KEY` | Lists the key's first `--limit` (20) unfinished messages, and the segment that each is in |
 | `status` | Counts the keys, messages and segments |
@@ -39,32 +43,56 @@ Build it with `stet build`, which writes tmp/main, and put that on your PATH as 
 Output is lines of JSON. The exit code is 1 if the queue refuses, as when nothing is ready, 2 for a
 wrong command line or batch line, and 3 if a file or the output fails. Any number of commands may use
 one queue at once. If a key or a body could begin with `-`, write `put -- KEY BODY`. Without that,
-`-h` or `--help` is a wrong command line, unless nothing else follows the command's name.
+`-h` or `--help` is a wrong command line, unless nothing else follows the command's name. Join such
+a value to its option, as in `--body=BODY`.
 
 `blocked` and `status` count each lease and delay that's over as ended, just as the next `take` would,
 so they name a dead worker's key. They change nothing, and `main` and `parked` say where the messages
 really are.
 
 A busy producer or worker should keep a `batch` open. It takes the other commands, apart from `init`,
-as lines of JSON, with their operands and options as fields and `lease` in seconds. Each gets one line
-back, once its work is on disk.
+as lines of JSON, with their operands and options as fields. `lease` and `older_than` are in seconds, and
+`discard` is true or false. Each gets one line back, once its work is on disk.
 
     $ printf '%s\n' '{"op":"ack","receipt":"1.2.ann"}' '{"op":"take","lease":60}' '{"op":"take"}' | keyq q batch
     {"ok":true}
     {"ok":{"receipt":"2.1.ann","key":"ann","id":2,"attempt":1,"body":"phone=555"}}
     {"refused":"nothing_ready","why":"no message is ready"}
 
+## Skipped messages
+
+A message that's skipped is kept, to be audited or sent again. It's never offered, and holds up no key.
+Its row in `skipped` has `key`, `id`, `original_id`, `put_at`, `skipped_at`, `failures`, `reason` and its
+latest `body`, which is null if it's damaged or missing. If the body can't be read for another reason, a
+plain `skip` exits with 3 and the message stays unfinished.
+
+A requeued message is a new one, with no failures, behind all of its key's unfinished ones. So that a
+worker can tell that it's an old update, `take` and `show` give its `original_id`, the id that it first
+had. `requeue` gets the first of these refusals that applies, and `discard` can get the first:
+
+| Refusal | When |
+|-|-|
+| `not_skipped` | That key has no kept message with that `id` |
+| `not_earliest` | The key has a kept message with a smaller `original_id` |
+| `no_body` | The body is null, and there's no `--body` |
+| `disk_full` | It would use the reserve |
+
+A queue from a build that kept nothing opens as it is. Once this build has changed it, that one can't
+open it again.
+
 ## When the disk fills
 
 The queue keeps a reserve of free room, so that workers can finish all that it has accepted:
 
 > 256 KiB, plus the journal's size, plus 200 bytes for each unfinished message, plus 1 KiB and eight
-> times its length in bytes for each key that has one.
+> times its length in bytes for each key that has one, plus 512 bytes and four times the length of its
+> key and its reason for each kept message.
 
-A `put` or a `replace` that would use the reserve changes nothing, and is refused as `disk_full`, with
-exit code 1. A batch prints that refusal and stops, also with 1, so that a later put can't leave a gap in
-its key. Parking and repacking wait until they can leave the reserve too. No other request is refused
-for it. Room comes back a segment at a time, so choose a small `--segment-size` for a small disk.
+A `put`, `replace`, `requeue` or plain `skip` that would use the reserve changes nothing, and is refused
+as `disk_full`, with exit code 1. A batch prints that refusal and stops, also with 1, so that a later put
+can't leave a gap in its key. Parking and repacking wait until they can leave the reserve too. No other
+request is refused for it, so a full disk can be emptied with `skip --discard`, `discard` and `purge`.
+Room comes back a segment at a time, so choose a small `--segment-size` for a small disk.
 
 The reserve covers any number of failures and dead workers, on every key at once. It doesn't cover:
 
@@ -76,12 +104,16 @@ The reserve covers any number of failures and dead workers, on every key at once
 
 ## How it's stored
 
-Bodies are checksummed records in the files `main-N` and `parked-N`. `journal-N` says where each
-unfinished message is, and what state its key is in. A change is committed by replacing the small file
+Bodies are checksummed records in the files `main-N`, `parked-N` and `skipped-N`. `journal-N` says where
+each message is, and what state its key is in. A change is committed by replacing the small file
 `head`, which says how much of the journal counts. So parking copies the records, and one commit then
 makes the copies the real ones. A segment is deleted with its last unfinished message, and the parked
 segments are repacked when over half of their room is finished. A key that can't be copied, for lack
 of room or of one of its files, stays where it is, with a warning.
+
+A `skipped-N` has only kept bodies, and the rest of each row is in the journal. Those segments are
+deleted and repacked at the same points, but a repack empties just the ones that are over half free, and
+doesn't wait for one that's lost.
 
 Parking and repacking pause the whole queue, and leases run on meanwhile. Parking 1 GB took 2.5 s. So
 choose a lease that's longer than the work plus the copying of your largest backlog, or a healthy key's
@@ -89,7 +121,8 @@ lease may run out, which blocks that key.
 
 The index of unfinished messages is held in memory, and each run loads it. With a million 100-byte
 messages, that took 0.1 s with a thousand keys, and 0.5 s and 240 MB with half a million blocked keys.
-A batch put those messages in 3 s, and drained them in 5 s.
+A batch put those messages in 3 s, and drained them in 5 s. Kept messages are in that index too, but not
+their bodies. Loading 20,000 took 10 ms, and a million, each with its own key, took 0.8 s and 500 MB.
 
 ## What's proved
 
@@ -98,7 +131,7 @@ These are proved of the queue's state in memory, for every sequence of changes:
 - **Order.** The message that's offered is its key's earliest unfinished one, and the key has no other
   out. A message leaves only from the front, when its current delivery is acknowledged or it's skipped.
 - **One place.** A key's messages are all listed once, in order, and all in the main log or all parked.
-  A segment is counted as in use exactly while an unfinished message is in it. No two unfinished
+  A segment is counted as in use exactly while an unfinished or kept message is in it. No two
   messages share a byte, and neither a byte nor a finished segment is ever given out again.
 - **No key holds up another.** A change to one key leaves the others as they were, a key is only held
   back by its own failure or delivery, and if any key is ready then one is chosen.
@@ -108,6 +141,9 @@ These are proved of the queue's state in memory, for every sequence of changes:
   delay is over joins the back of its line before the next take chooses.
 - **Retries back off.** A failure holds its key for between the first and the longest delay, unless an
   operator steps in. That the delay doubles is only tested.
+- **Kept messages.** No message is both kept and unfinished. A requeue removes a kept message and adds a
+  new one, behind its key's unfinished ones. It's accepted only if the key has no kept message with a
+  smaller original id. That an original id lasts from a requeue to the next skip is only tested.
 
 These are proved of every request, whether it's a command or in a batch:
 
@@ -118,10 +154,13 @@ These are proved of every request, whether it's a command or in a batch:
 - **Failures.** A `fail` that's accepted blocks its key, and holds it for at least the first delay.
 - **Operators.** Only a key's first message can be skipped or replaced, and only if it has failed or
   its lease has run out, and no worker's lease on it is still running.
-- **Looking.** `blocked`, `show` and `status` leave the state as it was, and add nothing to a commit.
-- **Room.** Only a `put` or a `replace` is refused as `disk_full`, and it then leaves the state as it was.
-  Neither writes a record until the check for room has passed it. That the check follows the reserve's
-  rule, and that the reserve is enough, are only tested.
+- **Keeping.** A plain `skip` that's accepted keeps its message. That stays as it is until a `requeue` or a
+  `discard` of it is accepted, or a `purge` finds it old enough. That its body is kept is only tested.
+- **Looking.** `blocked`, `show`, `skipped` and `status` leave the state as it was, and add nothing to a
+  commit.
+- **Room.** Only a `put`, `replace`, `requeue` or plain `skip` is refused as `disk_full`, and it then
+  leaves the state as it was. None writes a record until the check for room has passed it. That the check
+  follows the reserve's rule, and that the reserve is enough, are only tested.
 - **Replies.** A message is added or finished exactly when the reply says so, and a reply is printed
   only after its transaction has succeeded.
 
@@ -130,8 +169,8 @@ These are proved of what's saved:
 - A checkpoint, a change and a record each read back from their bytes, and a receipt from its text.
   Every state that a queue can have is accepted when it's loaded, and comes back as it was.
 - A record is written only at a place that the state counts as free, and each segment has its own file.
-- A `put` or a `replace` writes the record of the body that it was given, and parking writes only what
-  it has just read. That it read the right record is only tested.
+- A `put` or a `replace` writes the record of the body that it was given, and parking and repacking write
+  only what they have just read. That they read the right record is only tested.
 - Only files that are named like a journal or a segment are deleted, and never the current journal or a
   segment in use. What a change adds to the journal is synced before `head` is replaced.
 
@@ -144,7 +183,8 @@ messages overlap, so across runs that rests on the journal giving back what was 
 That the files hold what the state says, and so that bodies come back intact and answers survive a
 crash, is tested. So are the locking, what the reports say, the reading of arguments and batch lines, all
 output but the `take` command's, that a valid request isn't refused on its way to the queue, that blocked
-keys do get parked, and that a file is only ever cut back to its committed size.
+keys do get parked, that discarding gives room back, and that a file is only ever cut back to its
+committed size.
 
 - Generated runs, with power cuts, are compared with a plain list that predicts every reply. They have
   one request or many in a commit, and try every four steps that can follow a failure before its key is
@@ -156,9 +196,9 @@ keys do get parked, and that a file is only ever cut back to its committed size.
   be (src/store.tests).
 - Simulated disks with 4 KiB blocks are filled, with keys, bodies and segments of many sizes. Every key
   then fails, loses its worker, or is skipped or replaced, and no write may run out of room on the way to
-  an empty queue (src/reserve.tests).
-- The built program is run with workers that keep being killed, with a large backlog, and with warnings
-  that nobody reads (test/).
+  an empty queue. Others are filled with kept messages, and purged (src/reserve.tests).
+- The built program is run with workers that keep being killed, with a large backlog, with many kept
+  messages, and with warnings that nobody reads (test/).
 
 ## What's checked at run time
 
