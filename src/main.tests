@@ -4,6 +4,7 @@ import json
 import server/scenarios {
   CommandResult, becomes_true, read_file_bytes, run_command, start_command, wait, write_file,
 }
+import sim
 import ./records
 import ./reports { Blocked, Listed, Skipped, Status, Usage }
 
@@ -1133,15 +1134,22 @@ test "whatever fails while kept messages are repacked, none loses its body" with
     }
 
     for id in [2, 4, 6] { expect keyq("discard bo {id}") == "" }
-    expect rows_of<Status>("status")[0].skipped.segments == 5
+    before = rows_of<Status>("status")[0].skipped
+    expect before.segments == 5
     result = simulate(() => run_command("q discard bo 8"))
     scenarios.power_loss()
     is_done = not kept_bodies().contains("8=")
     expect is_done or result.exit_code != 0
 
-    // A repack that was interrupted is finished by the next change.
+    // A repack that couldn't read a segment may have freed enough without it.
+    live = 5 * records.encode(1, "ann", "1").size + records.encode(10, "bo", "x".repeat(150)).size
+    has_passed_over = live < rows_of<Status>("status")[0].skipped.bytes < before.bytes
+    expect sim.had_generated_fault() or not has_passed_over
+
+    // One that was interrupted is finished by the next change.
     _ = keyq(if is_done { "put cy next" } else { "discard bo 8" })
-    expect rows_of<Status>("status")[0].skipped.segments == 2
+    usage = rows_of<Status>("status")[0].skipped
+    expect (has_passed_over or usage.segments == 2) and usage.bytes <= 2 * live + 2 * 200
     expect kept_bodies() == "1=1 3=3 5=5 7=7 9=9 10={"x".repeat(150)}"
   })
 }
