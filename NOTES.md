@@ -1,7 +1,11 @@
 # Notes
 
 ## Open questions
-None.
+- Should `retry` send a key that's already ready to the back of the rotation? Its ticket says that a retried
+  key goes there, but rule 4 lets only a change to its message cost a ready key its turn, and repeated
+  retries could starve it. So it keeps its place, and counts in `retried`.
+- Should `retry` take a message from a worker whose lease is running? Its ticket says every blocked key, but
+  rules 1 and 7 forbid that. So `retry KEY` gets `being_retried`, and `retry --all` leaves that key out.
 
 ## Rules that must always hold
 1. **Order.** A message is never offered until all earlier messages with its key are acknowledged or
@@ -15,7 +19,7 @@ None.
 4. **Fair turns.** Neither parked messages nor new ones can starve the others. A ready key that's nth in
    its line is served by the 2nth take, unless an operator changes its message.
 5. **Retries back off.** A failed message isn't offered again until its delay is over, unless an
-   operator replaces it.
+   operator replaces or retries it.
 6. **An answer is kept.** What a command has reported as done survives a crash or a power cut. A
    command that's cut short happens completely or not at all, and so does each of a batch's commits.
 7. **A lease is kept.** Until it's over, only its worker's answer ends it.
@@ -29,6 +33,8 @@ None.
     never offered, and holds up no key.
 13. **Requeues keep their order.** A key's kept messages are requeued only in their original order, and
     never ahead of its unfinished messages.
+14. **A retry changes no message.** It adds and finishes none, and changes no body or id. A `retry --all`
+    that's cut short has retried all of its keys or none.
 
 ## Other rules
 - Delivery is at least once. A lease that runs out counts as a failure, since a malformed message may
@@ -46,15 +52,16 @@ None.
 - A queue's settings are fixed by `init`. It refuses a folder that has a `head`, or a `journal-N`, `main-N`,
   `parked-N` or `skipped-N` where N is eight digits or more. Such a file that's added later is deleted as a
   leftover, and so is a `skipped-N` that was in an older build's queue.
-- Only `take`, `skip` and `replace` end the leases and delays that are over. Until one does, a late
+- Only `take`, `skip`, `replace` and `retry` end the leases and delays that are over. Until one does, a late
   `ack` or `fail` still counts, even after a report has shown its lease as ended.
 - Leases and delays follow the wall clock, so setting it back lengthens them.
 - A receipt is good for one answer. Repeating an `ack` or a `fail` is refused.
-- `skip` and `replace` are refused while a worker has the message, until its lease is over.
+- `skip`, `replace` and `retry KEY` are refused while a worker has the message, until its lease is over.
 - A replaced message keeps its id and its count of failures, and its key stays blocked until it's
   acknowledged or skipped.
-- A key joins the back of the rotation when its delay ends, when its message is replaced, and after each
-  parked message that it finishes. Delays that one command ends go in order of their ends, then by key.
+- A key joins the back of the rotation when its delay ends or a `retry` cuts it short, when its message is
+  replaced, and after each parked message that it finishes. Delays that are over go in order of their ends,
+  then by key. Those that `retry --all` cuts short follow, in the order that `blocked` lists them.
 - Parking follows a commit, so a key that's blocked and freed within one commit is never parked.
 - Once a key is parked, its new messages are parked too, until it has none left.
 - `held_messages` and `held_bytes` leave out the offending message. Bytes count whole records.
