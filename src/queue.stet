@@ -58,10 +58,11 @@ pub type Change =
   | discard(key: Text, id: Int)
   | requeue(key: Text, id: Int, size: RecordSize, at: Moment)
   | move_kept(id: Int)
+  | retry(key: Text)
 
 spec fn Change.is_about(self, key: Text) -> Bool {
   match self {
-    :put(k, _, _) | :offer(k, _) | :wake(k, _) | :park(k) => k == key
+    :put(k, _, _) | :offer(k, _) | :wake(k, _) | :park(k) | :retry(k) => k == key
     :skip(k, _) | :keep(k, _, _, _) | :replace(k, _, _) | :requeue(k, _, _, _) => k == key
     :acknowledge(receipt) | :reject(receipt, _, _) => receipt.key == key
     :seal_main | :seal_parked | :seal_skipped | :discard(_, _) | :move_kept(_) => false
@@ -478,6 +479,15 @@ pub fn Queue.apply(edit self, change: Change) {
         and not (old self).is_in(key, :out))
   }
 
+  // It's the same for a retry, which makes that message ready and changes nothing else about it.
+  claim if change is :retry(key) {
+    succeeds == ((old self).is_blocked(key) and not (old self).is_in(key, :out))
+  }
+
+  claim if succeeds and change is :retry(key) {
+    @is_in(key, :returning) and @changed_only_stage(key, old self)
+  }
+
   // A key is blocked from a message's failure until that same message is finished.
   claim if succeeds {
     every key: Text {
@@ -500,7 +510,7 @@ pub fn Queue.apply(edit self, change: Change) {
 
   claim every key: Text {
     if (old self).stage(key) is some(:resting(until)) and @stage(key) != :resting(until) {
-      change is :skip(_, _) | :keep(_, _, _, _) | :replace(_, _, _)
+      change is :skip(_, _) | :keep(_, _, _, _) | :replace(_, _, _) | :retry(_)
         or (change is :wake(_, at) and until <= at)
     }
   }
@@ -555,6 +565,13 @@ pub fn Queue.apply(edit self, change: Change) {
       @requeue(key, id, size, at)
     }
     :move_kept(id) => @move_kept(id)
+    :retry(key) => {
+      lane = @state.lanes.get(key) else fail Refusal.not_blocked
+      @check_offender(key, lane.first().id)
+
+      // A key that's ready keeps its place, or repeated retries could starve it.
+      if @is_in(key, :resting) { @join_rotation(key) }
+    }
   }
 }
 
@@ -584,6 +601,14 @@ spec fn Queue.reused_no_byte(self, before: Queue) -> Bool {
 spec fn Queue.kept_messages(self, key: Text, before: Queue) -> Bool {
   @unfinished(key) == before.unfinished(key)
     and (@place(key) == before.place(key) or @place(key) == :parked)
+}
+
+spec fn Queue.changed_only_stage(self, key: Text, before: Queue) -> Bool {
+  @state.lanes.get(key) is some(lane)
+    and before.state.lanes.get(key) is some(earlier)
+    and identical(lane.messages, earlier.messages)
+    and lane.attempts == earlier.attempts
+    and lane.blockage == earlier.blockage
 }
 
 spec fn Queue.has_put(self, key: Text, before: Queue) -> Bool {

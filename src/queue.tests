@@ -224,3 +224,22 @@ test "a purge takes what's at least that old, and 0s takes all even if the clock
   expect queue.kept_for(0s, now: start) == [1]
   expect queue.kept_for(Duration.from_ms(Int.max_value()), now: start + 2h) == []
 }
+
+test "a retry cuts a delay short, and leaves the blockage as it was" {
+  var queue = queue_of(["a", "b", "c"])
+  for _ in 0..2 { queue.fail_next() }
+  expect queue.apply(:retry(each("c", "nobody"))) fails :not_blocked
+
+  queue.apply(:retry("b"))
+  expect queue.state.lanes["b"].blockage == Blockage { since: start, failures: 1, reason: "bad" }
+  expect queue.stage("a") == :resting(start + 1s)
+  expect queue.take_next() == Receipt { key: "b", id: 2, attempt: 2 }
+  expect queue.apply(:retry("b")) fails :being_retried
+}
+
+test "retries can't starve a key that's ready" {
+  var queue = queue_of(["a", "b"])
+  for _ in 0..2 { queue.fail_next() }
+  for key in ["a", "b", "a"] { queue.apply(:retry(key)) }
+  expect queue.next_key() == "a"
+}
