@@ -21,6 +21,7 @@ type Operation =
   | requeue(Requeue)
   | discard(Discard)
   | purge(Purge)
+  | retry(Retry)
 
 data Put { key: Text, body: Text }
 
@@ -36,6 +37,7 @@ data Skipped { key: Text? = none, after: Int = 0, limit: Size = requests.default
 data Requeue { key: Text, id: Int, body: Text? = none }
 data Discard { key: Text, id: Int }
 data Purge { older_than: time.Seconds } where older_than >= 0s, "older_than can't be below 0"
+data Retry { key: Text }
 
 Operation is Json {
   tag = :member("op")
@@ -58,6 +60,7 @@ fn parse_request(line: [u8]) -> Request {
     :requeue(Requeue { key, id, body }) => :requeue(key, id, body)
     :discard(Discard { key, id }) => :discard(key, id)
     :purge(Purge { older_than }) => :purge(older_than)
+    :retry(Retry { key }) => :retry(key)
   }
 }
 
@@ -73,6 +76,7 @@ fn format_reply(reply: Reply) -> Text {
     :status(status) => json.encode(status)
     :skipped(rows) => json.encode(rows)
     :purged(purged) => json.encode(purged)
+    :retried(retried) => json.encode(retried)
   }
 
   "\{\"ok\":{result}}"

@@ -23,6 +23,7 @@ type Command =
   | reject(receipt: Text, FailOptions)  // report a failure, which blocks the message's key
   | skip(key: Utf8, id: Int, SkipOptions)  // set aside the message that blocks a key
   | replace(key: Utf8, id: Int, body: Utf8)  // give that message a new body, and retry it now
+  | retry(key: Utf8)  // cut short the delay of a blocked key
   | skipped(SkippedOptions)  // list the skipped messages that are kept
   | requeue(key: Utf8, id: Int, RequeueOptions)  // put a kept message again, as a new one
   | discard(key: Utf8, id: Int)  // delete a kept message
@@ -147,6 +148,7 @@ fn run(folder: Path, command: Command) -> u8 {
     :reject(receipt, options) => run_one(folder, :reject(receipt, as_typed(options.reason)))
     :skip(key, id, options) => run_one(folder, :skip(as_typed(key), id, options.discard))
     :replace(key, id, body) => run_one(folder, :replace(as_typed(key), id, as_typed(body)))
+    :retry(key) => run_one(folder, :retry(as_typed(key)))
     :skipped(SkippedOptions { key, after, limit }) =>
       run_one(folder, :skipped(key.map(it => as_typed(it)), after, limit))
     :requeue(key, id, options) =>
@@ -191,6 +193,7 @@ fn run_one(folder: Path, request: Request) {
     :status(status) => print_rows([status])
     :skipped(rows) => print_rows(rows)
     :purged(purged) => print_rows([purged])
+    :retried(retried) => print_rows([retried])
   }
 }
 

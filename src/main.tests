@@ -107,8 +107,7 @@ test "a put with a key and a body has stored its message if it exits with 0" wit
   })
 }
 
-const command_names =
-  "init put take ack fail skip replace skipped requeue discard purge blocked show status batch"
+const command_names = "init put take ack fail skip replace retry skipped requeue discard purge blocked show status batch"
 
 test "every command gives its help only when that's asked for alone" with scenarios {
   name = each(command_names.words().list())
@@ -1197,5 +1196,72 @@ test "only the commands that need a kept body read it" with scenarios {
 
     expect keyq("skip ann 2") == "" and drain() == ", d"
     _ = keyq(each("requeue ann 1 --body z", "discard ann 1"))
+  })
+}
+
+const long_delays = "--first-delay 1h --max-delay 8h"
+
+// Runs a scene in which bo's message 2 has failed, and then ann's 1, which holds up her 3.
+fn with_two_delayed(scene: fn()) {
+  with_queue(long_delays, () => {
+    put_all(["ann a", "bo b", "ann c"])
+    expect take_next() == "1.1.ann a" and take_next() == "2.1.bo b"
+    expect keyq("fail 2.1.bo --reason down") == ""
+    wait(1s)
+    expect keyq("fail 1.1.ann --reason down") == ""
+    scene()
+  })
+}
+
+fn retries() -> Text {
+  rows_of<Blocked>("blocked").map(row => "{row.key} {row.retry.name}").join(", ")
+}
+
+test "a retried key is ready at once, and stays blocked as it was" with scenarios {
+  with_two_delayed(() => {
+    expect_nothing_ready()
+    [bo, ann] = rows_of<Blocked>("blocked") else panic("two keys are blocked")
+    expect keyq("retry ann") == `{"retried":1}`
+    expect retries() == "bo delayed, ann ready" and (ann.failures, ann.reason) == (1, "down")
+    expect rows_of<Blocked>("blocked") == [bo, Blocked { ..ann, retry: :ready, until: none }]
+
+    expect keyq("take") == `{"receipt":"1.2.ann","key":"ann","id":1,"attempt":2,"body":"a"}`
+    expect_nothing_ready()
+    expect keyq("ack 1.2.ann") == ""
+    expect take_next() == "3.1.ann c"
+  })
+}
+
+test "a retried key's delay goes on doubling" with scenarios {
+  with_two_delayed(() => {
+    expect keyq("retry ann") == `{"retried":1}` and take_next() == "1.2.ann a"
+    wait(10s)
+    earliest = Clock.now()
+    expect keyq("fail 1.2.ann") == ""
+    latest = Clock.now()
+    ann = rows_of<Blocked>("blocked")[1]
+    expect ann.failures == 2 and ann.until is some(end) and earliest <= end - 2h <= latest
+
+    expect_nothing_ready()
+    expect keyq("retry ann") == `{"retried":1}` and take_next() == "1.3.ann a"
+  })
+}
+
+test "a retry never takes a message from its worker" with scenarios {
+  with_two_delayed(() => {
+    put_all(["cy d"])
+    expect keyq("retry ann") == `{"retried":1}`
+    expect take_next() == "1.2.ann a" and take_next() == "4.1.cy d"
+    expect_error("retry ann", 1, "a worker has that message now")
+    expect_error("retry cy", 1, "that key isn't blocked")
+    expect_nothing_ready()
+    expect keyq("ack 1.2.ann") == "" and keyq("ack 4.1.cy") == ""
+  })
+}
+
+test "a key that's ready keeps its turn when it's retried" with scenarios {
+  with_two_delayed(() => {
+    for key in ["ann", "bo", "ann"] { expect keyq("retry {key}") == `{"retried":1}` }
+    expect take_next() == "1.2.ann a" and take_next() == "2.2.bo b"
   })
 }

@@ -26,14 +26,17 @@ pub type Request =
   | requeue(key: Text, id: Int, new_body: Text?)
   | discard(key: Text, id: Int)
   | purge(older_than: Age)
+  | retry(key: Text)
 
 pub data Stored { id: Int }
 pub data Delivery { receipt: Text, key: Text, id: Int, original_id: Int?, attempt: Int, body: Text }
 pub data Purged { discarded: Int }
+pub data Retried { retried: Int }
 
 pub Stored is Json
 pub Delivery is Json
 pub Purged is Json
+pub Retried is Json
 
 pub type Reply =
   | done
@@ -45,6 +48,7 @@ pub type Reply =
   | status(Status)
   | skipped(List<Skipped>)
   | purged(Purged)
+  | retried(Retried)
 
 pub fn answer(edit transaction: Transaction, request: Request, now: Moment) -> Reply {
   spec before = (old transaction).queue
@@ -208,6 +212,7 @@ fn carry_out(edit transaction: Transaction, request: Request, now: Moment) -> Re
     :requeue(key, id, body) => return :stored(requeue(edit transaction, key, id, body, now))
     :discard(key, id) => transaction.apply(:discard(key, id))
     :purge(older_than) => return :purged(purge(edit transaction, older_than, now))
+    :retry(key) => return :retried(retry(edit transaction, key, now))
   }
 
   :done
@@ -336,6 +341,12 @@ fn purge(edit transaction: Transaction, older_than: Age, now: Moment) -> Purged 
   }
 
   Purged { discarded: ids.size }
+}
+
+fn retry(edit transaction: Transaction, key: Text, now: Moment) -> Retried {
+  pass_time(edit transaction, now)
+  transaction.apply(:retry(key))
+  Retried { retried: 1 }
 }
 
 // Ends the leases and the delays that are over. A worker's own answer doesn't come through here, so

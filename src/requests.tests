@@ -17,6 +17,7 @@ type Step =
   | reject(Customer)
   | skip(Customer, discard: Bool)
   | replace(Customer)
+  | retry(Customer)
   | requeue(Customer, nth: u8)
   | discard(Customer, nth: u8)
   | purge(seconds: u8)
@@ -146,6 +147,17 @@ fn Model.operate_on(edit self, at: Int, new_body: Text?, discard: Bool) -> Reply
   :done
 }
 
+fn Model.retry(edit self, key: Text) -> Reply {
+  @pass_time()
+  at = @first_of(key) else return :refused(:not_blocked)
+  if @items[at].failures == 0 { return :refused(:not_blocked) }
+  if @items[at].lease_ends is not none { return :refused(:being_retried) }
+
+  @items[at].retry_at = none
+  if not @rotation.has(key) { @rotation.push(key) }
+  :retried(Retried { retried: 1 })
+}
+
 fn Model.keep(edit self, item: Item) {
   Item { key, id, put_at, failures, reason, body, .. } = item
   original_id = item.original_id else id
@@ -241,6 +253,11 @@ fn World.operate_on(edit self, key: Text, skips: Bool, discard: Bool = false) {
   @send(if skips { :skip(key, id, discard) } else { :replace(key, id, body) }, expected)
 }
 
+fn World.retry(edit self, key: Text) {
+  expected = @model.retry(key)
+  @send(:retry(key), expected)
+}
+
 // The id of the key's nth kept message. If it has too few, this may be any message's.
 fn World.kept_id(self, key: Str, nth: u8) -> Int {
   @model.kept.filter(row => row.key == key).get(nth)?.id else nth
@@ -272,6 +289,7 @@ fn World.step(edit self, step: Step) {
     :reject(customer) => @answer_for(customer.name, is_handled: false)
     :skip(customer, discard) => @operate_on(customer.name, skips: true, discard: discard)
     :replace(customer) => @operate_on(customer.name, skips: false)
+    :retry(customer) => @retry(customer.name)
     :requeue(customer, nth) => @requeue(customer.name, nth)
     :discard(customer, nth) => @discard(customer.name, nth)
     :purge(seconds) => @purge(1s * seconds)
@@ -385,7 +403,7 @@ test "the reports are right at each second of two leases and their delays" {
 fn busy_steps(edit rng: random.Rng, count: Size, customers: Size) -> List<Step> {
   List.filled_by(count, _ => {
     customer = Customer.all[rng.below(customers)]
-    match rng.below(26) {
+    match rng.below(27) {
       0..=4 => Step.put(customer)
       5..=9 => :lend
       10..=12 => :acknowledge(customer)
@@ -397,6 +415,7 @@ fn busy_steps(edit rng: random.Rng, count: Size, customers: Size) -> List<Step> 
       21 => :discard(customer, u8(rng.below(3)))
       22 => :purge(u8(rng.below(100)))
       23..=24 => :requeue(customer, u8(rng.below(2)))
+      25 => :retry(customer)
       else => :power_cut
     }
   })
@@ -426,6 +445,7 @@ const anns_steps: List<Step> = [
   :skip(:ann, discard: false),
   :skip(:ann, discard: true),
   :replace(:ann),
+  :retry(:ann),
   :wait(20),
 ]
 

@@ -31,6 +31,7 @@ check 0 '{"id":2}' put "$odd" "a$odd"
 check 0 "{\"receipt\":\"$receipt\",\"key\":\"$odd\",\"id\":2,\"attempt\":1,\"body\":\"a$odd\"}" take
 check 0 '' fail "$receipt" --reason "$odd $(printf 'caf\351')"
 "$PROGRAM" q blocked | grep -F "\"reason\":\"$odd caf$(printf '\357\277\275')\""
+check 0 '{"retried":1}' retry "$odd"
 check 0 '' replace "$odd" 2 "b$odd"
 "$PROGRAM" q show "$odd" | grep -F "\"body\":\"b$odd\""
 check 0 '' skip "$odd" 2
