@@ -37,7 +37,9 @@ data Skipped { key: Text? = none, after: Int = 0, limit: Size = requests.default
 data Requeue { key: Text, id: Int, body: Text? = none }
 data Discard { key: Text, id: Int }
 data Purge { older_than: time.Seconds } where older_than >= 0s, "older_than can't be below 0"
-data Retry { key: Text }
+
+data Retry { key: Text? = none, all: Bool = false }
+  where all == (key is none), "give either a key or all"
 
 Operation is Json {
   tag = :member("op")
@@ -60,7 +62,8 @@ fn parse_request(line: [u8]) -> Request {
     :requeue(Requeue { key, id, body }) => :requeue(key, id, body)
     :discard(Discard { key, id }) => :discard(key, id)
     :purge(Purge { older_than }) => :purge(older_than)
-    :retry(Retry { key }) => :retry(key)
+    :retry(Retry { key: some(key), .. }) => :retry(key)
+    :retry(_) => :retry_all
   }
 }
 

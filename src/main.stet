@@ -23,7 +23,7 @@ type Command =
   | reject(receipt: Text, FailOptions)  // report a failure, which blocks the message's key
   | skip(key: Utf8, id: Int, SkipOptions)  // set aside the message that blocks a key
   | replace(key: Utf8, id: Int, body: Utf8)  // give that message a new body, and retry it now
-  | retry(key: Utf8)  // cut short the delay of a blocked key
+  | retry(RetryOptions)  // make the message that blocks a key ready at once
   | skipped(SkippedOptions)  // list the skipped messages that are kept
   | requeue(key: Utf8, id: Int, RequeueOptions)  // put a kept message again, as a new one
   | discard(key: Utf8, id: Int)  // delete a kept message
@@ -50,6 +50,11 @@ data FailOptions {
 data SkipOptions {
   discard: Bool,  // don't keep it
 }
+
+data RetryOptions {
+  key: Utf8?,  // the blocked key
+  all: Bool,   // retry every blocked key
+} where all == (key is none), "give either a key or --all"
 
 data SkippedOptions {
   key: Utf8?,                            // list only this key's
@@ -84,6 +89,7 @@ Command is cli.Cli {
 }
 
 InitOptions is cli.Cli { segment_size as "--segment-size BYTES" }
+RetryOptions is cli.Cli { key as "KEY" }
 
 // Nothing else deletes a file, so its claim about what it keeps covers the whole program.
 claim never uses io.Folder.remove except [store.Transaction.remove_unused_files]
@@ -148,7 +154,8 @@ fn run(folder: Path, command: Command) -> u8 {
     :reject(receipt, options) => run_one(folder, :reject(receipt, as_typed(options.reason)))
     :skip(key, id, options) => run_one(folder, :skip(as_typed(key), id, options.discard))
     :replace(key, id, body) => run_one(folder, :replace(as_typed(key), id, as_typed(body)))
-    :retry(key) => run_one(folder, :retry(as_typed(key)))
+    :retry(options) =>
+      run_one(folder, if options.key is some(key) { :retry(as_typed(key)) } else { :retry_all })
     :skipped(SkippedOptions { key, after, limit }) =>
       run_one(folder, :skipped(key.map(it => as_typed(it)), after, limit))
     :requeue(key, id, options) =>

@@ -335,6 +335,19 @@ pub fn Queue.keys_to_park(self) -> List<Text> {
   @to_park.keys()
 }
 
+// The blocked keys whose messages no worker has, in the order of the `blocked` report.
+pub fn Queue.keys_to_retry(self) -> List<Text> {
+  var found = List<(Moment, Int, Text)>()
+  for key, lane in @state.lanes {
+    if lane.blockage is some(blockage) and lane.stage is not :out(_) {
+      found.push((blockage.since, lane.first().id, key))
+    }
+  }
+
+  found.sort()
+  found.map(((_, _, key)) => key)
+}
+
 // The receipt of the key's message that a worker has now.
 pub fn Queue.receipt(self, key: Text) -> Receipt? {
   lane = try @state.lanes.get(key)

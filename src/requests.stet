@@ -27,6 +27,7 @@ pub type Request =
   | discard(key: Text, id: Int)
   | purge(older_than: Age)
   | retry(key: Text)
+  | retry_all
 
 pub data Stored { id: Int }
 pub data Delivery { receipt: Text, key: Text, id: Int, original_id: Int?, attempt: Int, body: Text }
@@ -213,6 +214,7 @@ fn carry_out(edit transaction: Transaction, request: Request, now: Moment) -> Re
     :discard(key, id) => transaction.apply(:discard(key, id))
     :purge(older_than) => return :purged(purge(edit transaction, older_than, now))
     :retry(key) => return :retried(retry(edit transaction, key, now))
+    :retry_all => return :retried(retry_all(edit transaction, now))
   }
 
   :done
@@ -347,6 +349,17 @@ fn retry(edit transaction: Transaction, key: Text, now: Moment) -> Retried {
   pass_time(edit transaction, now)
   transaction.apply(:retry(key))
   Retried { retried: 1 }
+}
+
+// It leaves out a key whose message a worker has, since that lease has to be kept.
+fn retry_all(edit transaction: Transaction, now: Moment) -> Retried {
+  pass_time(edit transaction, now)
+  keys = transaction.queue.keys_to_retry()
+  for key in keys {
+    transaction.apply(:retry(key)) catch _ { panic("it's blocked, and no worker has it") }
+  }
+
+  Retried { retried: keys.size }
 }
 
 // Ends the leases and the delays that are over. A worker's own answer doesn't come through here, so

@@ -18,6 +18,7 @@ type Step =
   | skip(Customer, discard: Bool)
   | replace(Customer)
   | retry(Customer)
+  | retry_all
   | requeue(Customer, nth: u8)
   | discard(Customer, nth: u8)
   | purge(seconds: u8)
@@ -158,6 +159,23 @@ fn Model.retry(edit self, key: Text) -> Reply {
   :retried(Retried { retried: 1 })
 }
 
+// The messages that block their keys, as `blocked` lists them.
+fn Model.offenders(self) -> List<Item> {
+  @items
+    .filter(item => item.failures > 0)
+    .sorted_by(item => (item.first_failed_at else panic("it has failed"), item.id))
+}
+
+fn Model.retry_all(edit self) -> Reply {
+  @pass_time()
+  var retried = 0
+  for item in @offenders() {
+    if @retry(item.key) is :retried(_) { retried += 1 }
+  }
+
+  :retried(Retried { retried })
+}
+
 fn Model.keep(edit self, item: Item) {
   Item { key, id, put_at, failures, reason, body, .. } = item
   original_id = item.original_id else id
@@ -258,6 +276,11 @@ fn World.retry(edit self, key: Text) {
   @send(:retry(key), expected)
 }
 
+fn World.retry_all(edit self) {
+  expected = @model.retry_all()
+  @send(:retry_all, expected)
+}
+
 // The id of the key's nth kept message. If it has too few, this may be any message's.
 fn World.kept_id(self, key: Str, nth: u8) -> Int {
   @model.kept.filter(row => row.key == key).get(nth)?.id else nth
@@ -290,6 +313,7 @@ fn World.step(edit self, step: Step) {
     :skip(customer, discard) => @operate_on(customer.name, skips: true, discard: discard)
     :replace(customer) => @operate_on(customer.name, skips: false)
     :retry(customer) => @retry(customer.name)
+    :retry_all => @retry_all()
     :requeue(customer, nth) => @requeue(customer.name, nth)
     :discard(customer, nth) => @discard(customer.name, nth)
     :purge(seconds) => @purge(1s * seconds)
@@ -332,9 +356,7 @@ fn World.check_kept(edit self) {
 fn World.check_reports(edit self) {
   var ended = copy @model
   ended.pass_time()
-  failed = ended.items
-    .filter(item => item.failures > 0)
-    .sorted_by(item => (item.first_failed_at else panic("it has failed"), item.id))
+  failed = ended.offenders()
 
   :blocked(rows) = @ask(:blocked) else panic("blocked always reports")
   expect rows.map(row => row.id) == failed.map(item => item.id)
@@ -403,7 +425,7 @@ test "the reports are right at each second of two leases and their delays" {
 fn busy_steps(edit rng: random.Rng, count: Size, customers: Size) -> List<Step> {
   List.filled_by(count, _ => {
     customer = Customer.all[rng.below(customers)]
-    match rng.below(27) {
+    match rng.below(28) {
       0..=4 => Step.put(customer)
       5..=9 => :lend
       10..=12 => :acknowledge(customer)
@@ -416,6 +438,7 @@ fn busy_steps(edit rng: random.Rng, count: Size, customers: Size) -> List<Step> 
       22 => :purge(u8(rng.below(100)))
       23..=24 => :requeue(customer, u8(rng.below(2)))
       25 => :retry(customer)
+      26 => :retry_all
       else => :power_cut
     }
   })
@@ -454,6 +477,22 @@ test "any four steps can follow a failure in its commit, before its key is parke
   var steps: List<Step> = [:reject(:ann)]
   for _ in 0..4 { steps.push(each(anns_steps)) }
   check_commits([[:put(:ann), :put(:bo), :lend], steps])
+}
+
+test "retrying all keys is right, whether each is delayed, ready, out or has lost its worker" {
+  set_time_limit(120s)
+  var steps: List<Step> = [:put(:cy), :put(:ann), :put(:bo), :lend, :lend, :lend]
+  for _ in 0..3 {
+    customer = each(Customer.all)
+    steps.push(:reject(customer))
+    steps += each(sequels_to_failure(customer))
+  }
+
+  check_commits([steps, [:retry_all], [:lend, :lend, :lend, :lend]])
+}
+
+fn sequels_to_failure(customer: Customer) -> List<List<Step>> {
+  [[], [:wait(1)], [:wait(20)], [:retry(customer)], [:retry(customer), :lend]]
 }
 
 const steps_to_keep: List<Step> = [:lend, :reject(:ann), :skip(:ann, discard: false)]
