@@ -972,12 +972,15 @@ const older_queue: List<(Text, Text)> = [
   ("parked-00000002", "g9hdeaDfogFDYW5uQWG3UCVzg9hdeaDfogJDYW5uQWIb1nDY"),
 ]
 
+fn write_queue(files: [(Text, Text)]) {
+  for (name, text) in files {
+    write_file("q/{name}", codec.from_base64(text) else panic("not base64"))
+  }
+}
+
 test "a queue from before messages were kept opens with none" with scenarios {
   scenarios.run(main, autostart: false, () => {
-    for (name, text) in older_queue {
-      write_file("q/{name}", codec.from_base64(text) else panic("not base64"))
-    }
-
+    write_queue(older_queue)
     expect keyq("skipped") == ""
     expect keyq("fail 2.1.ann") == "" and keyq("skip ann 2") == ""
     expect kept_bodies() == "2=b"
@@ -1337,4 +1340,55 @@ test "a retry leaves kept messages alone" with scenarios {
     expect keyq("skipped") == kept and kept_bodies() == "1=a"
     expect take_next() == "3.1.ann c" and take_next() == "2.2.bo b"
   })
+}
+
+// The last build with no `retry` wrote these. It kept ann's message 1, and delayed bo's 2 and then
+// her 3 for a century.
+const queue_before_retry: List<(Text, Text)> = [
+  ("head", "hTYEhgrnSIer/PoBABhKG9k00cMZFQHQ7cec"),
+  (
+    "journal-00000001",
+    "iA4TTRfbIGJO7oE4r2jGk9eDh0qoU9alHgAAMVEuygweAAAxUS7KDBsAAAABAGBghn8Q9R2nKXIxONPW2wDg"
+      + "4OBgGwAAAAFgAADDnPBDYW5uEh5NVZECiWQGw5zwQmJvER6YZJECiWQGw5zwQ2FubhIeam+RAolkBsIECENh"
+      + "bm4eykVbBIlkBsIECEJibx4kUFsEiWQGw/JPg9hdjWR5oAIBQmJvHr+kkQKJZAZEZG93bsHBbUJib8PyT4PY"
+      + "XY1keaABAUNhbm4e2LCRAolkBkRkb3duwcFtQ2FubsQzekNhbm4BEh5mw5ECiWQGwgQIQ2Fubh5DqVsEiWQG"
+      + "w/JPg9hdjWR5oAMBQ2Fubh6C+5ECiWQGQA==",
+  ),
+  ("parked-00000002", "g9hdeaDfogJCYm9BYlRlsICD2F15oN+iAUNhbm5BYbdQJXOD2F15oN+iA0Nhbm5BY9B5GEI="),
+  ("skipped-00000003", "g9hdeaDfogFDYW5uQWG3UCVz"),
+]
+
+test "a queue from before retry opens, and its keys can be retried" with scenarios {
+  scenarios.run(main, autostart: false, () => {
+    write_queue(queue_before_retry)
+    expect retries() == "bo delayed, ann delayed"
+    expect keyq("retry --all") == `{"retried":2}`
+    expect take_next() == "2.2.bo b" and take_next() == "3.2.ann c"
+    expect kept_bodies() == "1=a"
+  })
+}
+
+test "whatever fails, a retry is made for all of its keys or none" with scenarios {
+  set_time_limit(120s)
+  (arguments, input, after) = each(
+    ("retry ann", "", "bo delayed, ann ready"),
+    ("retry --all", "", "bo ready, ann ready"),
+    ("batch", `{"op":"retry","all":true}`, "bo ready, ann ready"),
+  )
+
+  with_two_delayed(() => {
+    // A date that jumps forward would rightly end the delays.
+    result = simulate(except: [:clock_jump], () => run_command("q {arguments}", input))
+    if each(true, false) { scenarios.power_loss() }
+    survived = retries()
+    expect survived == after or (result.exit_code != 0 and survived == "bo delayed, ann delayed")
+    expect contents() == "!a c, !b"
+    expect_to_carry_on("!a c, !b")
+  })
+}
+
+test "a retry and another command at once act as if one ran after the other" with scenarios {
+  first = each("q retry ann", "q retry --all")
+  second = each("q take", "q retry bo", "q skip ann 1", "q replace bo 2 new")
+  with_two_delayed(() => scenarios.check_concurrent(first, second, reads: ["q status", "q take"]))
 }

@@ -3,7 +3,7 @@ import random
 import system { FakeDisk }
 import ./queue { Settings }
 import ./reports { Skipped }
-import ./requests { Delivery, Purged, Reply, Request, Stored }
+import ./requests { Delivery, Purged, Reply, Request, Retried, Stored }
 import ./store { Store }
 import ./records
 
@@ -126,7 +126,7 @@ fn Machine.take_all(edit self, load: Load) -> List<Delivery> {
 }
 
 // Each but the first is done to every key at once, which is what needs the most room.
-type Round = fill | acknowledge | reject | die | skip | replace | keep | requeue
+type Round = fill | acknowledge | reject | die | skip | replace | keep | requeue | retry
 
 const longest_reason = 256  // README.md gives this limit.
 
@@ -168,6 +168,11 @@ fn Machine.play(edit self, load: Load, round: Round) {
       requeues = @kept().map(row => Request.requeue(row.key, row.id, none))
       expect @ask_many(load, requeues)
         .all(reply => reply is :stored(_) | :refused(:disk_full | :not_earliest))
+    }
+    :retry => {
+      @play(load, :die)
+      @now += 1m
+      expect @ask(:retry_all) is :retried(_)
     }
   }
 }
@@ -211,6 +216,20 @@ test "the backlogs that need the most room for their size can be finished" {
   var machine = Machine(6 << 20)
   for round in [Round.fill, :reject, :die, :die, :reject, :replace, :die, :reject, :reject] {
     machine.play(load, round)
+  }
+
+  machine.expect_to_finish(load)
+}
+
+test "every key can be retried on a full disk, again and again" {
+  set_time_limit(120s)
+  load = Load { keys: 1_000_000, key_size: each(1, 20_000), body_size: 0 }
+  var machine = Machine(4 << 20)
+  for round in [Round.fill, :reject, :retry, :retry, :retry] { machine.play(load, round) }
+
+  :status(status) = machine.ask(:status) else panic("status always reports")
+  for _ in 0..10 {
+    expect machine.ask(:retry_all) == :retried(Retried { retried: status.keys })
   }
 
   machine.expect_to_finish(load)
