@@ -243,6 +243,8 @@ pub fn Queue.stage(self, key: Text) -> Stage? { @state.lanes.get(key)?.stage }
 
 spec fn Queue.place(self, key: Text) -> Place? { @state.lanes.get(key)?.place }
 
+pub spec fn Queue.blockage(self, key: Text) -> Blockage? { @state.lanes.get(key)?.blockage }
+
 pub spec fn Queue.is_blocked(self, key: Text) -> Bool {
   @state.lanes.get(key) is some(lane) and lane.blockage is not none
 }
@@ -337,15 +339,21 @@ pub fn Queue.keys_to_park(self) -> List<Text> {
 
 // The blocked keys whose messages no worker has, in the order of the `blocked` report.
 pub fn Queue.keys_to_retry(self) -> List<Text> {
-  var found = List<(Moment, Int, Text)>()
-  for key, lane in @state.lanes {
-    if lane.blockage is some(blockage) and lane.stage is not :out(_) {
-      found.push((blockage.since, lane.first().id, key))
-    }
+  claim every key: Text {
+    result.has(key) == (@is_blocked(key) and not @is_in(key, :out))
   }
 
-  found.sort()
-  found.map(((_, _, key)) => key)
+  var keys = List<Text>()
+  for key, lane in @state.lanes {
+    if lane.blockage is not none and lane.stage is not :out(_) { keys.push(key) }
+  }
+
+  keys.sort_by(key => {
+    lane = @state.lanes[key]
+    (lane.blockage?.since else panic("it's blocked"), lane.first().id)
+  })
+
+  keys
 }
 
 // The receipt of the key's message that a worker has now.
@@ -492,13 +500,16 @@ pub fn Queue.apply(edit self, change: Change) {
         and not (old self).is_in(key, :out))
   }
 
-  // It's the same for a retry, which makes that message ready and changes nothing else about it.
+  // It's the same for a retry, which makes that message ready and leaves its failures as they were.
   claim if change is :retry(key) {
     succeeds == ((old self).is_blocked(key) and not (old self).is_in(key, :out))
   }
 
-  claim if succeeds and change is :retry(key) {
-    @is_in(key, :returning) and @changed_only_stage(key, old self)
+  claim if succeeds and change is :retry(key) { @is_in(key, :returning) }
+  claim if change is :retry(key) | :wake(key, _) { @blockage(key) == (old self).blockage(key) }
+
+  claim if change is :retry(key) | :wake(key, _) | :reject(Receipt { key, .. }, _, _) {
+    @has_same_records(key, old self)
   }
 
   // A key is blocked from a message's failure until that same message is finished.
@@ -616,12 +627,9 @@ spec fn Queue.kept_messages(self, key: Text, before: Queue) -> Bool {
     and (@place(key) == before.place(key) or @place(key) == :parked)
 }
 
-spec fn Queue.changed_only_stage(self, key: Text, before: Queue) -> Bool {
-  @state.lanes.get(key) is some(lane)
-    and before.state.lanes.get(key) is some(earlier)
-    and identical(lane.messages, earlier.messages)
-    and lane.attempts == earlier.attempts
-    and lane.blockage == earlier.blockage
+// The key's messages have the same ids and the same records, and so the same bodies.
+pub spec fn Queue.has_same_records(self, key: Text, before: Queue) -> Bool {
+  identical(@state.lanes.get(key)?.messages, before.state.lanes.get(key)?.messages)
 }
 
 spec fn Queue.has_put(self, key: Text, before: Queue) -> Bool {

@@ -101,6 +101,30 @@ pub fn answer(edit transaction: Transaction, request: Request, now: Moment) -> R
     before.unfinished(key).first() == id and has_failed(before, key, now)
   }
 
+  // A retry makes a key ready if its message has failed and no worker has it.
+  claim if request is :retry(key) {
+    succeeds and (result is :retried(_)) == has_failed(before, key, now)
+  }
+
+  claim if request is :retry_all { succeeds and result is :retried(_) }
+  claim every key: Text {
+    if request.retries(key) and has_failed(before, key, now) {
+      transaction.queue.is_in(key, :returning)
+    }
+  }
+
+  // It changes no message, forgives no failure, and costs no ready key its turn.
+  claim if request is :retry(_) | :retry_all {
+    records.Files.write never called and is_undisturbed(before, transaction.queue, now)
+  }
+
+  // It leaves the other keys' delays running.
+  claim every key: Text {
+    if request is :retry(named) and named != key and is_delayed(before, key, now) {
+      transaction.queue.stage(key) == before.stage(key)
+    }
+  }
+
   // A delivery is its key's earliest message. No worker still has it, and its delay is over.
   claim if succeeds and result is :delivery(delivery) {
     request is :lend(lease) and is_lent(before, transaction.queue, delivery, now, lease)
@@ -140,6 +164,26 @@ pub fn answer(edit transaction: Transaction, request: Request, now: Moment) -> R
 
 spec fn has_failed(queue: Queue, key: Text, now: Moment) -> Bool {
   if queue.stage(key) is some(:out(until)) { until <= now } else { queue.is_blocked(key) }
+}
+
+spec fn is_delayed(queue: Queue, key: Text, now: Moment) -> Bool {
+  queue.stage(key) is some(:resting(until)) and now < until
+}
+
+spec fn Request.retries(self, key: Text) -> Bool {
+  self is :retry_all or (self is :retry(named) and named == key)
+}
+
+// Only a lease that has run out has changed a blockage, and each ready key is where it was.
+spec fn is_undisturbed(before: Queue, after: Queue, now: Moment) -> Bool {
+  every key: Text {
+    after.has_same_records(key, before)
+      and (after.blockage(key) == before.blockage(key)
+        or (before.stage(key) is some(:out(until)) and until <= now))
+      and if before.stage(key) is some(:fresh(_) | :returning(_)) {
+        after.stage(key) == before.stage(key)
+      }
+  }
 }
 
 spec fn is_old_enough(queue: Queue, id: Int, age: Duration, now: Moment) -> Bool {
@@ -346,6 +390,17 @@ fn purge(edit transaction: Transaction, older_than: Age, now: Moment) -> Purged 
 }
 
 fn retry(edit transaction: Transaction, key: Text, now: Moment) -> Retried {
+  spec start = (old transaction).queue
+  claim has_same_messages(start, transaction.queue) and honors_leases(start, transaction.queue, now)
+  claim is_undisturbed(start, transaction.queue, now)
+  claim succeeds == has_failed(start, key, now) and not fails Refusal.disk_full
+  claim if succeeds { transaction.queue.is_in(key, :returning) }
+  claim every other: Text {
+    if other != key and is_delayed(start, other, now) {
+      transaction.queue.stage(other) == start.stage(other)
+    }
+  }
+
   pass_time(edit transaction, now)
   transaction.apply(:retry(key))
   Retried { retried: 1 }
@@ -353,9 +408,18 @@ fn retry(edit transaction: Transaction, key: Text, now: Moment) -> Retried {
 
 // It leaves out a key whose message a worker has, since that lease has to be kept.
 fn retry_all(edit transaction: Transaction, now: Moment) -> Retried {
+  spec start = (old transaction).queue
+  claim has_same_messages(start, transaction.queue) and honors_leases(start, transaction.queue, now)
+  claim succeeds and is_undisturbed(start, transaction.queue, now)
+  claim every key: Text {
+    if has_failed(start, key, now) { transaction.queue.is_in(key, :returning) }
+  }
+
   pass_time(edit transaction, now)
   keys = transaction.queue.keys_to_retry()
-  for key in keys {
+  for at, key in keys {
+    invariant every done in keys[..at] { transaction.queue.is_in(done, :returning) }
+
     transaction.apply(:retry(key)) catch _ { panic("it's blocked, and no worker has it") }
   }
 
@@ -369,10 +433,20 @@ fn pass_time(edit transaction: Transaction, now: Moment) {
   claim has_same_kept((old transaction).queue, transaction.queue)
   claim only_time_passed((old transaction).queue, transaction.queue, now)
   claim every key: Text {
-    if has_failed(transaction.queue, key, now) { has_failed((old transaction).queue, key, now) }
+    has_failed(transaction.queue, key, now) == has_failed((old transaction).queue, key, now)
   }
 
-  while transaction.queue.due_change(now) is some(change) { transaction.apply(change) }
+  claim is_undisturbed((old transaction).queue, transaction.queue, now)
+
+  spec start = transaction.queue
+  while transaction.queue.due_change(now) is some(change) {
+    invariant is_undisturbed(start, transaction.queue, now)
+    invariant every key: Text {
+      if transaction.queue.is_in(key, :out) { transaction.queue.stage(key) == start.stage(key) }
+    }
+
+    transaction.apply(change)
+  }
 }
 
 fn read_receipt(text: Str) -> Receipt { receipts.parse(text) else fail Refusal.stale_receipt }
