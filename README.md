@@ -31,6 +31,7 @@ Build it with `stet build`, which writes tmp/main, and put that on your PATH as 
 | `fail RECEIPT` | Blocks its key until the message is finished. `--reason` is shown to the operator |
 | `skip KEY ID` | Finishes the message that blocks a key, and keeps it, unless given `--discard` |
 | `replace KEY ID BODY` | Gives that message a new body, and makes it ready at once |
+| `retry KEY` | Makes that message ready at once, as it is. `retry --all` does so for every blocked key |
 | `skipped` | Lists the first `--limit` (20) kept messages by `original_id`. `--key` picks one key, and `--after N` the original ids above N |
 | `requeue KEY ID` | Puts a kept message again, with another `--body` if you like, and prints its new id |
 | `discard KEY ID` | Deletes a kept message |
@@ -52,12 +53,28 @@ really are.
 
 A busy producer or worker should keep a `batch` open. It takes the other commands, apart from `init`,
 as lines of JSON, with their operands and options as fields. `lease` and `older_than` are in seconds, and
-`discard` is true or false. Each gets one line back, once its work is on disk.
+`discard` and `all` are true or false. Each gets one line back, once its work is on disk.
 
     $ printf '%s\n' '{"op":"ack","receipt":"1.2.ann"}' '{"op":"take","lease":60}' '{"op":"take"}' | keyq q batch
     {"ok":true}
     {"ok":{"receipt":"2.1.ann","key":"ann","id":2,"attempt":1,"body":"phone=555"}}
     {"refused":"nothing_ready","why":"no message is ready"}
+
+## Retrying after an outage
+
+`retry KEY` and `retry --all` cut delays short, and print `{"retried":N}`, the number of keys. Like
+`replace`, they first end the leases and delays that are over, so a dead worker's key can be retried. A
+key stays blocked, with the same `since`, `failures` and `reason`, so its next delay goes on doubling.
+
+| The key | `retry KEY` | `retry --all` |
+|-|-|-|
+| is `delayed` | It joins the back of the rotation | The same, in the order that `blocked` lists them |
+| is `ready` | It keeps its place, and counts | The same |
+| is `out` | `being_retried` | It's left out |
+| isn't blocked | `not_blocked` | It's left out |
+
+`retry --all` is one commit, and took 0.14 s for 100,000 keys and 1.3 s for a million. After a retry, a
+build that has no `retry` may report the journal as damaged, so stop its batches first.
 
 ## Skipped messages
 
@@ -154,6 +171,11 @@ These are proved of every request, whether it's a command or in a batch:
 - **Failures.** A `fail` that's accepted blocks its key, and holds it for at least the first delay.
 - **Operators.** Only a key's first message can be skipped or replaced, and only if it has failed or
   its lease has run out, and no worker's lease on it is still running.
+- **Retrying.** `retry KEY` is accepted just when that key's message has failed or its lease has run out,
+  and no worker's lease on it is still running. The key is then ready, and other keys' delays run on.
+  `retry --all` makes every such key ready. Neither adds or finishes a message, changes its id, or moves or
+  writes a record. A key that was ready keeps its place, and `since`, `failures` and `reason` change only
+  for a lease that has run out. The order for `--all`, and the count, are only tested.
 - **Keeping.** A plain `skip` that's accepted keeps its message. That stays as it is until a `requeue` or a
   `discard` of it is accepted, or a `purge` finds it old enough. That its body is kept is only tested.
 - **Looking.** `blocked`, `show`, `skipped` and `status` leave the state as it was, and add nothing to a
@@ -195,10 +217,10 @@ committed size.
 - Files are moved away, cut short and put back at random, and keys are parked beside others that can't
   be (src/store.tests).
 - Simulated disks with 4 KiB blocks are filled, with keys, bodies and segments of many sizes. Every key
-  then fails, loses its worker, or is skipped or replaced, and no write may run out of room on the way to
-  an empty queue. Others are filled with kept messages, and purged (src/reserve.tests).
+  then fails, loses its worker, or is skipped, replaced or retried, and no write may run out of room on
+  the way to an empty queue. Others are filled with kept messages, and purged (src/reserve.tests).
 - The built program is run with workers that keep being killed, with a large backlog, with many kept
-  messages, and with warnings that nobody reads (test/).
+  messages, with 100,000 keys to retry, and with warnings that nobody reads (test/).
 
 ## What's checked at run time
 
