@@ -143,7 +143,11 @@ their bodies. Loading 20,000 took 10 ms, and a million, each with its own key, t
 
 ## What's proved
 
-These are proved of the queue's state in memory, for every sequence of changes:
+The proofs are about the queue's state in memory, and what it asks to have written. That a change is really
+saved before it's answered, and that a body comes back as it was given, are only tested. The proofs say
+nothing of what a read returns, of a crash, of the lock or of the clock, or of a call that panics.
+
+These are proved for every sequence of changes:
 
 - **Order.** The message that's offered is its key's earliest unfinished one, and the key has no other
   out. A message leaves only from the front, when its current delivery is acknowledged or it's skipped.
@@ -152,17 +156,17 @@ These are proved of the queue's state in memory, for every sequence of changes:
   messages share a byte, and neither a byte nor a finished segment is ever given out again.
 - **No key holds up another.** A change to one key leaves the others as they were, a key is only held
   back by its own failure or delivery, and if any key is ready then one is chosen.
-- **Fair turns.** A ready key that's nth in its line is served by the 2nth take, whatever is put or
-  fails meanwhile, unless an operator skips or replaces its message. The line of retried and parked
-  keys has one place for each key, and the line of new messages has one for each message. A key whose
-  delay is over joins the back of its line before the next take chooses.
-- **Retries back off.** A failure holds its key for between the first and the longest delay, unless an
-  operator steps in. That the delay doubles is only tested.
+- **Fair turns.** Ready work waits in two lines: the rotation, with a place for each blocked or parked key,
+  and the new messages, with a place for each message. A ready key that's nth in its line is served by the
+  2nth take, whatever is put or fails meanwhile, unless an operator skips or replaces its message.
+- **Retries back off.** A failure sets a delay of between the first and the longest, which only an operator
+  can cut short. That the delay doubles, and that the key is ready again once it's over, are only tested.
 - **Kept messages.** No message is both kept and unfinished. A requeue removes a kept message and adds a
   new one, behind its key's unfinished ones. It's accepted only if the key has no kept message with a
   smaller original id. That an original id lasts from a requeue to the next skip is only tested.
 
-These are proved of every request, whether it's a command or in a batch:
+These are proved of every request, whether it's a command or in a batch. Parking and repacking come
+afterward, and may still move its messages.
 
 - **Leases.** A delivery is lent for the time that was asked. Until that's over, only an `ack` or a
   `fail` with its receipt can end it, and no other message of its key is delivered.
@@ -173,32 +177,27 @@ These are proved of every request, whether it's a command or in a batch:
   its lease has run out, and no worker's lease on it is still running.
 - **Retrying.** `retry KEY` is accepted just when that key's message has failed or its lease has run out,
   and no worker's lease on it is still running. The key is then ready, and other keys' delays run on.
-  `retry --all` makes every such key ready. Neither adds or finishes a message, changes its id, or moves or
-  writes a record. A key that was ready keeps its place, and `since`, `failures` and `reason` change only
-  for a lease that has run out. The order for `--all`, and the count, are only tested.
-- **Keeping.** A plain `skip` that's accepted keeps its message. That stays as it is until a `requeue` or a
-  `discard` of it is accepted, or a `purge` finds it old enough. That its body is kept is only tested.
+  `retry --all` makes every such key ready. Neither adds, finishes or changes a message. A key that's
+  already in line keeps its place, and `since`, `failures` and `reason` change only for a lease that has
+  run out. The order for `--all`, and the count, are only tested.
+- **Keeping.** A plain `skip` that's accepted keeps its message, until a `requeue` or a `discard` of it is
+  accepted, or a `purge` finds it old enough.
 - **Looking.** `blocked`, `show`, `skipped` and `status` leave the state as it was, and add nothing to a
   commit.
 - **Room.** Only a `put`, `replace`, `requeue` or plain `skip` is refused as `disk_full`, and it then
   leaves the state as it was. None writes a record until the check for room has passed it. That the check
   follows the reserve's rule, and that the reserve is enough, are only tested.
-- **Replies.** A message is added or finished exactly when the reply says so, and a reply is printed
-  only after its transaction has succeeded.
+- **Replies.** A message is added or finished exactly when the reply says so.
 
 These are proved of what's saved:
 
-- A checkpoint, a change and a record each read back from their bytes, and a receipt from its text.
-  Every state that a queue can have is accepted when it's loaded, and comes back as it was.
-- A record is written only at a place that the state counts as free, and each segment has its own file.
-- A `put` or a `replace` writes the record of the body that it was given, and parking and repacking write
-  only what they have just read. That they read the right record is only tested.
+- The queue's state, a change and a record each read back from their bytes, and a receipt from its text.
+  Every state that a queue can have is accepted when it's loaded, and comes back as it was. Loading doesn't
+  check again that no messages overlap, so across runs that rests on the journal being intact.
+- A record is only given a place that the state counts as free, and each segment has its own file.
+- Parking and repacking write only what they have just read. That they read the right record is only tested.
 - Only files that are named like a journal or a segment are deleted, and never the current journal or a
   segment in use. What a change adds to the journal is synced before `head` is replaced.
-
-The proofs stop at the files. They say nothing of what a read returns, of a crash, of the lock or of
-the clock, and they cover only the calls that don't panic. Loading a state doesn't check again that no
-messages overlap, so across runs that rests on the journal giving back what was saved.
 
 ## What's only tested
 
