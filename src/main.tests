@@ -450,6 +450,15 @@ test "a batch stops at a line that isn't a request, and keeps those before it" w
   })
 }
 
+test "an unknown field's error names its own line alone" with scenarios {
+  with_queue(() => {
+    lines = [`{"op":"status"}`, `{"op":"status"}`, `{"op":"put","kye":"ann","key":"a","body":"b"}`]
+    result = run_command("q batch", lines.join("\n"))
+    expect result.exit_code == 2 and result.stdout.lines().size == 2
+    expect result.stderr == "keyq: line 3: kye isn't allowed here. Did you mean key?\n"
+  })
+}
+
 test "an open batch answers as it goes, and sees what other commands do" with scenarios {
   with_queue(() => {
     worker = start_command("q batch")
