@@ -459,6 +459,19 @@ test "an unknown field's error names its own line alone" with scenarios {
   })
 }
 
+test "whichever character of a request is mistyped, the error names its own line alone"
+    with scenarios {
+  request = each(`{"op":"skip","key":"a","id":1,"discard":true}`, `{"op":"take","lease":1}`)
+  at = each(0..request.size)
+  mistyped = request[..at] + each("", " ", "0", "zzzzzz") + request[at + 1..]
+  with_queue(() => {
+    result = run_command("q batch", "\n\n{mistyped}\n")
+    if result.exit_code == 0 { return }  // It's still a request.
+    expect result.exit_code == 2 and result.stderr.starts_with("keyq: line 3: ")
+    expect result.stderr.count("line ") == 1
+  })
+}
+
 test "an open batch answers as it goes, and sees what other commands do" with scenarios {
   with_queue(() => {
     worker = start_command("q batch")
