@@ -85,7 +85,13 @@ fn format_reply(reply: Reply) -> Text {
   "\{\"ok\":{result}}"
 }
 
-pub data BadLine { number: Int, error: json.Error }
+pub type BadLine { number: Int, error: json.Error }
+
+// The decoder sees one line at a time, so any that it names is its line 1.
+pub fn BadLine.describe(self) -> Text {
+  why = "{@error}"
+  "line {@number}: {why.trim_prefix("line 1: ")}"
+}
 
 // Stops at a line that isn't a request, or that's refused for lack of room, since going on could
 // leave a gap in a key's messages. The lines before it are answered.

@@ -124,7 +124,7 @@ fn main() -> u8 {
         report(refused, "that folder already has a queue")
       AlreadyExists(file) =>
         report(refused, "that folder has {file.name}, which a queue would take for its own")
-      BadLine(bad) => report(bad_input, "line {bad.number}: {bad.error}")
+      BadLine(bad) => report(bad_input, bad.describe())
       Problem(:no_queue) => report(failed, "that folder has no queue, or its head file is missing")
       Problem(:damaged(file)) => report(failed, "the queue's file {file} is damaged")
       io.Error(error) => report(failed, "{error}")
