@@ -1414,3 +1414,96 @@ test "a retry and another command at once act as if one ran after the other" wit
   second = each("q take", "q retry bo", "q skip ann 1", "q replace bo 2 new")
   with_two_delayed(() => scenarios.check_concurrent(first, second, reads: ["q status", "q take"]))
 }
+
+// Like `keyq`, for a change that may warn of work that has to wait.
+fn keyq_warned(arguments: Str) -> Text {
+  result = run_command("q {arguments}")
+  expect result.exit_code == 0
+  expect result.stderr.lines().all(line => line.starts_with("keyq: warning: tidying up is put off"))
+  copy result.stdout.trim_end()
+}
+
+// Overwrites a file with zeros, and returns what it had.
+fn zero(path: Str) -> List<u8> {
+  saved = read_file_bytes(path) else panic("no such file")
+  write_file(path, List.filled(saved.size, u8(0)))
+  saved
+}
+
+fn expect_take_to_block_ann(id: Int, fault: Str) {
+  result = run_command("q take")
+  expect result.exit_code == 1 and result.stderr.ends_with("keyq: no message is ready\n")
+  expect rows_of<Blocked>("blocked").map(row => "{row.key} {row.id}: {row.reason}")
+    == ["ann {id}: its record in main-00000001 is {fault}"]
+}
+
+test "a main segment that's damaged or missing can be restored" with scenarios {
+  fault = each("damaged", "missing")
+  with_queue(long_delays, () => {
+    put_all(["ann one", "ann two"])
+    backup = zero("q/main-00000001")
+    if fault == "missing" { scenarios.remove_file("q/main-00000001") }
+    expect_take_to_block_ann(1, fault)
+    _ = keyq_warned("put bo three")
+
+    write_file("q/main-00000001", backup)
+    expect keyq("retry ann") == `{"retried":1}`
+    expect contents() == "!one two, three"
+    expect take_next() == "1.2.ann one"
+  })
+}
+
+test "a damaged segment that's never restored goes with its last message" with scenarios {
+  with_queue(long_delays, () => {
+    put_all(["ann one", "ann two"])
+    _ = zero("q/main-00000001")
+    expect_take_to_block_ann(1, "damaged")
+    _ = keyq_warned("put bo three")
+    expect keyq_warned("take").contains("3.1.bo") and keyq_warned("ack 3.1.bo") == ""
+
+    expect keyq_warned("replace ann 1 uno") == ""
+    expect keyq_warned("take").ends_with(`"id":1,"attempt":2,"body":"uno"}`)
+    expect keyq("ack 1.2.ann") == ""
+    expect_take_to_block_ann(2, "damaged")
+    expect keyq("skip --discard ann 2") == ""
+    [status] = rows_of<Status>("status") else panic("there's one line")
+    expect [status.main, status.parked, status.skipped].all(usage => usage == no_usage)
+  })
+}
+
+// Each aN has message 2N + 1, which shares a parked segment with bN's long one.
+fn with_ten_pairs_blocked(scene: fn()) {
+  with_queue("{long_delays} --segment-size 1000", () => {
+    for n in 0..10 { put_all(["a{n} one", "b{n} {"x".repeat(900)}"]) }
+    for _ in 0..20 { expect keyq("fail {take_next().cut(' ').0}") == "" }
+    scene()
+  })
+}
+
+test "a damaged parked segment can be restored after a repack was due" with scenarios {
+  with_ten_pairs_blocked(() => {
+    path = "q/{rows_of<Listed>("show a0")[0].segment}"
+    backup = zero(path)
+    for n in 0..10 { _ = keyq_warned("skip --discard b{n} {2 * n + 2}") }
+
+    write_file(path, backup)
+    expect keyq("retry a0") == `{"retried":1}`
+    expect take_next() == "1.2.a0 one"
+  })
+}
+
+test "a damaged skipped segment can be restored after a repack" with scenarios {
+  with_ten_pairs_blocked(() => {
+    for n in 0..10 {
+      expect keyq("skip a{n} {2 * n + 1}") == "" and keyq("skip b{n} {2 * n + 2}") == ""
+    }
+
+    path = "q/{io.list_names("q").filter(name => name.starts_with("skipped-"))[0]}"
+    backup = zero(path)
+    for n in 0..10 { expect keyq("discard b{n} {2 * n + 2}") == "" }
+
+    write_file(path, backup)
+    put_all(["cy x"])
+    expect rows_of<Skipped>("skipped").count(row => row.body == "one") == 10
+  })
+}
