@@ -84,6 +84,9 @@ pub fn Files.free_room(edit self, folder: io.Folder) -> Int {
 pub fn Files.write(edit self, folder: io.Folder, location: Location, record: [u8]) {
   require record.size == location.size
 
+  // A copy takes its original's place, so one that's damaged could never be restored.
+  proved require checksums.verified(record) is not none
+
   edit slot = match location.segment.place {
     :main => @main_tail
     :parked => @parked_tail

@@ -2,6 +2,7 @@
 // folder for each transaction.
 import bytes
 import io
+import ./checksums
 import ./journal { Head, Version }
 import ./lanes { Message }
 import ./layout
@@ -205,6 +206,7 @@ pub fn Transaction.replace(edit self, key: Text, id: Int, body: Str) {
 
 // Skips a message and keeps it. There's no record if its body is lost.
 pub fn Transaction.keep(edit self, key: Text, id: Int, record: List<u8>?, now: Moment) {
+  proved require if record is some(it) { checksums.verified(it) is not none }
   claim before records.Files.write(_, _, location, _) {
     (old @queue).state.segments.is_free_from(location)
   }
