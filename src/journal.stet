@@ -9,6 +9,7 @@ import io
 import ./checksums
 import ./layout
 import ./queue { Backlog, Change, Queue, Settings, State }
+import ./setbacks { Setbacks }
 
 pub data Head {
   generation: Size,  // which journal file is in use
@@ -16,6 +17,7 @@ pub data Head {
   size: Size,
   checksum: u32,        // of the journal's first `size` bytes
   kept_size: Size = 0,  // the checkpoint's `State.kept_size`
+  setbacks: Setbacks = Setbacks(),
 }
 
 Head is Bytes { is_saved = true }
@@ -103,9 +105,9 @@ pub fn append(folder: io.Folder, head: Head, added: [u8]) -> Head {
 }
 
 // Commits a new journal that has just a checkpoint, and returns the new head.
-pub fn start(folder: io.Folder, generation: Size, state: State) -> Head {
+pub fn start(folder: io.Folder, generation: Size, state: State, setbacks: Setbacks) -> Head {
   saved = bytes.encode(state)
-  head = head_of_checkpoint(generation, saved, state.kept_size())
+  head = Head { ..head_of_checkpoint(generation, saved, state.kept_size()), setbacks }
   commit_bytes(folder, saved, head)
   head
 }
@@ -151,6 +153,6 @@ fn commit_bytes(folder: io.Folder, added: [u8], head: Head) {
   save_head(folder, head)
 }
 
-fn save_head(folder: io.Folder, head: Head) {
+pub fn save_head(folder: io.Folder, head: Head) {
   folder.save(layout.head_name, checksums.with_checksum(bytes.encode(head)))
 }

@@ -32,16 +32,6 @@ pub fn open_at_end(folder: io.Folder, name: Str, end: Size) -> io.File {
   file
 }
 
-// Whether a file is still there to be added to, with all of its committed size.
-pub fn can_grow(folder: io.Folder, name: Str, end: Size) -> Bool {
-  file = folder.open_to_write(name, create: false) catch error {
-    if error.reason is :missing | :denied | :link { return false }
-    fail error
-  }
-
-  file.size() >= end
-}
-
 // Cuts off whatever a file has past its committed size.
 pub fn cut_to(folder: io.Folder, name: Str, end: Size) {
   if folder.stat(name) is some(stat) and stat.size > end { _ = open_at_end(folder, name, end) }

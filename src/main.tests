@@ -194,9 +194,13 @@ test "a damaged message is never offered, and holds up only its own key" with sc
   with_queue(() => {
     put_all(["ann one", "ann two", "bo three"])
     damage("q/main-00000001")
-    expect take_next() == "3.1.bo three"
+    warning = "keyq: warning: tidying up is put off until the next change: the key of message 1 "
+      + "can't be parked: a record in main-00000001 is damaged\n"
+    delivery = `{"receipt":"3.1.bo","key":"bo","id":3,"attempt":1,"body":"three"}`
+    expect run_command("q take") == CommandResult { stdout: "{delivery}\n", stderr: warning }
     wait(10s)
-    expect_nothing_ready()
+    expect run_command("q take")
+      == CommandResult { exit_code: 1, stderr: "{warning}keyq: no message is ready\n" }
   })
 }
 

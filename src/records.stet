@@ -16,9 +16,13 @@ pub fn encode(id: Int, key: Str, body: Str) -> List<u8> {
 }
 
 // Returns none unless `saved` is the intact record of this message.
-pub fn body_in(saved: [u8], id: Int, key: Str) -> Text? {
+pub fn body_in(saved: [u8], id: Int, key: Str) -> Text? { copy (try decode(saved, id, key)).body }
+
+pub fn is_intact(saved: [u8], id: Int, key: Str) -> Bool { decode(saved, id, key) is not none }
+
+fn decode(saved: [u8], id: Int, key: Str) -> Record? {
   record = try bytes.try_decode<Record>(try checksums.verified(saved))
-  if record.id == id and record.key == key { copy record.body } else { none }
+  if record.id == id and record.key == key { record } else { none }
 }
 
 // A record gives back its body, and is never taken for another message's.
@@ -27,6 +31,20 @@ pub proof fn record_reads_back(id: Int, key: Text, body: Text, other_id: Int, ot
   claim if other_id != id or other_key != key {
     body_in(encode(id, key, body), other_id, other_key) is none
   }
+}
+
+// Every record begins with these bytes, which count and name its fields.
+const record_start: List<u8> = copy bytes.encode(Record { id: 0, key: "", body: "" })[..7]
+
+// Whether a segment is still there to be added to, with all of its committed size. Reading it all
+// would be too slow, but one that has been overwritten shows that at its start.
+pub fn can_grow(folder: io.Folder, id: SegmentId, end: Size) -> Bool {
+  file = folder.open_to_write(layout.segment_name(id), create: false) catch error {
+    if error.reason is :missing | :denied | :link { return false }
+    fail error
+  }
+
+  file.size() >= end and (file.read_exact(0, record_start.size) catch _ { none }) == record_start
 }
 
 const buffer_size = 1 << 20

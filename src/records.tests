@@ -37,3 +37,7 @@ test "a record in a missing or shortened file isn't found" {
   folder.save("main-00000001", "1234")
   expect files.read(folder, location) is none
 }
+
+test "every record begins alike" (id: Int, key: Text, body: Text) {
+  expect encode(id, key, body).starts_with(record_start)
+}

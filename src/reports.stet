@@ -97,7 +97,7 @@ fn retry_at(stage: Stage, now: Moment) -> (Retry, Moment?) {
 
 // A key's first unfinished messages.
 pub fn list(edit transaction: Transaction, key: Text, limit: Size) -> List<Listed> {
-  claim transaction.is_as_it_was(old transaction)
+  claim transaction.has_only_looked(old transaction)
 
   count = min(transaction.queue.state.lanes.get(key)?.messages.size else 0, limit)
   List.filled_by(count, at => {
@@ -107,7 +107,7 @@ pub fn list(edit transaction: Transaction, key: Text, limit: Size) -> List<Liste
       original_id: transaction.queue.state.original_ids.get(message.id).map(id => some(id)),
       put_at: message.put_at,
       segment: layout.segment_name(message.location.segment),
-      body: transaction.body(key, message),
+      body: transaction.peek_body(key, message),
     }
   })
 }
@@ -119,13 +119,18 @@ pub fn skipped(
   after: Int,
   limit: Size,
 ) -> List<Skipped> {
-  claim transaction.is_as_it_was(old transaction)
+  claim transaction.has_only_looked(old transaction)
 
   ids = transaction.queue.kept_order.ids(of_key, after, limit)
   ids.map(id => {
-    body = transaction.kept_body(id)
-    Kept { key, original_id, put_at, skipped_at, failures, reason, .. } =
-      transaction.queue.state.kept[id]
+    kept = transaction.queue.state.kept[id]
+    Kept { key, original_id, put_at, skipped_at, failures, reason, .. } = kept
+    body = if kept.message(id) is some(message) {
+      transaction.peek_body(key, message)
+    } else {
+      none
+    }
+
     Skipped { key, id, original_id, put_at, skipped_at, failures, reason, body }
   })
 }

@@ -1,10 +1,12 @@
 // What can be asked of a queue, and its replies.
+import io
 import json { Json }
 import ./layout
 import ./queue { Change, Period, Queue, Receipt, Refusal }
 import ./receipts
 import ./records
 import ./reports { Blocked, Listed, Skipped, Status }
+import ./segments { SegmentId }
 import ./store { Transaction }
 
 pub const default_lease: Period = 30s
@@ -136,7 +138,7 @@ pub fn answer(edit transaction: Transaction, request: Request, now: Moment) -> R
 
   // Looking leaves the queue as it was, with nothing more to commit.
   claim if request is :blocked | :show(_, _) | :status | :skipped(_, _, _) {
-    transaction.is_as_it_was(old transaction)
+    transaction.has_only_looked(old transaction)
   }
 
   // Only a request that saves a body is refused for lack of room, and then it has changed nothing.
@@ -510,9 +512,15 @@ fn first_body(edit transaction: Transaction, key: Text) -> Text {
 
   message = transaction.queue.state.lanes[key].first()
   body = transaction.body(key, message) catch error {
-    fail Unreadable { reason: "its record can't be read: {error.unquoted()}" }
+    fail Unreadable { reason: describe_error(error) }
   }
 
-  name = layout.segment_name(message.location.segment)
-  body else fail Unreadable { reason: "its record in {name} is damaged" }
+  body else fail Unreadable { reason: describe_loss(transaction, message.location.segment) }
 }
+
+fn describe_loss(transaction: Transaction, segment: SegmentId) -> Text {
+  has_file = transaction.has_file(segment) catch error { return describe_error(error) }
+  "its record in {layout.segment_name(segment)} is {if has_file { "damaged" } else { "missing" }}"
+}
+
+fn describe_error(error: io.Error) -> Text { "its record can't be read: {error.unquoted()}" }

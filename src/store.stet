@@ -10,6 +10,7 @@ import ./queue { Backlog, Change, Queue, Refusal, Settings }
 import ./records
 import ./reserve
 import ./segments { Place, SegmentId }
+import ./setbacks { Setbacks }
 import ./survey { Obstacle, Survey }
 
 // The folder has this file, which is a queue's or is named like one.
@@ -76,13 +77,14 @@ fn Store.transact_locked<E>(
     fail error
   }
 
-  if has_changed {
-    // The work is saved, so a failure here mustn't be reported as its failure.
-    transaction.tidy(edit warnings) catch error {
-      warnings.push(put_off("{error}"))
-      give_back_room(@folder, error, edit warnings)
-      return
-    }
+  // The work is saved, so a failure here mustn't be reported as its failure.
+  {
+    if has_changed { transaction.tidy(edit warnings) }
+    transaction.save_setbacks()
+  } catch error {
+    warnings.push(put_off("{error}"))
+    give_back_room(@folder, error, edit warnings)
+    return
   }
 
   @known = Version { head: transaction.head, queue: take transaction.queue }
@@ -98,7 +100,7 @@ fn begin(folder: io.Folder, take known: Version?) -> Transaction {
   // deleted on the strength of a commit that a power cut could still undo.
   if head != last_seen { folder.sync() }
 
-  Transaction { folder, head, queue }
+  Transaction { folder, head, queue, setbacks: head.setbacks }
 }
 
 // A write that filled the disk would leave no room for the acknowledgements that can free some.
@@ -114,11 +116,16 @@ pub type Transaction {
   head: Head,
   pub readonly queue: Queue,
   changes: List<u8> = [],  // those that aren't committed yet, as the journal will have them
+  setbacks: Setbacks,      // as the next head will have them
   files: records.Files = records.Files(),
 }
 
 pub spec fn Transaction.is_as_it_was(self, before: Transaction) -> Bool {
   identical(@queue, before.queue) and @changes == before.changes
+}
+
+pub spec fn Transaction.has_only_looked(self, before: Transaction) -> Bool {
+  @is_as_it_was(before) and identical(@setbacks, before.setbacks)
 }
 
 // Makes a change. One that needs a record written has a method of its own, which calls this.
@@ -145,12 +152,13 @@ fn Transaction.seal(edit self, place: Place) {
   @apply(change) catch _ { panic("sealing is never refused") }
 }
 
-// Has the place's next record start a new segment, if the file that it would go in is lost.
+// Has the place's next record start a new segment, if the file that it would go in is lost or
+// damaged. A backup that's put in its place wouldn't have that record.
 fn Transaction.avoid_lost_segment(edit self, place: Place) {
   id = @queue.state.segments.growing(place) else return
+  if @setbacks.is_suspect(id) { return @seal(place) }
   if @files.is_adding_to(id) { return }
-  size = @queue.state.segments.in_use[id].size
-  if not layout.can_grow(@folder, layout.segment_name(id), size) { @seal(place) }
+  if not records.can_grow(@folder, id, @queue.state.segments.in_use[id].size) { @seal(place) }
 }
 
 // Refuses a record that would use the reserve of this backlog.
@@ -250,10 +258,24 @@ pub fn Transaction.kept_body(edit self, id: Int) -> Text? {
   @body(kept.key, try kept.message(id))
 }
 
-// Returns none if the message's record is damaged.
+// Returns none if the message's record is damaged or missing. It remembers any damage.
 pub fn Transaction.body(edit self, key: Text, message: Message) -> Text? {
+  saved = @files.read(@folder, message.location) catch error {
+    @setbacks.suspect(message.location.segment)
+    fail error
+  }
+
+  body = records.body_in(try saved, message.id, key)
+  if body is none { @setbacks.suspect(message.location.segment) }
+  body
+}
+
+// The same for a report, which has to leave no trace.
+pub fn Transaction.peek_body(edit self, key: Text, message: Message) -> Text? {
   records.body_in(try @files.read(@folder, message.location), message.id, key)
 }
+
+pub fn Transaction.has_file(self, id: SegmentId) -> Bool { @folder.exists(layout.segment_name(id)) }
 
 fn Transaction.commit(edit self) {
   // The journal never names a record that a power cut could lose.
@@ -261,7 +283,8 @@ fn Transaction.commit(edit self) {
   claim if succeeds { journal.append returned _ }
 
   @files.sync()
-  @head = journal.append(@folder, @head, @changes)
+  @setbacks.forget_finished(@queue.state.segments)
+  @head = journal.append(@folder, Head { ..@head, setbacks: @setbacks }, @changes)
   @changes.clear()
 }
 
@@ -270,8 +293,15 @@ fn Transaction.checkpoint(edit self) {
   claim before journal.start(_, _, _) { records.Files.sync returned _ }
 
   @files.sync()
-  @head = journal.start(@folder, @head.generation + 1, @queue.state)
+  @head = journal.start(@folder, @head.generation + 1, @queue.state, @setbacks)
   @changes.clear()
+}
+
+// Saves those that no commit has, as when a refused request has met damage.
+fn Transaction.save_setbacks(edit self) {
+  if @setbacks == @head.setbacks { return }
+  @head.setbacks = @setbacks
+  journal.save_head(@folder, @head)
 }
 
 // The work that follows a commit. Each part is a commit of its own, so that a backlog with no room
@@ -308,7 +338,7 @@ fn Transaction.park_blocked_keys(edit self, edit warnings: List<Text>) {
   var survey = @new_survey(), has_warned = false
   for key in keys {
     lane = @queue.state.lanes[key]
-    survey.admit(@folder, lane.messages) catch obstacle {
+    survey.admit(@folder, edit @setbacks, lane.messages, _ => key) catch obstacle {
       if not has_warned {
         why = "the key of message {lane.first().id} can't be parked: {obstacle.describe()}"
         warnings.push(put_off(why))
@@ -332,7 +362,7 @@ fn Transaction.repack(edit self, edit warnings: List<Text>) {
   var survey = @new_survey(), keys = List<Text>()
   for key, lane in @queue.state.lanes {
     if lane.place != :parked { continue }
-    survey.admit(@folder, lane.messages) catch obstacle {
+    survey.admit(@folder, edit @setbacks, lane.messages, _ => key) catch obstacle {
       warnings.push(put_off("the parked segments can't be repacked: {obstacle.describe()}"))
       return
     }
@@ -357,15 +387,20 @@ fn Transaction.park(edit self, key: Text) {
   }
 
   @avoid_lost_segment(:parked)
-  sources = @queue.state.lanes[key].messages.map(message => message.location)
+  originals = copy @queue.state.lanes[key].messages
   @apply(:park(key)) catch _ { panic("a blocked or parked key can be parked") }
 
-  for at, source in sources {
-    // A damaged record is moved as it is, and blocks its key when its turn comes.
-    record = @files.read(@folder, source)
-      else fail @folder.error(layout.segment_name(source.segment), :changed)
+  for at, original in originals {
+    record = @record_to_copy(key, original)
     @files.write(@folder, @queue.state.lanes[key].messages[at].location, record)
   }
+}
+
+// A survey has just found it intact, so it fails only if the file has changed since.
+fn Transaction.record_to_copy(edit self, key: Str, message: Message) -> List<u8> {
+  found = @files.read(@folder, message.location)
+  if take found is some(record) and records.is_intact(record, message.id, key) { return record }
+  fail @folder.error(layout.segment_name(message.location.segment), :changed)
 }
 
 // Empties the sparse segments of kept messages, as far as it can. Nothing ever has to finish a kept
@@ -377,7 +412,7 @@ fn Transaction.repack_kept(edit self, edit warnings: List<Text>) {
     match survey.obstacle_to(@folder, id, segment) {
       none => _ = chosen.add(id)
       some(:no_room) => lacks_room = true
-      some(:unreadable(_)) => {}
+      some(_) => {}
     }
   }
 
@@ -388,7 +423,10 @@ fn Transaction.repack_kept(edit self, edit warnings: List<Text>) {
   }
 
   for _, messages in @queue.kept_in(chosen) {
-    survey.admit(@folder, messages) catch _ { continue }
+    survey.admit(@folder, edit @setbacks, messages, id => @queue.state.kept[id].key) catch _ {
+      continue
+    }
+
     if @changes.is_empty() { @seal(:skipped) }
     for message in messages { @move_kept(message) }
   }
@@ -403,8 +441,7 @@ fn Transaction.move_kept(edit self, message: Message) {
     last records.Files.read returned found and found is some(saved) and saved[..] == record
   }
 
-  record = @files.read(@folder, message.location)
-    else fail @folder.error(layout.segment_name(message.location.segment), :changed)
+  record = @record_to_copy(@queue.state.kept[message.id].key, message)
   @apply(:move_kept(message.id)) catch _ { panic("a kept message can be moved") }
   @files.write(@folder, @queue.state.kept[message.id].location else panic("it has a body"), record)
 }

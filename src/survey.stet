@@ -6,13 +6,15 @@ import ./layout
 import ./records
 import ./reserve
 import ./segments { Location, Segment, SegmentId, SegmentSize }
+import ./setbacks { Setbacks }
 
-pub type Obstacle = no_room | unreadable(SegmentId)
+pub type Obstacle = no_room | unreadable(SegmentId) | damaged(SegmentId)
 
 pub fn Obstacle.describe(self) -> Text {
   match self {
     :no_room => "the disk is too full"
     :unreadable(id) => "a record in {layout.segment_name(id)} is missing or can't be read"
+    :damaged(id) => "a record in {layout.segment_name(id)} is damaged"
   }
 }
 
@@ -34,7 +36,13 @@ pub fn Survey.new(folder: io.Folder, spare: Int, segment_size: SegmentSize) -> S
 }
 
 // Sets room aside for a copy of the messages' records, or fails with what's in its way.
-pub fn Survey.admit(edit self, folder: io.Folder, messages: Deque<Message>) {
+pub fn Survey.admit(
+  edit self,
+  folder: io.Folder,
+  edit setbacks: Setbacks,
+  messages: Deque<Message>,
+  key_of: fn(Int) -> Str,
+) {
   var size = 0, left_in_segment = @left_in_segment
   for message in messages {
     if message.location.size > left_in_segment {
@@ -56,12 +64,27 @@ pub fn Survey.admit(edit self, folder: io.Folder, messages: Deque<Message>) {
   }
 
   for message in messages {
-    record = @files.read(folder, message.location) catch _ { none }
-    if record is none { fail Obstacle.unreadable(message.location.segment) }
+    @check_record(folder, edit setbacks, key_of(message.id), message)
   }
 
   @room -= size
   @left_in_segment = left_in_segment
+}
+
+// A damaged record stays where it is, so that its segment can still be restored.
+fn Survey.check_record(
+  edit self,
+  folder: io.Folder,
+  edit setbacks: Setbacks,
+  key: Str,
+  message: Message,
+) {
+  segment = message.location.segment
+  found = @files.read(folder, message.location) catch _ { none }
+  if found is some(record) and records.is_intact(record, message.id, key) { return }
+
+  setbacks.suspect(segment)
+  fail if found is none { Obstacle.unreadable(segment) } else { Obstacle.damaged(segment) }
 }
 
 // What's in the way of emptying a segment, as far as can be told without finding its messages.

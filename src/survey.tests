@@ -116,7 +116,8 @@ test "however damage is met, no new record goes in its segment" {
   Encounter { setup, meeting, adding } = each(encounters)
   create(segment_size: 1000)
   _ = ask_all(setup)
-  [path] = segment_paths().filter(it => Fs.files[it].contains("victim")) else panic("one has it")
+  paths = segment_paths()
+  path = paths.last_where(it => Fs.files[it].contains("victim")) else panic("it was put")
   damaged = Fs.files[path].replace("victim", "VICTIM")
   Fs.files[path] = damaged
 
