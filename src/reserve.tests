@@ -532,3 +532,32 @@ test "kept messages are repacked as soon as one segment's can leave the reserve"
   expect (machine.skipped_bytes() < 810_000) == (spare == 40_000)
   expect Stderr.write.calls.size == if spare == 40_000 { 0 } else { 1 }
 }
+
+const stack_trace: Text = "x" + "é".repeat(2000)
+const its_start: Text = "x" + "é".repeat(127)
+
+fn Machine.reasons(edit self) -> List<Text> {
+  :blocked(rows) = @ask(:blocked) else panic("blocked always reports")
+  rows.map(row => copy row.reason)
+}
+
+test "a full disk drains after every key has failed with a stack trace" {
+  set_time_limit(120s)
+  var machine = Machine(4 << 20)
+  accepted = machine.fill(500, 1000)
+  while machine.take_next() is some(delivery) {
+    expect machine.ask(:reject(delivery.receipt, stack_trace)) == :done
+  }
+
+  expect machine.reasons().count(reason => reason == stack_trace or reason == its_start) == 500
+  expect machine.ask(:retry_all) == :retried(Retried { retried: 500 })
+  expect machine.drain().sorted() == ids_up_to(accepted)
+}
+
+test "with plenty of room, a stack trace is kept whole" {
+  var machine = Machine(4 << 20)
+  _ = machine.ask_all([:put("ann", "x"), :lend(1h), :reject("1.1.ann", stack_trace)])
+  expect machine.reasons() == [stack_trace]
+  expect machine.ask(:skip("ann", 1, discard: false)) == :done
+  expect machine.kept()[0].reason == stack_trace
+}
