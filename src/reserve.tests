@@ -97,7 +97,7 @@ test "on a full disk, other keys drain around those that fail, which drain after
 }
 
 // What a run's messages are like.
-data Load { keys: Int, key_size: Size, body_size: Size }
+data Load { keys: Int, key_size: Size, body_size: Size, reason_size: Size = short_reason }
 
 fn Load.requests_per_commit(self) -> Size { 1 + 10_000 / (@key_size + 200) }
 
@@ -128,7 +128,7 @@ fn Machine.take_all(edit self, load: Load) -> List<Delivery> {
 // Each but the first is done to every key at once, which is what needs the most room.
 type Round = fill | acknowledge | reject | die | skip | replace | keep | requeue | retry
 
-const longest_reason = 256  // README.md gives this limit.
+const short_reason = 256  // README.md says that one of this size is never cut.
 
 fn Machine.play(edit self, load: Load, round: Round) {
   body = "x".repeat(load.body_size)
@@ -136,7 +136,7 @@ fn Machine.play(edit self, load: Load, round: Round) {
     :fill => _ = @repeat(load, n => Request.put((n % load.keys).zero_pad(load.key_size), body))
     :die => _ = @take_all(load)
     :acknowledge | :reject => {
-      reason = "r".repeat(longest_reason)
+      reason = "r".repeat(load.reason_size)
       answers = @take_all(load).map(it => {
         if round is :reject { Request.reject(it.receipt, reason) } else { :acknowledge(it.receipt) }
       })
@@ -196,6 +196,7 @@ test "whatever is accepted can be finished, whatever workers and operators do fi
   for _ in 0..3 {
     load.keys = one_of(edit rng, [10, 100, 1_000_000])
     load.body_size = one_of(edit rng, [0, 100, 3000, 50_000])
+    load.reason_size = one_of(edit rng, [short_reason, short_reason + 1, 4000, 100_000])
     machine.play(load, :fill)
     for _ in 0..6 { machine.play(load, Round.all[rng.below(Round.all.size)]) }
   }
@@ -246,7 +247,7 @@ test "a full disk drains by skips, and keeps just those that it had room for" {
   accepted = machine.fill(50, 1000)
   for _ in 0..accepted {
     Delivery { receipt, key, id, .. } = machine.take_next() else panic("a key is ready")
-    expect machine.ask(:reject(receipt, "r".repeat(longest_reason))) == :done
+    expect machine.ask(:reject(receipt, "r".repeat(short_reason))) == :done
     reply = machine.ask(:skip(key, id, discard: false))
     if reply is :done {
       kept_ids.push(id)
@@ -480,7 +481,7 @@ fn Machine.keep_many(edit self, count: Size, body: Text, reason: Text = "") {
 
 test "a queue that keeps many messages doesn't save them again each time it drains" {
   var machine = Machine(100 << 20)
-  machine.keep_many(1000, "x", "r".repeat(longest_reason))
+  machine.keep_many(1000, "x", "r".repeat(short_reason))
   writes_before = Disk.write_at.calls.size
   _ = machine.ask(:put("bo", "x"))
   expect machine.drain() == [1001]
@@ -489,7 +490,7 @@ test "a queue that keeps many messages doesn't save them again each time it drai
 
 test "a purge shrinks the journal, even if the queue isn't drained" {
   var machine = Machine(100 << 20)
-  machine.keep_many(1000, "x", "r".repeat(longest_reason))
+  machine.keep_many(1000, "x", "r".repeat(short_reason))
   _ = machine.ask_all([:put("bo", "x"), :purge(0s)])
   expect journal_size() < 1000
 }
@@ -560,4 +561,54 @@ test "with plenty of room, a stack trace is kept whole" {
   expect machine.reasons() == [stack_trace]
   expect machine.ask(:skip("ann", 1, discard: false)) == :done
   expect machine.kept()[0].reason == stack_trace
+}
+
+test "long reasons that were kept whole don't jam a disk that fills later" {
+  set_time_limit(120s)
+  var machine = Machine(3 << 20)
+  count = each(1, 100)
+  reason = "r".repeat(800_000 / count)
+  for id in 1..=count {
+    _ = machine.ask_all([:put("{id}", "x"), :lend(1h), :reject("{id}.1.{id}", reason)])
+  }
+
+  // They stay blocked, while another key's failures take the journal through several checkpoints.
+  busy_key = "k".repeat(5000)
+  _ = machine.ask(:put(busy_key, "x"))
+  while machine.ask(:put("1", "x".repeat(20_000))) is :stored(_) {}
+  for _ in 0..100 {
+    delivery = machine.take_next() else panic("it was retried")
+    _ = machine.ask_all([:reject(delivery.receipt, ""), :retry(busy_key)])
+  }
+
+  expect machine.reasons().count(it => it == reason) == count
+  machine.expect_to_finish(Load { keys: 1, key_size: busy_key.size, body_size: 0 })
+}
+
+// The replies to a failure and a skip, each with that much room beyond the reserve.
+fn fail_and_skip(reason: Text, spare_to_fail: Int, spare_to_skip: Int) -> List<Reply> {
+  io.remove_tree("q")
+  var machine = Machine(4 << 20)
+  _ = machine.ask_all([:put("ann", "x"), :put("ann", "y"), :lend(1h)])
+  machine.leave_room(stated_reserve(["ann", "ann"]) + spare_to_fail)
+  failure = machine.ask(:reject("1.1.ann", reason))
+  machine.leave_room(stated_reserve(["ann"]) + spare_to_skip)
+  skip = machine.ask(:skip("ann", 1, discard: false))
+
+  machine.store = Store.open("q")
+  shown = if skip is :done { machine.kept()[0].reason } else { machine.reasons()[0] }
+  expect shown == reason or shown == reason.first_bytes(short_reason)
+  [failure, skip]
+}
+
+test "however little room there is, a long reason gets the replies that its start would" (
+  seed: u32,
+) {
+  var rng = random.new(seed)
+  letter = ["r", "é", "€", "😀"][rng.below(4)]
+  reason = "x".repeat(rng.below(4)) + letter.repeat(one_of(edit rng, [64, 257, 4000, 300_000]))
+  spares: List<Size> = [0, 1000, 2000, 20_000, 200_000]
+  (first, second) = (one_of(edit rng, spares), one_of(edit rng, spares))
+  expect fail_and_skip(reason, first, second)
+    == fail_and_skip(reason.first_bytes(short_reason), first, second)
 }
