@@ -112,10 +112,12 @@ fn State.first_as_kept(self, key: Text, now: Moment) -> Kept {
   }
 }
 
-pub fn Queue.backlog_after_keep(self, key: Text, now: Moment) -> Backlog {
-  var backlog = @backlog()
+pub fn Queue.backlog_after_keep(self, key: Text, now: Moment, shortens_reason: Bool) -> Backlog {
+  var backlog = @backlog(), kept = @state.first_as_kept(key, now)
+  if shortens_reason { kept.reason = lanes.shorten(kept.reason) }
   backlog.messages -= 1
-  backlog.kept_size += @state.first_as_kept(key, now).saved_size()
+  backlog.reason_excess -= @state.lanes[key].reason_excess()
+  backlog.kept_size += kept.saved_size()
   if @state.lanes[key].messages.size == 1 {
     backlog.keys -= 1
     backlog.key_bytes -= key.size

@@ -36,6 +36,13 @@ pub spec fn Stage.rank(self) -> Int {
 // latest failure's.
 pub data Blockage { since: Moment, failures: Size, reason: Text }
 
+// Every key has room for a reason of this many bytes. A longer one needs room of its own.
+pub const short_reason_size = 256
+
+pub fn shorten(reason: Str) -> Str { reason.first_bytes(short_reason_size) }
+
+pub fn excess_bytes(reason: Str) -> Int { max(reason.size - short_reason_size, 0) }
+
 // A key's messages are parked together, and its new ones join them until none is left.
 pub type Lane {
   pub readonly messages: Deque<Message>,
@@ -122,6 +129,10 @@ pub fn Lane.is_out_at(self, now: Moment) -> Bool { @stage is :out(until) and now
 // A lease that has run out counts, even if nothing has ended it yet.
 pub fn Lane.is_blocked_at(self, now: Moment) -> Bool {
   @blockage is not none or (@stage is :out(until) and until <= now)
+}
+
+pub fn Lane.reason_excess(self) -> Int {
+  if @blockage is some(blockage) { excess_bytes(blockage.reason) } else { 0 }
 }
 
 pub fn Lane.needs_parking(self) -> Bool { @blockage is not none and @place == :main }

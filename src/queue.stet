@@ -59,10 +59,12 @@ pub type Change =
   | requeue(key: Text, id: Int, size: RecordSize, at: Moment)
   | move_kept(id: Int)
   | retry(key: Text)
+  | shorten_reason(key: Text)
 
 spec fn Change.is_about(self, key: Text) -> Bool {
   match self {
-    :put(k, _, _) | :offer(k, _) | :wake(k, _) | :park(k) | :retry(k) => k == key
+    :put(k, _, _) | :offer(k, _) | :wake(k, _) | :park(k) | :retry(k) | :shorten_reason(k) =>
+      k == key
     :skip(k, _) | :keep(k, _, _, _) | :replace(k, _, _) | :requeue(k, _, _, _) => k == key
     :acknowledge(receipt) | :reject(receipt, _, _) => receipt.key == key
     :seal_main | :seal_parked | :seal_skipped | :discard(_, _) | :move_kept(_) => false
@@ -130,6 +132,7 @@ pub type Queue {
   to_park: Set<Text> = Set(),
   message_count: Int = 0,
   key_bytes: Int = 0,
+  reason_excess: Int = 0,
   pub readonly kept_order: Order = Order(),
   kept_size: Int = 0,
 }
@@ -137,6 +140,7 @@ pub type Queue {
   claim @message_count == @state.lanes.values().sum(lane => lane.messages.size)
   claim @kept_size == @state.kept.values().sum(kept => kept.saved_size())
   claim @key_bytes == @state.lanes.keys().sum(key => key.size)
+  claim @reason_excess == @state.lanes.values().sum(lane => lane.reason_excess())
   claim every key: Text, stage: Stage {
     @schedule.has(key, stage) == (@state.lanes.get(key)?.stage == stage)
   }
@@ -159,7 +163,8 @@ pub fn Queue.restore(take state: State) -> Queue? {
   claim if result is some(queue) { identical(queue.state, old state) }
   claim if (old state).is_consistent() { result is not none }
 
-  var schedule = Schedule(), to_park = Set<Text>(), message_count = 0, key_bytes = 0
+  var schedule = Schedule(), to_park = Set<Text>()
+  var message_count = 0, key_bytes = 0, reason_excess = 0
   for key, lane in state.lanes {
     invariant every k: Text, stage: Stage {
       schedule.has(k, stage) == (not _rest.has(k) and state.lanes.get(k)?.stage == stage)
@@ -174,6 +179,7 @@ pub fn Queue.restore(take state: State) -> Queue? {
     schedule.add(key, lane.stage)
     message_count += lane.messages.size
     key_bytes += key.size
+    reason_excess += lane.reason_excess()
   }
 
   if not state.kept.all((id, kept) => state.allows_kept(id, kept)) { return none }
@@ -181,7 +187,16 @@ pub fn Queue.restore(take state: State) -> Queue? {
   kept_order = state.kept_order()
 
   if state.segments.agrees_with(tally_bytes(state)) {
-    Queue { state, schedule, to_park, message_count, key_bytes, kept_order, kept_size }
+    Queue {
+      state,
+      schedule,
+      to_park,
+      message_count,
+      key_bytes,
+      reason_excess,
+      kept_order,
+      kept_size,
+    }
   } else {
     none
   }
@@ -210,15 +225,21 @@ fn tally_bytes(state: State) -> Map<SegmentId, Int> {
   tally
 }
 
-// How much is unfinished. `key_bytes` counts each key once, and `kept_size` is the most that the
-// kept messages take in a checkpoint.
-pub data Backlog { messages: Int, keys: Int, key_bytes: Int, kept_size: Int }
+// How much is unfinished.
+pub data Backlog {
+  messages: Int,
+  keys: Int,
+  key_bytes: Int,      // counting each key once
+  reason_excess: Int,  // what the blocked keys' reasons have beyond a short one's size
+  kept_size: Int,      // the most that the kept messages take in a checkpoint
+}
 
 pub fn Queue.backlog(self) -> Backlog {
   Backlog {
     messages: @message_count,
     keys: @state.lanes.size,
     key_bytes: @key_bytes,
+    reason_excess: @reason_excess,
     kept_size: @kept_size,
   }
 }
@@ -231,6 +252,13 @@ pub fn Queue.backlog_after_put(self, key: Text) -> Backlog {
     backlog.key_bytes += key.size
   }
 
+  backlog
+}
+
+pub fn Queue.backlog_after_failure(self, key: Text, reason: Str) -> Backlog {
+  var backlog = @backlog()
+  backlog.reason_excess -= @state.lanes.get(key)?.reason_excess() else 0
+  backlog.reason_excess += lanes.excess_bytes(reason)
   backlog
 }
 
@@ -596,6 +624,7 @@ pub fn Queue.apply(edit self, change: Change) {
       // A key that's ready keeps its place, or repeated retries could starve it.
       if @is_in(key, :resting) { @join_rotation(key) }
     }
+    :shorten_reason(key) => @shorten_reason(key)
   }
 }
 
@@ -694,6 +723,7 @@ fn Queue.finish_first(edit self, key: Text) {
 
   _ = @to_park.swap_remove(key)
   @message_count -= 1
+  @reason_excess -= @state.lanes[key].reason_excess()
   edit lane = @state.lanes[key]
   _ = @state.original_ids.swap_remove(lane.first().id)
   if lane.messages.size == 1 {
@@ -723,10 +753,22 @@ fn Queue.block(edit self, key: Text, at: Moment, reason: Text) {
     and at + @state.settings.first_delay <= until <= at + @state.settings.max_delay
 
   (blockage, until) = @state.settings.after_failure(@state.lanes[key].blockage, at, reason)
+  @reason_excess += lanes.excess_bytes(reason) - @state.lanes[key].reason_excess()
   @state.lanes[key].blockage = blockage
   if @state.lanes[key].place == :main { _ = @to_park.add(key) }
 
   @set_stage(key, :resting(until))
+}
+
+fn Queue.shorten_reason(edit self, key: Text) {
+  claim if fails { identical(self, old self) }
+  claim @changed_only(key, old self) and @kept_messages(key, old self)
+  claim @is_blocked(key) == (old self).is_blocked(key)
+  claim @stage(key) == (old self).stage(key) and @receipt(key) == (old self).receipt(key)
+
+  blockage = @state.lanes.get(key)?.blockage else fail Refusal.not_blocked
+  @reason_excess -= lanes.excess_bytes(blockage.reason)
+  @state.lanes[key].blockage = Blockage { ..blockage, reason: lanes.shorten(blockage.reason) }
 }
 
 fn Queue.park(edit self, key: Text) {

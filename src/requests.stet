@@ -90,6 +90,13 @@ pub fn answer(edit transaction: Transaction, request: Request, now: Moment) -> R
     before.state.is_earliest_kept(key, id)
   }
 
+  // Only its receipt decides whether a failure is accepted, and never its reason.
+  claim if request is :reject(text, _) {
+    succeeds
+      and (result is :done)
+        == (receipts.parse(text) is some(receipt) and before.receipt(receipt.key) == receipt)
+  }
+
   // A failure that's accepted blocks its key, for at least the first delay from now.
   claim if succeeds and result is :done and request is :reject(text, _) {
     receipts.parse(text) is some(receipt)
@@ -244,7 +251,7 @@ fn carry_out(edit transaction: Transaction, request: Request, now: Moment) -> Re
     :put(key, body) => return :stored(put(edit transaction, key, body, now))
     :lend(lease) => return :delivery(lend(edit transaction, now, lease))
     :acknowledge(receipt) => transaction.apply(:acknowledge(read_receipt(receipt)))
-    :reject(receipt, reason) => transaction.apply(:reject(read_receipt(receipt), now, reason))
+    :reject(receipt, reason) => transaction.reject(read_receipt(receipt), now, reason)
     :skip(key, id, false) => keep(edit transaction, key, id, now)
     :skip(key, id, true) => {
       pass_time(edit transaction, now)
@@ -331,14 +338,19 @@ fn keep(edit transaction: Transaction, key: Text, id: Int, now: Moment) {
   // A body is never given up for lost unless it has been looked for.
   claim if succeeds { Transaction.body returned _ }
 
-  var record: List<u8>? = none
+  var record: List<u8>? = none, shortens_reason = false
   if is_offender(transaction.queue, key, id, now) {
     body = transaction.body(key, transaction.queue.state.lanes[key].first())
     record = body.map(text => records.encode(id, key, text))
-    transaction.check_room(record else [], transaction.queue.backlog_after_keep(key, now))
+    least = transaction.queue.backlog_after_keep(key, now, shortens_reason: true)
+    transaction.check_room(record else [], least)
+
+    whole = transaction.queue.backlog_after_keep(key, now, shortens_reason: false)
+    shortens_reason = not transaction.has_room(record?.size else 0, whole)
   }
 
   pass_time(edit transaction, now)
+  if shortens_reason { transaction.apply(:shorten_reason(key)) }
   transaction.keep(key, id, record, now)
 }
 
@@ -484,7 +496,7 @@ fn lend(edit transaction: Transaction, now: Moment, lease: Duration) -> Delivery
     receipt = transaction.queue.receipt(key) else panic("it was just offered")
 
     body = first_body(edit transaction, key) catch unreadable {
-      transaction.apply(:reject(receipt, now, unreadable.reason))
+      transaction.reject(receipt, now, unreadable.reason)
       continue
     }
 

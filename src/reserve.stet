@@ -26,13 +26,15 @@ const room_per_key_byte = 8
 const room_per_kept_byte = 4
 
 // The journal's size counts because its checkpoint, which decides how far it grows, may be from a
-// much larger backlog.
+// much larger backlog. A long reason is in the journal already, so counting the rest of it once
+// more gives it room for three copies.
 pub fn size(backlog: Backlog, journal_size: Int) -> Int {
   fixed_room
     + journal_size
     + backlog.messages * room_per_message
     + backlog.keys * room_per_key
     + backlog.key_bytes * room_per_key_byte
+    + backlog.reason_excess
     + backlog.kept_size * room_per_kept_byte
 }
 

@@ -1,7 +1,8 @@
 // Fills small disks, and checks that workers can finish whatever was accepted.
+import bytes
 import random
 import system { FakeDisk }
-import ./queue { Settings }
+import ./queue { Change, Receipt, Settings }
 import ./reports { Skipped }
 import ./requests { Delivery, Purged, Reply, Request, Retried, Stored }
 import ./store { Store }
@@ -378,11 +379,12 @@ test "a put counts what its commit has already added to the journal" {
   var machine = Machine(4 << 20)
   _ = machine.ask_all([:put("ann", "x"), :lend(1h)])
 
-  // The reason takes room, and adds as much to the reserve.
-  spare = each(90_000, 110_000)
+  // The reason takes room, and adds about twice as much to the reserve.
+  spare = each(200_000, 220_000)
   machine.leave_room(stated_reserve(["ann", "bo"]) + spare)
-  replies = machine.ask_all([:reject("1.1.ann", "r".repeat(50_000)), :put("bo", "x")])
-  expect (replies[1] is :stored(_)) == (spare == 110_000)
+  replies =
+    machine.ask_all([:reject("1.1.ann", "r".repeat(50_000)), :put("bo", "x".repeat(60_000))])
+  expect (replies[1] is :stored(_)) == (spare == 220_000)
 }
 
 fn Machine.parked_messages(edit self) -> Int {
@@ -611,4 +613,30 @@ test "however little room there is, a long reason gets the replies that its star
   (first, second) = (one_of(edit rng, spares), one_of(edit rng, spares))
   expect fail_and_skip(reason, first, second)
     == fail_and_skip(reason.first_bytes(short_reason), first, second)
+}
+
+test "a failure's reason is kept whole just when it leaves the reserve that README.md gives" {
+  var machine = Machine(4 << 20)
+  earlier_reason = "r".repeat(each(0, 3000))
+  _ = machine.ask_all([:put("ann", "x"), :lend(1h), :reject("1.1.ann", earlier_reason)])
+  _ = machine.ask_all([:retry_all, :lend(1h)])
+
+  change = Change.reject(Receipt { key: "ann", id: 1, attempt: 2 }, machine.now, stack_trace)
+  added = bytes.encode(change).size
+  reserve_after = stated_reserve(["ann"]) + added + stack_trace.size - short_reason
+  (lacking, expected) = each((0, stack_trace), (1, its_start))
+  machine.leave_room(added + reserve_after - lacking)
+  expect machine.ask(:reject("1.2.ann", stack_trace)) == :done and machine.reasons() == [expected]
+}
+
+test "a skip keeps a reason whole just when that leaves the reserve" {
+  var machine = Machine(4 << 20)
+  _ = machine.ask_all([:put("ann", "x"), :lend(1h), :reject("1.1.ann", stack_trace)])
+  reserve_after = stated_reserve([]) + stated_room_to_keep("ann", stack_trace)
+  (lacking, expected) = each((0, stack_trace), (1, its_start))
+  machine.leave_room(records.encode(1, "ann", "x").size + reserve_after - lacking)
+  expect machine.ask(:skip("ann", 1, discard: false)) == :done
+
+  machine.store = Store.open("q")
+  expect machine.kept()[0].reason == expected
 }

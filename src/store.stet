@@ -6,7 +6,7 @@ import ./checksums
 import ./journal { Head, Version }
 import ./lanes { Message }
 import ./layout
-import ./queue { Backlog, Change, Queue, Refusal, Settings }
+import ./queue { Backlog, Change, Queue, Receipt, Refusal, Settings }
 import ./records
 import ./reserve
 import ./segments { Place, SegmentId }
@@ -161,16 +161,32 @@ fn Transaction.avoid_lost_segment(edit self, place: Place) {
   if not records.can_grow(@folder, id, @queue.state.segments.in_use[id].size) { @seal(place) }
 }
 
-// Refuses a record that would use the reserve of this backlog.
+// Whether this many more bytes would leave the reserve of this backlog.
+pub fn Transaction.has_room(edit self, size: Int, backlog: Backlog) -> Bool {
+  needed = size + @changes.size + reserve.size(backlog, @head.size + @changes.size)
+  @files.free_room(@folder) >= needed
+}
+
+// Refuses a record that would use the reserve.
 pub fn Transaction.check_room(edit self, record: [u8], backlog: Backlog) {
-  needed = record.size + @changes.size + reserve.size(backlog, @head.size + @changes.size)
-  if @files.free_room(@folder) < needed and @changes.is_empty() {
+  if not @has_room(record.size, backlog) and @changes.is_empty() {
     // No tidying follows a refusal, so a killed command's leftovers could otherwise stay for good.
     @discard_leftovers() catch _ {}  // What can't be removed just counts as room that's in use.
     @files = records.Files()
   }
 
-  if @files.free_room(@folder) < needed { fail Refusal.disk_full }
+  if not @has_room(record.size, backlog) { fail Refusal.disk_full }
+}
+
+// Fails a delivery. A long reason is shortened if it would use the reserve.
+pub fn Transaction.reject(edit self, receipt: Receipt, now: Moment, reason: Str) {
+  whole = Change.reject(receipt, now, reason)
+  if reason.size <= lanes.short_reason_size { return @apply(whole) }
+
+  // What the journal gains, the reserve does too.
+  needed = 2 * bytes.encode(whole).size
+  fits = @has_room(needed, @queue.backlog_after_failure(receipt.key, reason))
+  @apply(if fits { whole } else { :reject(receipt, now, lanes.shorten(reason)) })
 }
 
 // Returns the new message's id.
