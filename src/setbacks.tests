@@ -1,0 +1,139 @@
+// Holds up each kind of copying with each kind of obstacle, and counts what changes cost meanwhile.
+import io
+import system { FakeDisk }
+import tasks
+import ./queue { Settings }
+import ./reports { Status }
+import ./requests { Reply, Request }
+import ./segments { Place }
+import ./store { Store }
+
+with Fs, Disk, FileInfo, FileControl = FakeDisk.new()
+
+// A batch keeps its store, and each command opens a new one.
+type Client { store: Store, is_batch: Bool }
+
+fn Client.new(is_batch: Bool) -> Client {
+  store.create("q", Settings { segment_size: 20_000, first_delay: 1h, max_delay: 1h })
+  Client { store: Store.open("q"), is_batch }
+}
+
+fn Client.ask_all(edit self, asked: [Request]) -> List<Reply> {
+  if not @is_batch { @store = Store.open("q") }
+  var replies = List<Reply>()
+  @store.transact((edit it) => {
+    for request in asked { replies.push(requests.answer(edit it, request, Clock.now())) }
+  })
+
+  expect replies.all(reply => reply is not :refused(_))
+  replies
+}
+
+fn Client.status(edit self) -> Status {
+  [:status(status)] = @ask_all([:status]) else panic("status always reports")
+  status
+}
+
+// Leaves 20 small messages in that place's segments, each beside a large one. Returns the requests
+// after which they're due to be copied.
+fn Client.prepare_copy_from(edit self, place: Place) -> List<Request> {
+  var last_steps = List<Request>()
+  for id in 1..=40 {
+    (key, is_large) = (if place is :main { "ann" } else { "{id}" }, id % 2 == 0)
+    var steps: List<Request> = [:put(key, "x".repeat(if is_large { 16_000 } else { 3000 }))]
+    if place is not :main { steps += [:lend(1h), :reject("{id}.1.{key}", "")] }
+    if place is :skipped { steps.push(:skip(key, id, discard: false)) }
+    _ = @ask_all(steps)
+    if is_large {
+      last_steps.push(if place is :parked { :skip(key, id, true) } else { :discard(key, id) })
+    }
+  }
+
+  if place is not :main { return last_steps }
+  _ = @ask_all([:lend(1h)])
+  [:reject("1.1.ann", "")]
+}
+
+// The disk doesn't say that it's nearly full if that's `unforeseen`.
+type Trouble = missing | zeroed | one_wrong_bit | no_room | unforeseen
+
+// Returns the files that were lost, as they had been.
+fn cause(trouble: Trouble, place: Place) -> Map<Text, List<u8>> {
+  if trouble is :no_room | :unforeseen {
+    Fs.free_bytes = 30_000
+    if trouble is :unforeseen {
+      for _ in 0..200 { Disk.free_space.answer_next(:failed(:unsupported)) }
+    }
+
+    return Map()
+  }
+
+  names = io.list_names("q").filter(name => name.starts_with(place.name))
+  backups = Map.of(names[10..18], name => ("q/{name}", copy Fs.files["q/{name}"]))
+  for path, backup in backups {
+    match trouble {
+      :missing => _ = Fs.files.swap_remove(path)
+      :zeroed => Fs.files[path] = List.filled(backup.size, u8(0))
+      else => Fs.files[path][100] ^= 1
+    }
+  }
+
+  backups
+}
+
+// How often files were opened, read or written, and warnings were printed.
+fn cost_of<E>(work: fn() fails E) -> Int {
+  before = calls_so_far()
+  work()
+  calls_so_far() - before
+}
+
+fn calls_so_far() -> Int {
+  Disk.open.calls.size
+    + Disk.read_at.calls.size
+    + Disk.write_at.calls.size
+    + Stderr.write.calls.size
+}
+
+fn Client.bytes_in(edit self, place: Place) -> Int {
+  status = @status()
+  match place {
+    :main => status.main.bytes
+    :parked => status.parked.bytes
+    :skipped => status.skipped.bytes
+  }
+}
+
+test "whatever holds up a copy, changes cost no more, and it's made ten seconds after that's gone" {
+  (place, trouble) = (each(Place.all), each(Trouble.all))
+  var client = Client(is_batch: each(true, false))
+  last_steps = client.prepare_copy_from(place)
+  _ = client.ask_all([:put("bo", "x"), :lend(1h), :reject("41.1.bo", "")])
+  healthy = cost_of(() => for _ in 0..10 { _ = client.ask_all([:retry("bo")]) })
+
+  backups = cause(trouble, place)
+  _ = client.ask_all(last_steps)
+  warnings = Stderr.write.calls.size
+  waiting = cost_of(() => for _ in 0..10 { _ = client.ask_all([:retry("bo")]) })
+  expect waiting <= healthy * 3 / 2 and Stderr.write.calls.size == warnings
+  expect client.bytes_in(place) > 150_000
+
+  Fs.free_bytes = 1_000_000_000
+  for path, backup in backups { Fs.files[path] = backup }
+  _ = tasks.sleep(10s)
+  _ = client.ask_all([:retry("bo")])
+  expect client.bytes_in(place) < 70_000
+}
+
+test "a key that can't be parked isn't looked through again for each message that fails" {
+  var client = Client(is_batch: each(true, false))
+  last_steps = client.prepare_copy_from(:main)
+  _ = cause(each(Trouble.all), :main)
+  _ = client.ask_all(last_steps)
+  for id in 1..10 {
+    _ = client.ask_all([:skip("ann", id, discard: true), :lend(1h)])
+    _ = client.ask_all([:reject("{id + 1}.1.ann", "")])
+  }
+
+  expect Stderr.write.calls.size <= 2
+}
