@@ -34,8 +34,12 @@ pub fn Head.needs_checkpoint(self, queue: Queue) -> Bool {
 
   // A discard is far smaller than the entry that it undoes, which each run would go on loading.
   undone = max(@kept_size - kept_size, 0)
-  segment_size = queue.state.settings.segment_size
-  @size - @checkpoint_size + undone > @checkpoint_size / 2 + min(segment_size, min_checkpoint_gap)
+  least_gap = min(queue.state.settings.segment_size, min_checkpoint_gap)
+
+  // A repack ends with a checkpoint. While one waits, each run would replay the draining that
+  // called for it.
+  gap = @checkpoint_size / if @setbacks.is_waiting(:repack) { 10 } else { 2 }
+  @size - @checkpoint_size + undone > gap + least_gap
 }
 
 // The queue as it was when `head` was saved.

@@ -194,7 +194,7 @@ test "a damaged message is never offered, and holds up only its own key" with sc
   with_queue(() => {
     put_all(["ann one", "ann two", "bo three"])
     damage("q/main-00000001")
-    warning = "keyq: warning: tidying up is put off until the next change: the key of message 1 "
+    warning = "keyq: warning: tidying up is put off: the key of message 1 "
       + "can't be parked: a record in main-00000001 is damaged\n"
     delivery = `{"receipt":"3.1.bo","key":"bo","id":3,"attempt":1,"body":"three"}`
     expect run_command("q take") == CommandResult { stdout: "{delivery}\n", stderr: warning }
@@ -869,10 +869,9 @@ test "a backlog with no room to be parked holds up no other key, and is parked l
     expect take_next() == "1.1.ann bad"
 
     leave_room(1000)
-    for arguments in ["fail 1.1.ann", "take", "ack 3.1.bo"] {
-      result = run_command("q {arguments}")
-      expect result.exit_code == 0 and result.stderr.starts_with("keyq: warning: tidying up")
-    }
+    result = run_command("q fail 1.1.ann")
+    expect result.exit_code == 0 and result.stderr.starts_with("keyq: warning: tidying up")
+    expect take_next() == "3.1.bo one" and keyq("ack 3.1.bo") == ""
 
     leave_room(1_000_000)
     put_all(["ann last"])
@@ -893,10 +892,9 @@ test "a key that can't be parked doesn't keep another in the main log" with scen
       scenarios.main_host().edit_disk(disk => disk.denied = ["q/main-00000002"])
     }
 
-    for receipt in ["1.1.ann", "3.1.bo"] {
-      result = run_command("q fail {receipt}")
-      expect result.exit_code == 0 and result.stderr.starts_with("keyq: warning: tidying up")
-    }
+    result = run_command("q fail 1.1.ann")
+    expect result.exit_code == 0 and result.stderr.starts_with("keyq: warning: tidying up")
+    expect keyq("fail 3.1.bo") == ""
 
     expect rows_of<Listed>("show bo")[0].segment.starts_with("parked-")
     expect read_file_bytes("q/main-00000003") is none

@@ -2,6 +2,7 @@
 import bytes
 import random
 import system { FakeDisk }
+import tasks
 import ./queue { Change, Receipt, Settings }
 import ./reports { Skipped }
 import ./requests { Delivery, Purged, Reply, Request, Retried, Stored }
@@ -393,7 +394,7 @@ fn Machine.parked_messages(edit self) -> Int {
 }
 
 fn expect_one_warning(id: Int) {
-  warning = "tidying up is put off until the next change: the key of message {id} can't be parked"
+  warning = "tidying up is put off: the key of message {id} can't be parked"
   expect Stderr.write.calls.map(call => call.args.bytes.utf8_lossy())
     == ["keyq: warning: {warning}: the disk is too full\n"]
 }
@@ -425,6 +426,7 @@ test "the room that parking leaves grows with the journal" {
   expect_one_warning(id: 1)
 
   machine.leave_room(needed + 10_000)
+  _ = tasks.sleep(10s)
   _ = machine.take_next()
   expect machine.parked_messages() == 10
 }

@@ -1,4 +1,5 @@
 // Holds up each kind of copying with each kind of obstacle, and counts what changes cost meanwhile.
+import clock { FakeClock }
 import io
 import system { FakeDisk }
 import tasks
@@ -136,4 +137,35 @@ test "a key that can't be parked isn't looked through again for each message tha
   }
 
   expect Stderr.write.calls.size <= 2
+}
+
+test "each later try goes straight to the damage, without reading the backlog" {
+  place = each(Place.all)
+  var client = Client(is_batch: false)
+  last_steps = client.prepare_copy_from(place)
+  _ = cause(:one_wrong_bit, place)
+  _ = client.ask_all(last_steps)
+
+  _ = tasks.sleep(10s)
+  reads_before = Disk.read_at.calls.size
+  _ = client.ask_all([:put("bo", "x")])
+  records_read = Disk.read_at.calls[reads_before..].count(call => {
+    call.result is some(:ok(size)) and 3000 < size < 3100
+  })
+
+  expect records_read == if place is :skipped { 8 } else { 1 }
+}
+
+test "a clock that's set back doesn't make a wait longer" with Clock = FakeClock.new() {
+  var client = Client(is_batch: true)
+  last_steps = client.prepare_copy_from(:main)
+  Fs.free_bytes = 600_000
+  _ = client.ask_all(last_steps)
+  Fs.free_bytes = 900_000
+  _ = client.ask_all([:retry("ann")])
+  expect client.bytes_in(:parked) == 0
+
+  Clock.ms -= 3_600_000
+  _ = client.ask_all([:retry("ann")])
+  expect client.bytes_in(:main) == 0
 }

@@ -10,8 +10,8 @@ import ./queue { Backlog, Change, Queue, Receipt, Refusal, Settings }
 import ./records
 import ./reserve
 import ./segments { Place, SegmentId }
-import ./setbacks { Setbacks }
-import ./survey { Obstacle, Survey }
+import ./setbacks { Setbacks, Wait }
+import ./survey { Depth, Obstacle, Survey }
 
 // The folder has this file, which is a queue's or is named like one.
 pub data AlreadyExists { name: Text }
@@ -82,15 +82,15 @@ fn Store.transact_locked<E>(
     if has_changed { transaction.tidy(edit warnings) }
     transaction.save_setbacks()
   } catch error {
-    warnings.push(put_off("{error}"))
-    give_back_room(@folder, error, edit warnings)
+    warnings.push(warning_for("{error}"))
+    give_back_room(@folder, error, edit warnings, was_tidying: true)
     return
   }
 
   @known = Version { head: transaction.head, queue: take transaction.queue }
 }
 
-fn put_off(why: Str) -> Text { "tidying up is put off until the next change: {why}" }
+fn warning_for(why: Str) -> Text { "tidying up is put off: {why}" }
 
 fn begin(folder: io.Folder, take known: Version?) -> Transaction {
   last_seen = known?.head
@@ -104,9 +104,23 @@ fn begin(folder: io.Folder, take known: Version?) -> Transaction {
 }
 
 // A write that filled the disk would leave no room for the acknowledgements that can free some.
-fn give_back_room(folder: io.Folder, cause: io.Error, edit warnings: List<Text>) {
+fn give_back_room(
+  folder: io.Folder,
+  cause: io.Error,
+  edit warnings: List<Text>,
+  was_tidying: Bool = false,
+) {
   if cause.reason is not :full { return }
-  begin(folder, none).discard_leftovers() catch _ {
+  failed_at = Clock.now()
+  {
+    var transaction = begin(folder, none)
+    transaction.discard_leftovers()
+    if was_tidying {
+      transaction.setbacks.put_off(:tidying, Wait(folder, failed_at, lost: none))
+    }
+
+    transaction.save_setbacks() catch _ {}  // Then the next change just tries again.
+  } catch _ {
     warnings.push("what was partly written couldn't be removed")
   }
 }
@@ -117,6 +131,7 @@ pub type Transaction {
   pub readonly queue: Queue,
   changes: List<u8> = [],  // those that aren't committed yet, as the journal will have them
   setbacks: Setbacks,      // as the next head will have them
+  newly_blocked: Set<Text> = Set(),
   files: records.Files = records.Files(),
 }
 
@@ -132,6 +147,10 @@ pub spec fn Transaction.has_only_looked(self, before: Transaction) -> Bool {
 pub fn Transaction.apply(edit self, change: Change) {
   // The bound on how long a ready key waits rests on this.
   proved require if change is :offer(key, _) { @queue.next_key() == key }
+
+  if change is :reject(receipt, _, _) and @queue.state.lanes.get(receipt.key)?.blockage is none {
+    _ = @newly_blocked.add(receipt.key)
+  }
 
   @queue.apply(change)
   bytes.encode_to(change, edit @changes)
@@ -299,7 +318,7 @@ fn Transaction.commit(edit self) {
   claim if succeeds { journal.append returned _ }
 
   @files.sync()
-  @setbacks.forget_finished(@queue.state.segments)
+  @setbacks.refresh(@folder, @queue.state.segments)
   @head = journal.append(@folder, Head { ..@head, setbacks: @setbacks }, @changes)
   @changes.clear()
 }
@@ -324,6 +343,7 @@ fn Transaction.save_setbacks(edit self) {
 // to be copied can't stop other keys' messages.
 fn Transaction.tidy(edit self, edit warnings: List<Text>) {
   @remove_unused_files()
+  if @setbacks.is_waiting(:tidying) { return }
 
   if @head.needs_checkpoint(@queue) {
     @checkpoint()
@@ -331,11 +351,14 @@ fn Transaction.tidy(edit self, edit warnings: List<Text>) {
   }
 
   @park_blocked_keys(edit warnings)
-  if @queue.state.segments.needs_repacking(:parked) { @repack(edit warnings) }
+  if @queue.state.segments.needs_repacking(:parked) and not @setbacks.is_waiting(:repack) {
+    @repack(edit warnings)
+  }
 
   // On a disk that's nearly full, each round frees room for the next.
+  is_waiting = @setbacks.is_waiting(:kept_repack)
   while @queue.state.segments.needs_repacking(:skipped) {
-    @repack_kept(edit warnings)
+    @repack_kept(edit warnings, is_waiting)
     if @changes.is_empty() { return }
     @commit()
     @remove_unused_files()
@@ -346,21 +369,32 @@ fn Transaction.new_survey(self) -> Survey {
   Survey(@folder, reserve.size(@queue.backlog(), @head.size), @queue.state.settings.segment_size)
 }
 
+// While parking waits, a key that has just been blocked still gets one try.
+fn Transaction.keys_to_try(self) -> List<Text> {
+  if not @setbacks.is_waiting(:parking) { return @queue.keys_to_park() }
+  @newly_blocked.keys().filter(key => {
+    @queue.state.lanes.get(key) is some(lane)
+      and lane.needs_parking()
+      and not @setbacks.has_tried(key)
+  })
+}
+
 // A key that can't be parked stays in the main log for now, and the others go without it.
 fn Transaction.park_blocked_keys(edit self, edit warnings: List<Text>) {
-  keys = @queue.keys_to_park()
+  keys = @keys_to_try()
   if keys.is_empty() { return }
 
-  var survey = @new_survey(), has_warned = false
+  var survey = @new_survey()
   for key in keys {
     lane = @queue.state.lanes[key]
     survey.admit(@folder, edit @setbacks, lane.messages, _ => key) catch obstacle {
-      if not has_warned {
+      if not @setbacks.is_waiting(:parking) {
         why = "the key of message {lane.first().id} can't be parked: {obstacle.describe()}"
-        warnings.push(put_off(why))
+        warnings.push(warning_for(why))
+        @setbacks.put_off(:parking, survey.wait_for(@folder, obstacle))
       }
 
-      has_warned = true
+      @setbacks.note_tried(key)
       continue
     }
 
@@ -375,17 +409,19 @@ fn Transaction.park_blocked_keys(edit self, edit warnings: List<Text>) {
 // Copies every parked message to new segments, which frees all the old ones. If a key were left
 // out, its segments could call for another repack after every change.
 fn Transaction.repack(edit self, edit warnings: List<Text>) {
-  var survey = @new_survey(), keys = List<Text>()
-  for key, lane in @queue.state.lanes {
-    if lane.place != :parked { continue }
-    survey.admit(@folder, edit @setbacks, lane.messages, _ => key) catch obstacle {
-      warnings.push(put_off("the parked segments can't be repacked: {obstacle.describe()}"))
-      return
+  // No key's records are all read until it's clear that no other has a known obstacle.
+  for depth in [Depth.suspects, :everything] {
+    var survey = @new_survey()
+    for key, lane in @queue.state.lanes {
+      if lane.place != :parked { continue }
+      survey.admit(@folder, edit @setbacks, lane.messages, depth, _ => key) catch obstacle {
+        warnings.push(warning_for("the parked segments can't be repacked: {obstacle.describe()}"))
+        return @setbacks.put_off(:repack, survey.wait_for(@folder, obstacle))
+      }
     }
-
-    keys.push(key)
   }
 
+  keys = @queue.state.lanes.keys().filter(key => @queue.state.lanes[key].place == :parked)
   @seal(:parked)
   for key in keys { @park(key) }
   @checkpoint()  // Replaying the moves would slow down every later start.
@@ -421,25 +457,41 @@ fn Transaction.record_to_copy(edit self, key: Str, message: Message) -> List<u8>
 
 // Empties the sparse segments of kept messages, as far as it can. Nothing ever has to finish a kept
 // message, so waiting for a segment that's lost could hold the others' room for good.
-fn Transaction.repack_kept(edit self, edit warnings: List<Text>) {
+// If `is_waiting`, it has lately met such segments, and passes over them without looking.
+fn Transaction.repack_kept(edit self, edit warnings: List<Text>, is_waiting: Bool) {
   var survey = @new_survey(), chosen = Set<SegmentId>(), lacks_room = false
   for id, segment in @queue.state.segments.in_use {
     if id.place != :skipped or not segment.is_sparse() { continue }
+    if is_waiting and @setbacks.is_suspect(id) { continue }
     match survey.obstacle_to(@folder, id, segment) {
       none => _ = chosen.add(id)
       some(:no_room) => lacks_room = true
-      some(_) => {}
+      some(loss) => {
+        @setbacks.suspect(id)
+        @setbacks.put_off(:kept_repack, survey.wait_for(@folder, loss))
+      }
     }
   }
 
   if chosen.is_empty() {
-    why = "the skipped segments can't be repacked: {Obstacle.no_room.describe()}"
-    if lacks_room { warnings.push(put_off(why)) }
+    if lacks_room and not is_waiting {
+      warnings.push(
+        warning_for("the skipped segments can't be repacked: {Obstacle.no_room.describe()}")
+      )
+      @setbacks.put_off(:kept_repack, survey.wait_for(@folder, :no_room))
+    }
+
     return
   }
 
   for _, messages in @queue.kept_in(chosen) {
-    survey.admit(@folder, edit @setbacks, messages, id => @queue.state.kept[id].key) catch _ {
+    survey.admit(
+      @folder,
+      edit @setbacks,
+      messages,
+      id => @queue.state.kept[id].key,
+    ) catch obstacle {
+      @setbacks.put_off(:kept_repack, survey.wait_for(@folder, obstacle))
       continue
     }
 

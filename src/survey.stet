@@ -6,7 +6,7 @@ import ./layout
 import ./records
 import ./reserve
 import ./segments { Location, Segment, SegmentId, SegmentSize }
-import ./setbacks { Setbacks }
+import ./setbacks { Setbacks, Wait }
 
 pub type Obstacle = no_room | unreadable(SegmentId) | damaged(SegmentId)
 
@@ -21,8 +21,12 @@ pub fn Obstacle.describe(self) -> Text {
 // A disk gives a file whole blocks, so small segments take far more room than their records.
 const block_size = 4096
 
+// Which records to read. Any other obstacle is found without reading them.
+pub type Depth = suspects | everything
+
 // It's good until the next commit.
 pub type Survey {
+  began_at: Moment,
   room: Int,  // what's left for more copies
   segment_size: SegmentSize,
   left_in_segment: Int = 0,  // what the last of the copies' segments can still take
@@ -32,7 +36,11 @@ pub type Survey {
 
 // The copies have to leave `spare` bytes free.
 pub fn Survey.new(folder: io.Folder, spare: Int, segment_size: SegmentSize) -> Survey {
-  Survey { room: reserve.free_room(folder) - spare, segment_size }
+  Survey { began_at: Clock.now(), room: reserve.free_room(folder) - spare, segment_size }
+}
+
+pub fn Survey.wait_for(self, folder: io.Folder, obstacle: Obstacle) -> Wait {
+  Wait(folder, @began_at, if obstacle is :unreadable(id) | :damaged(id) { id } else { none })
 }
 
 // Sets room aside for a copy of the messages' records, or fails with what's in its way.
@@ -41,6 +49,7 @@ pub fn Survey.admit(
   folder: io.Folder,
   edit setbacks: Setbacks,
   messages: Deque<Message>,
+  depth: Depth = :everything,
   key_of: fn(Int) -> Str,
 ) {
   var size = 0, left_in_segment = @left_in_segment
@@ -56,15 +65,19 @@ pub fn Survey.admit(
 
   if size > @room { fail Obstacle.no_room }
 
-  // A lost file is found first, so that a long backlog isn't read up to it after every change.
+  // Lost files and known damage come first, so that a long backlog isn't read up to them each time.
   for message in messages {
-    if not @has_file_for(folder, message.location) {
-      fail Obstacle.unreadable(message.location.segment)
+    segment = message.location.segment
+    if not @has_file_for(folder, message.location) { fail Obstacle.unreadable(segment) }
+    if setbacks.is_suspect(segment) {
+      @check_record(folder, edit setbacks, key_of(message.id), message)
     }
   }
 
-  for message in messages {
-    @check_record(folder, edit setbacks, key_of(message.id), message)
+  if depth is :everything {
+    for message in messages {
+      @check_record(folder, edit setbacks, key_of(message.id), message)
+    }
   }
 
   @room -= size
@@ -94,9 +107,9 @@ pub fn Survey.obstacle_to(
   id: SegmentId,
   segment: Segment,
 ) -> Obstacle? {
+  if block_size + segment.live_bytes > @room { return :no_room }
   whole = Location { segment: id, offset: 0, size: segment.size }
-  if not @has_file_for(folder, whole) { return :unreadable(id) }
-  if block_size + segment.live_bytes > @room { :no_room } else { none }
+  if @has_file_for(folder, whole) { none } else { :unreadable(id) }
 }
 
 fn Survey.has_file_for(edit self, folder: io.Folder, location: Location) -> Bool {

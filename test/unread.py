@@ -24,13 +24,14 @@ def full_pipe():
     return reader, writer
 
 
-# Ann's message is behind a link, so she can't be parked, and every change warns of that.
+# Ann's message is behind a link, so she can't be parked, and each try warns of that.
 keyq("init", "--segment-size", "1")
 keyq("put", "ann", "one")
 keyq("put", "bo", "two")
 os.rename("q/main-00000001", "elsewhere")
 os.symlink("../elsewhere", "q/main-00000001")
 assert "warning" in keyq("take").stderr
+time.sleep(10)  # The next change then tries again.
 
 reader, writer = full_pipe()
 stuck = subprocess.Popen([PROGRAM, "q", "put", "cy", "three"], stdout=subprocess.DEVNULL, stderr=writer)

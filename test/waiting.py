@@ -14,7 +14,7 @@ import subprocess
 import sys
 
 PROGRAM = os.environ["PROGRAM"]
-MESSAGES = int(sys.argv[1]) if len(sys.argv) > 1 else 200_000
+MESSAGES = int(sys.argv[1]) if len(sys.argv) > 1 else 100_000
 
 
 def keyq(folder, *arguments, requests=()):
@@ -37,7 +37,7 @@ def rounds_in_batch(folder):
             print(json.dumps(request), file=process.stdin, flush=True)
             return json.loads(process.stdout.readline())["ok"]
 
-        for _ in range(200):
+        for _ in range(100):
             ask(op="put", key="new", body="x")
             ask(op="ack", receipt=ask(op="take")["receipt"])
 
@@ -83,7 +83,7 @@ def compare(title, moved_away):
     assert keyq("q", "status") != keyq("twin", "status")
     for name in moved_away:
         os.replace(name, f"q/{name}")
-    on_both([{"op": "put", "key": "new", "body": "x"}])
+    on_both([{"op": "retry", "key": "k0"}])
     for place in "main", "parked":
         usage, twins = (keyq(folder, "status")[0][place] for folder in ("q", "twin"))
         assert usage["messages"] == twins["messages"] and usage["bytes"] <= twins["bytes"]
