@@ -1,8 +1,10 @@
 // These tests run the real main on a simulated machine.
 import codec
 import json
+import random
 import server/scenarios {
-  CommandResult, becomes_true, read_file_bytes, run_command, start_command, wait, write_file,
+  CommandResult, HostProcess, becomes_true, read_file_bytes, run_command, start_command, wait,
+  write_file,
 }
 import sim
 import ./records
@@ -1507,5 +1509,55 @@ test "a damaged skipped segment can be restored after a repack" with scenarios {
     write_file(path, backup)
     put_all(["cy x"])
     expect rows_of<Skipped>("skipped").count(row => row.body == "one") == 10
+  })
+}
+
+// A put that's waiting for the lock.
+data Waiter { process: HostProcess, fate: Fate }
+
+type Fate = served | killed | suspended
+
+// Starts a put whose body is this number, as a command or in a batch.
+fn start_put(number: Int, is_batch: Bool) -> HostProcess {
+  if not is_batch { return start_command("q put ann {number}") }
+  start_command("q batch", piped_input: put_line("ann", "{number}").bytes)
+}
+
+test "however they wait, commands and batches are served in the order that they came" (seed: u32)
+    with scenarios {
+  set_time_limit(120s)
+  with_queue(() => {
+    var rng = random.new(seed), waiters = List<Waiter>()
+    held = io.lock("q/") catch e { panic("{e}") }
+    for number in 0..10 {
+      process = start_put(number, is_batch: rng.below(2) == 0)
+      waiters.push(Waiter {
+        process,
+        fate: [Fate.served, :served, :killed, :suspended][rng.below(4)],
+      })
+
+      wait(50ms + 1ms * rng.below(500))
+    }
+
+    for waiter in waiters {
+      expect waiter.process.exit_code() is none
+      if waiter.fate is not :served {
+        waiter.process.signal(if waiter.fate is :killed { :kill } else { :stop })
+      }
+    }
+
+    _ = take held
+    var expected = List<Text?>()
+    for fate in [Fate.served, :suspended] {
+      deadline = Clock.now() + 3s
+      for number, waiter in waiters {
+        if waiter.fate != fate { continue }
+        if fate is :suspended { waiter.process.signal(:cont) }
+        expect waiter.process.wait_for_exit(deadline - Clock.now()) == 0
+        expected.push("{number}")
+      }
+    }
+
+    expect rows_of<Listed>("show ann").map(row => row.body) == expected
   })
 }
