@@ -6,6 +6,7 @@ import system
 import ./batch { BadLine }
 import ./journal { Problem }
 import ./layout
+import ./locking
 import ./queue { Period, Refusal, Settings, default_first_delay, default_max_delay }
 import ./records
 import ./requests { Age, Reply, Request }
@@ -106,6 +107,9 @@ claim never uses records.Files.write except [
   store.Transaction.requeue,
   store.Transaction.move_kept,
 ]
+
+// Nothing takes the lock without waiting for its turn.
+claim never uses io.Folder.lock except [locking.lock_in_turn]
 
 const refused: u8 = 1
 const bad_input: u8 = 2

@@ -6,6 +6,7 @@ import ./checksums
 import ./journal { Head, Version }
 import ./lanes { Message }
 import ./layout
+import ./locking
 import ./queue { Backlog, Change, Queue, Receipt, Refusal, Settings }
 import ./records
 import ./reserve
@@ -18,7 +19,7 @@ pub data AlreadyExists { name: Text }
 
 pub fn create(path: Path, settings: Settings) {
   folder = io.Folder.open_or_create(path)
-  _lock = folder.lock()
+  _lock = locking.lock_in_turn(folder)
 
   if folder.exists(layout.head_name) {
     folder.sync()  // The run that created it may not have got this far.
@@ -66,7 +67,7 @@ fn Store.transact_locked<E>(
   claim never uses Stdout
   claim never uses Stderr
 
-  _lock = @folder.lock()
+  _lock = locking.lock_in_turn(@folder)
   var transaction = begin(@folder, @known.take()), has_changed = false
   {
     work(edit transaction)
