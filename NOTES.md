@@ -1,11 +1,10 @@
 # Notes
 
 ## Open questions
-- Should `retry` send a key that's already ready to the back of the rotation? Its ticket says that a retried
-  key goes there, but rule 4 lets only a change to its message cost a ready key its turn, and repeated
-  retries could starve it. So it keeps its place, and counts in `retried`.
-- Should `retry` take a message from a worker whose lease is running? Its ticket says every blocked key, but
-  rules 1 and 7 forbid that. So `retry KEY` gets `being_retried`, and `retry --all` leaves that key out.
+- Has the queue "met" damage that only `show` or `skipped` has seen? Rule 9 keeps them from recording it. So
+  that segment may still get new records until another request meets the damage, unless it's in the first bytes.
+- Should a long reason be cut on a file system that doesn't say how much room is free? It's kept whole there,
+  as if there were plenty, so one that doesn't fit exits with 3, as any write does.
 
 ## Rules that must always hold
 1. **Order.** A message is never offered until all earlier messages with its key are acknowledged or
@@ -27,7 +26,8 @@
 9. **Looking changes nothing.** `blocked`, `show`, `skipped` and `status` never change what happens next.
 10. **A put isn't lost.** A `put` with a key and a body that exits with 0 has stored its message.
 11. **A full disk drains.** Within README.md's limits, whatever the queue accepted can be finished without
-    anyone freeing room, though that may take `skip --discard`. Whatever it kept can be discarded or purged.
+    anyone freeing room, however long the workers' reasons are, though that may take `skip --discard`.
+    Whatever it kept can be discarded or purged.
 12. **A skipped message is kept.** One that a plain `skip` finished is kept until it's requeued, discarded
     or purged, and is requeued at most once. No crash leaves it both kept and unfinished, or neither. It's
     never offered, and holds up no key.
@@ -35,6 +35,9 @@
     never ahead of its unfinished messages.
 14. **A retry changes no message.** It adds and finishes none, and changes no body or id. A `retry --all`
     that's cut short has retried all of its keys or none.
+15. **A backup restores.** Putting back a good, up-to-date copy of a damaged or missing segment restores every
+    body in it whose message hasn't been skipped, replaced or removed meanwhile.
+16. **No command starves.** None waits on and on while later ones are served.
 
 ## Other rules
 - Delivery is at least once. A lease that runs out counts as a failure, since a malformed message may
@@ -69,14 +72,16 @@
   and `skipped` give a damaged or missing one a null body. They exit with 3 for one that can't be read, even
   in a batch, as do a plain `skip` and a `requeue` without `--body`. A damaged journal or head stops every
   command, and has no repair. A failed write never counts against a message.
-- A segment that's missing or cut short can be put back, with no loss, unless that overwrites a newer
-  file. Meanwhile its messages aren't moved, and new records go in a new segment. But a message that's
-  skipped meanwhile is kept with a null body for good.
-- A blocked key stays in the main log while one of its records can't be found or read, or while its copy
-  would use the reserve. Other keys are still parked. A repack waits until
-  every parked key can be copied.
-- If parking or other tidying fails, as on a full disk, the command still succeeds, with a warning, and
-  the next change tries again. Every change needs a little free room, even an `ack`.
+- A segment in which a record was damaged or couldn't be read gets no more records, even once it's restored.
+  A `skip` or a `requeue` that's refused still records that.
+- A blocked key stays in the main log while one of its records is damaged or can't be found or read, or while
+  its copy would use the reserve. Other keys are still parked, even from a damaged segment. A repack waits
+  until every parked key can be copied.
+- While parking waits, a newly blocked key is tried at once, with no warning, unless it's one of the last
+  hundred that couldn't be parked.
+- If parking or other tidying fails, the command still succeeds, with a warning, and the next change tries
+  again. But if it filled the disk, all tidying except deleting files waits, as for an obstacle. Every change
+  needs a little free room, even an `ack`.
 - After exit code 3 or a kill, a change may or may not have been made, so a repeated `put` can add its
   message twice.
 - A batch stops at a line that isn't a request, after answering those before it. It ignores blank
@@ -89,5 +94,5 @@
 - `requeue` and `discard` name a kept message by its `id`, and not its `original_id`.
 - A requeued message's `put_at` is the time of its requeue.
 - `purge` follows the wall clock. If that's set back, only `0s` deletes what was skipped in its future.
-- A repack of the kept messages passes over a segment that's missing, cut short or can't be read, with no
+- A repack of the kept messages passes over a segment that's missing, damaged or can't be read, with no
   warning. It warns only if it has no room.

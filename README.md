@@ -42,10 +42,15 @@ Build it with `stet build`, which writes tmp/main, and put that on your PATH as 
 | `batch` | Answers requests from standard input |
 
 Output is lines of JSON. The exit code is 1 if the queue refuses, as when nothing is ready, 2 for a
-wrong command line or batch line, and 3 if a file or the output fails. Any number of commands may use
-one queue at once. If a key or a body could begin with `-`, write `put -- KEY BODY`. Without that,
+wrong command line or batch line, and 3 if a file or the output fails.
+If a key or a body could begin with `-`, write `put -- KEY BODY`. Without that,
 `-h` or `--help` is a wrong command line, unless nothing else follows the command's name. Join such
 a value to its option, as in `--body=BODY`.
+
+Any number of commands and batches may use one queue at once, and on one machine they get their turns in
+about the order that they came. One that's killed while it waits holds up nobody, and one that's suspended
+is passed within two seconds. One that's suspended during its turn does hold up the rest, which warn after
+ten seconds.
 
 `blocked` and `status` count each lease and delay that's over as ended, just as the next `take` would,
 so they name a dead worker's key. They change nothing, and `main` and `parked` say where the messages
@@ -73,8 +78,7 @@ key stays blocked, with the same `since`, `failures` and `reason`, so its next d
 | is `out` | `being_retried` | It's left out |
 | isn't blocked | `not_blocked` | It's left out |
 
-`retry --all` is one commit, and took 0.14 s for 100,000 keys and 1.3 s for a million. After a retry, a
-build that has no `retry` may report the journal as damaged, so stop its batches first.
+`retry --all` is one commit, and took 0.14 s for 100,000 keys and 1.3 s for a million.
 
 ## Skipped messages
 
@@ -94,16 +98,20 @@ had. `requeue` gets the first of these refusals that applies, and `discard` can 
 | `no_body` | The body is null, and there's no `--body` |
 | `disk_full` | It would use the reserve |
 
-A queue from a build that kept nothing opens as it is. Once this build has changed it, that one can't
-open it again.
+## Restoring a segment
+
+A message whose record is lost fails when its turn comes, and so blocks only its key. The reason names the
+segment, and says "missing" if the file is absent, or else "damaged". The queue never moves such a record,
+and puts no new one in a segment where a change has met damage. So move a good, up-to-date copy back, and
+`retry` the keys. A message that was skipped meanwhile is kept with a null body for good.
 
 ## When the disk fills
 
 The queue keeps a reserve of free room, so that workers can finish all that it has accepted:
 
 > 256 KiB, plus the journal's size, plus 200 bytes for each unfinished message, plus 1 KiB and eight
-> times its length in bytes for each key that has one, plus 512 bytes and four times the length of its
-> key and its reason for each kept message.
+> times its length in bytes for each key that has one, plus what each blocked key's reason has beyond 256
+> bytes, plus 512 bytes and four times the length of its key and its reason for each kept message.
 
 A `put`, `replace`, `requeue` or plain `skip` that would use the reserve changes nothing, and is refused
 as `disk_full`, with exit code 1. A batch prints that refusal and stops, also with 1, so that a later put
@@ -111,10 +119,12 @@ can't leave a gap in its key. Parking and repacking wait until they can leave th
 request is refused for it, so a full disk can be emptied with `skip --discard`, `discard` and `purge`.
 Room comes back a segment at a time, so choose a small `--segment-size` for a small disk.
 
+A reason of over 256 bytes is kept whole if that leaves the reserve. Otherwise it's cut to its longest start,
+in whole characters, that fits in 256 bytes. That's decided at the failure, and again at a plain `skip`.
+
 The reserve covers any number of failures and dead workers, on every key at once. It doesn't cover:
 
-- what other programs or queues write to the disk, or a backlog that a build with no reserve accepted
-- reasons of over 256 bytes
+- what other programs or queues write to the disk, or what an older build accepted with a smaller reserve
 - a file system that has blocks of over 4 KiB, runs out of inodes, or keeps deleted files in snapshots
 - one that doesn't say how much room is free. Nothing is refused there, and a write that doesn't fit
   exits with 3.
@@ -126,20 +136,36 @@ each message is, and what state its key is in. A change is committed by replacin
 `head`, which says how much of the journal counts. So parking copies the records, and one commit then
 makes the copies the real ones. A segment is deleted with its last unfinished message, and the parked
 segments are repacked when over half of their room is finished. A key that can't be copied, for lack
-of room or of one of its files, stays where it is, with a warning.
+of room or because a file is missing or damaged, stays where it is.
+
+Work that's held up like that is tried again, with a warning, after nine seconds, or sooner if the file
+that it met changes or the free room doubles. So other changes keep their speed, and once the obstacle is gone,
+the work is done by the first change that comes ten seconds later, if not before.
 
 A `skipped-N` has only kept bodies, and the rest of each row is in the journal. Those segments are
 deleted and repacked at the same points, but a repack empties just the ones that are over half free, and
 doesn't wait for one that's lost.
 
-Parking and repacking pause the whole queue, and leases run on meanwhile. Parking 1 GB took 2.5 s. So
-choose a lease that's longer than the work plus the copying of your largest backlog, or a healthy key's
-lease may run out, which blocks that key.
+Parking and repacking pause the whole queue, and leases run on meanwhile. So choose a lease that's longer
+than the work plus the copying of your largest backlog, or a healthy key's lease may run out, which blocks
+that key.
 
 The index of unfinished messages is held in memory, and each run loads it. With a million 100-byte
 messages, that took 0.1 s with a thousand keys, and 0.5 s and 240 MB with half a million blocked keys.
 A batch put those messages in 3 s, and drained them in 5 s. Kept messages are in that index too, but not
 their bodies. Loading 20,000 took 10 ms, and a million, each with its own key, took 0.8 s and 500 MB.
+
+A queue from an older build opens as it is. Once this build has changed it, an older one reports it as
+damaged, so stop the older one's batches first.
+
+## Limits
+
+- Parking 1 GB took 2.5 s under one key, but 37 s under 100,000 keys, which is over the default lease.
+- A blocked key with no room to be parked can keep a drained disk full until its messages are finished.
+- A backup must be a real copy of the whole folder. Using a hard-linked copy ruins the original, and putting
+  back an older `head` loses messages.
+- An open batch follows its folder when that's renamed.
+- A very long key's receipt may fit only in a batch.
 
 ## What's proved
 
@@ -172,7 +198,8 @@ afterward, and may still move its messages.
   `fail` with its receipt can end it, and no other message of its key is delivered.
 - **Deliveries.** A delivery is the earliest message of the key that was chosen, with its own receipt.
   Its body comes from a record that has that message's id and key. The `take` command prints just that.
-- **Failures.** A `fail` that's accepted blocks its key, and holds it for at least the first delay.
+- **Failures.** A `fail` is accepted just when its receipt is current, whatever its reason. It blocks its key,
+  and holds it for at least the first delay. That a long reason is cut to fit the disk is only tested.
 - **Operators.** Only a key's first message can be skipped or replaced, and only if it has failed or
   its lease has run out, and no worker's lease on it is still running.
 - **Retrying.** `retry KEY` is accepted just when that key's message has failed or its lease has run out,
@@ -196,13 +223,15 @@ These are proved of what's saved:
   check again that no messages overlap, so across runs that rests on the journal being intact.
 - A record is only given a place that the state counts as free, and each segment has its own file.
 - Parking and repacking write only what they have just read. That they read the right record is only tested.
+- Every record that's written passes its checksum. For a copy, that's checked on every call.
 - Only files that are named like a journal or a segment are deleted, and never the current journal or a
   segment in use. What a change adds to the journal is synced before `head` is replaced.
 
 ## What's only tested
 
 That the files hold what the state says, and so that bodies come back intact and answers survive a
-crash, is tested. So are the locking, what the reports say, the reading of arguments and batch lines, all
+crash, is tested. So are the locking and its order, restoring a segment, the speed and timing of work that has
+to wait, what the reports say, the reading of arguments and batch lines, all
 output but the `take` command's, that a valid request isn't refused on its way to the queue, that blocked
 keys do get parked, that discarding gives room back, and that a file is only ever cut back to its
 committed size.
@@ -215,11 +244,15 @@ committed size.
   (src/main.tests).
 - Files are moved away, cut short and put back at random, and keys are parked beside others that can't
   be (src/store.tests).
-- Simulated disks with 4 KiB blocks are filled, with keys, bodies and segments of many sizes. Every key
+- Segments are damaged and restored at random, and damage is met by each kind of request (src/survey.tests).
+- Parking and both repacks are held up by each kind of obstacle, while the cost of changes is counted
+  (src/setbacks.tests).
+- Simulated disks with 4 KiB blocks are filled, with keys, bodies, reasons and segments of many sizes. Every key
   then fails, loses its worker, or is skipped, replaced or retried, and no write may run out of room on
   the way to an empty queue. Others are filled with kept messages, and purged (src/reserve.tests).
 - The built program is run with workers that keep being killed, with a large backlog, with many kept
-  messages, with 100,000 keys to retry, and with warnings that nobody reads (test/).
+  messages, with 100,000 keys to retry, with warnings that nobody reads, with a crowd of waiting workers, and
+  with work that has to wait (test/).
 
 ## What's checked at run time
 
