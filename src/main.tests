@@ -1,192 +1,57 @@
-// These tests run the real main on a simulated machine.
+// The helpers for the tests in scenes/, which run the real main on a simulated machine.
 import codec
 import json
 import random
+import sim
 import server/scenarios {
   CommandResult, HostProcess, becomes_true, read_file_bytes, run_command, start_command, wait,
   write_file,
 }
-import sim
 import ./records
 import ./reports { Blocked, Listed, Skipped, Status, Usage }
 
+// Runs a scene on a machine with an empty disk.
+pub fn with_machine(scene: fn()) { scenarios.run(main, autostart: false, () => scene()) }
+
 // Runs a scene in which the folder q has an empty queue.
-fn with_queue(options: Str = "", scene: fn()) {
-  scenarios.run(main, autostart: false, () => {
+pub fn with_queue(options: Str = "", scene: fn()) {
+  with_machine(() => {
     expect keyq("init {options}") == ""
     scene()
   })
 }
 
 // Runs a command that has to succeed, and returns what it prints.
-fn keyq(arguments: Str) -> Text {
+pub fn keyq(arguments: Str) -> Text {
   result = run_command("q {arguments}")
   expect result.exit_code == 0 and result.stderr == ""
   copy result.stdout.trim_end()
 }
 
-fn expect_error(arguments: Str, exit_code: Int, message: Str) {
+pub fn expect_error(arguments: Str, exit_code: Int, message: Str) {
   expect run_command("q {arguments}") == CommandResult { exit_code, stderr: "keyq: {message}\n" }
 }
 
 // Takes a message, and returns its receipt and its body.
-fn take_next(options: Str = "") -> Text {
+pub fn take_next(options: Str = "") -> Text {
   delivery = json.try_decode<requests.Delivery>(keyq("take {options}")) else panic("not JSON")
   "{delivery.receipt} {delivery.body}"
 }
 
-fn put_all(messages: [Str]) {
+pub fn put_all(messages: [Str]) {
   for message in messages { _ = keyq("put {message}") }
 }
 
-fn expect_nothing_ready() { expect_error("take", 1, "no message is ready") }
+pub fn expect_nothing_ready() { expect_error("take", 1, "no message is ready") }
 
-const stale = "that delivery is over, or never happened"
+pub const stale = "that delivery is over, or never happened"
 
-test "messages are put, taken and acknowledged in order by key" with scenarios {
-  with_queue(() => {
-    expect keyq("put ann 'first one'") == `{"id":1}`
-    expect keyq("put ann second") == `{"id":2}`
-    expect keyq("put bo -- -é") == `{"id":3}`
-
-    expect keyq("take") == `{"receipt":"1.1.ann","key":"ann","id":1,"attempt":1,"body":"first one"}`
-    expect keyq("take") == `{"receipt":"3.1.bo","key":"bo","id":3,"attempt":1,"body":"-é"}`
-    expect_nothing_ready()
-
-    expect keyq("ack 1.1.ann") == ""
-    expect_error("ack 1.1.ann", 1, stale)
-    expect_error("ack nonsense", 1, stale)
-    expect keyq("take") == `{"receipt":"2.1.ann","key":"ann","id":2,"attempt":1,"body":"second"}`
-  })
-}
-
-test "a wrong command line exits with 2" with scenarios {
-  with_queue(() => {
-    for arguments in [
-      "q",
-      "q put a",
-      "q take --lease 0s",
-      "r init --segment-size 0",
-      "r init --max-delay 1ms",
-    ] {
-      expect run_command(arguments).exit_code == 2
-    }
-  })
-}
-
-fn all_files() -> Map<Text, List<u8>> { scenarios.main_host().edit_disk(disk => copy disk.files) }
-
-test "help that isn't asked for alone is a wrong command line" with scenarios {
-  with_queue(() => {
-    block_ann()
-    before = all_files()
-    for arguments in ["put ann -h", "put -h x", "put ann --help", "replace ann 1 -h", "skip -h 1"] {
-      result = run_command("q {arguments}")
-      expect result.exit_code == 2 and result.stdout == "" and result.stderr.contains(" -- ")
-    }
-
-    expect keyq("put -h").starts_with("usage: keyq DIR put KEY BODY")
-    expect all_files() == before
-    expect keyq("put -- ann -h") == `{"id":3}`
-    expect contents() == "!bad good -h, "
-  })
-}
-
-const odd_words: List<Text> = ["x", "-h", "--help", "-hh", "help", "--version", "-x", "-3", "-"]
-
-test "a put with a key and a body has stored its message if it exits with 0" with scenarios {
-  (key, body) = (each(odd_words), each(odd_words))
-  start = each("q put", "q put --", "q -h put", "--help q put")
-  with_queue(() => {
-    before = all_files()
-    result = run_command("{start} {key} {body}")
-    if result.exit_code == 0 {
-      expect rows_of<Listed>("show -- {key}").map(row => row.body) == [some(body)]
-    } else {
-      expect start != "q put --"
-      expect result.exit_code == 2 and result.stdout == "" and all_files() == before
-    }
-  })
-}
-
-const command_names = "init put take ack fail skip replace retry skipped requeue discard purge blocked show status batch"
-
-test "every command gives its help only when that's asked for alone" with scenarios {
-  name = each(command_names.words().list())
-  help = each("-h", "--help")
-  with_queue(() => {
-    expect keyq("{name} {help}").starts_with("usage: keyq DIR {name}")
-    expect keyq("help {name}") == keyq("{name} {help}")
-    expect keyq("{help} {name}") == keyq(help)
-
-    for rest in ["{help} 1", "1 {help}", "{help} {help}", "{help} --"] {
-      result = run_command("q {name} {rest}")
-      expect result.exit_code == 2 and result.stdout == "" and result.stderr.contains(" -- ")
-    }
-  })
-}
-
-test "the largest settings and an empty key work" with scenarios {
-  with_queue(
-    "--segment-size 9223372036854775807 --first-delay 1000000h --max-delay 1000000h",
-    () => {
-      put_all(["'' ''"])
-      expect take_next("--lease 1000000h") == "1.1. "
-      expect keyq("fail 1.1.") == ""
-      expect rows_of<Blocked>("blocked").map(row => row.key) == [""]
-    },
-  )
-}
-
-test "a queue that's missing, damaged or already there is reported" with scenarios {
-  with_queue(() => {
-    expect_error("init", 1, "that folder already has a queue")
-    write_file("q/journal-00000001", "x")
-    expect_error("take", 3, "the queue's file journal-00000001 is damaged")
-    scenarios.remove_file("q/head")
-    expect_error("take", 3, "that folder has no queue, or its head file is missing")
-  })
-}
-
-test "init refuses a folder with a file that a queue would delete or overwrite" with scenarios {
-  name = each("journal-20270107", "journal-00000001")
-  scenarios.run(main, autostart: false, () => {
-    write_file("q/{name}", "Dear diary")
-    expect_error("init", 1, "that folder has {name}, which a queue would take for its own")
-    expect scenarios.read_file("q/{name}") == "Dear diary"
-  })
-}
-
-test "a failed message comes back after its delay, and other keys go on meanwhile" with scenarios {
-  with_queue("--first-delay 1m", () => {
-    put_all(["ann one", "ann two", "bo three"])
-    expect take_next() == "1.1.ann one"
-    expect keyq("fail 1.1.ann --reason 'no such city'") == ""
-    expect take_next("--lease 1h") == "3.1.bo three"
-
-    wait(50s)
-    expect_nothing_ready()
-    wait(10s)
-    expect take_next() == "1.2.ann one"
-    expect keyq("ack 1.2.ann") == ""
-    expect take_next() == "2.1.ann two"
-  })
-}
-
-test "a late answer counts, unless a take has ended the lease" with scenarios {
-  with_queue(() => {
-    put_all(["ann one", "ann two"])
-    expect take_next("--lease 5s") == "1.1.ann one"
-    wait(10s)
-    expect take_next("--lease 5s") == "1.2.ann one"
-    expect_error("ack 1.1.ann", 1, stale)
-    wait(10s)
-    expect keyq("ack 1.2.ann") == ""
-  })
+pub fn all_files() -> Map<Text, List<u8>> {
+  scenarios.main_host().edit_disk(disk => copy disk.files)
 }
 
 // Changes the first byte of a file.
-fn damage(path: Str) {
+pub fn damage(path: Str) {
   var contents = read_file_bytes(path) else panic("no such file")
   contents[0] ^= 1
   write_file(path, contents)
@@ -263,239 +128,20 @@ test "an open batch commits nothing while the journal is away" with scenarios {
 }
 
 // Blocks ann at the first of her two messages.
-fn block_ann() {
+pub fn block_ann() {
   put_all(["ann bad", "ann good"])
   expect take_next() == "1.1.ann bad"
   expect keyq("fail 1.1.ann --reason 'no such city'") == ""
 }
 
-test "skipping the offending message lets its key go on at once" with scenarios {
-  with_queue("--first-delay 1m", () => {
-    block_ann()
-    expect keyq("skip ann 1") == ""
-    expect_error("skip ann 2", 1, "that key isn't blocked")
-    expect take_next() == "2.1.ann good"
-  })
-}
-
-test "a replacement is retried at once, ahead of its key's later messages" with scenarios {
-  with_queue("--first-delay 1m", () => {
-    block_ann()
-    damage("q/parked-00000002")
-    expect keyq("replace ann 1 mended") == ""
-    expect take_next() == "1.2.ann mended"
-    expect keyq("ack 1.2.ann") == ""
-    expect take_next() == "2.1.ann good"
-  })
-}
-
-test "an operator can change only the offending message, while no worker has it" with scenarios {
-  with_queue(() => {
-    (verb, body) = each(("skip", ""), ("replace", "mended"))
-    block_ann()
-    expect_error("{verb} bo 1 {body}", 1, "that key isn't blocked")
-    expect_error("{verb} ann 2 {body}", 1, "that isn't the message that blocks the key")
-
-    wait(1s)
-    expect take_next() == "1.2.ann bad"
-    expect_error("{verb} ann 1 {body}", 1, "a worker has that message now")
-    wait(30s)
-    expect keyq("{verb} ann 1 {body}") == ""
-    expect_error("ack 1.2.ann", 1, stale)
-  })
-}
-
-fn rows_of<T: json.Json + Owned>(arguments: Str) -> List<T> {
+pub fn rows_of<T: json.Json + Owned>(arguments: Str) -> List<T> {
   keyq(arguments).lines().map(line => json.try_decode<T>(line) else panic("not JSON"))
 }
 
-test "the report says what each blockage holds up, oldest first" with scenarios {
-  with_queue("--first-delay 1m", () => {
-    expect keyq("blocked") == ""
-    block_ann()
-    put_all(["al alone", "cy fine", "ann third"])
-    expect take_next() == "3.1.al alone"
-    expect keyq("fail 3.1.al") == ""
-
-    [ann, al] = rows_of<Blocked>("blocked") else panic("two keys are blocked")
-    expect (ann.key, ann.id, ann.failures, ann.reason) == ("ann", 1, 1, "no such city")
-    expect ann.retry == :delayed and ann.until == ann.since + 1m
-    expect ann.held_messages == 2
-    expect ann.held_bytes
-      == records.encode(2, "ann", "good").size + records.encode(5, "ann", "third").size
-    expect ann.oldest_held_at == rows_of<Listed>("show ann")[1].put_at
-    expect (al.key, al.held_messages, al.held_bytes, al.oldest_held_at) == ("al", 0, 0, none)
-
-    wait(1m)
-    expect take_next() == "1.2.ann bad"
-    expect rows_of<Blocked>("blocked").map(row => row.retry) == [:out, :ready]
-  })
-}
-
-// Takes ann's message and never answers. Returns the end of its lease.
-fn take_and_die(expected: Str) -> Moment {
-  expect take_next("--lease 100ms") == expected
-  saved = journal.read_latest(io.Folder.open_to_read("q"), none) catch e { panic("{e}") }
-  some(:out(end)) = saved.queue.stage("ann") else panic("it was just taken")
-  end
-}
-
-test "the reports name a dead worker's key, and its late answer still counts" with scenarios {
-  with_queue("--first-delay 1h --max-delay 4h", () => {
-    put_all(["ann x", "ann y"])
-    end = take_and_die("1.1.ann x")
-    wait(1s)
-    before = all_files()
-
-    expect rows_of<Blocked>("blocked") == [
-      Blocked {
-        key: "ann",
-        id: 1,
-        since: end,
-        failures: 1,
-        reason: "the lease ran out",
-        retry: :delayed,
-        until: end + 1h,
-        held_messages: 1,
-        held_bytes: 18,
-        oldest_held_at: rows_of<Listed>("show ann")[1].put_at,
-      },
-    ]
-
-    [status] = rows_of<Status>("status") else panic("there's one line")
-    expect (status.keys, status.blocked_keys, status.out) == (1, 1, 0)
-    expect (status.main.messages, status.parked.messages) == (2, 0)
-    expect all_files() == before
-
-    expect keyq("ack 1.1.ann") == ""
-    expect keyq("blocked") == ""
-    expect take_next() == "2.1.ann y"
-  })
-}
-
-test "the report follows a message that keeps killing its workers" with scenarios {
-  with_queue("--first-delay 1h --max-delay 4h", () => {
-    put_all(["ann x", "ann y"])
-    first_end = take_and_die("1.1.ann x")
-    wait(2h)
-    expect rows_of<Blocked>("blocked").map(row => (row.failures, row.since, row.retry, row.until))
-      == [(1, first_end, :ready, none)]
-
-    second_end = take_and_die("1.2.ann x")
-    wait(1s)
-    expect rows_of<Blocked>("blocked").map(row => (row.failures, row.since, row.retry, row.until))
-      == [(2, first_end, :delayed, second_end + 2h)]
-  })
-}
-
-const no_usage = Usage { messages: 0, segments: 0, bytes: 0 }
-
-test "show and status say where the messages are" with scenarios {
-  with_queue(() => {
-    block_ann()
-    put_all(["bo good"])
-    expect take_next() == "3.1.bo good"
-    damage("q/parked-00000002")
-
-    expect rows_of<Listed>("show ann").map(row => (row.id, row.segment, row.body))
-      == [(1, "parked-00000002", none), (2, "parked-00000002", "good")]
-    expect rows_of<Listed>("show ann --limit 1").size == 1
-    expect keyq("show nobody") == ""
-
-    size_of_main = read_file_bytes("q/main-00000003")?.size else 0
-    size_of_parked = read_file_bytes("q/parked-00000002")?.size else 0
-    expect rows_of<Status>("status") == [
-      Status {
-        keys: 2,
-        blocked_keys: 1,
-        out: 1,
-        main: Usage { messages: 1, segments: 1, bytes: size_of_main },
-        parked: Usage { messages: 2, segments: 1, bytes: size_of_parked },
-        skipped: no_usage,
-      },
-    ]
-  })
-}
-
-test "a batch gets a line in reply to each request" with scenarios {
-  with_queue(() => {
-    unused = `{"messages":0,"segments":0,"bytes":0}`
-    usage = "\"main\":{unused},\"parked\":{unused},\"skipped\":{unused}"
-    exchanges = [
-      (`{"op":"put","key":"a","body":"one\n"}`, `{"ok":{"id":1}}`),
-      (`{"op":"put","key":"a","body":"two"}`, `{"ok":{"id":2}}`),
-      (
-        `{"op":"take","lease":1.5}`,
-        `{"ok":{"receipt":"1.1.a","key":"a","id":1,"attempt":1,"body":"one\n"}}`,
-      ),
-      (`{"op":"take"}`, `{"refused":"nothing_ready","why":"no message is ready"}`),
-      (`{"op":"fail","receipt":"1.1.a","reason":"bad"}`, `{"ok":true}`),
-      (`{"op":"replace","key":"a","id":1,"body":"new"}`, `{"ok":true}`),
-      (`{"op":"skip","key":"a","id":1,"discard":true}`, `{"ok":true}`),
-      (`{"op":"skipped"}`, `{"ok":[]}`),
-      (`{"op":"take"}`, `{"ok":{"receipt":"2.1.a","key":"a","id":2,"attempt":1,"body":"two"}}`),
-      (`{"op":"ack","receipt":"2.1.a"}`, `{"ok":true}`),
-      (`{"op":"blocked"}`, `{"ok":[]}`),
-      (`{"op":"show","key":"a"}`, `{"ok":[]}`),
-      (`{"op":"status"}`, `{"ok":{"keys":0,"blocked_keys":0,"out":0,` + usage + "}}"),
-    ]
-
-    expect run_command("q batch", input: exchanges.map(pair => pair.0).join("\n\n"))
-      == CommandResult { stdout: exchanges.map(pair => "{pair.1}\n").join("") }
-  })
-}
-
-test "a batch stops at a line that isn't a request, and keeps those before it" with scenarios {
-  with_queue(() => {
-    put = `{"op":"put","key":"a","body":"x"}`
-    bad = each("put", `{"op":"put","key":"a"}`, `{"op":"take","lease":0}`, `{"op":"take","leas":1}`)
-    result = run_command("q batch", input: "{put}\n{bad}\n{put}\n")
-    expect result.exit_code == 2 and result.stderr.starts_with("keyq: line 2: ")
-    expect result.stdout == `{"ok":{"id":1}}` + "\n"
-    expect rows_of<Listed>("show a").size == 1
-  })
-}
-
-test "an unknown field's error names its own line alone" with scenarios {
-  with_queue(() => {
-    lines = [`{"op":"status"}`, `{"op":"status"}`, `{"op":"put","kye":"ann","key":"a","body":"b"}`]
-    result = run_command("q batch", lines.join("\n"))
-    expect result.exit_code == 2 and result.stdout.lines().size == 2
-    expect result.stderr == "keyq: line 3: kye isn't allowed here. Did you mean key?\n"
-  })
-}
-
-test "whichever character of a request is mistyped, the error names its own line alone"
-    with scenarios {
-  request = each(`{"op":"skip","key":"a","id":1,"discard":true}`, `{"op":"take","lease":1}`)
-  at = each(0..request.size)
-  mistyped = request[..at] + each("", " ", "0", "zzzzzz") + request[at + 1..]
-  with_queue(() => {
-    result = run_command("q batch", "\n\n{mistyped}\n")
-    if result.exit_code == 0 { return }  // It's still a request.
-    expect result.exit_code == 2 and result.stderr.starts_with("keyq: line 3: ")
-    expect result.stderr.count("line ") == 1
-  })
-}
-
-test "an open batch answers as it goes, and sees what other commands do" with scenarios {
-  with_queue(() => {
-    worker = start_command("q batch")
-    worker.type_text(`{"op":"take"}` + "\n")
-    expect becomes_true(1s, () => worker.stdout().contains("nothing_ready"))
-
-    put_all(["ann one"])
-    worker.type_text(`{"op":"take"}` + "\n")
-    expect becomes_true(1s, () => worker.stdout().contains("1.1.ann"))
-    expect keyq("ack 1.1.ann") == ""
-
-    worker.close_input()
-    expect worker.wait_for_exit(1s) == 0
-  })
-}
+pub const no_usage = Usage { messages: 0, segments: 0, bytes: 0 }
 
 // Each key's bodies in order, after a ! if it's blocked.
-fn contents() -> Text {
+pub fn contents() -> Text {
   blocked = rows_of<Blocked>("blocked")
   ["ann", "bo"]
     .map(key => {
@@ -727,7 +373,7 @@ test "whatever fails while parked segments are repacked, no message is lost" wit
 }
 
 test "whatever fails, init leaves a queue or can be run again" with scenarios {
-  scenarios.run(main, autostart: false, () => {
+  with_machine(() => {
     _ = simulate(() => run_command("q init"))
     if run_command("q status").exit_code != 0 { expect keyq("init") == "" }
     put_all(["ann one"])
@@ -1005,7 +651,7 @@ fn write_queue(files: [(Text, Text)]) {
 }
 
 test "a queue from before messages were kept opens with none" with scenarios {
-  scenarios.run(main, autostart: false, () => {
+  with_machine(() => {
     write_queue(older_queue)
     expect keyq("skipped") == ""
     expect keyq("fail 2.1.ann") == "" and keyq("skip ann 2") == ""
@@ -1385,7 +1031,7 @@ const queue_before_retry: List<(Text, Text)> = [
 ]
 
 test "a queue from before retry opens, and its keys can be retried" with scenarios {
-  scenarios.run(main, autostart: false, () => {
+  with_machine(() => {
     write_queue(queue_before_retry)
     expect retries() == "bo delayed, ann delayed"
     expect keyq("retry --all") == `{"retried":2}`
