@@ -1,13 +1,10 @@
 // The helpers for the tests in scenes/, which run the real main on a simulated machine.
-import codec
 import json
 import random
-import sim
 import server/scenarios {
   CommandResult, HostProcess, becomes_true, read_file_bytes, run_command, start_command, wait,
   write_file,
 }
-import ./records
 import ./reports { Blocked, Listed, Skipped, Status, Usage }
 
 // Runs a scene on a machine with an empty disk.
@@ -152,7 +149,7 @@ pub fn contents() -> Text {
 }
 
 // Takes and acknowledges every message, and returns their bodies as `contents` would list them.
-fn drain() -> Text {
+pub fn drain() -> Text {
   wait(1h)
   var bodies = Map.of_pairs([("ann", List<Text>()), ("bo", List<Text>())])
   while json.try_decode<requests.Delivery>(run_command("q take").stdout) is some(delivery) {
@@ -164,7 +161,7 @@ fn drain() -> Text {
 }
 
 // What's added next doesn't rest on anything that a failure left unsaved.
-fn expect_to_carry_on(survived: Str) {
+pub fn expect_to_carry_on(survived: Str) {
   put_all(["bo last"])
   scenarios.power_loss()
   expect drain() == "{survived.replace("!", "")} last"
@@ -414,7 +411,7 @@ test "a batch and a command at once act as if one ran after the other" with scen
   })
 }
 
-fn leave_room(bytes: Int) {
+pub fn leave_room(bytes: Int) {
   scenarios.main_host().edit_disk(disk => disk.free_bytes = bytes)
 }
 
@@ -454,7 +451,7 @@ fn put_line(key: Str, body: Str) -> Text {
   json.object().put("op", "put").put("key", key).put("body", body).finish() + "\n"
 }
 
-const disk_full_line = `{"refused":"disk_full","why":"the disk is too full"}`
+pub const disk_full_line = `{"refused":"disk_full","why":"the disk is too full"}`
 
 test "a batch stops at a put that doesn't fit, and so leaves no gap" with scenarios {
   with_queue(() => {
@@ -549,41 +546,13 @@ test "a key that can't be parked doesn't keep another in the main log" with scen
   })
 }
 
-const hour_delays = "--first-delay 1h --max-delay 1h"
-
-fn take_fail_skip(key: Str, id: Int) {
-  expect take_next().starts_with("{id}.1.{key} ")
-  expect keyq("fail {id}.1.{key} --reason bad") == ""
-  expect keyq("skip {key} {id}") == ""
-}
-
-// Runs a scene in which ann's message 1 is kept, and her 2 and bo's 3 are unfinished.
-fn with_one_kept(scene: fn()) {
-  with_queue(hour_delays, () => {
-    put_all(["ann a", "ann b", "bo c"])
-    take_fail_skip("ann", 1)
-    scene()
-  })
-}
-
-const kept_segment = "q/skipped-00000003"
-
-fn kept_bodies() -> Text {
+pub fn kept_bodies() -> Text {
   rows_of<Skipped>("skipped").map(row => "{row.id}={row.body else "null"}").join(" ")
 }
 
-test "a skip keeps the latest body, unless it's told to discard it" with scenarios {
-  with_queue(() => {
-    (option, expected) = each(("", "1=mended"), ("--discard", ""))
-    block_ann()
-    expect keyq("replace ann 1 mended") == "" and keyq("skip ann 1 {option}") == ""
-    expect kept_bodies() == expected and contents() == "good, "
-  })
-}
+pub type Loss = deleted | damaged | cut_short
 
-type Loss = deleted | damaged | cut_short
-
-fn lose(path: Str, loss: Loss) {
+pub fn lose(path: Str, loss: Loss) {
   match loss {
     :deleted => scenarios.remove_file(path)
     :damaged => damage(path)
@@ -591,478 +560,10 @@ fn lose(path: Str, loss: Loss) {
   }
 }
 
-test "a kept message whose segment is lost loses only its body" with scenarios {
-  with_one_kept(() => {
-    lose(kept_segment, each(Loss.all))
-    take_fail_skip("ann", 2)
-    expect kept_bodies() == "1=null 2=b"
-    expect_error("requeue ann 1", 1, "that message's body is lost")
-    expect keyq("requeue ann 1 --body z") == `{"id":4}`
-    expect contents() == "z, c"
-  })
-}
+pub const long_delays = "--first-delay 1h --max-delay 8h"
 
-test "a message whose body is already lost is kept with a null one" with scenarios {
-  with_queue(() => {
-    block_ann()
-    lose("q/parked-00000002", each(Loss.all))
-    expect keyq("skip ann 1") == ""
-    [row] = rows_of<Skipped>("skipped") else panic("one is kept")
-    times = "\"put_at\":{json.encode(row.put_at)},\"skipped_at\":{json.encode(row.skipped_at)}"
-    expect keyq("skipped")
-      == `{"key":"ann","id":1,"original_id":1,`
-        + times
-        + `,"failures":1,"reason":"no such city","body":null}`
-    expect rows_of<Status>("status")[0].skipped == Usage { ..no_usage, messages: 1 }
-  })
-}
-
-test "a message that can't be read is skipped only with --discard" with scenarios {
-  with_queue(() => {
-    block_ann()
-    expect contents() == "!bad good, "
-    scenarios.main_host().edit_disk(disk => disk.denied = ["q/parked-00000002"])
-    before = all_files()
-    expect run_command("q skip ann 1").exit_code == 3
-    expect run_command("q batch", `{"op":"skip","key":"ann","id":1}`).exit_code == 3
-    expect all_files() == before
-    expect_error("skip ann 2", 1, "that isn't the message that blocks the key")
-    expect keyq("skip ann 1 --discard") == ""
-  })
-}
-
-// The last build that kept nothing wrote these. It skipped ann's message 1, and lent her 2.
-const older_queue: List<(Text, Text)> = [
-  ("head", "hDYE50iHq/z6ARg7G8pzF5cYszeUJxE="),
-  (
-    "journal-00000001",
-    "hg4TTRdiTu6BaMaT14OHSqhT1qUbAKST1hsApJPWGwAAAAEAYIV/EKcpcjE409bbAODgYBsAAAABAADD"
-      + "nPBDYW5uEh4IqWVgh2QGw5zwQ2FubhIeKK9lYIdkBsOc8EJibxEeirNlYIdkBsIECENhbm4eQnsvYodk"
-      + "BsPyT4PYXY1keaABAUNhbm4e8LtlYIdkBkNiYWTBwW1DYW5uwqk6Q2FubgHCBAhDYW5uHqtq+TaIZAY=",
-  ),
-  ("main-00000001", "g9hdeaDfogFDYW5uQWG3UCVzg9hdeaDfogJDYW5uQWIb1nDYg9hdeaDfogNCYm9BY06N650="),
-  ("parked-00000002", "g9hdeaDfogFDYW5uQWG3UCVzg9hdeaDfogJDYW5uQWIb1nDY"),
-]
-
-fn write_queue(files: [(Text, Text)]) {
-  for (name, text) in files {
-    write_file("q/{name}", codec.from_base64(text) else panic("not base64"))
-  }
-}
-
-test "a queue from before messages were kept opens with none" with scenarios {
-  with_machine(() => {
-    write_queue(older_queue)
-    expect keyq("skipped") == ""
-    expect keyq("fail 2.1.ann") == "" and keyq("skip ann 2") == ""
-    expect kept_bodies() == "2=b"
-    expect take_next() == "3.1.bo c"
-  })
-}
-
-const not_skipped = "no such message is kept"
-
-test "dead workers' messages are kept, and are purged by the time of their skip" with scenarios {
-  with_queue(hour_delays, () => {
-    put_all(["ann a", "bo b", "cy c"])
-    for _ in 0..3 { _ = take_next("--lease 100ms") }
-    wait(1s)
-    expect keyq("skip ann 1") == ""
-    wait(2h)
-    expect keyq("skip bo 2") == "" and keyq("skip cy 3 --discard") == ""
-    expect rows_of<Skipped>("skipped").map(row => "{row.id} {row.failures} {row.reason}")
-      == ["1 1 the lease ran out", "2 1 the lease ran out"]
-
-    for option in ["", "--older-than=-1s"] { expect run_command("q purge {option}").exit_code == 2 }
-    for line in [`{"op":"purge"}`, `{"op":"purge","older_than":-1}`] {
-      expect run_command("q batch", line).exit_code == 2
-    }
-
-    expect keyq("purge --older-than 1h") == `{"discarded":1}`
-    expect_error("discard ann 2", 1, not_skipped)
-    expect kept_bodies() == "2=b"
-
-    lines = [`{"op":"discard","key":"bo","id":2}`, `{"op":"purge","older_than":0}`]
-    expect run_command("q batch", lines.join("\n")).stdout.lines()
-      == [`{"ok":true}`, `{"ok":{"discarded":0}}`]
-  })
-}
-
-test "a kept message outlives the others' segments, and is requeued once" with scenarios {
-  with_one_kept(() => {
-    [row] = rows_of<Skipped>("skipped") else panic("one is kept")
-    expect row
-      == Skipped { ..row, key: "ann", id: 1, original_id: 1, failures: 1, reason: "bad", body: "a" }
-    expect drain() == "b, c"
-
-    [status] = rows_of<Status>("status") else panic("there's one line")
-    expect (status.keys, status.main, status.parked) == (0, no_usage, no_usage)
-    expect status.skipped == Usage { messages: 1, segments: 1, bytes: 18 }
-    expect io.list_names("q") == ["head", "journal-00000001", "skipped-00000003"]
-
-    expect keyq("requeue ann 1") == `{"id":4}`
-    expect_error("requeue ann 1", 1, not_skipped)
-    expect keyq("take")
-      == `{"receipt":"4.1.ann","key":"ann","id":4,"original_id":1,"attempt":1,"body":"a"}`
-    expect rows_of<Status>("status")[0].skipped == no_usage
-  })
-}
-
-test "a requeued message waits behind its key's unfinished ones" with scenarios {
-  with_one_kept(() => {
-    expect keyq("take") == `{"receipt":"2.1.ann","key":"ann","id":2,"attempt":1,"body":"b"}`
-    expect keyq("requeue ann 1 --body fixed") == `{"id":4}`
-    shown = keyq("show ann")
-    expect shown.lines()[0].starts_with(`{"id":2,"put_at":`)
-    expect shown.lines()[1].starts_with(`{"id":4,"original_id":1,"put_at":`)
-    expect shown.count(`"segment":"parked-`) == 2
-
-    expect take_next() == "3.1.bo c"
-    expect_nothing_ready()
-    expect keyq("ack 2.1.ann") == ""
-    expect take_next() == "4.1.ann fixed"
-  })
-}
-
-test "a key's kept messages are listed and requeued in their original order" with scenarios {
-  with_one_kept(() => {
-    not_earliest = "that key has an earlier skipped message"
-    take_fail_skip("ann", 2)
-    expect_error("requeue ann 2", 1, not_earliest)
-    expect keyq("requeue ann 1") == `{"id":4}`
-    expect take_next() == "3.1.bo c" and keyq("ack 3.1.bo") == ""
-    take_fail_skip("ann", 4)
-
-    expect rows_of<Skipped>("skipped").map(row => (row.id, row.original_id)) == [(4, 1), (2, 2)]
-    expect rows_of<Skipped>("skipped --after 1").map(row => row.id) == [2]
-    expect rows_of<Skipped>("skipped --limit 1").map(row => row.id) == [4]
-    expect keyq("skipped --key bo") == ""
-
-    expect_error("requeue ann 2", 1, not_earliest)
-    expect_error("requeue ann 1", 1, not_skipped)
-    expect_error("discard bo 2", 1, not_skipped)
-    lines = [`{"op":"requeue","key":"ann","id":4}`, `{"op":"requeue","key":"ann","id":2,"body":""}`]
-    expect run_command("q batch", lines.join("\n")).stdout.lines()
-      == [`{"ok":{"id":5}}`, `{"ok":{"id":6}}`]
-    expect keyq("take").ends_with(`"id":5,"original_id":1,"attempt":1,"body":"a"}`)
-    expect keyq("ack 5.1.ann") == ""
-    expect keyq("take").ends_with(`"id":6,"original_id":2,"attempt":1,"body":""}`)
-
-    expect keyq("fail 6.1.ann") == "" and keyq("replace ann 6 new") == ""
-    expect keyq("take").ends_with(`"id":6,"original_id":2,"attempt":2,"body":"new"}`)
-  })
-}
-
-test "the commands for kept messages end no lease" with scenarios {
-  with_one_kept(() => {
-    expect take_next() == "2.1.ann b"
-    wait(1m)
-    _ = keyq(each("skipped", "requeue ann 1", "discard ann 1", "purge --older-than 0s"))
-    expect keyq("ack 2.1.ann") == ""
-  })
-}
-
-fn everything() -> Text { "{contents()}; {kept_bodies()}" }
-
-// Each starts from "!b, ; 1=a 3=c".
-table Keeping    | arguments: Str            | after: Str {
-  keep           | "skip ann 2"              | ", ; 1=a 2=b 3=c"
-  drop           | "skip ann 2 --discard"    | ", ; 1=a 3=c"
-  requeue_parked | "requeue ann 1"           | "!b a, ; 3=c"
-  requeue_main   | "requeue bo 3 --body new" | "!b, new; 1=a"
-  discard        | "discard ann 1"           | "!b, ; 3=c"
-  purge          | "purge --older-than 0s"   | "!b, ; "
-}
-
-fn with_two_kept(scene: fn()) {
-  with_one_kept(() => {
-    expect take_next() == "2.1.ann b" and keyq("fail 2.1.ann") == ""
-    take_fail_skip("bo", 3)
-    scene()
-  })
-}
-
-test "whatever fails, a message is never both kept and unfinished, or neither" with scenarios {
-  set_time_limit(120s)
-  command = each(Keeping.all)
-  with_two_kept(() => {
-    result = simulate(() => run_command("q {command.arguments}"))
-    if each(true, false) { scenarios.power_loss() }
-    survived = everything()
-    expect survived == command.after or (result.exit_code != 0 and survived == "!b, ; 1=a 3=c")
-
-    // An operator who doesn't know whether it was done can just run it again.
-    _ = run_command("q {command.arguments}")
-    scenarios.power_loss()
-    expect everything() == command.after
-  })
-}
-
-test "whatever fails while kept messages are repacked, none loses its body" with scenarios {
-  with_queue("--segment-size 200", () => {
-    // Each of ann's messages shares a segment with a long one of bo's.
-    for id in 1..=10 {
-      (key, body) = if id % 2 == 1 { ("ann", "{id}") } else { ("bo", "x".repeat(150)) }
-      put_all(["{key} {body}"])
-      take_fail_skip(key, id)
-    }
-
-    for id in [2, 4, 6] { expect keyq("discard bo {id}") == "" }
-    before = rows_of<Status>("status")[0].skipped
-    expect before.segments == 5
-    result = simulate(() => run_command("q discard bo 8"))
-    scenarios.power_loss()
-    is_done = not kept_bodies().contains("8=")
-    expect is_done or result.exit_code != 0
-
-    // A repack that couldn't read a segment may have freed enough without it.
-    live = 5 * records.encode(1, "ann", "1").size + records.encode(10, "bo", "x".repeat(150)).size
-    has_passed_over = live < rows_of<Status>("status")[0].skipped.bytes < before.bytes
-    expect sim.had_generated_fault() or not has_passed_over
-
-    // One that was interrupted is finished by the next change.
-    _ = keyq(if is_done { "put cy next" } else { "discard bo 8" })
-    usage = rows_of<Status>("status")[0].skipped
-    expect (has_passed_over or usage.segments == 2) and usage.bytes <= 2 * live + 2 * 200
-    expect kept_bodies() == "1=1 3=3 5=5 7=7 9=9 10={"x".repeat(150)}"
-  })
-}
-
-test "two operators at once act as if one ran after the other" with scenarios {
-  other = each(Keeping.all)
-  with_two_kept(() => {
-    scenarios.check_concurrent("q requeue ann 1", "q {other.arguments}", reads: ["q status"])
-  })
-}
-
-test "a plain skip or a requeue with no room stops a batch, and the rest need none" with scenarios {
-  with_two_kept(() => {
-    leave_room(100_000)
-    lines = [
-      `{"op":"skip","key":"bo","id":3}`,
-      each(
-        `{"op":"skip","key":"ann","id":2,"discard":false}`,
-        `{"op":"requeue","key":"bo","id":3}`,
-      ),
-      `{"op":"purge","older_than":0}`,
-    ]
-
-    result = run_command("q batch", lines.join("\n") + "\n")
-    expect result.exit_code == 1
-    expect result.stdout.lines()
-      == [`{"refused":"not_blocked","why":"that key isn't blocked"}`, disk_full_line]
-    expect everything() == "!b, ; 1=a 3=c"
-
-    for command in [Keeping.drop, :discard, :purge] { _ = keyq(command.arguments) }
-    expect everything() == ", ; "
-  })
-}
-
-test "only the commands that need a kept body read it" with scenarios {
-  with_two_kept(() => {
-    scenarios.main_host().edit_disk(disk => disk.denied = [kept_segment])
-    for arguments in ["skipped", "requeue ann 1"] {
-      expect run_command("q {arguments}").exit_code == 3
-    }
-
-    for arguments in ["status", "blocked", "show ann", "skipped --after 3", "put bo d"] {
-      _ = keyq(arguments)
-    }
-
-    expect keyq("skip ann 2") == "" and drain() == ", d"
-    _ = keyq(each("requeue ann 1 --body z", "discard ann 1"))
-  })
-}
-
-const long_delays = "--first-delay 1h --max-delay 8h"
-
-// Runs a scene in which bo's message 2 has failed, and then ann's 1, which holds up her 3.
-fn with_two_delayed(scene: fn()) {
-  with_queue(long_delays, () => {
-    put_all(["ann a", "bo b", "ann c"])
-    expect take_next() == "1.1.ann a" and take_next() == "2.1.bo b"
-    expect keyq("fail 2.1.bo --reason down") == ""
-    wait(1s)
-    expect keyq("fail 1.1.ann --reason down") == ""
-    scene()
-  })
-}
-
-fn retries() -> Text {
+pub fn retries() -> Text {
   rows_of<Blocked>("blocked").map(row => "{row.key} {row.retry.name}").join(", ")
-}
-
-test "a retried key is ready at once, and stays blocked as it was" with scenarios {
-  with_two_delayed(() => {
-    expect_nothing_ready()
-    [bo, ann] = rows_of<Blocked>("blocked") else panic("two keys are blocked")
-    expect keyq("retry ann") == `{"retried":1}`
-    expect retries() == "bo delayed, ann ready" and (ann.failures, ann.reason) == (1, "down")
-    expect rows_of<Blocked>("blocked") == [bo, Blocked { ..ann, retry: :ready, until: none }]
-
-    expect keyq("take") == `{"receipt":"1.2.ann","key":"ann","id":1,"attempt":2,"body":"a"}`
-    expect_nothing_ready()
-    expect keyq("ack 1.2.ann") == ""
-    expect take_next() == "3.1.ann c"
-  })
-}
-
-test "a retried key's delay goes on doubling" with scenarios {
-  with_two_delayed(() => {
-    expect keyq("retry ann") == `{"retried":1}` and take_next() == "1.2.ann a"
-    wait(10s)
-    earliest = Clock.now()
-    expect keyq("fail 1.2.ann") == ""
-    latest = Clock.now()
-    ann = rows_of<Blocked>("blocked")[1]
-    expect ann.failures == 2 and ann.until is some(end) and earliest <= end - 2h <= latest
-
-    expect_nothing_ready()
-    expect keyq("retry ann") == `{"retried":1}` and take_next() == "1.3.ann a"
-  })
-}
-
-test "a retry never takes a message from its worker" with scenarios {
-  with_two_delayed(() => {
-    put_all(["cy d"])
-    expect keyq("retry ann") == `{"retried":1}`
-    expect take_next() == "1.2.ann a" and take_next() == "4.1.cy d"
-    expect_error("retry ann", 1, "a worker has that message now")
-    expect_error("retry cy", 1, "that key isn't blocked")
-    expect keyq("retry --all") == `{"retried":1}` and take_next() == "2.2.bo b"
-    expect_nothing_ready()
-    expect keyq("ack 1.2.ann") == "" and keyq("ack 4.1.cy") == ""
-  })
-}
-
-test "a key that's ready keeps its turn when it's retried" with scenarios {
-  with_two_delayed(() => {
-    for key in ["ann", "bo", "ann"] { expect keyq("retry {key}") == `{"retried":1}` }
-    expect keyq("retry --all") == `{"retried":2}`
-    expect take_next() == "1.2.ann a" and take_next() == "2.2.bo b"
-  })
-}
-
-test "all blocked keys are retried in the report's order, between new messages" with scenarios {
-  with_two_delayed(() => {
-    put_all(["cy d", "di e"])
-    expect keyq("retry --all") == `{"retried":2}`
-    for expected in ["2.2.bo b", "4.1.cy d", "1.2.ann a", "5.1.di e"] {
-      expect take_next() == expected
-    }
-
-    expect_nothing_ready()
-  })
-}
-
-test "a dead worker's key can be retried" with scenarios {
-  with_queue(long_delays, () => {
-    expect keyq("retry --all") == `{"retried":0}`
-    put_all(["ann a"])
-    expect take_next("--lease 100ms") == "1.1.ann a"
-    wait(1s)
-    expect keyq("retry {each("--all", "ann")}") == `{"retried":1}`
-    expect rows_of<Blocked>("blocked").map(row => (row.key, row.retry, row.failures, row.reason))
-      == [("ann", :ready, 1, "the lease ran out")]
-    expect_error("ack 1.1.ann", 1, stale)
-    expect take_next() == "1.2.ann a"
-  })
-}
-
-test "a retry needs a blocked key or all, and not both" with scenarios {
-  with_two_delayed(() => {
-    expect_error("retry cy", 1, "that key isn't blocked")
-    for arguments in ["", "ann --all", "'' --all", "ann bo"] {
-      expect run_command("q retry {arguments}").exit_code == 2
-    }
-
-    for line in [
-      `{"op":"retry"}`,
-      `{"op":"retry","all":false}`,
-      `{"op":"retry","key":"ann","all":true}`,
-    ] {
-      expect run_command("q batch", line).exit_code == 2
-    }
-
-    expect_nothing_ready()
-    expect run_command("q batch", `{"op":"retry","key":"ann","all":false}`)
-      == CommandResult { stdout: `{"ok":{"retried":1}}` + "\n" }
-    expect retries() == "bo delayed, ann ready"
-  })
-}
-
-test "a key that's empty or is named like the option is retried alone" with scenarios {
-  key = each("''", "--all")
-  with_two_delayed(() => {
-    put_all(["-- {key} d"])
-    expect keyq("fail {take_next().cut(' ').0}") == ""
-    expect keyq("retry -- {key}") == `{"retried":1}`
-    expect take_next().starts_with("4.2.")
-    expect_nothing_ready()
-  })
-}
-
-test "a retry leaves kept messages alone" with scenarios {
-  with_two_delayed(() => {
-    expect keyq("skip ann 1") == ""
-    kept = keyq("skipped")
-    lines = [`{"op":"retry","key":"ann"}`, `{"op":"retry","all":true}`]
-    expect run_command("q batch", lines.join("\n")).stdout.lines()
-      == [`{"refused":"not_blocked","why":"that key isn't blocked"}`, `{"ok":{"retried":1}}`]
-    expect keyq("skipped") == kept and kept_bodies() == "1=a"
-    expect take_next() == "3.1.ann c" and take_next() == "2.2.bo b"
-  })
-}
-
-// The last build with no `retry` wrote these. It kept ann's message 1, and delayed bo's 2 and then
-// her 3 for a century.
-const queue_before_retry: List<(Text, Text)> = [
-  ("head", "hTYEhgrnSIer/PoBABhKG9k00cMZFQHQ7cec"),
-  (
-    "journal-00000001",
-    "iA4TTRfbIGJO7oE4r2jGk9eDh0qoU9alHgAAMVEuygweAAAxUS7KDBsAAAABAGBghn8Q9R2nKXIxONPW2wDg"
-      + "4OBgGwAAAAFgAADDnPBDYW5uEh5NVZECiWQGw5zwQmJvER6YZJECiWQGw5zwQ2FubhIeam+RAolkBsIECENh"
-      + "bm4eykVbBIlkBsIECEJibx4kUFsEiWQGw/JPg9hdjWR5oAIBQmJvHr+kkQKJZAZEZG93bsHBbUJib8PyT4PY"
-      + "XY1keaABAUNhbm4e2LCRAolkBkRkb3duwcFtQ2FubsQzekNhbm4BEh5mw5ECiWQGwgQIQ2Fubh5DqVsEiWQG"
-      + "w/JPg9hdjWR5oAMBQ2Fubh6C+5ECiWQGQA==",
-  ),
-  ("parked-00000002", "g9hdeaDfogJCYm9BYlRlsICD2F15oN+iAUNhbm5BYbdQJXOD2F15oN+iA0Nhbm5BY9B5GEI="),
-  ("skipped-00000003", "g9hdeaDfogFDYW5uQWG3UCVz"),
-]
-
-test "a queue from before retry opens, and its keys can be retried" with scenarios {
-  with_machine(() => {
-    write_queue(queue_before_retry)
-    expect retries() == "bo delayed, ann delayed"
-    expect keyq("retry --all") == `{"retried":2}`
-    expect take_next() == "2.2.bo b" and take_next() == "3.2.ann c"
-    expect kept_bodies() == "1=a"
-  })
-}
-
-test "whatever fails, a retry is made for all of its keys or none" with scenarios {
-  set_time_limit(120s)
-  (arguments, input, after) = each(
-    ("retry ann", "", "bo delayed, ann ready"),
-    ("retry --all", "", "bo ready, ann ready"),
-    ("batch", `{"op":"retry","all":true}`, "bo ready, ann ready"),
-  )
-
-  with_two_delayed(() => {
-    // A date that jumps forward would rightly end the delays.
-    result = simulate(except: [:clock_jump], () => run_command("q {arguments}", input))
-    if each(true, false) { scenarios.power_loss() }
-    survived = retries()
-    expect survived == after or (result.exit_code != 0 and survived == "bo delayed, ann delayed")
-    expect contents() == "!a c, !b"
-    expect_to_carry_on("!a c, !b")
-  })
-}
-
-test "a retry and another command at once act as if one ran after the other" with scenarios {
-  first = each("q retry ann", "q retry --all")
-  second = each("q take", "q retry bo", "q skip ann 1", "q replace bo 2 new")
-  with_two_delayed(() => scenarios.check_concurrent(first, second, reads: ["q status", "q take"]))
 }
 
 // Like `keyq`, for a change that may warn of work that has to wait.
