@@ -1,6 +1,7 @@
 // The helpers for the tests in scenes/, which run the real main on a simulated machine.
 import json
-import server/scenarios { CommandResult, read_file_bytes, run_command, wait, write_file }
+import server/scenarios { CommandResult, run_command, wait }
+import ./losses { Loss, lose }
 import ./reports { Blocked, Listed, Skipped, Usage }
 
 // Runs a scene on a machine with an empty disk.
@@ -43,11 +44,14 @@ pub fn all_files() -> Map<Text, List<u8>> {
   scenarios.main_host().edit_disk(disk => copy disk.files)
 }
 
-// Changes the first byte of a file.
-pub fn damage(path: Str) {
-  var contents = read_file_bytes(path) else panic("no such file")
-  contents[0] ^= 1
-  write_file(path, contents)
+// Returns what the file had, so that `write_file` can put it back.
+pub fn lose_file(path: Str, loss: Loss, at: Size = 0) -> List<u8> {
+  scenarios.main_host().edit_disk(disk => lose(edit disk.files, path, loss, at))
+}
+
+// These files can't be opened from now on, and all others can.
+pub fn deny(paths: [Text]) {
+  scenarios.main_host().edit_disk(disk => disk.denied = copy paths)
 }
 
 // Blocks ann at the first of her two messages.
@@ -137,16 +141,6 @@ pub const disk_full_line = `{"refused":"disk_full","why":"the disk is too full"}
 
 pub fn kept_bodies() -> Text {
   rows_of<Skipped>("skipped").map(row => "{row.id}={row.body else "null"}").join(" ")
-}
-
-pub type Loss = deleted | damaged | cut_short
-
-pub fn lose(path: Str, loss: Loss) {
-  match loss {
-    :deleted => scenarios.remove_file(path)
-    :damaged => damage(path)
-    :cut_short => write_file(path, "x")
-  }
 }
 
 pub const long_delays = "--first-delay 1h --max-delay 8h"

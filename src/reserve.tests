@@ -3,6 +3,7 @@ import bytes
 import random
 import system { FakeDisk }
 import tasks
+import ./losses { lose }
 import ./queue { Change, Receipt, Settings }
 import ./reports { Skipped }
 import ./requests { Delivery, Purged, Reply, Request, Retried, Stored }
@@ -518,7 +519,7 @@ test "discarding gives room back, even while a segment is away" {
 
   // The third segment has messages 19 to 27.
   path = "q/{io.list_names("q").filter(name => name.starts_with("skipped-"))[2]}"
-  taken = if each(false, true) { Fs.files.swap_remove(path) } else { none }
+  taken = if each(false, true) { lose(edit Fs.files, path, :missing) } else { none }
   machine.thin_out(1000, nth: 20, per_commit: each(10, 1000))
   expect machine.skipped_bytes() < 1_500_000 and Stderr.write.calls.is_empty()
 

@@ -3,6 +3,7 @@ import clock { FakeClock }
 import io
 import system { FakeDisk }
 import tasks
+import ./losses { Loss, lose }
 import ./queue { Settings }
 import ./reports { Status }
 import ./requests { Reply, Request }
@@ -56,27 +57,23 @@ fn Client.prepare_copy_from(edit self, place: Place) -> List<Request> {
 }
 
 // The disk doesn't say that it's nearly full if that's `unforeseen`.
-type Trouble = missing | zeroed | one_wrong_bit | no_room | unforeseen
+type Trouble = lost(Loss) | no_room | unforeseen
+
+const troubles: List<Trouble> = Loss.all.map(loss => Trouble.lost(loss)) + [:no_room, :unforeseen]
 
 // Returns the files that were lost, as they had been.
 fn cause(trouble: Trouble, place: Place) -> Map<Text, List<u8>> {
-  if trouble is :no_room | :unforeseen {
-    Fs.free_bytes = 30_000
-    if trouble is :unforeseen {
-      for _ in 0..200 { Disk.free_space.answer_next(:failed(:unsupported)) }
+  var backups = Map<Text, List<u8>>()
+  if trouble is :lost(loss) {
+    for name in io.list_names("q").filter(name => name.starts_with(place.name))[10..18] {
+      backups["q/{name}"] = lose(edit Fs.files, "q/{name}", loss, at: 100)
     }
-
-    return Map()
+  } else {
+    Fs.free_bytes = 30_000
   }
 
-  names = io.list_names("q").filter(name => name.starts_with(place.name))
-  backups = Map.of(names[10..18], name => ("q/{name}", copy Fs.files["q/{name}"]))
-  for path, backup in backups {
-    match trouble {
-      :missing => _ = Fs.files.swap_remove(path)
-      :zeroed => Fs.files[path] = List.filled(backup.size, u8(0))
-      else => Fs.files[path][100] ^= 1
-    }
+  if trouble is :unforeseen {
+    for _ in 0..200 { Disk.free_space.answer_next(:failed(:unsupported)) }
   }
 
   backups
@@ -106,7 +103,7 @@ fn Client.bytes_in(edit self, place: Place) -> Int {
 }
 
 test "whatever holds up a copy, changes cost no more, and it's made ten seconds after that's gone" {
-  (place, trouble) = (each(Place.all), each(Trouble.all))
+  (place, trouble) = (each(Place.all), each(troubles))
   var client = Client(is_batch: each(true, false))
   last_steps = client.prepare_copy_from(place)
   _ = client.ask_all([:put("bo", "x"), :lend(1h), :reject("41.1.bo", "")])
@@ -129,7 +126,7 @@ test "whatever holds up a copy, changes cost no more, and it's made ten seconds 
 test "a key that can't be parked isn't looked through again for each message that fails" {
   var client = Client(is_batch: each(true, false))
   last_steps = client.prepare_copy_from(:main)
-  _ = cause(each(Trouble.all), :main)
+  _ = cause(each(troubles), :main)
   _ = client.ask_all(last_steps)
   for id in 1..10 {
     _ = client.ask_all([:skip("ann", id, discard: true), :lend(1h)])
@@ -143,7 +140,7 @@ test "each later try goes straight to the damage, without reading the backlog" {
   place = each(Place.all)
   var client = Client(is_batch: false)
   last_steps = client.prepare_copy_from(place)
-  _ = cause(:one_wrong_bit, place)
+  _ = cause(:lost(:wrong_bit), place)
   _ = client.ask_all(last_steps)
 
   _ = tasks.sleep(10s)

@@ -1,5 +1,6 @@
 import random
 import system { FakeDisk }
+import ./losses { Loss, lose }
 
 with Fs, Disk, FileInfo, FileControl = FakeDisk.new()
 
@@ -161,7 +162,7 @@ test "a blocked key's messages move to parked segments, and the main log is dele
 test "a message whose segment is lost keeps its place when its key is blocked" {
   var store = new_store()
   for body in ["one", "two", "three"] { store.put("a", body) }
-  io.remove("q/main-00000002")
+  _ = lose(edit Fs.files, "q/main-00000002", :missing)
   store.block("a")
   expect store.bodies("a") == ["one", "damaged", "three"]
 }
@@ -246,13 +247,8 @@ test "whichever files are away or cut short for a while, all that was stored is 
         8 => {
           path = "q/{rng.choice(io.list_names("q")) else "head"}"
           if taken.has(path) { continue }
-          contents = copy Fs.files[path]
-          if rng.below(2) == 0 {
-            _ = Fs.files.swap_remove(path)
-          } else {
-            Fs.files[path] = copy contents[..rng.below(contents.size)]
-          }
-
+          loss = [Loss.missing, :cut_short][rng.below(2)]
+          contents = lose(edit Fs.files, path, loss, at: rng.below(Fs.files[path].size))
           taken[path] = Taken { contents, left: Fs.files.get(path) }
         }
         else => put_back(replace(edit taken, Map()))
@@ -279,8 +275,8 @@ test "a backlog with no room to be parked isn't copied again for each change" {
   expect Disk.write_at.calls[writes_before..].sum(call => call.args.data.size) < 1000
 }
 
-type Trouble = healthy | too_large | denied | away | cut_short
-type Troubles = List<Trouble> where it.size <= 8
+type Condition = healthy | too_large | denied | lost(Loss)
+type Conditions = List<Condition> where it.size <= 8
 
 fn Store.place_of(edit self, key: Text) -> Place? {
   var place: Place? = none
@@ -288,34 +284,34 @@ fn Store.place_of(edit self, key: Text) -> Place? {
   place
 }
 
-// Each key has two messages, and the trouble is with its second.
+// Each key has two messages, and the condition is that of its second.
 test "a blocked key is parked as soon as it can be, whatever is wrong with the others" (
-  troubles: Troubles,
+  conditions: Conditions,
 ) {
   var store = new_store(), originals = Map<Text, List<u8>>()
-  bodies = troubles.map(trouble => "x".repeat(if trouble is :too_large { 400_000 } else { 10 }))
-  for at, trouble in troubles {
+  bodies =
+    conditions.map(condition => "x".repeat(if condition is :too_large { 400_000 } else { 10 }))
+  for at, condition in conditions {
     store.put("{at}", "first")
     store.put("{at}", bodies[at])
     path = "q/{segment_names().last() else panic("it was just put")}"
     originals[path] = Fs.files[path]
-    match trouble {
+    match condition {
       :healthy | :too_large => {}
       :denied => Fs.denied = Fs.denied + [path]
-      :away => _ = Fs.files.swap_remove(path)
-      :cut_short => Fs.files[path] = copy originals[path][1..]
+      :lost(loss) => _ = lose(edit Fs.files, path, loss, at: originals[path].size - 1)
     }
   }
 
   Fs.free_bytes = 350_000
-  for at, trouble in troubles {
+  for at, condition in conditions {
     store.block("{at}")
-    expect store.place_of("{at}") == if trouble is :healthy { :parked } else { :main }
+    expect store.place_of("{at}") == if condition is :healthy { :parked } else { :main }
   }
 
   // No copy was begun that couldn't be finished.
   expect segment_names().count(name => name.starts_with("parked-"))
-    == 2 * troubles.count(trouble => trouble is :healthy)
+    == 2 * conditions.count(condition => condition is :healthy)
 
   Fs.denied = []
   Fs.free_bytes = 1_000_000_000
@@ -337,7 +333,7 @@ test "a repack waits for a parked segment that's away, and then loses nothing" {
   }
 
   path = "q/{segment_names()[0]}"
-  saved = Fs.files.swap_remove(path) else panic("it was listed")
+  saved = lose(edit Fs.files, path, :missing)
   var others = segment_names()
   for round in 0..5 { store.skip("passing {round}") }
   others.pop()  // The last of those had a segment to itself.

@@ -1,7 +1,7 @@
 // Putting, taking and answering messages, and mending the one that blocks a key.
 import server/scenarios { wait }
 import ../main {
-  block_ann, damage, expect_error, expect_nothing_ready, keyq, put_all, stale, take_next,
+  block_ann, expect_error, expect_nothing_ready, keyq, lose_file, put_all, stale, take_next,
   with_queue,
 }
 
@@ -62,7 +62,7 @@ test "skipping the offending message lets its key go on at once" with scenarios 
 test "a replacement is retried at once, ahead of its key's later messages" with scenarios {
   with_queue("--first-delay 1m", () => {
     block_ann()
-    damage("q/parked-00000002")
+    _ = lose_file("q/parked-00000002", :wrong_bit)
     expect keyq("replace ann 1 mended") == ""
     expect take_next() == "1.2.ann mended"
     expect keyq("ack 1.2.ann") == ""

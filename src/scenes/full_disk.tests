@@ -1,8 +1,8 @@
 // What commands and batches do when the disk is nearly full.
 import server/scenarios { read_file_bytes, run_command, wait }
 import ../main {
-  all_files, block_ann, contents, disk_full_line, drain, expect_error, keyq, leave_room, put_all,
-  put_line, rows_of, take_next, with_queue,
+  all_files, block_ann, contents, deny, disk_full_line, drain, expect_error, keyq, leave_room,
+  put_all, put_line, rows_of, take_next, with_queue,
 }
 import ../reports { Listed, Status }
 
@@ -116,11 +116,7 @@ test "a key that can't be parked doesn't keep another in the main log" with scen
     expect take_next() == "1.1.ann bad"
     expect take_next() == "3.1.bo one"
 
-    if each(true, false) {
-      leave_room(400_000)
-    } else {
-      scenarios.main_host().edit_disk(disk => disk.denied = ["q/main-00000002"])
-    }
+    if each(true, false) { leave_room(400_000) } else { deny(["q/main-00000002"]) }
 
     result = run_command("q fail 1.1.ann")
     expect result.exit_code == 0 and result.stderr.starts_with("keyq: warning: tidying up")

@@ -3,9 +3,10 @@ import io
 import json
 import sim
 import server/scenarios { run_command, wait }
+import ../losses { Loss }
 import ../main {
-  Loss, all_files, block_ann, contents, disk_full_line, drain, expect_error, expect_nothing_ready,
-  kept_bodies, keyq, leave_room, lose, no_usage, put_all, rows_of, take_next, with_queue,
+  all_files, block_ann, contents, deny, disk_full_line, drain, expect_error, expect_nothing_ready,
+  kept_bodies, keyq, leave_room, lose_file, no_usage, put_all, rows_of, take_next, with_queue,
 }
 import ../records
 import ../reports { Skipped, Status, Usage }
@@ -62,7 +63,7 @@ test "a skip keeps the latest body, unless it's told to discard it" with scenari
 
 test "a kept message whose segment is lost loses only its body" with scenarios {
   with_one_kept(() => {
-    lose(kept_segment, each(Loss.all))
+    _ = lose_file(kept_segment, each(Loss.all), at: 1)
     take_fail_skip("ann", 2)
     expect kept_bodies() == "1=null 2=b"
     expect_error("requeue ann 1", 1, "that message's body is lost")
@@ -74,7 +75,7 @@ test "a kept message whose segment is lost loses only its body" with scenarios {
 test "a message whose body is already lost is kept with a null one" with scenarios {
   with_queue(() => {
     block_ann()
-    lose("q/parked-00000002", each(Loss.all))
+    _ = lose_file("q/parked-00000002", each(Loss.all), at: 1)
     expect keyq("skip ann 1") == ""
     [row] = rows_of<Skipped>("skipped") else panic("one is kept")
     times = "\"put_at\":{json.encode(row.put_at)},\"skipped_at\":{json.encode(row.skipped_at)}"
@@ -90,7 +91,7 @@ test "a message that can't be read is skipped only with --discard" with scenario
   with_queue(() => {
     block_ann()
     expect contents() == "!bad good, "
-    scenarios.main_host().edit_disk(disk => disk.denied = ["q/parked-00000002"])
+    deny(["q/parked-00000002"])
     before = all_files()
     expect run_command("q skip ann 1").exit_code == 3
     expect run_command("q batch", `{"op":"skip","key":"ann","id":1}`).exit_code == 3
@@ -102,7 +103,7 @@ test "a message that can't be read is skipped only with --discard" with scenario
 
 test "only the commands that need a kept body read it" with scenarios {
   with_two_kept(() => {
-    scenarios.main_host().edit_disk(disk => disk.denied = [kept_segment])
+    deny([kept_segment])
     for arguments in ["skipped", "requeue ann 1"] {
       expect run_command("q {arguments}").exit_code == 3
     }

@@ -1,28 +1,14 @@
 // Segments that are damaged, unreadable or moved away, and then restored.
 import io
 import server/scenarios {
-  CommandResult, becomes_true, read_file_bytes, run_command, start_command, wait, write_file,
+  CommandResult, becomes_true, run_command, start_command, wait, write_file,
 }
+import ../losses { Loss }
 import ../main {
-  block_ann, contents, damage, drain, keyq, long_delays, no_usage, put_all, rows_of, take_next,
-  with_queue,
+  block_ann, contents, deny, drain, keyq, long_delays, lose_file, no_usage, put_all, rows_of,
+  take_next, with_queue,
 }
 import ../reports { Blocked, Listed, Skipped, Status }
-
-// As an operator might, to make room on a full disk.
-fn while_moved_away(path: Str, scene: fn()) {
-  saved = read_file_bytes(path) else panic("no such file")
-  scenarios.remove_file(path)
-  scene()
-  write_file(path, saved)
-}
-
-// Overwrites a file with zeros, and returns what it had.
-fn zero(path: Str) -> List<u8> {
-  saved = read_file_bytes(path) else panic("no such file")
-  write_file(path, List.filled(saved.size, u8(0)))
-  saved
-}
 
 // Like `keyq`, for a change that may warn of work that has to wait.
 fn keyq_warned(arguments: Str) -> Text {
@@ -51,7 +37,7 @@ fn with_ten_pairs_blocked(scene: fn()) {
 test "a damaged message is never offered, and holds up only its own key" with scenarios {
   with_queue(() => {
     put_all(["ann one", "ann two", "bo three"])
-    damage("q/main-00000001")
+    _ = lose_file("q/main-00000001", :wrong_bit)
     warning = "keyq: warning: tidying up is put off: the key of message 1 "
       + "can't be parked: a record in main-00000001 is damaged\n"
     delivery = `{"receipt":"3.1.bo","key":"bo","id":3,"attempt":1,"body":"three"}`
@@ -66,12 +52,12 @@ test "a parked segment that can't be read holds up only the keys that are in it"
   with_queue(() => {
     block_ann()
     put_all(["bo fine"])
-    scenarios.main_host().edit_disk(disk => disk.denied = ["q/parked-00000002"])
+    deny(["q/parked-00000002"])
     wait(1s)
     expect take_next() == "3.1.bo fine"
     expect rows_of<Blocked>("blocked")[0].reason.starts_with("its record can't be read")
 
-    scenarios.main_host().edit_disk(disk => disk.denied = [])
+    deny([])
     wait(2s)
     expect take_next() == "1.3.ann bad"
   })
@@ -80,8 +66,9 @@ test "a parked segment that can't be read holds up only the keys that are in it"
 test "a segment that's moved away and back has lost no message" with scenarios {
   with_queue(() => {
     put_all(["ann one", "bo two"])
-    while_moved_away("q/main-00000001", () => { expect run_command("q take").exit_code == 1 })
-
+    backup = lose_file("q/main-00000001", :missing)
+    expect run_command("q take").exit_code == 1
+    write_file("q/main-00000001", backup)
     expect drain() == "one, two"
   })
 }
@@ -89,7 +76,9 @@ test "a segment that's moved away and back has lost no message" with scenarios {
 test "a message that's put while the newest segment is away is kept when it's back" with scenarios {
   with_queue(() => {
     put_all(["ann one"])
-    while_moved_away("q/main-00000001", () => put_all(["bo two"]))
+    backup = lose_file("q/main-00000001", :missing)
+    put_all(["bo two"])
+    write_file("q/main-00000001", backup)
     expect drain() == "one, two"
   })
 }
@@ -100,22 +89,21 @@ test "an open batch commits nothing while the journal is away" with scenarios {
     worker.type_text(`{"op":"put","key":"ann","body":"one"}` + "\n")
     expect becomes_true(1s, () => worker.stdout() != "")
 
-    while_moved_away("q/journal-00000001", () => {
-      worker.type_text(`{"op":"put","key":"bo","body":"two"}` + "\n")
-      worker.close_input()
-      expect worker.wait_for_exit(1s) == 3
-    })
+    backup = lose_file("q/journal-00000001", :missing)
+    worker.type_text(`{"op":"put","key":"bo","body":"two"}` + "\n")
+    worker.close_input()
+    expect worker.wait_for_exit(1s) == 3
 
+    write_file("q/journal-00000001", backup)
     expect drain() == "one, "
   })
 }
 
 test "a main segment that's damaged or missing can be restored" with scenarios {
-  fault = each("damaged", "missing")
+  (loss, fault) = each((Loss.zeroed, "damaged"), (Loss.missing, "missing"))
   with_queue(long_delays, () => {
     put_all(["ann one", "ann two"])
-    backup = zero("q/main-00000001")
-    if fault == "missing" { scenarios.remove_file("q/main-00000001") }
+    backup = lose_file("q/main-00000001", loss)
     expect_take_to_block_ann(1, fault)
     _ = keyq_warned("put bo three")
 
@@ -129,7 +117,7 @@ test "a main segment that's damaged or missing can be restored" with scenarios {
 test "a damaged segment that's never restored goes with its last message" with scenarios {
   with_queue(long_delays, () => {
     put_all(["ann one", "ann two"])
-    _ = zero("q/main-00000001")
+    _ = lose_file("q/main-00000001", :zeroed)
     expect_take_to_block_ann(1, "damaged")
     _ = keyq_warned("put bo three")
     expect keyq_warned("take").contains("3.1.bo") and keyq_warned("ack 3.1.bo") == ""
@@ -147,7 +135,7 @@ test "a damaged segment that's never restored goes with its last message" with s
 test "a damaged parked segment can be restored after a repack was due" with scenarios {
   with_ten_pairs_blocked(() => {
     path = "q/{rows_of<Listed>("show a0")[0].segment}"
-    backup = zero(path)
+    backup = lose_file(path, :zeroed)
     for n in 0..10 { _ = keyq_warned("skip --discard b{n} {2 * n + 2}") }
 
     write_file(path, backup)
@@ -163,7 +151,7 @@ test "a damaged skipped segment can be restored after a repack" with scenarios {
     }
 
     path = "q/{io.list_names("q").filter(name => name.starts_with("skipped-"))[0]}"
-    backup = zero(path)
+    backup = lose_file(path, :zeroed)
     for n in 0..10 { expect keyq("discard b{n} {2 * n + 2}") == "" }
 
     write_file(path, backup)

@@ -3,7 +3,7 @@ import io
 import server/scenarios { read_file_bytes, wait }
 import ../journal
 import ../main {
-  all_files, block_ann, damage, keyq, no_usage, put_all, rows_of, take_next, with_queue,
+  all_files, block_ann, keyq, lose_file, no_usage, put_all, rows_of, take_next, with_queue,
 }
 import ../records
 import ../reports { Blocked, Listed, Status, Usage }
@@ -92,7 +92,7 @@ test "show and status say where the messages are" with scenarios {
     block_ann()
     put_all(["bo good"])
     expect take_next() == "3.1.bo good"
-    damage("q/parked-00000002")
+    _ = lose_file("q/parked-00000002", :wrong_bit)
 
     expect rows_of<Listed>("show ann").map(row => (row.id, row.segment, row.body))
       == [(1, "parked-00000002", none), (2, "parked-00000002", "good")]
