@@ -3,21 +3,20 @@ import bytes
 import random
 import system { FakeDisk }
 import tasks
+import ./client { Client }
 import ./losses { lose }
-import ./queue { Change, Receipt, Settings }
+import ./queue { Change, Receipt }
 import ./reports { Skipped }
 import ./requests { Delivery, Purged, Reply, Request, Retried, Stored }
-import ./store { Store }
 import ./records
 
 with Fs, Disk, FileInfo, FileControl = FakeDisk.new()
 
 // A queue that has a disk to itself.
-type Machine { store: Store, disk_size: Int, now: Moment }
+type Machine { client: Client, disk_size: Int, now: Moment }
 
 fn Machine.new(disk_size: Int, segment_size: Int = 16 << 20) -> Machine {
-  store.create("q", Settings { segment_size, first_delay: 1h, max_delay: 1h })
-  Machine { store: Store.open("q"), disk_size, now: Clock.now() }
+  Machine { client: Client(segment_size, is_batch: true), disk_size, now: Clock.now() }
 }
 
 // The fake disk counts bytes, where a real one gives each file whole blocks.
@@ -26,20 +25,15 @@ fn Machine.free_room(self) -> Int {
   @disk_size - Fs.files.map((_, contents) => contents.size.round_up(4096)).sum()
 }
 
-// The requests share a commit.
-fn Machine.ask_all(edit self, asked: [Request]) -> List<Reply> {
+// The requests share a commit, which has to fit on the disk.
+fn Machine.commit(edit self, asked: [Request]) -> List<Reply> {
   Fs.free_bytes = @free_room()
-  var replies = List<Reply>()
-  now = @now
-  @store.transact(
-    (edit it) => for request in asked { replies.push(requests.answer(edit it, request, now)) }
-  )
-
+  replies = @client.ask_all(asked, at: @now)
   expect @free_room() >= 0
   replies
 }
 
-fn Machine.ask(edit self, request: Request) -> Reply { @ask_all([request])[0] }
+fn Machine.ask(edit self, request: Request) -> Reply { @commit([request])[0] }
 
 // Puts messages under `keys` keys in turn, until one is refused. Returns how many were accepted.
 fn Machine.fill(edit self, keys: Int, body_size: Size) -> Int {
@@ -106,7 +100,7 @@ fn Load.requests_per_commit(self) -> Size { 1 + 10_000 / (@key_size + 200) }
 
 fn Machine.ask_many(edit self, load: Load, asked: [Request]) -> List<Reply> {
   var replies = List<Reply>()
-  for some_asked in asked.chunks(load.requests_per_commit()) { replies += @ask_all(some_asked) }
+  for some_asked in asked.chunks(load.requests_per_commit()) { replies += @commit(some_asked) }
   replies
 }
 
@@ -115,7 +109,7 @@ fn Machine.repeat(edit self, load: Load, request: fn(Int) -> Request) -> List<Re
   var replies = List<Reply>()
   while replies.last() is not some(:refused(_)) {
     asked = List.filled_by(load.requests_per_commit(), at => request(replies.size + at))
-    replies += @ask_all(asked)
+    replies += @commit(asked)
   }
 
   replies
@@ -304,8 +298,8 @@ fn Machine.leave_room(edit self, room: Int) { @disk_size += room - @free_room() 
 
 test "a put or a replace is accepted just when it leaves the reserve that README.md gives" {
   var machine = Machine(4 << 20)
-  _ = machine.ask_all(["done", "ann", "bo", "ann"].map(key => Request.put(key, "x")))
-  _ = machine.ask_all([:lend(1h), :acknowledge("1.1.done"), :lend(1h), :reject("2.1.ann", "bad")])
+  _ = machine.commit(["done", "ann", "bo", "ann"].map(key => Request.put(key, "x")))
+  _ = machine.commit([:lend(1h), :acknowledge("1.1.done"), :lend(1h), :reject("2.1.ann", "bad")])
 
   body = "x".repeat(1000)
   keys: List<Text> = ["ann", "bo", "ann"]
@@ -326,9 +320,9 @@ fn stated_room_to_keep(key: Str, reason: Str) -> Int { 512 + 4 * (key.size + rea
 
 test "a plain skip is accepted just when it leaves the reserve that README.md gives" {
   var machine = Machine(4 << 20)
-  _ = machine.ask_all(["kept", "ann", "bo", "ann"].map(key => Request.put(key, "x")))
-  _ = machine.ask_all([:lend(1h), :reject("1.1.kept", "old"), :skip("kept", 1, discard: false)])
-  _ = machine.ask_all([:lend(1h), :reject("2.1.ann", "bad"), :lend(1s)])
+  _ = machine.commit(["kept", "ann", "bo", "ann"].map(key => Request.put(key, "x")))
+  _ = machine.commit([:lend(1h), :reject("1.1.kept", "old"), :skip("kept", 1, discard: false)])
+  _ = machine.commit([:lend(1h), :reject("2.1.ann", "bad"), :lend(1s)])
   machine.now += 1m
 
   (request, record, reserve_after) = each(
@@ -359,7 +353,7 @@ test "a requeue is accepted just when it leaves the reserve, and room is its las
     records.encode(3, "ann", "x").size + stated_reserve(["ann"]) + stated_room_to_keep("ann", "")
   machine.leave_room(needed - 1)
   before = copy Fs.files
-  expect machine.ask_all([3, 2, 1].map(id => Request.requeue("ann", id, none)))
+  expect machine.commit([3, 2, 1].map(id => Request.requeue("ann", id, none)))
     == [:refused(:not_skipped), :refused(:not_earliest), :refused(:disk_full)]
   expect machine.free_room() == needed - 1 and Fs.files == before
   machine.leave_room(needed)
@@ -373,19 +367,18 @@ test "a requeue is accepted just when it leaves the reserve, and room is its las
 test "puts that share a commit count each other's records, whether or not those are written yet" {
   var machine = Machine(4 << 20, segment_size: each(1, 500_000, 16 << 20))
   machine.leave_room(fixed_part + 3_050_000)
-  replies = machine.ask_all(List.filled(40, Request.put("ann", "x".repeat(100_000))))
+  replies = machine.commit(List.filled(40, Request.put("ann", "x".repeat(100_000))))
   expect replies.count(reply => reply is :stored(_)) == 30
 }
 
 test "a put counts what its commit has already added to the journal" {
   var machine = Machine(4 << 20)
-  _ = machine.ask_all([:put("ann", "x"), :lend(1h)])
+  _ = machine.commit([:put("ann", "x"), :lend(1h)])
 
   // The reason takes room, and adds about twice as much to the reserve.
   spare = each(200_000, 220_000)
   machine.leave_room(stated_reserve(["ann", "bo"]) + spare)
-  replies =
-    machine.ask_all([:reject("1.1.ann", "r".repeat(50_000)), :put("bo", "x".repeat(60_000))])
+  replies = machine.commit([:reject("1.1.ann", "r".repeat(50_000)), :put("bo", "x".repeat(60_000))])
   expect (replies[1] is :stored(_)) == (spare == 220_000)
 }
 
@@ -403,11 +396,11 @@ fn expect_one_warning(id: Int) {
 test "keys that are parked together have to fit together" {
   var machine = Machine(100 << 20)
   keys = List.filled_by(20, at => Text(["ann", "bo"][at % 2]))
-  _ = machine.ask_all(keys.map(key => Request.put(key, "x".repeat(1_000_000))))
-  _ = machine.ask_all([:lend(1h), :lend(1h)])
+  _ = machine.commit(keys.map(key => Request.put(key, "x".repeat(1_000_000))))
+  _ = machine.commit([:lend(1h), :lend(1h)])
 
   machine.leave_room(stated_reserve(keys) + 15_000_000)
-  expect machine.ask_all([:reject("1.1.ann", ""), :reject("2.1.bo", "")]) == [:done, :done]
+  expect machine.commit([:reject("1.1.ann", ""), :reject("2.1.bo", "")]) == [:done, :done]
   expect machine.parked_messages() == 10
   expect_one_warning(id: 2)
 }
@@ -416,7 +409,7 @@ test "the room that parking leaves grows with the journal" {
   set_time_limit(120s)
   var machine = Machine(100 << 20)
   keys = List.filled_by(100_000, at => Text(if at < 10 { "ann" } else { "bo" }))
-  _ = machine.ask_all(keys.map(key => Request.put(key, "x")))
+  _ = machine.commit(keys.map(key => Request.put(key, "x")))
   _ = machine.take_next()
 
   // It's short by half of all that grows, or by just half of the journal's own size.
@@ -436,14 +429,14 @@ test "parking into small segments leaves the reserve, though each file takes a w
   var machine = Machine(100 << 20, segment_size: 100)
   key_count = each(2, 200)
   keys = List.filled_by(200, at => "{at % key_count}")
-  _ = machine.ask_all(keys.map(key => Request.put(key, "x")))
-  _ = machine.ask_all(List.filled(key_count, Request.lend(1h)))
+  _ = machine.commit(keys.map(key => Request.put(key, "x")))
+  _ = machine.commit(List.filled(key_count, Request.lend(1h)))
 
   // Every other message is copied, which is under 2,000 bytes, and some 20 files.
   spare = each(40_000, 100_000)
   machine.leave_room(stated_reserve(keys) + spare)
   failures = List.filled_by(key_count / 2, n => Request.reject("{2 * n + 1}.1.{2 * n}", ""))
-  expect machine.ask_all(failures).all(reply => reply is :done)
+  expect machine.commit(failures).all(reply => reply is :done)
   expect machine.free_room() >= stated_reserve(keys)
   expect (machine.parked_messages() == 100) == (spare == 100_000)
 }
@@ -452,12 +445,12 @@ test "a repack waits until it can leave the reserve" {
   var machine = Machine(100 << 20, segment_size: 100_000)
   for id in 1..=10 {
     body = "x".repeat(if id % 2 == 0 { 85_000 } else { 10_000 })
-    _ = machine.ask_all([:put("{id}", body), :lend(1h), :reject("{id}.1.{id}", "")])
+    _ = machine.commit([:put("{id}", body), :lend(1h), :reject("{id}.1.{id}", "")])
   }
 
   spare = each(40_000, 60_000)
   machine.leave_room(stated_reserve(["1", "3", "5", "7", "9"]) + spare)
-  _ = machine.ask_all([2, 4, 6, 8, 10].map(id => Request.skip("{id}", id, discard: true)))
+  _ = machine.commit([2, 4, 6, 8, 10].map(id => Request.skip("{id}", id, discard: true)))
   expect Fs.files.count((path, _) => path.starts_with("q/parked-"))
     == if spare == 60_000 { 1 } else { 5 }
 }
@@ -474,13 +467,13 @@ test "what a killed command left doesn't keep puts refused" {
 
 test "a drained queue accepts puts, however large its journal had grown" {
   var machine = Machine(4 << 20)
-  _ = machine.ask_all([:put("ann", "x"), :lend(1h), :reject("1.1.ann", "r".repeat(2_000_000))])
+  _ = machine.commit([:put("ann", "x"), :lend(1h), :reject("1.1.ann", "r".repeat(2_000_000))])
   expect machine.ask(:skip("ann", 1, discard: true)) == :done
   expect machine.ask(:put("ann", "x".repeat(3_000_000))) is :stored(_)
 }
 
 fn Machine.keep_many(edit self, count: Size, body: Text, reason: Text = "") {
-  _ = @ask_all(ids_up_to(count).flat_map(id => steps_to_keep("ann", id, body, reason)))
+  _ = @commit(ids_up_to(count).flat_map(id => steps_to_keep("ann", id, body, reason)))
   expect @kept().size == count
 }
 
@@ -496,7 +489,7 @@ test "a queue that keeps many messages doesn't save them again each time it drai
 test "a purge shrinks the journal, even if the queue isn't drained" {
   var machine = Machine(100 << 20)
   machine.keep_many(1000, "x", "r".repeat(short_reason))
-  _ = machine.ask_all([:put("bo", "x"), :purge(0s)])
+  _ = machine.commit([:put("bo", "x"), :purge(0s)])
   expect journal_size() < 1000
 }
 
@@ -508,7 +501,7 @@ fn Machine.skipped_bytes(edit self) -> Int {
 // Discards all of the first `count` messages but every nth.
 fn Machine.thin_out(edit self, count: Size, nth: Int, per_commit: Size) {
   discards = ids_up_to(count).filter(id => id % nth != 0).map(id => Request.discard("ann", id))
-  for asked in discards.chunks(per_commit) { expect @ask_all(asked).all(reply => reply is :done) }
+  for asked in discards.chunks(per_commit) { expect @commit(asked).all(reply => reply is :done) }
 }
 
 test "discarding gives room back, even while a segment is away" {
@@ -524,7 +517,7 @@ test "discarding gives room back, even while a segment is away" {
   expect machine.skipped_bytes() < 1_500_000 and Stderr.write.calls.is_empty()
 
   if taken is some(contents) { Fs.files[path] = contents }
-  machine.store = Store.open("q")
+  machine.client.reopen()
   expect machine.kept().map(row => row.id) == ids_up_to(50).map(n => 20 * n)
   expect machine.kept().all(row => row.body == body)
 }
@@ -562,7 +555,7 @@ test "a full disk drains after every key has failed with a stack trace" {
 
 test "with plenty of room, a stack trace is kept whole" {
   var machine = Machine(4 << 20)
-  _ = machine.ask_all([:put("ann", "x"), :lend(1h), :reject("1.1.ann", stack_trace)])
+  _ = machine.commit([:put("ann", "x"), :lend(1h), :reject("1.1.ann", stack_trace)])
   expect machine.reasons() == [stack_trace]
   expect machine.ask(:skip("ann", 1, discard: false)) == :done
   expect machine.kept()[0].reason == stack_trace
@@ -574,7 +567,7 @@ test "long reasons that were kept whole don't jam a disk that fills later" {
   count = each(1, 100)
   reason = "r".repeat(800_000 / count)
   for id in 1..=count {
-    _ = machine.ask_all([:put("{id}", "x"), :lend(1h), :reject("{id}.1.{id}", reason)])
+    _ = machine.commit([:put("{id}", "x"), :lend(1h), :reject("{id}.1.{id}", reason)])
   }
 
   // They stay blocked, while another key's failures take the journal through several checkpoints.
@@ -583,7 +576,7 @@ test "long reasons that were kept whole don't jam a disk that fills later" {
   while machine.ask(:put("1", "x".repeat(20_000))) is :stored(_) {}
   for _ in 0..100 {
     delivery = machine.take_next() else panic("it was retried")
-    _ = machine.ask_all([:reject(delivery.receipt, ""), :retry(busy_key)])
+    _ = machine.commit([:reject(delivery.receipt, ""), :retry(busy_key)])
   }
 
   expect machine.reasons().count(it => it == reason) == count
@@ -594,13 +587,13 @@ test "long reasons that were kept whole don't jam a disk that fills later" {
 fn fail_and_skip(reason: Text, spare_to_fail: Int, spare_to_skip: Int) -> List<Reply> {
   io.remove_tree("q")
   var machine = Machine(4 << 20)
-  _ = machine.ask_all([:put("ann", "x"), :put("ann", "y"), :lend(1h)])
+  _ = machine.commit([:put("ann", "x"), :put("ann", "y"), :lend(1h)])
   machine.leave_room(stated_reserve(["ann", "ann"]) + spare_to_fail)
   failure = machine.ask(:reject("1.1.ann", reason))
   machine.leave_room(stated_reserve(["ann"]) + spare_to_skip)
   skip = machine.ask(:skip("ann", 1, discard: false))
 
-  machine.store = Store.open("q")
+  machine.client.reopen()
   shown = if skip is :done { machine.kept()[0].reason } else { machine.reasons()[0] }
   expect shown == reason or shown == reason.first_bytes(short_reason)
   [failure, skip]
@@ -621,8 +614,8 @@ test "however little room there is, a long reason gets the replies that its star
 test "a failure's reason is kept whole just when it leaves the reserve that README.md gives" {
   var machine = Machine(4 << 20)
   earlier_reason = "r".repeat(each(0, 3000))
-  _ = machine.ask_all([:put("ann", "x"), :lend(1h), :reject("1.1.ann", earlier_reason)])
-  _ = machine.ask_all([:retry_all, :lend(1h)])
+  _ = machine.commit([:put("ann", "x"), :lend(1h), :reject("1.1.ann", earlier_reason)])
+  _ = machine.commit([:retry_all, :lend(1h)])
 
   change = Change.reject(Receipt { key: "ann", id: 1, attempt: 2 }, machine.now, stack_trace)
   added = bytes.encode(change).size
@@ -634,12 +627,12 @@ test "a failure's reason is kept whole just when it leaves the reserve that READ
 
 test "a skip keeps a reason whole just when that leaves the reserve" {
   var machine = Machine(4 << 20)
-  _ = machine.ask_all([:put("ann", "x"), :lend(1h), :reject("1.1.ann", stack_trace)])
+  _ = machine.commit([:put("ann", "x"), :lend(1h), :reject("1.1.ann", stack_trace)])
   reserve_after = stated_reserve([]) + stated_room_to_keep("ann", stack_trace)
   (lacking, expected) = each((0, stack_trace), (1, its_start))
   machine.leave_room(records.encode(1, "ann", "x").size + reserve_after - lacking)
   expect machine.ask(:skip("ann", 1, discard: false)) == :done
 
-  machine.store = Store.open("q")
+  machine.client.reopen()
   expect machine.kept()[0].reason == expected
 }

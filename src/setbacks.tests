@@ -3,38 +3,14 @@ import clock { FakeClock }
 import io
 import system { FakeDisk }
 import tasks
+import ./client { Client }
 import ./losses { Loss, lose }
-import ./queue { Settings }
-import ./reports { Status }
-import ./requests { Reply, Request }
+import ./requests { Request }
 import ./segments { Place }
-import ./store { Store }
 
 with Fs, Disk, FileInfo, FileControl = FakeDisk.new()
 
-// A batch keeps its store, and each command opens a new one.
-type Client { store: Store, is_batch: Bool }
-
-fn Client.new(is_batch: Bool) -> Client {
-  store.create("q", Settings { segment_size: 20_000, first_delay: 1h, max_delay: 1h })
-  Client { store: Store.open("q"), is_batch }
-}
-
-fn Client.ask_all(edit self, asked: [Request]) -> List<Reply> {
-  if not @is_batch { @store = Store.open("q") }
-  var replies = List<Reply>()
-  @store.transact((edit it) => {
-    for request in asked { replies.push(requests.answer(edit it, request, Clock.now())) }
-  })
-
-  expect replies.all(reply => reply is not :refused(_))
-  replies
-}
-
-fn Client.status(edit self) -> Status {
-  [:status(status)] = @ask_all([:status]) else panic("status always reports")
-  status
-}
+const segment_size = 20_000
 
 // Leaves 20 small messages in that place's segments, each beside a large one. Returns the requests
 // after which they're due to be copied.
@@ -45,14 +21,14 @@ fn Client.prepare_copy_from(edit self, place: Place) -> List<Request> {
     var steps: List<Request> = [:put(key, "x".repeat(if is_large { 16_000 } else { 3000 }))]
     if place is not :main { steps += [:lend(1h), :reject("{id}.1.{key}", "")] }
     if place is :skipped { steps.push(:skip(key, id, discard: false)) }
-    _ = @ask_all(steps)
+    @expect_accepted(steps)
     if is_large {
       last_steps.push(if place is :parked { :skip(key, id, true) } else { :discard(key, id) })
     }
   }
 
   if place is not :main { return last_steps }
-  _ = @ask_all([:lend(1h)])
+  @expect_accepted([:lend(1h)])
   [:reject("1.1.ann", "")]
 }
 
@@ -94,7 +70,7 @@ fn calls_so_far() -> Int {
 }
 
 fn Client.bytes_in(edit self, place: Place) -> Int {
-  status = @status()
+  :status(status) = @ask(:status) else panic("status always reports")
   match place {
     :main => status.main.bytes
     :parked => status.parked.bytes
@@ -104,33 +80,33 @@ fn Client.bytes_in(edit self, place: Place) -> Int {
 
 test "whatever holds up a copy, changes cost no more, and it's made ten seconds after that's gone" {
   (place, trouble) = (each(Place.all), each(troubles))
-  var client = Client(is_batch: each(true, false))
+  var client = Client(segment_size, is_batch: each(true, false))
   last_steps = client.prepare_copy_from(place)
-  _ = client.ask_all([:put("bo", "x"), :lend(1h), :reject("41.1.bo", "")])
-  healthy = cost_of(() => for _ in 0..10 { _ = client.ask_all([:retry("bo")]) })
+  client.expect_accepted([:put("bo", "x"), :lend(1h), :reject("41.1.bo", "")])
+  healthy = cost_of(() => for _ in 0..10 { client.expect_accepted([:retry("bo")]) })
 
   backups = cause(trouble, place)
-  _ = client.ask_all(last_steps)
+  client.expect_accepted(last_steps)
   warnings = Stderr.write.calls.size
-  waiting = cost_of(() => for _ in 0..10 { _ = client.ask_all([:retry("bo")]) })
+  waiting = cost_of(() => for _ in 0..10 { client.expect_accepted([:retry("bo")]) })
   expect waiting <= healthy * 3 / 2 and Stderr.write.calls.size == warnings
   expect client.bytes_in(place) > 150_000
 
   Fs.free_bytes = 1_000_000_000
   for path, backup in backups { Fs.files[path] = backup }
   _ = tasks.sleep(10s)
-  _ = client.ask_all([:retry("bo")])
+  client.expect_accepted([:retry("bo")])
   expect client.bytes_in(place) < 70_000
 }
 
 test "a key that can't be parked isn't looked through again for each message that fails" {
-  var client = Client(is_batch: each(true, false))
+  var client = Client(segment_size, is_batch: each(true, false))
   last_steps = client.prepare_copy_from(:main)
   _ = cause(each(troubles), :main)
-  _ = client.ask_all(last_steps)
+  client.expect_accepted(last_steps)
   for id in 1..10 {
-    _ = client.ask_all([:skip("ann", id, discard: true), :lend(1h)])
-    _ = client.ask_all([:reject("{id + 1}.1.ann", "")])
+    client.expect_accepted([:skip("ann", id, discard: true), :lend(1h)])
+    client.expect_accepted([:reject("{id + 1}.1.ann", "")])
   }
 
   expect Stderr.write.calls.size <= 2
@@ -138,14 +114,14 @@ test "a key that can't be parked isn't looked through again for each message tha
 
 test "each later try goes straight to the damage, without reading the backlog" {
   place = each(Place.all)
-  var client = Client(is_batch: false)
+  var client = Client(segment_size, is_batch: false)
   last_steps = client.prepare_copy_from(place)
   _ = cause(:lost(:wrong_bit), place)
-  _ = client.ask_all(last_steps)
+  client.expect_accepted(last_steps)
 
   _ = tasks.sleep(10s)
   reads_before = Disk.read_at.calls.size
-  _ = client.ask_all([:put("bo", "x")])
+  client.expect_accepted([:put("bo", "x")])
   records_read = Disk.read_at.calls[reads_before..].count(call => {
     call.result is some(:ok(size)) and 3000 < size < 3100
   })
@@ -154,15 +130,15 @@ test "each later try goes straight to the damage, without reading the backlog" {
 }
 
 test "a clock that's set back doesn't make a wait longer" with Clock = FakeClock.new() {
-  var client = Client(is_batch: true)
+  var client = Client(segment_size, is_batch: true)
   last_steps = client.prepare_copy_from(:main)
   Fs.free_bytes = 600_000
-  _ = client.ask_all(last_steps)
+  client.expect_accepted(last_steps)
   Fs.free_bytes = 900_000
-  _ = client.ask_all([:retry("ann")])
+  client.expect_accepted([:retry("ann")])
   expect client.bytes_in(:parked) == 0
 
   Clock.ms -= 3_600_000
-  _ = client.ask_all([:retry("ann")])
+  client.expect_accepted([:retry("ann")])
   expect client.bytes_in(:main) == 0
 }

@@ -1,27 +1,12 @@
 // Damages segments while the queue is in use, and then restores them.
+import io
 import random
 import system { FakeDisk }
-import ./queue { Settings }
-import ./requests { Reply, Request }
-import ./store { Store }
+import ./client { Client }
+import ./layout
+import ./requests { Request }
 
 with Fs, Disk, FileInfo, FileControl = FakeDisk.new()
-
-fn create(segment_size: SegmentSize) {
-  store.create("q", Settings { segment_size, first_delay: 1h, max_delay: 1h })
-}
-
-// The requests share a commit, in a run of their own.
-fn ask_all(asked: [Request]) -> List<Reply> {
-  var opened = Store.open("q"), replies = List<Reply>()
-  opened.transact((edit it) => {
-    for request in asked { replies.push(requests.answer(edit it, request, Clock.now())) }
-  })
-
-  replies
-}
-
-fn ask(request: Request) -> Reply { ask_all([request])[0] }
 
 fn segment_paths() -> List<Text> {
   io.list_names("q").filter(name => layout.is_segment_name(name)).map(name => "q/{name}")
@@ -30,9 +15,9 @@ fn segment_paths() -> List<Text> {
 const keys: List<Text> = ["ann", "bo", "cy", "di"]
 
 // The body of each message that's unfinished or kept, by its id.
-fn all_bodies() -> Map<Int, Text?> {
+fn Client.all_bodies(edit self) -> Map<Int, Text?> {
   var bodies = Map<Int, Text?>()
-  for reply in ask_all(keys.map(key => Request.show(key, 1000)) + [:skipped(none, 0, 1000)]) {
+  for reply in @ask_all(keys.map(key => Request.show(key, 1000)) + [:skipped(none, 0, 1000)]) {
     match reply {
       :listed(rows) => for row in rows { bodies[row.id] = row.body }
       :skipped(rows) => for row in rows { bodies[row.id] = row.body }
@@ -44,20 +29,20 @@ fn all_bodies() -> Map<Int, Text?> {
 }
 
 // Does what a user might, and keeps `expected` as `all_bodies` should be once all is restored.
-fn use_at_random(edit rng: random.Rng, edit expected: Map<Int, Text?>) {
+fn Client.use_at_random(edit self, edit rng: random.Rng, edit expected: Map<Int, Text?>) {
   key = keys[rng.below(keys.size)]
   body = "{rng.below(1000)}".pad_end([3, 150][rng.below(2)], 'x')
-  :listed(rows) = ask(:show(key, 1)) else panic("show always lists")
+  :listed(rows) = @ask(:show(key, 1)) else panic("show always lists")
   id = rows.first()?.id else 0
   match rng.below(10) {
-    0..=2 => if ask(:put(key, body)) is :stored(stored) { expected[stored.id] = body }
-    3..=5 => if ask_all([:retry(key), :lend(1h)])[1] is :delivery(delivery) {
-      expect ask(:reject(delivery.receipt, "")) == :done
+    0..=2 => if @ask(:put(key, body)) is :stored(stored) { expected[stored.id] = body }
+    3..=5 => if @ask_all([:retry(key), :lend(1h)])[1] is :delivery(delivery) {
+      expect @ask(:reject(delivery.receipt, "")) == :done
     }
-    6 => if ask(:replace(key, id, body)) is :done { expected[id] = body }
-    7..=8 => if ask(:skip(key, id, discard: false)) is :done { expected[id] = rows[0].body }
+    6 => if @ask(:replace(key, id, body)) is :done { expected[id] = body }
+    7..=8 => if @ask(:skip(key, id, discard: false)) is :done { expected[id] = rows[0].body }
     else => for kept_id, kept_body in copy expected {
-      if kept_body?.size == 150 and ask(:discard(key, kept_id)) is :done {
+      if kept_body?.size == 150 and @ask(:discard(key, kept_id)) is :done {
         _ = expected.swap_remove(kept_id)
       }
     }
@@ -66,22 +51,22 @@ fn use_at_random(edit rng: random.Rng, edit expected: Map<Int, Text?>) {
 
 test "whichever bytes of a segment are damaged for a while, every body comes back" (seed: u32) {
   set_time_limit(120s)
-  create(segment_size: 200)
+  var client = Client(segment_size: 200, is_batch: false)
   var rng = random.new(seed), expected = Map<Int, Text?>()
   for _ in 0..15 {
-    while segment_paths().size < 3 { use_at_random(edit rng, edit expected) }
+    while segment_paths().size < 3 { client.use_at_random(edit rng, edit expected) }
     path = copy (rng.choice(segment_paths()) else panic("there are three"))
     backup = copy Fs.files[path]
     var damaged = copy backup
     from = rng.below(backup.size)
     for at in from..=from + rng.below(backup.size - from) { damaged[at] ^= 1 }
     Fs.files[path] = damaged
-    for _ in 0..8 { use_at_random(edit rng, edit expected) }
+    for _ in 0..8 { client.use_at_random(edit rng, edit expected) }
 
     // An up-to-date copy also has what was added before the queue met the damage.
     current = Fs.files.get(path) else backup
     Fs.files[path] = backup + current[backup.size..]
-    expect all_bodies() == expected
+    expect client.all_bodies() == expected
   }
 }
 
@@ -114,8 +99,8 @@ const encounters: List<Encounter> = [
 
 test "however damage is met, no new record goes in its segment" {
   Encounter { setup, meeting, adding } = each(encounters)
-  create(segment_size: 1000)
-  _ = ask_all(setup)
+  var client = Client(segment_size: 1000, is_batch: false)
+  _ = client.ask_all(setup)
   paths = segment_paths()
   path = paths.last_where(it => Fs.files[it].contains("victim")) else panic("it was put")
   damaged = Fs.files[path].replace("victim", "VICTIM")
@@ -123,9 +108,9 @@ test "however damage is met, no new record goes in its segment" {
 
   // A failure meets it only in the parking that follows its commit.
   replies = if meeting is not :reject(_, _) and each(true, false) {
-    ask_all(List.filled(1, meeting) + adding)
+    client.ask_all(List.filled(1, meeting) + adding)
   } else {
-    ask_all([meeting]) + ask_all(adding)
+    client.ask_all([meeting]) + client.ask_all(adding)
   }
 
   expect replies[1..].all(reply => reply is not :refused(_))
@@ -133,14 +118,14 @@ test "however damage is met, no new record goes in its segment" {
 }
 
 test "a segment that's overwritten gets no new record, even if only a report has seen that" {
-  create(segment_size: 1000)
-  _ = ask(:put("ann", "one"))
+  var client = Client(segment_size: 1000, is_batch: false)
+  _ = client.ask(:put("ann", "one"))
   backup = copy Fs.files["q/main-00000001"]
   Fs.files["q/main-00000001"] = List.filled(backup.size, each(u8(0), u8(255)))
 
   before = copy Fs.files
-  expect all_bodies()[1] is none and Fs.files == before
-  _ = ask(:put("ann", "two"))
+  expect client.all_bodies()[1] is none and Fs.files == before
+  _ = client.ask(:put("ann", "two"))
   Fs.files["q/main-00000001"] = backup
-  expect all_bodies().values() == [some("one"), some("two")]
+  expect client.all_bodies().values() == [some("one"), some("two")]
 }
