@@ -3,24 +3,13 @@
 
 Usage: backlog.py [MESSAGES [KEYS]]
 """
-import json
 import os
-import subprocess
 import sys
-import time
 
-PROGRAM = os.environ["PROGRAM"]
+from running import batch, keyq
+
 MESSAGES = int(sys.argv[1]) if len(sys.argv) > 1 else 200_000
 KEYS = int(sys.argv[2]) if len(sys.argv) > 2 else 5_000
-
-
-def keyq(*arguments, requests=()):
-    lines = "".join(json.dumps(request) + "\n" for request in requests)
-    started = time.monotonic()
-    done = subprocess.run([PROGRAM, "q", *arguments], input=lines, text=True, capture_output=True)
-    assert done.returncode == 0 and not done.stderr, done.stderr
-    print(f"{arguments[0]}: {time.monotonic() - started:.2f} s")
-    return [json.loads(line) for line in done.stdout.splitlines()]
 
 
 def key_of(id):
@@ -36,7 +25,7 @@ def drain(ids):
     requests = []
     for id in ids:
         requests += [{"op": "take"}, {"op": "ack", "receipt": f"{id}.1.{key_of(id)}"}]
-    replies = [reply["ok"] for reply in keyq("batch", requests=requests)]
+    replies = batch(requests)
     assert [message["body"] for message in replies[::2]] == [body_of(id) for id in ids]
 
 
@@ -46,7 +35,7 @@ def files_of(place):
 
 keyq("init", "--segment-size", "4000000", "--first-delay", "1h", "--max-delay", "1h")
 ids = range(1, MESSAGES + 1)
-keyq("batch", requests=({"op": "put", "key": key_of(id), "body": body_of(id)} for id in ids))
+batch({"op": "put", "key": key_of(id), "body": body_of(id)} for id in ids)
 
 [poison] = keyq("take")
 keyq("fail", poison["receipt"])
@@ -62,13 +51,13 @@ assert not files_of("parked")
 
 # A message may be larger than a segment, and than the buffers on its way.
 large = "é" * 10_000_000
-keyq("batch", requests=[{"op": "put", "key": "large", "body": large}])
+batch([{"op": "put", "key": "large", "body": large}])
 keyq("fail", keyq("take")[0]["receipt"])
 [listed] = keyq("show", "large")
 assert listed["body"] == large and listed["segment"].startswith("parked")
 
 # These replies are too large to wait for one commit, and each request is still carried out once.
 put, show = {"op": "put", "key": "small", "body": "x"}, {"op": "show", "key": "large"}
-replies = [reply["ok"] for reply in keyq("batch", requests=[put, show, put, show, put])]
+replies = batch([put, show, put, show, put])
 assert [reply["id"] for reply in replies[::2]] == [MESSAGES + 2, MESSAGES + 3, MESSAGES + 4]
 assert replies[1::2] == [[listed], [listed]] and len(keyq("show", "small")) == 3

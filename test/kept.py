@@ -3,28 +3,13 @@
 
 Usage: kept.py [MESSAGES [BODY_SIZE]]
 """
-import json
 import os
-import subprocess
 import sys
-import time
 
-PROGRAM = os.environ["PROGRAM"]
+from running import batch, keyq
+
 MESSAGES = int(sys.argv[1]) if len(sys.argv) > 1 else 100_000
 BODY_SIZE = int(sys.argv[2]) if len(sys.argv) > 2 else 100
-
-
-def keyq(*arguments, requests=()):
-    lines = "".join(json.dumps(request) + "\n" for request in requests)
-    started = time.monotonic()
-    done = subprocess.run([PROGRAM, "q", *arguments], input=lines, text=True, capture_output=True)
-    assert done.returncode == 0 and not done.stderr, done.stderr
-    print(f"{arguments[0]}: {time.monotonic() - started:.3f} s")
-    return [json.loads(line) for line in done.stdout.splitlines()]
-
-
-def batch(requests):
-    return [reply["ok"] for reply in keyq("batch", requests=requests)]
 
 
 def key_of(id):

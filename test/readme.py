@@ -5,11 +5,13 @@ import pathlib
 import re
 import subprocess
 
+from running import PROGRAM
+
 readme = (pathlib.Path(__file__).parent.parent / "README.md").read_text()
 examples = re.findall(r"^    \$ (.*)\n((?:    [^$].*\n)*)", readme, re.MULTILINE)
 assert len(examples) == readme.count("    $ ") > 0
 
-os.symlink(os.environ["PROGRAM"], "keyq")
+os.symlink(PROGRAM, "keyq")
 os.environ["PATH"] = os.getcwd() + os.pathsep + os.environ["PATH"]
 for command, shown in examples:
     printed = subprocess.getoutput(command)

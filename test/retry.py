@@ -3,29 +3,13 @@
 
 Usage: retry.py [KEYS]
 """
-import json
-import os
 import shutil
-import subprocess
 import sys
 import time
 
-PROGRAM = os.environ["PROGRAM"]
+from running import batch, keyq, start
+
 KEYS = int(sys.argv[1]) if len(sys.argv) > 1 else 100_000
-
-
-def keyq(*arguments, requests=(), folder="q"):
-    lines = "".join(json.dumps(request) + "\n" for request in requests)
-    command = [PROGRAM, folder, *arguments]
-    started = time.monotonic()
-    done = subprocess.run(command, input=lines, text=True, capture_output=True)
-    assert done.returncode == 0 and not done.stderr, done.stderr
-    print(f"{arguments[0]}: {time.monotonic() - started:.2f} s")
-    return [json.loads(line) for line in done.stdout.splitlines()]
-
-
-def batch(requests):
-    return [reply["ok"] for reply in keyq("batch", requests=requests)]
 
 
 def head_of(folder):
@@ -36,8 +20,7 @@ def head_of(folder):
 def retry_until(should_kill):
     """Returns the states of the keys afterward."""
     shutil.copytree("q", "killed")
-    command = [PROGRAM, "killed", "retry", "--all"]
-    with subprocess.Popen(command, stdout=subprocess.DEVNULL) as process:
+    with start("retry", "--all", folder="killed") as process:
         while process.poll() is None and not should_kill():
             time.sleep(0.001)
         process.kill()

@@ -1,16 +1,9 @@
 #!/usr/bin/env python3
 """Checks that a command whose warnings nobody reads doesn't hold up the others."""
 import os
-import subprocess
 import time
 
-PROGRAM = os.environ["PROGRAM"]
-
-
-def keyq(*arguments):
-    done = subprocess.run([PROGRAM, "q", *arguments], capture_output=True, text=True, timeout=20)
-    assert done.returncode == 0, done.stderr
-    return done
+from running import keyq, run, start
 
 
 def full_pipe():
@@ -30,16 +23,16 @@ keyq("put", "ann", "one")
 keyq("put", "bo", "two")
 os.rename("q/main-00000001", "elsewhere")
 os.symlink("../elsewhere", "q/main-00000001")
-assert "warning" in keyq("take").stderr
+assert "warning" in run("take").stderr
 time.sleep(10)  # The next change then tries again.
 
 reader, writer = full_pipe()
-stuck = subprocess.Popen([PROGRAM, "q", "put", "cy", "three"], stdout=subprocess.DEVNULL, stderr=writer)
+stuck = start("put", "cy", "three", stderr=writer)
 try:
     deadline = time.monotonic() + 20
-    while "three" not in keyq("show", "cy").stdout:
+    while "three" not in run("show", "cy", timeout=20).stdout:
         assert time.monotonic() < deadline, "the put wasn't made"
-    keyq("ack", "2.1.bo")
+    run("ack", "2.1.bo", timeout=20)
     assert stuck.poll() is None, "it should still be waiting to warn"
 finally:
     stuck.kill()

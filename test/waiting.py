@@ -13,39 +13,22 @@ import shutil
 import subprocess
 import sys
 
-PROGRAM = os.environ["PROGRAM"]
+from running import ask, batch, keyq, run, start
+
 MESSAGES = int(sys.argv[1]) if len(sys.argv) > 1 else 100_000
 
 
-def keyq(folder, *arguments, requests=()):
-    lines = "".join(json.dumps(request) + "\n" for request in requests)
-    command = [PROGRAM, folder, *arguments]
-    done = subprocess.run(command, input=lines, text=True, capture_output=True)
-    assert done.returncode == 0, done.stderr
-    return [json.loads(line) for line in done.stdout.splitlines()]
-
-
-def batch(folder, requests):
-    return [reply["ok"] for reply in keyq(folder, "batch", requests=requests)]
-
-
 def rounds_in_batch(folder):
-    streams = dict(stdin=subprocess.PIPE, stdout=subprocess.PIPE, stderr=subprocess.DEVNULL)
-    with subprocess.Popen([PROGRAM, folder, "batch"], text=True, **streams) as process:
-
-        def ask(**request):
-            print(json.dumps(request), file=process.stdin, flush=True)
-            return json.loads(process.stdout.readline())["ok"]
-
+    with start("batch", folder=folder, stderr=subprocess.DEVNULL) as process:
         for _ in range(100):
-            ask(op="put", key="new", body="x")
-            ask(op="ack", receipt=ask(op="take")["receipt"])
+            ask(process, op="put", key="new", body="x")
+            ask(process, op="ack", receipt=ask(process, op="take")["receipt"])
 
 
 def rounds_by_commands(folder):
     for _ in range(5):
-        keyq(folder, "put", "new", "x")
-        keyq(folder, "ack", keyq(folder, "take")[0]["receipt"])
+        run("put", "new", "x", folder=folder)
+        run("ack", json.loads(run("take", folder=folder).stdout)["receipt"], folder=folder)
 
 
 def seconds_for(rounds, folder):
@@ -56,17 +39,17 @@ def seconds_for(rounds, folder):
 
 def start_twins(messages, keys, body_size):
     """Returns the requests that would fail each key's first message."""
-    keyq("q", "init", "--first-delay=1h", "--max-delay=8h", f"--segment-size={16 * MESSAGES}")
+    keyq("init", "--first-delay=1h", "--max-delay=8h", f"--segment-size={16 * MESSAGES}")
     body = "x" * body_size
-    batch("q", ({"op": "put", "key": f"k{n % keys}", "body": body} for n in range(messages)))
-    taken = batch("q", [{"op": "take", "lease": 3600}] * keys)
+    batch({"op": "put", "key": f"k{n % keys}", "body": body} for n in range(messages))
+    taken = batch([{"op": "take", "lease": 3600}] * keys)
     shutil.copytree("q", "twin")
     return [{"op": "fail", "receipt": message["receipt"]} for message in taken]
 
 
 def on_both(requests):
     for folder in "q", "twin":
-        batch(folder, requests)
+        batch(requests, folder=folder, may_warn=True)
 
 
 def main_segments():
@@ -80,25 +63,25 @@ def compare(title, moved_away):
         print(f"{title}, {rounds.__name__}: {waiting:.3f} s against {healthy:.3f} s")
         assert waiting < 2 * healthy
 
-    assert keyq("q", "status") != keyq("twin", "status")
+    assert keyq("status") != keyq("status", folder="twin")
     for name in moved_away:
         os.replace(name, f"q/{name}")
     on_both([{"op": "retry", "key": "k0"}])
     for place in "main", "parked":
-        usage, twins = (keyq(folder, "status")[0][place] for folder in ("q", "twin"))
+        usage, twins = (keyq("status", folder=folder)[0][place] for folder in ("q", "twin"))
         assert usage["messages"] == twins["messages"] and usage["bytes"] <= twins["bytes"]
     shutil.rmtree("q")
     shutil.rmtree("twin")
 
 
 on_both(start_twins(MESSAGES, 1000, 300))
-lost = keyq("q", "show", "k333")[0]["segment"]
+lost = keyq("show", "k333")[0]["segment"]
 os.rename(f"q/{lost}", lost)
 drained = [n for n in range(1000) if n % 3 and not 280 <= n <= 380]
 requests = [{"op": "retry", "key": f"k{n}"} for n in drained]
-for start in range(0, MESSAGES, 1000):
+for first in range(0, MESSAGES, 1000):
     for n in drained:
-        receipt = f"{start + n + 1}.{1 if start else 2}.k{n}"
+        receipt = f"{first + n + 1}.{1 if first else 2}.k{n}"
         requests += [{"op": "take"}, {"op": "ack", "receipt": receipt}]
 on_both(requests)
 compare("a repack's file is missing", [lost])

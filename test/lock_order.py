@@ -1,7 +1,7 @@
 #!/usr/bin/env python3
-"""Checks that busy workers get their turns in about the order that they came.
+"""Checks that busy workers get the lock in about the order that they came.
 
-Usage: turns.py [MESSAGES [SECONDS [BATCHES]]]
+Usage: lock_order.py [MESSAGES [SECONDS [BATCHES]]]
 """
 import contextlib
 import fcntl
@@ -9,53 +9,36 @@ import json
 import os
 import shutil
 import signal
-import subprocess
 import sys
 import time
 from concurrent.futures import ThreadPoolExecutor
 
-PROGRAM = os.environ["PROGRAM"]
+from running import ask, batch, keyq, run, start
+
 MESSAGES = int(sys.argv[1]) if len(sys.argv) > 1 else 100_000
 SECONDS = int(sys.argv[2]) if len(sys.argv) > 2 else 8
 BATCHES = int(sys.argv[3]) if len(sys.argv) > 3 else 100
 
 
-def start(*arguments):
-    streams = dict(stdin=subprocess.PIPE, stdout=subprocess.PIPE)
-    return subprocess.Popen([PROGRAM, "q", *arguments], text=True, **streams)
-
-
-def keyq(*arguments, lines=""):
-    with start(*arguments) as process:
-        output, _ = process.communicate(lines)
-    assert process.returncode == 0
-    return output
-
-
 def fill(messages, keys):
     shutil.rmtree("q", ignore_errors=True)
     keyq("init")
-    puts = ({"op": "put", "key": f"k{n % keys}", "body": "x" * 100} for n in range(messages))
-    keyq("batch", lines="".join(json.dumps(put) + "\n" for put in puts))
+    batch({"op": "put", "key": f"k{n % keys}", "body": "x" * 100} for n in range(messages))
 
 
 @contextlib.contextmanager
 def by_commands():
-    yield lambda: keyq("ack", json.loads(keyq("take"))["receipt"])
+    yield lambda: run("ack", json.loads(run("take").stdout)["receipt"])
 
 
 @contextlib.contextmanager
 def by_batch():
     with start("batch") as process:
 
-        def ask(**request):
-            print(json.dumps(request), file=process.stdin, flush=True)
-            return json.loads(process.stdout.readline())["ok"]
-
         def handle_message():
-            message = ask(op="take")
+            message = ask(process, op="take")
             time.sleep(0.01)
-            ask(op="ack", receipt=message["receipt"])
+            ask(process, op="ack", receipt=message["receipt"])
 
         yield handle_message
 
