@@ -88,3 +88,18 @@ test "however they wait, commands and batches are served in the order that they 
     expect rows_of<Listed>("show ann").map(row => row.body) == expected
   })
 }
+
+test "a command that waits 22 s for the lock warns just once, and then succeeds" with scenarios {
+  with_queue(() => {
+    held = io.lock("q/") catch e { panic("{e}") }
+    put = start_command("q put ann one")
+    wait(9s)
+    expect put.stderr() == ""
+    wait(13s)
+    expect put.exit_code() is none
+
+    _ = take held
+    expect put.wait_for_exit(1s) == 0 and put.stdout() == `{"id":1}` + "\n"
+    expect put.stderr() == "keyq: warning: still waiting for other runs to finish with the queue\n"
+  })
+}

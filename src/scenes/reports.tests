@@ -1,6 +1,6 @@
 // What `blocked`, `show` and `status` say.
 import io
-import server/scenarios { read_file_bytes, wait }
+import server/scenarios { CommandResult, read_file_bytes, run_command, wait }
 import ../journal
 import ../main {
   all_files, block_ann, keyq, lose_file, no_usage, put_all, rows_of, take_next, with_queue,
@@ -111,5 +111,14 @@ test "show and status say where the messages are" with scenarios {
         skipped: no_usage,
       },
     ]
+  })
+}
+
+test "show lists a key's first 20 messages, as a command and in a batch" with scenarios {
+  with_queue(() => {
+    for id in 1..=25 { put_all(["ann {id}"]) }
+    expect rows_of<Listed>("show ann").map(row => row.id) == List.filled_by(20, at => at + 1)
+    expect run_command("q batch", `{"op":"show","key":"ann"}`)
+      == CommandResult { stdout: "\{\"ok\":[{keyq("show ann").lines().join(",")}]}\n" }
   })
 }
