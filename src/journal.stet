@@ -38,7 +38,7 @@ pub fn Head.needs_checkpoint(self, queue: Queue) -> Bool {
 
   // A repack ends with a checkpoint. While one waits, each run would replay the draining that
   // called for it.
-  gap = @checkpoint_size / if @setbacks.is_waiting(:repack) { 10 } else { 2 }
+  gap = @checkpoint_size / if @setbacks.is_waiting(:parked_repack) { 10 } else { 2 }
   @size - @checkpoint_size + undone > gap + least_gap
 }
 

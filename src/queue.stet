@@ -1,9 +1,9 @@
 // The queue's rules. It knows each message's key, id and location, but not its body, and
 // it uses no files and no clock. Applying the same changes again gives the same queue.
-part keeping, overlap, turns
+part skip_rules, overlap, fairness
 
 import bytes { Bytes }
-import ./kept { Kept, Order }
+import ./kept_message { Kept, Order }
 import ./lanes { Blockage, Lane, Line, Message, Stage }
 import ./schedule { Schedule }
 import ./segments { Address, Place, RecordSize, SegmentId, SegmentSize, Segments }
@@ -50,11 +50,11 @@ pub type Change =
   | wake(key: Text, at: Moment)
   | park(key: Text)  // for a key that's parked already, this moves its messages together
   | seal_parked
-  | skip(key: Text, id: Int)  // and keep nothing
+  | skip_and_discard(key: Text, id: Int)
   | replace(key: Text, id: Int, size: RecordSize)
   | seal_main
   | seal_skipped
-  | keep(key: Text, id: Int, size: RecordSize?, at: Moment)  // a skip that keeps its message
+  | skip_and_keep(key: Text, id: Int, size: RecordSize?, at: Moment)
   | discard(key: Text, id: Int)
   | requeue(key: Text, id: Int, size: RecordSize, at: Moment)
   | move_kept(id: Int)
@@ -65,7 +65,10 @@ spec fn Change.is_about(self, key: Text) -> Bool {
   match self {
     :put(k, _, _) | :offer(k, _) | :wake(k, _) | :park(k) | :retry(k) | :shorten_reason(k) =>
       k == key
-    :skip(k, _) | :keep(k, _, _, _) | :replace(k, _, _) | :requeue(k, _, _, _) => k == key
+    :skip_and_discard(k, _)
+      | :skip_and_keep(k, _, _, _)
+      | :replace(k, _, _)
+      | :requeue(k, _, _, _) => k == key
     :acknowledge(receipt) | :reject(receipt, _, _) => receipt.key == key
     :seal_main | :seal_parked | :seal_skipped | :discard(_, _) | :move_kept(_) => false
   }
@@ -123,7 +126,13 @@ pub spec fn State.spare(self, address: Address) -> Int {
 }
 
 pub State is Bytes { is_saved = true }
-pub Change is Bytes { is_saved = true }
+
+// Journals have these cases under their earlier names.
+pub Change is Bytes {
+  is_saved = true
+  skip_and_discard as "skip"
+  skip_and_keep as "keep"
+}
 
 // The fields after `state` are indexes and totals of its lanes and its kept messages.
 pub type Queue {
@@ -404,7 +413,8 @@ pub fn Queue.apply(edit self, change: Change) {
         :put(k, _, _) | :requeue(k, _, _, _) if k == key =>
           @unfinished(key) == before + [@state.last_id]
         :acknowledge(receipt) if receipt.key == key => before == [receipt.id] + @unfinished(key)
-        :skip(k, id) | :keep(k, id, _, _) if k == key => before == [id] + @unfinished(key)
+        :skip_and_discard(k, id) | :skip_and_keep(k, id, _, _) if k == key =>
+          before == [id] + @unfinished(key)
         else => @unfinished(key) == before
       }
     }
@@ -432,7 +442,7 @@ pub fn Queue.apply(edit self, change: Change) {
         room.is_free_from(@state.lanes[key].last().location)
       :replace(key, _, _) => room.is_free_from(@state.lanes[key].first().location)
       :park(key) => every it in @state.lanes[key].messages { room.is_free_from(it.location) }
-      :keep(_, id, _, _) | :move_kept(id) => @has_new_record(id, old self)
+      :skip_and_keep(_, id, _, _) | :move_kept(id) => @has_new_record(id, old self)
       else => true
     }
   }
@@ -442,7 +452,7 @@ pub fn Queue.apply(edit self, change: Change) {
   claim if succeeds {
     every id: Int {
       match change {
-        :keep(key, i, size, at) if i == id => @has_just_kept(key, id, size, at, old self)
+        :skip_and_keep(key, i, size, at) if i == id => @has_just_kept(key, id, size, at, old self)
         :requeue(_, i, _, _) | :discard(_, i) if i == id => not @state.kept.has(id)
         :move_kept(i) if i == id => @has_only_moved(id, old self)
         else => @state.kept.get(id) == (old @state).kept.get(id)
@@ -493,7 +503,10 @@ pub fn Queue.apply(edit self, change: Change) {
     if @is_in(key, :fresh)
         and (old self).stage(key) is not none
         and not (old self).is_in(key, :fresh) {
-      change is :acknowledge(Receipt { key: k, .. }) | :skip(k, _) | :keep(k, _, _, _) and k == key
+      change is :acknowledge(Receipt { key: k, .. })
+          | :skip_and_discard(k, _)
+          | :skip_and_keep(k, _, _, _)
+        and k == key
     }
   }
 
@@ -505,7 +518,11 @@ pub fn Queue.apply(edit self, change: Change) {
   claim every key: Text {
     if (old self).stage(key) is some(:fresh(_) | :returning(_))
         and @stage(key) != (old self).stage(key) {
-      change is :offer(k, _) | :skip(k, _) | :keep(k, _, _, _) | :replace(k, _, _) and k == key
+      change is :offer(k, _)
+          | :skip_and_discard(k, _)
+          | :skip_and_keep(k, _, _, _)
+          | :replace(k, _, _)
+        and k == key
     }
   }
 
@@ -521,7 +538,9 @@ pub fn Queue.apply(edit self, change: Change) {
   }
 
   // An operator can change a message if, and only if, it blocks its key and no worker has it.
-  claim if change is :skip(key, id) | :keep(key, id, _, _) | :replace(key, id, _) {
+  claim if change is :skip_and_discard(key, id)
+      | :skip_and_keep(key, id, _, _)
+      | :replace(key, id, _) {
     succeeds
       == ((old self).is_blocked(key)
         and (old self).unfinished(key).first() == id
@@ -545,8 +564,8 @@ pub fn Queue.apply(edit self, change: Change) {
     every key: Text {
       match change {
         :reject(receipt, _, _) if receipt.key == key => @is_blocked(key)
-        :acknowledge(Receipt { key: k, .. }) | :skip(k, _) | :keep(k, _, _, _) if k == key =>
-          not @is_blocked(key)
+        :acknowledge(Receipt { key: k, .. }) | :skip_and_discard(k, _) | :skip_and_keep(k, _, _, _)
+          if k == key => not @is_blocked(key)
         else => @is_blocked(key) == (old self).is_blocked(key)
       }
     }
@@ -562,7 +581,7 @@ pub fn Queue.apply(edit self, change: Change) {
 
   claim every key: Text {
     if (old self).stage(key) is some(:resting(until)) and @stage(key) != :resting(until) {
-      change is :skip(_, _) | :keep(_, _, _, _) | :replace(_, _, _) | :retry(_)
+      change is :skip_and_discard(_, _) | :skip_and_keep(_, _, _, _) | :replace(_, _, _) | :retry(_)
         or (change is :wake(_, at) and until <= at)
     }
   }
@@ -595,7 +614,7 @@ pub fn Queue.apply(edit self, change: Change) {
     :seal_main => @state.segments.seal(:main)
     :seal_parked => @state.segments.seal(:parked)
     :seal_skipped => @state.segments.seal(:skipped)
-    :skip(key, id) => {
+    :skip_and_discard(key, id) => {
       @check_offender(key, id)
       @finish_first(key)
     }
@@ -604,7 +623,7 @@ pub fn Queue.apply(edit self, change: Change) {
       @replace_first(key, size)
       @join_rotation(key)
     }
-    :keep(key, id, size, at) => {
+    :skip_and_keep(key, id, size, at) => {
       @check_offender(key, id)
       @keep_first(key, size, at)
     }
@@ -651,7 +670,7 @@ spec fn Queue.reused_no_byte(self, before: Queue) -> Bool {
   }
 }
 
-spec fn Queue.kept_messages(self, key: Text, before: Queue) -> Bool {
+spec fn Queue.has_same_unfinished(self, key: Text, before: Queue) -> Bool {
   @unfinished(key) == before.unfinished(key)
     and (@place(key) == before.place(key) or @place(key) == :parked)
 }
@@ -690,7 +709,7 @@ fn Queue.put(edit self, key: Text, size: RecordSize, at: Moment) {
 fn Queue.offer(edit self, key: Text, until: Moment) {
   claim succeeds == ((old self).is_in(key, :fresh) or (old self).is_in(key, :returning))
   claim if fails { identical(self, old self) }
-  claim @changed_only(key, old self) and @kept_messages(key, old self)
+  claim @changed_only(key, old self) and @has_same_unfinished(key, old self)
   claim @is_blocked(key) == (old self).is_blocked(key)
   claim if succeeds {
     @stage(key) == :out(until) and @state.served_fresh_last == (old self).is_in(key, :fresh)
@@ -746,7 +765,7 @@ fn Queue.finish_first(edit self, key: Text) {
 
 fn Queue.block(edit self, key: Text, at: Moment, reason: Text) {
   proved require @is_in(key, :out)
-  claim @changed_only(key, old self) and @kept_messages(key, old self)
+  claim @changed_only(key, old self) and @has_same_unfinished(key, old self)
   claim @state.lanes.get(key) is some(lane)
     and lane.blockage is not none
     and lane.stage is :resting(until)
@@ -762,7 +781,7 @@ fn Queue.block(edit self, key: Text, at: Moment, reason: Text) {
 
 fn Queue.shorten_reason(edit self, key: Text) {
   claim if fails { identical(self, old self) }
-  claim @changed_only(key, old self) and @kept_messages(key, old self)
+  claim @changed_only(key, old self) and @has_same_unfinished(key, old self)
   claim @is_blocked(key) == (old self).is_blocked(key)
   claim @stage(key) == (old self).stage(key) and @receipt(key) == (old self).receipt(key)
 
@@ -773,7 +792,7 @@ fn Queue.shorten_reason(edit self, key: Text) {
 
 fn Queue.park(edit self, key: Text) {
   claim if fails { identical(self, old self) }
-  claim @changed_only(key, old self) and @kept_messages(key, old self)
+  claim @changed_only(key, old self) and @has_same_unfinished(key, old self)
   claim @is_blocked(key) == (old self).is_blocked(key)
   claim @stage(key) == (old self).stage(key) and @receipt(key) == (old self).receipt(key)
   claim if succeeds { @place(key) == :parked }
@@ -788,7 +807,7 @@ fn Queue.park(edit self, key: Text) {
 }
 
 fn Queue.replace_first(edit self, key: Text, size: RecordSize) {
-  claim @changed_only(key, old self) and @kept_messages(key, old self)
+  claim @changed_only(key, old self) and @has_same_unfinished(key, old self)
   claim @is_blocked(key) == (old self).is_blocked(key)
   claim (old @state).segments.is_free_from(@state.lanes[key].first().location)
 
@@ -796,7 +815,7 @@ fn Queue.replace_first(edit self, key: Text, size: RecordSize) {
 }
 
 fn Queue.join_rotation(edit self, key: Text) {
-  claim @changed_only(key, old self) and @kept_messages(key, old self)
+  claim @changed_only(key, old self) and @has_same_unfinished(key, old self)
   claim @is_blocked(key) == (old self).is_blocked(key)
   claim @stage(key) == :returning(@state.last_turn) and @state.last_turn > old @state.last_turn
   claim @state.lanes[key].first() == (old @state).lanes[key].first()
@@ -807,7 +826,7 @@ fn Queue.join_rotation(edit self, key: Text) {
 
 fn Queue.set_stage(edit self, key: Text, stage: Stage) {
   proved require if @state.lanes.get(key) is some(lane) { @state.allows_stage(lane, stage) }
-  claim @changed_only(key, old self) and @kept_messages(key, old self)
+  claim @changed_only(key, old self) and @has_same_unfinished(key, old self)
 
   earlier = replace(edit @state.lanes[key].stage, stage)
   @schedule.remove(key, earlier)

@@ -185,9 +185,9 @@ test "a saved state is restored, unless it contradicts itself" {
 
 test "a kept message is finished, and holds a segment of its own until it's discarded" {
   var queue = queue_of(["a"])
-  expect queue.apply(:keep("a", 1, 10, start)) fails :not_blocked
+  expect queue.apply(:skip_and_keep("a", 1, 10, start)) fails :not_blocked
   queue.fail_next()
-  queue.apply(:keep("a", 1, 10, start + 1h))
+  queue.apply(:skip_and_keep("a", 1, 10, start + 1h))
   expect queue.state.lanes.is_empty() and queue.next_key() is none
   expect queue.bytes_in(:main) == 0 and queue.bytes_in(:skipped) == 10
   Kept { put_at, skipped_at, failures, reason, .. } = queue.state.kept[1]
@@ -202,8 +202,8 @@ test "a kept message is finished, and holds a segment of its own until it's disc
 test "kept messages are restored in their order, with or without their bodies" {
   var queue = queue_of(["a", "b", "c"])
   for _ in 0..3 { queue.fail_next() }
-  queue.apply(:keep("c", 3, 10, start))
-  queue.apply(:keep("a", 1, none, start))
+  queue.apply(:skip_and_keep("c", 3, 10, start))
+  queue.apply(:skip_and_keep("a", 1, none, start))
 
   restored = Queue.restore(queue.state) else panic("it's a queue's state")
   expect restored.kept_order.ids(none, after: 0, limit: 9) == [1, 3]
@@ -217,7 +217,7 @@ test "kept messages are restored in their order, with or without their bodies" {
 test "a purge takes what's at least that old, and 0s takes all even if the clock went back" {
   var queue = queue_of(["a"])
   queue.fail_next()
-  queue.apply(:keep("a", 1, 10, start + 1h))
+  queue.apply(:skip_and_keep("a", 1, 10, start + 1h))
   expect queue.kept_for(1h, now: start + 2h - 1us) == []
   expect queue.kept_for(1h, now: start + 2h) == [1]
   expect queue.kept_for(1us, now: start) == []

@@ -1,7 +1,7 @@
 // What an operator can see of a queue. A report changes nothing, but it counts the leases and
 // delays that are over as ended.
 import json { Json }
-import ./kept { Kept }
+import ./kept_message { Kept }
 import ./lanes { Blockage, Lane, Stage }
 import ./layout
 import ./queue { State }
@@ -107,7 +107,7 @@ pub fn list(edit transaction: Transaction, key: Text, limit: Size) -> List<Liste
       original_id: transaction.queue.state.original_ids.get(message.id).map(id => some(id)),
       put_at: message.put_at,
       segment: layout.segment_name(message.location.segment),
-      body: transaction.peek_body(key, message),
+      body: transaction.body_leaving_no_trace(key, message),
     }
   })
 }
@@ -126,7 +126,7 @@ pub fn skipped(
     kept = transaction.queue.state.kept[id]
     Kept { key, original_id, put_at, skipped_at, failures, reason, .. } = kept
     body = if kept.message(id) is some(message) {
-      transaction.peek_body(key, message)
+      transaction.body_leaving_no_trace(key, message)
     } else {
       none
     }

@@ -255,7 +255,7 @@ fn carry_out(edit transaction: Transaction, request: Request, now: Moment) -> Re
     :skip(key, id, false) => keep(edit transaction, key, id, now)
     :skip(key, id, true) => {
       pass_time(edit transaction, now)
-      transaction.apply(:skip(key, id))
+      transaction.apply(:skip_and_discard(key, id))
     }
     :replace(key, id, body) => replace_body(edit transaction, key, id, body, now)
     :blocked => return :blocked(reports.blocked(transaction.queue.state, now))
@@ -336,11 +336,11 @@ fn keep(edit transaction: Transaction, key: Text, id: Int, now: Moment) {
   }
 
   // A body is never given up for lost unless it has been looked for.
-  claim if succeeds { Transaction.body returned _ }
+  claim if succeeds { Transaction.body_noting_damage returned _ }
 
   var record: List<u8>? = none, shortens_reason = false
   if is_offender(transaction.queue, key, id, now) {
-    body = transaction.body(key, transaction.queue.state.lanes[key].first())
+    body = transaction.body_noting_damage(key, transaction.queue.state.lanes[key].first())
     record = body.map(text => records.encode(id, key, text))
     least = transaction.queue.backlog_after_keep(key, now, shortens_reason: true)
     transaction.check_room(record else [], least)
@@ -373,7 +373,7 @@ fn requeue(
   }
 
   transaction.queue.check_requeue(key, id)
-  body = new_body else transaction.kept_body(id) else fail Refusal.no_body
+  body = new_body else transaction.kept_body_noting_damage(id) else fail Refusal.no_body
   Stored { id: transaction.requeue(key, id, body, now) }
 }
 
@@ -523,7 +523,7 @@ fn first_body(edit transaction: Transaction, key: Text) -> Text {
   }
 
   message = transaction.queue.state.lanes[key].first()
-  body = transaction.body(key, message) catch error {
+  body = transaction.body_noting_damage(key, message) catch error {
     fail Unreadable { reason: describe_error(error) }
   }
 

@@ -7,8 +7,14 @@ import ./layout
 import ./reserve
 import ./segments { SegmentId, Segments }
 
-// `tidying` is all of the others, and checkpoints too.
-pub type Job = parking | repack | kept_repack | tidying
+// The parts of tidying that can be put off. A wait for `every_job` holds up checkpoints too.
+pub type Job = parking | parked_repack | kept_repack | every_job
+
+// A saved `head` has these cases under their earlier names.
+pub Job is Bytes {
+  every_job as "tidying"
+  parked_repack as "repack"
+}
 
 // Finding that a job is held up can take as long as a thousand changes, so it then waits.
 pub type Wait {

@@ -117,7 +117,7 @@ fn give_back_room(
     var transaction = begin(folder, none)
     transaction.discard_leftovers()
     if was_tidying {
-      transaction.setbacks.put_off(:tidying, Wait(folder, failed_at, lost: none))
+      transaction.setbacks.put_off(:every_job, Wait(folder, failed_at, lost: none))
     }
 
     transaction.save_setbacks() catch _ {}  // Then the next change just tries again.
@@ -258,9 +258,9 @@ pub fn Transaction.keep(edit self, key: Text, id: Int, record: List<u8>?, now: M
   claim before records.Files.write(_, _, _, written) { record is some(it) and written == it[..] }
   claim if succeeds and record is not none { records.Files.write returned _ }
 
-  saved = record else return @apply(:keep(key, id, none, now))
+  saved = record else return @apply(:skip_and_keep(key, id, none, now))
   @avoid_lost_segment(:skipped)
-  @apply(:keep(key, id, saved.size, now))
+  @apply(:skip_and_keep(key, id, saved.size, now))
   @files.write(@folder, @queue.state.kept[id].location else panic("it has a body"), saved)
 }
 
@@ -289,13 +289,14 @@ pub fn Transaction.requeue(edit self, key: Text, id: Int, body: Str, now: Moment
   new_id
 }
 
-pub fn Transaction.kept_body(edit self, id: Int) -> Text? {
+pub fn Transaction.kept_body_noting_damage(edit self, id: Int) -> Text? {
   kept = @queue.state.kept[id]
-  @body(kept.key, try kept.message(id))
+  @body_noting_damage(kept.key, try kept.message(id))
 }
 
-// Returns none if the message's record is damaged or missing. It remembers any damage.
-pub fn Transaction.body(edit self, key: Text, message: Message) -> Text? {
+// Returns none if the message's record is damaged or missing. A segment where it meets damage gets
+// no more records.
+pub fn Transaction.body_noting_damage(edit self, key: Text, message: Message) -> Text? {
   saved = @files.read(@folder, message.location) catch error {
     @setbacks.suspect(message.location.segment)
     fail error
@@ -306,8 +307,8 @@ pub fn Transaction.body(edit self, key: Text, message: Message) -> Text? {
   body
 }
 
-// The same for a report, which has to leave no trace.
-pub fn Transaction.peek_body(edit self, key: Text, message: Message) -> Text? {
+// The same for a report, which mustn't change what happens next.
+pub fn Transaction.body_leaving_no_trace(edit self, key: Text, message: Message) -> Text? {
   records.body_in(try @files.read(@folder, message.location), message.id, key)
 }
 
@@ -344,7 +345,7 @@ fn Transaction.save_setbacks(edit self) {
 // to be copied can't stop other keys' messages.
 fn Transaction.tidy(edit self, edit warnings: List<Text>) {
   @remove_unused_files()
-  if @setbacks.is_waiting(:tidying) { return }
+  if @setbacks.is_waiting(:every_job) { return }
 
   if @head.needs_checkpoint(@queue) {
     @checkpoint()
@@ -352,7 +353,7 @@ fn Transaction.tidy(edit self, edit warnings: List<Text>) {
   }
 
   @park_blocked_keys(edit warnings)
-  if @queue.state.segments.needs_repacking(:parked) and not @setbacks.is_waiting(:repack) {
+  if @queue.state.segments.needs_repacking(:parked) and not @setbacks.is_waiting(:parked_repack) {
     @repack(edit warnings)
   }
 
@@ -417,7 +418,7 @@ fn Transaction.repack(edit self, edit warnings: List<Text>) {
       if lane.place != :parked { continue }
       survey.admit(@folder, edit @setbacks, lane.messages, depth, _ => key) catch obstacle {
         warnings.push(warning_for("the parked segments can't be repacked: {obstacle.describe()}"))
-        return @setbacks.put_off(:repack, survey.wait_for(@folder, obstacle))
+        return @setbacks.put_off(:parked_repack, survey.wait_for(@folder, obstacle))
       }
     }
   }

@@ -18,7 +18,9 @@ fn Store.bodies(edit self, key: Text) -> List<Text> {
   var bodies = List<Text>()
   @transact((edit transaction) => {
     lane = transaction.queue.state.lanes.get(key) else return
-    for message in copy lane.messages { bodies.push(transaction.body(key, message) else "damaged") }
+    for message in copy lane.messages {
+      bodies.push(transaction.body_noting_damage(key, message) else "damaged")
+    }
   })
 
   bodies
@@ -78,7 +80,7 @@ test "a commit that's abandoned has overwritten nothing, even in a segment that 
     transaction.apply(:offer("a", Clock.now()))
     transaction.apply(:acknowledge(transaction.queue.receipt("a") else panic("it's out")))
     _ = transaction.put("a", "x".repeat(1 << 20), Clock.now())  // This is too long to be buffered.
-    transaction.apply(:skip("nobody", 1))
+    transaction.apply(:skip_and_discard("nobody", 1))
   }) fails :not_blocked
 
   expect store.bodies("a") == ["one"]
@@ -89,7 +91,7 @@ test "a disk that's briefly full doesn't make a new message look unreadable" {
   store.transact((edit transaction) => {
     _ = transaction.put("a", "one", Clock.now())
     Fs.free_bytes = 0
-    expect transaction.body("a", transaction.queue.state.lanes["a"].first()) == "one"
+    expect transaction.body_noting_damage("a", transaction.queue.state.lanes["a"].first()) == "one"
     Fs.free_bytes = 1_000_000
   })
 
@@ -104,7 +106,7 @@ test "a long commit reads back both what it has written out and what it still ho
   store.transact((edit transaction) => {
     for body in bodies { _ = transaction.put("a", body, Clock.now()) }
     for at, message in copy transaction.queue.state.lanes["a"].messages {
-      expect transaction.body("a", message) == bodies[at]
+      expect transaction.body_noting_damage("a", message) == bodies[at]
     }
   })
 }
@@ -191,7 +193,7 @@ test "keys that stay blocked don't keep the room of those that have drained" {
     store.put("passing", "x".repeat(130))
     store.block("passing")
     store.transact((edit transaction) => {
-      transaction.apply(:skip("passing", transaction.queue.state.last_id))
+      transaction.apply(:skip_and_discard("passing", transaction.queue.state.last_id))
     })
 
     live = (round + 1) * records.encode(99, "stuck 99", "99").size
@@ -204,7 +206,7 @@ test "keys that stay blocked don't keep the room of those that have drained" {
 
 fn Store.skip(edit self, key: Text) {
   @transact((edit transaction) => {
-    transaction.apply(:skip(key, transaction.queue.state.lanes[key].first().id))
+    transaction.apply(:skip_and_discard(key, transaction.queue.state.lanes[key].first().id))
   })
 }
 

@@ -46,7 +46,9 @@ pub fn times_passed_over(start: Queue, key: Text, changes: [Change]) -> Int {
     invariant passed_over + 2 * queue.places_of(keys, stage) - queue.head_start(stage)
       <= 2 * start.places_of(keys, stage)
 
-    if change is :skip(changed, _) | :keep(changed, _, _, _) | :replace(changed, _, _)
+    if change is :skip_and_discard(changed, _)
+          | :skip_and_keep(changed, _, _, _)
+          | :replace(changed, _, _)
         and changed == key {
       break
     }
