@@ -8,7 +8,7 @@ import crc
 import io
 import ./checksums
 import ./layout
-import ./queue { Backlog, Change, Queue, Settings, State }
+import ./queue { Change, Queue, Settings, State }
 import ./setbacks { Setbacks }
 
 pub data Head {
@@ -16,7 +16,7 @@ pub data Head {
   checkpoint_size: Size,
   size: Size,
   checksum: u32,        // of the journal's first `size` bytes
-  kept_size: Size = 0,  // the checkpoint's `State.kept_size`
+  kept_size: Size = 0,  // the checkpoint's `Totals.kept_size`
   setbacks: Setbacks = Setbacks(),
 }
 
@@ -27,10 +27,10 @@ const min_checkpoint_gap = 1 << 16
 // Waiting until the changes are half the checkpoint's size keeps the cost of checkpoints in
 // proportion to the work. A queue with tiny segments gets a tiny journal too.
 pub fn Head.needs_checkpoint(self, queue: Queue) -> Bool {
-  Backlog { keys, kept_size, .. } = queue.backlog()
+  kept_size = queue.totals.kept_size()
 
   // A large journal could keep puts refused, and an empty queue has no other change to come.
-  if keys == 0 and @size > min_checkpoint_gap + 2 * kept_size { return true }
+  if queue.totals.keys == 0 and @size > min_checkpoint_gap + 2 * kept_size { return true }
 
   // A discard is far smaller than the entry that it undoes, which each run would go on loading.
   undone = max(@kept_size - kept_size, 0)
@@ -109,9 +109,9 @@ pub fn append(folder: io.Folder, head: Head, added: [u8]) -> Head {
 }
 
 // Commits a new journal that has just a checkpoint, and returns the new head.
-pub fn start(folder: io.Folder, generation: Size, state: State, setbacks: Setbacks) -> Head {
-  saved = bytes.encode(state)
-  head = Head { ..head_of_checkpoint(generation, saved, state.kept_size()), setbacks }
+pub fn start(folder: io.Folder, generation: Size, queue: Queue, setbacks: Setbacks) -> Head {
+  saved = bytes.encode(queue.state)
+  head = Head { ..head_of_checkpoint(generation, saved, queue.totals.kept_size()), setbacks }
   commit_bytes(folder, saved, head)
   head
 }

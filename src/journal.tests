@@ -11,7 +11,7 @@ fn put(key: Str) -> Change { :put(key, 10, Moment.epoch()) }
 fn sample(folder: io.Folder) -> Head {
   var queue = Queue(Settings { segment_size: 100 })
   queue.apply(put("a"))
-  append(folder, start(folder, 1, queue.state, Setbacks()), bytes.encode(put("b")))
+  append(folder, start(folder, 1, queue, Setbacks()), bytes.encode(put("b")))
 }
 
 fn Version.keys(self) -> List<Text> { @queue.state.lanes.keys() }

@@ -14,8 +14,7 @@ pub data Kept {
   location: Location?,  // It's none if the body was lost before the skip.
 }
 
-// No checkpoint needs more than this for it, even if it has a segment to itself.
-pub fn Kept.saved_size(self) -> Int { 128 + @key.size + @reason.size }
+pub fn Kept.text_size(self) -> Int { @key.size + @reason.size }
 
 pub fn Kept.message(self, id: Int) -> Message? {
   Message { id, put_at: @put_at, location: try @location }

@@ -1,6 +1,6 @@
 // The queue's rules. It knows each message's key, id and location, but not its body, and
 // it uses no files and no clock. Applying the same changes again gives the same queue.
-part skip_rules, overlap, fairness
+part fairness, overlap, skip_rules, totals
 
 import bytes { Bytes }
 import ./kept_message { Kept, Order }
@@ -139,17 +139,16 @@ pub type Queue {
   pub readonly state: State,
   schedule: Schedule,
   to_park: Set<Text> = Set(),
-  message_count: Int = 0,
-  key_bytes: Int = 0,
-  reason_excess: Int = 0,
   pub readonly kept_order: Order = Order(),
-  kept_size: Int = 0,
+  pub readonly totals: Totals = Totals {},
 }
   claim @state.is_consistent()
-  claim @message_count == @state.lanes.values().sum(lane => lane.messages.size)
-  claim @kept_size == @state.kept.values().sum(kept => kept.saved_size())
-  claim @key_bytes == @state.lanes.keys().sum(key => key.size)
-  claim @reason_excess == @state.lanes.values().sum(lane => lane.reason_excess())
+  claim @totals.messages == @state.lanes.values().sum(lane => lane.messages.size)
+  claim @totals.keys == @state.lanes.size
+  claim @totals.key_bytes == @state.lanes.keys().sum(key => key.size)
+  claim @totals.reason_excess == @state.lanes.values().sum(lane => lane.reason_excess())
+  claim @totals.kept_messages == @state.kept.size
+  claim @totals.kept_bytes == @state.kept.values().sum(kept => kept.text_size())
   claim every key: Text, stage: Stage {
     @schedule.has(key, stage) == (@state.lanes.get(key)?.stage == stage)
   }
@@ -173,7 +172,7 @@ pub fn Queue.restore(take state: State) -> Queue? {
   claim if (old state).is_consistent() { result is not none }
 
   var schedule = Schedule(), to_park = Set<Text>()
-  var message_count = 0, key_bytes = 0, reason_excess = 0
+  var messages = 0, key_bytes = 0, reason_excess = 0
   for key, lane in state.lanes {
     invariant every k: Text, stage: Stage {
       schedule.has(k, stage) == (not _rest.has(k) and state.lanes.get(k)?.stage == stage)
@@ -186,29 +185,25 @@ pub fn Queue.restore(take state: State) -> Queue? {
     if lane.last().id > state.last_id or not state.allows_stage(lane, lane.stage) { return none }
     if lane.needs_parking() { _ = to_park.add(key) }
     schedule.add(key, lane.stage)
-    message_count += lane.messages.size
+    messages += lane.messages.size
     key_bytes += key.size
     reason_excess += lane.reason_excess()
   }
 
   if not state.kept.all((id, kept) => state.allows_kept(id, kept)) { return none }
-  kept_size = state.kept_size()
-  kept_order = state.kept_order()
+  if not state.segments.agrees_with(tally_bytes(state)) { return none }
 
-  if state.segments.agrees_with(tally_bytes(state)) {
-    Queue {
-      state,
-      schedule,
-      to_park,
-      message_count,
-      key_bytes,
-      reason_excess,
-      kept_order,
-      kept_size,
-    }
-  } else {
-    none
+  totals = Totals {
+    messages,
+    keys: state.lanes.size,
+    key_bytes,
+    reason_excess,
+    kept_messages: state.kept.size,
+    kept_bytes: state.kept_bytes(),
   }
+
+  kept_order = state.kept_order()
+  Queue { state, schedule, to_park, kept_order, totals }
 }
 
 // Every queue's state is accepted, and comes back as it was.
@@ -232,43 +227,6 @@ fn tally_bytes(state: State) -> Map<SegmentId, Int> {
   }
 
   tally
-}
-
-// How much is unfinished.
-pub data Backlog {
-  messages: Int,
-  keys: Int,
-  key_bytes: Int,      // counting each key once
-  reason_excess: Int,  // what the blocked keys' reasons have beyond a short one's size
-  kept_size: Int,      // the most that the kept messages take in a checkpoint
-}
-
-pub fn Queue.backlog(self) -> Backlog {
-  Backlog {
-    messages: @message_count,
-    keys: @state.lanes.size,
-    key_bytes: @key_bytes,
-    reason_excess: @reason_excess,
-    kept_size: @kept_size,
-  }
-}
-
-pub fn Queue.backlog_after_put(self, key: Text) -> Backlog {
-  var backlog = @backlog()
-  backlog.messages += 1
-  if not @state.lanes.has(key) {
-    backlog.keys += 1
-    backlog.key_bytes += key.size
-  }
-
-  backlog
-}
-
-pub fn Queue.backlog_after_failure(self, key: Text, reason: Str) -> Backlog {
-  var backlog = @backlog()
-  backlog.reason_excess -= @state.lanes.get(key)?.reason_excess() else 0
-  backlog.reason_excess += lanes.excess_bytes(reason)
-  backlog
 }
 
 // The ids of a key's unfinished messages.
@@ -695,14 +653,15 @@ fn Queue.put(edit self, key: Text, size: RecordSize, at: Moment) {
   claim @changed_only(key, old self) and @has_put(key, old self)
 
   @state.last_id += 1
-  @message_count += 1
+  @totals.messages += 1
   if edit @state.lanes.get(key) is some(lane) {
     lane.push(edit @state.segments, @state.last_id, size, at)
   } else {
     lane = Lane(edit @state.segments, @state.last_id, size, at)
     @schedule.add(key, lane.stage)
     @state.lanes[key] = lane
-    @key_bytes += key.size
+    @totals.keys += 1
+    @totals.key_bytes += key.size
   }
 }
 
@@ -741,15 +700,16 @@ fn Queue.finish_first(edit self, key: Text) {
   }
 
   _ = @to_park.swap_remove(key)
-  @message_count -= 1
-  @reason_excess -= @state.lanes[key].reason_excess()
+  @totals.messages -= 1
+  @totals.reason_excess -= @state.lanes[key].reason_excess()
   edit lane = @state.lanes[key]
   _ = @state.original_ids.swap_remove(lane.first().id)
   if lane.messages.size == 1 {
     @state.segments.release(lane.first().location)
     @schedule.remove(key, lane.stage)
     _ = @state.lanes.swap_remove(key)
-    @key_bytes -= key.size
+    @totals.keys -= 1
+    @totals.key_bytes -= key.size
     return
   }
 
@@ -772,7 +732,7 @@ fn Queue.block(edit self, key: Text, at: Moment, reason: Text) {
     and at + @state.settings.first_delay <= until <= at + @state.settings.max_delay
 
   (blockage, until) = @state.settings.after_failure(@state.lanes[key].blockage, at, reason)
-  @reason_excess += lanes.excess_bytes(reason) - @state.lanes[key].reason_excess()
+  @totals.reason_excess += lanes.excess_bytes(reason) - @state.lanes[key].reason_excess()
   @state.lanes[key].blockage = blockage
   if @state.lanes[key].place == :main { _ = @to_park.add(key) }
 
@@ -786,7 +746,7 @@ fn Queue.shorten_reason(edit self, key: Text) {
   claim @stage(key) == (old self).stage(key) and @receipt(key) == (old self).receipt(key)
 
   blockage = @state.lanes.get(key)?.blockage else fail Refusal.not_blocked
-  @reason_excess -= lanes.excess_bytes(blockage.reason)
+  @totals.reason_excess -= lanes.excess_bytes(blockage.reason)
   @state.lanes[key].blockage = Blockage { ..blockage, reason: lanes.shorten(blockage.reason) }
 }
 

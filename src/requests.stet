@@ -1,6 +1,7 @@
 // What can be asked of a queue, and its replies.
 import io
 import json { Json }
+import ./lanes
 import ./layout
 import ./queue { Change, Period, Queue, Receipt, Refusal }
 import ./receipts
@@ -300,7 +301,7 @@ fn replace_body(edit transaction: Transaction, key: Text, id: Int, body: Str, no
   }
 
   if is_offender(transaction.queue, key, id, now) {
-    transaction.check_room(records.encode(id, key, body), transaction.queue.backlog())
+    transaction.check_room(records.encode(id, key, body), transaction.queue.totals)
   }
 
   pass_time(edit transaction, now)
@@ -342,10 +343,11 @@ fn keep(edit transaction: Transaction, key: Text, id: Int, now: Moment) {
   if is_offender(transaction.queue, key, id, now) {
     body = transaction.body_noting_damage(key, transaction.queue.state.lanes[key].first())
     record = body.map(text => records.encode(id, key, text))
-    least = transaction.queue.backlog_after_keep(key, now, shortens_reason: true)
+    reason = transaction.queue.state.first_as_kept(key, now).reason
+    least = transaction.queue.totals_after_keep(key, lanes.shorten(reason))
     transaction.check_room(record else [], least)
 
-    whole = transaction.queue.backlog_after_keep(key, now, shortens_reason: false)
+    whole = transaction.queue.totals_after_keep(key, reason)
     shortens_reason = not transaction.has_room(record?.size else 0, whole)
   }
 

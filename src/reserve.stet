@@ -5,7 +5,7 @@
 // half its size, one more commit, and the next checkpoint beside them. So the reserve has room for
 // two and a half checkpoints in which every key is blocked, and for that commit.
 import io
-import ./queue { Backlog }
+import ./queue { Totals }
 
 // For the changes that even a small journal gathers, a large commit, `head`, and the files' last
 // blocks.
@@ -22,20 +22,23 @@ const room_per_message = 200
 const room_per_key = 1024
 const room_per_key_byte = 8
 
-// A kept message is in each checkpoint too, and one purge can name them all again.
+// A kept message is in each checkpoint too, and one purge can name them all again. So it gets four
+// times what `Totals.kept_size` counts for it.
+const room_per_kept_message = 512
 const room_per_kept_byte = 4
 
 // The journal's size counts because its checkpoint, which decides how far it grows, may be from a
 // much larger backlog. A long reason is in the journal already, so counting the rest of it once
 // more gives it room for three copies.
-pub fn size(backlog: Backlog, journal_size: Int) -> Int {
+pub fn size(totals: Totals, journal_size: Int) -> Int {
   fixed_room
     + journal_size
-    + backlog.messages * room_per_message
-    + backlog.keys * room_per_key
-    + backlog.key_bytes * room_per_key_byte
-    + backlog.reason_excess
-    + backlog.kept_size * room_per_kept_byte
+    + totals.messages * room_per_message
+    + totals.keys * room_per_key
+    + totals.key_bytes * room_per_key_byte
+    + totals.reason_excess
+    + totals.kept_messages * room_per_kept_message
+    + totals.kept_bytes * room_per_kept_byte
 }
 
 pub fn free_room(folder: io.Folder) -> Int {

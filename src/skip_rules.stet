@@ -44,11 +44,11 @@ fn State.kept_order(self) -> Order {
   order
 }
 
-pub fn State.kept_size(self) -> Int {
-  claim result == @kept.values().sum(kept => kept.saved_size())
+fn State.kept_bytes(self) -> Int {
+  claim result == @kept.values().sum(kept => kept.text_size())
 
   var total = 0
-  for _, kept in @kept { total += kept.saved_size() }
+  for _, kept in @kept { total += kept.text_size() }
   total
 }
 
@@ -98,7 +98,7 @@ pub fn Queue.check_requeue(self, key: Text, id: Int) {
 pub fn State.original_id(self, id: Int) -> Int { @original_ids.get(id) else id }
 
 // What a skip would keep of a blocked key's first message, apart from its record.
-fn State.first_as_kept(self, key: Text, now: Moment) -> Kept {
+pub fn State.first_as_kept(self, key: Text, now: Moment) -> Kept {
   Message { id, put_at, .. } = @lanes[key].first()
   (Blockage { failures, reason, .. }, _) = @blockage_at(@lanes[key], now) else panic("it's blocked")
   Kept {
@@ -110,26 +110,6 @@ fn State.first_as_kept(self, key: Text, now: Moment) -> Kept {
     reason,
     location: none,
   }
-}
-
-pub fn Queue.backlog_after_keep(self, key: Text, now: Moment, shortens_reason: Bool) -> Backlog {
-  var backlog = @backlog(), kept = @state.first_as_kept(key, now)
-  if shortens_reason { kept.reason = lanes.shorten(kept.reason) }
-  backlog.messages -= 1
-  backlog.reason_excess -= @state.lanes[key].reason_excess()
-  backlog.kept_size += kept.saved_size()
-  if @state.lanes[key].messages.size == 1 {
-    backlog.keys -= 1
-    backlog.key_bytes -= key.size
-  }
-
-  backlog
-}
-
-pub fn Queue.backlog_after_requeue(self, key: Text, id: Int) -> Backlog {
-  var backlog = @backlog_after_put(key)
-  backlog.kept_size -= @state.kept[id].saved_size()
-  backlog
 }
 
 spec fn Queue.has_just_kept(
@@ -211,7 +191,8 @@ fn Queue.add_kept(edit self, id: Int, kept: Kept, size: RecordSize?) {
 
   location = if size is some(bytes) { @state.segments.allocate(:skipped, bytes) } else { none }
   @kept_order.add(kept.key, kept.original_id, id)
-  @kept_size += kept.saved_size()
+  @totals.kept_messages += 1
+  @totals.kept_bytes += kept.text_size()
   @state.kept[id] = Kept { ..kept, location }
 }
 
@@ -222,6 +203,7 @@ fn Queue.remove_kept(edit self, id: Int) -> Kept {
   kept = @state.kept.swap_remove(id) else panic("it's kept")
   if kept.location is some(location) { @state.segments.release(location) }
   @kept_order.remove(kept.key, kept.original_id, id)
-  @kept_size -= kept.saved_size()
+  @totals.kept_messages -= 1
+  @totals.kept_bytes -= kept.text_size()
   kept
 }

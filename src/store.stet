@@ -7,7 +7,7 @@ import ./journal { Head, Version }
 import ./lanes { Message }
 import ./layout
 import ./locking
-import ./queue { Backlog, Change, Queue, Receipt, Refusal, Settings }
+import ./queue { Change, Queue, Receipt, Refusal, Settings, Totals }
 import ./records
 import ./reserve
 import ./segments { Place, SegmentId }
@@ -181,21 +181,21 @@ fn Transaction.avoid_lost_segment(edit self, place: Place) {
   if not records.can_grow(@folder, id, @queue.state.segments.in_use[id].size) { @seal(place) }
 }
 
-// Whether this many more bytes would leave the reserve of this backlog.
-pub fn Transaction.has_room(edit self, size: Int, backlog: Backlog) -> Bool {
-  needed = size + @changes.size + reserve.size(backlog, @head.size + @changes.size)
+// Whether this many more bytes would leave the reserve for these totals.
+pub fn Transaction.has_room(edit self, size: Int, totals: Totals) -> Bool {
+  needed = size + @changes.size + reserve.size(totals, @head.size + @changes.size)
   @files.free_room(@folder) >= needed
 }
 
 // Refuses a record that would use the reserve.
-pub fn Transaction.check_room(edit self, record: [u8], backlog: Backlog) {
-  if not @has_room(record.size, backlog) and @changes.is_empty() {
+pub fn Transaction.check_room(edit self, record: [u8], totals: Totals) {
+  if not @has_room(record.size, totals) and @changes.is_empty() {
     // No tidying follows a refusal, so a killed command's leftovers could otherwise stay for good.
     @discard_leftovers() catch _ {}  // What can't be removed just counts as room that's in use.
     @files = records.Files()
   }
 
-  if not @has_room(record.size, backlog) { fail Refusal.disk_full }
+  if not @has_room(record.size, totals) { fail Refusal.disk_full }
 }
 
 // Fails a delivery. A long reason is shortened if it would use the reserve.
@@ -205,7 +205,7 @@ pub fn Transaction.reject(edit self, receipt: Receipt, now: Moment, reason: Str)
 
   // What the journal gains, the reserve does too.
   needed = 2 * bytes.encode(whole).size
-  fits = @has_room(needed, @queue.backlog_after_failure(receipt.key, reason))
+  fits = @has_room(needed, @queue.totals_after_failure(receipt.key, reason))
   @apply(if fits { whole } else { :reject(receipt, now, lanes.shorten(reason)) })
 }
 
@@ -227,7 +227,7 @@ pub fn Transaction.put(edit self, key: Text, body: Str, now: Moment) -> Int {
 
   id = @queue.state.last_id + 1
   record = records.encode(id, key, body)
-  @check_room(record, @queue.backlog_after_put(key))
+  @check_room(record, @queue.totals_after_put(key))
   @avoid_lost_segment(@queue.state.lanes.get(key)?.place else :main)
   @apply(:put(key, record.size, now))
   @files.write(@folder, @queue.state.lanes[key].last().location, record)
@@ -282,7 +282,7 @@ pub fn Transaction.requeue(edit self, key: Text, id: Int, body: Str, now: Moment
 
   new_id = @queue.state.last_id + 1
   record = records.encode(new_id, key, body)
-  @check_room(record, @queue.backlog_after_requeue(key, id))
+  @check_room(record, @queue.totals_after_requeue(key, id))
   @avoid_lost_segment(@queue.state.lanes.get(key)?.place else :main)
   @apply(:requeue(key, id, record.size, now))
   @files.write(@folder, @queue.state.lanes[key].last().location, record)
@@ -330,7 +330,7 @@ fn Transaction.checkpoint(edit self) {
   claim before journal.start(_, _, _) { records.Files.sync returned _ }
 
   @files.sync()
-  @head = journal.start(@folder, @head.generation + 1, @queue.state, @setbacks)
+  @head = journal.start(@folder, @head.generation + 1, @queue, @setbacks)
   @changes.clear()
 }
 
@@ -368,7 +368,7 @@ fn Transaction.tidy(edit self, edit warnings: List<Text>) {
 }
 
 fn Transaction.new_survey(self) -> Survey {
-  Survey(@folder, reserve.size(@queue.backlog(), @head.size), @queue.state.settings.segment_size)
+  Survey(@folder, reserve.size(@queue.totals, @head.size), @queue.state.settings.segment_size)
 }
 
 // While parking waits, a key that has just been blocked still gets one try.
