@@ -1,5 +1,7 @@
 // A queue in a folder. Any number of processes may use it, and they take turns by locking the
-// folder for each transaction.
+// folder for each transaction. This file begins and commits transactions.
+part tidying, writing
+
 import bytes
 import io
 import ./checksums
@@ -181,114 +183,6 @@ fn Transaction.avoid_lost_segment(edit self, place: Place) {
   if not records.can_grow(@folder, id, @queue.state.segments.in_use[id].size) { @seal(place) }
 }
 
-// Whether this many more bytes would leave the reserve for these totals.
-pub fn Transaction.has_room(edit self, size: Int, totals: Totals) -> Bool {
-  needed = size + @changes.size + reserve.size(totals, @head.size + @changes.size)
-  @files.free_room(@folder) >= needed
-}
-
-// Refuses a record that would use the reserve.
-pub fn Transaction.check_room(edit self, record: [u8], totals: Totals) {
-  if not @has_room(record.size, totals) and @changes.is_empty() {
-    // No tidying follows a refusal, so a killed command's leftovers could otherwise stay for good.
-    @discard_leftovers() catch _ {}  // What can't be removed just counts as room that's in use.
-    @files = records.Files()
-  }
-
-  if not @has_room(record.size, totals) { fail Refusal.disk_full }
-}
-
-// Fails a delivery. A long reason is shortened if it would use the reserve.
-pub fn Transaction.reject(edit self, receipt: Receipt, now: Moment, reason: Str) {
-  whole = Change.reject(receipt, now, reason)
-  if reason.size <= lanes.short_reason_size { return @apply(whole) }
-
-  // What the journal gains, the reserve does too.
-  needed = 2 * bytes.encode(whole).size
-  fits = @has_room(needed, @queue.totals_after_failure(receipt.key, reason))
-  @apply(if fits { whole } else { :reject(receipt, now, lanes.shorten(reason)) })
-}
-
-// Returns the new message's id.
-pub fn Transaction.put(edit self, key: Text, body: Str, now: Moment) -> Int {
-  claim before records.Files.write(_, _, location, _) {
-    (old @queue).state.segments.is_free_from(location)
-  }
-
-  claim before records.Files.write(_, _, _, record) {
-    record == records.encode((old @queue).state.last_id + 1, key, body)[..]
-  }
-
-  claim before records.Files.write(_, _, _, written) {
-    Transaction.check_room(record: written) returned _
-  }
-
-  claim if succeeds { records.Files.write returned _ }
-
-  id = @queue.state.last_id + 1
-  record = records.encode(id, key, body)
-  @check_room(record, @queue.totals_after_put(key))
-  @avoid_lost_segment(@queue.state.lanes.get(key)?.place else :main)
-  @apply(:put(key, record.size, now))
-  @files.write(@folder, @queue.state.lanes[key].last().location, record)
-  id
-}
-
-pub fn Transaction.replace(edit self, key: Text, id: Int, body: Str) {
-  claim before records.Files.write(_, _, location, _) {
-    (old @queue).state.segments.is_free_from(location)
-  }
-
-  claim before records.Files.write(_, _, _, record) { record == records.encode(id, key, body)[..] }
-  claim if succeeds { records.Files.write returned _ }
-
-  if @queue.state.lanes.get(key)?.place is some(place) { @avoid_lost_segment(place) }
-  record = records.encode(id, key, body)
-  @apply(:replace(key, id, record.size))
-  @files.write(@folder, @queue.state.lanes[key].first().location, record)
-}
-
-// Skips a message and keeps it. There's no record if its body is lost.
-pub fn Transaction.keep(edit self, key: Text, id: Int, record: List<u8>?, now: Moment) {
-  proved require if record is some(it) { checksums.verified(it) is not none }
-  claim before records.Files.write(_, _, location, _) {
-    (old @queue).state.segments.is_free_from(location)
-  }
-
-  claim before records.Files.write(_, _, _, written) { record is some(it) and written == it[..] }
-  claim if succeeds and record is not none { records.Files.write returned _ }
-
-  saved = record else return @apply(:skip_and_keep(key, id, none, now))
-  @avoid_lost_segment(:skipped)
-  @apply(:skip_and_keep(key, id, saved.size, now))
-  @files.write(@folder, @queue.state.kept[id].location else panic("it has a body"), saved)
-}
-
-// Puts a kept message again with this body, and returns its new id.
-pub fn Transaction.requeue(edit self, key: Text, id: Int, body: Str, now: Moment) -> Int {
-  claim before records.Files.write(_, _, location, _) {
-    (old @queue).state.segments.is_free_from(location)
-  }
-
-  claim before records.Files.write(_, _, _, record) {
-    record == records.encode((old @queue).state.last_id + 1, key, body)[..]
-  }
-
-  claim before records.Files.write(_, _, _, written) {
-    Transaction.check_room(record: written) returned _
-  }
-
-  claim if succeeds { records.Files.write returned _ }
-
-  new_id = @queue.state.last_id + 1
-  record = records.encode(new_id, key, body)
-  @check_room(record, @queue.totals_after_requeue(key, id))
-  @avoid_lost_segment(@queue.state.lanes.get(key)?.place else :main)
-  @apply(:requeue(key, id, record.size, now))
-  @files.write(@folder, @queue.state.lanes[key].last().location, record)
-  new_id
-}
-
 pub fn Transaction.kept_body_noting_damage(edit self, id: Int) -> Text? {
   kept = @queue.state.kept[id]
   @body_noting_damage(kept.key, try kept.message(id))
@@ -339,181 +233,6 @@ fn Transaction.save_setbacks(edit self) {
   if @setbacks == @head.setbacks { return }
   @head.setbacks = @setbacks
   journal.save_head(@folder, @head)
-}
-
-// The work that follows a commit. Each part is a commit of its own, so that a backlog with no room
-// to be copied can't stop other keys' messages.
-fn Transaction.tidy(edit self, edit warnings: List<Text>) {
-  @remove_unused_files()
-  if @setbacks.is_waiting(:every_job) { return }
-
-  if @head.needs_checkpoint(@queue) {
-    @checkpoint()
-    @remove_unused_files()
-  }
-
-  @park_blocked_keys(edit warnings)
-  if @queue.state.segments.needs_repacking(:parked) and not @setbacks.is_waiting(:parked_repack) {
-    @repack(edit warnings)
-  }
-
-  // On a disk that's nearly full, each round frees room for the next.
-  is_waiting = @setbacks.is_waiting(:kept_repack)
-  while @queue.state.segments.needs_repacking(:skipped) {
-    @repack_kept(edit warnings, is_waiting)
-    if @changes.is_empty() { return }
-    @commit()
-    @remove_unused_files()
-  }
-}
-
-fn Transaction.new_survey(self) -> Survey {
-  Survey(@folder, reserve.size(@queue.totals, @head.size), @queue.state.settings.segment_size)
-}
-
-// While parking waits, a key that has just been blocked still gets one try.
-fn Transaction.keys_to_try(self) -> List<Text> {
-  if not @setbacks.is_waiting(:parking) { return @queue.keys_to_park() }
-  @newly_blocked.keys().filter(key => {
-    @queue.state.lanes.get(key) is some(lane)
-      and lane.needs_parking()
-      and not @setbacks.has_tried(key)
-  })
-}
-
-// A key that can't be parked stays in the main log for now, and the others go without it.
-fn Transaction.park_blocked_keys(edit self, edit warnings: List<Text>) {
-  keys = @keys_to_try()
-  if keys.is_empty() { return }
-
-  var survey = @new_survey()
-  for key in keys {
-    lane = @queue.state.lanes[key]
-    survey.admit(@folder, edit @setbacks, lane.messages, _ => key) catch obstacle {
-      if not @setbacks.is_waiting(:parking) {
-        why = "the key of message {lane.first().id} can't be parked: {obstacle.describe()}"
-        warnings.push(warning_for(why))
-        @setbacks.put_off(:parking, survey.wait_for(@folder, obstacle))
-      }
-
-      @setbacks.note_tried(key)
-      continue
-    }
-
-    @park(key)
-  }
-
-  if @changes.is_empty() { return }
-  @commit()
-  @remove_unused_files()
-}
-
-// Copies every parked message to new segments, which frees all the old ones. If a key were left
-// out, its segments could call for another repack after every change.
-fn Transaction.repack(edit self, edit warnings: List<Text>) {
-  // No key's records are all read until it's clear that no other has a known obstacle.
-  for depth in [Depth.suspects, :everything] {
-    var survey = @new_survey()
-    for key, lane in @queue.state.lanes {
-      if lane.place != :parked { continue }
-      survey.admit(@folder, edit @setbacks, lane.messages, depth, _ => key) catch obstacle {
-        warnings.push(warning_for("the parked segments can't be repacked: {obstacle.describe()}"))
-        return @setbacks.put_off(:parked_repack, survey.wait_for(@folder, obstacle))
-      }
-    }
-  }
-
-  keys = @queue.state.lanes.keys().filter(key => @queue.state.lanes[key].place == :parked)
-  @seal(:parked)
-  for key in keys { @park(key) }
-  @checkpoint()  // Replaying the moves would slow down every later start.
-  @remove_unused_files()
-}
-
-fn Transaction.park(edit self, key: Text) {
-  claim before records.Files.write(_, _, location, _) {
-    (old @queue).state.segments.is_free_from(location)
-  }
-
-  // The old records are given up once this is committed, so nothing may stand in for one.
-  claim before records.Files.write(_, _, _, record) {
-    last records.Files.read returned found and found is some(saved) and saved[..] == record
-  }
-
-  @avoid_lost_segment(:parked)
-  originals = copy @queue.state.lanes[key].messages
-  @apply(:park(key)) catch _ { panic("a blocked or parked key can be parked") }
-
-  for at, original in originals {
-    record = @record_to_copy(key, original)
-    @files.write(@folder, @queue.state.lanes[key].messages[at].location, record)
-  }
-}
-
-// A survey has just found it intact, so it fails only if the file has changed since.
-fn Transaction.record_to_copy(edit self, key: Str, message: Message) -> List<u8> {
-  found = @files.read(@folder, message.location)
-  if take found is some(record) and records.is_intact(record, message.id, key) { return record }
-  fail @folder.error(layout.segment_name(message.location.segment), :changed)
-}
-
-// Empties the sparse segments of kept messages, as far as it can. Nothing ever has to finish a kept
-// message, so waiting for a segment that's lost could hold the others' room for good.
-// If `is_waiting`, it has lately met such segments, and passes over them without looking.
-fn Transaction.repack_kept(edit self, edit warnings: List<Text>, is_waiting: Bool) {
-  var survey = @new_survey(), chosen = Set<SegmentId>(), lacks_room = false
-  for id, segment in @queue.state.segments.in_use {
-    if id.place != :skipped or not segment.is_sparse() { continue }
-    if is_waiting and @setbacks.is_suspect(id) { continue }
-    match survey.obstacle_to(@folder, id, segment) {
-      none => _ = chosen.add(id)
-      some(:no_room) => lacks_room = true
-      some(loss) => {
-        @setbacks.suspect(id)
-        @setbacks.put_off(:kept_repack, survey.wait_for(@folder, loss))
-      }
-    }
-  }
-
-  if chosen.is_empty() {
-    if lacks_room and not is_waiting {
-      warnings.push(
-        warning_for("the skipped segments can't be repacked: {Obstacle.no_room.describe()}")
-      )
-      @setbacks.put_off(:kept_repack, survey.wait_for(@folder, :no_room))
-    }
-
-    return
-  }
-
-  for _, messages in @queue.kept_in(chosen) {
-    survey.admit(
-      @folder,
-      edit @setbacks,
-      messages,
-      id => @queue.state.kept[id].key,
-    ) catch obstacle {
-      @setbacks.put_off(:kept_repack, survey.wait_for(@folder, obstacle))
-      continue
-    }
-
-    if @changes.is_empty() { @seal(:skipped) }
-    for message in messages { @move_kept(message) }
-  }
-}
-
-fn Transaction.move_kept(edit self, message: Message) {
-  claim before records.Files.write(_, _, location, _) {
-    (old @queue).state.segments.is_free_from(location)
-  }
-
-  claim before records.Files.write(_, _, _, record) {
-    last records.Files.read returned found and found is some(saved) and saved[..] == record
-  }
-
-  record = @record_to_copy(@queue.state.kept[message.id].key, message)
-  @apply(:move_kept(message.id)) catch _ { panic("a kept message can be moved") }
-  @files.write(@folder, @queue.state.kept[message.id].location else panic("it has a body"), record)
 }
 
 fn Transaction.remove_unused_files(self) {
