@@ -27,8 +27,6 @@ pub spec fn Location.uses(self, address: Address) -> Int {
 // `live_bytes` is the part of `size` that belongs to unfinished or kept messages.
 pub data Segment { size: Size = 0, live_bytes: Size = 0 }
 
-pub fn Segment.is_sparse(self) -> Bool { 2 * @live_bytes < @size }
-
 pub type SegmentSize = Int where it >= 1
 
 pub type Segments {
@@ -133,6 +131,13 @@ pub fn Segments.needs_repacking(self, place: Place) -> Bool {
   }
 
   (wasted - live) / 2 > @target_size
+}
+
+// The place's segments that are over half finished.
+pub fn Segments.sparse_in(self, place: Place) -> List<(SegmentId, Segment)> {
+  @in_use.filter_map((id, segment) => {
+    if id.place == place and 2 * segment.live_bytes < segment.size { (id, segment) } else { none }
+  })
 }
 
 // The segment that the place's next record is added to, if it fits.

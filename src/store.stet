@@ -13,7 +13,7 @@ import ./queue { Change, Queue, Receipt, Refusal, Settings, Totals }
 import ./records
 import ./reserve
 import ./segments { Place, SegmentId }
-import ./setbacks { Setbacks, Wait }
+import ./setbacks { Job, Setbacks, Wait }
 import ./survey { Depth, Obstacle, Survey }
 
 // The folder has this file, which is a queue's or is named like one.
@@ -76,7 +76,7 @@ fn Store.transact_locked<E>(
     has_changed = transaction.has_changes()
     if has_changed { transaction.commit() }
   } catch io.Error(error) {
-    give_back_room(@folder, error, edit warnings)
+    if error.reason is :full { _ = give_back_room(@folder, edit warnings) }
     fail error
   }
 
@@ -86,14 +86,12 @@ fn Store.transact_locked<E>(
     transaction.save_setbacks()
   } catch error {
     warnings.push(warning_for("{error}"))
-    give_back_room(@folder, error, edit warnings, was_tidying: true)
+    if error.reason is :full { put_off_every_job(@folder, edit warnings) }
     return
   }
 
   @known = Version { head: transaction.head, queue: take transaction.queue }
 }
-
-fn warning_for(why: Str) -> Text { "tidying up is put off: {why}" }
 
 fn begin(folder: io.Folder, take known: Version?) -> Transaction {
   last_seen = known?.head
@@ -107,24 +105,15 @@ fn begin(folder: io.Folder, take known: Version?) -> Transaction {
 }
 
 // A write that filled the disk would leave no room for the acknowledgements that can free some.
-fn give_back_room(
-  folder: io.Folder,
-  cause: io.Error,
-  edit warnings: List<Text>,
-  was_tidying: Bool = false,
-) {
-  if cause.reason is not :full { return }
-  failed_at = Clock.now()
+// Returns a new transaction, unless this has failed too.
+fn give_back_room(folder: io.Folder, edit warnings: List<Text>) -> Transaction? {
   {
-    var transaction = begin(folder, none)
+    transaction = begin(folder, none)
     transaction.discard_leftovers()
-    if was_tidying {
-      transaction.setbacks.put_off(:every_job, Wait(folder, failed_at, lost: none))
-    }
-
-    transaction.save_setbacks() catch _ {}  // Then the next change just tries again.
+    transaction
   } catch _ {
     warnings.push("what was partly written couldn't be removed")
+    none
   }
 }
 

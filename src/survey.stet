@@ -39,6 +39,11 @@ pub fn Survey.new(folder: io.Folder, spare: Int, segment_size: SegmentSize) -> S
   Survey { began_at: Clock.now(), room: reserve.free_room(folder) - spare, segment_size }
 }
 
+pub fn Survey.begin_again(edit self, folder: io.Folder, spare: Int) {
+  @files = records.Files()  // A file that has been deleted frees no room while it's open.
+  self = Survey(folder, spare, @segment_size)
+}
+
 pub fn Survey.wait_for(self, folder: io.Folder, obstacle: Obstacle) -> Wait {
   Wait(folder, @began_at, if obstacle is :unreadable(id) | :damaged(id) { id } else { none })
 }
@@ -100,16 +105,18 @@ fn Survey.check_record(
   fail if found is none { Obstacle.unreadable(segment) } else { Obstacle.damaged(segment) }
 }
 
-// What's in the way of emptying a segment, as far as can be told without finding its messages.
-pub fn Survey.obstacle_to(
+// This and `has_whole_file` say what they can of a segment without finding its messages.
+pub fn Survey.has_room_to_empty(self, segment: Segment) -> Bool {
+  block_size + segment.live_bytes <= @room
+}
+
+pub fn Survey.has_whole_file(
   edit self,
   folder: io.Folder,
   id: SegmentId,
   segment: Segment,
-) -> Obstacle? {
-  if block_size + segment.live_bytes > @room { return :no_room }
-  whole = Location { segment: id, offset: 0, size: segment.size }
-  if @has_file_for(folder, whole) { none } else { :unreadable(id) }
+) -> Bool {
+  @has_file_for(folder, Location { segment: id, offset: 0, size: segment.size })
 }
 
 fn Survey.has_file_for(edit self, folder: io.Folder, location: Location) -> Bool {

@@ -13,22 +13,81 @@ fn Transaction.tidy(edit self, edit warnings: List<Text>) {
   }
 
   @park_blocked_keys(edit warnings)
-  if @queue.state.segments.needs_repacking(:parked) and not @setbacks.is_waiting(:parked_repack) {
-    @repack(edit warnings)
-  }
+  @repack_parked(edit warnings)
+  @repack_kept(edit warnings)
+}
 
-  // On a disk that's nearly full, each round frees room for the next.
-  is_waiting = @setbacks.is_waiting(:kept_repack)
-  while @queue.state.segments.needs_repacking(:skipped) {
-    @repack_kept(edit warnings, is_waiting)
-    if @changes.is_empty() { return }
-    @commit()
-    @remove_unused_files()
+fn warning_for(why: Str) -> Text { "tidying up is put off: {why}" }
+
+// Tidying has filled the disk, and would again after every change.
+fn put_off_every_job(folder: io.Folder, edit warnings: List<Text>) {
+  failed_at = Clock.now()
+  var transaction = give_back_room(folder, edit warnings) else return
+  transaction.setbacks.put_off(:every_job, Wait(folder, failed_at, lost: none))
+  transaction.save_setbacks() catch _ {}  // Then the next change just tries again.
+}
+
+// One try at a job. It surveys what it would copy, and puts the job off if something's in the way.
+type Attempt {
+  job: Job,
+  survey: Survey,
+  is_held_up: Bool,  // The job was waiting already, or this attempt has warned that it must.
+}
+
+fn Transaction.attempt(self, job: Job) -> Attempt {
+  Attempt {
+    job,
+    survey: Survey(@folder, @reserve_size(), @queue.state.settings.segment_size),
+    is_held_up: @setbacks.is_waiting(job),
   }
 }
 
-fn Transaction.new_survey(self) -> Survey {
-  Survey(@folder, reserve.size(@queue.totals, @head.size), @queue.state.settings.segment_size)
+fn Transaction.reserve_size(self) -> Int { reserve.size(@queue.totals, @head.size) }
+
+fn Transaction.put_off(edit self, attempt: Attempt, obstacle: Obstacle) {
+  @setbacks.put_off(attempt.job, attempt.survey.wait_for(@folder, obstacle))
+}
+
+// Warns and puts the job off, unless it's held up already. So each wait has at most one warning.
+fn Transaction.hold_up(
+  edit self,
+  edit attempt: Attempt,
+  obstacle: Obstacle,
+  edit warnings: List<Text>,
+  describe_job: fn() -> Text,
+) {
+  if attempt.is_held_up { return }
+  attempt.is_held_up = true
+  warnings.push(warning_for("{describe_job()}: {obstacle.describe()}"))
+  @put_off(attempt, obstacle)
+}
+
+// A key that can't be parked stays in the main log for now, and the others go without it.
+fn Transaction.park_blocked_keys(edit self, edit warnings: List<Text>) {
+  keys = @keys_to_try()
+  if keys.is_empty() { return }
+
+  var attempt = @attempt(:parking)
+  for key in keys {
+    messages = @queue.state.lanes[key].messages
+    attempt.survey.admit(@folder, edit @setbacks, messages, _ => key) catch obstacle {
+      id = messages[0].id
+      @hold_up(
+        edit attempt,
+        obstacle,
+        edit warnings,
+        () => "the key of message {id} can't be parked",
+      )
+      @setbacks.note_tried(key)
+      continue
+    }
+
+    @park(key)
+  }
+
+  if not @has_changes() { return }
+  @commit()
+  @remove_unused_files()
 }
 
 // While parking waits, a key that has just been blocked still gets one try.
@@ -41,45 +100,17 @@ fn Transaction.keys_to_try(self) -> List<Text> {
   })
 }
 
-// A key that can't be parked stays in the main log for now, and the others go without it.
-fn Transaction.park_blocked_keys(edit self, edit warnings: List<Text>) {
-  keys = @keys_to_try()
-  if keys.is_empty() { return }
-
-  var survey = @new_survey()
-  for key in keys {
-    lane = @queue.state.lanes[key]
-    survey.admit(@folder, edit @setbacks, lane.messages, _ => key) catch obstacle {
-      if not @setbacks.is_waiting(:parking) {
-        why = "the key of message {lane.first().id} can't be parked: {obstacle.describe()}"
-        warnings.push(warning_for(why))
-        @setbacks.put_off(:parking, survey.wait_for(@folder, obstacle))
-      }
-
-      @setbacks.note_tried(key)
-      continue
-    }
-
-    @park(key)
-  }
-
-  if @changes.is_empty() { return }
-  @commit()
-  @remove_unused_files()
-}
-
 // Copies every parked message to new segments, which frees all the old ones. If a key were left
 // out, its segments could call for another repack after every change.
-fn Transaction.repack(edit self, edit warnings: List<Text>) {
+fn Transaction.repack_parked(edit self, edit warnings: List<Text>) {
+  if not @needs_repacking(:parked) or @setbacks.is_waiting(:parked_repack) { return }
+
   // No key's records are all read until it's clear that no other has a known obstacle.
   for depth in [Depth.suspects, :everything] {
-    var survey = @new_survey()
-    for key, lane in @queue.state.lanes {
-      if lane.place != :parked { continue }
-      survey.admit(@folder, edit @setbacks, lane.messages, depth, _ => key) catch obstacle {
-        warnings.push(warning_for("the parked segments can't be repacked: {obstacle.describe()}"))
-        return @setbacks.put_off(:parked_repack, survey.wait_for(@folder, obstacle))
-      }
+    var attempt = @attempt(:parked_repack)
+    @admit_parked_keys(edit attempt.survey, depth) catch obstacle {
+      @hold_up(edit attempt, obstacle, edit warnings, () => "the parked segments can't be repacked")
+      return
     }
   }
 
@@ -88,6 +119,86 @@ fn Transaction.repack(edit self, edit warnings: List<Text>) {
   for key in keys { @park(key) }
   @checkpoint()  // Replaying the moves would slow down every later start.
   @remove_unused_files()
+}
+
+fn Transaction.needs_repacking(self, place: Place) -> Bool {
+  @queue.state.segments.needs_repacking(place)
+}
+
+fn Transaction.admit_parked_keys(edit self, edit survey: Survey, depth: Depth) {
+  for key, lane in @queue.state.lanes {
+    if lane.place == :parked {
+      survey.admit(@folder, edit @setbacks, lane.messages, depth, _ => key)
+    }
+  }
+}
+
+// Empties the sparse segments of kept messages, as far as it can. Nothing ever has to finish a kept
+// message, so waiting for a segment that's lost could hold the others' room for good.
+fn Transaction.repack_kept(edit self, edit warnings: List<Text>) {
+  if not @needs_repacking(:skipped) { return }
+
+  // On a disk that's nearly full, each round frees room for the next.
+  var attempt = @attempt(:kept_repack)
+  loop {
+    chosen = @choose_kept_segments(edit attempt) catch obstacle {
+      @hold_up(
+        edit attempt,
+        obstacle,
+        edit warnings,
+        () => "the skipped segments can't be repacked",
+      )
+      return
+    }
+
+    if not chosen.is_empty() { @empty_kept_segments(edit attempt, chosen) }
+    if not @has_changes() { return }
+    @commit()
+    @remove_unused_files()
+
+    if not @needs_repacking(:skipped) { return }
+    attempt.survey.begin_again(@folder, @reserve_size())
+  }
+}
+
+// Passes over the segments that are lost. It fails if it finds none to empty, but would with more
+// room.
+fn Transaction.choose_kept_segments(edit self, edit attempt: Attempt) -> Set<SegmentId> {
+  sparse = @queue.state.segments.sparse_in(:skipped)
+
+  // While the job waits, the segments that held it up aren't looked at again.
+  candidates = sparse.filter(((id, _)) => not (attempt.is_held_up and @setbacks.is_suspect(id)))
+  fitting = candidates.filter(((_, segment)) => attempt.survey.has_room_to_empty(segment))
+
+  var chosen = Set<SegmentId>()
+  for (id, segment) in fitting {
+    if attempt.survey.has_whole_file(@folder, id, segment) {
+      _ = chosen.add(id)
+    } else {
+      @setbacks.suspect(id)
+      @put_off(attempt, :unreadable(id))
+    }
+  }
+
+  if chosen.is_empty() and fitting.size < candidates.size { fail Obstacle.no_room }
+  chosen
+}
+
+fn Transaction.empty_kept_segments(edit self, edit attempt: Attempt, ids: Set<SegmentId>) {
+  for _, messages in @queue.kept_in(ids) {
+    attempt.survey.admit(
+      @folder,
+      edit @setbacks,
+      messages,
+      id => @queue.state.kept[id].key,
+    ) catch obstacle {
+      @put_off(attempt, obstacle)
+      continue
+    }
+
+    if not @has_changes() { @seal(:skipped) }
+    for message in messages { @move_kept(message) }
+  }
 }
 
 fn Transaction.park(edit self, key: Text) {
@@ -110,58 +221,6 @@ fn Transaction.park(edit self, key: Text) {
   }
 }
 
-// A survey has just found it intact, so it fails only if the file has changed since.
-fn Transaction.record_to_copy(edit self, key: Str, message: Message) -> List<u8> {
-  found = @files.read(@folder, message.location)
-  if take found is some(record) and records.is_intact(record, message.id, key) { return record }
-  fail @folder.error(layout.segment_name(message.location.segment), :changed)
-}
-
-// Empties the sparse segments of kept messages, as far as it can. Nothing ever has to finish a kept
-// message, so waiting for a segment that's lost could hold the others' room for good.
-// If `is_waiting`, it has lately met such segments, and passes over them without looking.
-fn Transaction.repack_kept(edit self, edit warnings: List<Text>, is_waiting: Bool) {
-  var survey = @new_survey(), chosen = Set<SegmentId>(), lacks_room = false
-  for id, segment in @queue.state.segments.in_use {
-    if id.place != :skipped or not segment.is_sparse() { continue }
-    if is_waiting and @setbacks.is_suspect(id) { continue }
-    match survey.obstacle_to(@folder, id, segment) {
-      none => _ = chosen.add(id)
-      some(:no_room) => lacks_room = true
-      some(loss) => {
-        @setbacks.suspect(id)
-        @setbacks.put_off(:kept_repack, survey.wait_for(@folder, loss))
-      }
-    }
-  }
-
-  if chosen.is_empty() {
-    if lacks_room and not is_waiting {
-      warnings.push(
-        warning_for("the skipped segments can't be repacked: {Obstacle.no_room.describe()}")
-      )
-      @setbacks.put_off(:kept_repack, survey.wait_for(@folder, :no_room))
-    }
-
-    return
-  }
-
-  for _, messages in @queue.kept_in(chosen) {
-    survey.admit(
-      @folder,
-      edit @setbacks,
-      messages,
-      id => @queue.state.kept[id].key,
-    ) catch obstacle {
-      @setbacks.put_off(:kept_repack, survey.wait_for(@folder, obstacle))
-      continue
-    }
-
-    if @changes.is_empty() { @seal(:skipped) }
-    for message in messages { @move_kept(message) }
-  }
-}
-
 fn Transaction.move_kept(edit self, message: Message) {
   claim before records.Files.write(_, _, location, _) {
     (old @queue).state.segments.is_free_from(location)
@@ -174,4 +233,11 @@ fn Transaction.move_kept(edit self, message: Message) {
   record = @record_to_copy(@queue.state.kept[message.id].key, message)
   @apply(:move_kept(message.id)) catch _ { panic("a kept message can be moved") }
   @files.write(@folder, @queue.state.kept[message.id].location else panic("it has a body"), record)
+}
+
+// A survey has just found it intact, so it fails only if the file has changed since.
+fn Transaction.record_to_copy(edit self, key: Str, message: Message) -> List<u8> {
+  found = @files.read(@folder, message.location)
+  if take found is some(record) and records.is_intact(record, message.id, key) { return record }
+  fail @folder.error(layout.segment_name(message.location.segment), :changed)
 }
