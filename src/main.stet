@@ -103,8 +103,7 @@ claim never uses records.Files.write except [
   store.Transaction.put,
   store.Transaction.replace,
   store.Transaction.park,
-  store.Transaction.keep,
-  store.Transaction.requeue,
+  store.Transaction.keep_record,
   store.Transaction.move_kept,
 ]
 

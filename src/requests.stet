@@ -1,8 +1,11 @@
 // What can be asked of a queue, and its replies.
 import io
 import json { Json }
-import ./lanes
 import ./layout
+import ./outcomes {
+  has_failed, has_same_kept, has_same_messages, honors_leases, is_delayed, is_old_enough,
+  is_still_out, is_undisturbed, leaves_other_keys, only_time_passed,
+}
 import ./queue { Change, Period, Queue, Receipt, Refusal }
 import ./receipts
 import ./records
@@ -172,36 +175,8 @@ pub fn answer(edit transaction: Transaction, request: Request, now: Moment) -> R
   carry_out(edit transaction, request, now) catch Refusal(refusal) { :refused(refusal) }
 }
 
-spec fn has_failed(queue: Queue, key: Text, now: Moment) -> Bool {
-  if queue.stage(key) is some(:out(until)) { until <= now } else { queue.is_blocked(key) }
-}
-
-spec fn is_delayed(queue: Queue, key: Text, now: Moment) -> Bool {
-  queue.stage(key) is some(:resting(until)) and now < until
-}
-
 spec fn Request.retries(self, key: Text) -> Bool {
   self is :retry_all or (self is :retry(named) and named == key)
-}
-
-// Only a lease that has run out has changed a blockage, and each ready key is where it was.
-spec fn is_undisturbed(before: Queue, after: Queue, now: Moment) -> Bool {
-  every key: Text {
-    after.has_same_records(key, before)
-      and (after.blockage(key) == before.blockage(key)
-        or (before.stage(key) is some(:out(until)) and until <= now))
-      and if before.stage(key) is some(:fresh(_) | :returning(_)) {
-        after.stage(key) == before.stage(key)
-      }
-  }
-}
-
-spec fn is_old_enough(queue: Queue, id: Int, age: Duration, now: Moment) -> Bool {
-  queue.state.kept.get(id) is some(kept) and (age == 0s or now - kept.skipped_at >= age)
-}
-
-spec fn is_still_out(before: Queue, after: Queue, key: Text) -> Bool {
-  after.stage(key) == before.stage(key) and after.receipt(key) == before.receipt(key)
 }
 
 spec fn is_lent(
@@ -218,47 +193,18 @@ spec fn is_lent(
     and after.receipt(key) == Receipt { key, id, attempt }
 }
 
-// No message has come or gone, and no lease or delay has been cut short.
-spec fn only_time_passed(before: Queue, after: Queue, now: Moment) -> Bool {
-  every key: Text {
-    after.unfinished(key) == before.unfinished(key)
-      and if before.stage(key) is some(:out(until) | :resting(until)) and now < until {
-        is_still_out(before, after, key)
-      }
-  }
-}
-
-spec fn has_same_kept(before: Queue, after: Queue) -> Bool {
-  every id: Int { after.state.kept.get(id) == before.state.kept.get(id) }
-}
-
-spec fn has_same_messages(before: Queue, after: Queue) -> Bool {
-  has_same_kept(before, after)
-    and every key: Text { after.unfinished(key) == before.unfinished(key) }
-}
-
-spec fn leaves_other_keys(before: Queue, after: Queue, key: Text) -> Bool {
-  every k: Text { k == key or after.unfinished(k) == before.unfinished(k) }
-}
-
-spec fn honors_leases(before: Queue, after: Queue, now: Moment) -> Bool {
-  every key: Text {
-    if before.stage(key) is some(:out(until)) and now < until { is_still_out(before, after, key) }
-  }
-}
-
 fn carry_out(edit transaction: Transaction, request: Request, now: Moment) -> Reply {
   match request {
     :put(key, body) => return :stored(put(edit transaction, key, body, now))
     :lend(lease) => return :delivery(lend(edit transaction, now, lease))
     :acknowledge(receipt) => transaction.apply(:acknowledge(read_receipt(receipt)))
     :reject(receipt, reason) => transaction.reject(read_receipt(receipt), now, reason)
-    :skip(key, id, false) => keep(edit transaction, key, id, now)
+    :skip(key, id, false) => transaction.skip_and_keep(key, id, now)
     :skip(key, id, true) => {
-      pass_time(edit transaction, now)
+      transaction.pass_time(now)
       transaction.apply(:skip_and_discard(key, id))
     }
-    :replace(key, id, body) => replace_body(edit transaction, key, id, body, now)
+    :replace(key, id, body) => transaction.replace(key, id, body, now)
     :blocked => return :blocked(reports.blocked(transaction.queue.state, now))
     :show(key, limit) => return :listed(reports.list(edit transaction, key, limit))
     :status => return :status(reports.status(transaction.queue.state, now))
@@ -286,76 +232,6 @@ fn put(edit transaction: Transaction, key: Text, body: Str, now: Moment) -> Stor
   Stored { id: transaction.put(key, body, now) }
 }
 
-// It finds its room before any lease is ended, so that that refusal changes nothing. A replacement
-// that's going to be refused for another reason needs no room.
-fn replace_body(edit transaction: Transaction, key: Text, id: Int, body: Str, now: Moment) {
-  spec start = (old transaction).queue
-  claim has_same_messages(start, transaction.queue) and honors_leases(start, transaction.queue, now)
-  claim if succeeds {
-    start.unfinished(key).first() == id and has_failed(start, key, now)
-  }
-
-  claim if fails Refusal.disk_full { transaction.is_as_it_was(old transaction) }
-  claim before records.Files.write(_, _, _, written) {
-    Transaction.check_room(record: written) returned _
-  }
-
-  if is_offender(transaction.queue, key, id, now) {
-    transaction.check_room(records.encode(id, key, body), transaction.queue.totals)
-  }
-
-  pass_time(edit transaction, now)
-  transaction.replace(key, id, body)
-}
-
-// Whether an operator can change this message, once the leases that are over have been ended.
-fn is_offender(queue: Queue, key: Text, id: Int, now: Moment) -> Bool {
-  claim result == (queue.unfinished(key).first() == id and has_failed(queue, key, now))
-
-  lane = queue.state.lanes.get(key) else return false
-  lane.first().id == id and lane.is_blocked_at(now) and not lane.is_out_at(now)
-}
-
-// A plain skip. Like a replace, it finds its room before any lease is ended.
-fn keep(edit transaction: Transaction, key: Text, id: Int, now: Moment) {
-  spec start = (old transaction).queue
-  claim honors_leases(start, transaction.queue, now)
-  claim if fails Refusal(_) { has_same_messages(start, transaction.queue) }
-  claim if succeeds {
-    has_failed(start, key, now)
-      and start.unfinished(key) == [id] + transaction.queue.unfinished(key)
-      and leaves_other_keys(start, transaction.queue, key)
-      and transaction.queue.keeps_others(id, start)
-      and transaction.queue.state.kept.get(id) is some(kept)
-      and kept.key == key
-      and kept.skipped_at == now
-  }
-
-  claim if fails Refusal.disk_full { transaction.is_as_it_was(old transaction) }
-  claim before records.Files.write(_, _, _, written) {
-    Transaction.check_room(record: written) returned _
-  }
-
-  // A body is never given up for lost unless it has been looked for.
-  claim if succeeds { Transaction.body_noting_damage returned _ }
-
-  var record: List<u8>? = none, shortens_reason = false
-  if is_offender(transaction.queue, key, id, now) {
-    body = transaction.body_noting_damage(key, transaction.queue.state.lanes[key].first())
-    record = body.map(text => records.encode(id, key, text))
-    reason = transaction.queue.state.first_as_kept(key, now).reason
-    least = transaction.queue.totals_after_keep(key, lanes.shorten(reason))
-    transaction.check_room(record else [], least)
-
-    whole = transaction.queue.totals_after_keep(key, reason)
-    shortens_reason = not transaction.has_room(record?.size else 0, whole)
-  }
-
-  pass_time(edit transaction, now)
-  if shortens_reason { transaction.apply(:shorten_reason(key)) }
-  transaction.keep(key, id, record, now)
-}
-
 fn requeue(
   edit transaction: Transaction,
   key: Text,
@@ -376,7 +252,7 @@ fn requeue(
 
   transaction.queue.check_requeue(key, id)
   body = new_body else transaction.kept_body_noting_damage(id) else fail Refusal.no_body
-  Stored { id: transaction.requeue(key, id, body, now) }
+  Stored { id: transaction.put(key, body, now, kept_id: id) }
 }
 
 fn purge(edit transaction: Transaction, older_than: Age, now: Moment) -> Purged {
@@ -417,7 +293,7 @@ fn retry(edit transaction: Transaction, key: Text, now: Moment) -> Retried {
     }
   }
 
-  pass_time(edit transaction, now)
+  transaction.pass_time(now)
   transaction.apply(:retry(key))
   Retried { retried: 1 }
 }
@@ -431,7 +307,7 @@ fn retry_all(edit transaction: Transaction, now: Moment) -> Retried {
     if has_failed(start, key, now) { transaction.queue.is_in(key, :returning) }
   }
 
-  pass_time(edit transaction, now)
+  transaction.pass_time(now)
   keys = transaction.queue.keys_to_retry()
   for at, key in keys {
     invariant every done in keys[..at] { transaction.queue.is_in(done, :returning) }
@@ -440,29 +316,6 @@ fn retry_all(edit transaction: Transaction, now: Moment) -> Retried {
   }
 
   Retried { retried: keys.size }
-}
-
-// Ends the leases and the delays that are over. A worker's own answer doesn't come through here, so
-// a late one still counts if nobody has needed the message meanwhile.
-fn pass_time(edit transaction: Transaction, now: Moment) {
-  claim succeeds and transaction.queue.due_change(now) is none
-  claim has_same_kept((old transaction).queue, transaction.queue)
-  claim only_time_passed((old transaction).queue, transaction.queue, now)
-  claim every key: Text {
-    has_failed(transaction.queue, key, now) == has_failed((old transaction).queue, key, now)
-  }
-
-  claim is_undisturbed((old transaction).queue, transaction.queue, now)
-
-  spec start = transaction.queue
-  while transaction.queue.due_change(now) is some(change) {
-    invariant is_undisturbed(start, transaction.queue, now)
-    invariant every key: Text {
-      if transaction.queue.is_in(key, :out) { transaction.queue.stage(key) == start.stage(key) }
-    }
-
-    transaction.apply(change)
-  }
 }
 
 fn read_receipt(text: Str) -> Receipt { receipts.parse(text) else fail Refusal.stale_receipt }
@@ -485,12 +338,12 @@ fn lend(edit transaction: Transaction, now: Moment, lease: Duration) -> Delivery
   }
 
   // It's refused only if no key is ready, after those that are due have been woken.
-  claim before Queue.next_key(_) { pass_time returned _ }
+  claim before Queue.next_key(_) { Transaction.pass_time returned _ }
   claim if fails {
     fails Refusal.nothing_ready and transaction.queue.next_key() is none
   }
 
-  pass_time(edit transaction, now)
+  transaction.pass_time(now)
 
   loop {
     key = transaction.queue.next_key() else fail Refusal.nothing_ready

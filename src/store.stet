@@ -9,6 +9,10 @@ import ./journal { Head, Version }
 import ./lanes { Message }
 import ./layout
 import ./locking
+import ./outcomes {
+  has_failed, has_same_kept, has_same_messages, honors_leases, is_undisturbed, leaves_other_keys,
+  only_time_passed,
+}
 import ./queue { Change, Queue, Receipt, Refusal, Settings, Totals }
 import ./records
 import ./reserve
@@ -146,6 +150,29 @@ pub fn Transaction.apply(edit self, change: Change) {
 
   @queue.apply(change)
   bytes.encode_to(change, edit @changes)
+}
+
+// Ends the leases and the delays that are over. A worker's own answer doesn't come through here, so
+// a late one still counts if nobody has needed the message meanwhile.
+pub fn Transaction.pass_time(edit self, now: Moment) {
+  claim succeeds and @queue.due_change(now) is none
+  claim has_same_kept(old @queue, @queue)
+  claim only_time_passed(old @queue, @queue, now)
+  claim every key: Text {
+    has_failed(@queue, key, now) == has_failed(old @queue, key, now)
+  }
+
+  claim is_undisturbed(old @queue, @queue, now)
+
+  spec start = @queue
+  while @queue.due_change(now) is some(change) {
+    invariant is_undisturbed(start, @queue, now)
+    invariant every key: Text {
+      if @queue.is_in(key, :out) { @queue.stage(key) == start.stage(key) }
+    }
+
+    @apply(change)
+  }
 }
 
 pub fn Transaction.has_changes(self) -> Bool { not @changes.is_empty() }

@@ -17,7 +17,8 @@ const kept_entry_size = 128
 // The most that the kept messages take in a checkpoint.
 pub fn Totals.kept_size(self) -> Int { @kept_messages * kept_entry_size + @kept_bytes }
 
-pub fn Queue.totals_after_put(self, key: Text) -> Totals {
+// `kept_id` names the kept message that the new one takes the place of, if it's a requeue.
+pub fn Queue.totals_after_put(self, key: Text, kept_id: Int?) -> Totals {
   var totals = @totals
   totals.messages += 1
   if not @state.lanes.has(key) {
@@ -25,13 +26,11 @@ pub fn Queue.totals_after_put(self, key: Text) -> Totals {
     totals.key_bytes += key.size
   }
 
-  totals
-}
+  if kept_id is some(id) {
+    totals.kept_messages -= 1
+    totals.kept_bytes -= @state.kept[id].text_size()
+  }
 
-pub fn Queue.totals_after_requeue(self, key: Text, id: Int) -> Totals {
-  var totals = @totals_after_put(key)
-  totals.kept_messages -= 1
-  totals.kept_bytes -= @state.kept[id].text_size()
   totals
 }
 
