@@ -36,6 +36,10 @@ pub spec fn Stage.rank(self) -> Int {
 // latest failure's.
 pub data Blockage { since: Moment, failures: Size, reason: Text }
 
+// Sorts the blocked keys, for `blocked` and `retry --all` alike. The one that has been blocked
+// longest comes first, and the id of the message that blocks it settles a tie.
+pub fn blocked_rank(since: Moment, id: Int) -> (Moment, Int) { (since, id) }
+
 // Every key has room for a reason of this many bytes. A longer one needs room of its own.
 pub const short_reason_size = 256
 

@@ -345,7 +345,7 @@ pub fn Queue.keys_to_retry(self) -> List<Text> {
 
   keys.sort_by(key => {
     lane = @state.lanes[key]
-    (lane.blockage?.since else panic("it's blocked"), lane.first().id)
+    lanes.blocked_rank(lane.blockage?.since else panic("it's blocked"), lane.first().id)
   })
 
   keys

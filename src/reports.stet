@@ -57,10 +57,9 @@ pub Listed is Json { writes_null = true }
 pub Skipped is Json { writes_null = true }
 pub Status is Json
 
-// The key that has been blocked longest comes first.
 pub fn blocked(state: State, now: Moment) -> List<Blocked> {
   rows = state.lanes.filter_map((key, lane) => describe(state, key, lane, now))
-  rows.sorted_by(row => (row.since, row.id))
+  rows.sorted_by(row => lanes.blocked_rank(row.since, row.id))
 }
 
 fn describe(state: State, key: Text, lane: Lane, now: Moment) -> Blocked? {
