@@ -33,8 +33,10 @@ pub proof fn record_reads_back(id: Int, key: Text, body: Text, other_id: Int, ot
   }
 }
 
-// Every record begins with these bytes, which count and name its fields.
-const record_start: List<u8> = copy bytes.encode(Record { id: 0, key: "", body: "" })[..7]
+// Every record begins alike. std/bytes gives it one byte that counts its three fields, and then two
+// bytes for each field's name.
+const record_start_size = 1 + 3 * 2
+const record_start: List<u8> = copy encode(id: 0, key: "", body: "")[..record_start_size]
 
 // Whether a segment is still there to be added to, with all of its committed size. Reading it all
 // would be too slow, but one that has been overwritten shows that at its start.
