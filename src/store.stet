@@ -16,7 +16,7 @@ import ./outcomes {
 import ./queue { Change, Queue, Receipt, Refusal, Settings, Totals }
 import ./records
 import ./reserve
-import ./segments { Place, SegmentId }
+import ./segments { Address, Place, SegmentId }
 import ./setbacks { Job, Setbacks, Wait }
 import ./survey { Depth, Obstacle, Survey }
 
@@ -163,6 +163,11 @@ pub fn Transaction.pass_time(edit self, now: Moment) {
   }
 
   claim is_undisturbed(old @queue, @queue, now)
+
+  // So a record that's written afterward still goes where nothing has been.
+  claim every address: Address {
+    @queue.state.segments.spent(address) >= (old @queue).state.segments.spent(address)
+  }
 
   spec start = @queue
   while @queue.due_change(now) is some(change) {
