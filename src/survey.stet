@@ -39,10 +39,8 @@ pub fn Survey.new(folder: io.Folder, spare: Int, segment_size: SegmentSize) -> S
   Survey { began_at: Clock.now(), room: reserve.free_room(folder) - spare, segment_size }
 }
 
-pub fn Survey.begin_again(edit self, folder: io.Folder, spare: Int) {
-  @files = records.Files()  // A file that has been deleted frees no room while it's open.
-  self = Survey(folder, spare, @segment_size)
-}
+// Deleting a file frees no room while it's open.
+pub fn Survey.close_files(edit self) { @files = records.Files() }
 
 pub fn Survey.wait_for(self, folder: io.Folder, obstacle: Obstacle) -> Wait {
   Wait(folder, @began_at, if obstacle is :unreadable(id) | :damaged(id) { id } else { none })

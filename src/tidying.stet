@@ -35,14 +35,12 @@ type Attempt {
 }
 
 fn Transaction.attempt(self, job: Job) -> Attempt {
-  Attempt {
-    job,
-    survey: Survey(@folder, @reserve_size(), @queue.state.settings.segment_size),
-    is_held_up: @setbacks.is_waiting(job),
-  }
+  Attempt { job, survey: @new_survey(), is_held_up: @setbacks.is_waiting(job) }
 }
 
-fn Transaction.reserve_size(self) -> Int { reserve.size(@queue.totals, @head.size) }
+fn Transaction.new_survey(self) -> Survey {
+  Survey(@folder, reserve.size(@queue.totals, @head.size), @queue.state.settings.segment_size)
+}
 
 fn Transaction.put_off(edit self, attempt: Attempt, obstacle: Obstacle) {
   @setbacks.put_off(attempt.job, attempt.survey.wait_for(@folder, obstacle))
@@ -153,11 +151,12 @@ fn Transaction.repack_kept(edit self, edit warnings: List<Text>) {
 
     if not chosen.is_empty() { @empty_kept_segments(edit attempt, chosen) }
     if not @has_changes() { return }
+    attempt.survey.close_files()
     @commit()
     @remove_unused_files()
 
     if not @needs_repacking(:skipped) { return }
-    attempt.survey.begin_again(@folder, @reserve_size())
+    attempt.survey = @new_survey()
   }
 }
 
