@@ -85,15 +85,16 @@
   no lease or delay. Each request has to leave the reserve of the queue as it will be afterward.
 - Before `disk_full` is given, a batch's earlier lines are committed, and what a killed command left is
   deleted, in case that makes room.
-- A reason is cut to its longest start, in whole characters, that fits. That's decided at the failure, and again at
-  a plain `skip`.
+- A reason is cut to its longest start, in whole characters, that fits in 256 bytes. That's decided at the failure,
+  and again at a plain `skip`.
 
 ### Parking and repacking
 - Parking follows a commit, so a key that's blocked and freed within one commit is never parked.
 - Once a key is parked, its new messages are parked too, until it has none left.
 - One key that can't be parked doesn't stop the others, even from a damaged segment. A repack of the parked
   segments waits until every parked key can be copied.
-- Work that's held up waits for nine seconds, or until the file that it met changes or the free room doubles.
+- Work that's held up warns once, and then waits for nine seconds, or until the file that it met changes or the
+  free room doubles.
 - While parking waits, a newly blocked key is tried at once, with no warning, unless it's one of the last
   hundred that couldn't be parked.
 - A repack of the kept messages empties just the segments that are over half free. It passes over one that's

@@ -130,21 +130,20 @@ file `head`, which says how much of the journal counts.
 
 After a change, the queue *tidies up*. It deletes each segment that has no unfinished or kept message, parks the
 blocked keys, and repacks the parked or the skipped segments once over half of their room is finished. If a record
-is lost or the copies would use the reserve, that work waits, with a warning, and is tried again by the first change
-that comes ten seconds later, if not before.
+is lost or the copies would use the reserve, that work waits. It's tried again by the first change that comes
+ten seconds later, if not before.
 
 ## Limits
 
 **Time and memory.** These figures are rough, and come from one machine with four cores.
 
-- Tidying pauses the whole queue, and leases run on meanwhile. Parking 1 GB took about 3 s under one key, but
-  about 45 s under 100,000 keys. So choose a lease that's longer than the work plus the parking of your largest
-  backlog, or a healthy key may be blocked.
+- Tidying pauses the whole queue, and leases run on meanwhile. Parking 1 GB of small messages took about 7 s under
+  one key, but about 45 s under 100,000 keys. So choose a lease that's longer than the work plus the parking of
+  your largest backlog, or a healthy key may be blocked.
 - Each run loads an index of all the messages into memory, though not their bodies. For a million messages, that
-  took 0.1 s with a thousand keys, and 0.5 s and 240 MB with half a million blocked keys. For a million kept
-  messages, each with its own key, it took 0.8 s and 500 MB.
-- A batch put a million 100-byte messages in 3 s, and drained them in 5 s. `retry --all` took 1.3 s for a
-  million keys.
+  took 0.2 s and 130 MB under a thousand keys. With a key each, blocked or kept, it took 1 s and up to 500 MB.
+- A batch put a million 100-byte messages in 5 to 10 s, and drained them in about the same. `retry --all` took
+  1.5 s for a million keys.
 
 **Workers**
 
@@ -190,8 +189,8 @@ They say nothing of what a read returns, of a crash, of the lock or of the clock
   nth in its line is served by the 2nth take, unless an operator skips or replaces its message.
 - **Deliveries.** A delivery has its own receipt, and a body from a record with its id and key. Until its lease is
   over, only an `ack` or a `fail` with that receipt can end it.
-- **Failures.** A `fail` is accepted just when its receipt is current. It blocks its key for between the first delay
-  and the longest, which only an operator can cut short.
+- **Failures.** A `fail` is accepted just when its receipt is current. It blocks its key, and sets a delay of between
+  the first and the longest, which only an operator can cut short.
 - **Operators.** Only a message that has failed, or whose lease has run out, can be skipped, replaced or retried,
   and never during a lease. A retry makes its keys ready, changes no message, and costs no key its turn. The
   reports leave the state as it was.
@@ -203,9 +202,12 @@ They say nothing of what a read returns, of a crash, of the lock or of the clock
   state has free room, and a copy is only of what was just read. Neither the current journal nor a segment with
   an unfinished or kept message is deleted. The journal is synced before `head` is replaced.
 
+Checksums are checked at run time, whenever the journal or a record is read, and before a record is copied.
+
 ## What's only tested
 
-`stet test --scripts` runs the tests. Whatever isn't listed above is only tested, and that includes these:
+`stet test --scripts` runs the tests, which are in src/, src/scenes/ and test/. Whatever isn't listed above is only
+tested, and that includes these:
 
 - A change is saved before it's answered, and survives a crash. Each command that writes gets a simulated kill,
   power cut or disk error at each file operation.
